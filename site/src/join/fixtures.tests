@@ -1,0 +1,19 @@
+// Short ways to write records in tests. Times are hours after the start of 1 March 2027.
+import time
+import ./records { Content, Docket, Quality, Sample, Volume }
+
+pub fn hour(hours: Int) -> Moment {
+  (time.parse("2027-03-01T00:00:00Z") else panic("that's a time")) + 1h * hours
+}
+
+pub fn docket(hours: Int, farm: Str, bottle: Str, liters: Volume = 1000, line: Int = 0) -> Docket {
+  Docket { line, at: hour(hours), route: "North", farm, liters, bottle }
+}
+
+pub fn sample(hours: Int, bottle: Str, fat: Content = 4, protein: Content = 3.5) -> Sample {
+  Sample { line: 0, tested: hour(hours), bottle, quality: Quality { fat, protein } }
+}
+
+pub fn spoiled(hours: Int, bottle: Str) -> Sample {
+  Sample { line: 0, tested: hour(hours), bottle, quality: none }
+}

@@ -1,0 +1,22 @@
+// What the drivers, the laboratory and the factory write down. Each record keeps the number of the
+// pasted line that it came from. Times are as the clock on the wall showed them, with no zone.
+
+pub type Liters = Decimal(2)
+pub type Percent = Decimal(2)
+
+// The liters on one line. No tanker comes near the limit, which keeps every total in range.
+pub type Volume = Liters where 0 <= it <= 1_000_000
+
+// How much of the milk is fat, or protein.
+pub type Content = Percent where 0 <= it <= 100
+
+pub data Quality { fat: Content, protein: Content }
+
+// A driver's record of one collection. `bottle` is empty if no sample was drawn.
+pub data Docket { line: Int, at: Moment, route: Text, farm: Text, liters: Volume, bottle: Text }
+
+// The laboratory's report on one bottle. `quality` is none if the sample was spoiled.
+pub data Sample { line: Int, tested: Moment, bottle: Text, quality: Quality? }
+
+// What the factory's meter read when a route's tanker unloaded.
+pub data Intake { line: Int, at: Moment, route: Text, liters: Volume }

@@ -1,0 +1,60 @@
+// The first stage decides which dockets count as collections.
+import ./records { Docket, Volume }
+import ./rules { Rules }
+
+pub type Verdict = accepted | no_liters | too_large
+
+// A docket that was entered a second time, and the line that it repeats.
+pub data Duplicate { docket: Docket, first_line: Int }
+
+pub data Screening { dockets: List<Docket>, duplicates: List<Duplicate> }
+
+// Two dockets that agree on all of these record the same collection.
+data Identity { at: Moment, farm: Text, liters: Volume, bottle: Text }
+
+fn identity(docket: Docket) -> Identity {
+  Identity { at: docket.at, farm: docket.farm, liters: docket.liters, bottle: docket.bottle }
+}
+
+pub spec fn is_same_collection(a: Docket, b: Docket) -> Bool {
+  a.at == b.at and a.farm == b.farm and a.liters == b.liters and a.bottle == b.bottle
+}
+
+// Keeps the first docket for each collection, in the order that they were pasted.
+pub fn remove_duplicates(pasted: [Docket]) -> Screening {
+  // No collection is counted twice, none is lost, and none is made up.
+  claim every j in 0..result.dockets.size {
+    every i in 0..j { not is_same_collection(result.dockets[i], result.dockets[j]) }
+  }
+
+  claim every docket in pasted {
+    any kept in result.dockets { is_same_collection(kept, docket) }
+  }
+
+  claim every kept in result.dockets { pasted.has(kept) }
+  claim pasted.sum(it => it.liters)
+    == result.dockets.sum(it => it.liters) + result.duplicates.sum(it => it.docket.liters)
+
+  var dockets = List<Docket>(), duplicates = List<Duplicate>()
+  var seen = Map<Identity, Size>()
+  for at, docket in pasted {
+    invariant every key, first in seen { first < dockets.size and identity(dockets[first]) == key }
+    invariant every earlier in pasted[..at] { seen.has(identity(earlier)) }
+
+    if seen.get(identity(docket)) is some(first) {
+      duplicates.push(Duplicate { docket, first_line: dockets[first].line })
+    } else {
+      seen[identity(docket)] = dockets.size
+      dockets.push(docket)
+    }
+  }
+
+  Screening { dockets, duplicates }
+}
+
+pub fn verdict(docket: Docket, rules: Rules) -> Verdict {
+  claim (result == :accepted) == (0 < docket.liters.units <= rules.largest_collection * 100)
+
+  if docket.liters == 0 { return :no_liters }
+  if docket.liters.units > rules.largest_collection * 100 { :too_large } else { :accepted }
+}

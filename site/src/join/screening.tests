@@ -1,0 +1,28 @@
+import ./fixtures { docket }
+
+test "a docket that's entered twice counts once, even under another route" {
+  first = docket(6, "Ash", "1", line: 2)
+  again = Docket { ..first, line: 9, route: "South" }
+  screening = remove_duplicates([first, again])
+  expect screening.dockets == [first]
+  expect screening.duplicates == [Duplicate { docket: again, first_line: 2 }]
+}
+
+test "dockets that differ in time, farm, bottle or liters are all kept" {
+  dockets = [
+    docket(6, "Ash", "1"),
+    docket(7, "Ash", "1"),
+    docket(6, "Birch", "1"),
+    docket(6, "Ash", "2"),
+    docket(6, "Ash", "1", liters: 1000.5),
+  ]
+  expect remove_duplicates(dockets).dockets == dockets.list()
+}
+
+test "liters are accepted from just above nothing up to the limit" {
+  rules = Rules { largest_collection: 5000 }
+  expect verdict(docket(6, "Ash", "1", liters: 0), rules) == :no_liters
+  expect verdict(docket(6, "Ash", "1", liters: 0.01), rules) == :accepted
+  expect verdict(docket(6, "Ash", "1", liters: 5000), rules) == :accepted
+  expect verdict(docket(6, "Ash", "1", liters: 5000.01), rules) == :too_large
+}
