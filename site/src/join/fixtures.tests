@@ -1,5 +1,6 @@
 // Short ways to write records in tests. Times are hours after the start of 1 March 2027.
 import time
+import ./collections { Collection }
 import ./records { Content, Docket, Quality, Sample, Volume }
 
 pub fn hour(hours: Int) -> Moment {
@@ -16,4 +17,20 @@ pub fn sample(hours: Int, bottle: Str, fat: Content = 4, protein: Content = 3.5)
 
 pub fn spoiled(hours: Int, bottle: Str) -> Sample {
   Sample { line: 0, tested: hour(hours), bottle, quality: none }
+}
+
+// A collection on the given day of March, at 06:00. It's untested if it has no `fat`.
+pub fn collection(
+  day: Int,
+  farm: Str,
+  fat: Content?,
+  protein: Content = 3.5,
+  liters: Volume = 1000,
+) -> Collection {
+  Collection {
+    position: 0,
+    docket: docket(24 * (day - 1) + 6, farm, "", liters: liters),
+    sample: none,
+    test: if fat is some(it) { :own(Quality { fat: it, protein }) } else { :missing },
+  }
 }

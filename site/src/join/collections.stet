@@ -1,0 +1,78 @@
+// Accepted dockets become collections, and each takes its own sample's result if that's usable.
+import ./blending { Portion }
+import ./records { Docket, Quality, Sample }
+import ./rules { Rules }
+import ./screening { verdict }
+
+pub type Test =
+  | own(Quality)
+  // The result, and the positions of the collections that it was worked out from.
+  | borrowed(Quality, List<Size>)
+  | missing
+
+pub data Collection {
+  // Where the docket is among those that were paired.
+  position: Size,
+  docket: Docket,
+  // The sample that was matched with it, whether or not that gave a result.
+  sample: Size?,
+  test: Test,
+}
+
+pub fn Collection.quality(self) -> Quality? {
+  match @test {
+    :own(quality) | :borrowed(quality, _) => quality
+    :missing => none
+  }
+}
+
+pub fn Collection.portion(self) -> Portion? {
+  Portion { liters: @docket.liters, quality: try @quality() }
+}
+
+pub fn accept(
+  dockets: [Docket],
+  samples: [Sample],
+  matches: [Size?],
+  rules: Rules,
+) -> List<Collection> {
+  proved require matches.size == dockets.size
+  proved require every found in matches {
+    if found is some(s) { s < samples.size }
+  }
+
+  claim result.map(it => it.docket) == dockets.filter(it => verdict(it, rules) == :accepted)
+  claim every it in result {
+    it.position < dockets.size
+      and it.docket == dockets[it.position]
+      and it.sample == matches[it.position]
+  }
+
+  claim every j in 0..result.size {
+    every i in 0..j { result[i].position < result[j].position }
+  }
+
+  claim every it in result { it.test == own_test(it.sample, samples, rules) }
+
+  var collections = List<Collection>()
+  for position, docket in dockets {
+    if verdict(docket, rules) != :accepted { continue }
+    sample = matches[position]
+    collections.push(Collection {
+      position,
+      docket,
+      sample,
+      test: own_test(sample, samples, rules),
+    })
+  }
+
+  collections
+}
+
+fn own_test(sample: Size?, samples: [Sample], rules: Rules) -> Test {
+  if sample is some(s) and samples[s].quality is some(quality) and rules.believes(quality) {
+    :own(quality)
+  } else {
+    :missing
+  }
+}
