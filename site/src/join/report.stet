@@ -1,0 +1,73 @@
+// Runs the stages in order. The brief's rules are claimed here, of what comes out at the end.
+import ./collections { Collection, accept }
+import ./filling { fill }
+import ./pairing { Pairing, pair }
+import ./records { Docket, Sample }
+import ./rules { Rules }
+import ./screening { Duplicate, remove_duplicates, verdict }
+import ./statements { Statement, draw_up }
+
+pub type Report {
+  pub readonly rules: Rules,
+  // The dockets that are left once duplicates have been removed, whether accepted or not.
+  pub readonly dockets: List<Docket>,
+  pub readonly duplicates: List<Duplicate>,
+  pub readonly samples: List<Sample>,
+  pub readonly pairing: Pairing,
+  pub readonly collections: List<Collection>,
+  pub readonly statements: List<Statement>,
+}
+  // A sample matches at most one collection...
+  claim every j in 0..@collections.size {
+    every i in 0..j {
+      @collections[i].sample is none or @collections[i].sample != @collections[j].sample
+    }
+  }
+  // ...and never one that was made after it was tested.
+  claim every it in @collections {
+    if it.sample is some(s) {
+      s < @samples.size
+        and @samples[s].bottle == it.docket.bottle
+        and it.docket.at <= @samples[s].tested
+    }
+  }
+  // A result that isn't marked as borrowed is what the laboratory found in that very sample.
+  claim every it in @collections {
+    if it.test is :own(quality) { it.sample is some(s) and @samples[s].quality == quality }
+  }
+  // Borrowed results come only from the same farm's measured ones.
+  claim every it in @collections {
+    if it.test is :borrowed(_, lenders) {
+      lenders.size > 0 and every at in lenders {
+        at < @collections.size
+          and @collections[at].docket.farm == it.docket.farm
+          and @collections[at].test is :own(_)
+      }
+    }
+  }
+  // Statement liters add up exactly to the accepted collections.
+  claim @statements.sum(it => it.liters)
+    == @dockets.filter(it => verdict(it, @rules) == :accepted).sum(it => it.liters)
+  claim every statement in @statements {
+    every it in statement.collections { @collections.has(it) and it.docket.farm == statement.farm }
+  }
+
+pub fn join(pasted: [Docket], samples: [Sample], rules: Rules) -> Report {
+  claim result.dockets == remove_duplicates(pasted).dockets
+  claim result.samples == samples and result.rules == rules
+
+  screening = remove_duplicates(pasted)
+  pairing = pair(screening.dockets, samples, rules)
+  accepted = accept(screening.dockets, samples, pairing.matches, rules)
+  collections = fill(accepted, rules)
+  statements = draw_up(collections)
+  Report {
+    rules,
+    dockets: screening.dockets,
+    duplicates: screening.duplicates,
+    samples,
+    pairing,
+    collections,
+    statements,
+  }
+}
