@@ -1,0 +1,96 @@
+// Reads single cells as people and spreadsheets write them. Anything doubtful gives none.
+import time { Date, TimeOfDay }
+import unicode
+import ../join/records { Content, Liters, Percent, Volume }
+
+pub table DateOrder | label: Str {
+  day_first         | "Day first (31/12/2026)"
+  month_first       | "Month first (12/31/2026)"
+}
+
+// Liters never have three decimals, so a mark before exactly three digits groups thousands.
+pub fn read_liters(cell: Str) -> Volume? {
+  lower = unicode.lower(cell)
+  number = unicode.trim(lower.strip_suffix("l") else lower)
+  plain = number.replace(",", ".").replace(" ", ".").replace("\u{a0}", ".").replace("'", ".")
+  var groups = plain.split('.').list()
+  if groups.any(group => not is_digits(group)) { return none }
+
+  var decimals = "0"
+  if groups.size > 1 and groups[groups.size - 1].size < 3 {
+    decimals = try groups.pop()
+    if not (number.ends_with(".{decimals}") or number.ends_with(",{decimals}")) { return none }
+  }
+
+  if groups.size > 1 and not are_thousands(groups) { return none }
+
+  var whole = ""
+  for group in groups { whole.add(group) }
+  Volume.of(try Liters.read("{whole}.{decimals}"))
+}
+
+fn are_thousands(groups: [Str]) -> Bool {
+  groups[0].size <= 3 and not groups[0].starts_with("0") and groups[1..].all(it => it.size == 3)
+}
+
+fn is_digits(text: Str) -> Bool { not text.is_empty() and text.bytes.all(it => it.is_digit()) }
+
+type Measured = Decimal(6)
+
+// A laboratory that reports more than two decimals is rounded to two.
+pub fn read_content(cell: Str) -> Content? {
+  number = (cell.strip_suffix("%") else cell).trim().replace(",", ".")
+  Content.of(try Percent.from_decimal(try Measured.read(number), :half_up))
+}
+
+// Spreadsheets drop leading zeros, so 0417 and 417 are the same bottle.
+pub fn read_bottle(cell: Str) -> Text {
+  var number = (cell.strip_prefix("#") else cell).trim()
+  if number == "-" { return "" }
+  if not is_digits(number) { return number.upper_ascii() }
+  while number.size > 1 and number.strip_prefix("0") is some(rest) { number = rest }
+
+  number
+}
+
+// Reads a date, and the time of day if one follows it.
+pub fn read_when(cell: Str, order: DateOrder) -> (Date, TimeOfDay?)? {
+  (date, clock) = if cell.has('T') { cell.cut('T') } else { cell.cut(' ') }
+  day = try read_date(date, order)
+  match clock {
+    some(written) => (day, try read_time(written.trim()))
+    none => (day, none)
+  }
+}
+
+fn read_date(text: Str, order: DateOrder) -> Date? {
+  plain = text.replace("/", "-").replace(".", "-")
+  [a, b, c] = plain.split('-').list() else return none
+  (first, second, third) = (try a.parse_digits(10), try b.parse_digits(10), try c.parse_digits(10))
+  if a.size == 4 { return Date.of(first, second, third) }
+
+  year = match c.size {
+    2 => 2000 + third
+    4 => third
+    else => return none
+  }
+
+  if order == :day_first { Date.of(year, second, first) } else { Date.of(year, first, second) }
+}
+
+fn read_time(text: Str) -> TimeOfDay? {
+  lower = text.lower_ascii()
+  if lower.strip_suffix("am") is some(clock) { return read_twelve_hour(clock.trim(), 0) }
+  if lower.strip_suffix("pm") is some(clock) { return read_twelve_hour(clock.trim(), 12) }
+  read_clock(lower)
+}
+
+fn read_twelve_hour(text: Str, from_hour: Int) -> TimeOfDay? {
+  clock = try read_clock(text)
+  if not (1 <= clock.hour <= 12) { return none }
+  TimeOfDay.of(from_hour + clock.hour % 12, clock.minute, clock.second)
+}
+
+fn read_clock(text: Str) -> TimeOfDay? {
+  TimeOfDay.parse(if text.find(':') == 1 { "0{text}" } else { "{text}" })
+}

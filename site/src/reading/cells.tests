@@ -1,0 +1,58 @@
+test "liters are read with either decimal mark, and with their thousands grouped" {
+  expect read_liters(each("1240", "1,240", "1.240", "1 240", "1'240", "1240 L", "1240.00")) == 1240
+  expect read_liters(each("1240.5", "1240,5", "1,240.50", "1.240,5")) == 1240.5
+  expect read_liters("0") == 0
+}
+
+test "liters that could be misread are refused" {
+  expect read_liters(
+    each("", "12o0", "-5", "1,24,0", "0.500", "1240.500", "1e3", "1000001", "12 5")
+  ) is none
+}
+
+test "fat and protein are read to two decimals" {
+  expect read_content(each("4.13", "4,13", "4.13 %", "4.125", "4.1349")) == 4.13
+  expect read_content(each("", "sour", "-1", "100.01")) is none
+}
+
+test "a bottle's number doesn't depend on how it was typed" {
+  expect read_bottle(each("417", "0417", "#417")) == "417"
+  expect read_bottle("b-07") == "B-07"
+  expect read_bottle("000") == "0"
+  expect read_bottle("-") == ""
+}
+
+fn read(cell: Str, order: DateOrder = :day_first) -> Text {
+  (day, clock) = read_when(cell, order) else return "refused"
+  "{day} {clock.map(it => "{it.hour}h{it.minute}") else "all day"}"
+}
+
+test "dates are read in the chosen order, unless the year comes first" {
+  expect read(each("2027-03-04 6:05", "2027-03-04T06:05:00", "4/3/2027 06:05", "04.03.27 6:05 AM"))
+    == "2027-03-04 6h5"
+  expect read("4/3/2027", order: :month_first) == "2027-04-03 all day"
+  expect read("2027-03-04", order: :month_first) == "2027-03-04 all day"
+}
+
+test "noon and midnight are told apart" {
+  expect read("2027-03-04 12:10am") == "2027-03-04 0h10"
+  expect read("2027-03-04 12:10 pm") == "2027-03-04 12h10"
+  expect read("2027-03-04 1:10 pm") == "2027-03-04 13h10"
+}
+
+test "a time that doesn't exist, or that has a zone, is refused" {
+  expect read(
+    each(
+      "2027-02-29",
+      "13/13/27",
+      "4/3",
+      "2027-03-04 24:00",
+      "2027-03-04 13:00 pm",
+      "2027-03-04T06:05:00Z",
+    )
+  ) == "refused"
+}
+
+test "no cell makes a reader panic" (cell: Text, order: DateOrder) {
+  _ = (read_liters(cell), read_content(cell), read_bottle(cell), read_when(cell, order))
+}
