@@ -1,0 +1,67 @@
+// The three sheets that a clerk pastes, and the headings by which their columns are known.
+
+pub table Sheet | title: Str       | source: Str                | noun: Str {
+  dockets       | "Dockets"        | "From the tanker drivers"  | "docket"
+  samples       | "Lab results"    | "From the laboratory"      | "sample"
+  intake        | "Factory intake" | "From the factory's meter" | "load"
+}
+
+// The headings are in lower case, with letters only, and the likeliest comes first. So in a
+// laboratory's file that has both, "Tested" is chosen over a plain "Date".
+pub table Field | label: Str  | headings: Str {
+  collected     | "Collected" | "collected collectedat collectiondate pickup datetime timestamp when date day"
+  tested        | "Tested"    | "tested testedat testdate datetested analysed analyzed datetime timestamp when date"
+  received      | "Received"  | "received receivedat unloaded arrived datetime timestamp when date day"
+  clock         | "Time"      | "testtime timetested collectiontime time"
+  route         | "Route"     | "route routeno routename run tanker"
+  farm          | "Farm"      | "farm farmname farmno supplier supplierno producer"
+  liters        | "Liters"    | "liters litres l volume volumel quantity qty intake"
+  bottle        | "Bottle"    | "bottle bottleno bottlenumber bottleid vial sample sampleno sampleid"
+  fat           | "Fat"       | "fat butterfat bf fatpct fatpercent"
+  protein       | "Protein"   | "protein prot trueprotein proteinpct proteinpercent"
+  note          | "Note"      | "status condition note notes remark remarks comment"
+  spoiled       | "Spoiled"   | "spoiled spoilt rejected"
+}
+
+// The columns that a sheet is taken to have if it has no heading.
+pub fn Sheet.usual_fields(self) -> List<Field> {
+  match self {
+    :dockets => [:collected, :route, :farm, :liters, :bottle]
+    :samples => [:tested, :bottle, :fat, :protein, :note]
+    :intake => [:received, :route, :liters]
+  }
+}
+
+pub data Layout { names: List<Text>, positions: Map<Field, Int> }
+
+pub fn usual_layout(sheet: Sheet) -> Layout {
+  layout_of(sheet.usual_fields().map(field => Text(field.label)), sheet)
+}
+
+// Returns none unless the cells are a heading.
+pub fn read_heading(cells: [Text], sheet: Sheet) -> Layout? {
+  if cells.any(cell => cell.bytes.first() is some('0'..='9')) { return none }
+  layout = layout_of(cells, sheet)
+  if layout.positions.size >= 2 { layout } else { none }
+}
+
+fn layout_of(names: [Text], sheet: Sheet) -> Layout {
+  keys = names.map(letters_of)
+  var positions = Map<Field, Int>()
+  for field in sheet.usual_fields() + [:clock, :spoiled] {
+    found =
+      field.headings.words().list().filter_map(heading => keys.find_where(key => key == heading))
+    if found.first() is some(position) { positions[field] = position }
+  }
+
+  Layout { names, positions }
+}
+
+fn letters_of(name: Text) -> Text {
+  var letters = ""
+  for letter in name.lower_ascii().chars {
+    if letter is 'a'..='z' { letters.push_char(letter) }
+  }
+
+  letters
+}

@@ -1,0 +1,141 @@
+// Turns the rows of the three sheets into records, and says what's wrong with any that won't read.
+import time { TimeOfDay }
+import unicode
+import ../join/records { Content, Docket, Intake, Quality, Sample, Volume }
+import ./cells { DateOrder, read_bottle, read_content, read_liters, read_when }
+import ./columns { Field, Sheet }
+import ./rows { Row, rows_of }
+
+pub data Problem { sheet: Sheet, line: Int, message: Text }
+
+pub data Records {
+  dockets: List<Docket> = [],
+  samples: List<Sample> = [],
+  intakes: List<Intake> = [],
+  problems: List<Problem> = [],
+}
+
+type Unreadable { message: Text }
+
+type Reader {
+  order: DateOrder,
+  records: Records = Records {},
+  // How each farm and each route was first spelled, by a key that ignores case.
+  spellings: Map<(Field, Text), Text> = Map(),
+}
+
+pub fn read_sheets(dockets: Str, samples: Str, intake: Str, order: DateOrder) -> Records {
+  var reader = Reader { order }
+  reader.read(dockets, :dockets)
+  reader.read(samples, :samples)
+  reader.read(intake, :intake)
+  reader.records
+}
+
+fn Reader.read(edit self, text: Str, sheet: Sheet) {
+  for row in rows_of(text, sheet) {
+    @add(row, sheet) catch e {
+      @records.problems.push(Problem { sheet, line: row.line, message: e.message })
+    }
+  }
+}
+
+fn Reader.add(edit self, row: Row, sheet: Sheet) {
+  // A comma in a name or a number would move every later cell into the wrong column.
+  if row.cells.size > row.layout.names.size
+      and row.cells[row.layout.names.size..].any(cell => not cell.is_empty()) {
+    fail Unreadable {
+      message: "It has {row.cells.size} cells, but there are {row.layout.names.size} columns.",
+    }
+  }
+
+  match sheet {
+    :dockets => @add_docket(row)
+    :samples => @add_sample(row)
+    :intake => @add_intake(row)
+  }
+}
+
+// A docket whose liters won't read is kept with none, since it still says whose milk was in its
+// bottle.
+fn Reader.add_docket(edit self, row: Row) {
+  at = moment(row, :collected, @order)
+  farm = @spell(:farm, required(row, :farm))
+  if not row.has(:bottle) { fail no_column(:bottle) }
+  bottle = read_bottle(row.get(:bottle))
+  route = @route(row)
+  @records.dockets.push(Docket { line: row.line, at, route, farm, liters: 0, bottle })
+  @records.dockets[@records.dockets.size - 1].liters = liters(row)
+}
+
+// In the same way, a sample whose result won't read is kept as a spoiled one.
+fn Reader.add_sample(edit self, row: Row) {
+  tested = moment(row, :tested, @order)
+  bottle = read_bottle(required(row, :bottle))
+  if bottle.is_empty() { fail Unreadable { message: "Bottle is blank." } }
+  @records.samples.push(Sample { line: row.line, tested, bottle, quality: none })
+  if is_spoiled(row) { return }
+  @records.samples[@records.samples.size - 1].quality = Quality {
+    fat: content(row, :fat),
+    protein: content(row, :protein),
+  }
+}
+
+// An intake with no time is put at the end of its date, whichever hour a route's day begins at.
+fn Reader.add_intake(edit self, row: Row) {
+  at = moment(row, :received, @order, usual_time: TimeOfDay.of(23, 59, 0))
+  route = @route(row)
+  @records.intakes.push(Intake { line: row.line, at, route, liters: liters(row) })
+}
+
+fn Reader.route(edit self, row: Row) -> Text {
+  if row.get(:route).is_empty() { "No route" } else { @spell(:route, row.get(:route)) }
+}
+
+fn Reader.spell(edit self, field: Field, name: Str) -> Text {
+  @spellings.get_or_insert((field, unicode.name_key(name)), name)
+}
+
+const spoiled_words: List<Text> = [
+  "spoil", "sour", "clot", "curdl", "frozen", "broken", "leak", "reject", "void", "invalid", "fail",
+]
+
+fn is_spoiled(row: Row) -> Bool {
+  words = "{row.get(:note)} {row.get(:fat)} {row.get(:protein)}".lower_ascii()
+  row.get(:spoiled).lower_ascii() is not ("" | "no" | "n" | "false" | "0" | "-")
+    or spoiled_words.any(start => words.words().list().any(word => word.starts_with(start)))
+    or (is_blank(row, :fat) and is_blank(row, :protein))
+}
+
+fn is_blank(row: Row, field: Field) -> Bool { row.has(field) and row.get(field) is "" | "-" }
+
+fn moment(row: Row, field: Field, order: DateOrder, usual_time: TimeOfDay? = none) -> Moment {
+  date = if row.has(field) or not row.has(:clock) { required(row, field) } else { "" }
+  written = Text("{date} {row.get(:clock)}".trim())
+  (day, clock) = read_when(written, order) else fail misread(written, "a date and time")
+  day.at(clock else usual_time else fail Unreadable { message: "“{written}” has no time of day." })
+}
+
+fn liters(row: Row) -> Volume {
+  cell = required(row, :liters)
+  read_liters(cell) else fail misread(cell, "a number of liters")
+}
+
+fn content(row: Row, field: Field) -> Content {
+  cell = required(row, field)
+  read_content(cell) else fail misread(cell, "a {field.name} percentage")
+}
+
+fn required(row: Row, field: Field) -> Str {
+  if not row.has(field) { fail no_column(field) }
+  if row.get(field).is_empty() { fail Unreadable { message: "{field.label} is blank." } }
+  row.get(field)
+}
+
+fn no_column(field: Field) -> Unreadable {
+  Unreadable { message: "The heading has no {field.label} column." }
+}
+
+fn misread(cell: Str, wanted: Str) -> Unreadable {
+  Unreadable { message: "“{cell.first_bytes(40)}” isn't {wanted}." }
+}

@@ -1,0 +1,92 @@
+import ../join/fixtures { hour }
+
+fn dockets(text: Str) -> Records { read_sheets(text, "", "", :day_first) }
+fn samples(text: Str) -> Records { read_sheets("", text, "", :day_first) }
+fn Records.complaints(self) -> List<Text> { @problems.map(it => "{it.line}: {it.message}") }
+
+const ash = Docket {
+  line: 2,
+  at: hour(6),
+  route: "North",
+  farm: "Ash, Upper",
+  liters: 1240.5,
+  bottle: "7",
+}
+
+test "columns are found by their headings, whatever separates them" {
+  text = each(
+    "Bottle No.\tFarm\tDriver\tVolume (L)\tRoute\tDate\tTime\r\n007\tAsh, Upper\tJo\t1,240.5\tNorth\t1/3/27\t6:00\r\n",
+    "when;route;supplier;litres;sample\n01.03.2027 06:00;North;Ash, Upper;1240,5;7",
+    "\n2027-03-01 06:00,North,\"Ash, Upper\",1240.5,7\n,,,\n",
+  )
+  expect dockets(text) == Records { dockets: [ash] }
+}
+
+test "a second heading applies to the lines under it, and a marked line is left out" {
+  records = dockets("""
+    Date,Farm,Liters,Bottle
+    2027-03-01 06:00,Ash,100,1
+    // 2027-03-01 07:00,Ash,900,1
+    Bottle,Liters,Farm,Date
+    2,200,ASH ,2027-03-02 06:00
+    """)
+  expect records.dockets.map(it => "{it.line} {it.route} {it.farm} {it.liters} {it.bottle}")
+    == ["2 No route Ash 100.00 1", "5 No route Ash 200.00 2"]
+  expect records.problems.is_empty()
+}
+
+test "a bad line is reported, and doesn't disturb the others" {
+  records = dockets("""
+    2027-03-01 06:00,North,Ash,1,240,7
+    2027-03-01,North,Ash,1240,7
+    yesterday,North,Ash,1240,7
+    2027-03-01 06:00,North,,1240,7
+    2027-03-01 06:00,North,"Ash,12o0,7
+    2027-03-01 06:00,North,Birch,900
+    """)
+  expect records.complaints() == [
+    "1: It has 6 cells, but there are 5 columns.",
+    "2: “2027-03-01” has no time of day.",
+    "3: “yesterday” isn't a date and time.",
+    "4: Farm is blank.",
+    "5: “12o0” isn't a number of liters.",
+  ]
+  expect records.dockets.map(it => (it.line, it.liters, it.bottle)) == [(5, 0, "7"), (6, 900, "")]
+}
+
+test "a missing column is named" {
+  expect dockets("Date,Farm,Liters\n2027-03-01 06:00,Ash,100").complaints()
+    == ["2: The heading has no Bottle column."]
+  expect samples("Tested,Bottle\n2027-03-01 06:00,7").complaints()
+    == ["2: The heading has no Fat column."]
+}
+
+test "a sample is spoiled if the laboratory says so, or gives no figures" {
+  line = each("4.1,3.4,Sour on arrival,", "SPOILED,,,", ",,,", "-,-,,", "4.1,3.4,,yes")
+  expect samples("Tested,Bottle,Fat,Protein,Note,Spoiled\n2027-03-01 12:00,7,{line}")
+    == Records { samples: [Sample { line: 2, tested: hour(12), bottle: "7", quality: none }] }
+}
+
+test "a harmless note doesn't spoil a sample, and the time of the test is the one that's read" {
+  records = samples(
+    "Date,Tested,Bottle,Fat %,Protein %,Note,Spoiled\n2027-03-01 06:00,2027-03-01 12:00,7,4.1,3.4,ok,no"
+  )
+  expect records.samples == [
+    Sample { line: 2, tested: hour(12), bottle: "7", quality: Quality { fat: 4.1, protein: 3.4 } },
+  ]
+}
+
+test "a result that won't read is reported, and its sample has none" {
+  records = samples("2027-03-01 12:00,7,4.1,3.x")
+  expect records.complaints() == ["1: “3.x” isn't a protein percentage."]
+  expect records.samples.map(it => it.quality) == [none]
+}
+
+test "the factory's routes are spelled as the dockets spell them" {
+  records = read_sheets("2027-03-01 06:00,North,Ash,100,1", "", "2027-03-01,NORTH,99", :day_first)
+  expect records.intakes == [Intake { line: 1, at: hour(24) - 1m, route: "North", liters: 99 }]
+}
+
+test "no paste makes the reader panic" (text: Text, order: DateOrder) {
+  _ = read_sheets(text, text, text, order)
+}
