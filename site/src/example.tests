@@ -1,0 +1,20 @@
+import ./join/leftovers { unmatched_samples }
+import ./join/report { join }
+import ./join/routes { compare }
+import ./join/rules { Rules }
+
+test "the example shows each thing that can go wrong" {
+  (records, rules) = (sheets().records(), Rules {})
+  report = join(records.dockets, records.samples, rules)
+  expect records.problems.map(it => it.message) == ["“4.3?” isn't a fat percentage."]
+  expect report.duplicates.size == 1 and report.dockets.size == report.collections.size + 1
+
+  reasons = unmatched_samples(report).map(it => it.reason)
+  expect reasons.has(:unknown_bottle) and reasons.any(it => it is :too_old(_))
+  expect reasons.any(it => it is :contested(_, _)) and reasons.any(it => it is :tested_again(_))
+  expect report.collections.any(it => it.test is :borrowed(_, _))
+  expect report.collections.any(it => it.test is :missing)
+
+  standings = compare(report.collections, records.intakes, rules).map(run => run.standing(rules))
+  expect standings.filter(it => it != :agrees) == [:short, :over, :over, :no_intake]
+}
