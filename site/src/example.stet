@@ -2,11 +2,12 @@
 import random
 import time { Date }
 import ./join/records { Percent }
+import ./reading/columns { Sheet }
 import ./sheets { Sheets }
 import ./wording
 
 // Each of the example's sheets begins with this line, by which the page knows it.
-pub const mark = "// Example records"
+const mark = "// Example records"
 
 // Fat and protein are in hundredths of a percent.
 table Farm    | title: Str     | route: Str | liters: Int | fat: Int | protein: Int | every_days: Int {
@@ -79,6 +80,11 @@ pub fn sheets() -> Sheets {
     samples: "{mark}\nTested,Bottle,Fat,Protein,Note\n{results}",
     intake: writer.intake,
   }
+}
+
+// The sheets that still have the example in them.
+pub fn found_in(pasted: Sheets) -> List<Sheet> {
+  Sheet.all.filter(sheet => pasted.text(sheet).starts_with(mark))
 }
 
 fn Writer.drive(edit self, route: Str, day: Int) {

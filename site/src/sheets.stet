@@ -29,4 +29,10 @@ pub fn Sheets.with_text(self, sheet: Sheet, text: Str) -> Sheets {
   }
 }
 
+pub fn Sheets.with_more(self, sheet: Sheet, more: Str) -> Sheets {
+  before = @text(sheet)
+  line_break = if before.is_empty() or before.ends_with("\n") { "" } else { "\n" }
+  @with_text(sheet, before + line_break + more.replace("\r\n", "\n").replace("\r", "\n"))
+}
+
 pub fn Sheets.records(self) -> Records { read_sheets(@dockets, @samples, @intake, @date_order) }

@@ -1,4 +1,5 @@
 // The settings that a clerk can adjust, in the order of the stages that use them.
+import json { Json }
 import ./records { Quality }
 
 pub type TankLiters = Int where 1 <= it <= 1_000_000, "Give a whole number from 1 to 1,000,000."
@@ -35,6 +36,8 @@ pub data Rules {
   // A route that runs through midnight needs its day to begin at some other hour.
   day_begins: HourOfDay = 0,
 }
+
+pub Rules is Json
 
 pub fn Rules.window(self) -> Duration { 1h * @window_hours }
 pub fn Rules.turnaround(self) -> Duration { 1h * @turnaround_hours }
