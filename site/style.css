@@ -41,3 +41,59 @@ html, body { background: var(--paper) }
 .stage-head hgroup { flex: 1 1 24rem }
 .stage-head h2 { font-family: var(--font-heading); font-size: 1.45rem }
 .stage-head select { width: auto }
+
+.stage { display: grid; grid-template-columns: minmax(0, 1fr); gap: 1rem; padding: 0 }
+.panel { display: grid; grid-template-columns: minmax(0, 1fr); gap: 0.75rem; padding: 1rem 1.15rem }
+.panel > *, .panel h3 { margin: 0 }
+.all-clear { color: var(--success) }
+
+/* The stages point on to one another, as arrows do. */
+.strip { display: grid; grid-template-columns: repeat(6, 1fr); gap: 0; border: 0; box-shadow: none; overflow: visible }
+
+.strip [role=tab] {
+  --point: 0.9rem;
+  display: grid;
+  justify-content: start;
+  justify-items: start;
+  gap: 0.05rem;
+  height: auto;
+  margin: 0 calc(4px - var(--point)) 0 0;
+  padding: 0.7rem 1rem 0.7rem 1.9rem;
+  border: 0;
+  border-radius: 0;
+  box-shadow: none;
+  background: light-dark(#ebe5d8, #292724);
+  color: var(--foreground);
+  font-weight: 400;
+  clip-path: polygon(0 0, calc(100% - var(--point)) 0, 100% 50%, calc(100% - var(--point)) 100%, 0 100%, var(--notch, var(--point)) 50%);
+  transition: background-color 120ms;
+}
+
+.strip [role=tab]:first-of-type { --notch: 0; padding-left: 1.1rem; border-radius: var(--radius) 0 0 var(--radius) }
+.strip [role=tab]:last-of-type { margin-right: 0 }
+.strip [role=tab]:hover { background: light-dark(#e1d9c8, #35322e) }
+.strip [role=tab][aria-selected=true] { color-scheme: dark; background: #174a72; color: white }
+.strip [role=tab]::after { content: none }
+.strip [role=tab]:focus-visible .strip-title { outline: 2px solid; outline-offset: 2px; border-radius: 2px }
+.strip-title { font-family: var(--font-heading); font-size: 1.15rem; font-weight: 700 }
+.strip-title i { margin-right: 0.4rem; font-weight: 400; opacity: 0.7 }
+.strip-note { font-size: 0.85rem; opacity: 0.75 }
+.strip-note.trouble { color: var(--destructive); font-weight: 600; opacity: 1 }
+.strip [aria-selected=true] .trouble { color: #ffd0c6 }
+
+.balance { display: flex; flex-wrap: wrap; gap: 0.75rem 1.25rem }
+.balance > div { position: relative; padding-left: 2rem }
+.balance > div:first-child { padding-left: 0 }
+.balance > div + div::before { content: "−"; position: absolute; bottom: 0; left: 0; font-size: 1.25rem; color: var(--muted-foreground) }
+.balance > div:last-child::before { content: "=" }
+.balance dt { font-size: 0.85rem; font-weight: 400; color: var(--muted-foreground) }
+.balance dd { margin: 0; font-size: 1.25rem; font-variant-numeric: tabular-nums }
+.balance > div:last-child dd { font-weight: 700; border-bottom: 3px double }
+
+@media (max-width: 56rem) {
+  .strip { grid-template-columns: repeat(3, minmax(0, 1fr)); gap: 4px }
+  .strip [role=tab]:nth-of-type(n) { margin: 0; padding: 0.5rem 0.6rem; border-radius: 8px; clip-path: none; font-size: 0.85rem }
+  .strip-title { font-size: 0.98rem }
+  .strip-title i { margin-right: 0.25rem }
+  .strip-note { font-size: 0.78rem }
+}

@@ -1,9 +1,13 @@
 import icons { Icon }
 import site
+import widgets/tabs
 import widgets/toasts
 import ./desk
 import ./example
+import ./navigation
 import ./views/paste { PasteStage }
+import ./views/statements { StatementsStage }
+import ./views/strip { StageStrip }
 
 const config = site.Config { base: "./" }
 
@@ -20,7 +24,13 @@ view Page() {
     </header>
     <main>
       <ExampleNotice/>
-      <PasteStage/>
+      <StageStrip/>
+      <tabs.Panel id="stages" class="stage">
+        match navigation.stage {
+          :statements => <StatementsStage/>
+          else => <PasteStage/>
+        }
+      </tabs.Panel>
     </main>
   </div>
   <toasts.ToastList/>

@@ -1,5 +1,8 @@
 // A very small co-op for the page tests, whose figures can be worked out by hand.
-import test_tabs { BrowserTab, open_tab }
+import json
+import test_tabs { BrowserTab, css, open_blank_tab, open_tab }
+import ./navigation { Stage }
+import ./sheets { Sheets }
 
 pub const dockets = """
   Collected,Route,Farm,Liters,Bottle
@@ -43,4 +46,22 @@ pub fn open_coop() -> BrowserTab {
   tab.type("Lab results", samples)
   tab.type("Factory intake", intake)
   tab
+}
+
+pub const all = Sheets { dockets, samples, intake }
+
+// Opens a stage with the sheets already saved.
+pub fn open_stage(stage: Stage, pasted: Sheets = all) -> BrowserTab {
+  tab = open_blank_tab()
+  tab.store(:local, "dockets.sheets", json.encode(pasted))
+  tab.visit("/?stage={stage.name}")
+  tab
+}
+
+pub fn go_to(tab: BrowserTab, stage: Stage) { tab.click(css("[data-stage={stage.name}]")) }
+
+// The body of the table in `within`, with bars between each row's cells.
+pub fn rows(tab: BrowserTab, within: Str) -> List<Text> {
+  cells = tab.texts(css("{within} tbody tr > *"))
+  cells.chunks(tab.count(css("{within} thead th"))).list().map(row => row.join(" | "))
 }

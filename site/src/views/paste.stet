@@ -9,18 +9,16 @@ import ../reading/cells { DateOrder }
 import ../reading/columns { Sheet }
 import ../reading/reader { Problem }
 import ../sheets { Sheets }
+import ./parts { StageHead }
 
 const max_problems_shown = 5
 const max_file_bytes = 5_000_000
 
 pub view PasteStage() {
-  <header class="stage-head">
-    <hgroup>
-      <h2>"Paste the month's records"</h2>
-      <p>
-        "Copy them from a spreadsheet, or drop a CSV file on a box. Nothing leaves this browser."
-      </p>
-    </hgroup>
+  <StageHead
+    title="Paste the month's records"
+    lead="Copy them from a spreadsheet, or drop a CSV file on a box. Nothing leaves this browser."
+  >
     <select
       aria-label="Order of dates"
       value={desk.sheets.date_order}
@@ -31,7 +29,7 @@ pub view PasteStage() {
     if example.found_in(desk.sheets).size < Sheet.all.size {
       <button on.click={load_example()}>"Load the example"</button>
     }
-  </header>
+  </StageHead>
   <div class="sheets">
     for sheet in Sheet.all { <SheetBox sheet={sheet}/> }
   </div>

@@ -1,0 +1,68 @@
+// Sentences that say why the join did what it did.
+import time
+import ./join/collections { Collection }
+import ./join/leftovers { Leftover }
+import ./join/records { Docket }
+import ./join/report { Report }
+import ./join/rules { Limits, Rules }
+import ./wording
+
+// Why a collection has no result of its own.
+pub fn gap(collection: Collection, report: Report) -> Text {
+  if collection.docket.bottle.is_empty() { return "No bottle" }
+  matched = collection.sample else return "No sample matched"
+  match report.samples[matched].quality {
+    some(found) => "Result out of range (fat {found.fat}, protein {found.protein})"
+    none => "Sample spoiled or unreadable"
+  }
+}
+
+// Where a collection's result came from.
+pub fn source(collection: Collection, report: Report) -> Text {
+  match collection.test {
+    :own(_) => "Tested"
+    :borrowed(_, lenders) => {
+      days = lenders.map(at => wording.day(time.date(report.collections[at].docket.at)))
+      "Borrowed from {days.join(", ")}"
+    }
+    :missing => "Untested"
+  }
+}
+
+pub fn leftover(unmatched: Leftover, report: Report) -> Text {
+  tested = report.samples[unmatched.sample].tested
+  match unmatched.reason {
+    :unknown_bottle => "No docket names this bottle."
+    :filled_later => "Every docket for this bottle is later than the test."
+    :too_old(at) => {
+      docket = report.dockets[at]
+      "Tested {wording.span(tested - docket.at)} after it was last filled, at {visit(docket)}."
+    }
+    :contested(last, rival) =>
+      "Two dockets name it: {visit(report.dockets[rival])} and {visit(report.dockets[last])}."
+    :tested_again(at) => "The milk from {visit(report.dockets[at])} had already been tested."
+    :docket_refused(at) => "Its docket, from {visit(report.dockets[at])}, was set aside."
+  }
+}
+
+pub fn visit(docket: Docket) -> Text { "{docket.farm} ({wording.when(docket.at)})" }
+
+pub fn borrowing(rules: Rules) -> Text {
+  days = rules.look_back_days.with_noun("day", "days")
+  results = if rules.result_count == 1 {
+    "latest result"
+  } else {
+    "latest {rules.result_count} results"
+  }
+
+  match rules.method {
+    :average => "A missing test takes the average, by volume, of the farm's {results} in the {days} before it."
+    :latest => "A missing test takes the farm's latest result in the {days} before it."
+    :lowest => "A missing test takes the lowest fat and the lowest protein of the farm's {results} in the {days} before it."
+    :never_borrow => "A missing test isn't filled."
+  }
+}
+
+pub fn limits(range: Limits) -> Text {
+  "{wording.tenths(range.low)} to {wording.tenths(range.high)}"
+}

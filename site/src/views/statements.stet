@@ -1,0 +1,124 @@
+// The month's statements, one row to a farm, with the sums that show that no liter was lost.
+import fields
+import extra/data_table { column }
+import ../desk
+import ../join/blending { blend }
+import ../join/records { Liters, Percent }
+import ../join/screening { verdict }
+import ../join/statements { Statement }
+import ../navigation
+import ../wording
+import ./parts { Figure, Listing, MonthPicker, NothingYet, StageHead }
+import ./unmatched { UnmatchedSamples }
+
+pub view StatementsStage() {
+  <StageHead
+    title={navigation.month.map(it => "Statements for {wording.month(it)}") else "Statements"}
+    lead="Fat and protein are weighted by each collection's liters."
+  >
+    <MonthPicker/>
+  </StageHead>
+  if navigation.statements.is_empty() {
+    <NothingYet message="There are no accepted collections to make statements from."/>
+  } else {
+    <Totals/>
+    <Farms/>
+    <Balance/>
+  }
+  <UnmatchedSamples/>
+}
+
+view Totals() {
+  live quality =
+    blend(navigation.statements.flat_map(it => it.collections.filter_map(each => each.portion())))
+
+  <dl class="stats totals">
+    <Figure label="Farms" value="{navigation.statements.size}"/>
+    <Figure label="Liters" value={wording.liters(navigation.statements.sum(it => it.liters))}/>
+    <Figure label="Fat" value={wording.percent(@quality?.fat)}/>
+    <Figure label="Protein" value={wording.percent(@quality?.protein)}/>
+  </dl>
+}
+
+data Row {
+  farm: Text,
+  liters: Liters,
+  fat: Percent?,
+  protein: Percent?,
+  tested: Int,
+  borrowed: Int,
+  untested: Int,
+}
+
+Row is fields.Fields
+
+fn row_for(statement: Statement) -> Row {
+  Row {
+    farm: statement.farm,
+    liters: statement.liters,
+    fat: statement.quality?.fat,
+    protein: statement.quality?.protein,
+    tested: statement.collections.count(it => it.test is :own(_)),
+    borrowed: statement.collections.count(it => it.test is :borrowed(_, _)),
+    untested: statement.collections.count(it => it.test is :missing),
+  }
+}
+
+view Farms() {
+  live columns = [
+    column("farm", "Farm"),
+    column("liters", "Liters"),
+    column("fat", "Fat %"),
+    column("protein", "Protein %"),
+    column("tested", "Tested"),
+    column("borrowed", "Borrowed"),
+    column("untested", "Untested"),
+  ]
+  live table = data_table.table(
+    navigation.statements.map(row_for),
+    row => row.farm,
+    @columns,
+    default_sort: "farm",
+  )
+
+  <section class="panel card farms">
+    <Listing table={@table} label="Statements">
+      view cell(row, field) {
+        match field {
+          "liters" => "{wording.liters(row.liters)}"
+          "borrowed" if row.borrowed > 0 => <span class="badge warning">"{row.borrowed}"</span>
+          "untested" if row.untested > 0 => <span class="badge danger">"{row.untested}"</span>
+          else => "{@table.cell_text(row, field)}"
+        }
+      }
+    </Listing>
+  </section>
+}
+
+// Each figure is added up from its own records, and none is found by subtracting the others.
+view Balance() {
+  report = desk.report
+  pasted = desk.records.dockets.sum(it => it.liters)
+  repeated = report.duplicates.sum(it => it.docket.liters)
+  refused = report.dockets.filter(it => verdict(it, report.rules) != :accepted).sum(it => it.liters)
+  elsewhere = report.statements.filter(it => it.month != navigation.month).sum(it => it.liters)
+
+  <section class="panel card">
+    <h3>"Every liter accounted for"</h3>
+    <dl class="balance">
+      <Figure label="On the dockets" value={wording.liters(pasted)}/>
+      <Figure label="Entered twice" value={wording.liters(repeated)}/>
+      <Figure label="Over the limit" value={wording.liters(refused)}/>
+      <Figure label="In other months" value={wording.liters(elsewhere)}/>
+      <Figure
+        label="On these statements"
+        value={wording.liters(navigation.statements.sum(it => it.liters))}
+      />
+    </dl>
+    if not desk.records.problems.is_empty() {
+      <p class="alert warning">
+        "{desk.records.problems.size.with_noun("pasted line", "pasted lines")} couldn't be read in full, so these figures may change once that's corrected."
+      </p>
+    }
+  </section>
+}

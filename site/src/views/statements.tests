@@ -1,0 +1,45 @@
+import test_tabs { css }
+import ../coop { open_stage, rows }
+import ../sheets { Sheets }
+
+with test_tabs
+
+// Ash's March: 3,000 L tested at 4.00 and 3.40, and then 1,000 L and 2,000 L that borrow
+// (1000 × 3.60 + 3000 × 4.00) / 4000 = 3.90 and (1000 × 3.00 + 3000 × 3.40) / 4000 = 3.30.
+// Birch has 500.5 L that were tested, and 700 L too long afterward to borrow.
+test "each farm's figures, and the month's, are weighted by volume" {
+  tab = open_stage(:statements)
+  expect tab.is_visible("Statements for March 2027")
+  expect rows(tab, ".farms")
+    == ["Ash | 6,000 | 3.95 | 3.35 | 1 | 2 | 0", "Birch | 1,200.5 | 5.00 | 3.80 | 1 | 0 | 1"]
+  expect tab.texts(css(".totals dd")) == ["2", "7,200.5", "4.03%", "3.38%"]
+  expect tab.texts(css(".balance dd")) == ["59,200.5", "1,000", "50,000", "1,000", "7,200.5"]
+}
+
+test "another month can be chosen" {
+  tab = open_stage(:statements)
+  tab.type("Month", "February 2027")
+  expect rows(tab, ".farms") == ["Ash | 1,000 | 3.60 | 3.00 | 1 | 0 | 0"]
+  expect tab.texts(css(".balance dd"))[3..] == ["7,200.5", "1,000"]
+}
+
+test "unmatched samples are listed with the statements" {
+  expect rows(open_stage(:statements), ".unmatched") == [
+    "2 Mar 15:10 | 4 | 5.10 | 3.90 | Its docket, from Birch (2 Mar 07:00), was set aside.",
+    "3 Mar 15:00 | 51 | 4.50 | 3.50 | No docket names this bottle.",
+  ]
+}
+
+test "the statements warn of a line that couldn't be read" {
+  warning = "1 pasted line couldn't be read in full"
+  expect not open_stage(:statements).screen().contains(warning)
+  expect open_stage(:statements, pasted: coop.all.with_more(:dockets, "oops"))
+    .screen()
+    .contains(warning)
+}
+
+test "with nothing pasted, the stage says so" {
+  tab = open_stage(:statements, pasted: Sheets {})
+  expect tab.is_visible("There are no accepted collections to make statements from.")
+  expect tab.is_visible("There are no unmatched samples.")
+}

@@ -1,0 +1,52 @@
+// The list of samples that no collection was matched with.
+import fields
+import extra/data_table { column }
+import ../desk
+import ../explaining
+import ../join/records { Percent }
+import ../wording
+import ./parts { Listing }
+
+data Row { line: Int, tested: Moment, bottle: Text, fat: Percent?, protein: Percent?, why: Text }
+Row is fields.Fields
+
+pub view UnmatchedSamples() {
+  live rows = desk.unmatched.map(leftover => {
+    sample = desk.report.samples[leftover.sample]
+    Row {
+      line: sample.line,
+      tested: sample.tested,
+      bottle: sample.bottle,
+      fat: sample.quality?.fat,
+      protein: sample.quality?.protein,
+      why: explaining.leftover(leftover, desk.report),
+    }
+  })
+
+  live columns = [
+    column("tested", "Tested"),
+    column("bottle", "Bottle"),
+    column("fat", "Fat %"),
+    column("protein", "Protein %"),
+    column("why", "Why it's unmatched", cell_class: "wrap"),
+  ]
+  live table = data_table.table(@rows, row => "{row.line}", @columns, default_sort: "tested")
+
+  <section class="panel card unmatched">
+    <hgroup>
+      <h3>"Unmatched samples"</h3><p>"None of these is on a statement, in any month."</p>
+    </hgroup>
+    if @rows.is_empty() {
+      <p class="all-clear">"There are no unmatched samples."</p>
+    } else {
+      <Listing table={@table} label="Unmatched samples">
+        view cell(row, field) {
+          match field {
+            "tested" => "{wording.when(row.tested)}"
+            else => "{@table.cell_text(row, field)}"
+          }
+        }
+      </Listing>
+    }
+  </section>
+}
