@@ -5,6 +5,7 @@ import ./join/leftovers { Leftover }
 import ./join/records { Docket }
 import ./join/report { Report }
 import ./join/rules { Limits, Rules }
+import ./join/statements { Statement }
 import ./wording
 
 // Why a collection has no result of its own.
@@ -61,6 +62,13 @@ pub fn borrowing(rules: Rules) -> Text {
     :lowest => "A missing test takes the lowest fat and the lowest protein of the farm's {results} in the {days} before it."
     :never_borrow => "A missing test isn't filled."
   }
+}
+
+pub fn small_print(statement: Statement, rules: Rules) -> Text {
+  untested = statement.collections.filter(it => it.test is :missing).sum(it => it.docket.liters)
+  text = "Fat and protein are weighted by liters. {borrowing(rules)}"
+  if untested == 0 { return text }
+  "{text} The {wording.liters(untested)} untested liters are in the total, but not in the fat or the protein."
 }
 
 pub fn limits(range: Limits) -> Text {

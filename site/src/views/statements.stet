@@ -1,5 +1,6 @@
 // The month's statements, one row to a farm, with the sums that show that no liter was lost.
 import fields
+import icons { Icon }
 import extra/data_table { column }
 import ../desk
 import ../join/blending { blend }
@@ -8,24 +9,39 @@ import ../join/screening { verdict }
 import ../join/statements { Statement }
 import ../navigation
 import ../wording
+import ./paper { Papers }
 import ./parts { Figure, Listing, MonthPicker, NothingYet, StageHead }
 import ./unmatched { UnmatchedSamples }
 
 pub view StatementsStage() {
+  var open_farms = Set<Text>()
+  live opened = navigation.statements.filter(it => @open_farms.has(it.farm))
+
   <StageHead
     title={navigation.month.map(it => "Statements for {wording.month(it)}") else "Statements"}
-    lead="Fat and protein are weighted by each collection's liters."
+    lead="Fat and protein are weighted by each collection's liters. Choose a farm to see its statement."
   >
     <MonthPicker/>
+    if not navigation.statements.is_empty() {
+      <button
+        class="primary"
+        on.click={@open_farms = Set.of(navigation.statements.map(it => it.farm))}
+      >
+        <Icon name={icons.printer}/>"Open all to print"
+      </button>
+    }
   </StageHead>
   if navigation.statements.is_empty() {
     <NothingYet message="There are no accepted collections to make statements from."/>
   } else {
     <Totals/>
-    <Farms/>
+    <Farms on.open={@open_farms = Set.of([value])}/>
     <Balance/>
   }
   <UnmatchedSamples/>
+  if not @opened.is_empty() {
+    <Papers statements={@opened} on.close={@open_farms = Set()}/>
+  }
 }
 
 view Totals() {
@@ -64,7 +80,7 @@ fn row_for(statement: Statement) -> Row {
   }
 }
 
-view Farms() {
+view Farms(on.open: Text) {
   live columns = [
     column("farm", "Farm"),
     column("liters", "Liters"),
@@ -85,6 +101,7 @@ view Farms() {
     <Listing table={@table} label="Statements">
       view cell(row, field) {
         match field {
+          "farm" => <button class="link" on.click={on.open(row.farm)}>{row.farm}</button>
           "liters" => "{wording.liters(row.liters)}"
           "borrowed" if row.borrowed > 0 => <span class="badge warning">"{row.borrowed}"</span>
           "untested" if row.untested > 0 => <span class="badge danger">"{row.untested}"</span>

@@ -1,0 +1,30 @@
+.papers { width: min(54rem, 100vw - 1rem); max-width: none }
+.paper-tools { position: sticky; top: 0; z-index: 1; display: flex; justify-content: end; gap: 0.5rem; height: 0; margin: 0 }
+
+.paper { display: grid; grid-template-columns: minmax(0, 1fr); gap: 0.9rem; margin: 0 }
+.paper > * { margin: 0 }
+.paper + .paper { margin-top: 2.5rem; padding-top: 2rem; border-top: 3px double var(--border); break-before: page }
+.paper h2 { font-family: var(--font-heading); font-size: 1.7rem }
+.trends { display: flex; flex-wrap: wrap; gap: 0.5rem 1.5rem }
+
+table { width: 100%; font-size: 0.88rem }
+th, td { height: auto; padding: 0.2rem 0.5rem }
+td:not(:last-child) { white-space: nowrap }
+th:last-child, td:last-child { padding-left: 1.5rem }
+.borrowed { background: var(--warning-soft); font-style: italic }
+.untested { background: var(--destructive-soft) }
+.small-print { font-size: 0.82rem; color: var(--muted-foreground) }
+
+@media screen and (max-width: 40rem) {
+  .paper-tools { height: auto; margin-bottom: 0.5rem }
+  table { font-size: 0.75rem }
+  th, td, th:last-child, td:last-child { padding-inline: 0.2rem }
+  td:first-child { white-space: normal }
+}
+
+@media print {
+  .paper-tools { display: none }
+  .paper + .paper { margin: 0; padding: 0; border: 0 }
+  table { font-size: 8.5pt }
+  th, td { padding-block: 1pt }
+}

@@ -1,0 +1,44 @@
+import test_tabs { css }
+import ../coop { open_stage, rows }
+
+with test_tabs
+
+test "a statement marks each borrowed result, and says where it's from and why" {
+  tab = open_stage(:statements)
+  tab.click("Ash")
+  expect tab.texts(css(".paper dd")) == ["6,000", "3.95%", "3.35%"]
+  expect rows(tab, ".paper") == [
+    "1 Mar 06:00 | 2 | 3,000 | 4.00% | 3.40% | Tested",
+    "2 Mar 06:00 | 3 | 1,000 | 3.90% | 3.30% | Borrowed from 28 Feb, 1 Mar · Sample spoiled or unreadable",
+    "3 Mar 06:00 | 15 | 2,000 | 3.90% | 3.30% | Borrowed from 28 Feb, 1 Mar · No sample matched",
+  ]
+  tab.click("Close")
+  expect tab.count(css(".paper")) == 0
+}
+
+test "a statement says how its untested liters were counted" {
+  tab = open_stage(:statements)
+  tab.click("Birch")
+  expect rows(tab, ".paper")[1] == "20 Mar 07:00 |  | 700 | — | — | Untested · No bottle"
+  expect tab.has_text(css(".small-print"), "The 700 untested liters are in the total")
+}
+
+test "the drawings put each result on its scale, and ring the borrowed ones" {
+  tab = open_stage(:statements)
+  tab.click("Ash")
+  expect tab.texts(css(".trend-fat .level")) == ["3.80", "4.10"]
+  expect tab.texts(css(".trend-protein .level")) == ["3.20", "3.50"]
+
+  // The scale is 84 high from 92, so 4.00 is two thirds of the way up it and 3.95 is half.
+  expect tab.attribute(css(".trend-fat circle:not(.borrowed)"), "cy") == "36"
+  expect tab.attribute(css(".trend-fat .average"), "y1") == "50"
+  expect tab.count(css(".trend-fat circle.borrowed[cy='64']")) == 2
+}
+
+test "all of the month's statements open together" {
+  tab = open_stage(:statements)
+  tab.click("Open all to print")
+  expect tab.texts(css(".paper h2")) == ["Ash", "Birch"]
+  tab.press("escape")
+  expect tab.count(css(".paper")) == 0
+}
