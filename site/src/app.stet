@@ -5,6 +5,7 @@ import widgets/toasts
 import ./desk
 import ./example
 import ./navigation
+import ./views/correction { CorrectionDialog }
 import ./views/paste { PasteStage }
 import ./views/statements { StatementsStage }
 import ./views/strip { StageStrip }
@@ -33,6 +34,7 @@ view Page() {
       </tabs.Panel>
     </main>
   </div>
+  <CorrectionDialog/>
   <toasts.ToastList/>
 }
 

@@ -9,6 +9,7 @@ import ../reading/cells { DateOrder }
 import ../reading/columns { Sheet }
 import ../reading/reader { Problem }
 import ../sheets { Sheets }
+import ./correction { CorrectButton }
 import ./parts { StageHead }
 
 const max_problems_shown = 5
@@ -98,7 +99,10 @@ view Problems(problems: [Problem]) {
   if problems.is_empty() { return }
   <ul class="problems">
     for problem in problems.first_items(max_problems_shown) key problem.line {
-      <li><span><strong>"Line {problem.line}: "</strong>{problem.message}</span></li>
+      <li>
+        <span><strong>"Line {problem.line}: "</strong>{problem.message}</span>
+        <CorrectButton sheet={problem.sheet} line={problem.line}/>
+      </li>
     }
     if problems.size > max_problems_shown {
       <li>"{problems.size - max_problems_shown} more after these."</li>

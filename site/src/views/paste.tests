@@ -6,7 +6,7 @@ with test_tabs
 test "lines that won't read are listed under their own box" {
   tab = open_empty()
   tab.type("Factory intake", "2027-03-01,North,100\n2027-03-02,North,lots")
-  expect tab.texts(css(".sheet-intake li")) == ["Line 2: “lots” isn't a number of liters."]
+  expect tab.texts(css(".sheet-intake li span")) == ["Line 2: “lots” isn't a number of liters."]
   tab.type("Dockets", "x\n".repeat(8))
   expect tab.texts(css(".sheet-dockets li"))[5] == "3 more after these."
 }

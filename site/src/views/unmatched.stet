@@ -5,6 +5,7 @@ import ../desk
 import ../explaining
 import ../join/records { Percent }
 import ../wording
+import ./correction { CorrectButton }
 import ./parts { Listing }
 
 data Row { line: Int, tested: Moment, bottle: Text, fat: Percent?, protein: Percent?, why: Text }
@@ -29,6 +30,7 @@ pub view UnmatchedSamples() {
     column("fat", "Fat %"),
     column("protein", "Protein %"),
     column("why", "Why it's unmatched", cell_class: "wrap"),
+    data_table.actions_column("Correct", width: 96),
   ]
   live table = data_table.table(@rows, row => "{row.line}", @columns, default_sort: "tested")
 
@@ -43,6 +45,7 @@ pub view UnmatchedSamples() {
         view cell(row, field) {
           match field {
             "tested" => "{wording.when(row.tested)}"
+            "actions" => <CorrectButton sheet={:samples} line={row.line}/>
             else => "{@table.cell_text(row, field)}"
           }
         }
