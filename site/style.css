@@ -81,6 +81,13 @@ html, body { background: var(--paper) }
 .strip-note.trouble { color: var(--destructive); font-weight: 600; opacity: 1 }
 .strip [aria-selected=true] .trouble { color: #ffd0c6 }
 
+.rule-bar { display: flex; flex-wrap: wrap; align-items: center; gap: 0.75rem 1.75rem; padding: 0.8rem 1.15rem }
+.rule-bar > button { margin-left: auto }
+.dial { display: grid; flex: 1 1 11rem; gap: 0.3rem; max-width: 19rem; margin: 0; font-size: 0.9rem; font-weight: 400 }
+.dial > span { display: flex; justify-content: space-between; gap: 0.5rem; white-space: nowrap }
+.dial strong { color: var(--primary-text); font-variant-numeric: tabular-nums }
+.dial.off { opacity: 0.5 }
+
 .balance { display: flex; flex-wrap: wrap; gap: 0.75rem 1.25rem }
 .balance > div { position: relative; padding-left: 2rem }
 .balance > div:first-child { padding-left: 0 }

@@ -5,6 +5,7 @@ import widgets/toasts
 import ./desk
 import ./example
 import ./navigation
+import ./views/check { CheckStage }
 import ./views/correction { CorrectionDialog }
 import ./views/paste { PasteStage }
 import ./views/statements { StatementsStage }
@@ -28,6 +29,7 @@ view Page() {
       <StageStrip/>
       <tabs.Panel id="stages" class="stage">
         match navigation.stage {
+          :check => <CheckStage/>
           :statements => <StatementsStage/>
           else => <PasteStage/>
         }

@@ -1,0 +1,98 @@
+// The dockets, as accepted or set aside.
+import fields
+import extra/data_table { column }
+import ../desk
+import ../join/records { Docket, Liters }
+import ../join/rules { Rules, TankLiters }
+import ../join/screening { verdict }
+import ../wording
+import ./correction { CorrectButton }
+import ./dials { RuleBar }
+import ./parts { Listing, NothingYet, StageHead }
+
+data Row { line: Int, at: Moment, farm: Text, route: Text, liters: Liters, bottle: Text, why: Text }
+Row is fields.Fields
+
+fn row_for(docket: Docket, why: Str) -> Row {
+  Docket { line, at, farm, route, liters, bottle } = docket
+  Row { line, at, farm, route, liters, bottle, why }
+}
+
+live set_aside = desk.report.duplicates.map(
+  it => row_for(it.docket, "Repeats line {it.first_line}")
+)
+  + desk.report.dockets.filter_map(docket => match verdict(docket, desk.rules) {
+    :accepted => none
+    :no_liters => row_for(docket, "Has no liters")
+    :too_large => row_for(docket, "Over {desk.rules.largest_collection.with_commas()} L")
+  })
+
+pub view CheckStage() {
+  <StageHead
+    title="Check the dockets"
+    lead="A docket is accepted unless it repeats another, has no liters, or has more than a farm could give."
+  />
+  <RuleBar usual={Rules { ..desk.rules, largest_collection: Rules {}.largest_collection }}>
+    <LargestCollection/>
+  </RuleBar>
+  if desk.records.dockets.is_empty() {
+    <NothingYet message="There are no dockets to check."/>
+    return
+  }
+  <section class="panel card set-aside">
+    <h3>"Set aside"</h3>
+    if @set_aside.is_empty() {
+      <p class="all-clear">"Every docket was accepted."</p>
+    } else {
+      <Dockets label="Dockets set aside" rows={@set_aside} has_reasons={true}/>
+    }
+  </section>
+  if not desk.report.collections.is_empty() {
+    <section class="panel card accepted">
+      <h3>"Accepted"</h3>
+      <Dockets
+        label="Accepted dockets"
+        rows={desk.report.collections.map(it => row_for(it.docket, ""))}
+        has_reasons={false}
+      />
+    </section>
+  }
+}
+
+view LargestCollection() {
+  live liters: TankLiters = desk.rules.largest_collection
+
+  <label class="dial">
+    <span>"Largest collection, in liters"</span>
+    <input
+      inputmode="numeric"
+      value={@liters}
+      on.change={desk.set_rules(Rules { ..desk.rules, largest_collection: value })}
+    />
+  </label>
+}
+
+view Dockets(label: Str, rows: List<Row>, has_reasons: Bool) {
+  live columns = [
+    column("line", "Line"),
+    column("at", "Collected"),
+    column("farm", "Farm"),
+    column("route", "Route"),
+    column("liters", "Liters"),
+    column("bottle", "Bottle"),
+    column("why", "Why"),
+    data_table.actions_column("Correct", width: 96),
+  ].filter(it => has_reasons or it.field != "why")
+  live table = data_table.table(rows, row => "{row.line}", @columns, default_sort: "line")
+
+  <Listing table={@table} label={label}>
+    view cell(row, field) {
+      match field {
+        "at" => "{wording.when(row.at)}"
+        "liters" => "{wording.liters(row.liters)}"
+        "actions" => <CorrectButton sheet={:dockets} line={row.line}/>
+        else => "{@table.cell_text(row, field)}"
+      }
+    }
+  </Listing>
+}

@@ -1,0 +1,41 @@
+import test_tabs { css }
+import ../coop { open_stage, rows }
+import ../sheets { Sheets }
+
+with test_tabs
+
+test "each docket is listed once, as accepted or with why it isn't" {
+  tab = open_stage(:check, pasted: coop.all.with_more(:dockets, "2027-03-21 07:00,South,Birch,0,"))
+  expect rows(tab, ".set-aside") == [
+    "6 | 2 Mar 06:00 | Ash | North | 1,000 | 3 | Repeats line 5 | Correct",
+    "7 | 2 Mar 07:00 | Birch | North | 50,000 | 4 | Over 15,000 L | Correct",
+    "10 | 21 Mar 07:00 | Birch | South | 0 |  | Has no liters | Correct",
+  ]
+  expect rows(tab, ".accepted").map(row => Text(row.cut(' ').0)) == ["2", "3", "4", "5", "8", "9"]
+}
+
+test "raising the limit accepts a large docket, until the rule is reset" {
+  tab = open_stage(:check)
+  tab.type("Largest collection, in liters", "50000")
+  tab.press("enter")
+  tab.reload()
+  expect tab.texts(css(".strip-done"))[5] == "58,200.5 L"
+  tab.click("Reset")
+  expect tab.value("Largest collection, in liters") == "15000" and tab.is_disabled("Reset")
+  expect tab.texts(css(".strip-done"))[5] == "8,200.5 L"
+}
+
+test "a limit that makes no sense isn't used" {
+  tab = open_stage(:check)
+  for typed in ["0", "lots", ""] {
+    tab.type("Largest collection, in liters", typed)
+    tab.press("tab")
+    expect tab.texts(css(".strip-done"))[1] == "6 accepted" and tab.is_disabled("Undo")
+  }
+}
+
+test "with no dockets, the stage leads back to the sheets" {
+  tab = open_stage(:check, pasted: Sheets {})
+  tab.click("Go to the sheets")
+  expect tab.is_visible("Paste the month's records")
+}
