@@ -7,6 +7,7 @@ import ./example
 import ./navigation
 import ./views/check { CheckStage }
 import ./views/correction { CorrectionDialog }
+import ./views/pair { PairStage }
 import ./views/paste { PasteStage }
 import ./views/statements { StatementsStage }
 import ./views/strip { StageStrip }
@@ -30,6 +31,7 @@ view Page() {
       <tabs.Panel id="stages" class="stage">
         match navigation.stage {
           :check => <CheckStage/>
+          :pair => <PairStage/>
           :statements => <StatementsStage/>
           else => <PasteStage/>
         }

@@ -11,3 +11,27 @@ pub view RuleBar(usual: Rules, children: view()) {
     </button>
   </section>
 }
+
+pub view Dial(
+  label: Str,
+  shown: Str,
+  setting: Int,
+  low: Int,
+  high: Int,
+  is_off: Bool = false,
+  on.turn: Int,
+) {
+  <label class="dial" class.off={is_off}>
+    <span>{label} <strong>{shown}</strong></span>
+    <input
+      type="range"
+      aria-label={label}
+      aria-valuetext={shown}
+      min={low}
+      max={high}
+      disabled={is_off}
+      value={setting}
+      on.input={on.turn(value)}
+    />
+  </label>
+}

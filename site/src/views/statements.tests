@@ -26,7 +26,7 @@ test "another month can be chosen" {
 test "unmatched samples are listed with the statements" {
   expect rows(open_stage(:statements), ".unmatched") == [
     "2 Mar 15:10 | 4 | 5.10 | 3.90 | Its docket, from Birch (2 Mar 07:00), was set aside. | Correct",
-    "3 Mar 15:00 | 51 | 4.50 | 3.50 | No docket names this bottle. | Correct",
+    "3 Mar 15:00 | 51 | 4.50 | 3.50 | No docket names this bottle. Bottle 15, from Ash (3 Mar 06:00), has no sample. Is this it? | Correct",
   ]
 }
 

@@ -3,18 +3,29 @@ import fields
 import extra/data_table { column }
 import ../desk
 import ../explaining
+import ../hints { likely_docket }
 import ../join/records { Percent }
 import ../wording
 import ./correction { CorrectButton }
 import ./parts { Listing }
 
-data Row { line: Int, tested: Moment, bottle: Text, fat: Percent?, protein: Percent?, why: Text }
+data Row {
+  sample: Size,
+  line: Int,
+  tested: Moment,
+  bottle: Text,
+  fat: Percent?,
+  protein: Percent?,
+  why: Text,
+}
+
 Row is fields.Fields
 
 pub view UnmatchedSamples() {
   live rows = desk.unmatched.map(leftover => {
     sample = desk.report.samples[leftover.sample]
     Row {
+      sample: leftover.sample,
       line: sample.line,
       tested: sample.tested,
       bottle: sample.bottle,
@@ -45,6 +56,10 @@ pub view UnmatchedSamples() {
         view cell(row, field) {
           match field {
             "tested" => "{wording.when(row.tested)}"
+            "why" => {
+              "{row.why}"
+              <Hint sample={row.sample}/>
+            }
             "actions" => <CorrectButton sheet={:samples} line={row.line}/>
             else => "{@table.cell_text(row, field)}"
           }
@@ -52,4 +67,12 @@ pub view UnmatchedSamples() {
       </Listing>
     }
   </section>
+}
+
+view Hint(sample: Size) {
+  docket = likely_docket(desk.report.samples.get(sample) else return, desk.report) else return
+
+  <span class="hint">
+    " Bottle {docket.bottle}, from {explaining.visit(docket)}, has no sample. Is this it?"
+  </span>
 }

@@ -1,0 +1,17 @@
+import ./join/fixtures { docket, sample }
+import ./join/report { join }
+import ./join/rules { Rules }
+
+expect is_one_slip_apart("417", each("471", "147", "418", "517"))
+expect not is_one_slip_apart("417", each("417", "714", "428", "41", ""))
+
+fn guess(dockets: [Docket], others: [Sample] = []) -> Text? {
+  likely_docket(sample(60, "471"), join(dockets, others, Rules {})).map(it => copy it.farm)
+}
+
+test "a docket is only suggested if it's the one that fits" {
+  expect guess([docket(54, "Ash", "417")]) == "Ash"
+  expect guess([docket(each(11, 61), "Ash", "417")]) is none
+  expect guess([docket(54, "Ash", "417")], others: [sample(59, "417")]) is none
+  expect guess([docket(54, "Ash", "417"), docket(55, "Birch", "472")]) is none
+}

@@ -1,0 +1,47 @@
+// The rules for pairing, and what came of them.
+import ../desk
+import ../join/rules { Rules }
+import ./dials { Dial, RuleBar }
+import ./parts { NothingYet, StageHead }
+import ./unmatched { UnmatchedSamples }
+
+const usual = Rules {}
+
+pub view PairStage() {
+  <StageHead
+    title="Pair samples with dockets"
+    lead="A sample belongs to the last docket that named its bottle before the test. If two name it within the turnaround, neither gets it."
+  />
+  <RuleBar
+    usual={Rules {
+      ..desk.rules,
+      window_hours: usual.window_hours,
+      turnaround_hours: usual.turnaround_hours,
+    }}
+  >
+    <Dial
+      label="Tested within"
+      shown="{desk.rules.window_hours} h"
+      setting={desk.rules.window_hours}
+      low={1}
+      high={168}
+      on.turn={desk.set_rules(Rules { ..desk.rules, window_hours: value }, control: "window")}
+    />
+    <Dial
+      label="Bottle turnaround"
+      shown="{desk.rules.turnaround_hours} h"
+      setting={desk.rules.turnaround_hours}
+      low={0}
+      high={24}
+      on.turn={desk.set_rules(
+        Rules { ..desk.rules, turnaround_hours: value },
+        control: "turnaround",
+      )}
+    />
+  </RuleBar>
+  if desk.report.samples.is_empty() {
+    <NothingYet message="There are no lab results to pair."/>
+  } else {
+    <UnmatchedSamples/>
+  }
+}

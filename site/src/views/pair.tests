@@ -1,0 +1,37 @@
+import test_tabs { css }
+import ../coop { open_stage, rows }
+
+with test_tabs
+
+fn reasons(tab: test_tabs.BrowserTab) -> List<Text> { tab.texts(css(".unmatched td.wrap")) }
+
+test "a narrower window leaves late samples unmatched, and a drag is one step to undo" {
+  tab = open_stage(:pair)
+  tab.type("Tested within", "9")
+  expect tab.texts(css(".strip-done"))[2] == "4 matched"
+  tab.type("Tested within", "8")
+  expect tab.texts(css(".strip-done"))[2] == "0 matched"
+  expect reasons(tab)[2] == "Tested 8 h 10 min after it was last filled, at Birch (1 Mar 07:00)."
+  tab.click("Undo")
+  expect tab.value("Tested within") == "48" and tab.is_disabled("Undo")
+}
+
+test "a bottle that comes round too soon is matched once the turnaround is shortened" {
+  tab = open_stage(
+    :pair,
+    pasted: coop.all.with_more(:dockets, "2027-03-01 09:00,South,Cedar,800,2"),
+  )
+  expect reasons(tab)[0] == "Two dockets name it: Ash (1 Mar 06:00) and Cedar (1 Mar 09:00)."
+  tab.type("Bottle turnaround", "3")
+  expect reasons(tab).size == 2
+  tab.click("Reset")
+  expect reasons(tab).size == 3
+}
+
+test "a test before any filling, and a second test, are explained" {
+  more = "2027-02-28 05:59,1,4,3,\n2027-02-28 16:00,1,4,3,"
+  expect reasons(open_stage(:pair, pasted: coop.all.with_more(:samples, more)))[..2] == [
+    "Every docket for this bottle is later than the test.",
+    "The milk from Ash (28 Feb 06:00) had already been tested.",
+  ]
+}

@@ -1,0 +1,1 @@
+.hint { display: block; color: var(--primary-text) }
