@@ -81,6 +81,10 @@ html, body { background: var(--paper) }
 .strip-note.trouble { color: var(--destructive); font-weight: 600; opacity: 1 }
 .strip [aria-selected=true] .trouble { color: #ffd0c6 }
 
+.scroller { overflow-x: auto }
+.legend { display: flex; flex-wrap: wrap; gap: 0.3rem 1.1rem; margin: 0; padding: 0; list-style: none; font-size: 0.85rem; color: var(--muted-foreground) }
+.legend li { display: flex; align-items: center; gap: 0.45rem; margin: 0 }
+
 .rule-bar { display: flex; flex-wrap: wrap; align-items: center; gap: 0.75rem 1.75rem; padding: 0.8rem 1.15rem }
 .rule-bar > button { margin-left: auto }
 .dial { display: grid; flex: 1 1 11rem; gap: 0.3rem; max-width: 19rem; margin: 0; font-size: 0.9rem; font-weight: 400 }

@@ -2,6 +2,7 @@ import icons { Icon }
 import site
 import widgets/tabs
 import widgets/toasts
+import widgets/tooltips
 import ./desk
 import ./example
 import ./navigation
@@ -40,6 +41,7 @@ view Page() {
   </div>
   <CorrectionDialog/>
   <toasts.ToastList/>
+  <tooltips.Tooltips delay={100ms}/>
 }
 
 // This stays up for as long as any made-up record could reach a statement.

@@ -1,8 +1,10 @@
 // The rules for pairing, and what came of them.
 import ../desk
 import ../join/rules { Rules }
+import ../navigation
+import ./bottles { Bottles }
 import ./dials { Dial, RuleBar }
-import ./parts { NothingYet, StageHead }
+import ./parts { MonthPicker, NothingYet, StageHead }
 import ./unmatched { UnmatchedSamples }
 
 const usual = Rules {}
@@ -11,7 +13,9 @@ pub view PairStage() {
   <StageHead
     title="Pair samples with dockets"
     lead="A sample belongs to the last docket that named its bottle before the test. If two name it within the turnaround, neither gets it."
-  />
+  >
+    <MonthPicker/>
+  </StageHead>
   <RuleBar
     usual={Rules {
       ..desk.rules,
@@ -42,6 +46,7 @@ pub view PairStage() {
   if desk.report.samples.is_empty() {
     <NothingYet message="There are no lab results to pair."/>
   } else {
+    if navigation.month is some(month) { <Bottles month={month}/> }
     <UnmatchedSamples/>
   }
 }

@@ -1,0 +1,43 @@
+import test_tabs { css }
+import ../coop { open_stage }
+
+with test_tabs
+
+test "the bottles with unmatched samples lead, and each mark is of its kind" {
+  tab = open_stage(:pair)
+  expect tab.texts(css("[data-bottle] b")) == ["4", "51", "1", "2", "3", "15"]
+  for mark in [
+    "'51'] .unmatched",
+    "'3'] .spoiled",
+    "'15'] .never_tested",
+    "'1'] .filled",
+    "'1'] .tested",
+  ] {
+    expect tab.count(css("[data-bottle={mark}")) == 1
+  }
+
+  expect tab.attribute(css("[data-bottle='2'] .tested"), "data-tip")
+    == "1 Mar 15:00. Fat 4.00%, protein 3.40%."
+}
+
+test "marks and windows are drawn to the scale of the days" {
+  tab = open_stage(:pair)
+  track = tab.bounding_box(css("[data-bottle='3'] .track"))
+  window = tab.bounding_box(css("[data-bottle='3'] .window"))
+  thread = tab.bounding_box(css("[data-bottle='3'] .thread"))
+  hour = track.width / (34.0 * 24.0)
+  expect (window.x - track.x - 30.0 * hour).abs() <= 1.0
+  expect (window.width - 48.0 * hour).abs() <= 1.0
+  expect (thread.width - 9.0 * hour).abs() <= 1.0
+}
+
+test "a bottle can be found, and a mark opens its own line" {
+  tab = open_stage(:pair)
+  tab.type("Find a bottle", "015")
+  expect tab.texts(css("[data-bottle] b")) == ["15"]
+  tab.click(css("[data-bottle] .mark"))
+  expect tab.is_visible("Dockets, line 8")
+  tab.click("Cancel")
+  tab.type("Find a bottle", "99")
+  expect tab.is_visible("No such bottle was used this month.")
+}
