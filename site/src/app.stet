@@ -8,6 +8,7 @@ import ./example
 import ./navigation
 import ./views/check { CheckStage }
 import ./views/correction { CorrectionDialog }
+import ./views/fill { FillStage }
 import ./views/pair { PairStage }
 import ./views/paste { PasteStage }
 import ./views/statements { StatementsStage }
@@ -33,6 +34,7 @@ view Page() {
         match navigation.stage {
           :check => <CheckStage/>
           :pair => <PairStage/>
+          :fill => <FillStage/>
           :statements => <StatementsStage/>
           else => <PasteStage/>
         }

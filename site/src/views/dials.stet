@@ -1,6 +1,8 @@
 // The controls for the rules. Each stage has its own at its top, beside what they change.
+import widgets/range_slider { Range, Slider }
 import ../desk
-import ../join/rules { Rules }
+import ../explaining
+import ../join/rules { Limits, Rules }
 
 // `usual` is the present rules with this stage's put back as they were at first.
 pub view RuleBar(usual: Rules, children: view()) {
@@ -34,4 +36,28 @@ pub view Dial(
       on.input={on.turn(value)}
     />
   </label>
+}
+
+pub view LimitsDial(label: Str, limits: Limits, on.turn: Limits) {
+  live saved = Range { low: limits.low, high: max(limits.low, limits.high) }
+  var range = @saved
+
+  // The slider needs a var of its own, which has to follow Reset, Undo and other tabs.
+  task follow_saved {
+    restart on @saved
+
+    @range = @saved
+  }
+
+  <div class="dial" on.input={on.turn(Limits { low: @range.low, high: @range.high })}>
+    <span>{label} <strong>{explaining.limits(limits)}</strong></span>
+    <Slider
+      aria-label={label}
+      low_label="{label} from"
+      high_label="{label} to"
+      min={0}
+      max={120}
+      value={edit @range}
+    />
+  </div>
 }
