@@ -45,6 +45,8 @@ html, body { background: var(--paper) }
 .stage { display: grid; grid-template-columns: minmax(0, 1fr); gap: 1rem; padding: 0 }
 .panel { display: grid; grid-template-columns: minmax(0, 1fr); gap: 0.75rem; padding: 1rem 1.15rem }
 .panel > *, .panel h3 { margin: 0 }
+.panel > :is(header, footer) { display: flex; flex-wrap: wrap; align-items: center; justify-content: space-between; gap: 0.5rem 1rem }
+.panel > header input { width: 11rem }
 .all-clear { color: var(--success) }
 
 /* The stages point on to one another, as arrows do. */

@@ -6,12 +6,12 @@ import ./join/report { Report }
 import ./reading/columns { Sheet }
 import ./wording
 
-pub table Kind  | label: Str           | sheet: Sheet {
-  filled        | "Filled at a farm"   | :dockets
-  never_tested  | "Filled, no sample"  | :dockets
-  tested        | "Tested"             | :samples
-  spoiled       | "Spoiled"            | :samples
-  unmatched     | "Unmatched sample"   | :samples
+pub table Kind | label: Str          | sheet: Sheet {
+  filled       | "Filled at a farm"  | :dockets
+  never_tested | "Filled, no sample" | :dockets
+  tested       | "Tested"            | :samples
+  spoiled      | "Spoiled"           | :samples
+  unmatched    | "Unmatched sample"  | :samples
 }
 
 pub data Mark { kind: Kind, place: F64, line: Int, tip: Text }
@@ -51,7 +51,9 @@ pub fn lanes(report: Report, unmatched: [Leftover], axis: Axis) -> List<Lane> {
 
   by_bottle.values()
     .filter(lane => not lane.marks.is_empty())
-    .sorted_by(lane => (not lane.marks.any(it => it.kind == :unmatched), lane.bottle.size, lane.bottle[..]))
+    .sorted_by(
+      lane => (not lane.marks.any(it => it.kind == :unmatched), lane.bottle.size, lane.bottle[..])
+    )
 }
 
 fn Lane.add_filling(edit self, position: Size, report: Report, axis: Axis) {
@@ -79,5 +81,10 @@ fn Lane.add_test(edit self, position: Size, stray: Leftover?, report: Report, ax
     (Kind.spoiled, "Spoiled or unreadable.")
   }
 
-  @marks.push(Mark { kind, place, line: sample.line, tip: "{wording.when(sample.tested)}. {outcome}" })
+  @marks.push(Mark {
+    kind,
+    place,
+    line: sample.line,
+    tip: "{wording.when(sample.tested)}. {outcome}",
+  })
 }

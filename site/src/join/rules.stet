@@ -15,9 +15,9 @@ pub type Tenths = Int where 0 <= it <= 150
 pub data Limits { low: Tenths, high: Tenths }
 
 pub table Method | label: Str {
-  average        | "Average of recent results"
+  average        | "Recent average"
   latest         | "Latest result"
-  lowest         | "Lowest of recent results"
+  lowest         | "Recent lowest"
   never_borrow   | "Don't borrow"
 }
 

@@ -1,6 +1,3 @@
-header, footer { display: flex; flex-wrap: wrap; align-items: center; justify-content: space-between; gap: 0.5rem 1rem }
-header input { width: 11rem }
-
 .lanes { min-width: 52rem }
 .lane { display: grid; grid-template-columns: 3.2rem 1fr; align-items: center }
 .lane b { overflow: hidden; font-size: 0.85rem; font-variant-numeric: tabular-nums; text-overflow: ellipsis }

@@ -7,6 +7,8 @@ import ../join/records { Liters, Percent }
 import ../join/rules { Method, Rules }
 import ../navigation
 import ../wording
+import ./calendar { Calendar }
+import ./what_if { WhatIf }
 import ./dials { Dial, LimitsDial, RuleBar }
 import ./parts { Listing, MonthPicker, NothingYet, StageHead }
 
@@ -18,6 +20,8 @@ pub view FillStage() {
   if navigation.statements.is_empty() {
     <NothingYet message="There are no accepted collections to fill."/>
   } else {
+    if navigation.month is some(month) { <Calendar month={month}/> }
+    <WhatIf/>
     <MissingTests/>
   }
 }

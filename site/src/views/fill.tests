@@ -18,7 +18,7 @@ test "each way of borrowing gives its own result" {
   tab.type("Borrow", "Latest result")
   expect missing(tab)[0].ends_with("4.00 | 3.40 | Borrowed from 1 Mar")
     and tab.is_disabled("Use at most")
-  tab.type("Borrow", "Lowest of recent results")
+  tab.type("Borrow", "Recent lowest")
   expect missing(tab)[0].ends_with("3.60 | 3.00 | Borrowed from 28 Feb, 1 Mar")
   tab.type("Use at most", "1")
   expect missing(tab)[0].ends_with("4.00 | 3.40 | Borrowed from 1 Mar")

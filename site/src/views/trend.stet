@@ -9,7 +9,7 @@ pub table Component | title: Str {
   protein           | "Protein"
 }
 
-fn Component.of_milk(self, quality: Quality) -> Content {
+pub fn Component.of_milk(self, quality: Quality) -> Content {
   if self == :fat { quality.fat } else { quality.protein }
 }
 

@@ -1,0 +1,1 @@
+.in-use { font-weight: 700; color: var(--primary-text) }
