@@ -7,6 +7,7 @@ import ./desk
 import ./example
 import ./navigation
 import ./views/check { CheckStage }
+import ./views/compare { CompareStage }
 import ./views/correction { CorrectionDialog }
 import ./views/fill { FillStage }
 import ./views/pair { PairStage }
@@ -32,11 +33,12 @@ view Page() {
       <StageStrip/>
       <tabs.Panel id="stages" class="stage">
         match navigation.stage {
+          :paste => <PasteStage/>
           :check => <CheckStage/>
           :pair => <PairStage/>
           :fill => <FillStage/>
+          :compare => <CompareStage/>
           :statements => <StatementsStage/>
-          else => <PasteStage/>
         }
       </tabs.Panel>
     </main>

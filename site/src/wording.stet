@@ -20,6 +20,12 @@ pub fn percent(content: Percent?) -> Text {
   if content is some(it) { "{it}%" } else { "—" }
 }
 
+pub fn signed_liters(amount: Liters) -> Text { if amount > 0 { "+{liters(amount)}" } else { liters(amount) } }
+
+pub fn signed_percent(share: Percent) -> Text {
+  if share < 0 { "−{share.abs()}%" } else if share > 0 { "+{share}%" } else { "{share}%" }
+}
+
 pub fn tenths(count: Int) -> Text { "{count / 10}.{count % 10}%" }
 
 pub fn month(of: YearMonth) -> Text { "{time.month_names[of.month - 1]} {of.year}" }

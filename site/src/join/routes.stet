@@ -2,10 +2,16 @@
 // It only reports: a difference never changes a farm's liters.
 import time { Date }
 import ./collections { Collection }
-import ./records { Intake, Liters }
+import ./records { Intake, Liters, Percent }
 import ./rules { Rules }
 
-pub type Standing = agrees | short | over | no_intake | no_dockets
+pub table Standing | label: Str {
+  short | "Factory got less"
+  over | "Factory got more"
+  no_intake | "No intake"
+  no_dockets | "No dockets"
+  agrees | "Agrees"
+}
 
 // One route on one day. A tanker may unload more than once.
 pub data Run {
@@ -20,6 +26,12 @@ pub fn Run.received(self) -> Liters { @intakes.sum(it => it.liters) }
 
 // This is negative if the factory got less than the dockets say.
 pub fn Run.difference(self) -> Liters { @received() - @collected() }
+
+// The difference as a share of what was collected, if there's both to compare.
+pub fn Run.drift(self) -> Percent? {
+  if @intakes.is_empty() or @collected() == 0 { return none }
+  Percent.from_ratio(@difference().units * 100, @collected().units, :half_up)
+}
 
 pub fn Run.standing(self, rules: Rules) -> Standing {
   if @intakes.is_empty() { return :no_intake }
