@@ -9,6 +9,7 @@ import ../join/screening { verdict }
 import ../join/statements { Statement }
 import ../navigation
 import ../wording
+import ./downloads { Downloads }
 import ./paper { Papers }
 import ./parts { Figure, Listing, MonthPicker, NothingYet, StageHead }
 import ./unmatched { UnmatchedSamples }
@@ -22,7 +23,8 @@ pub view StatementsStage() {
     lead="Fat and protein are weighted by each collection's liters. Choose a farm to see its statement."
   >
     <MonthPicker/>
-    if not navigation.statements.is_empty() {
+    if navigation.month is some(month) and not navigation.statements.is_empty() {
+      <Downloads month={month}/>
       <button
         class="primary"
         on.click={@open_farms = Set.of(navigation.statements.map(it => it.farm))}

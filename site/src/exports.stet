@@ -1,0 +1,55 @@
+// The files that a clerk takes away, written for a spreadsheet to open.
+import csv
+import ./explaining
+import ./join/collections { Collection }
+import ./join/leftovers { Leftover }
+import ./join/records { Liters, Quality }
+import ./join/report { Report }
+import ./join/statements { Statement }
+import ./wording
+
+pub fn statements_file(statements: [Statement]) -> Text {
+  file("Farm,Month,Liters,Fat %,Protein %,Liters tested,Liters borrowed,Liters untested", statements.map(statement => {
+    [copy statement.farm, "{statement.month}", "{statement.liters}"].list()
+      + figures(statement.quality)
+      + [
+        "{liters_where(statement, it => it.test is :own(_))}",
+        "{liters_where(statement, it => it.test is :borrowed(_, _))}",
+        "{liters_where(statement, it => it.test is :missing)}",
+      ]
+  }))
+}
+
+pub fn collections_file(statements: [Statement], report: Report) -> Text {
+  collections = statements.flat_map(statement => statement.collections.sorted_by(it => it.docket.at))
+  file("Farm,Collected,Route,Bottle,Liters,Fat %,Protein %,Result,Why", collections.map(it => {
+    docket = it.docket
+    [copy docket.farm, wording.stamp(docket.at), copy docket.route, copy docket.bottle, "{docket.liters}"].list()
+      + figures(it.quality())
+      + [explaining.source(it, report), if it.test is :own(_) { "" } else { explaining.gap(it, report) }]
+  }))
+}
+
+pub fn unmatched_file(unmatched: [Leftover], report: Report) -> Text {
+  file("Tested,Bottle,Fat %,Protein %,Why", unmatched.map(leftover => {
+    sample = report.samples[leftover.sample]
+    [wording.stamp(sample.tested), copy sample.bottle].list()
+      + figures(sample.quality)
+      + [explaining.leftover(leftover, report)]
+  }))
+}
+
+fn figures(quality: Quality?) -> List<Text> {
+  if quality is some(found) { ["{found.fat}", "{found.protein}"] } else { ["", ""] }
+}
+
+fn liters_where(statement: Statement, is_wanted: fn(Collection) -> Bool) -> Liters {
+  statement.collections.filter(is_wanted).sum(it => it.docket.liters)
+}
+
+// Excel needs the mark at the start to read accented names.
+fn file(heading: Str, rows: [List<Text>]) -> Text {
+  var writer = csv.Writer.for_people(',')
+  for row in rows { writer.write_row(row) }
+  "\u{feff}{heading}\r\n{writer.take_text()}"
+}
