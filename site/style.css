@@ -20,7 +20,8 @@ html, body { background: var(--paper) }
 .page > main { display: grid; grid-template-columns: minmax(0, 1fr); gap: 1.25rem }
 
 .masthead { display: flex; align-items: center; gap: 0.25rem; padding-block: 1.1rem }
-.masthead h1 { margin: 0 auto 0 0; font-size: clamp(1.05rem, 3.6vw, 1.6rem) }
+.masthead p { margin: 0.3rem auto 0 1rem; color: var(--muted-foreground) }
+.masthead h1 { margin: 0; font-size: clamp(1.05rem, 3.6vw, 1.6rem) }
 .masthead h1 svg { margin-right: 0.4rem; color: var(--own); vertical-align: -0.1em }
 .masthead em { font-weight: 400; color: var(--muted-foreground) }
 
@@ -109,4 +110,9 @@ html, body { background: var(--paper) }
   .strip-title { font-size: 0.98rem }
   .strip-title i { margin-right: 0.25rem }
   .strip-note { font-size: 0.78rem }
+}
+
+@media (max-width: 72rem) {
+  .masthead h1 { margin-right: auto }
+  .masthead p { display: none }
 }

@@ -21,6 +21,7 @@ view Page() {
   <div class="page">
     <header class="masthead">
       <h1><Icon name={icons.milk}/>"Milk Dockets " <em>"meet"</em> " Samples"</h1>
+      <p>"From tanker records and lab results to each farm's monthly liters, fat and protein."</p>
       <button class="ghost" disabled={not desk.can_undo} on.click={desk.undo()}>
         <Icon name={icons.undo_2}/>"Undo"
       </button>

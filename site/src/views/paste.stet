@@ -10,12 +10,14 @@ import ../reading/columns { Sheet }
 import ../reading/reader { Problem }
 import ../sheets { Sheets }
 import ./correction { CorrectButton }
+import ./overview { Overview }
 import ./parts { StageHead }
 
 const max_problems_shown = 5
 const max_file_bytes = 5_000_000
 
 pub view PasteStage() {
+  <Overview/>
   <StageHead
     title="Paste the month's records"
     lead="Copy them from a spreadsheet, or drop a CSV file on a box. Nothing leaves this browser."
