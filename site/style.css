@@ -116,3 +116,8 @@ html, body { background: var(--paper) }
   .masthead h1 { margin-right: auto }
   .masthead p { display: none }
 }
+
+@media (max-width: 40rem) {
+  .dial { flex-basis: 100%; max-width: none }
+  .example-notice { font-size: 0.85rem }
+}

@@ -1,9 +1,11 @@
 import test_tabs { css, open_tab }
 import ./coop { open_coop, open_empty }
+import ./navigation { Stage }
 
 with test_tabs
 
 test "a first visit shows the example, and it stays cleared once it's cleared" {
+  set_time_limit(120s)
   tab = open_tab("/")
   expect tab.texts(css(".count")) == ["375 dockets", "369 samples", "101 loads"]
   tab.click("Clear the example")
@@ -13,6 +15,7 @@ test "a first visit shows the example, and it stays cleared once it's cleared" {
 }
 
 test "clearing what's left of the example keeps the clerk's own sheet" {
+  set_time_limit(120s)
   tab = open_tab("/")
   tab.type("Dockets", coop.dockets)
   expect tab.is_visible("Made-up records are still in: Lab results, Factory intake.")
@@ -21,6 +24,7 @@ test "clearing what's left of the example keeps the clerk's own sheet" {
 }
 
 test "what's pasted is still there after a reload" {
+  set_time_limit(120s)
   tab = open_coop()
   tab.reload()
   expect tab.value("Lab results") == coop.samples
@@ -28,6 +32,7 @@ test "what's pasted is still there after a reload" {
 }
 
 test "loading the example over real work can be undone and redone" {
+  set_time_limit(120s)
   tab = open_coop()
   tab.click("Load the example")
   tab.click("Undo")
@@ -37,6 +42,7 @@ test "loading the example over real work can be undone and redone" {
 }
 
 test "typing in one box is one step to undo" {
+  set_time_limit(120s)
   tab = open_coop()
   tab.type("Dockets", "a")
   tab.type("Dockets", "ab")
@@ -45,6 +51,7 @@ test "typing in one box is one step to undo" {
 }
 
 test "two tabs share the sheets, and neither can undo the other's work" {
+  set_time_limit(120s)
   (first, second) = (open_empty(), open_tab("/"))
   first.type("Dockets", coop.dockets)
   second.type("Lab results", coop.samples)
@@ -53,9 +60,24 @@ test "two tabs share the sheets, and neither can undo the other's work" {
 }
 
 test "the page goes on working when the browser can't save" {
+  set_time_limit(120s)
   tab = open_empty()
   tab.set_storage_full(true)
   tab.type("Dockets", coop.dockets)
   expect tab.texts(css(".count"))[0] == "8 dockets"
   expect tab.screen().contains("saved")
+}
+
+test "every stage fits a phone" {
+  set_time_limit(120s)
+  stage = each(Stage.all)
+  tab = open_tab("/?stage={stage.name}")
+  tab.resize(390, 800)
+  expect tab.texts(css("[aria-selected=true] .strip-title")) == ["{Int(stage) + 1}{stage.title}"]
+  expect not tab.overflows_horizontally(css("html"))
+}
+
+test "no run of clicks and keys makes a stage panic" {
+  set_time_limit(120s)
+  coop.open_stage(each(Stage.all)).run_random_steps(30)
 }

@@ -9,24 +9,37 @@ import ./join/statements { Statement }
 import ./wording
 
 pub fn statements_file(statements: [Statement]) -> Text {
-  file("Farm,Month,Liters,Fat %,Protein %,Liters tested,Liters borrowed,Liters untested", statements.map(statement => {
-    [copy statement.farm, "{statement.month}", "{statement.liters}"].list()
-      + figures(statement.quality)
-      + [
-        "{liters_where(statement, it => it.test is :own(_))}",
-        "{liters_where(statement, it => it.test is :borrowed(_, _))}",
-        "{liters_where(statement, it => it.test is :missing)}",
-      ]
-  }))
+  file(
+    "Farm,Month,Liters,Fat %,Protein %,Liters tested,Liters borrowed,Liters untested",
+    statements.map(statement => {
+      [copy statement.farm, "{statement.month}", "{statement.liters}"].list()
+        + figures(statement.quality)
+        + [
+          "{liters_where(statement, it => it.test is :own(_))}",
+          "{liters_where(statement, it => it.test is :borrowed(_, _))}",
+          "{liters_where(statement, it => it.test is :missing)}",
+        ]
+    }),
+  )
 }
 
 pub fn collections_file(statements: [Statement], report: Report) -> Text {
-  collections = statements.flat_map(statement => statement.collections.sorted_by(it => it.docket.at))
+  collections =
+    statements.flat_map(statement => statement.collections.sorted_by(it => it.docket.at))
   file("Farm,Collected,Route,Bottle,Liters,Fat %,Protein %,Result,Why", collections.map(it => {
     docket = it.docket
-    [copy docket.farm, wording.stamp(docket.at), copy docket.route, copy docket.bottle, "{docket.liters}"].list()
+    [
+      copy docket.farm,
+      wording.stamp(docket.at),
+      copy docket.route,
+      copy docket.bottle,
+      "{docket.liters}",
+    ].list()
       + figures(it.quality())
-      + [explaining.source(it, report), if it.test is :own(_) { "" } else { explaining.gap(it, report) }]
+      + [
+        explaining.source(it, report),
+        if it.test is :own(_) { "" } else { explaining.gap(it, report) },
+      ]
   }))
 }
 

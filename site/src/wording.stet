@@ -20,7 +20,9 @@ pub fn percent(content: Percent?) -> Text {
   if content is some(it) { "{it}%" } else { "—" }
 }
 
-pub fn signed_liters(amount: Liters) -> Text { if amount > 0 { "+{liters(amount)}" } else { liters(amount) } }
+pub fn signed_liters(amount: Liters) -> Text {
+  if amount > 0 { "+{liters(amount)}" } else { liters(amount) }
+}
 
 pub fn signed_percent(share: Percent) -> Text {
   if share < 0 { "−{share.abs()}%" } else if share > 0 { "+{share}%" } else { "{share}%" }

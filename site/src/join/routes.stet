@@ -6,11 +6,11 @@ import ./records { Intake, Liters, Percent }
 import ./rules { Rules }
 
 pub table Standing | label: Str {
-  short | "Factory got less"
-  over | "Factory got more"
-  no_intake | "No intake"
-  no_dockets | "No dockets"
-  agrees | "Agrees"
+  short            | "Factory got less"
+  over             | "Factory got more"
+  no_intake        | "No intake"
+  no_dockets       | "No dockets"
+  agrees           | "Agrees"
 }
 
 // One route on one day. A tanker may unload more than once.

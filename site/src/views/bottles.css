@@ -1,6 +1,6 @@
 .lanes { min-width: 52rem }
 .lane { display: grid; grid-template-columns: 3.2rem 1fr; align-items: center }
-.lane b { overflow: hidden; font-size: 0.85rem; font-variant-numeric: tabular-nums; text-overflow: ellipsis }
+.lane b { position: sticky; left: 0; z-index: 2; align-self: stretch; align-content: center; background: var(--card); overflow: hidden; font-size: 0.85rem; font-variant-numeric: tabular-nums; text-overflow: ellipsis }
 
 .track {
   position: relative;

@@ -1,6 +1,6 @@
 .calendar { display: grid; gap: 2px; min-width: 66rem; padding: 2px }
 .farm { display: grid; grid-template-columns: 6.5rem repeat(var(--days), minmax(0, 1fr)); gap: 2px; align-items: center }
-.farm b { overflow: hidden; font-size: 0.85rem; font-weight: 600; text-overflow: ellipsis; white-space: nowrap }
+.farm b { position: sticky; left: 0; align-self: stretch; align-content: center; background: var(--card); overflow: hidden; font-size: 0.85rem; font-weight: 600; text-overflow: ellipsis; white-space: nowrap }
 .dates { font-size: 0.75rem; text-align: center; color: var(--muted-foreground) }
 .day { display: grid; gap: 1px }
 

@@ -23,7 +23,9 @@ pub view RouteDrift(route: Str, runs: [Run]) {
         "{agreed} of {runs.size.with_noun("day", "days")} agreed."
         if not compared.is_empty() {
           net = wording.signed_liters(compared.sum(run => run.difference()))
-          <span class="net">" Net {net} L on {wording.liters(compared.sum(run => run.collected()))} L compared."</span>
+          <span class="net">
+            " Net {net} L on {wording.liters(compared.sum(run => run.collected()))} L compared."
+          </span>
         }
       </p>
     </hgroup>
@@ -42,6 +44,7 @@ pub view RouteDrift(route: Str, runs: [Run]) {
 view Bar(run: Run) {
   standing = run.standing(desk.rules)
   place = x(run.day.day)
+
   if run.drift() is some(drift) {
     end = y(F64(drift.units) / 100.0)
     <rect
@@ -57,6 +60,13 @@ view Bar(run: Run) {
       <text class="cut" x={place - 6.0} y={end + 3.0}>{wording.signed_percent(drift)}</text>
     }
   } else {
-    <text class="gap" data-tip="{wording.day(run.day)}: {standing.label}" x={place} y={middle + 5.0}>"?"</text>
+    <text
+      class="gap"
+      data-tip="{wording.day(run.day)}: {standing.label}"
+      x={place}
+      y={middle + 5.0}
+    >
+      "?"
+    </text>
   }
 }

@@ -6,3 +6,8 @@ text { font-size: 13px; fill: var(--foreground) }
 tspan { font-weight: 700 }
 .source { text-anchor: end }
 .on-thin-band { paint-order: stroke; stroke: var(--card); stroke-width: 9px; stroke-linejoin: round }
+
+/* A phone would show only a corner of the drawing, and the strip above it has the same counts. */
+@media (max-width: 40rem) {
+  .overview { display: none }
+}

@@ -17,9 +17,13 @@ th:last-child, td:last-child { padding-left: 1.5rem }
 
 @media screen and (max-width: 40rem) {
   .paper-tools { height: auto; margin-bottom: 0.5rem }
-  table { font-size: 0.75rem }
-  th, td, th:last-child, td:last-child { padding-inline: 0.2rem }
-  td:first-child { white-space: normal }
+  .stats { grid-template-columns: 1.3fr 1fr 1fr }
+
+  /* Where a result came from goes under its figures, and is only said if it wasn't tested. */
+  tr { display: grid; grid-template-columns: 1.9fr 1fr 1fr 1fr 1.1fr; border-bottom: 1px solid var(--border); font-size: 0.8rem }
+  th, td { padding-inline: 0.2rem; border: 0 }
+  th:last-child, td:last-child { display: none }
+  :is(.borrowed, .untested) td:last-child { display: block; grid-column: 1 / -1; padding-left: 0.2rem }
 }
 
 @media print {

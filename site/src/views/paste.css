@@ -14,7 +14,7 @@
 .sheet-dockets { border-top-color: var(--own) }
 .sheet-samples { border-top-color: var(--lab) }
 .sheet header { display: flex; align-items: center; gap: 0.2rem }
-.sheet hgroup { margin-right: auto }
+.sheet hgroup { flex: 1 1 0 }
 .sheet hgroup p { font-size: 0.82rem }
 
 .problems { display: grid; gap: 0.3rem; margin: 0; padding: 0; list-style: none }

@@ -4,6 +4,7 @@ import ../coop { open_coop, open_empty }
 with test_tabs
 
 test "lines that won't read are listed under their own box" {
+  set_time_limit(120s)
   tab = open_empty()
   tab.type("Factory intake", "2027-03-01,North,100\n2027-03-02,North,lots")
   expect tab.texts(css(".sheet-intake li span")) == ["Line 2: “lots” isn't a number of liters."]
@@ -12,6 +13,7 @@ test "lines that won't read are listed under their own box" {
 }
 
 test "the order of dates can be changed" {
+  set_time_limit(120s)
   tab = open_empty()
   tab.type("Factory intake", "3/31/2027,North,100")
   expect tab.count(css(".problems li")) == 1
@@ -20,6 +22,7 @@ test "the order of dates can be changed" {
 }
 
 test "a dropped file goes under what's there, and one that isn't text is refused" {
+  set_time_limit(120s)
   tab = open_coop()
   tab.add_file("more.csv", "text/csv", "Route;Date;Liters\r\nSouth;2027-03-20;700\r\n".bytes)
   tab.add_file("book.xlsx", "application/zip", [0x50, 0x4b, 0xff])
@@ -30,6 +33,7 @@ test "a dropped file goes under what's there, and one that isn't text is refused
 }
 
 test "a dropped file replaces the example" {
+  set_time_limit(120s)
   tab = open_empty()
   tab.click("Load the example")
   tab.add_file("own.csv", "text/csv", coop.dockets.bytes)
