@@ -29,6 +29,7 @@ th:last-child, td:last-child { padding-left: 1.5rem }
 @media print {
   .paper-tools { display: none }
   .paper + .paper { margin: 0; padding: 0; border: 0 }
-  table { font-size: 8.5pt }
+  .paper { gap: 0.5rem }
+  table, small, .small-print { font-size: 8.5pt; line-height: 1.25 }
   th, td { padding-block: 1pt }
 }
