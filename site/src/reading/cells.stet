@@ -53,6 +53,28 @@ pub fn read_bottle(cell: Str) -> Text {
   number
 }
 
+// A cell in a column of yes and no.
+pub fn is_ticked(cell: Str) -> Bool {
+  cell.lower_ascii() is not ("" | "no" | "n" | "false" | "0" | "-")
+}
+
+const spoiled_words = "spoiled spoilt sour soured clotted curdled frozen broken leaked leaking reject rejected void invalid fail failed"
+
+pub fn says_spoiled(note: Str) -> Bool {
+  var spaced = ""
+  for letter in note.lower_ascii().chars {
+    spaced.push_char(if letter is 'a'..='z' { letter } else { ' ' })
+  }
+
+  var is_denied = false
+  for word in spaced.words() {
+    if not is_denied and spoiled_words.words().list().has(word) { return true }
+    is_denied = word is "not" | "no"
+  }
+
+  false
+}
+
 // Reads a date, and the time of day if one follows it.
 pub fn read_when(cell: Str, order: DateOrder) -> (Date, TimeOfDay?)? {
   (date, clock) = if cell.has('T') { cell.cut('T') } else { cell.cut(' ') }

@@ -22,6 +22,11 @@ test "a bottle's number doesn't depend on how it was typed" {
   expect read_bottle("-") == ""
 }
 
+test "only a whole word says that a sample is spoiled" {
+  expect says_spoiled(each("SOUR", "late, sour.", "not cold, spoilt"))
+  expect not says_spoiled(each("", "source: tank 2", "cloth filter", "not spoiled"))
+}
+
 fn read(cell: Str, order: DateOrder = :day_first) -> Text {
   (day, clock) = read_when(cell, order) else return "refused"
   "{day} {clock.map(it => "{it.hour}h{it.minute}") else "all day"}"

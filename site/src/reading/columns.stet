@@ -14,7 +14,8 @@ pub table Field | label: Str  | headings: Str {
   received      | "Received"  | "received receivedat unloaded arrived datetime timestamp when date day"
   clock         | "Time"      | "testtime timetested collectiontime time"
   route         | "Route"     | "route routeno routename run tanker"
-  farm          | "Farm"      | "farm farmname farmno supplier supplierno producer"
+  farm          | "Farm"      | "farm farmname supplier suppliername producer name"
+  farm_number | "Farm no." | "farmno farmnumber farmid supplierno suppliernumber supplierid producerno producerid"
   liters        | "Liters"    | "liters litres l volume volumel quantity qty intake"
   bottle        | "Bottle"    | "bottle bottleno bottlenumber bottleid vial sample sampleno sampleid"
   fat           | "Fat"       | "fat butterfat bf fatpct fatpercent"
@@ -48,7 +49,7 @@ pub fn read_heading(cells: [Text], sheet: Sheet) -> Layout? {
 fn layout_of(names: [Text], sheet: Sheet) -> Layout {
   keys = names.map(letters_of)
   var positions = Map<Field, Int>()
-  for field in sheet.usual_fields() + [:clock, :spoiled] {
+  for field in sheet.usual_fields() + [:clock, :farm_number, :spoiled] {
     found =
       field.headings.words().list().filter_map(heading => keys.find_where(key => key == heading))
     if found.first() is some(position) { positions[field] = position }

@@ -2,7 +2,9 @@
 import time { TimeOfDay }
 import unicode
 import ../join/records { Content, Docket, Intake, Quality, Sample, Volume }
-import ./cells { DateOrder, read_bottle, read_content, read_liters, read_when }
+import ./cells {
+  DateOrder, is_ticked, read_bottle, read_content, read_liters, read_when, says_spoiled,
+}
 import ./columns { Field, Sheet }
 import ./rows { Row, rows_of }
 
@@ -60,7 +62,7 @@ fn Reader.add(edit self, row: Row, sheet: Sheet) {
 // bottle.
 fn Reader.add_docket(edit self, row: Row) {
   at = moment(row, :collected, @order)
-  farm = @spell(:farm, required(row, :farm))
+  farm = @farm(row)
   if not row.has(:bottle) { fail no_column(:bottle) }
   bottle = read_bottle(row.get(:bottle))
   route = @route(row)
@@ -88,22 +90,25 @@ fn Reader.add_intake(edit self, row: Row) {
   @records.intakes.push(Intake { line: row.line, at, route, liters: liters(row) })
 }
 
+// Two farms can share a name, so a farm that has a number is known by that.
+fn Reader.farm(edit self, row: Row) -> Text {
+  (name, number) = (row.get(:farm), row.get(:farm_number))
+  if number.is_empty() { return @spell(:farm, required(row, :farm), name) }
+  @spell(:farm_number, number, if name.is_empty() { "{number}" } else { "{name} ({number})" })
+}
+
 fn Reader.route(edit self, row: Row) -> Text {
-  if row.get(:route).is_empty() { "No route" } else { @spell(:route, row.get(:route)) }
+  name = row.get(:route)
+  if name.is_empty() { "No route" } else { @spell(:route, name, name) }
 }
 
-fn Reader.spell(edit self, field: Field, name: Str) -> Text {
-  @spellings.get_or_insert((field, unicode.name_key(name)), name)
+fn Reader.spell(edit self, field: Field, key: Str, spelling: Str) -> Text {
+  @spellings.get_or_insert((field, unicode.name_key(key)), spelling)
 }
-
-const spoiled_words: List<Text> = [
-  "spoil", "sour", "clot", "curdl", "frozen", "broken", "leak", "reject", "void", "invalid", "fail",
-]
 
 fn is_spoiled(row: Row) -> Bool {
-  words = "{row.get(:note)} {row.get(:fat)} {row.get(:protein)}".lower_ascii()
-  row.get(:spoiled).lower_ascii() is not ("" | "no" | "n" | "false" | "0" | "-")
-    or spoiled_words.any(start => words.words().list().any(word => word.starts_with(start)))
+  is_ticked(row.get(:spoiled))
+    or says_spoiled("{row.get(:note)} {row.get(:fat)} {row.get(:protein)}")
     or (is_blank(row, :fat) and is_blank(row, :protein))
 }
 

@@ -54,6 +54,16 @@ test "a bad line is reported, and doesn't disturb the others" {
   expect records.dockets.map(it => (it.line, it.liters, it.bottle)) == [(5, 0, "7"), (6, 900, "")]
 }
 
+test "farms that share a name are told apart by their numbers" {
+  records = dockets("""
+    Date,Farm no,Farm,Liters,Bottle
+    2027-03-01 06:00,104,Murphy,100,1
+    2027-03-01 07:00,221,Murphy,100,2
+    2027-03-02 06:00,104,J. Murphy,100,3
+    """)
+  expect records.dockets.map(it => copy it.farm) == ["Murphy (104)", "Murphy (221)", "Murphy (104)"]
+}
+
 test "a missing column is named" {
   expect dockets("Date,Farm,Liters\n2027-03-01 06:00,Ash,100").complaints()
     == ["2: The heading has no Bottle column."]
