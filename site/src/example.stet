@@ -84,7 +84,7 @@ pub fn sheets() -> Sheets {
 
 // The sheets that still have the example in them.
 pub fn found_in(pasted: Sheets) -> List<Sheet> {
-  Sheet.all.filter(sheet => pasted.text(sheet).starts_with(mark))
+  Sheet.all.filter(sheet => pasted.text(sheet).contains(mark))
 }
 
 fn Writer.drive(edit self, route: Str, day: Int) {

@@ -91,6 +91,7 @@ view SheetBox(sheet: Sheet) {
       marks={@marks}
       value={edit @text}
       on.input={desk.set_sheets(desk.sheets.with_text(sheet, @text), control: sheet.name)}
+      on.paste={hear_paste(event, sheet)}
       on.blur={desk.end_step()}
     />
     <Problems problems={@problems}/>
@@ -124,7 +125,24 @@ table placeholder(sheet: Sheet) -> Str {
   :intake  => "Received,Route,Liters\n2026-12-01 08:30,Coast,8590"
 }
 
-// A file goes under what's there already, unless that's the example.
+// Lines go under what's there already, unless that's the example, which they replace.
+fn add_lines(sheet: Sheet, text: Str) {
+  var sheets = desk.sheets
+  if example.found_in(sheets).has(sheet) { sheets = sheets.with_text(sheet, "") }
+  desk.set_sheets(sheets.with_more(sheet, text))
+}
+
+fn hear_paste(event: TextEvent, sheet: Sheet) {
+  if event.text.is_empty() { return }
+
+  // A spreadsheet also copies a picture of its cells, which the drop zone would take for a file.
+  event.stop_propagation()
+  if event.text.trim().has('\n') and example.found_in(desk.sheets).has(sheet) {
+    event.prevent_default()
+    add_lines(sheet, event.text)
+  }
+}
+
 action open_files(files: List<File>, sheet: Sheet) {
   queue if running
 
@@ -132,13 +150,7 @@ action open_files(files: List<File>, sheet: Sheet) {
     if Files.size(file) > max_file_bytes {
       toasts.show("{Files.name(file)} is over 5 MB. Open one month at a time.", kind: :error)
     } else if await Files.read_text(file) is some(text) {
-      kept = if example.found_in(desk.sheets).has(sheet) {
-        desk.sheets.with_text(sheet, "")
-      } else {
-        desk.sheets
-      }
-
-      desk.set_sheets(kept.with_more(sheet, text))
+      add_lines(sheet, text)
     } else {
       toasts.show(
         "{Files.name(file)} isn't UTF-8 text. Save it as “CSV UTF-8”, or paste its cells.",

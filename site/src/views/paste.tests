@@ -40,3 +40,13 @@ test "a dropped file replaces the example" {
   tab.drop_files(css(".sheet-dockets"), ["own.csv"])
   expect tab.value("Dockets") == coop.dockets
 }
+
+test "pasted rows replace the example, but are added to the clerk's own" {
+  set_time_limit(120s)
+  tab = open_empty()
+  tab.click("Load the example")
+  tab.paste("Factory intake", coop.intake)
+  expect tab.value("Factory intake") == coop.intake
+  tab.paste("Factory intake", "\n2027-03-20,South,700\n2027-03-21,South,700\n")
+  expect tab.texts(css(".count"))[2] == "6 loads"
+}
