@@ -10,12 +10,12 @@ import ../wording
 
 const farms_at_a_time = 20
 
-// The dockets whose results were lent to the collection under the pointer.
-var lenders = List<Size>()
-
 pub view Calendar(month: time.YearMonth) {
   var search = ""
   var limit = farms_at_a_time
+
+  // The dockets whose results were lent to the collection under the pointer.
+  var lenders = List<Size>()
   live found = navigation.statements.filter(it => text_search.contains(it.farm, @search))
   days = month.last_day().day
 
@@ -34,7 +34,7 @@ pub view Calendar(month: time.YearMonth) {
           for day in 1..=days { <span>"{day}"</span> }
         </div>
         for statement in @found.first_items(@limit) key statement.farm {
-          <FarmRow statement={statement}/>
+          <FarmRow statement={statement} lenders={edit @lenders}/>
         }
       </div>
     </div>
@@ -52,7 +52,7 @@ pub view Calendar(month: time.YearMonth) {
   </section>
 }
 
-view FarmRow(statement: Statement) {
+view FarmRow(statement: Statement, edit lenders: List<Size>) {
   by_day = statement.collections
     .sorted_by(it => it.docket.at)
     .group_by(it => Int(time.date(it.docket.at).day))
@@ -62,7 +62,7 @@ view FarmRow(statement: Statement) {
     for day in 1..=statement.month.last_day().day {
       <div class="day" data-day={day}>
         for collection in by_day.get(day) else [] key collection.position {
-          <Cell collection={collection}/>
+          <Cell collection={collection} lenders={edit @lenders}/>
         }
       </div>
     }
@@ -75,7 +75,7 @@ table class_for(test: Test) -> Literal {
   :missing        => "untested"
 }
 
-view Cell(collection: Collection) {
+view Cell(collection: Collection, edit lenders: List<Size>) {
   tip = "{explaining.visit(collection.docket)}, {wording.liters(collection.docket.liters)} L. {explaining.source(collection, desk.report)}."
 
   <span
