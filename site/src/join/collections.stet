@@ -27,6 +27,11 @@ pub fn Collection.quality(self) -> Quality? {
 }
 
 pub fn Collection.portion(self) -> Portion? {
+  claim match @test {
+    :own(quality) | :borrowed(quality, _) => result == Portion { liters: @docket.liters, quality }
+    :missing => result is none
+  }
+
   Portion { liters: @docket.liters, quality: try @quality() }
 }
 

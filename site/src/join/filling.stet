@@ -1,9 +1,9 @@
 // The third stage fills each missing test from the same farm's recent results.
-import ./blending { blend }
+import ./blending { Portion, blend }
 import ./collections { Collection }
 import ./positions { positions_by_name }
 import ./records { Quality }
-import ./rules { Rules }
+import ./rules { Method, Rules }
 
 // Only a farm's own measured results are lent, so a borrowed one is never borrowed again.
 pub fn may_lend(lender: Collection, borrower: Collection, rules: Rules) -> Bool {
@@ -26,7 +26,7 @@ pub spec fn is_filled(
       and after.test is :borrowed(quality, lenders)
       and 1 <= lenders.size <= rules.result_count
       and (every at in lenders { at < all.size and may_lend(all[at], before, rules) })
-      and combine(lenders, all, rules) == quality)
+      and combine(lenders.filter_map(at => all[at].portion()), rules.method) == quality)
 }
 
 pub fn fill(collections: [Collection], rules: Rules) -> List<Collection> {
@@ -54,7 +54,8 @@ fn fill_one(
 
   if collection.test is not :missing { return collection }
   lenders = recent_lenders(collection, all, same_farm, rules)
-  quality = combine(lenders, all, rules) else return collection
+  quality =
+    combine(lenders.filter_map(at => all[at].portion()), rules.method) else return collection
   Collection { ..collection, test: :borrowed(quality, lenders) }
 }
 
@@ -74,10 +75,9 @@ fn recent_lenders(
   lenders.last_items(if rules.method == :latest { 1 } else { rules.result_count }).list()
 }
 
-// Works out a result from the lenders' and from nothing else.
-pub fn combine(lenders: [Size], all: [Collection], rules: Rules) -> Quality? {
-  portions = lenders.filter_map(at => all[at].portion())
-  match rules.method {
+// This is given only the lenders' milk, so nothing else can get into a borrowed result.
+pub fn combine(portions: [Portion], method: Method) -> Quality? {
+  match method {
     :average | :latest => blend(portions)
     :lowest => Quality {
       fat: try portions.map(it => it.quality.fat).min(),

@@ -5,7 +5,7 @@ import ./pairing { Pairing, pair }
 import ./records { Docket, Sample }
 import ./rules { Rules }
 import ./screening { Duplicate, remove_duplicates, verdict }
-import ./statements { Statement, draw_up }
+import ./statements { Statement, draw_up, is_complete }
 
 pub type Report {
   pub readonly rules: Rules,
@@ -49,11 +49,18 @@ pub type Report {
   claim @statements.sum(it => it.liters)
     == @dockets.filter(it => verdict(it, @rules) == :accepted).sum(it => it.liters)
   claim every statement in @statements {
-    every it in statement.collections { @collections.has(it) and it.docket.farm == statement.farm }
+    is_complete(statement, @collections)
+      and every it in statement.collections { it.docket.farm == statement.farm }
+  }
+  // The collections are the accepted dockets, each with the sample that pairing found for it.
+  claim @collections.map(it => it.docket) == @dockets.filter(it => verdict(it, @rules) == :accepted)
+  claim every it in @collections {
+    @dockets.get(it.position) == it.docket and @pairing.matches.get(it.position) == some(it.sample)
   }
 
 pub fn join(pasted: [Docket], samples: [Sample], rules: Rules) -> Report {
   claim result.dockets == remove_duplicates(pasted).dockets
+  claim result.pairing == pair(result.dockets, samples, rules)
   claim result.samples == samples and result.rules == rules
 
   screening = remove_duplicates(pasted)

@@ -15,7 +15,7 @@ pub table Field | label: Str  | headings: Str {
   clock         | "Time"      | "testtime timetested collectiontime time"
   route         | "Route"     | "route routeno routename run tanker"
   farm          | "Farm"      | "farm farmname supplier suppliername producer name"
-  farm_number | "Farm no." | "farmno farmnumber farmid supplierno suppliernumber supplierid producerno producerid"
+  farm_number   | "Farm no."  | "farmno farmnumber farmid supplierno suppliernumber supplierid producerno producerid"
   liters        | "Liters"    | "liters litres l volume volumel quantity qty intake"
   bottle        | "Bottle"    | "bottle bottleno bottlenumber bottleid vial sample sampleno sampleid"
   fat           | "Fat"       | "fat butterfat bf fatpct fatpercent"
