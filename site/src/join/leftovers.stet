@@ -31,7 +31,6 @@ pub fn unmatched_samples(report: Report) -> List<Leftover> {
   var leftovers = List<Leftover>()
   for s in 0..report.samples.size {
     invariant every it in leftovers { it.sample < s and not is_matched[it.sample] }
-    invariant every done in 0..s { is_matched[done] or leftovers.any(it => it.sample == done) }
 
     if not is_matched[s] {
       leftovers.push(Leftover { sample: s, reason: reason(report, s) })

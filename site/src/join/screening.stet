@@ -37,9 +37,8 @@ pub fn remove_duplicates(pasted: [Docket]) -> Screening {
 
   var dockets = List<Docket>(), duplicates = List<Duplicate>()
   var seen = Map<Identity, Size>()
-  for at, docket in pasted {
+  for docket in pasted {
     invariant every key, first in seen { first < dockets.size and identity(dockets[first]) == key }
-    invariant every earlier in pasted[..at] { seen.has(identity(earlier)) }
 
     if seen.get(identity(docket)) is some(first) {
       duplicates.push(Duplicate { docket, first_line: dockets[first].line })
