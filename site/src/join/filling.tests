@@ -1,5 +1,6 @@
 import ./collections { Test }
 import ./fixtures { collection }
+import ./records { Docket }
 
 // These are out of order, and another farm's result is the most recent.
 const week: List<Collection> = [
@@ -33,4 +34,10 @@ test "a result is recent until exactly the look-back has passed" {
 test "a borrowed result isn't passed on" {
   days = [collection(1, "Ash", 4), collection(2, "Ash", none), collection(3, "Ash", none)]
   expect fill(days, Rules { look_back_days: 1 }).map(it => it.quality()?.fat) == [4, 4, none]
+}
+
+test "a result that's a minute older than the look-back isn't lent" {
+  gap = collection(2, "Ash", none)
+  late = Collection { ..gap, docket: Docket { ..gap.docket, at: gap.docket.at + 1m } }
+  expect fill([collection(1, "Ash", 4), late], Rules { look_back_days: 1 })[1].test == :missing
 }

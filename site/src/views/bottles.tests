@@ -28,6 +28,8 @@ test "marks and windows are drawn to the scale of the days" {
   hour = track.width / (34.0 * 24.0)
   expect (window.x - track.x - 30.0 * hour).abs() <= 1.0
   expect (window.width - 48.0 * hour).abs() <= 1.0
+  mark = tab.bounding_box(css("[data-bottle='3'] .spoiled"))
+  expect (mark.x + mark.width / 2.0 - track.x - 39.0 * hour).abs() <= 1.0
   expect (thread.width - 9.0 * hour).abs() <= 1.0
 }
 

@@ -20,6 +20,7 @@ test "a bar hangs below the line if the factory got less, and is cut off at the 
   (short, over) = (css(".bar.off[data-tip^='3 Mar']"), css(".bar.off[data-tip^='2 Mar']"))
   expect (tab.attribute(short, "y"), tab.attribute(short, "height")) == ("60", "54")
   expect (tab.attribute(over, "y"), tab.attribute(over, "height")) == ("6", "54")
+  expect (tab.attribute(over, "x"), tab.attribute(short, "x")) == ("40.5", "50.5")
   expect tab.texts(css(".cut")) == ["+50.00%", "−5.00%"]
   expect tab.attribute(css("[data-route=North] .band"), "height") == "18"
   expect tab.attribute(css("[data-route=South] .gap"), "data-tip") == "20 Mar: No intake"

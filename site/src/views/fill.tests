@@ -46,3 +46,18 @@ test "a result outside the believable range counts as missing" {
   tab.type("Believe protein from", "31")
   expect missing(tab)[0].ends_with("4.00 | 3.40 | Borrowed from 1 Mar")
 }
+
+test "the stage puts the rule that's in use into words" {
+  tab = open_stage(:fill)
+  tab.type("Look back", "5")
+  tab.type("Use at most", "2")
+  expect tab.is_visible(
+    "A missing test takes the average, by volume, of the farm's latest 2 results in the 5 days before it."
+  )
+  tab.type("Borrow", "Recent lowest")
+  expect tab.is_visible(
+    "A missing test takes the lowest fat and the lowest protein of the farm's latest 2 results in the 5 days before it."
+  )
+  tab.type("Borrow", "Latest result")
+  expect tab.is_visible("A missing test takes the farm's latest result in the 5 days before it.")
+}

@@ -35,3 +35,12 @@ test "a test before any filling, and a second test, are explained" {
     "The milk from Ash (28 Feb 06:00) had already been tested.",
   ]
 }
+
+test "coming back to a slider begins a new step to undo" {
+  tab = open_stage(:pair)
+  tab.type("Tested within", "24")
+  tab.focus("Find a bottle")
+  tab.type("Tested within", "12")
+  tab.click("Undo")
+  expect tab.value("Tested within") == "24"
+}

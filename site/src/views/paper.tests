@@ -1,5 +1,6 @@
 import test_tabs { css }
 import ../coop { open_stage, rows }
+import ../sheets { Sheets }
 
 with test_tabs
 
@@ -41,4 +42,17 @@ test "all of the month's statements open together" {
   expect tab.texts(css(".paper h2")) == ["Ash", "Birch"]
   tab.press("escape")
   expect tab.count(css(".paper")) == 0
+}
+
+test "a statement is in order of time, and its dots are over their days" {
+  dockets = "2027-03-31 06:00,North,Ash,900,8\n2027-03-08 06:00,North,Ash,800,9"
+  samples = "2027-03-31 15:00,8,4.2,3.4\n2027-03-08 15:00,9,4.1,3.3"
+  tab = open_stage(:statements, pasted: Sheets { dockets, samples })
+  tab.click("Ash")
+  expect tab.texts(css(".paper td:first-child")) == ["8 Mar 06:00", "31 Mar 06:00"]
+
+  // The month's last day is at the right edge.
+  expect tab.attribute(css(".trend-fat circle[cx='330']"), "data-tip") == "31 Mar 06:00: 4.20%"
+  eighth = tab.attribute(css(".trend-fat .day", text: "8"), "x") else ""
+  expect tab.attribute(css(".trend-fat circle[cx='{eighth}']"), "data-tip") == "8 Mar 06:00: 4.10%"
 }

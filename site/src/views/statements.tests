@@ -43,3 +43,11 @@ test "with nothing pasted, the stage says so" {
   expect tab.is_visible("There are no accepted collections to make statements from.")
   expect tab.is_visible("There are no unmatched samples.")
 }
+
+test "the busiest month is shown first, even if it isn't the last" {
+  tab = open_stage(
+    :statements,
+    pasted: coop.all.with_more(:dockets, "2027-04-01 06:00,North,Ash,900,8"),
+  )
+  expect tab.is_visible("Statements for March 2027")
+}

@@ -66,9 +66,8 @@ pub view Trend(statement: Statement, component: Component) {
           cx={x(time.date(collection.docket.at).day)}
           cy={scale.y(content.units)}
           r="3"
-        >
-          <title>"{wording.when(collection.docket.at)}: {content}%"</title>
-        </circle>
+          data-tip="{wording.when(collection.docket.at)}: {content}%"
+        />
       }
     </svg>
   </figure>
