@@ -51,3 +51,22 @@ test "the busiest month is shown first, even if it isn't the last" {
   )
   expect tab.is_visible("Statements for March 2027")
 }
+
+// Each farm's liters are 2,000.25 and its number, and each day it gets a different bottle.
+test "a month of 300 farms adds up" {
+  set_time_limit(120s)
+  var dockets = "", samples = ""
+  for day in 1..=31 {
+    for farm in 0..300 {
+      (date, bottle) = ("2027-03-{day.zero_pad(2)}", (farm + day) % 300)
+      dockets.add("{date} 06:00,North,Farm {farm},{2000 + farm}.25,{bottle}\n")
+      if day % 10 != 0 {
+        samples.add("{date} 15:00,{bottle},4.{(farm % 100).zero_pad(2)},3.5\n")
+      }
+    }
+  }
+
+  tab = open_stage(:statements, pasted: Sheets { dockets, samples })
+  expect tab.texts(css(".totals dd")) == ["300", "19,992,675", "4.50%", "3.50%"]
+  expect rows(tab, ".farms")[7] == "Farm 7 | 62,224.75 | 4.07 | 3.50 | 28 | 3 | 0"
+}
