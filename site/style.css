@@ -46,12 +46,27 @@ html, body { background: var(--paper) }
 .stage { display: grid; grid-template-columns: minmax(0, 1fr); gap: 1rem; padding: 0 }
 .panel { display: grid; grid-template-columns: minmax(0, 1fr); gap: 0.75rem; padding: 1rem 1.15rem }
 .panel > *, .panel h3 { margin: 0 }
-.panel > :is(header, footer) { display: flex; flex-wrap: wrap; align-items: center; justify-content: space-between; gap: 0.5rem 1rem }
+
+.panel > :is(header, footer) {
+  display: flex;
+  flex-wrap: wrap;
+  align-items: center;
+  justify-content: space-between;
+  gap: 0.5rem 1rem;
+}
+
 .panel > header input { width: 11rem }
 .all-clear { color: var(--success) }
 
 /* The stages point on to one another, as arrows do. */
-.strip { display: grid; grid-template-columns: repeat(6, 1fr); gap: 0; border: 0; box-shadow: none; overflow: visible }
+.strip {
+  display: grid;
+  grid-template-columns: repeat(6, 1fr);
+  gap: 0;
+  border: 0;
+  box-shadow: none;
+  overflow: visible;
+}
 
 .strip [role=tab] {
   --point: 0.9rem;
@@ -72,12 +87,23 @@ html, body { background: var(--paper) }
   transition: background-color 120ms;
 }
 
-.strip [role=tab]:first-of-type { --notch: 0; padding-left: 1.1rem; border-radius: var(--radius) 0 0 var(--radius) }
+.strip [role=tab]:first-of-type {
+  --notch: 0;
+  padding-left: 1.1rem;
+  border-radius: var(--radius) 0 0 var(--radius);
+}
+
 .strip [role=tab]:last-of-type { margin-right: 0 }
 .strip [role=tab]:hover { background: light-dark(#e1d9c8, #35322e) }
 .strip [role=tab][aria-selected=true] { color-scheme: dark; background: #174a72; color: white }
 .strip [role=tab]::after { content: none }
-.strip [role=tab]:focus-visible .strip-title { outline: 2px solid; outline-offset: 2px; border-radius: 2px }
+
+.strip [role=tab]:focus-visible .strip-title {
+  outline: 2px solid;
+  outline-offset: 2px;
+  border-radius: 2px;
+}
+
 .strip-title { font-family: var(--font-heading); font-size: 1.15rem; font-weight: 700 }
 .strip-title i { margin-right: 0.4rem; font-weight: 400; opacity: 0.7 }
 .strip-note { font-size: 0.85rem; opacity: 0.75 }
@@ -85,12 +111,40 @@ html, body { background: var(--paper) }
 .strip [aria-selected=true] .trouble { color: #ffd0c6 }
 
 .scroller { overflow-x: auto }
-.legend { display: flex; flex-wrap: wrap; gap: 0.3rem 1.1rem; margin: 0; padding: 0; list-style: none; font-size: 0.85rem; color: var(--muted-foreground) }
+
+.legend {
+  display: flex;
+  flex-wrap: wrap;
+  gap: 0.3rem 1.1rem;
+  margin: 0;
+  padding: 0;
+  list-style: none;
+  font-size: 0.85rem;
+  color: var(--muted-foreground);
+}
+
 .legend li { display: flex; align-items: center; gap: 0.45rem; margin: 0 }
 
-.rule-bar { display: flex; flex-wrap: wrap; align-items: center; gap: 0.75rem 1.75rem; padding: 0.8rem 1.15rem }
+.rule-bar {
+  display: flex;
+  flex-wrap: wrap;
+  align-items: center;
+  gap: 0.75rem 1.75rem;
+  padding: 0.8rem 1.15rem;
+}
+
 .rule-bar > button { margin-left: auto }
-.dial { display: grid; flex: 1 1 11rem; gap: 0.3rem; max-width: 19rem; margin: 0; font-size: 0.9rem; font-weight: 400 }
+
+.dial {
+  display: grid;
+  flex: 1 1 11rem;
+  gap: 0.3rem;
+  max-width: 19rem;
+  margin: 0;
+  font-size: 0.9rem;
+  font-weight: 400;
+}
+
 .dial > span { display: flex; justify-content: space-between; gap: 0.5rem; white-space: nowrap }
 .dial strong { color: var(--primary-text); font-variant-numeric: tabular-nums }
 .dial.off { opacity: 0.5 }
@@ -98,7 +152,16 @@ html, body { background: var(--paper) }
 .balance { display: flex; flex-wrap: wrap; gap: 0.75rem 1.25rem }
 .balance > div { position: relative; padding-left: 2rem }
 .balance > div:first-child { padding-left: 0 }
-.balance > div + div::before { content: "−"; position: absolute; bottom: 0; left: 0; font-size: 1.25rem; color: var(--muted-foreground) }
+
+.balance > div + div::before {
+  content: "−";
+  position: absolute;
+  bottom: 0;
+  left: 0;
+  font-size: 1.25rem;
+  color: var(--muted-foreground);
+}
+
 .balance > div:last-child::before { content: "=" }
 .balance dt { font-size: 0.85rem; font-weight: 400; color: var(--muted-foreground) }
 .balance dd { margin: 0; font-size: 1.25rem; font-variant-numeric: tabular-nums }
@@ -106,7 +169,15 @@ html, body { background: var(--paper) }
 
 @media (max-width: 56rem) {
   .strip { grid-template-columns: repeat(3, minmax(0, 1fr)); gap: 4px }
-  .strip [role=tab]:nth-of-type(n) { margin: 0; padding: 0.5rem 0.6rem; border-radius: 8px; clip-path: none; font-size: 0.85rem }
+
+  .strip [role=tab]:nth-of-type(n) {
+    margin: 0;
+    padding: 0.5rem 0.6rem;
+    border-radius: 8px;
+    clip-path: none;
+    font-size: 0.85rem;
+  }
+
   .strip-title { font-size: 0.98rem }
   .strip-title i { margin-right: 0.25rem }
   .strip-note { font-size: 0.78rem }

@@ -50,6 +50,7 @@ pub fn draw_up(collections: [Collection]) -> List<Statement> {
   claim result.sum(it => it.liters) == collections.sum(it => it.docket.liters)
   claim every statement in result { is_complete(statement, collections) }
 
+  // The groups are made by hand so that the invariants can follow each liter into one of them.
   var groups = Map<Heading, List<Collection>>()
   for at, collection in collections {
     invariant every of, group in groups {

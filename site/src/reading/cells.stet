@@ -58,7 +58,10 @@ pub fn is_ticked(cell: Str) -> Bool {
   cell.lower_ascii() is not ("" | "no" | "n" | "false" | "0" | "-")
 }
 
-const spoiled_words = "spoiled spoilt sour soured clotted curdled frozen broken leaked leaking reject rejected void invalid fail failed"
+const spoiled_words: List<Text> = [
+  "spoiled", "spoilt", "sour", "soured", "clotted", "curdled", "frozen", "broken", "leaked",
+  "leaking", "reject", "rejected", "void", "invalid", "fail", "failed",
+]
 
 pub fn says_spoiled(note: Str) -> Bool {
   var spaced = ""
@@ -68,7 +71,7 @@ pub fn says_spoiled(note: Str) -> Bool {
 
   var is_denied = false
   for word in spaced.words() {
-    if not is_denied and spoiled_words.words().list().has(word) { return true }
+    if not is_denied and spoiled_words.any(it => it == word) { return true }
     is_denied = word is "not" | "no"
   }
 

@@ -76,12 +76,12 @@ table class_for(test: Test) -> Literal {
 }
 
 view Cell(collection: Collection, edit lenders: List<Size>) {
-  tip = "{explaining.visit(collection.docket)}, {wording.liters(collection.docket.liters)} L. {explaining.source(collection, desk.report)}."
+  visit = "{explaining.visit(collection.docket)}, {wording.liters(collection.docket.liters)} L"
 
   <span
     class="test {class_for(collection.test)}"
     class.lender={@lenders.has(collection.position)}
-    data-tip={tip}
+    data-tip="{visit}. {explaining.source(collection, desk.report)}."
     on.pointerenter={@lenders = lenders_of(collection)}
     on.pointerleave={@lenders = []}
   >

@@ -135,8 +135,9 @@ view Balance() {
       />
     </dl>
     if not desk.records.problems.is_empty() {
+      lines = desk.records.problems.size.with_noun("pasted line", "pasted lines")
       <p class="alert warning">
-        "{desk.records.problems.size.with_noun("pasted line", "pasted lines")} couldn't be read in full, so these figures may change once that's corrected."
+        "{lines} couldn't be read in full, so these figures may change once that's corrected."
       </p>
     }
   </section>
