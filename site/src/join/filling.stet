@@ -5,11 +5,22 @@ import ./positions { positions_by_name }
 import ./records { Quality }
 import ./rules { Method, Rules }
 
-// Only a farm's own measured results are lent, so a borrowed one is never borrowed again.
-pub fn may_lend(lender: Collection, borrower: Collection, rules: Rules) -> Bool {
+// The whole rule for whose result may be borrowed. It shares nothing with `may_lend`, so that one
+// slip can't change both.
+pub spec fn is_lender(lender: Collection, borrower: Collection, rules: Rules) -> Bool {
+  age = borrower.docket.at.micros() - lender.docket.at.micros()
   lender.test is :own(_)
     and lender.docket.farm == borrower.docket.farm
-    and lender.docket.at <= borrower.docket.at
+    and 0 < age <= rules.look_back_days * 24h.micros()
+}
+
+// Only a farm's own measured results are lent, so a borrowed one is never borrowed again.
+fn may_lend(lender: Collection, borrower: Collection, rules: Rules) -> Bool {
+  claim result == is_lender(lender, borrower, rules)
+
+  lender.test is :own(_)
+    and lender.docket.farm == borrower.docket.farm
+    and lender.docket.at < borrower.docket.at
     and borrower.docket.at - lender.docket.at <= rules.look_back()
 }
 
@@ -25,7 +36,7 @@ pub spec fn is_filled(
       and after == Collection { ..before, test: after.test }
       and after.test is :borrowed(quality, lenders)
       and 1 <= lenders.size <= rules.result_count
-      and (every at in lenders { at < all.size and may_lend(all[at], before, rules) })
+      and (every at in lenders { at < all.size and is_lender(all[at], before, rules) })
       and combine(lenders.filter_map(at => all[at].portion()), rules.method) == quality)
 }
 
@@ -68,7 +79,7 @@ fn recent_lenders(
 ) -> List<Size> {
   proved require every at in same_farm { at < all.size }
   claim result.size <= rules.result_count
-  claim every at in result { at < all.size and may_lend(all[at], borrower, rules) }
+  claim every at in result { at < all.size and is_lender(all[at], borrower, rules) }
 
   var lenders = same_farm.filter(at => may_lend(all[at], borrower, rules))
   lenders.sort_by(at => all[at].docket.at)

@@ -41,3 +41,11 @@ test "a result that's a minute older than the look-back isn't lent" {
   late = Collection { ..gap, docket: Docket { ..gap.docket, at: gap.docket.at + 1m } }
   expect fill([collection(1, "Ash", 4), late], Rules { look_back_days: 1 })[1].test == :missing
 }
+
+test "a result is lent from a minute before, but not from the same time or from later" {
+  gap = collection(2, "Ash", none)
+  tested = collection(2, "Ash", 4)
+  offset = each(-1m, 0s, 1m, 3h)
+  other = Collection { ..tested, docket: Docket { ..tested.docket, at: gap.docket.at + offset } }
+  expect (fill([other, gap], Rules {})[1].test is :borrowed(_, [0])) == (offset == -1m)
+}

@@ -35,12 +35,13 @@ pub type Report {
   claim every it in @collections {
     if it.test is :own(quality) { it.sample is some(s) and @samples[s].quality == quality }
   }
-  // Borrowed results come only from the same farm's measured ones.
+  // Borrowed results come only from the same farm's earlier, measured ones.
   claim every it in @collections {
     if it.test is :borrowed(_, lenders) {
       lenders.size > 0 and every at in lenders {
         at < @collections.size
           and @collections[at].docket.farm == it.docket.farm
+          and @collections[at].docket.at < it.docket.at
           and @collections[at].test is :own(_)
       }
     }

@@ -39,7 +39,7 @@ fn model_fat(of: Docket, dockets: [Docket], samples: [Sample], rules: Rules) -> 
 
   var recent = List<(Int, Int)>()
   for other in dockets.sorted_by(it => it.at).reversed() {
-    is_recent = of.at - 24h * rules.look_back_days <= other.at <= of.at
+    is_recent = of.at - 24h * rules.look_back_days <= other.at < of.at
     if other.farm != of.farm or other.liters > 15_000 or not is_recent { continue }
     if model_own(other, dockets, samples, rules) is some(own) and recent.size < rules.result_count {
       recent.push((other.liters.units, own.fat.units))
