@@ -1,12 +1,14 @@
 // The third stage fills each missing test from the same farm's recent results.
-import ./blending { Portion, blend }
+//
+// The spec functions here are the rules. They share nothing with the code, so that one slip can't
+// change both.
+import ./blending { Portion, blend, is_average }
 import ./collections { Collection }
 import ./positions { positions_by_name }
-import ./records { Quality }
+import ./records { Content, Quality }
 import ./rules { Method, Rules }
 
-// The whole rule for whose result may be borrowed. It shares nothing with `may_lend`, so that one
-// slip can't change both.
+// Whose result may be borrowed.
 pub spec fn is_lender(lender: Collection, borrower: Collection, rules: Rules) -> Bool {
   age = borrower.docket.at.micros() - lender.docket.at.micros()
   lender.test is :own(_)
@@ -14,44 +16,123 @@ pub spec fn is_lender(lender: Collection, borrower: Collection, rules: Rules) ->
     and 0 < age <= rules.look_back_days * 24h.micros()
 }
 
-// Only a farm's own measured results are lent, so a borrowed one is never borrowed again.
-fn may_lend(lender: Collection, borrower: Collection, rules: Rules) -> Bool {
-  claim result == is_lender(lender, borrower, rules)
-
-  lender.test is :own(_)
-    and lender.docket.farm == borrower.docket.farm
-    and lender.docket.at < borrower.docket.at
-    and borrower.docket.at - lender.docket.at <= rules.look_back()
-}
-
-// The whole rule for what filling may do to a collection.
-pub spec fn is_filled(
-  after: Collection,
-  before: Collection,
+// Whether `chosen` has the most recent lenders, each once, and as many as are wanted and there are.
+pub spec fn are_latest(
+  chosen: [Size],
+  borrower: Collection,
   all: [Collection],
   rules: Rules,
 ) -> Bool {
+  wanted = if rules.method == :latest { 1 } else { rules.result_count }
+  chosen.size <= wanted
+    and (every at in chosen { at < all.size and is_lender(all[at], borrower, rules) })
+    and (every j in 0..chosen.size {
+      every i in 0..j { chosen[i] != chosen[j] }
+    })
+    and every other, passed_over in all {
+      if is_lender(passed_over, borrower, rules) and not chosen.has(other) {
+        chosen.size == wanted and every at in chosen { passed_over.docket.at <= all[at].docket.at }
+      }
+    }
+}
+
+spec fn is_lowest(lowest: Content, portions: [Portion], content: fn(Quality) -> Content) -> Bool {
+  (any it in portions { content(it.quality) == lowest })
+    and every it in portions { lowest <= content(it.quality) }
+}
+
+// What each way of borrowing makes of the lenders' milk.
+pub spec fn is_worked_out(quality: Quality, portions: [Portion], method: Method) -> Bool {
+  match method {
+    :average | :latest => is_average(quality.fat, portions, it => it.fat)
+      and is_average(quality.protein, portions, it => it.protein)
+    :lowest => is_lowest(quality.fat, portions, it => it.fat)
+      and is_lowest(quality.protein, portions, it => it.protein)
+    :never_borrow => false
+  }
+}
+
+// A borrowed result is worked out from the latest lenders alone, and a test is only left missing if
+// there's nothing to borrow.
+pub spec fn is_settled(collection: Collection, all: [Collection], rules: Rules) -> Bool {
+  opaque
+  match collection.test {
+    :own(_) => true
+    :borrowed(quality, lenders) => lenders.size > 0
+      and are_latest(lenders, collection, all, rules)
+      and is_worked_out(quality, lenders.filter_map(at => all[at].portion()), rules.method)
+    :missing => rules.method == :never_borrow
+      or every other in all { not is_lender(other, collection, rules) }
+  }
+}
+
+// Filling changes nothing but a missing test, and marks what it puts there as borrowed.
+pub spec fn is_filled(after: Collection, before: Collection) -> Bool {
   after == before
     or (before.test is :missing
-      and after == Collection { ..before, test: after.test }
-      and after.test is :borrowed(quality, lenders)
-      and 1 <= lenders.size <= rules.result_count
-      and (every at in lenders { at < all.size and is_lender(all[at], before, rules) })
-      and combine(lenders.filter_map(at => all[at].portion()), rules.method) == quality)
+      and after.test is :borrowed(_, _)
+      and after == Collection { ..before, test: after.test })
 }
 
 pub fn fill(collections: [Collection], rules: Rules) -> List<Collection> {
+  proved require every it in collections { it.docket.liters > 0 and it.test is not :borrowed(_, _) }
   claim result.size == collections.size
-  claim every at, after in result { is_filled(after, collections[at], collections, rules) }
+  claim every at, after in result { is_filled(after, collections[at]) }
+  claim every after in result { is_settled(after, result, rules) }
 
   farms = positions_by_name(collections.map(it => it.docket.farm))
   var filled = List<Collection>()
-  for collection in collections {
+  for at, collection in collections {
+    invariant filled.size == at
+    invariant every i, after in filled {
+      is_filled(after, collections[i]) and is_settled(after, collections, rules)
+    }
+
     same_farm = farms.get(collection.docket.farm) else panic("every farm is in the index")
     filled.push(fill_one(collection, collections, same_farm, rules))
   }
 
+  prove every after in filled { is_settled(after, filled, rules) } by {
+    lenders_are_unchanged(after, collections, filled, rules)
+  }
+
   filled
+}
+
+// Filling changes no measured result, so the lenders are the same before it and after.
+proof fn lenders_are_unchanged(
+  collection: Collection,
+  before: [Collection],
+  after: [Collection],
+  rules: Rules,
+) {
+  require after.size == before.size and every at, it in after { is_filled(it, before[at]) }
+  require is_settled(collection, before, rules)
+  claim is_settled(collection, after, rules)
+
+  prove every at, it in after {
+    is_lender(it, collection, rules) == is_lender(before[at], collection, rules)
+  }
+
+  if collection.test is :borrowed(_, lenders) {
+    prove are_latest(lenders, collection, after, rules)
+    prove every at in lenders { after[at].portion() == before[at].portion() }
+    prove identical(
+      lenders.filter_map(at => after[at].portion()),
+      lenders.filter_map(at => before[at].portion()),
+    )
+  }
+}
+
+// Whether `positions` has all of the borrower's farm's collections, in order.
+spec fn has_whole_farm(positions: [Size], borrower: Collection, all: [Collection]) -> Bool {
+  (every at in positions { at < all.size })
+    and (every j in 0..positions.size {
+      every i in 0..j { positions[i] < positions[j] }
+    })
+    and every at, it in all {
+      if it.docket.farm == borrower.docket.farm { positions.has(at) }
+    }
 }
 
 fn fill_one(
@@ -60,8 +141,10 @@ fn fill_one(
   same_farm: [Size],
   rules: Rules,
 ) -> Collection {
-  proved require every at in same_farm { at < all.size }
-  claim is_filled(result, collection, all, rules)
+  proved require has_whole_farm(same_farm, collection, all)
+  proved require every it in all { it.docket.liters > 0 }
+  proved require collection.test is not :borrowed(_, _)
+  claim is_filled(result, collection) and is_settled(result, all, rules)
 
   if collection.test is not :missing { return collection }
   lenders = recent_lenders(collection, all, same_farm, rules)
@@ -77,17 +160,30 @@ fn recent_lenders(
   same_farm: [Size],
   rules: Rules,
 ) -> List<Size> {
-  proved require every at in same_farm { at < all.size }
-  claim result.size <= rules.result_count
-  claim every at in result { at < all.size and is_lender(all[at], borrower, rules) }
+  proved require has_whole_farm(same_farm, borrower, all)
+  claim are_latest(result, borrower, all, rules)
 
   var lenders = same_farm.filter(at => may_lend(all[at], borrower, rules))
   lenders.sort_by(at => all[at].docket.at)
   lenders.last_items(if rules.method == :latest { 1 } else { rules.result_count }).list()
 }
 
+// Only a farm's own measured results are lent, so a borrowed one is never borrowed again.
+fn may_lend(lender: Collection, borrower: Collection, rules: Rules) -> Bool {
+  claim result == is_lender(lender, borrower, rules)
+
+  lender.test is :own(_)
+    and lender.docket.farm == borrower.docket.farm
+    and lender.docket.at < borrower.docket.at
+    and borrower.docket.at - lender.docket.at <= rules.look_back()
+}
+
 // This is given only the lenders' milk, so nothing else can get into a borrowed result.
-pub fn combine(portions: [Portion], method: Method) -> Quality? {
+fn combine(portions: [Portion], method: Method) -> Quality? {
+  proved require every it in portions { it.liters > 0 }
+  claim (result is none) == (portions.is_empty() or method == :never_borrow)
+  claim if result is some(quality) { is_worked_out(quality, portions, method) }
+
   match method {
     :average | :latest => blend(portions)
     :lowest => Quality {

@@ -6,6 +6,12 @@ pub fn positions_by_name(names: [Text]) -> Map<Text, List<Size>> {
     every at in positions { at < names.size and names[at] == name }
   }
 
+  claim every _, positions in result {
+    every j in 0..positions.size {
+      every i in 0..j { positions[i] < positions[j] }
+    }
+  }
+
   claim every at, name in names { result.get(name) is some(positions) and positions.has(at) }
 
   var index = Map<Text, List<Size>>()

@@ -1,6 +1,6 @@
 // Runs the stages in order. The brief's rules are claimed here, of what comes out at the end.
 import ./collections { Collection, accept }
-import ./filling { fill }
+import ./filling { fill, is_settled }
 import ./pairing { Pairing, pair }
 import ./records { Docket, Sample }
 import ./rules { Rules }
@@ -46,6 +46,8 @@ pub type Report {
       }
     }
   }
+  // Their figures are worked out from those lenders alone, and no gap is left that could be filled.
+  claim every it in @collections { is_settled(it, @collections, @rules) }
   // Statement liters add up exactly to the accepted collections.
   claim @statements.sum(it => it.liters)
     == @dockets.filter(it => verdict(it, @rules) == :accepted).sum(it => it.liters)
