@@ -1,7 +1,7 @@
 // Accepted dockets become collections, and each takes its own sample's result if that's usable.
 import ./blending { Portion }
-import ./records { Docket, Quality, Sample }
-import ./rules { Rules }
+import ./records { Content, Docket, Quality, Sample }
+import ./rules { Limits, Rules }
 import ./screening { verdict }
 
 pub type Test =
@@ -35,6 +35,27 @@ pub fn Collection.portion(self) -> Portion? {
   Portion { liters: @docket.liters, quality: try @quality() }
 }
 
+spec fn is_within(content: Content, limits: Limits) -> Bool {
+  limits.low * 10 <= content.units <= limits.high * 10
+}
+
+spec fn is_believable(quality: Quality, rules: Rules) -> Bool {
+  is_within(quality.fat, rules.fat) and is_within(quality.protein, rules.protein)
+}
+
+// A collection has a result of its own just when its sample has a believable one, and it's that
+// one.
+pub spec fn uses_its_sample(collection: Collection, samples: [Sample], rules: Rules) -> Bool {
+  if collection.sample is some(s)
+      and s < samples.size
+      and samples[s].quality is some(found)
+      and is_believable(found, rules) {
+    collection.test == :own(found)
+  } else {
+    collection.test is not :own(_)
+  }
+}
+
 pub fn accept(
   dockets: [Docket],
   samples: [Sample],
@@ -57,7 +78,9 @@ pub fn accept(
     every i in 0..j { result[i].position < result[j].position }
   }
 
-  claim every it in result { it.test == own_test(it.sample, samples, rules) }
+  claim every it in result {
+    it.test is not :borrowed(_, _) and uses_its_sample(it, samples, rules)
+  }
 
   var collections = List<Collection>()
   for position, docket in dockets {

@@ -22,24 +22,31 @@ pub data Pairing {
   matches: List<Size?>,
 }
 
-// The whole rule for when a sample is of a docket's milk.
+// The whole rule for when a sample is of a docket's milk. It shares nothing with the code, so that
+// one slip can't change both.
 pub spec fn belongs(sample: Sample, dockets: [Docket], at: Int, rules: Rules) -> Bool {
   0 <= at < dockets.size
     and dockets[at].bottle == sample.bottle
-    and dockets[at].at <= sample.tested
-    and sample.tested - dockets[at].at <= rules.window()
+    and 0 <= sample.tested.micros() - dockets[at].at.micros() <= rules.window_hours * 1h.micros()
     and every other, rival in dockets {
       if other != at and rival.bottle == sample.bottle and rival.at <= sample.tested {
-        not is_rival(rival, dockets[at], rules)
+        rival.at < dockets[at].at
+          and dockets[at].at.micros() - rival.at.micros() >= rules.turnaround_hours * 1h.micros()
       }
     }
+}
+
+// The earlier of two tests stands, or if they're of the same time, the one that was pasted first.
+pub spec fn stands_over(first: Int, other: Int, samples: [Sample]) -> Bool {
+  0 <= first < samples.size
+    and 0 <= other < samples.size
+    and (samples[first].tested < samples[other].tested
+      or (samples[first].tested == samples[other].tested and first <= other))
 }
 
 // Whether `other` could be in the bottle in place of `last`. Dockets of the same time always
 // clash.
 fn is_rival(other: Docket, last: Docket, rules: Rules) -> Bool {
-  claim if other.at >= last.at { result }
-
   other.at >= last.at or last.at - other.at < rules.turnaround()
 }
 
@@ -50,10 +57,10 @@ pub fn pair(dockets: [Docket], samples: [Sample], rules: Rules) -> Pairing {
   }
 
   // A docket that has samples is matched with the earliest of them.
-  claim every sample in samples {
+  claim every s, sample in samples {
     every at in 0..dockets.size {
       if belongs(sample, dockets, at, rules) {
-        result.matches[at] is some(first) and samples[first].tested <= sample.tested
+        result.matches[at] is some(first) and stands_over(first, s, samples)
       }
     }
   }
@@ -116,7 +123,6 @@ fn trace_bottle(sample: Sample, dockets: [Docket], uses: [Size], rules: Rules) -
   }
 }
 
-// Of two tests at the same time, the one that was pasted first stands.
 fn first_samples(origins: [Origin], samples: [Sample], docket_count: Size) -> List<Size?> {
   proved require origins.size == samples.size
   proved require every origin in origins {
@@ -129,9 +135,7 @@ fn first_samples(origins: [Origin], samples: [Sample], docket_count: Size) -> Li
   }
 
   claim every s, origin in origins {
-    if origin is :docket(at) {
-      result[at] is some(first) and samples[first].tested <= samples[s].tested
-    }
+    if origin is :docket(at) { result[at] is some(first) and stands_over(first, s, samples) }
   }
 
   var matches = List<Size?>.filled(docket_count, none)

@@ -1,5 +1,5 @@
 // Runs the stages in order. The brief's rules are claimed here, of what comes out at the end.
-import ./collections { Collection, accept }
+import ./collections { Collection, accept, uses_its_sample }
 import ./filling { fill, is_settled }
 import ./pairing { Pairing, pair }
 import ./records { Docket, Sample }
@@ -31,10 +31,20 @@ pub type Report {
         and it.docket.at <= @samples[s].tested
     }
   }
+  // Nor does it match a collection whose bottle was filled again before the test.
+  claim every it in @collections {
+    if it.sample is some(s) {
+      every other in @dockets {
+        not (other.bottle == it.docket.bottle and it.docket.at < other.at <= @samples[s].tested)
+      }
+    }
+  }
   // A result that isn't marked as borrowed is what the laboratory found in that very sample.
   claim every it in @collections {
     if it.test is :own(quality) { it.sample is some(s) and @samples[s].quality == quality }
   }
+  // A believable result is always used, and no other is.
+  claim every it in @collections { uses_its_sample(it, @samples, @rules) }
   // Borrowed results come only from the same farm's earlier, measured ones.
   claim every it in @collections {
     if it.test is :borrowed(_, lenders) {
@@ -63,6 +73,7 @@ pub type Report {
 
 pub fn join(pasted: [Docket], samples: [Sample], rules: Rules) -> Report {
   claim result.dockets == remove_duplicates(pasted).dockets
+  claim result.duplicates == remove_duplicates(pasted).duplicates
   claim result.pairing == pair(result.dockets, samples, rules)
   claim result.samples == samples and result.rules == rules
 

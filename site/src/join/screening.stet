@@ -32,6 +32,7 @@ pub fn remove_duplicates(pasted: [Docket]) -> Screening {
   }
 
   claim every kept in result.dockets { pasted.has(kept) }
+  claim pasted.size == result.dockets.size + result.duplicates.size
   claim pasted.sum(it => it.liters)
     == result.dockets.sum(it => it.liters) + result.duplicates.sum(it => it.docket.liters)
 
