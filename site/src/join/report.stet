@@ -5,7 +5,7 @@ import ./pairing { Pairing, pair }
 import ./records { Docket, Sample }
 import ./rules { Rules }
 import ./screening { Duplicate, remove_duplicates, verdict }
-import ./statements { Statement, draw_up, is_complete }
+import ./statements { Statement, draw_up, has_one_each, is_complete }
 
 pub type Report {
   pub readonly rules: Rules,
@@ -61,6 +61,8 @@ pub type Report {
   // Statement liters add up exactly to the accepted collections.
   claim @statements.sum(it => it.liters)
     == @dockets.filter(it => verdict(it, @rules) == :accepted).sum(it => it.liters)
+  // Each collection is on one statement, which is its own farm's for its own month.
+  claim has_one_each(@statements, @collections)
   claim every statement in @statements {
     is_complete(statement, @collections)
       and every it in statement.collections { it.docket.farm == statement.farm }

@@ -15,14 +15,14 @@ pub type Statement {
   claim @liters == @collections.sum(it => it.docket.liters)
   claim @quality == blend(@collections.filter_map(it => it.portion()))
 
-pub fn month_of(collection: Collection) -> YearMonth {
-  time.date(collection.docket.at).year_month()
-}
+fn month_of(collection: Collection) -> YearMonth { time.date(collection.docket.at).year_month() }
 
 // Which statement a collection goes on.
-pub data Heading { farm: Text, month: YearMonth }
+data Heading { farm: Text, month: YearMonth }
 
-pub fn heading(collection: Collection) -> Heading {
+fn heading(collection: Collection) -> Heading {
+  claim every of: Heading { (result == of) == goes_on(collection, of.farm, of.month) }
+
   Heading { farm: collection.docket.farm, month: month_of(collection) }
 }
 
@@ -39,22 +39,44 @@ fn Statement.new(of: Heading, collections: [Collection]) -> Statement {
   }
 }
 
+// The rule for which statement a collection goes on. It shares nothing with `heading`, so that one
+// slip can't change both.
+pub spec fn goes_on(collection: Collection, farm: Str, month: YearMonth) -> Bool {
+  day = time.date(collection.docket.at)
+  collection.docket.farm == farm and day.year == month.year and day.month == month.month
+}
+
 // The statement has all of its farm's collections for its month, and no others.
 pub spec fn is_complete(statement: Statement, collections: [Collection]) -> Bool {
-  own = Heading { farm: statement.farm, month: statement.month }
-  identical(statement.collections, collections.filter(it => heading(it) == own))
+  identical(
+    statement.collections,
+    collections.filter(it => goes_on(it, statement.farm, statement.month)),
+  )
+}
+
+// Each collection has a statement to go on, and no farm has two for one month.
+pub spec fn has_one_each(statements: [Statement], collections: [Collection]) -> Bool {
+  (every it in collections {
+    any statement in statements { goes_on(it, statement.farm, statement.month) }
+  })
+    and every j, later in statements {
+      every i in 0..j {
+        statements[i].farm != later.farm or statements[i].month != later.month
+      }
+    }
 }
 
 // A statement's collections stay in the order that they were given in.
 pub fn draw_up(collections: [Collection]) -> List<Statement> {
   claim result.sum(it => it.liters) == collections.sum(it => it.docket.liters)
   claim every statement in result { is_complete(statement, collections) }
+  claim has_one_each(result, collections)
 
   // The groups are made by hand so that the invariants can follow each liter into one of them.
   var groups = Map<Heading, List<Collection>>()
   for at, collection in collections {
     invariant every of, group in groups {
-      identical(group, collections[..at].filter(it => heading(it) == of))
+      identical(group, collections[..at].filter(it => goes_on(it, of.farm, of.month)))
     }
 
     invariant every done in collections[..at] { groups.has(heading(done)) }

@@ -1,5 +1,6 @@
 import ./collections { Test }
 import ./fixtures { collection }
+import ./records { Docket }
 
 expect draw_up([]).is_empty()
 
@@ -27,4 +28,25 @@ test "borrowed results are weighed in, and untested liters are counted but not w
 
 test "a farm with no results has liters but no fat or protein" {
   expect draw_up([collection(1, "Ash", none)]).map(it => (it.liters, it.quality)) == [(1000, none)]
+}
+
+fn month_at(written: Str) -> Text {
+  usual = collection(1, "Ash", 4)
+  at = time.parse("{written}Z") else panic("that's a time")
+  "{draw_up([Collection { ..usual, docket: Docket { ..usual.docket, at } }])[0].month}"
+}
+
+test month_at {
+  "2027-03-01T00:00:00" => "2027-03"
+  "2027-03-31T23:30:00" => "2027-03"
+  "2027-03-31T23:59:59" => "2027-03"
+  "2027-04-01T00:00:00" => "2027-04"
+  "2027-12-31T23:59:59" => "2027-12"
+  "2028-02-29T23:59:59" => "2028-02"
+  "9999-12-31T23:59:59" => "9999-12"
+}
+
+test "the same month of another year has its own statement" {
+  expect draw_up([collection(1, "Ash", 4), collection(367, "Ash", 4)]).map(it => "{it.month}")
+    == ["2027-03", "2028-03"]
 }
