@@ -29,3 +29,15 @@ test "another route's or another day's intake isn't used" {
 test "a load after midnight belongs to the day before if the day begins later" {
   expect standings([intake(25, 10_000)], rules: Rules { day_begins: 2 }) == [:agrees]
 }
+
+test "the smallest collection and an empty load are still in their run" {
+  runs = compare([collection(1, "Ash", 4, liters: 0.01)], [intake(11, 0)], Rules {})
+  expect runs.map(run => (run.collected(), run.intakes.size, run.standing(Rules {})))
+    == [(0.01, 1, :short)]
+}
+
+test "a route's day begins on the hour exactly" {
+  rules = Rules { day_begins: 2 }
+  expect "{working_day(hour(26) - 1s, rules)} {working_day(hour(26), rules)}"
+    == "2027-03-01 2027-03-02"
+}
