@@ -1,107 +1,66 @@
-// Compares the whole join with a slow, plain model, on records that are drawn from so few farms,
-// bottles and hours that they often collide.
-import ./fixtures { docket, hour, sample, spoiled }
-import ./records { Content, Quality, Volume }
-import ./rules { Method }
+// Compares all that the join gives with a slow, plain model.
+import ./drawn { Drawn, Settings, busy_days }
+import ./leftovers { unmatched_samples }
+import ./model { Account, Entry, Trip, model_of }
+import ./routes { compare }
 
-type Small = Int where 0 <= it <= 2
-type Tick = Int where 0 <= it <= 12
-type Visit { tick: Tick, farm: Bool, bottle: Bool, size: Small }
-type LabTest { tick: Tick, bottle: Bool, richness: Small, is_spoiled: Bool }
-
-const april = hour(24 * 31)
-const sizes: List<Volume> = [700.25, 2100, 90_000]
-const fats: List<Content> = [3.81, 4.66, 9]
-
-// Twelve ticks of six hours run from March into April.
-fn hours(tick: Tick) -> Int { 24 * 30 + 6 * tick }
-
-fn model_owner(test: Sample, dockets: [Docket], rules: Rules) -> Docket? {
-  var fillings = dockets.filter(it => it.bottle == test.bottle and it.at <= test.tested)
-  fillings.sort_by(it => it.at)
-  last = try fillings.pop()
-  if fillings.pop() is some(previous) {
-    if previous.at == last.at or previous.at + 1h * rules.turnaround_hours > last.at { return none }
-  }
-
-  if last.at + 1h * rules.window_hours < test.tested { none } else { last }
-}
-
-fn model_own(of: Docket, dockets: [Docket], samples: [Sample], rules: Rules) -> Quality? {
-  in_order = samples.sorted_by(it => it.tested)
-  first = try in_order.first_where(it => model_owner(it, dockets, rules) == of)
-  quality = try first.quality
-  if quality.fat > 7 { none } else { quality }
-}
-
-fn model_fat(of: Docket, dockets: [Docket], samples: [Sample], rules: Rules) -> Int? {
-  if model_own(of, dockets, samples, rules) is some(own) { return own.fat.units }
-
-  var recent = List<(Int, Int)>()
-  for other in dockets.sorted_by(it => it.at).reversed() {
-    is_recent = of.at - 24h * rules.look_back_days <= other.at < of.at
-    if other.farm != of.farm or other.liters > 15_000 or not is_recent { continue }
-    if model_own(other, dockets, samples, rules) is some(own) and recent.size < rules.result_count {
-      recent.push((other.liters.units, own.fat.units))
-    }
-  }
-
-  match rules.method {
-    :average => model_average(recent)
-    :latest => recent.map(it => it.1).first()
-    :lowest => recent.map(it => it.1).min()
-    :never_borrow => none
+fn entry_for(collection: Collection, report: Report) -> Entry {
+  Entry {
+    docket: collection.docket,
+    sample: collection.sample.map(s => report.samples[s]),
+    quality: collection.quality(),
+    lenders: match collection.test {
+      :borrowed(_, lenders) => lenders.map(at => report.collections[at].docket)
+      :own(_) | :missing => []
+    },
   }
 }
 
-fn model_average(parts: [(Int, Int)]) -> Int? {
-  if parts.is_empty() { return none }
-  (solids, volume) = (parts.sum(it => it.0 * it.1), parts.sum(it => it.0))
-  solids / volume + (if solids % volume * 2 >= volume { 1 } else { 0 })
+fn expect_agreement(drawn: Drawn) {
+  (model, rules) = (model_of(drawn), drawn.rules())
+  report = join(drawn.dockets(), drawn.samples(), rules)
+  expect report.duplicates.map(it => it.docket) == model.repeats
+  expect report.collections.map(it => entry_for(it, report)) == model.entries
+  expect unmatched_samples(report).map(it => report.samples[it.sample]) == model.unmatched
+
+  expect report.statements.map(statement => Account {
+    farm: statement.farm,
+    month: "{statement.month}",
+    entries: statement.collections.map(it => entry_for(it, report)),
+    liters: statement.liters,
+    quality: statement.quality,
+  }) == model.accounts
+
+  expect compare(report.collections, drawn.intakes(), rules).map(run => Trip {
+    day: "{run.day}",
+    route: run.route,
+    dockets: run.collections.map(it => it.docket),
+    intakes: run.intakes,
+    outcome: run.standing(rules).label,
+  }) == model.trips
 }
 
-test "the join agrees with a plain model" (
-  visits: List<Visit>,
-  tests: List<LabTest>,
-  method: Method,
-  a: Small,
-  b: Small,
-  c: Small,
-) {
-  rules = Rules {
-    method,
-    window_hours: 6 + 12 * a,
-    turnaround_hours: 6 * b,
-    look_back_days: 1 + b,
-    result_count: 1 + c,
+test "the join agrees with a plain model" (drawn: Drawn) { expect_agreement(drawn) }
+
+test "the join agrees with a plain model on busy days" (seed: u32, settings: Settings) {
+  expect_agreement(busy_days(seed, settings))
+}
+
+test "busy days have every kind of result, so that the comparison means something" {
+  settings = Settings {
+    method: :average,
+    window: 1,
+    turnaround: 0,
+    look_back: 2,
+    result_count: 2,
+    day_begins: 0,
   }
 
-  pasted =
-    visits.map(it => docket(hours(it.tick), "{it.farm}", "{it.bottle}", liters: sizes[it.size]))
-  samples = tests.map(it => {
-    (at, bottle) = (hours(it.tick), "{it.bottle}")
-    if it.is_spoiled { spoiled(at, bottle) } else { sample(at, bottle, fat: fats[it.richness]) }
-  })
-
-  var dockets = List<Docket>()
-  for it in pasted {
-    if not dockets.has(it) { dockets.push(it) }
-  }
-
-  accepted = dockets.filter(it => it.liters <= 15_000)
-
-  report = join(pasted, samples, rules)
-  expect report.collections.map(it => it.quality()?.fat.units)
-    == accepted.map(it => model_fat(it, dockets, samples, rules))
-  expect report.statements.size == Set.of(accepted.map(it => (it.farm, it.at >= april))).size
-  for statement in report.statements {
-    own = accepted.filter(
-      it => it.farm == statement.farm and (it.at >= april) == (statement.month.month == 4)
-    )
-    parts = own.filter_map(
-      it => model_fat(it, dockets, samples, rules).map(fat => (it.liters.units, fat))
-    )
-    expect statement.liters == own.sum(it => it.liters)
-    expect statement.quality?.fat.units == model_average(parts)
-  }
+  models = List.filled_by(20, seed => model_of(busy_days(u32(seed), settings)))
+  entries = models.flat_map(it => it.entries)
+  expect entries.count(it => it.lenders.size == 3) >= 10
+  expect entries.count(it => it.quality is none) >= 10
+  expect models.all(it => not it.unmatched.is_empty())
+    and models.any(it => not it.repeats.is_empty())
+  expect Set.of(models.flat_map(it => it.trips.map(trip => trip.outcome))).size == 5
 }

@@ -1,0 +1,114 @@
+// Records for generated tests. They're drawn from so few farms, bottles and times that they often
+// collide, and often fall on the very edge of a window, a day or a month.
+import random
+import ./fixtures { hour }
+import ./records { Content, Docket, Intake, Quality, Sample, Volume }
+import ./rules { Method, Rules }
+
+pub type Small = Int where 0 <= it <= 2
+pub type Tick = Int where 0 <= it <= 12
+pub type Choice = Int where 0 <= it <= 4
+
+pub data When { tick: Tick, nudge: Small }
+pub data Visit { when: When, route: Bool, farm: Bool, bottle: Small, size: Choice }
+pub data LabTest { when: When, bottle: Small, fat: Choice, protein: Choice, is_spoiled: Bool }
+pub data Load { when: When, route: Bool, size: Choice }
+
+pub data Settings {
+  method: Method,
+  window: Small,
+  turnaround: Small,
+  look_back: Small,
+  result_count: Small,
+  day_begins: Small,
+}
+
+pub data Drawn { visits: List<Visit>, tests: List<LabTest>, loads: List<Load>, settings: Settings }
+
+const sizes: List<Volume> = [700.25, 2100, 0.05, 90_000, 0]
+const load_sizes: List<Volume> = [700, 2110.5, 2800.25, 0.05, 0]
+const fats: List<Content> = [3.81, 4.66, 2.5, 7, 9]
+const proteins: List<Content> = [3.5, 3.07, 5, 2.5, 2.49]
+
+// Twelve ticks of six hours run from March into April.
+fn When.moment(self) -> Moment { hour(24 * 30 + 6 * @tick) + [0m, -1m, 1m][@nudge] }
+
+fn route(is_north: Bool) -> Text {
+  if is_north { "North" } else { "Route 2" }
+}
+
+pub fn Drawn.dockets(self) -> List<Docket> {
+  List.filled_by(@visits.size, i => {
+    visit = @visits[i]
+    Docket {
+      line: i + 1,
+      at: visit.when.moment(),
+      route: route(visit.route),
+      farm: if visit.farm { "Ash, Upper" } else { "Ó Briain" },
+      liters: sizes[visit.size],
+      bottle: ["7", "B12", ""][visit.bottle],
+    }
+  })
+}
+
+pub fn Drawn.samples(self) -> List<Sample> {
+  List.filled_by(@tests.size, i => {
+    test = @tests[i]
+    quality = Quality { fat: fats[test.fat], protein: proteins[test.protein] }
+    Sample {
+      line: i + 1,
+      tested: test.when.moment(),
+      bottle: ["7", "B12", "99"][test.bottle],
+      quality: if test.is_spoiled { none } else { quality },
+    }
+  })
+}
+
+pub fn Drawn.intakes(self) -> List<Intake> {
+  List.filled_by(@loads.size, i => {
+    load = @loads[i]
+    Intake {
+      line: i + 1,
+      at: load.when.moment(),
+      route: route(load.route),
+      liters: load_sizes[load.size],
+    }
+  })
+}
+
+pub fn Drawn.rules(self) -> Rules {
+  Rules {
+    method: @settings.method,
+    window_hours: 6 + 12 * @settings.window,
+    turnaround_hours: 6 * @settings.turnaround,
+    look_back_days: 1 + @settings.look_back,
+    result_count: 1 + @settings.result_count,
+    day_begins: 6 * @settings.day_begins,
+  }
+}
+
+// Records that are drawn one by one seldom have a farm with several results to lend. Here most
+// visits are tested at once, and some are entered twice.
+pub fn busy_days(seed: u32, settings: Settings) -> Drawn {
+  var rng = random.new(seed)
+  var drawn = Drawn { visits: [], tests: [], loads: [], settings }
+  for _ in 0..20 {
+    when = When { tick: rng.below(13), nudge: rng.below(3) }
+    (route, bottle, size) = (rng.chance(0.5), rng.below(3), usual_choice(edit rng))
+    visit = Visit { when, route, farm: rng.chance(0.7), bottle, size }
+    drawn.visits.push(visit)
+    if rng.chance(0.1) { drawn.visits.push(Visit { ..visit, route: rng.chance(0.5) }) }
+    if rng.chance(0.4) { drawn.loads.push(Load { when, route, size: rng.below(5) }) }
+    if rng.chance(0.9) {
+      (fat, protein) = (usual_choice(edit rng), usual_choice(edit rng))
+      drawn.tests.push(LabTest { when, bottle, fat, protein, is_spoiled: rng.chance(0.1) })
+    }
+  }
+
+  drawn
+}
+
+// The first three of each list of choices are always accepted.
+fn usual_choice(edit rng: random.Rng) -> Choice {
+  rng.below(if rng.chance(0.7) { 3 } else { 5 })
+}

@@ -1,0 +1,151 @@
+// A slow, plain model of the whole join, written from README.md. It calls none of the join's code,
+// and takes months and days from a time's text.
+import ./drawn { Drawn }
+import ./records { Docket, Intake, Liters, Percent, Quality, Sample }
+import ./rules { Rules }
+
+// An accepted docket. Its result is borrowed if it has lenders, which go from oldest to newest.
+pub data Entry { docket: Docket, sample: Sample?, quality: Quality?, lenders: List<Docket> }
+
+pub data Account {
+  farm: Text,
+  month: Text,
+  entries: List<Entry>,
+  liters: Liters,
+  quality: Quality?,
+}
+
+pub data Trip {
+  day: Text,
+  route: Text,
+  dockets: List<Docket>,
+  intakes: List<Intake>,
+  outcome: Text,
+}
+
+pub data Model {
+  repeats: List<Docket>,
+  entries: List<Entry>,
+  unmatched: List<Sample>,
+  accounts: List<Account>,
+  trips: List<Trip>,
+}
+
+pub fn model_of(drawn: Drawn) -> Model {
+  (samples, rules) = (drawn.samples(), drawn.rules())
+  var dockets = List<Docket>(), repeats = List<Docket>()
+  for docket in drawn.dockets() {
+    is_repeat = dockets.any(it => Docket { ..it, line: docket.line, route: docket.route } == docket)
+    if is_repeat { repeats.push(docket) } else { dockets.push(docket) }
+  }
+
+  accepted = dockets.filter(it => 0 < it.liters <= 15_000)
+  measured = accepted.map(it => measure(it, dockets, samples, rules))
+  entries = measured.map(it => if it.quality is none { borrow(it, measured, rules) } else { it })
+  Model {
+    repeats,
+    entries,
+    unmatched: samples.filter(sample => not entries.any(it => it.sample == sample)),
+    accounts: accounts_of(entries),
+    trips: trips_of(accepted, drawn.intakes(), rules),
+  }
+}
+
+fn owner(test: Sample, dockets: [Docket], rules: Rules) -> Docket? {
+  var fillings = dockets.filter(it => it.bottle == test.bottle and it.at <= test.tested)
+  fillings.sort_by(it => it.at)
+  last = try fillings.pop()
+  if fillings.pop() is some(previous) {
+    if previous.at == last.at or previous.at + 1h * rules.turnaround_hours > last.at { return none }
+  }
+
+  if last.at + 1h * rules.window_hours < test.tested { none } else { last }
+}
+
+fn measure(docket: Docket, dockets: [Docket], samples: [Sample], rules: Rules) -> Entry {
+  in_order = samples.sorted_by(it => it.tested)
+  sample = in_order.first_where(it => owner(it, dockets, rules) == docket)
+  var entry = Entry { docket, sample, quality: none, lenders: [] }
+  if sample?.quality is some(found) and 2.5 <= found.fat <= 7 and 2.5 <= found.protein <= 5 {
+    entry.quality = found
+  }
+
+  entry
+}
+
+fn borrow(gap: Entry, measured: [Entry], rules: Rules) -> Entry {
+  wanted = match rules.method {
+    :average | :lowest => rules.result_count
+    :latest => 1
+    :never_borrow => 0
+  }
+
+  var recent = List<Entry>()
+  for other in measured.sorted_by(it => it.docket.at).reversed() {
+    is_recent = gap.docket.at - 24h * rules.look_back_days <= other.docket.at < gap.docket.at
+    if other.docket.farm != gap.docket.farm or other.quality is none or not is_recent { continue }
+    if recent.size < wanted { recent.insert(0, other) }
+  }
+
+  quality = if rules.method == :lowest { lowest(recent) } else { average(recent) }
+  Entry { ..gap, quality, lenders: recent.map(it => it.docket) }
+}
+
+fn lowest(entries: [Entry]) -> Quality? {
+  found = entries.filter_map(it => it.quality)
+  Quality { fat: try found.map(it => it.fat).min(), protein: try found.map(it => it.protein).min() }
+}
+
+fn average(entries: [Entry]) -> Quality? {
+  var volume = 0, fat = 0, protein = 0
+  for entry in entries {
+    quality = entry.quality else continue
+    volume += entry.docket.liters.units
+    fat += entry.docket.liters.units * quality.fat.units
+    protein += entry.docket.liters.units * quality.protein.units
+  }
+
+  if volume == 0 { return none }
+  Quality { fat: rounded(fat, volume), protein: rounded(protein, volume) }
+}
+
+fn rounded(solids: Int, volume: Int) -> Percent {
+  Percent.units(solids / volume + (if solids % volume * 2 >= volume { 1 } else { 0 }))
+}
+
+fn accounts_of(entries: [Entry]) -> List<Account> {
+  Set.of(entries.map(it => (it.docket.farm, month_at(it.docket.at))))
+    .keys()
+    .map(((farm, month)) => {
+      own = entries.filter(it => it.docket.farm == farm and month_at(it.docket.at) == month)
+      Account {
+        farm,
+        month,
+        entries: own,
+        liters: own.sum(it => it.docket.liters),
+        quality: average(own),
+      }
+    })
+}
+
+fn month_at(at: Moment) -> Text { "{at}".first_bytes(7) }
+fn day_at(at: Moment, rules: Rules) -> Text { "{at - 1h * rules.day_begins}".first_bytes(10) }
+
+fn trips_of(accepted: [Docket], loads: [Intake], rules: Rules) -> List<Trip> {
+  keys = accepted.map(it => (day_at(it.at, rules), it.route))
+    + loads.map(it => (day_at(it.at, rules), it.route))
+  Set.of(keys).keys().sorted().map(((day, route)) => {
+    dockets = accepted.filter(it => it.route == route and day_at(it.at, rules) == day)
+    intakes = loads.filter(it => it.route == route and day_at(it.at, rules) == day)
+    Trip { day, route, dockets, intakes, outcome: outcome(dockets, intakes) }
+  })
+}
+
+// The tolerance is left at half a percent, which is one part in 200.
+fn outcome(dockets: [Docket], intakes: [Intake]) -> Text {
+  if intakes.is_empty() { return "No intake" }
+  if dockets.is_empty() { return "No dockets" }
+  (sent, got) = (dockets.sum(it => it.liters), intakes.sum(it => it.liters))
+  if got * 200 < sent * 199 { return "Factory got less" }
+  if got * 200 > sent * 201 { "Factory got more" } else { "Agrees" }
+}
