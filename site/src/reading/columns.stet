@@ -39,11 +39,17 @@ pub fn usual_layout(sheet: Sheet) -> Layout {
   layout_of(sheet.usual_fields().map(field => Text(field.label)), sheet)
 }
 
-// Returns none unless the cells are a heading.
+// Returns none unless the cells are a heading. "Route 1" and "Farm 7" are a record's cells, so at
+// least two columns have to be named without a digit.
 pub fn read_heading(cells: [Text], sheet: Sheet) -> Layout? {
+  // A line that has a date or a figure is never taken for a heading.
+  claim if result is not none {
+    every cell in cells { cell.is_empty() or not cell[0].is_digit() }
+  }
+
   if cells.any(cell => cell.bytes.first() is some('0'..='9')) { return none }
-  layout = layout_of(cells, sheet)
-  if layout.positions.size >= 2 { layout } else { none }
+  words = cells.filter(cell => not cell.bytes.any(it => it.is_digit()))
+  if layout_of(words, sheet).positions.size >= 2 { layout_of(cells, sheet) } else { none }
 }
 
 fn layout_of(names: [Text], sheet: Sheet) -> Layout {

@@ -100,3 +100,19 @@ test "the factory's routes are spelled as the dockets spell them" {
 test "no paste makes the reader panic" (text: Text, order: DateOrder) {
   _ = read_sheets(text, text, text, order)
 }
+
+test "a bad line isn't taken for a heading because it has a route's or a farm's number" {
+  records = dockets("""
+    Mon 1 Mar,Route 1,Farm 7,l240,B12
+    ,Route 1,Farm 7,,B12
+    2027-03-01 06:00,Route 1,Farm 6,900,B11
+    """)
+  expect records.complaints() == ["1: “Mon 1 Mar” isn't a date and time.", "2: Collected is blank."]
+  expect records.dockets.map(it => (it.line, it.liters)) == [(3, 900)]
+  expect samples(",Vial 7,,,Spoiled").complaints() == ["1: Tested is blank."]
+}
+
+test "a heading can still have a digit in a column's name" {
+  expect dockets("Date,Farm,Liters (4°),Bottle\n2027-03-01 06:00,Ash,100,1").dockets[0].liters
+    == 100
+}
