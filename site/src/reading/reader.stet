@@ -6,7 +6,7 @@ import ./cells {
   DateOrder, is_ticked, read_bottle, read_content, read_liters, read_when, says_spoiled,
 }
 import ./columns { Field, Sheet }
-import ./rows { Row, rows_of }
+import ./rows { Row, has_no_record, rows_of }
 
 pub data Problem { sheet: Sheet, line: Int, message: Text }
 
@@ -26,7 +26,34 @@ type Reader {
   spellings: Map<(Field, Text), Text> = Map(),
 }
 
+// The lines of a sheet that became records.
+pub spec fn Records.lines(self, sheet: Sheet) -> [Int] {
+  match sheet {
+    :dockets => @dockets.map(it => it.line)
+    :samples => @samples.map(it => it.line)
+    :intake => @intakes.map(it => it.line)
+  }
+}
+
+spec fn Records.accounts_for(self, sheet: Sheet, line: Int) -> Bool {
+  @lines(sheet).has(line) or any it in @problems { it.sheet == sheet and it.line == line }
+}
+
+// No line is dropped in silence, since each became a record or has a problem. None became two.
+pub spec fn is_read(text: Str, sheet: Sheet, records: Records) -> Bool {
+  (every index, line in text.lines() {
+    has_no_record(line, sheet) or records.accounts_for(sheet, index + 1)
+  })
+    and every j, later in records.lines(sheet) {
+      every i in 0..j { records.lines(sheet)[i] < later }
+    }
+}
+
 pub fn read_sheets(dockets: Str, samples: Str, intake: Str, order: DateOrder) -> Records {
+  claim is_read(dockets, :dockets, result)
+  claim is_read(samples, :samples, result)
+  claim is_read(intake, :intake, result)
+
   var reader = Reader { order }
   reader.read(dockets, :dockets)
   reader.read(samples, :samples)
@@ -34,8 +61,27 @@ pub fn read_sheets(dockets: Str, samples: Str, intake: Str, order: DateOrder) ->
   reader.records
 }
 
+// Reading one sheet leaves the other sheets' records alone, and keeps their problems.
+spec fn only_adds_to(sheet: Sheet, after: Records, before: Records) -> Bool {
+  (sheet == :dockets or after.dockets == before.dockets)
+    and (sheet == :samples or after.samples == before.samples)
+    and (sheet == :intake or after.intakes == before.intakes)
+    and every it in before.problems { after.problems.has(it) }
+}
+
 fn Reader.read(edit self, text: Str, sheet: Sheet) {
-  for row in rows_of(text, sheet) {
+  proved require @records.lines(sheet).size == 0
+  claim is_read(text, sheet, @records) and only_adds_to(sheet, @records, old @records)
+
+  rows = rows_of(text, sheet)
+  for at, row in rows {
+    invariant only_adds_to(sheet, @records, old @records)
+    invariant every done in rows[..at] { @records.accounts_for(sheet, done.line) }
+    invariant every line in @records.lines(sheet) { at > 0 and line <= rows[at - 1].line }
+    invariant every j, later in @records.lines(sheet) {
+      every i in 0..j { @records.lines(sheet)[i] < later }
+    }
+
     @add(row, sheet) catch e {
       @records.problems.push(Problem { sheet, line: row.line, message: e.message })
     }
@@ -43,6 +89,10 @@ fn Reader.read(edit self, text: Str, sheet: Sheet) {
 }
 
 fn Reader.add(edit self, row: Row, sheet: Sheet) {
+  claim only_adds_to(sheet, @records, old @records)
+  claim @records.lines(sheet) == (old @records).lines(sheet) + [row.line]
+    or (fails and @records.lines(sheet) == (old @records).lines(sheet))
+
   // A comma in a name or a number would move every later cell into the wrong column.
   if row.cells.size > row.layout.names.size
       and row.cells[row.layout.names.size..].any(cell => not cell.is_empty()) {

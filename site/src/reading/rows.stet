@@ -23,7 +23,28 @@ pub fn Row.get(self, field: Field) -> Str {
   if position < @cells.size { @cells[position] } else { "" }
 }
 
+// The only lines that may be passed over: those that are marked, blank or a heading.
+pub spec fn has_no_record(line: Str, sheet: Sheet) -> Bool {
+  cells = split(line, separator_in(line))
+  line.trim().starts_with("//")
+    or (every cell in cells { cell.is_empty() })
+    or read_heading(cells, sheet) is not none
+}
+
 pub fn rows_of(text: Str, sheet: Sheet) -> List<Row> {
+  // Every other line is a row, once, under its own number.
+  claim every index, line in text.lines() {
+    has_no_record(line, sheet) or any row in result { row.line == index + 1 }
+  }
+
+  claim every row in result {
+    text.lines().get(row.line - 1) == row.text[..] and not has_no_record(row.text, sheet)
+  }
+
+  claim every j, later in result {
+    every i in 0..j { result[i].line < later.line }
+  }
+
   var rows = List<Row>()
   var layout = Frozen.of(usual_layout(sheet))
   for index, line in text.lines() {
