@@ -108,15 +108,16 @@ fn Reader.add(edit self, row: Row, sheet: Sheet) {
   }
 }
 
-// A docket whose liters won't read is kept with none, since it still says whose milk was in its
-// bottle.
+// A docket whose farm or liters won't read is kept with no liters, since it still says that its
+// bottle was filled again.
 fn Reader.add_docket(edit self, row: Row) {
   at = moment(row, :collected, @order)
-  farm = @farm(row)
   if not row.has(:bottle) { fail no_column(:bottle) }
   bottle = read_bottle(row.get(:bottle))
   route = @route(row)
-  @records.dockets.push(Docket { line: row.line, at, route, farm, liters: 0, bottle })
+  @records.dockets.push(Docket { line: row.line, at, route, farm: "No farm", liters: 0, bottle })
+  farm = @farm(row)
+  @records.dockets[@records.dockets.size - 1].farm = farm
   @records.dockets[@records.dockets.size - 1].liters = liters(row)
 }
 

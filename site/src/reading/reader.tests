@@ -1,4 +1,6 @@
 import ../join/fixtures { hour }
+import ../join/report { join }
+import ../join/rules { Rules }
 
 fn dockets(text: Str) -> Records { read_sheets(text, "", "", :day_first) }
 fn samples(text: Str) -> Records { read_sheets("", text, "", :day_first) }
@@ -51,7 +53,8 @@ test "a bad line is reported, and doesn't disturb the others" {
     "4: Farm is blank.",
     "5: “12o0” isn't a number of liters.",
   ]
-  expect records.dockets.map(it => (it.line, it.liters, it.bottle)) == [(5, 0, "7"), (6, 900, "")]
+  expect records.dockets.map(it => (it.line, it.liters, it.bottle))
+    == [(4, 0, "7"), (5, 0, "7"), (6, 900, "")]
 }
 
 test "farms that share a name are told apart by their numbers" {
@@ -115,4 +118,11 @@ test "a bad line isn't taken for a heading because it has a route's or a farm's 
 test "a heading can still have a digit in a column's name" {
   expect dockets("Date,Farm,Liters (4°),Bottle\n2027-03-01 06:00,Ash,100,1").dockets[0].liters
     == 100
+}
+
+test "the sample of a docket with no farm doesn't go to the farm that had the bottle before" {
+  pasted = "2027-03-01 06:00,North,Ash,1000,7\n2027-03-02 06:00,North,,900,7"
+  records = read_sheets(pasted, "2027-03-02 15:00,7,5.5,3.9", "", :day_first)
+  expect records.complaints() == ["2: Farm is blank."]
+  expect join(records.dockets, records.samples, Rules {}).collections.map(it => it.sample) == [none]
 }
