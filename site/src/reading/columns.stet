@@ -33,7 +33,8 @@ pub fn Sheet.usual_fields(self) -> List<Field> {
   }
 }
 
-pub data Layout { names: List<Text>, positions: Map<Field, Int> }
+// A sheet can have several columns of notes, such as Status and Comment, and each of them counts.
+pub data Layout { names: List<Text>, positions: Map<Field, Int>, notes: List<Int> }
 
 pub fn usual_layout(sheet: Sheet) -> Layout {
   layout_of(sheet.usual_fields().map(field => Text(field.label)), sheet)
@@ -61,7 +62,12 @@ fn layout_of(names: [Text], sheet: Sheet) -> Layout {
     if found.first() is some(position) { positions[field] = position }
   }
 
-  Layout { names, positions }
+  var notes = List<Int>()
+  for position, key in keys {
+    if Field.note.headings.words().list().any(heading => key == heading) { notes.push(position) }
+  }
+
+  Layout { names, positions, notes }
 }
 
 fn letters_of(name: Text) -> Text {

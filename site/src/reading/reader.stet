@@ -159,7 +159,8 @@ fn Reader.spell(edit self, field: Field, key: Str, spelling: Str) -> Text {
 
 fn is_spoiled(row: Row) -> Bool {
   is_ticked(row.get(:spoiled))
-    or says_spoiled("{row.get(:note)} {row.get(:fat)} {row.get(:protein)}")
+    or row.notes().any(note => says_spoiled(note))
+    or says_spoiled("{row.get(:fat)} {row.get(:protein)}")
     or (is_blank(row, :fat) and is_blank(row, :protein))
 }
 

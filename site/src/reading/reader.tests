@@ -126,3 +126,9 @@ test "the sample of a docket with no farm doesn't go to the farm that had the bo
   expect records.complaints() == ["2: Farm is blank."]
   expect join(records.dockets, records.samples, Rules {}).collections.map(it => it.sample) == [none]
 }
+
+test "a sample is spoiled by any of its notes" {
+  notes = each("Final,Sour", "Rejected,", "No,Sour")
+  records = samples("Tested,Bottle,Fat,Protein,Status,Note\n2027-03-01 12:00,7,4.1,3.4,{notes}")
+  expect records.samples.map(it => it.quality) == [none]
+}

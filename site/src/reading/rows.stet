@@ -23,6 +23,10 @@ pub fn Row.get(self, field: Field) -> Str {
   if position < @cells.size { @cells[position] } else { "" }
 }
 
+pub fn Row.notes(self) -> List<Text> {
+  @layout.notes.filter(at => at < @cells.size).map(at => copy @cells[at])
+}
+
 // The only lines that may be passed over: those that are marked, blank or a heading.
 pub spec fn has_no_record(line: Str, sheet: Sheet) -> Bool {
   cells = split(line, separator_in(line))
