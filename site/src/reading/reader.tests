@@ -1,6 +1,8 @@
+import ../join/drawn { Choice, Drawn }
 import ../join/fixtures { hour }
 import ../join/report { join }
 import ../join/rules { Rules }
+import ./writing { Style }
 
 fn dockets(text: Str) -> Records { read_sheets(text, "", "", :day_first) }
 fn samples(text: Str) -> Records { read_sheets("", text, "", :day_first) }
@@ -131,4 +133,59 @@ test "a sample is spoiled by any of its notes" {
   notes = each("Final,Sour", "Rejected,", "No,Sour")
   records = samples("Tested,Bottle,Fat,Protein,Status,Note\n2027-03-01 12:00,7,4.1,3.4,{notes}")
   expect records.samples.map(it => it.quality) == [none]
+}
+
+test "records read back as they were written, in any style" (drawn: Drawn, style: Style) {
+  [a, b, c] = Sheet.all.map(sheet => style.page(drawn, sheet)) else panic("there are three sheets")
+  expect read_sheets(a.text, b.text, c.text, style.date_order()) == Records {
+    dockets: drawn.dockets().map(it => Docket { ..it, line: a.lines[it.line - 1] }),
+    samples: drawn.samples().map(it => Sample { ..it, line: b.lines[it.line - 1] }),
+    intakes: drawn.intakes().map(it => Intake { ..it, line: c.lines[it.line - 1] }),
+  }
+}
+
+// What a slip of the hand, or the wrong column, might leave in a cell.
+const slips: List<Text> = ["", "Mon 1 Mar", "l240", "Farm 7", "Vial 7", "Day 3", "Spoiled", "?"]
+
+type Slip = Int where 0 <= it < 8
+data Damage { row: u8, date: Slip, others: List<(Choice, Slip)>, has_extra_cell: Bool }
+
+// The records that aren't on the given line.
+fn Records.without(self, line: Int) -> Records {
+  Records {
+    dockets: @dockets.filter(it => it.line != line),
+    samples: @samples.filter(it => it.line != line),
+    intakes: @intakes.filter(it => it.line != line),
+  }
+}
+
+fn read_one(text: Str, sheet: Sheet, order: DateOrder) -> Records {
+  match sheet {
+    :dockets => read_sheets(text, "", "", order)
+    :samples => read_sheets("", text, "", order)
+    :intake => read_sheets("", "", text, order)
+  }
+}
+
+test "a damaged line is reported, and no other line changes" (
+  drawn: Drawn,
+  style: Style,
+  sheet: Sheet,
+  damage: Damage,
+) {
+  var rows = style.cells(drawn, sheet)
+  if rows.is_empty() { return }
+  clean = style.write(rows, sheet)
+  row = Int(damage.row) % rows.size
+  edit cells = rows[row]
+  for (column, slip) in damage.others { cells[column % cells.size] = slips[slip] }
+  if damage.has_extra_cell { cells.push("7") } else { cells[0] = slips[damage.date] }
+
+  // A line that's been wiped is blank.
+  if cells.all(it => it.is_empty()) { return }
+
+  records = read_one(style.write(rows, sheet).text, sheet, style.date_order())
+  expect records.problems.map(it => (it.sheet, it.line)) == [(sheet, clean.lines[row])]
+  expect Records { ..records, problems: [] }
+    == read_one(clean.text, sheet, style.date_order()).without(clean.lines[row])
 }
