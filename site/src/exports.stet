@@ -24,8 +24,7 @@ pub fn statements_file(statements: [Statement]) -> Text {
 }
 
 pub fn collections_file(statements: [Statement], report: Report) -> Text {
-  collections =
-    statements.flat_map(statement => statement.collections.sorted_by(it => it.docket.at))
+  collections = statements.flat_map(statement => statement.in_time_order())
   file("Farm,Collected,Route,Bottle,Liters,Fat %,Protein %,Result,Why", collections.map(it => {
     docket = it.docket
     [

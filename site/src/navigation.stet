@@ -2,6 +2,7 @@
 import router
 import time { YearMonth }
 import ./desk
+import ./join/monthly { statements_for }
 
 pub table Stage | title: Str {
   paste         | "Paste"
@@ -35,8 +36,7 @@ pub live month: YearMonth? = if @chosen_month is some(chosen) and @months.has(ch
   @months.reversed().max_by(it => collections_in(it))
 }
 
-pub live statements =
-  desk.report.statements.filter(it => it.month == @month).sorted_by(it => it.farm.lower_ascii())
+pub live statements = statements_for(desk.report, @month)
 
 pub fn choose_month(chosen: YearMonth?) { @chosen_month = chosen }
 

@@ -2,13 +2,14 @@
 import ./collections { Collection, accept, uses_its_sample }
 import ./filling { fill, is_settled }
 import ./pairing { Pairing, pair }
-import ./records { Docket, Sample }
+import ./records { Docket, Liters, Sample }
 import ./rules { Rules }
 import ./screening { Duplicate, remove_duplicates, verdict }
 import ./statements { Statement, draw_up, has_one_each, is_complete }
 
 pub type Report {
   pub readonly rules: Rules,
+  pub readonly pasted_liters: Liters,
   // The dockets that are left once duplicates have been removed, whether accepted or not.
   pub readonly dockets: List<Docket>,
   pub readonly duplicates: List<Duplicate>,
@@ -58,6 +59,8 @@ pub type Report {
   }
   // Their figures are worked out from those lenders alone, and no gap is left that could be filled.
   claim every it in @collections { is_settled(it, @collections, @rules) }
+  // No liter is lost in removing the duplicates.
+  claim @pasted_liters == @dockets.sum(it => it.liters) + @duplicates.sum(it => it.docket.liters)
   // Statement liters add up exactly to the accepted collections.
   claim @statements.sum(it => it.liters)
     == @dockets.filter(it => verdict(it, @rules) == :accepted).sum(it => it.liters)
@@ -74,6 +77,7 @@ pub type Report {
   }
 
 pub fn join(pasted: [Docket], samples: [Sample], rules: Rules) -> Report {
+  claim result.pasted_liters == pasted.sum(it => it.liters)
   claim result.dockets == remove_duplicates(pasted).dockets
   claim result.duplicates == remove_duplicates(pasted).duplicates
   claim result.pairing == pair(result.dockets, samples, rules)
@@ -86,6 +90,7 @@ pub fn join(pasted: [Docket], samples: [Sample], rules: Rules) -> Report {
   statements = draw_up(collections)
   Report {
     rules,
+    pasted_liters: pasted.sum(it => it.liters),
     dockets: screening.dockets,
     duplicates: screening.duplicates,
     samples,

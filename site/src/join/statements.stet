@@ -15,6 +15,15 @@ pub type Statement {
   claim @liters == @collections.sum(it => it.docket.liters)
   claim @quality == blend(@collections.filter_map(it => it.portion()))
 
+// The lines of the statement, as they're printed and as they go in a file.
+pub fn Statement.in_time_order(self) -> List<Collection> {
+  claim is_permutation(result, @collections)
+  claim result.sum(it => it.docket.liters) == @liters
+  claim every i in 1..result.size { result[i - 1].docket.at <= result[i].docket.at }
+
+  @collections.sorted_by(it => it.docket.at)
+}
+
 fn month_of(collection: Collection) -> YearMonth { time.date(collection.docket.at).year_month() }
 
 // Which statement a collection goes on.

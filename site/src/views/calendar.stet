@@ -53,9 +53,7 @@ pub view Calendar(month: time.YearMonth) {
 }
 
 view FarmRow(statement: Statement, edit lenders: List<Size>) {
-  by_day = statement.collections
-    .sorted_by(it => it.docket.at)
-    .group_by(it => Int(time.date(it.docket.at).day))
+  by_day = statement.in_time_order().group_by(it => Int(time.date(it.docket.at).day))
 
   <div class="farm" data-farm={statement.farm}>
     <b>{statement.farm}</b>

@@ -46,8 +46,7 @@ view Paper(statement: Statement) {
         </tr>
       </thead>
       <tbody>
-        for collection in statement.collections.sorted_by(it => it.docket.at)
-            key collection.position {
+        for collection in statement.in_time_order() key collection.position {
           <Line collection={collection}/>
         }
       </tbody>

@@ -4,8 +4,8 @@ import icons { Icon }
 import extra/data_table { column }
 import ../desk
 import ../join/blending { blend }
+import ../join/monthly { balance }
 import ../join/records { Liters, Percent }
-import ../join/screening { verdict }
 import ../join/statements { Statement }
 import ../navigation
 import ../wording
@@ -114,25 +114,17 @@ view Farms(on.open: Text) {
   </section>
 }
 
-// Each figure is added up from its own records, and none is found by subtracting the others.
 view Balance() {
-  report = desk.report
-  pasted = desk.records.dockets.sum(it => it.liters)
-  repeated = report.duplicates.sum(it => it.docket.liters)
-  refused = report.dockets.filter(it => verdict(it, report.rules) != :accepted).sum(it => it.liters)
-  elsewhere = report.statements.filter(it => it.month != navigation.month).sum(it => it.liters)
+  liters = balance(desk.report, navigation.month)
 
   <section class="panel card">
     <h3>"Every liter accounted for"</h3>
     <dl class="balance">
-      <Figure label="On the dockets" value={wording.liters(pasted)}/>
-      <Figure label="Entered twice" value={wording.liters(repeated)}/>
-      <Figure label="Over the limit" value={wording.liters(refused)}/>
-      <Figure label="In other months" value={wording.liters(elsewhere)}/>
-      <Figure
-        label="On these statements"
-        value={wording.liters(navigation.statements.sum(it => it.liters))}
-      />
+      <Figure label="On the dockets" value={wording.liters(liters.pasted)}/>
+      <Figure label="Entered twice" value={wording.liters(liters.repeated)}/>
+      <Figure label="Over the limit" value={wording.liters(liters.refused)}/>
+      <Figure label="In other months" value={wording.liters(liters.elsewhere)}/>
+      <Figure label="On these statements" value={wording.liters(liters.this_month)}/>
     </dl>
     if not desk.records.problems.is_empty() {
       lines = desk.records.problems.size.with_noun("pasted line", "pasted lines")

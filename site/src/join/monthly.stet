@@ -1,0 +1,47 @@
+// What the clerk sees of one month, and takes away. A view can't be claimed about, so all of the
+// choosing, sorting and adding up is done here.
+import time { YearMonth }
+import ./records { Liters }
+import ./report { Report }
+import ./screening { verdict }
+import ./statements { Statement }
+
+// They're in order of their farms' names.
+pub fn statements_for(report: Report, month: YearMonth?) -> List<Statement> {
+  claim is_permutation(result, report.statements.filter(it => it.month == month))
+
+  report.statements.filter(it => it.month == month).sorted_by(it => it.farm.lower_ascii())
+}
+
+// Where the liters on the dockets went.
+pub data Balance {
+  pasted: Liters,
+  repeated: Liters,
+  refused: Liters,
+  elsewhere: Liters,
+  this_month: Liters,
+}
+
+// Each figure is added up from its own records, and none is found by subtracting the others.
+pub fn balance(report: Report, month: YearMonth?) -> Balance {
+  claim result.pasted == result.repeated + result.refused + result.elsewhere + result.this_month
+  claim result.this_month == statements_for(report, month).sum(it => it.liters)
+
+  proof filter_sum(
+    report.dockets,
+    it => verdict(it, report.rules) == :accepted,
+    it => it.liters.units,
+  )
+  proof filter_sum(report.statements, it => it.month == month, it => it.liters.units)
+  prove statements_for(report, month).sum(it => it.liters)
+    == report.statements.filter(it => it.month == month).sum(it => it.liters)
+  Balance {
+    pasted: report.pasted_liters,
+    repeated: report.duplicates.sum(it => it.docket.liters),
+    refused: report.dockets
+      .filter(it => verdict(it, report.rules) != :accepted)
+      .sum(it => it.liters),
+    elsewhere: report.statements.filter(it => it.month != month).sum(it => it.liters),
+    this_month: statements_for(report, month).sum(it => it.liters),
+  }
+}
