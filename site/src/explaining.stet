@@ -20,6 +20,10 @@ pub fn gap(collection: Collection, report: Report) -> Text {
 
 // Where a collection's result came from.
 pub fn source(collection: Collection, report: Report) -> Text {
+  // This is the mark on a printed statement, and in the file of collections.
+  claim result.starts_with("Borrowed") == (collection.test is :borrowed(_, _))
+  claim (result == "Tested") == (collection.test is :own(_))
+
   match collection.test {
     :own(_) => "Tested"
     :borrowed(_, lenders) => {

@@ -24,22 +24,43 @@ pub fn statements_file(statements: [Statement]) -> Text {
 }
 
 pub fn collections_file(statements: [Statement], report: Report) -> Text {
-  collections = statements.flat_map(statement => statement.in_time_order())
-  file("Farm,Collected,Route,Bottle,Liters,Fat %,Protein %,Result,Why", collections.map(it => {
-    docket = it.docket
-    [
-      copy docket.farm,
-      wording.stamp(docket.at),
-      copy docket.route,
-      copy docket.bottle,
-      "{docket.liters}",
-    ].list()
-      + figures(it.quality())
-      + [
-        explaining.source(it, report),
-        if it.test is :own(_) { "" } else { explaining.gap(it, report) },
-      ]
-  }))
+  file(
+    "Farm,Collected,Route,Bottle,Liters,Fat %,Protein %,Result,Why",
+    collection_rows(statements, report),
+  )
+}
+
+// The row has the collection's farm and liters, and is marked just if its result is borrowed.
+spec fn shows(row: [Text], collection: Collection) -> Bool {
+  row.size == 9
+    and row[0] == collection.docket.farm
+    and row[4] == "{collection.docket.liters}"
+    and row[7].starts_with("Borrowed") == (collection.test is :borrowed(_, _))
+}
+
+fn collection_rows(statements: [Statement], report: Report) -> List<List<Text>> {
+  spec lines = statements.flat_map(statement => statement.in_time_order())
+  claim result.size == lines.size and every at, row in result { shows(row, lines[at]) }
+
+  statements.flat_map(statement => statement.in_time_order()).map(it => collection_row(it, report))
+}
+
+fn collection_row(collection: Collection, report: Report) -> List<Text> {
+  claim shows(result, collection)
+
+  docket = collection.docket
+  [
+    copy docket.farm,
+    wording.stamp(docket.at),
+    copy docket.route,
+    copy docket.bottle,
+    "{docket.liters}",
+  ].list()
+    + figures(collection.quality())
+    + [
+      explaining.source(collection, report),
+      if collection.test is :own(_) { "" } else { explaining.gap(collection, report) },
+    ]
 }
 
 pub fn unmatched_file(unmatched: [Leftover], report: Report) -> Text {
