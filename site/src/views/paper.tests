@@ -1,5 +1,6 @@
-import test_tabs { css }
-import ../coop { open_stage, rows }
+import test_tabs { css, open_tab }
+import ../coop { go_to, open_stage, rows }
+import ../navigation { Stage }
 import ../sheets { Sheets }
 
 with test_tabs
@@ -55,4 +56,38 @@ test "a statement is in order of time, and its dots are over their days" {
   expect tab.attribute(css(".trend-fat circle[cx='330']"), "data-tip") == "31 Mar 06:00: 4.20%"
   eighth = tab.attribute(css(".trend-fat .day", text: "8"), "x") else ""
   expect tab.attribute(css(".trend-fat circle[cx='{eighth}']"), "data-tip") == "8 Mar 06:00: 4.10%"
+}
+
+test "in print, the statements begin at the top of the page, and none is cut off" {
+  set_time_limit(120s)
+  tab = open_tab("/?stage=statements")
+  tab.click("Open all to print")
+  expect tab.is_visible("Print")
+  tab.set_printing(true)
+  expect not tab.is_visible("Print")
+
+  (all, papers) = (tab.bounding_box(css(".papers")), tab.bounding_boxes(css(".paper")))
+  expect all.y == 0.0 and papers.size == 12
+  expect papers.all(it => all.y <= it.y and it.y + it.height <= all.y + all.height + 1.0)
+}
+
+test "on a phone, a statement still says which results are borrowed" {
+  tab = open_stage(:statements)
+  tab.resize(390, 800)
+  tab.click("Ash")
+  expect tab.texts(css(".paper .borrowed td:last-child")).map(it => it.starts_with("Borrowed from"))
+    == [true, true]
+}
+
+test "the first and the last dates that can be pasted reach a statement" {
+  set_time_limit(120s)
+  day = each("0000-01-01", "1969-12-31", "9999-12-31")
+  tab = open_stage(:paste, pasted: Sheets {
+    dockets: "{day} 00:00,North,Ash,900,8\n{day} 23:59,North,Ash,100,",
+    samples: "{day} 15:00,8,4.2,3.4",
+    intake: "{day},North,1000",
+  })
+
+  for stage in Stage.all { go_to(tab, stage) }
+  expect rows(tab, ".farms") == ["Ash | 1,000 | 4.20 | 3.40 | 1 | 1 | 0"]
 }
