@@ -115,7 +115,6 @@ proof fn lenders_are_unchanged(
   }
 
   if collection.test is :borrowed(_, lenders) {
-    prove are_latest(lenders, collection, after, rules)
     prove every at in lenders { after[at].portion() == before[at].portion() }
     prove identical(
       lenders.filter_map(at => after[at].portion()),

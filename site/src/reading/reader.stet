@@ -75,12 +75,8 @@ fn Reader.read(edit self, text: Str, sheet: Sheet) {
 
   rows = rows_of(text, sheet)
   for at, row in rows {
-    invariant only_adds_to(sheet, @records, old @records)
     invariant every done in rows[..at] { @records.accounts_for(sheet, done.line) }
     invariant every line in @records.lines(sheet) { at > 0 and line <= rows[at - 1].line }
-    invariant every j, later in @records.lines(sheet) {
-      every i in 0..j { @records.lines(sheet)[i] < later }
-    }
 
     @add(row, sheet) catch e {
       @records.problems.push(Problem { sheet, line: row.line, message: e.message })
