@@ -34,44 +34,81 @@ before it. Undo covers both the sheets and the rules.
 
 With a heading, columns can be in any order, can have the usual other names, and the date and the
 time can be apart. Cells are separated by tabs, semicolons or commas. Dockets and samples need a time
-of day, which is read as the wall clock's, with no zone.
+of day, which is read as the wall clock's, with no zone. Between commas, a number that has a comma needs
+quotes: `Ash,1,240` reads as 1 liter in bottle 240.
 
 ## The rules that it keeps
 
-These are **proved** of the join, for any records and any settings. The claims are in
-site/src/join, and report.stet has the main ones. They cover calls that return: that the join never
-panics is only tested.
+### Proved
 
-- A sample matches at most one collection. That collection named its bottle, and wasn't made after
-  the sample was tested.
-- A docket is matched whenever a sample belongs to it, and with the earliest such sample. The
-  arithmetic of the window and the turnaround, which decide what belongs, is only tested.
-- Every sample is either matched with an accepted collection or on the list of unmatched ones.
-- A result that isn't marked as borrowed is the one in the collection's own sample. A borrowed one is
-  worked out only from the same farm's measured results. That the most recent are chosen, that a gap
-  is filled whenever it can be, and the sums for each way of borrowing are only tested.
-- Statement liters add up exactly to the accepted collections, and a statement has only its own
-  farm's. No docket is lost, and one that's entered twice is kept once. Finding a collection's month
-  is only tested.
+These hold for any text, records and settings. They cover calls that return: that nothing panics is
+only tested. Stet's own library, such as its calendar, is taken as right.
+
+**Reading** (site/src/reading/reader.stet)
+
+- No pasted line is dropped in silence. Unless it's blank, marked with `//` or a heading, it becomes a
+  record or has a problem under its own number, and it never becomes two records. A line with a cell
+  that begins with a digit is never a heading. Splitting a line into cells, the rest of telling a
+  heading from a record, and what each cell is read as are only tested.
+
+**The join** (site/src/join, where report.stet has the main claims)
+
+- No docket is lost, and one that's entered twice is kept once. The rest are accepted just if they
+  have liters and aren't over the limit.
+- A sample matches at most one collection. That collection named its bottle, was the last to fill it,
+  and wasn't made after the sample was tested.
+- A docket is matched just when a sample belongs to it, by the window and the turnaround, and with the
+  earliest such sample.
+- Every sample is either matched with an accepted collection or on the list of unmatched ones. The
+  reason that's given is only tested.
+- A result that isn't marked as borrowed is the one in the collection's own sample, which is used just
+  if it's in the believable ranges.
+- A borrowed result's fat and protein are worked out, by the chosen way of borrowing, from the same
+  farm's most recent measured results alone. Those are all earlier, and within the look-back. Unless
+  borrowing is off, a test is only left missing if there's no such result.
+- Each accepted collection is on exactly one statement, which is its own farm's for its own month.
+  Statement liters add up exactly to the accepted collections.
 - A statement's fat and protein are the averages, by liters, of its collections that have a result,
   to the nearest hundredth.
+- Every accepted collection and every intake is in exactly one run, which is its route's for its day.
+  A run's totals, and whether it agrees with the factory, are only tested.
 
-All else is **only tested**: reading the pasted text, the believable ranges, the routes, the reasons
-and hints, corrections, saving, Undo, the files, and all that's drawn, including the marks on borrowed
-results. The join is also compared with a slow, plain model on generated records. Printing was only
-checked by hand.
+**What the clerk takes away** (site/src/join/monthly.stet, exports.stet and explaining.stet)
+
+- The list of a month's statements has all of them, and a statement's lines are all of its
+  collections. The figures under "Every liter accounted for" balance.
+- The words beside a result begin with "Borrowed" just if it's borrowed.
+- The rows for the file of collections have each line's farm and liters, and that mark. Their other
+  cells, writing them as CSV, and the other two files are only tested.
+
+### Only tested
+
+No proof says what's drawn, or that the page hands each stage's answer to the next. So generated
+records are followed from end to end, and compared with a slow, plain model (site/src/join/model.tests).
+
+- The join and the runs are compared with it in full, but for the reasons and the hints.
+- Records are written in many styles and read back. A damaged line has to be reported, and to change
+  no other.
+- Pasted text is followed to all three files. Six such pastes also go through the page in Chromium, to
+  the downloads, the runs and the statements in their print styles.
+
+The reasons and hints, corrections, saving, Undo and the drawings have fixed examples. That a printer
+starts each farm on a new sheet, and leaves out the page behind, was only checked by hand.
 
 ## Where the brief was silent
 
 - **A docket is set aside** if it has no liters, is over the limit, or repeats another's farm, time,
   liters and bottle. Two that differ only in liters are both accepted, since a farm may have two tanks.
-- **A bottle holds what was last put in it,** even by a docket that was set aside for its liters. So a
-  sample never falls back on an older collection. If two dockets name a bottle within the turnaround,
-  neither gets the sample. A docket that was never pasted can't be allowed for, so keep the window short.
+- **A bottle holds what was last put in it,** even by a docket that was set aside for its liters or has
+  no farm. So a sample never falls back on an older collection. If two dockets name a bottle within the
+  turnaround, neither gets the sample. A docket can't be allowed for if it was never pasted, is left
+  out, or has a time or cells that can't be made out. So correct the lines that are reported, and keep
+  the window short.
 - **The first test stands,** even if it's spoiled. To use a second, leave out the first one's line.
-- **A sample is spoiled** if it has no figures, a Spoiled column says so, or its note has a word such
-  as "sour" or "rejected". A result outside the believable ranges is treated in the same way.
-- **Only earlier results are borrowed,** and a borrowed one is never lent again.
+- **A sample is spoiled** if it has no figures, a Spoiled column says so, or any of its notes has a word
+  such as "sour" or "rejected". A result outside the believable ranges is treated in the same way.
+- **Only earlier results are borrowed,** and a borrowed one is never lent again. So a farm's second
+  tank doesn't borrow from its first, if their dockets have the same time.
 - **Untested liters count** in a statement's total, but not in its fat or protein.
 - **A difference at the factory** is reported, and never changes a farm's liters.
 - **Farms** are told apart by a "Farm no" column if there is one, and otherwise by name, ignoring case.
