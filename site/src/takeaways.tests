@@ -23,7 +23,8 @@ pub fn accounts_in(model: Model, month: Str) -> List<Account> {
 
 // Drawn records are only in March and April.
 fn day(at: Moment) -> Text {
-  [_, month, date] = "{at}".first_bytes(10).split('-').list().map(it => Text(it)) else panic("that's a date")
+  [_, month, date] =
+    "{at}".first_bytes(10).split('-').list().map(it => Text(it)) else panic("that's a date")
   "{date.strip_prefix("0") else date} {if month == "03" { "Mar" } else { "Apr" }}"
 }
 
