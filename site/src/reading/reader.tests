@@ -189,3 +189,26 @@ test "a damaged line is reported, and no other line changes" (
   expect Records { ..records, problems: [] }
     == read_one(clean.text, sheet, style.date_order()).without(clean.lines[row])
 }
+
+fn farms(heading: Str, first: Str, second: Str) -> List<Text> {
+  records = dockets("""
+    Date,{heading},Liters,Bottle
+    2027-03-01 06:00,{first},100,1
+    2027-03-02 06:00,{second},100,2
+    """)
+  records.dockets.map(it => copy it.farm)
+}
+
+test "two farms that have no number yet aren't taken for one" {
+  expect farms("Farm no,Farm", "-,Ash", "-,Birch") == ["Ash", "Birch"]
+  expect farms("Farm no,Farm", "n/a,Ash", "n/a,Birch") == ["Ash (n/a)", "Birch (n/a)"]
+}
+
+test "a farm is still one farm when a spreadsheet has dropped its zeros" {
+  expect farms("Farm no,Farm", "0104,Ash", "104,Ash") == ["Ash (0104)", "Ash (0104)"]
+}
+
+test "a farm's number counts under its other usual headings" {
+  heading = each("Farm,Farm #", "Producer,Producer number")
+  expect farms(heading, "Murphy,104", "Murphy,221") == ["Murphy (104)", "Murphy (221)"]
+}
