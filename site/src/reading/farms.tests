@@ -1,0 +1,65 @@
+// The join's claims take the reader's word for which dockets are the same farm's. Here a co-op's
+// farms are written in many ways, and have to come out as just those farms.
+import ../join/drawn { Choice, Small }
+import ./reader { read_sheets }
+
+// Some share a name, and some have no number yet.
+table Farm     | title: Str | number: Str {
+  murphy       | "Murphy"   | "104"
+  other_murphy | "Murphy"   | "1040"
+  ash          | "Ash"      | "A7"
+  birch        | "Birch"    | ""
+  cedar        | "Cedar"    | ""
+}
+
+data Mention { farm: Farm, zeros: Small, is_shouted: Bool }
+data Habits { noun: Small, suffix: Choice, is_number_first: Bool, no_number: Choice }
+
+fn Habits.heading(self) -> Text {
+  noun = ["Farm", "Supplier", "Producer"][@noun]
+  @in_order(noun, "{noun} {["No.", "number", "ID", "code", "#"][@suffix]}")
+}
+
+fn Habits.write(self, mention: Mention) -> Text {
+  farm = mention.farm
+  number = if farm.number.is_empty() {
+    Text(["", "-", "n/a", "0", "TBC"][@no_number])
+  } else if farm.number.to_int() is none {
+    Text(farm.number)
+  } else {
+    "0".repeat(mention.zeros) + farm.number
+  }
+
+  cells = @in_order(farm.title, number)
+  if mention.is_shouted { cells.upper_ascii() } else { cells.lower_ascii() }
+}
+
+fn Habits.in_order(self, name: Str, number: Str) -> Text {
+  if @is_number_first { "{number},{name}" } else { "{name},{number}" }
+}
+
+test "two dockets are read as one farm's just if they are" (
+  mentions: List<Mention>,
+  habits: Habits,
+) {
+  lines = mentions.map(it => "2027-03-01 06:00,{habits.write(it)},100,7\n").join("")
+  records = read_sheets("Date,{habits.heading()},Liters,Bottle\n{lines}", "", "", :day_first)
+  expect records.problems.is_empty()
+  for i, docket in records.dockets {
+    expect docket.farm.lower_ascii().starts_with(mentions[i].farm.title.lower_ascii())
+    expect records.dockets.map(it => it.farm == docket.farm)
+      == mentions.map(it => it.farm == mentions[i].farm)
+  }
+}
+
+test "zeros in front never make a second farm or route" (number: u16, a: Small, b: Small) {
+  (first, second) = ("{"0".repeat(a)}{number}", "{"0".repeat(b)}{number}")
+  records = read_sheets(
+    "2027-03-01 06:00,{first},{first},100,7\n2027-03-02 06:00,{second},{second},100,7",
+    "",
+    "2027-03-01 09:00,{second},100",
+    :day_first,
+  )
+  expect records.dockets.map(it => "{it.route} {it.farm}") == ["{first} {first}", "{first} {first}"]
+  expect records.intakes.map(it => copy it.route) == [first]
+}
