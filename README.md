@@ -111,7 +111,9 @@ starts each farm on a new sheet, and leaves out the page behind, was only checke
   tank doesn't borrow from its first, if their dockets have the same time.
 - **Untested liters count** in a statement's total, but not in its fat or protein.
 - **A difference at the factory** is reported, and never changes a farm's liters.
-- **Farms** are told apart by a "Farm no" column if there is one, and otherwise by name, ignoring case.
+- **Farms** are told apart by their numbers, in a column such as "Farm no", "Farm #" or "Supplier code".
+  A farm with no number goes by its name, and one with "n/a" or "0" by that and its name. Case is
+  ignored, and so are zeros in front of a farm's, a route's or a bottle's number.
 
 ## The code
 

@@ -43,11 +43,15 @@ pub fn read_content(cell: Str) -> Content? {
   Content.of(try Percent.from_decimal(try Measured.read(number), :half_up))
 }
 
-// Spreadsheets drop leading zeros, so 0417 and 417 are the same bottle.
 pub fn read_bottle(cell: Str) -> Text {
-  var number = (cell.strip_prefix("#") else cell).trim()
-  if number == "-" { return "" }
-  if not is_digits(number) { return number.upper_ascii() }
+  number = (cell.strip_prefix("#") else cell).trim()
+  if number == "-" { "" } else { without_zeros(number).upper_ascii() }
+}
+
+// Spreadsheets drop leading zeros, so 0417 and 417 are the same bottle, farm or route.
+pub fn without_zeros(cell: Str) -> Str {
+  if not is_digits(cell) { return cell }
+  var number = cell
   while number.size > 1 and number.strip_prefix("0") is some(rest) { number = rest }
 
   number

@@ -15,7 +15,7 @@ pub table Field | label: Str  | headings: Str {
   clock         | "Time"      | "testtime timetested collectiontime time"
   route         | "Route"     | "route routeno routename run tanker"
   farm          | "Farm"      | "farm farmname supplier suppliername producer name"
-  farm_number   | "Farm no."  | "farmno farmnumber farmid supplierno suppliernumber supplierid producerno producerid"
+  farm_number   | "Farm no."  | "farmno farmnumber farmid farmcode supplierno suppliernumber supplierid suppliercode producerno producernumber producerid producercode"
   liters        | "Liters"    | "liters litres l volume volumel quantity qty intake"
   bottle        | "Bottle"    | "bottle bottleno bottlenumber bottleid vial sample sampleno sampleid"
   fat           | "Fat"       | "fat butterfat bf fatpct fatpercent"
@@ -54,7 +54,7 @@ pub fn read_heading(cells: [Text], sheet: Sheet) -> Layout? {
 }
 
 fn layout_of(names: [Text], sheet: Sheet) -> Layout {
-  keys = names.map(letters_of)
+  keys = names.map(key_of)
   var positions = Map<Field, Int>()
   for field in sheet.usual_fields() + [:clock, :farm_number, :spoiled] {
     found =
@@ -64,10 +64,19 @@ fn layout_of(names: [Text], sheet: Sheet) -> Layout {
 
   var notes = List<Int>()
   for position, key in keys {
-    if Field.note.headings.words().list().any(heading => key == heading) { notes.push(position) }
+    if Field.note.is_headed(key) { notes.push(position) }
   }
 
   Layout { names, positions, notes }
+}
+
+fn Field.is_headed(self, key: Str) -> Bool { @headings.words().list().any(it => it == key) }
+
+// "Farm #" is the farm's number, and "Vial #" is just the vial.
+fn key_of(name: Text) -> Text {
+  letters = letters_of(name)
+  is_numbered = name.has('#') and Field.all.any(field => field.is_headed("{letters}no"))
+  if is_numbered { "{letters}no" } else { letters }
 }
 
 fn letters_of(name: Text) -> Text {

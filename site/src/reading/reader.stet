@@ -4,6 +4,7 @@ import unicode
 import ../join/records { Content, Docket, Intake, Quality, Sample, Volume }
 import ./cells {
   DateOrder, is_ticked, read_bottle, read_content, read_liters, read_when, says_spoiled,
+  without_zeros,
 }
 import ./columns { Field, Sheet }
 import ./rows { Row, has_no_record, rows_of }
@@ -22,7 +23,7 @@ type Unreadable { message: Text }
 type Reader {
   order: DateOrder,
   records: Records = Records {},
-  // How each farm and each route was first spelled, by a key that ignores case.
+  // How each farm and each route was first spelled, by a key that ignores case and leading zeros.
   spellings: Map<(Field, Text), Text> = Map(),
 }
 
@@ -140,8 +141,12 @@ fn Reader.add_intake(edit self, row: Row) {
 // Two farms can share a name, so a farm that has a number is known by that.
 fn Reader.farm(edit self, row: Row) -> Text {
   (name, number) = (row.get(:farm), row.get(:farm_number))
-  if number.is_empty() { return @spell(:farm, required(row, :farm), name) }
-  @spell(:farm_number, number, if name.is_empty() { "{number}" } else { "{name} ({number})" })
+  if number is "" | "-" { return @spell(:farm, required(row, :farm), name) }
+
+  // Several farms may have "n/a" or "0" in place of a number, so there the name counts too.
+  is_number = number.bytes.any(it => it is '1'..='9')
+  key = if is_number { "{number}" } else { "{without_zeros(number)}\t{name}" }
+  @spell(:farm_number, key, if name.is_empty() { "{number}" } else { "{name} ({number})" })
 }
 
 fn Reader.route(edit self, row: Row) -> Text {
@@ -150,7 +155,7 @@ fn Reader.route(edit self, row: Row) -> Text {
 }
 
 fn Reader.spell(edit self, field: Field, key: Str, spelling: Str) -> Text {
-  @spellings.get_or_insert((field, unicode.name_key(key)), spelling)
+  @spellings.get_or_insert((field, unicode.name_key(without_zeros(key))), spelling)
 }
 
 fn is_spoiled(row: Row) -> Bool {
