@@ -212,3 +212,17 @@ test "a farm's number counts under its other usual headings" {
   heading = each("Farm,Farm #", "Producer,Producer number")
   expect farms(heading, "Murphy,104", "Murphy,221") == ["Murphy (104)", "Murphy (221)"]
 }
+
+// Ash's milk was tested on the morning of 2 March, and Birch filled the bottle that evening.
+test "the hour of the collection isn't taken for the hour of the test" {
+  heading = each("Collection date,Collection time,Test date", "Date,Time,Tested")
+  records = read_sheets(
+    "2027-03-01 18:00,North,Ash,1000,7\n2027-03-02 17:00,North,Birch,900,7",
+    "{heading},Bottle,Fat,Protein\n2027-03-01,18:00,2027-03-02,7,5.5,3.9",
+    "",
+    :day_first,
+  )
+  expect join(records.dockets, records.samples, Rules {}).collections.map(it => it.sample)
+    == [none, none]
+  expect records.complaints() == ["2: “2027-03-02” has no time of day."]
+}
