@@ -1,0 +1,64 @@
+// Sheets that have more columns than the page needs, as real ones do.
+import ../join/fixtures { hour }
+import ./reader { Records, read_sheets }
+
+data Column { heading: Text, cell: Text }
+
+fn column(heading: Str, cell: Str) -> Column { Column { heading, cell } }
+
+// What a line needs besides its time.
+fn other_columns(sheet: Sheet) -> List<Column> {
+  match sheet {
+    :dockets => [column("Farm", "Ash"), column("Liters", "100"), column("Bottle", "7")]
+    :samples => [column("Bottle", "7"), column("Fat", "4.1"), column("Protein", "3.4")]
+    :intake => [column("Route", "North"), column("Liters", "100")]
+  }
+}
+
+fn read_line(columns: [Column], sheet: Sheet) -> Records {
+  (heading, line) = (columns.map(it => copy it.heading), columns.map(it => copy it.cell))
+  text = "{heading.join("\t")}\n{line.join("\t")}"
+  match sheet {
+    :dockets => read_sheets(text, "", "", :day_first)
+    :samples => read_sheets("", text, "", :day_first)
+    :intake => read_sheets("", "", text, :day_first)
+  }
+}
+
+table Event | sheet: Sheet | title: Str  | time_title: Str   | hours: Int {
+  pickup    | :dockets     | "Collected" | "Collection time" | 6
+  analysis  | :samples     | "Test date" | "Test time"       | 39
+  unloading | :intake      | "Received"  | "Time"            | 57
+}
+
+type Telling = one_cell | plain_time | named_time | date_only
+
+fn Event.columns(self, telling: Telling) -> List<Column> {
+  (date, clock) = ("2027-03-0{1 + @hours / 24}", "{@hours % 24}:00")
+  match telling {
+    :one_cell => [column(@title, "{date} {clock}")]
+    :plain_time => [column(@title, date), column("Time", clock)]
+    :named_time => [column(@title, date), column(@time_title, clock)]
+    :date_only => [column(@title, date)]
+  }
+}
+
+test "a record has its own event's time, whatever other event the line tells of" {
+  (own, other) = (each(Event.all), each(Event.all))
+  if own == other { return }
+  (telling, other_telling) = (each(Telling.all), each(Telling.all))
+  (a, b) = (own.columns(telling), other.columns(other_telling))
+  rest = other_columns(own.sheet)
+  records = read_line(each(a + b + rest, b + a + rest, a + rest + b, b + rest + a), own.sheet)
+
+  times = records.dockets.map(it => it.at)
+    + records.samples.map(it => it.tested)
+    + records.intakes.map(it => it.at)
+  if telling != :date_only {
+    expect times == [hour(own.hours)] and records.problems.is_empty()
+  } else if own == :unloading {
+    expect times == [hour(72) - 1m]
+  } else {
+    expect times.is_empty() and records.problems.size == 1
+  }
+}
