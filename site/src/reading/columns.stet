@@ -12,7 +12,7 @@ pub table Field | label: Str  | headings: Str {
   collected     | "Collected" | "collected collectedat collectiondate pickup datetime timestamp when date day"
   tested        | "Tested"    | "tested testedat testdate datetested analysed analyzed datetime timestamp when date"
   received      | "Received"  | "received receivedat unloaded arrived datetime timestamp when date day"
-  clock         | "Time"      | "testtime timetested collectiontime time"
+  clock         | "Time"      | "time"
   route         | "Route"     | "route routeno routename run tanker"
   farm          | "Farm"      | "farm farmname supplier suppliername producer name"
   farm_number   | "Farm no."  | "farmno farmnumber farmid farmcode supplierno suppliernumber supplierid suppliercode producerno producernumber producerid producercode"
@@ -31,6 +31,13 @@ pub fn Sheet.usual_fields(self) -> List<Field> {
     :samples => [:tested, :bottle, :fat, :protein, :note]
     :intake => [:received, :route, :liters]
   }
+}
+
+// A sheet may also give another event's time, as a laboratory's does for the collection.
+table own_time_headings(sheet: Sheet) -> Str {
+  :dockets => "collectiontime timecollected"
+  :samples => "testtime timetested"
+  :intake  => ""
 }
 
 // A sheet can have several columns of notes, such as Status and Comment, and each of them counts.
@@ -56,11 +63,14 @@ pub fn read_heading(cells: [Text], sheet: Sheet) -> Layout? {
 fn layout_of(names: [Text], sheet: Sheet) -> Layout {
   keys = names.map(key_of)
   var positions = Map<Field, Int>()
-  for field in sheet.usual_fields() + [:clock, :farm_number, :spoiled] {
-    found =
-      field.headings.words().list().filter_map(heading => keys.find_where(key => key == heading))
-    if found.first() is some(position) { positions[field] = position }
+  for field in sheet.usual_fields() + [:farm_number, :spoiled] {
+    if columns_headed(field.headings, keys).first() is some(position) {
+      positions[field] = position
+    }
   }
+
+  date = positions.get(sheet.usual_fields()[0])
+  if clock_columns(keys, sheet, date).first() is some(position) { positions[:clock] = position }
 
   var notes = List<Int>()
   for position, key in keys {
@@ -68,6 +78,33 @@ fn layout_of(names: [Text], sheet: Sheet) -> Layout {
   }
 
   Layout { names, positions, notes }
+}
+
+// The columns that have the likeliest of these headings.
+fn columns_headed(headings: Str, keys: [Text]) -> List<Int> {
+  heading = headings.words().list().first_where(it => keys.any(key => key == it)) else return []
+  columns_where(keys, key => key == heading)
+}
+
+fn columns_where(keys: [Text], is_wanted: fn(Str) -> Bool) -> List<Int> {
+  List.filled_by(keys.size, at => Int(at)).filter(at => is_wanted(keys[at]))
+}
+
+// A plain "Time" goes with the nearest date, or between two, with the one before it.
+fn clock_columns(keys: [Text], sheet: Sheet, own_date: Int?) -> List<Int> {
+  named = columns_headed(own_time_headings(sheet), keys)
+  if not named.is_empty() { return named }
+  plain = columns_headed(Field.clock.headings, keys)
+  own = own_date else return plain
+  dates = columns_where(keys, key => key == keys[own] or is_date(key))
+  plain.filter(at => dates.min_by(date => (date - at).abs()) == own)
+}
+
+// A "Day" beside a date is the day of the week.
+fn is_date(key: Str) -> Bool {
+  key.starts_with("date")
+    or key.ends_with("date")
+    or (key != "day" and [Field.collected, :tested, :received].any(field => field.is_headed(key)))
 }
 
 fn Field.is_headed(self, key: Str) -> Bool { @headings.words().list().any(it => it == key) }

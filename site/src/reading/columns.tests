@@ -62,3 +62,8 @@ test "a record has its own event's time, whatever other event the line tells of"
     expect times.is_empty() and records.problems.size == 1
   }
 }
+
+test "a day of the week doesn't part a date from its time" {
+  when = [column("Date", "2027-03-01"), column("Day", "Mon"), column("Time", "6:00")].list()
+  expect read_line(when + other_columns(:dockets), :dockets).dockets.map(it => it.at) == [hour(6)]
+}
