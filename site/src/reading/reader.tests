@@ -226,3 +226,14 @@ test "the hour of the collection isn't taken for the hour of the test" {
     == [none, none]
   expect records.complaints() == ["2: “2027-03-02” has no time of day."]
 }
+
+test "a sample that the laboratory calls spoiled isn't used, wherever it says so" {
+  (heading, cells) = each(
+    ("Comments", "Sour"),
+    ("Sample condition", "Clotted"),
+    ("Spoiled,Rejected", "no,yes"),
+    ("Note", "No - spoiled"),
+  )
+  records = samples("Tested,Bottle,Fat,Protein,{heading}\n2027-03-01 12:00,7,4.1,3.4,{cells}")
+  expect records.samples.map(it => it.quality) == [none]
+}
