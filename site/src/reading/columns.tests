@@ -67,3 +67,34 @@ test "a day of the week doesn't part a date from its time" {
   when = [column("Date", "2027-03-01"), column("Day", "Mon"), column("Time", "6:00")].list()
   expect read_line(when + other_columns(:dockets), :dockets).dockets.map(it => it.at) == [hour(6)]
 }
+
+// Columns in which a laboratory passes or condemns a sample, and others that only look as if it
+// did.
+table Remark  | heading: Str        | if_good: Str   | if_bad: Str         | counts: Bool {
+  note        | "Notes"             | ""             | "sour"              | true
+  comments    | "Comments"          | "not frozen"   | "Usable? No. Sour"  | true
+  lab_comment | "Lab comment"       | "no leaking"   | "No, rejected"      | true
+  remarks     | "Analyst's remarks" | "late"         | "no (clotted)"      | true
+  status      | "Test status"       | "NOT_REJECTED" | "VOID"              | true
+  condition   | "Sample condition"  | "Good"         | "not cold; curdled" | true
+  spoiled     | "Spoiled?"          | "No"           | "Yes"               | true
+  rejected    | "Rejected"          | "n/a"          | "x"                 | true
+  sample_flag | "Sample rejected"   | "FALSE"        | "TRUE"              | true
+  farm        | "Farm"              | "Ash"          | "Broken Bridge"     | false
+  other_test  | "Antibiotic status" | "Pass"         | "Fail"              | false
+}
+
+test "a sample is spoiled just if one of the laboratory's remarks condemns it" (
+  remarks: List<(Remark, Bool)>,
+) {
+  // Few are bad, so that one which is overlooked isn't hidden by another.
+  bad = remarks.find_where(it => it.1)
+  var columns = Event.analysis.columns(:one_cell) + other_columns(:samples)
+  for at, (remark, _) in remarks {
+    columns.push(column(remark.heading, if at == bad { remark.if_bad } else { remark.if_good }))
+  }
+
+  records = read_line(columns, :samples)
+  expect records.problems.is_empty()
+  expect records.samples.map(it => it.quality is none) == [bad is some(at) and remarks[at].0.counts]
+}
