@@ -105,8 +105,9 @@ starts each farm on a new sheet, and leaves out the page behind, was only checke
   out, or has a time or cells that can't be made out. So correct the lines that are reported, and keep
   the window short.
 - **The first test stands,** even if it's spoiled. To use a second, leave out the first one's line.
-- **A sample is spoiled** if it has no figures, a Spoiled column says so, or any of its notes has a word
-  such as "sour" or "rejected". A result outside the believable ranges is treated in the same way.
+- **A sample is spoiled** if it has no figures, a Spoiled or Rejected column says so, or any of its
+  notes has a word such as "sour" or "rejected", unless "no" or "not" comes directly before it. Its
+  notes are its status, its condition and any column of notes, remarks or comments. A result outside the believable ranges is treated in the same way.
 - **Only earlier results are borrowed,** and a borrowed one is never lent again. So a farm's second
   tank doesn't borrow from its first, if their dockets have the same time.
 - **Untested liters count** in a statement's total, but not in its fat or protein.

@@ -59,7 +59,7 @@ pub fn without_zeros(cell: Str) -> Str {
 
 // A cell in a column of yes and no.
 pub fn is_ticked(cell: Str) -> Bool {
-  cell.lower_ascii() is not ("" | "no" | "n" | "false" | "0" | "-")
+  cell.lower_ascii() is not ("" | "no" | "n" | "false" | "0" | "-" | "n/a" | "none" | "ok")
 }
 
 const spoiled_words: List<Text> = [
@@ -69,8 +69,13 @@ const spoiled_words: List<Text> = [
 
 pub fn says_spoiled(note: Str) -> Bool {
   var spaced = ""
-  for letter in note.lower_ascii().chars {
-    spaced.push_char(if letter is 'a'..='z' { letter } else { ' ' })
+  for letter in note.lower_ascii().replace(" -", ",").replace("- ", ",").chars {
+    match letter {
+      'a'..='z' => spaced.push_char(letter)
+      ' ' | '\u{a0}' | '-' | '_' => spaced.push(' ')
+      // Any other mark is a word of its own, since "No, sour" doesn't deny that it's sour.
+      else => spaced.add(" . ")
+    }
   }
 
   var is_denied = false

@@ -20,7 +20,7 @@ pub table Field | label: Str  | headings: Str {
   bottle        | "Bottle"    | "bottle bottleno bottlenumber bottleid vial sample sampleno sampleid"
   fat           | "Fat"       | "fat butterfat bf fatpct fatpercent"
   protein       | "Protein"   | "protein prot trueprotein proteinpct proteinpercent"
-  note          | "Note"      | "status condition note notes remark remarks comment"
+  note          | "Note"      | "status condition note"
   spoiled       | "Spoiled"   | "spoiled spoilt rejected"
 }
 
@@ -40,8 +40,9 @@ table own_time_headings(sheet: Sheet) -> Str {
   :intake  => ""
 }
 
-// A sheet can have several columns of notes, such as Status and Comment, and each of them counts.
-pub data Layout { names: List<Text>, positions: Map<Field, Int>, notes: List<Int> }
+// Each field that the sheet has, with all of its columns. There may be several of notes, such as
+// Status and Comment, and each of them counts.
+pub data Layout { names: List<Text>, positions: Map<Field, List<Int>> }
 
 pub fn usual_layout(sheet: Sheet) -> Layout {
   layout_of(sheet.usual_fields().map(field => Text(field.label)), sheet)
@@ -62,22 +63,30 @@ pub fn read_heading(cells: [Text], sheet: Sheet) -> Layout? {
 
 fn layout_of(names: [Text], sheet: Sheet) -> Layout {
   keys = names.map(key_of)
-  var positions = Map<Field, Int>()
-  for field in sheet.usual_fields() + [:farm_number, :spoiled] {
-    if columns_headed(field.headings, keys).first() is some(position) {
-      positions[field] = position
+  var positions = Map<Field, List<Int>>()
+  for field in sheet.usual_fields() + [:clock, :farm_number, :spoiled] {
+    columns = match field {
+      :clock => clock_columns(keys, sheet)
+      :note => columns_where(keys, key => is_note(key))
+      :spoiled => columns_where(keys, key => is_about_sample(key, :spoiled))
+      else => columns_headed(field.headings, keys)
     }
+
+    if not columns.is_empty() { positions[field] = columns }
   }
 
-  date = positions.get(sheet.usual_fields()[0])
-  if clock_columns(keys, sheet, date).first() is some(position) { positions[:clock] = position }
+  Layout { names, positions }
+}
 
-  var notes = List<Int>()
-  for position, key in keys {
-    if Field.note.is_headed(key) { notes.push(position) }
-  }
+fn is_note(key: Str) -> Bool {
+  ["note", "remark", "comment"].any(word => key.contains(word)) or is_about_sample(key, :note)
+}
 
-  Layout { names, positions, notes }
+// "Sample status" counts, but "Antibiotic status" is another test's.
+fn is_about_sample(key: Str, field: Field) -> Bool {
+  ["", "sample", "bottle", "test", "lab"].any(
+    subject => key.strip_prefix(subject) is some(rest) and field.is_headed(rest)
+  )
 }
 
 // The columns that have the likeliest of these headings.
@@ -91,11 +100,11 @@ fn columns_where(keys: [Text], is_wanted: fn(Str) -> Bool) -> List<Int> {
 }
 
 // A plain "Time" goes with the nearest date, or between two, with the one before it.
-fn clock_columns(keys: [Text], sheet: Sheet, own_date: Int?) -> List<Int> {
+fn clock_columns(keys: [Text], sheet: Sheet) -> List<Int> {
   named = columns_headed(own_time_headings(sheet), keys)
   if not named.is_empty() { return named }
   plain = columns_headed(Field.clock.headings, keys)
-  own = own_date else return plain
+  own = columns_headed(sheet.usual_fields()[0].headings, keys).first() else return plain
   dates = columns_where(keys, key => key == keys[own] or is_date(key))
   plain.filter(at => dates.min_by(date => (date - at).abs()) == own)
 }

@@ -159,8 +159,8 @@ fn Reader.spell(edit self, field: Field, key: Str, spelling: Str) -> Text {
 }
 
 fn is_spoiled(row: Row) -> Bool {
-  is_ticked(row.get(:spoiled))
-    or row.notes().any(note => says_spoiled(note))
+  row.all(:spoiled).any(cell => is_ticked(cell))
+    or row.all(:note).any(note => says_spoiled(note))
     or says_spoiled("{row.get(:fat)} {row.get(:protein)}")
     or (is_blank(row, :fat) and is_blank(row, :protein))
 }

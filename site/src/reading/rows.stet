@@ -19,12 +19,14 @@ pub fn Row.has(self, field: Field) -> Bool { @layout.positions.has(field) }
 
 // A cell that's missing is blank.
 pub fn Row.get(self, field: Field) -> Str {
-  position = @layout.positions.get(field) else return ""
+  position = @layout.positions.get(field)?.first() else return ""
   if position < @cells.size { @cells[position] } else { "" }
 }
 
-pub fn Row.notes(self) -> List<Text> {
-  @layout.notes.filter(at => at < @cells.size).map(at => copy @cells[at])
+// The cells in all of the field's columns.
+pub fn Row.all(self, field: Field) -> List<Text> {
+  positions = @layout.positions.get(field) else return []
+  positions.filter(at => at < @cells.size).map(at => copy @cells[at])
 }
 
 // The only lines that may be passed over: those that are marked, blank or a heading.
