@@ -237,3 +237,13 @@ test "a sample that the laboratory calls spoiled isn't used, wherever it says so
   records = samples("Tested,Bottle,Fat,Protein,{heading}\n2027-03-01 12:00,7,4.1,3.4,{cells}")
   expect records.samples.map(it => it.quality) == [none]
 }
+
+test "a second tank's column of liters isn't dropped in silence" {
+  records = dockets("""
+    Date,Farm,Liters 1,Liters 2,Bottle
+    2027-03-01 06:00,Ash,1000,900,7
+    2027-03-01 07:00,Birch,800,,8
+    """)
+  expect records.complaints() == ["2: It has more than one Liters cell."]
+  expect records.dockets.map(it => (it.liters, it.bottle)) == [(0, "7"), (800, "8")]
+}
