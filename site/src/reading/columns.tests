@@ -98,3 +98,12 @@ test "a sample is spoiled just if one of the laboratory's remarks condemns it" (
   expect records.problems.is_empty()
   expect records.samples.map(it => it.quality is none) == [bad is some(at) and remarks[at].0.counts]
 }
+
+test "a line that gives a field twice is reported, and reads as usual if the second is blank" {
+  event = each(Event.all)
+  columns = event.columns(:plain_time) + other_columns(event.sheet)
+  at = each(0..columns.size)
+  heading = columns[at].heading + each("", " 2")
+  expect read_line(columns + [column(heading, columns[at].cell)], event.sheet).problems.size == 1
+  expect read_line(columns + [column(heading, "")], event.sheet) == read_line(columns, event.sheet)
+}
