@@ -33,7 +33,8 @@ before it. Undo covers both the sheets and the rules.
 | Factory intake | Received, Route, Liters |
 
 With a heading, columns can be in any order, can have the usual other names, and the date and the
-time can be apart. If a sheet has several dates, a plain "Time" goes with the nearest. Cells are separated by tabs, semicolons or commas. Dockets and samples need a time
+time can be apart. If a sheet has several dates, a plain "Time" goes with the nearest. A line that
+fills two columns of the same name, such as "Liters 1" and "Liters 2", is reported. Cells are separated by tabs, semicolons or commas. Dockets and samples need a time
 of day, which is read as the wall clock's, with no zone. Between commas, a number that has a comma needs
 quotes: `Ash,1,240` reads as 1 liter in bottle 240.
 

@@ -115,6 +115,7 @@ fn Reader.add_docket(edit self, row: Row) {
   @records.dockets.push(Docket { line: row.line, at, route, farm: "No farm", liters: 0, bottle })
   farm = @farm(row)
   @records.dockets[@records.dockets.size - 1].farm = farm
+  refuse_repeats(row)
   @records.dockets[@records.dockets.size - 1].liters = liters(row)
 }
 
@@ -124,6 +125,7 @@ fn Reader.add_sample(edit self, row: Row) {
   bottle = read_bottle(required(row, :bottle))
   if bottle.is_empty() { fail Unreadable { message: "Bottle is blank." } }
   @records.samples.push(Sample { line: row.line, tested, bottle, quality: none })
+  refuse_repeats(row)
   if is_spoiled(row) { return }
   @records.samples[@records.samples.size - 1].quality = Quality {
     fat: content(row, :fat),
@@ -134,6 +136,7 @@ fn Reader.add_sample(edit self, row: Row) {
 // An intake with no time is put at the end of its date, whichever hour a route's day begins at.
 fn Reader.add_intake(edit self, row: Row) {
   at = moment(row, :received, @order, usual_time: TimeOfDay.of(23, 59, 0))
+  refuse_repeats(row)
   route = @route(row)
   @records.intakes.push(Intake { line: row.line, at, route, liters: liters(row) })
 }
@@ -156,6 +159,16 @@ fn Reader.route(edit self, row: Row) -> Text {
 
 fn Reader.spell(edit self, field: Field, key: Str, spelling: Str) -> Text {
   @spellings.get_or_insert((field, unicode.name_key(without_zeros(key))), spelling)
+}
+
+// Under "Liters 1" and "Liters 2", there's no telling whether one is meant or their sum.
+fn refuse_repeats(row: Row) {
+  for field, positions in row.layout.positions {
+    if field is :note | :spoiled { continue }
+    if positions[1..].any(at => row.cells.get(at) is some(cell) and not cell.is_empty()) {
+      fail Unreadable { message: "It has more than one {field.label} cell." }
+    }
+  }
 }
 
 fn is_spoiled(row: Row) -> Bool {
