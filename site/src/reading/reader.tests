@@ -247,3 +247,9 @@ test "a second tank's column of liters isn't dropped in silence" {
   expect records.complaints() == ["2: It has more than one Liters cell."]
   expect records.dockets.map(it => (it.liters, it.bottle)) == [(0, "7"), (800, "8")]
 }
+
+test "1,240 liters aren't read as 1 when the cell that's pushed off the end is blank" {
+  expect dockets("2027-03-01 06:00,North,Ash,1,240,").complaints()
+    == ["1: “1,240” may be one number. If it is, write 1240, and if not, write 1.0."]
+  expect dockets("2027-03-01 06:00,North,Ash,950,417,").dockets.map(it => it.liters) == [950]
+}
