@@ -1,4 +1,5 @@
 // Sheets that have more columns than the page needs, as real ones do.
+import random
 import ../join/fixtures { hour }
 import ./reader { Records, read_sheets }
 
@@ -15,9 +16,9 @@ fn other_columns(sheet: Sheet) -> List<Column> {
   }
 }
 
-fn read_line(columns: [Column], sheet: Sheet) -> Records {
+fn read_line(columns: [Column], sheet: Sheet, separator: Str = "\t") -> Records {
   (heading, line) = (columns.map(it => copy it.heading), columns.map(it => copy it.cell))
-  text = "{heading.join("\t")}\n{line.join("\t")}"
+  text = "{heading.join(separator)}\n{line.join(separator)}"
   match sheet {
     :dockets => read_sheets(text, "", "", :day_first)
     :samples => read_sheets("", text, "", :day_first)
@@ -106,4 +107,27 @@ test "a line that gives a field twice is reported, and reads as usual if the sec
   heading = columns[at].heading + each("", " 2")
   expect read_line(columns + [column(heading, columns[at].cell)], event.sheet).problems.size == 1
   expect read_line(columns + [column(heading, "")], event.sheet) == read_line(columns, event.sheet)
+}
+
+type Thousands = Int where 1000 <= it < 100_000
+
+test "a full line's liters are reported if their comma has no quotes, whatever is beside them" (
+  whole: Thousands,
+  seed: u8,
+  has_bottle: Bool,
+) {
+  event = each(Event.pickup, Event.unloading)
+  written = "{whole.with_commas()}{each("", ".5", " L")}"
+  var columns = event.columns(:one_cell) + other_columns(event.sheet) + [column("Driver", "")]
+  for edit it in columns {
+    if it.heading == "Liters" { it.cell = written }
+    if it.heading == "Bottle" and not has_bottle { it.cell = "" }
+  }
+
+  var rng = random.new(seed)
+  rng.shuffle(edit columns)
+
+  records = read_line(columns, event.sheet, separator: ",")
+  expect records.problems.size == 1
+  expect records.dockets.all(it => it.liters == 0) and records.intakes.is_empty()
 }
