@@ -36,7 +36,9 @@ With a heading, columns can be in any order, can have the usual other names, and
 time can be apart. If a sheet has several dates, a plain "Time" goes with the nearest. A line that
 fills two columns of the same name, such as "Liters 1" and "Liters 2", is reported. Cells are separated by tabs, semicolons or commas. Dockets and samples need a time
 of day, which is read as the wall clock's, with no zone. Between commas, a number that has a comma needs
-quotes: `Ash,1,240` reads as 1 liter in bottle 240.
+quotes. Without them the line has a cell too many, and is reported. But if it also stops short of its
+last column, the text can't show the mistake, so `Ash,1,240` reads as 1 liter in bottle 240. A mark
+before exactly three digits groups thousands, so 12.500 is 12,500 liters.
 
 ## The rules that it keeps
 

@@ -189,7 +189,22 @@ fn moment(row: Row, field: Field, order: DateOrder, usual_time: TimeOfDay? = non
 
 fn liters(row: Row) -> Volume {
   cell = required(row, :liters)
+  if split_liters(row) is some(rest) {
+    fail Unreadable {
+      message: "“{cell},{rest}” may be one number. If it is, write {cell}{rest}, and if not, write {cell}.0.",
+    }
+  }
+
   read_liters(cell) else fail misread(cell, "a number of liters")
+}
+
+// A blank cell too many is harmless, unless a thousands comma pushed it there. Returns what would
+// then follow that comma.
+fn split_liters(row: Row) -> Str? {
+  if row.separator != ',' or row.cells.size <= row.layout.names.size { return none }
+  at = try row.layout.positions.get(:liters)?.first()
+  (start, rest) = (row.cells[at], row.cells[at + 1][..])
+  if start.size <= 2 and try read_liters("{start},{rest}") >= 1000 { rest } else { none }
 }
 
 fn content(row: Row, field: Field) -> Content {
