@@ -253,3 +253,9 @@ test "1,240 liters aren't read as 1 when the cell that's pushed off the end is b
     == ["1: “1,240” may be one number. If it is, write 1240, and if not, write 1.0."]
   expect dockets("2027-03-01 06:00,North,Ash,950,417,").dockets.map(it => it.liters) == [950]
 }
+
+test "a semicolon in a note doesn't stop a line of commas from being read" {
+  records = samples("Tested,Bottle,Fat,Protein,Note\n2027-03-01 12:00,7,4.1,3.4,late; kept cold")
+  expect records.complaints().is_empty()
+  expect records.samples.map(it => it.quality) == [some(Quality { fat: 4.1, protein: 3.4 })]
+}
