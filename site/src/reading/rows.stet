@@ -62,11 +62,26 @@ pub fn rows_of(text: Str, sheet: Sheet) -> List<Row> {
     if read_heading(cells, sheet) is some(heading) {
       layout = Frozen.of(heading)
     } else {
-      rows.push(Row { line: index + 1, text: line, separator, cells, layout })
+      rows.push(fitted(Row { line: index + 1, text: line, separator, cells, layout }))
     }
   }
 
   rows
+}
+
+// Between commas, a spreadsheet puts no quotes round a note such as "late; kept cold". So commas
+// win if they come first, and fill more of the columns than the semicolons do.
+fn fitted(take row: Row) -> Row {
+  claim result.line == row.line and result.text == row.text
+
+  if row.separator != ';' or row.cells.size >= row.layout.names.size { return row }
+  if not row.text.cut(';').0.has(',') { return row }
+  cells = split(row.text, ',')
+  if row.cells.size < cells.size <= row.layout.names.size {
+    Row { ..row, separator: ',', cells }
+  } else {
+    row
+  }
 }
 
 pub fn is_left_out(line: Str) -> Bool { line.trim().starts_with(left_out_mark) }
