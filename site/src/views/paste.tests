@@ -1,5 +1,7 @@
 import test_tabs { css }
 import ../coop { open_coop, open_empty }
+import ../example
+import ../sheets { Sheets }
 
 with test_tabs
 
@@ -49,4 +51,26 @@ test "pasted rows replace the example, but are added to the clerk's own" {
   expect tab.value("Factory intake") == coop.intake
   tab.paste("Factory intake", "\n2027-03-20,South,700\n2027-03-21,South,700\n")
   expect tab.texts(css(".count"))[2] == "6 loads"
+}
+
+test "the clerk's own lines outlast the example that they were put in with" {
+  set_time_limit(120s)
+  own = "Received,Route,Liters\n2027-03-01,North,100\n"
+  tab = coop.open_stage(:paste, pasted: Sheets { intake: "// Example records\n{own}" })
+  tab.paste("Factory intake", "2027-03-02,North,200\n2027-03-03,North,300\n")
+  expect tab.texts(css(".count"))[2] == "3 loads"
+}
+
+test "clearing the example keeps a line that was added to it" {
+  set_time_limit(120s)
+  tab = coop.open_stage(:paste, pasted: example.sheets().with_more(:intake, "2027-03-01,North,100"))
+  tab.click("Clear the example")
+  expect tab.value("Factory intake") == "Received,Route,Liters\n2027-03-01,North,100\n"
+}
+
+test "made-up records are still owned up to once the line above them has gone" {
+  set_time_limit(120s)
+  samples = example.sheets().samples.replace("// Example records\n", "")
+  tab = coop.open_stage(:paste, pasted: Sheets { dockets: coop.dockets, samples })
+  expect tab.is_visible("Made-up records are still in: Lab results.")
 }
