@@ -1,6 +1,8 @@
+import random
 import test_tabs { css }
 import ../coop { open_coop, open_empty }
 import ../example
+import ../reading/columns { Sheet }
 import ../sheets { Sheets }
 
 with test_tabs
@@ -73,4 +75,41 @@ test "made-up records are still owned up to once the line above them has gone" {
   samples = example.sheets().samples.replace("// Example records\n", "")
   tab = coop.open_stage(:paste, pasted: Sheets { dockets: coop.dockets, samples })
   expect tab.is_visible("Made-up records are still in: Lab results.")
+}
+
+type Riddance = button | paste | file
+
+// Some of the example's lines, as they might be after a look round, with the clerk's among them.
+fn mixed(sheet: Sheet, own: [Text], has_mark: Bool, seed: Int) -> Text {
+  var rng = random.new(seed)
+  all = example.sheets().text(sheet).lines().map(it => Text(it))
+  var lines = List.filled_by(4, _ => copy all[2 + rng.below(all.size - 2)])
+  lines[0] = "// {lines[0]}"
+  if has_mark { lines[1].add("0") }
+  for line in own { lines.insert(rng.below(lines.size + 1), line) }
+  (all[(if has_mark { 0 } else { 1 })..2].list() + lines).join("\n")
+}
+
+test "however the example goes, just its own lines go with it" {
+  set_time_limit(120s)
+  (sheet, riddance, has_mark) = (each(Sheet.all), each(Riddance.all), each(true, false))
+  [heading, a, b, c, d, ..] =
+    coop.all.text(sheet).lines().map(it => Text(it)) else panic("it's long")
+  (typed, more) = ([a, "// {b}"].list(), [c, d].list())
+  text = mixed(sheet, typed, has_mark, Int(sheet) * 3 + Int(riddance))
+
+  tab = coop.open_stage(:paste, pasted: Sheets {}.with_text(sheet, text))
+  expect tab.is_visible("Made-up records are still in: {sheet.title}.")
+  match riddance {
+    :button => tab.click("Clear the example")
+    :paste => tab.paste(sheet.title, more.join("\n"))
+    :file => {
+      tab.add_file("more.csv", "text/csv", more.join("\n").bytes)
+      tab.drop_files(css(".sheet-{sheet.name}"), ["more.csv"])
+    }
+  }
+
+  expect tab.value(sheet.title).lines().map(it => Text(it)).sorted()
+    == ([heading].list() + typed + (if riddance == :button { [] } else { more })).sorted()
+  expect not tab.is_visible("Clear the example")
 }
