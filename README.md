@@ -12,7 +12,9 @@ Chromium.
 
 ## Using it
 
-It opens on a made-up month. Go through the stages from left to right, where each has its own rules.
+It opens on a made-up month, which gives way to what you paste. Lines that you've added to it stay, and
+so does one whose time, or more than one cell, you've changed. Go through the stages from left to right,
+where each has its own rules.
 
 1. **Paste** the dockets, the lab results and, if you have it, the factory's intake. Include the
    last days of the month before, so that the first missing tests have something to borrow.

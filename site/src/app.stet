@@ -55,7 +55,7 @@ view ExampleNotice() {
 
   fn clear() {
     var sheets = desk.sheets
-    for sheet in @left { sheets = sheets.with_text(sheet, "") }
+    for sheet in @left { sheets = example.removed_from(sheets, sheet) }
     desk.set_sheets(sheets)
   }
 

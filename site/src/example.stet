@@ -3,10 +3,11 @@ import random
 import time { Date }
 import ./join/records { Percent }
 import ./reading/columns { Sheet }
+import ./reading/rows { left_out_mark }
 import ./sheets { Sheets }
 import ./wording
 
-// Each of the example's sheets begins with this line, by which the page knows it.
+// Each of the example's sheets begins with this line, and then a heading.
 const mark = "// Example records"
 
 // Fat and protein are in hundredths of a percent.
@@ -82,9 +83,41 @@ pub fn sheets() -> Sheets {
   }
 }
 
+// Worked out once, since every change to a sheet is compared with it.
+const original: Sheets = sheets()
+
 // The sheets that still have the example in them.
 pub fn found_in(pasted: Sheets) -> List<Sheet> {
-  Sheet.all.filter(sheet => pasted.text(sheet).contains(mark))
+  Sheet.all.filter(sheet => {
+    made_up = Set.of(records_in(sheet))
+    pasted.text(sheet).lines().any(line => line == mark or made_up.has(line))
+  })
+}
+
+// Keeps whatever the clerk has added to the sheet.
+pub fn removed_from(pasted: Sheets, sheet: Sheet) -> Sheets {
+  (lines, made_up) = (pasted.text(sheet).lines(), records_in(sheet))
+
+  // A real month may have a line that's nearly one of these, but pasting it removes the mark.
+  corrections = if lines.any(line => line == mark) { 1 } else { 0 }
+  kept = lines.filter(
+    line => line != mark and not made_up.any(record => is_copy(line, record, corrections))
+  )
+
+  heading = original.text(sheet).lines()[1]
+  is_bare = kept.all(line => line.is_blank() or line == heading)
+  pasted.with_text(sheet, if is_bare { "" } else { kept.map(line => "{line}\n").join("") })
+}
+
+fn records_in(sheet: Sheet) -> List<Text> { original.text(sheet).lines()[2..].map(it => Text(it)) }
+
+// The copy may have been left out, and may have corrections in the cells after its time.
+fn is_copy(line: Str, record: Str, corrections: Int) -> Bool {
+  bare = (line.strip_prefix(left_out_mark) else line).trim()
+  if bare.cut(',').0 != record.cut(',').0 { return false }
+  (cells, originals) = (bare.split(',').list(), record.split(',').list())
+  if cells.size != originals.size { return false }
+  List.filled_by(cells.size, at => cells[at] != originals[at]).count(it => it) <= corrections
 }
 
 fn Writer.drive(edit self, route: Str, day: Int) {

@@ -18,3 +18,10 @@ test "the example shows each thing that can go wrong" {
   standings = compare(report.collections, records.intakes, rules).map(run => run.standing(rules))
   expect standings.filter(it => it != :agrees) == [:short, :over, :over, :no_intake]
 }
+
+test "a real result isn't taken for a made-up one that has its time and its figures" {
+  [tested, _, fat, protein, ..] =
+    sheets().samples.lines()[2].split(',').list().map(it => Text(it)) else panic("that's a result")
+  pasted = Sheets { samples: "{tested},77,{fat},{protein},\n" }
+  expect found_in(pasted).is_empty() and removed_from(pasted, :samples) == pasted
+}

@@ -125,10 +125,10 @@ table placeholder(sheet: Sheet) -> Str {
   :intake  => "Received,Route,Liters\n2026-12-01 08:30,Coast,8590"
 }
 
-// Lines go under what's there already, unless that's the example, which they replace.
+// Lines go under the clerk's own, and replace the example's.
 fn add_lines(sheet: Sheet, text: Str) {
   var sheets = desk.sheets
-  if example.found_in(sheets).has(sheet) { sheets = sheets.with_text(sheet, "") }
+  if example.found_in(sheets).has(sheet) { sheets = example.removed_from(sheets, sheet) }
   desk.set_sheets(sheets.with_more(sheet, text))
 }
 
