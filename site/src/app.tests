@@ -81,3 +81,11 @@ test "no run of clicks and keys makes a stage panic" {
   set_time_limit(120s)
   coop.open_stage(each(Stage.all)).run_random_steps(30)
 }
+
+test "one click on Load the example doesn't lose the clerk's month" {
+  set_time_limit(120s)
+  tab = coop.open_stage(:paste)
+  tab.click("Load the example")
+  tab.reload()
+  expect tab.value("Dockets") == coop.dockets
+}
