@@ -1,6 +1,8 @@
 import test_tabs { css, open_tab }
 import ./coop { open_coop, open_empty }
 import ./navigation { Stage }
+import ./reading/columns { Sheet }
+import ./sheets { Sheets }
 
 with test_tabs
 
@@ -88,4 +90,15 @@ test "one click on Load the example doesn't lose the clerk's month" {
   tab.click("Load the example")
   tab.reload()
   expect tab.value("Dockets") == coop.dockets
+}
+
+test "the example asks before it replaces anything of the clerk's, in any box" {
+  set_time_limit(120s)
+  (sheet, beside) = (each(Sheet.all), each("", "// Example records\n"))
+  text = "{beside}{coop.all.text(sheet).lines()[1]}"
+  tab = coop.open_stage(:paste, pasted: Sheets {}.with_text(sheet, text))
+  tab.click("Load the example")
+  expect tab.value(sheet.title) == text
+  tab.click("Cancel")
+  expect tab.value(sheet.title) == text and tab.is_disabled("Undo")
 }
