@@ -37,6 +37,7 @@ test "loading the example over real work can be undone and redone" {
   set_time_limit(120s)
   tab = open_coop()
   tab.click("Load the example")
+  tab.click("Replace them")
   tab.click("Undo")
   expect tab.value("Dockets") == coop.dockets
   tab.click("Redo")

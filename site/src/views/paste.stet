@@ -2,6 +2,7 @@
 import icons { Icon }
 import uploads
 import extra/code_view { CodeField, Mark }
+import widgets/dialog
 import widgets/toasts
 import ../desk
 import ../example
@@ -38,7 +39,21 @@ pub view PasteStage() {
   </div>
 }
 
-fn load_example() {
+action load_example() {
+  skip if running
+
+  has_own_work =
+    Sheet.all.any(sheet => not example.removed_from(desk.sheets, sheet).text(sheet).is_empty())
+  if has_own_work {
+    is_sure = await dialog.confirm(
+      "Replace your records with the example?",
+      detail: "Undo brings them back, but only until this page is closed or reloaded.",
+      accept: "Replace them",
+      is_destructive: true,
+    )
+    if not is_sure { return }
+  }
+
   desk.set_sheets(example.sheets())
   toasts.show("The example is loaded. Undo brings back what was here.")
 }
