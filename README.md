@@ -34,13 +34,35 @@ before it. Undo covers both the sheets and the rules.
 | Lab results | Tested, Bottle, Fat, Protein, Note |
 | Factory intake | Received, Route, Liters |
 
-With a heading, columns can be in any order, can have the usual other names, and the date and the
-time can be apart. If a sheet has several dates, a plain "Time" goes with the nearest. A line that
-fills two columns of the same name, such as "Liters 1" and "Liters 2", is reported. Cells are separated by tabs, semicolons or commas. Dockets and samples need a time
-of day, which is read as the wall clock's, with no zone. Between commas, a number that has a comma needs
-quotes. Without them the line has a cell too many, and is reported. But if it also stops short of its
-last column, the text can't show the mistake, so `Ash,1,240` reads as 1 liter in bottle 240. A mark
-before exactly three digits groups thousands, so 12.500 is 12,500 liters.
+- **Columns** can be in any order under a heading, and can have the usual other names. One that the
+  page doesn't know is ignored. A line that fills two columns of the same name, such as "Liters 1" and
+  "Liters 2", is reported.
+- **Dockets and samples need a time of day,** which is read as the wall clock's, with no zone. It can
+  have a column of its own. If a sheet has several dates, a plain "Time" goes with the nearest.
+- **Cells** are separated by tabs, semicolons or commas, and a record has to be on one line.
+- **Between commas, a number that has a comma needs quotes.** Without them the line has a cell too
+  many, and is reported. But if it also stops short of its last column, `Ash,1,240` reads as 1 liter in
+  bottle 240.
+- **A mark before exactly three digits groups thousands,** so 12.500 is 12,500 liters.
+
+## Questions for the owner
+
+These are left as they are, since the brief doesn't say.
+
+1. **Should a docket that's left out still hold its bottle?** It doesn't, and nor does one whose time
+   or cells won't read. If the bottle's previous docket is in the window and has no sample, it takes
+   this one, as "Tested". An unreadable line is reported, but a line that's left out isn't.
+2. **Should a farm's number be checked against its name?** "104, Kelly" goes on Murphy's statement if
+   104 was first Murphy's. And Ash with its number and Ash without it are two farms, as are O'Brien and
+   O’Brien, so a docket that's pasted both ways counts twice.
+3. **Is there a smallest believable collection?** There's only a largest, so the 1 liter of
+   `Ash,1,240` is accepted.
+4. **Should the page list the columns that it ignored?** "Sour" under a heading such as "Flag" isn't
+   seen, and beside an "Analysis date", a plain "Date" is taken for the test's.
+5. **How should two tanks with the same time be treated?** Neither borrows from the other. If a later
+   day can only borrow from one of them, it's the one that was pasted last.
+6. **Should a repeated intake be dropped, as a repeated docket is?** It counts twice, so the run shows
+   "Factory got more". No statement changes.
 
 ## The rules that it keeps
 
@@ -57,6 +79,9 @@ only tested. Stet's own library, such as its calendar, is taken as right.
   heading from a record, and what each cell is read as are only tested.
 
 **The join** (site/src/join, where report.stet has the main claims)
+
+These are about the records as they were read. Which farm a line is from, when a test was made and
+whether a note spoils it are only tested.
 
 - No docket is lost, and one that's entered twice is kept once. The rest are accepted just if they
   have liters and aren't over the limit.
@@ -94,11 +119,13 @@ records are followed from end to end, and compared with a slow, plain model (sit
 - The join and the runs are compared with it in full, but for the reasons and the hints.
 - Records are written in many styles and read back. A damaged line has to be reported, and to change
   no other.
+- Farms' numbers, the lab's remarks and columns that aren't needed are tried in many combinations.
 - Pasted text is followed to all three files. Six such pastes also go through the page in Chromium, to
   the downloads, the runs and the statements in their print styles.
 
-The reasons and hints, corrections, saving, Undo and the drawings have fixed examples. That a printer
-starts each farm on a new sheet, and leaves out the page behind, was only checked by hand.
+The reasons and hints, corrections, clearing the example, saving, Undo and the drawings have fixed
+examples. That a printer starts each farm on a new sheet, and leaves out the page behind, was only
+checked by hand.
 
 ## Where the brief was silent
 
@@ -112,7 +139,8 @@ starts each farm on a new sheet, and leaves out the page behind, was only checke
 - **The first test stands,** even if it's spoiled. To use a second, leave out the first one's line.
 - **A sample is spoiled** if it has no figures, a Spoiled or Rejected column says so, or any of its
   notes has a word such as "sour" or "rejected", unless "no" or "not" comes directly before it. Its
-  notes are its status, its condition and any column of notes, remarks or comments. A result outside the believable ranges is treated in the same way.
+  notes are its status, its condition and any column of notes, remarks or comments. A result
+  outside the believable ranges is treated in the same way.
 - **Only earlier results are borrowed,** and a borrowed one is never lent again. So a farm's second
   tank doesn't borrow from its first, if their dockets have the same time.
 - **Untested liters count** in a statement's total, but not in its fat or protein.
