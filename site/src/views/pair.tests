@@ -1,5 +1,6 @@
 import test_tabs { css }
 import ../coop { open_stage, rows }
+import ../sheets { Sheets }
 
 with test_tabs
 
@@ -43,4 +44,50 @@ test "coming back to a slider begins a new step to undo" {
   tab.type("Tested within", "12")
   tab.click("Undo")
   expect tab.value("Tested within") == "24"
+}
+
+const ash = "2027-03-01 06:00,N,Ash,1000,7"
+const early_sample = "2027-03-01 14:00,7,4.00,3.40,"
+const late_sample = "2027-03-02 14:00,7,5.50,3.90,"
+
+fn open_statements(dockets: Str, samples: Str) -> test_tabs.BrowserTab {
+  open_stage(:statements, pasted: Sheets {
+    dockets: "Collected,Route,Farm,Liters,Bottle\n{dockets}",
+    samples: "Tested,Bottle,Fat,Protein,Note\n{samples}",
+  })
+}
+
+test "Ash doesn't get Birch's result when Birch's line is left out or won't read" {
+  birch = each(
+    "// 2027-03-02 06:00,N,Birch,900,7",
+    "2027-03-02 06:00,N,Birch,1,240,7",
+    "2027-03-02 06:00,N,Birch,9oo,7",
+  )
+  why = "Line 3 of the dockets (2 Mar 06:00) holds this bottle, but is left out or won't read."
+
+  tab = open_statements("{ash}\n{birch}", late_sample)
+  expect rows(tab, ".farms") == ["Ash | 1,000 |  |  | 0 | 0 | 1"]
+  expect reasons(tab) == [why]
+  expect tab.screen().contains("1 pasted line couldn't be read") != birch.starts_with("//")
+
+  both = open_statements("{ash}\n{birch}", "{late_sample}\n{early_sample}")
+  expect rows(both, ".farms") == ["Ash | 1,000 | 4.00 | 3.40 | 1 | 0 | 0"]
+  expect rows(both, ".unmatched") == ["2 Mar 14:00 | 7 | 5.50 | 3.90 | {why} | Correct"]
+}
+
+test "a line whose time won't read stops every sample of its bottle, even once it's left out" {
+  birch = "{each("", "// ")}2027-03-02 dawn,N,Birch,900,7"
+  tab = open_statements("{ash}\n{birch}", "{late_sample}\n{early_sample}")
+  why = "Line 3 of the dockets holds this bottle, and its time won't read. Correct it or delete it."
+  expect rows(tab, ".farms") == ["Ash | 1,000 |  |  | 0 | 0 | 1"]
+  expect reasons(tab) == [why, why]
+  expect tab.screen().contains("1 pasted line couldn't be read") != birch.starts_with("//")
+}
+
+test "a docket that's typed again isn't contested by the line that it replaces" {
+  replaced = each("// {ash}", "2027-03-01 06:00,N,Ash,1,100,7", "2027-03-01 06:00,N,Ash,11oo,7")
+  again = "2027-03-01 06:00,N,Ash,1100,7"
+  tab = open_statements(each("{replaced}\n{again}", "{again}\n{replaced}"), early_sample)
+  expect rows(tab, ".farms") == ["Ash | 1,100 | 4.00 | 3.40 | 1 | 0 | 0"]
+  expect tab.is_visible("There are no unmatched samples.")
 }
