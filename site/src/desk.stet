@@ -24,7 +24,7 @@ pub live sheets = @saved_sheets.found else example.sheets()
 pub live rules = @saved_rules.value
 
 pub live records = @sheets.records()
-pub live report = join(@records.dockets, @records.samples, @rules)
+pub live report = join(@records.dockets, @records.holds, @records.samples, @rules)
 pub live unmatched = unmatched_samples(@report)
 pub live runs = compare(@report.collections, @records.intakes, @rules)
 

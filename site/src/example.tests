@@ -5,7 +5,7 @@ import ./join/rules { Rules }
 
 test "the example shows each thing that can go wrong" {
   (records, rules) = (sheets().records(), Rules {})
-  report = join(records.dockets, records.samples, rules)
+  report = join(records.dockets, records.holds, records.samples, rules)
   expect records.problems.map(it => it.message) == ["“4.3?” isn't a fat percentage."]
   expect report.duplicates.size == 1 and report.dockets.size == report.collections.size + 1
 

@@ -45,6 +45,10 @@ pub fn leftover(unmatched: Leftover, report: Report) -> Text {
     }
     :contested(last, rival) =>
       "Two dockets name it: {visit(report.dockets[rival])} and {visit(report.dockets[last])}."
+    :held(hold) => match hold.at {
+      some(at) => "Line {hold.line} of the dockets ({wording.when(at)}) holds this bottle, but is left out or won't read."
+      none => "Line {hold.line} of the dockets holds this bottle, and its time won't read. Correct it or delete it."
+    }
     :tested_again(at) => "The milk from {visit(report.dockets[at])} had already been tested."
     :docket_refused(at) => "Its docket, from {visit(report.dockets[at])}, was set aside."
   }

@@ -12,7 +12,7 @@ import ./takeaways {
 
 fn expect_files(drawn: Drawn, style: Style) {
   (model, records) = (model_of(drawn), pasted(drawn, style).records())
-  report = join(records.dockets, records.samples, drawn.rules())
+  report = join(records.dockets, records.holds, records.samples, drawn.rules())
   expect_unmatched_file(unmatched_file(unmatched_samples(report), report), model)
   for month in ["2027-03", "2027-04"] {
     statements = statements_for(report, YearMonth.parse(month))

@@ -4,8 +4,10 @@ import ./join/rules { Rules }
 
 test "the bands that leave a stop fill it exactly, whatever the window" {
   records = example.sheets().records()
-  flow =
-    lay_out(join(records.dockets, records.samples, Rules { window_hours: each(1, 9, 48, 168) }))
+  flow = lay_out(join(records.dockets, records.holds, records.samples, Rules {
+    window_hours: each(1, 9, 48, 168),
+  }))
+
   for node in flow.nodes {
     leaving = flow.bands.filter(band => band.from.stop == node.stop)
     last = leaving.last() else continue

@@ -6,7 +6,7 @@ expect is_one_slip_apart("417", each("471", "147", "418", "517"))
 expect not is_one_slip_apart("417", each("417", "714", "428", "41", ""))
 
 fn guess(dockets: [Docket], others: [Sample] = []) -> Text? {
-  likely_docket(sample(60, "471"), join(dockets, others, Rules {})).map(it => copy it.farm)
+  likely_docket(sample(60, "471"), join(dockets, [], others, Rules {})).map(it => copy it.farm)
 }
 
 test "a docket is only suggested if it's the one that fits" {

@@ -38,7 +38,12 @@ test "whatever befalls a docket's line, its sample never goes to an earlier coll
   }
 
   records = Sheets { ..pasted(drawn, style), dockets }.records()
-  for collection in join(records.dockets, records.samples, drawn.rules()).collections {
+  for collection in join(
+    records.dockets,
+    records.holds,
+    records.samples,
+    drawn.rules(),
+  ).collections {
     sample = records.samples[collection.sample else continue]
     expect not drawn.dockets()
       .any(it => it.bottle == sample.bottle and collection.docket.at < it.at <= sample.tested)

@@ -2,7 +2,7 @@
 // collide, and often fall on the very edge of a window, a day or a month.
 import random
 import ./fixtures { hour }
-import ./records { Content, Docket, Intake, Quality, Sample, Volume }
+import ./records { Content, Docket, Hold, Intake, Quality, Sample, Volume }
 import ./rules { Method, Rules }
 
 pub type Small = Int where 0 <= it <= 2
@@ -12,6 +12,7 @@ pub type Choice = Int where 0 <= it <= 4
 pub data When { tick: Tick, nudge: Small }
 pub data Visit { when: When, route: Bool, farm: Bool, bottle: Small, size: Choice }
 pub data LabTest { when: When, bottle: Small, fat: Choice, protein: Choice, is_spoiled: Bool }
+pub data LostLine { when: When, legibility: Choice, bottle: Small }
 pub data Load { when: When, route: Bool, size: Choice }
 
 pub data Settings {
@@ -74,6 +75,15 @@ pub fn Drawn.intakes(self) -> List<Intake> {
       liters: load_sizes[load.size],
     }
   })
+}
+
+// Few have no time, since one of those stops all of its bottle's samples.
+pub fn LostLine.hold(self) -> Hold {
+  Hold {
+    line: 0,
+    at: if @legibility == 4 { none } else { @when.moment() },
+    bottle: ["7", "B12", "99"][@bottle],
+  }
 }
 
 pub fn Drawn.rules(self) -> Rules {

@@ -1,4 +1,5 @@
 // The samples that no accepted collection was matched with, and why.
+import ./records { Hold }
 import ./report { Report }
 
 // Each number is a position among the report's dockets.
@@ -7,6 +8,7 @@ pub type Reason =
   | filled_later
   | too_old(Size)
   | contested(Size, Size)
+  | held(Hold)
   | tested_again(Size)
   | docket_refused(Size)
 
@@ -46,6 +48,7 @@ fn reason(report: Report, sample: Size) -> Reason {
     :docket(at) => :tested_again(at)
     :too_old(at) => :too_old(at)
     :contested(last, rival) => :contested(last, rival)
+    :held(hold) => :held(hold)
     :filled_later => :filled_later
     :unknown_bottle => :unknown_bottle
   }

@@ -18,17 +18,18 @@ test "each unmatched sample is listed with its reason, and a spoiled one is stil
     sample(12, "3"),
     sample(12, "4"),
   ]
-  expect unmatched_samples(join(dockets, samples, Rules {})).map(it => (it.sample, it.reason)) == [
-    (1, :tested_again(0)),
-    (2, :too_old(0)),
-    (3, :filled_later),
-    (4, :contested(2, 1)),
-    (5, :docket_refused(3)),
-    (6, :unknown_bottle),
-  ]
+  expect unmatched_samples(join(dockets, [], samples, Rules {})).map(it => (it.sample, it.reason))
+    == [
+      (1, :tested_again(0)),
+      (2, :too_old(0)),
+      (3, :filled_later),
+      (4, :contested(2, 1)),
+      (5, :docket_refused(3)),
+      (6, :unknown_bottle),
+    ]
 }
 
 test "a refused docket's sample doesn't go to the farm that had the bottle before" {
   dockets = [docket(6, "Ash", "1"), docket(30, "Birch", "1", liters: 0)]
-  expect join(dockets, [sample(36, "1")], Rules {}).collections.map(it => it.sample) == [none]
+  expect join(dockets, [], [sample(36, "1")], Rules {}).collections.map(it => it.sample) == [none]
 }

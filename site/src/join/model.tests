@@ -1,7 +1,7 @@
 // A slow, plain model of the whole join, written from README.md. It calls none of the join's code,
 // and takes months and days from a time's text.
 import ./drawn { Drawn }
-import ./records { Docket, Intake, Liters, Percent, Quality, Sample }
+import ./records { Docket, Hold, Intake, Liters, Percent, Quality, Sample }
 import ./rules { Rules }
 
 // An accepted docket. Its result is borrowed if it has lenders, which go from oldest to newest.
@@ -31,7 +31,7 @@ pub data Model {
   trips: List<Trip>,
 }
 
-pub fn model_of(drawn: Drawn) -> Model {
+pub fn model_of(drawn: Drawn, holds: [Hold] = []) -> Model {
   (samples, rules) = (drawn.samples(), drawn.rules())
   var dockets = List<Docket>(), repeats = List<Docket>()
   for docket in drawn.dockets() {
@@ -40,7 +40,9 @@ pub fn model_of(drawn: Drawn) -> Model {
   }
 
   accepted = dockets.filter(it => 0 < it.liters <= 15_000)
-  measured = accepted.map(it => measure(it, dockets, samples, rules))
+  measured = accepted.map(
+    it => measure(it, dockets, samples.filter(test => not is_stopped(test, it, holds)), rules)
+  )
   entries = measured.map(it => if it.quality is none { borrow(it, measured, rules) } else { it })
   Model {
     repeats,
@@ -60,6 +62,11 @@ fn owner(test: Sample, dockets: [Docket], rules: Rules) -> Docket? {
   }
 
   if last.at + 1h * rules.window_hours < test.tested { none } else { last }
+}
+
+fn is_stopped(test: Sample, docket: Docket, holds: [Hold]) -> Bool {
+  times = holds.filter(it => it.bottle == test.bottle).map(it => it.at)
+  times.has(none) or times.filter_map(it => it).any(it => docket.at < it <= test.tested)
 }
 
 fn measure(docket: Docket, dockets: [Docket], samples: [Sample], rules: Rules) -> Entry {

@@ -2,8 +2,8 @@
 // a bottle holds the milk that was last put in it, and only its first test is of that milk.
 //
 // Dockets and samples are named by their positions in the lists that were given.
-import ./positions { positions_by_name }
-import ./records { Docket, Sample }
+import ./positions { positions_by_name, positions_of }
+import ./records { Docket, Hold, Sample }
 import ./rules { Rules }
 
 // Whose milk was in a bottle when it was tested.
@@ -12,6 +12,7 @@ pub type Origin =
   | too_old(Size)
   // The last docket to name the bottle, and another that named it too shortly before.
   | contested(Size, Size)
+  | held(Hold)
   | filled_later
   | unknown_bottle
 
@@ -24,14 +25,30 @@ pub data Pairing {
 
 // The whole rule for when a sample is of a docket's milk. It shares nothing with the code, so that
 // one slip can't change both.
-pub spec fn belongs(sample: Sample, dockets: [Docket], at: Int, rules: Rules) -> Bool {
+pub spec fn belongs(
+  sample: Sample,
+  dockets: [Docket],
+  holds: [Hold],
+  at: Int,
+  rules: Rules,
+) -> Bool {
   0 <= at < dockets.size
+    and dockets[at].is_whole
     and dockets[at].bottle == sample.bottle
     and 0 <= sample.tested.micros() - dockets[at].at.micros() <= rules.window_hours * 1h.micros()
+    and (every hold in holds {
+      if hold.bottle == sample.bottle {
+        hold.at is some(filled) and (filled <= dockets[at].at or filled > sample.tested)
+      }
+    })
     and every other, rival in dockets {
       if other != at and rival.bottle == sample.bottle and rival.at <= sample.tested {
-        rival.at < dockets[at].at
-          and dockets[at].at.micros() - rival.at.micros() >= rules.turnaround_hours * 1h.micros()
+        if rival.is_whole {
+          rival.at < dockets[at].at
+            and dockets[at].at.micros() - rival.at.micros() >= rules.turnaround_hours * 1h.micros()
+        } else {
+          rival.at <= dockets[at].at
+        }
       }
     }
 }
@@ -47,19 +64,27 @@ pub spec fn stands_over(first: Int, other: Int, samples: [Sample]) -> Bool {
 // Whether `other` could be in the bottle in place of `last`. Dockets of the same time always
 // clash.
 fn is_rival(other: Docket, last: Docket, rules: Rules) -> Bool {
-  other.at >= last.at or last.at - other.at < rules.turnaround()
+  other.is_whole and (other.at >= last.at or last.at - other.at < rules.turnaround())
 }
 
-pub fn pair(dockets: [Docket], samples: [Sample], rules: Rules) -> Pairing {
+// `filled` is when a docket last named the bottle before the test, if any did.
+fn may_have_refilled(hold: Hold, filled: Moment?, tested: Moment) -> Bool {
+  at = hold.at else return true
+  at <= tested and not (filled is some(last) and at <= last)
+}
+
+pub fn pair(dockets: [Docket], holds: [Hold], samples: [Sample], rules: Rules) -> Pairing {
   claim result.matches.size == dockets.size and result.origins.size == samples.size
   claim every at, found in result.matches {
-    if found is some(s) { s < samples.size and belongs(samples[s], dockets, at, rules) }
+    if found is some(s) {
+      s < samples.size and belongs(samples[s], dockets, holds, at, rules)
+    }
   }
 
   // A docket that has samples is matched with the earliest of them.
   claim every s, sample in samples {
     every at in 0..dockets.size {
-      if belongs(sample, dockets, at, rules) {
+      if belongs(sample, dockets, holds, at, rules) {
         result.matches[at] is some(first) and stands_over(first, s, samples)
       }
     }
@@ -72,49 +97,71 @@ pub fn pair(dockets: [Docket], samples: [Sample], rules: Rules) -> Pairing {
     }
   }
 
-  origins = trace_all(dockets, samples, rules)
+  origins = trace_all(dockets, holds, samples, rules)
   matches = first_samples(origins, samples, dockets.size)
   Pairing { origins, matches }
 }
 
-fn trace_all(dockets: [Docket], samples: [Sample], rules: Rules) -> List<Origin> {
+fn trace_all(dockets: [Docket], holds: [Hold], samples: [Sample], rules: Rules) -> List<Origin> {
   claim result.size == samples.size
   claim every s, origin in result {
-    if origin is :docket(at) { belongs(samples[s], dockets, at, rules) }
+    if origin is :docket(at) { belongs(samples[s], dockets, holds, at, rules) }
   }
 
   claim every s, sample in samples {
     every at in 0..dockets.size {
-      if belongs(sample, dockets, at, rules) { result[s] == :docket(at) }
+      if belongs(sample, dockets, holds, at, rules) { result[s] == :docket(at) }
     }
   }
 
   uses = positions_by_name(dockets.map(docket => docket.bottle))
+  holders = positions_by_name(holds.map(hold => hold.bottle))
   var origins = List<Origin>()
   for sample in samples {
-    origins.push(match uses.get(sample.bottle) {
-      some(positions) => trace_bottle(sample, dockets, positions, rules)
-      none => :unknown_bottle
-    })
+    (own_uses, own_holders) =
+      (positions_of(uses, sample.bottle), positions_of(holders, sample.bottle))
+    origins.push(trace_bottle(sample, dockets, own_uses, holds, own_holders, rules))
   }
 
   origins
 }
 
-// `uses` has the dockets that name the sample's bottle.
-fn trace_bottle(sample: Sample, dockets: [Docket], uses: [Size], rules: Rules) -> Origin {
+// `uses` has the dockets that name the sample's bottle, and `holders` has the holds that do.
+fn trace_bottle(
+  sample: Sample,
+  dockets: [Docket],
+  uses: [Size],
+  holds: [Hold],
+  holders: [Size],
+  rules: Rules,
+) -> Origin {
   proved require every at in uses { at < dockets.size and dockets[at].bottle == sample.bottle }
   proved require every at, docket in dockets {
     if docket.bottle == sample.bottle { uses.has(at) }
   }
 
-  claim if result is :docket(at) { belongs(sample, dockets, at, rules) }
+  proved require every at in holders { at < holds.size and holds[at].bottle == sample.bottle }
+  proved require every at, hold in holds {
+    if hold.bottle == sample.bottle { holders.has(at) }
+  }
+
+  claim if result is :docket(at) { belongs(sample, dockets, holds, at, rules) }
   claim every at in 0..dockets.size {
-    if belongs(sample, dockets, at, rules) { result == :docket(at) }
+    if belongs(sample, dockets, holds, at, rules) { result == :docket(at) }
   }
 
   earlier = uses.filter(at => dockets[at].at <= sample.tested)
-  last = earlier.max_by(at => dockets[at].at) else return :filled_later
+  latest = earlier.max_by(at => (dockets[at].at, dockets[at].is_whole))
+  filled = latest.map(at => dockets[at].at)
+  if holders.last_where(at => may_have_refilled(holds[at], filled, sample.tested)) is some(at) {
+    return :held(holds[at])
+  }
+
+  last = latest else return if uses.is_empty() { :unknown_bottle } else { :filled_later }
+  if not dockets[last].is_whole {
+    return :held(Hold { line: dockets[last].line, at: filled, bottle: sample.bottle })
+  }
+
   if sample.tested - dockets[last].at > rules.window() { return :too_old(last) }
 
   match earlier.last_where(at => at != last and is_rival(dockets[at], dockets[last], rules)) {

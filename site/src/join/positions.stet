@@ -20,4 +20,8 @@ pub fn positions_by_name(names: [Text]) -> Map<Text, List<Size>> {
   index
 }
 
+pub fn positions_of(index: Map<Text, List<Size>>, name: Str) -> [Size] {
+  index.get(name) else return []
+}
+
 expect positions_by_name(["a", "b", "a"]).get("a") == [0, 2]

@@ -13,7 +13,20 @@ pub type Content = Percent where 0 <= it <= 100
 pub data Quality { fat: Content, protein: Content }
 
 // A driver's record of one collection. `bottle` is empty if no sample was drawn.
-pub data Docket { line: Int, at: Moment, route: Text, farm: Text, liters: Volume, bottle: Text }
+pub data Docket {
+  line: Int,
+  at: Moment,
+  route: Text,
+  farm: Text,
+  liters: Volume,
+  bottle: Text,
+  // One whose farm or liters won't read is listed, but in pairing it's no more than a Hold.
+  is_whole: Bool = true,
+}
+
+// A line of the dockets that's left out or won't read, but still says that a bottle was filled.
+// `at` is none if its time won't read.
+pub data Hold { line: Int, at: Moment?, bottle: Text }
 
 // The laboratory's report on one bottle. `quality` is none if the sample was spoiled.
 pub data Sample { line: Int, tested: Moment, bottle: Text, quality: Quality? }

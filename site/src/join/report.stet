@@ -2,7 +2,7 @@
 import ./collections { Collection, accept, uses_its_sample }
 import ./filling { fill, is_settled }
 import ./pairing { Pairing, pair }
-import ./records { Docket, Liters, Sample }
+import ./records { Docket, Hold, Liters, Sample }
 import ./rules { Rules }
 import ./screening { Duplicate, remove_duplicates, verdict }
 import ./statements { Statement, draw_up, has_one_each, is_complete }
@@ -13,6 +13,7 @@ pub type Report {
   // The dockets that are left once duplicates have been removed, whether accepted or not.
   pub readonly dockets: List<Docket>,
   pub readonly duplicates: List<Duplicate>,
+  pub readonly holds: List<Hold>,
   pub readonly samples: List<Sample>,
   pub readonly pairing: Pairing,
   pub readonly collections: List<Collection>,
@@ -37,6 +38,16 @@ pub type Report {
     if it.sample is some(s) {
       every other in @dockets {
         not (other.bottle == it.docket.bottle and it.docket.at < other.at <= @samples[s].tested)
+      }
+    }
+  }
+  // That's so even if the line that may have filled it is left out, or won't read.
+  claim every it in @collections {
+    if it.sample is some(s) {
+      every hold in @holds {
+        if hold.bottle == it.docket.bottle {
+          hold.at is some(filled) and not (it.docket.at < filled <= @samples[s].tested)
+        }
       }
     }
   }
@@ -76,15 +87,15 @@ pub type Report {
     @dockets.get(it.position) == it.docket and @pairing.matches.get(it.position) == some(it.sample)
   }
 
-pub fn join(pasted: [Docket], samples: [Sample], rules: Rules) -> Report {
+pub fn join(pasted: [Docket], holds: [Hold], samples: [Sample], rules: Rules) -> Report {
   claim result.pasted_liters == pasted.sum(it => it.liters)
   claim result.dockets == remove_duplicates(pasted).dockets
   claim result.duplicates == remove_duplicates(pasted).duplicates
-  claim result.pairing == pair(result.dockets, samples, rules)
-  claim result.samples == samples and result.rules == rules
+  claim result.pairing == pair(result.dockets, holds, samples, rules)
+  claim result.holds == holds and result.samples == samples and result.rules == rules
 
   screening = remove_duplicates(pasted)
-  pairing = pair(screening.dockets, samples, rules)
+  pairing = pair(screening.dockets, holds, samples, rules)
   accepted = accept(screening.dockets, samples, pairing.matches, rules)
   collections = fill(accepted, rules)
   statements = draw_up(collections)
@@ -93,6 +104,7 @@ pub fn join(pasted: [Docket], samples: [Sample], rules: Rules) -> Report {
     pasted_liters: pasted.sum(it => it.liters),
     dockets: screening.dockets,
     duplicates: screening.duplicates,
+    holds,
     samples,
     pairing,
     collections,

@@ -1,5 +1,5 @@
 // Compares all that the join gives with a slow, plain model.
-import ./drawn { Drawn, Settings, busy_days }
+import ./drawn { Drawn, LostLine, Settings, busy_days }
 import ./leftovers { unmatched_samples }
 import ./model { Account, Entry, Trip, model_of }
 import ./routes { compare }
@@ -16,9 +16,10 @@ fn entry_for(collection: Collection, report: Report) -> Entry {
   }
 }
 
-fn expect_agreement(drawn: Drawn) {
-  (model, rules) = (model_of(drawn), drawn.rules())
-  report = join(drawn.dockets(), drawn.samples(), rules)
+fn expect_agreement(drawn: Drawn, lost: [LostLine] = []) {
+  holds = lost.map(it => it.hold())
+  (model, rules) = (model_of(drawn, holds: holds), drawn.rules())
+  report = join(drawn.dockets(), holds, drawn.samples(), rules)
   expect report.duplicates.map(it => it.docket) == model.repeats
   expect report.collections.map(it => entry_for(it, report)) == model.entries
   expect unmatched_samples(report).map(it => report.samples[it.sample]) == model.unmatched
@@ -44,6 +45,14 @@ test "the join agrees with a plain model" (drawn: Drawn) { expect_agreement(draw
 
 test "the join agrees with a plain model on busy days" (seed: u32, settings: Settings) {
   expect_agreement(busy_days(seed, settings))
+}
+
+test "the join agrees with a plain model when lines hold bottles" (
+  seed: u32,
+  settings: Settings,
+  lost: List<LostLine>,
+) {
+  expect_agreement(busy_days(seed, settings), lost: lost)
 }
 
 test "busy days have every kind of result, so that the comparison means something" {

@@ -1,7 +1,7 @@
 // Turns the rows of the three sheets into records, and says what's wrong with any that won't read.
 import time { TimeOfDay }
 import unicode
-import ../join/records { Content, Docket, Intake, Quality, Sample, Volume }
+import ../join/records { Content, Docket, Hold, Intake, Quality, Sample, Volume }
 import ./cells {
   DateOrder, is_ticked, read_bottle, read_content, read_liters, read_when, says_spoiled,
   without_zeros,
@@ -13,6 +13,7 @@ pub data Problem { sheet: Sheet, line: Int, message: Text }
 
 pub data Records {
   dockets: List<Docket> = [],
+  holds: List<Hold> = [],
   samples: List<Sample> = [],
   intakes: List<Intake> = [],
   problems: List<Problem> = [],
@@ -76,11 +77,20 @@ fn Reader.read(edit self, text: Str, sheet: Sheet) {
 
   rows = rows_of(text, sheet)
   for at, row in rows {
-    invariant every done in rows[..at] { @records.accounts_for(sheet, done.line) }
+    invariant every done in rows[..at] {
+      done.is_left_out or @records.accounts_for(sheet, done.line)
+    }
+
     invariant every line in @records.lines(sheet) { at > 0 and line <= rows[at - 1].line }
+
+    if row.is_left_out {
+      if sheet == :dockets { @records.holds.append(holds_of(row, @order)) }
+      continue
+    }
 
     @add(row, sheet) catch e {
       @records.problems.push(Problem { sheet, line: row.line, message: e.message })
+      if sheet == :dockets { @records.holds.append(holds_of(row, @order)) }
     }
   }
 }
@@ -90,9 +100,7 @@ fn Reader.add(edit self, row: Row, sheet: Sheet) {
   claim @records.lines(sheet) == (old @records).lines(sheet) + [row.line]
     or (fails and @records.lines(sheet) == (old @records).lines(sheet))
 
-  // A comma in a name or a number would move every later cell into the wrong column.
-  if row.cells.size > row.layout.names.size
-      and row.cells[row.layout.names.size..].any(cell => not cell.is_empty()) {
+  if has_extra_cells(row) {
     fail Unreadable {
       message: "It has {row.cells.size} cells, but there are {row.layout.names.size} columns.",
     }
@@ -105,18 +113,54 @@ fn Reader.add(edit self, row: Row, sheet: Sheet) {
   }
 }
 
-// A docket whose farm or liters won't read is kept with no liters, since it still says that its
-// bottle was filled again.
+// A comma in a name or a number would move every later cell into the wrong column.
+fn has_extra_cells(row: Row) -> Bool {
+  row.cells.size > row.layout.names.size
+    and row.cells[row.layout.names.size..].any(cell => not cell.is_empty())
+}
+
+// What's still known from a line of the dockets that's left out or won't read.
+fn holds_of(row: Row, order: DateOrder) -> List<Hold> {
+  at = some(moment(row, :collected, order)) catch _ { none }
+  cells = if row.has(:bottle) and not may_be_shifted(row, order) {
+    row.all(:bottle)
+  } else {
+    row.cells
+  }
+
+  // Cells keep their quotes if the line's don't pair up.
+  bottles = cells.map(cell => read_bottle(cell.replace("\"", "")))
+  bottles.filter(it => not it.is_empty()).map(bottle => Hold { line: row.line, at, bottle })
+}
+
+// Even a blank cell too many may have been pushed there, if the others make no sense.
+fn may_be_shifted(row: Row, order: DateOrder) -> Bool {
+  if row.cells.size <= row.layout.names.size { return false }
+  _ = (moment(row, :collected, order), liters(row)) catch _ { return true }
+  has_extra_cells(row)
+}
+
+// A docket whose farm or liters won't read is kept with no liters, to be listed as set aside.
 fn Reader.add_docket(edit self, row: Row) {
   at = moment(row, :collected, @order)
   if not row.has(:bottle) { fail no_column(:bottle) }
   bottle = read_bottle(row.get(:bottle))
   route = @route(row)
-  @records.dockets.push(Docket { line: row.line, at, route, farm: "No farm", liters: 0, bottle })
+  @records.dockets.push(Docket {
+    line: row.line,
+    at,
+    route,
+    farm: "No farm",
+    liters: 0,
+    bottle,
+    is_whole: false,
+  })
+
   farm = @farm(row)
   @records.dockets[@records.dockets.size - 1].farm = farm
   refuse_repeats(row)
   @records.dockets[@records.dockets.size - 1].liters = liters(row)
+  @records.dockets[@records.dockets.size - 1].is_whole = true
 }
 
 // In the same way, a sample whose result won't read is kept as a spoiled one.

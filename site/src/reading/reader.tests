@@ -126,7 +126,9 @@ test "the sample of a docket with no farm doesn't go to the farm that had the bo
   pasted = "2027-03-01 06:00,North,Ash,1000,7\n2027-03-02 06:00,North,,900,7"
   records = read_sheets(pasted, "2027-03-02 15:00,7,5.5,3.9", "", :day_first)
   expect records.complaints() == ["2: Farm is blank."]
-  expect join(records.dockets, records.samples, Rules {}).collections.map(it => it.sample) == [none]
+  expect join(records.dockets, records.holds, records.samples, Rules {}).collections
+      .map(it => it.sample)
+    == [none]
 }
 
 test "a sample is spoiled by any of its notes" {
@@ -139,6 +141,7 @@ test "records read back as they were written, in any style" (drawn: Drawn, style
   [a, b, c] = Sheet.all.map(sheet => style.page(drawn, sheet)) else panic("there are three sheets")
   expect read_sheets(a.text, b.text, c.text, style.date_order()) == Records {
     dockets: drawn.dockets().map(it => Docket { ..it, line: a.lines[it.line - 1] }),
+    holds: a.left_out.map(line => Hold { line, at: hour(30 * 24 + 6), bottle: "4" }),
     samples: drawn.samples().map(it => Sample { ..it, line: b.lines[it.line - 1] }),
     intakes: drawn.intakes().map(it => Intake { ..it, line: c.lines[it.line - 1] }),
   }
@@ -154,6 +157,7 @@ data Damage { row: u8, date: Slip, others: List<(Choice, Slip)>, has_extra_cell:
 fn Records.without(self, line: Int) -> Records {
   Records {
     dockets: @dockets.filter(it => it.line != line),
+    holds: @holds.filter(it => it.line != line),
     samples: @samples.filter(it => it.line != line),
     intakes: @intakes.filter(it => it.line != line),
   }
@@ -186,7 +190,7 @@ test "a damaged line is reported, and no other line changes" (
 
   records = read_one(style.write(rows, sheet).text, sheet, style.date_order())
   expect records.problems.map(it => (it.sheet, it.line)) == [(sheet, clean.lines[row])]
-  expect Records { ..records, problems: [] }
+  expect Records { ..records, holds: records.without(clean.lines[row]).holds, problems: [] }
     == read_one(clean.text, sheet, style.date_order()).without(clean.lines[row])
 }
 
@@ -222,7 +226,8 @@ test "the hour of the collection isn't taken for the hour of the test" {
     "",
     :day_first,
   )
-  expect join(records.dockets, records.samples, Rules {}).collections.map(it => it.sample)
+  expect join(records.dockets, records.holds, records.samples, Rules {}).collections
+      .map(it => it.sample)
     == [none, none]
   expect records.complaints() == ["2: “2027-03-02” has no time of day."]
 }
@@ -258,4 +263,33 @@ test "a semicolon in a note doesn't stop a line of commas from being read" {
   records = samples("Tested,Bottle,Fat,Protein,Note\n2027-03-01 12:00,7,4.1,3.4,late; kept cold")
   expect records.complaints().is_empty()
   expect records.samples.map(it => it.quality) == [some(Quality { fat: 4.1, protein: 3.4 })]
+}
+
+fn held(text: Str) -> List<Text> { dockets(text).holds.map(it => copy it.bottle) }
+
+test "a line that's left out is read by the heading above it, and holds just its own bottle" {
+  text = each(
+    "\n// 2027-03-01 06:00,North,Ash,900,007,",
+    "Bottle,Liters,Farm,Date\n // // #7,900,Ash,2027-03-01 06:00",
+    "Farm,Date,Liters,Bottle\n// \"Ash, Upper\",2027-03-01 06:00,900,7",
+    "Route\tDate\tFarm\tLiters\tBottle\n// \t2027-03-01 06:00\tAsh\t900\t7",
+    "// Bottle,Liters,Farm,Route,Date\n//2027-03-01 06:00,North,Ash; Upper,900,7",
+  )
+  expect dockets(text) == Records { holds: [Hold { line: 2, at: hour(6), bottle: "7" }] }
+}
+
+test "a line holds each bottle that it names if there's no telling which is meant" {
+  expect held("{each("", "// ")}2027-03-01 06:00,N,Ash,1,240,{each("7", "7,")}")[3..]
+    == ["1", "240", "7"]
+  expect held(
+    "Date,Farm,Liters,Bottle,Driver\n2027-03-01 06:00,{each("Ash,1,240", "Ash,Upper,900")},7,"
+  ).has("7")
+  expect held("Date,Farm,Liters,Jar\n2027-03-01 06:00,Ash,900,7").has("7")
+  expect held("Date,Farm,Liters,Bottle 1,Bottle 2\n2027-03-01 06:00,Ash,900,7,8") == ["7", "8"]
+  expect held(`"2027-03-01 06:00","N","Ash","900","7`) == ["7"]
+}
+
+test "a remark holds no bottle, and nor does a line of another sheet" {
+  expect held("// Checked by Jo, bottle 7, on Tuesday\n//").is_empty()
+  expect samples("// 2027-03-01 14:00,7,4,3.4,\ndawn,7,4,3.4,").holds.is_empty()
 }

@@ -13,6 +13,8 @@ pub data Row {
   separator: Separator,
   cells: List<Text>,
   layout: Frozen<Layout>,
+  // Its cells are then those behind the mark.
+  is_left_out: Bool,
 }
 
 pub fn Row.has(self, field: Field) -> Bool { @layout.positions.has(field) }
@@ -40,11 +42,13 @@ pub spec fn has_no_record(line: Str, sheet: Sheet) -> Bool {
 pub fn rows_of(text: Str, sheet: Sheet) -> List<Row> {
   // Every other line is a row, once, under its own number.
   claim every index, line in text.lines() {
-    has_no_record(line, sheet) or any row in result { row.line == index + 1 }
+    has_no_record(line, sheet)
+      or any row in result { row.line == index + 1 and not row.is_left_out }
   }
 
   claim every row in result {
-    text.lines().get(row.line - 1) == row.text[..] and not has_no_record(row.text, sheet)
+    text.lines().get(row.line - 1) == row.text[..]
+      and row.is_left_out == has_no_record(row.text, sheet)
   }
 
   claim every j, later in result {
@@ -54,15 +58,15 @@ pub fn rows_of(text: Str, sheet: Sheet) -> List<Row> {
   var rows = List<Row>()
   var layout = Frozen.of(usual_layout(sheet))
   for index, line in text.lines() {
-    if is_left_out(line) { continue }
+    is_left_out = is_marked(line)
     separator = separator_in(line)
-    cells = split(line, separator)
+    cells = split(if is_left_out { without_marks(line) } else { line }, separator)
     if cells.all(cell => cell.is_empty()) { continue }
 
     if read_heading(cells, sheet) is some(heading) {
-      layout = Frozen.of(heading)
+      if not is_left_out { layout = Frozen.of(heading) }
     } else {
-      rows.push(fitted(Row { line: index + 1, text: line, separator, cells, layout }))
+      rows.push(fitted(Row { line: index + 1, text: line, separator, cells, layout, is_left_out }))
     }
   }
 
@@ -72,11 +76,13 @@ pub fn rows_of(text: Str, sheet: Sheet) -> List<Row> {
 // Between commas, a spreadsheet puts no quotes round a note such as "late; kept cold". So commas
 // win if they come first, and fill more of the columns than the semicolons do.
 fn fitted(take row: Row) -> Row {
-  claim result.line == row.line and result.text == row.text
+  claim result.line == row.line
+    and result.text == row.text
+    and result.is_left_out == row.is_left_out
 
   if row.separator != ';' or row.cells.size >= row.layout.names.size { return row }
   if not row.text.cut(';').0.has(',') { return row }
-  cells = split(row.text, ',')
+  cells = split(without_marks(row.text), ',')
   if row.cells.size < cells.size <= row.layout.names.size {
     Row { ..row, separator: ',', cells }
   } else {
@@ -84,7 +90,18 @@ fn fitted(take row: Row) -> Row {
   }
 }
 
-pub fn is_left_out(line: Str) -> Bool { line.trim().starts_with(left_out_mark) }
+fn is_marked(line: Str) -> Bool { line.trim().starts_with(left_out_mark) }
+
+// A tab after the mark stays, since it ends a blank cell.
+fn without_marks(line: Str) -> Str {
+  var rest = line
+  while rest.trim_start().strip_prefix(left_out_mark) is some(marked) {
+    rest = marked
+    while rest.strip_prefix(" ") is some(after) { rest = after }
+  }
+
+  rest
+}
 
 // Commas are also used in numbers, so any other separator wins, unless it's only inside quotes.
 fn separator_in(line: Str) -> Separator {

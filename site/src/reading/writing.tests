@@ -17,8 +17,8 @@ pub data Style {
   has_filler: Bool,
 }
 
-// A sheet's text, and the number of the line that each record is on.
-pub data Page { text: Text, lines: List<Int> }
+// A sheet's text, the number of the line that each record is on, and those that are left out.
+pub data Page { text: Text, lines: List<Int>, left_out: List<Int> }
 
 pub fn Style.date_order(self) -> DateOrder {
   if @dates == 2 { :month_first } else { :day_first }
@@ -97,10 +97,12 @@ pub fn Style.write(self, rows: [List<Text>], sheet: Sheet) -> Page {
   var order = List.filled_by(names.size, i => i), rng = random.new(@shuffle)
   if @has_heading { rng.shuffle(edit order) }
 
-  var lines = List<Text>(), numbers = List<Int>()
+  var lines = List<Text>(), numbers = List<Int>(), left_out = List<Int>()
   for index, cells in rows {
     if @has_filler and index % 2 == 1 {
-      lines.push(["", ",,", "// 2027-03-31 06:00,1,2,3,4"][index % 3])
+      unwanted = order.map(at => if at == 0 { "2027-03-31 06:00" } else { "{at}" })
+      lines.push(["", ",,", "// {unwanted.join(",")}"][index % 3])
+      if index % 3 == 2 { left_out.push(lines.size) }
     }
 
     if @has_heading and index % 5 == 0 { lines.push(@line(order.map(at => copy names[at]))) }
@@ -108,7 +110,7 @@ pub fn Style.write(self, rows: [List<Text>], sheet: Sheet) -> Page {
     numbers.push(lines.size)
   }
 
-  Page { text: lines.join(if @has_crlf { "\r\n" } else { "\n" }), lines: numbers }
+  Page { text: lines.join(if @has_crlf { "\r\n" } else { "\n" }), lines: numbers, left_out }
 }
 
 fn Style.line(self, cells: [Text]) -> Text {

@@ -14,7 +14,7 @@ data Row { line: Int, at: Moment, farm: Text, route: Text, liters: Liters, bottl
 Row is fields.Fields
 
 fn row_for(docket: Docket, why: Str) -> Row {
-  Docket { line, at, farm, route, liters, bottle } = docket
+  Docket { line, at, farm, route, liters, bottle, .. } = docket
   Row { line, at, farm, route, liters, bottle, why }
 }
 

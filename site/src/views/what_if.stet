@@ -17,7 +17,11 @@ Row is fields.Fields
 pub view WhatIf() {
   var component = Component.fat
   live outcomes = Method.all.map(method => {
-    report = join(desk.records.dockets, desk.records.samples, Rules { ..desk.rules, method })
+    report = join(desk.records.dockets, desk.records.holds, desk.records.samples, Rules {
+      ..desk.rules,
+      method,
+    })
+
     Map.of(
       report.statements.filter(it => it.month == navigation.month),
       it => (it.farm, it.quality),
