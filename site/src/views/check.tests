@@ -1,5 +1,5 @@
 import test_tabs { css }
-import ../coop { open_stage, rows }
+import ../coop { go_to, open_stage, rows }
 import ../sheets { Sheets }
 
 with test_tabs
@@ -38,4 +38,31 @@ test "with no dockets, the stage leads back to the sheets" {
   tab = open_stage(:check, pasted: Sheets {})
   tab.click("Go to the sheets")
   expect tab.is_visible("Paste the month's records")
+}
+
+fn numbered(dockets: Str) -> Sheets {
+  Sheets { dockets: "Collected,Route,Farm no,Farm,Liters,Bottle\n{dockets}" }
+}
+
+test "a docket under another farm's number is doubtful, and doesn't rename that farm" {
+  tab = open_stage(:statements, pasted: numbered("""
+    2027-03-01 06:00,N,104,Kelly,900,1
+    2027-03-02 06:00,N,104,Murphy,1000,2
+    2027-03-03 06:00,N,104,MURPHY,1100,3
+    """))
+  expect rows(tab, ".farms") == ["Murphy (104) | 3,000 |  |  | 0 | 0 | 3"]
+  expect tab.screen().contains("1 docket is doubtful")
+
+  go_to(tab, :check)
+  expect rows(tab, ".doubtful")
+    == ["2 | 1 Mar 06:00 | Murphy (104) | N | 900 | 1 | Gives the name Kelly | Correct"]
+  tab.click(css(".doubtful button", text: "Correct"))
+  tab.type("Farm no", "140")
+  tab.click("Save")
+  expect tab.count(css(".doubtful")) == 0
+
+  go_to(tab, :statements)
+  expect rows(tab, ".farms")
+    == ["Kelly (140) | 900 |  |  | 0 | 0 | 1", "Murphy (104) | 2,100 |  |  | 0 | 0 | 2"]
+  expect not tab.screen().contains("doubtful")
 }
