@@ -63,3 +63,29 @@ test "zeros in front never make a second farm or route" (number: u16, a: Small, 
   expect records.dockets.map(it => "{it.route} {it.farm}") == ["{first} {first}", "{first} {first}"]
   expect records.intakes.map(it => copy it.route) == [first]
 }
+
+// A docket's number and name, which needn't agree.
+data Entry { is_104: Bool, name: Choice, is_shouted: Bool }
+
+fn Entry.number(self) -> Int {
+  if @is_104 { 104 } else { 17 }
+}
+
+fn Entry.written(self) -> Text {
+  name = ["Kelly", "Murphy", "Ash", "", "Birch"][@name]
+  if @is_shouted { name.upper_ascii() } else { name }
+}
+
+test "a number's dockets are one farm's, under the name that most of them give" (
+  entries: List<Entry>,
+) {
+  lines = entries.map(it => "2027-03-01 06:00,{it.number()},{it.written()},100,7\n").join("")
+  records = read_sheets("Date,Farm no,Farm,Liters,Bottle\n{lines}", "", "", :day_first)
+  for i, entry in entries {
+    named = entries.filter(it => it.is_104 == entry.is_104 and it.written() != "")
+    votes = named.map(it => named.count(other => other.name == it.name))
+    winner = votes.find_where(count => votes.all(it => it <= count)).map(at => named[at])
+    expect records.dockets[i].farm
+      == (winner.map(it => "{it.written()} ({entry.number()})") else "{entry.number()}")
+  }
+}
