@@ -12,7 +12,7 @@ table Farm     | title: Str | number: Str {
   cedar        | "Cedar"    | ""
 }
 
-data Mention { farm: Farm, zeros: Small, is_shouted: Bool }
+data Spelling { farm: Farm, zeros: Small, is_shouted: Bool }
 data Habits { noun: Small, suffix: Choice, is_number_first: Bool, no_number: Choice }
 
 fn Habits.heading(self) -> Text {
@@ -20,7 +20,7 @@ fn Habits.heading(self) -> Text {
   @in_order(noun, "{noun} {["No.", "number", "ID", "code", "#"][@suffix]}")
 }
 
-fn Habits.write(self, mention: Mention) -> Text {
+fn Habits.write(self, mention: Spelling) -> Text {
   farm = mention.farm
   number = if farm.number.is_empty() {
     Text(["", "-", "n/a", "0", "TBC"][@no_number])
@@ -39,7 +39,7 @@ fn Habits.in_order(self, name: Str, number: Str) -> Text {
 }
 
 test "two dockets are read as one farm's just if they are" (
-  mentions: List<Mention>,
+  mentions: List<Spelling>,
   habits: Habits,
 ) {
   lines = mentions.map(it => "2027-03-01 06:00,{habits.write(it)},100,7\n").join("")
@@ -87,5 +87,7 @@ test "a number's dockets are one farm's, under the name that most of them give" 
     winner = votes.find_where(count => votes.all(it => it <= count)).map(at => named[at])
     expect records.dockets[i].farm
       == (winner.map(it => "{it.written()} ({entry.number()})") else "{entry.number()}")
+    expect records.doubts.any(it => it.docket == records.dockets[i])
+      == (entry.written() != "" and winner?.name != entry.name)
   }
 }

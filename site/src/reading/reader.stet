@@ -7,9 +7,13 @@ import ./cells {
   without_zeros,
 }
 import ./columns { Field, Sheet }
+import ./farms { Finding, Mention, identify }
 import ./rows { Row, has_no_record, rows_of }
 
 pub data Problem { sheet: Sheet, line: Int, message: Text }
+
+// A docket that may be another farm's. It counts as any other does.
+pub data Doubt { docket: Docket, why: Text }
 
 pub data Records {
   dockets: List<Docket> = [],
@@ -17,6 +21,7 @@ pub data Records {
   samples: List<Sample> = [],
   intakes: List<Intake> = [],
   problems: List<Problem> = [],
+  doubts: List<Doubt> = [],
 }
 
 type Unreadable { message: Text }
@@ -24,8 +29,10 @@ type Unreadable { message: Text }
 type Reader {
   order: DateOrder,
   records: Records = Records {},
-  // How each farm and each route was first spelled, by a key that ignores case and leading zeros.
-  spellings: Map<(Field, Text), Text> = Map(),
+  // How each route was first spelled, by a key that ignores case and leading zeros.
+  routes: Map<Text, Text> = Map(),
+  // The farm that each docket gives, by the docket's position.
+  mentions: Map<Int, Mention> = Map(),
 }
 
 // The lines of a sheet that became records.
@@ -58,6 +65,7 @@ pub fn read_sheets(dockets: Str, samples: Str, intake: Str, order: DateOrder) ->
 
   var reader = Reader { order }
   reader.read(dockets, :dockets)
+  reader.name_farms()
   reader.read(samples, :samples)
   reader.read(intake, :intake)
   reader.records
@@ -146,6 +154,7 @@ fn Reader.add_docket(edit self, row: Row) {
   if not row.has(:bottle) { fail no_column(:bottle) }
   bottle = read_bottle(row.get(:bottle))
   route = @route(row)
+  position = @records.dockets.size
   @records.dockets.push(Docket {
     line: row.line,
     at,
@@ -156,11 +165,10 @@ fn Reader.add_docket(edit self, row: Row) {
     is_whole: false,
   })
 
-  farm = @farm(row)
-  @records.dockets[@records.dockets.size - 1].farm = farm
+  @mentions[position] = mention(row)
   refuse_repeats(row)
-  @records.dockets[@records.dockets.size - 1].liters = liters(row)
-  @records.dockets[@records.dockets.size - 1].is_whole = true
+  @records.dockets[position].liters = liters(row)
+  @records.dockets[position].is_whole = true
 }
 
 // In the same way, a sample whose result won't read is kept as a spoiled one.
@@ -185,24 +193,28 @@ fn Reader.add_intake(edit self, row: Row) {
   @records.intakes.push(Intake { line: row.line, at, route, liters: liters(row) })
 }
 
-// Two farms can share a name, so a farm that has a number is known by that.
-fn Reader.farm(edit self, row: Row) -> Text {
-  (name, number) = (row.get(:farm), row.get(:farm_number))
-  if number is "" | "-" { return @spell(:farm, required(row, :farm), name) }
+fn mention(row: Row) -> Mention {
+  number = row.get(:farm_number)
+  if number is "" | "-" { return Mention { name: required(row, :farm), number: "" } }
+  Mention { name: row.get(:farm), number }
+}
 
-  // Several farms may have "n/a" or "0" in place of a number, so there the name counts too.
-  is_number = number.bytes.any(it => it is '1'..='9')
-  key = if is_number { "{number}" } else { "{without_zeros(number)}\t{name}" }
-  @spell(:farm_number, key, if name.is_empty() { "{number}" } else { "{name} ({number})" })
+fn Reader.name_farms(edit self) {
+  claim @records.lines(:dockets) == (old @records).lines(:dockets)
+  claim only_adds_to(:dockets, @records, old @records)
+
+  findings = identify(@mentions.values())
+  for at, written in @mentions {
+    Finding { farm, doubt } = findings.get(written) else panic("each mention has a finding")
+    @records.dockets[at].farm = farm
+    if doubt is some(why) { @records.doubts.push(Doubt { docket: @records.dockets[at], why }) }
+  }
 }
 
 fn Reader.route(edit self, row: Row) -> Text {
   name = row.get(:route)
-  if name.is_empty() { "No route" } else { @spell(:route, name, name) }
-}
-
-fn Reader.spell(edit self, field: Field, key: Str, spelling: Str) -> Text {
-  @spellings.get_or_insert((field, unicode.name_key(without_zeros(key))), spelling)
+  if name.is_empty() { return "No route" }
+  @routes.get_or_insert(unicode.name_key(without_zeros(name)), name)
 }
 
 // Under "Liters 1" and "Liters 2", there's no telling whether one is meant or their sum.

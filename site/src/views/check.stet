@@ -39,6 +39,19 @@ pub view CheckStage() {
     <NothingYet message="There are no dockets to check."/>
     return
   }
+  if not desk.records.doubts.is_empty() {
+    <section class="panel card doubtful">
+      <hgroup>
+        <h3>"Doubtful"</h3>
+        <p>"These go to the farm that's shown, but may be another's. Check their numbers."</p>
+      </hgroup>
+      <Dockets
+        label="Doubtful dockets"
+        rows={desk.records.doubts.map(it => row_for(it.docket, it.why))}
+        has_reasons={true}
+      />
+    </section>
+  }
   <section class="panel card set-aside">
     <h3>"Set aside"</h3>
     if @set_aside.is_empty() {

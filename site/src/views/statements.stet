@@ -33,6 +33,10 @@ pub view StatementsStage() {
       </button>
     }
   </StageHead>
+  if not desk.records.doubts.is_empty() {
+    dockets = desk.records.doubts.size.with_noun("docket is", "dockets are")
+    <p class="alert warning">"{dockets} doubtful, and may be on the wrong statement. See Check."</p>
+  }
   if navigation.statements.is_empty() {
     <NothingYet message="There are no accepted collections to make statements from."/>
   } else {
