@@ -66,3 +66,26 @@ test "a docket under another farm's number is doubtful, and doesn't rename that 
     == ["Kelly (140) | 900 |  |  | 0 | 0 | 1", "Murphy (104) | 2,100 |  |  | 0 | 0 | 2"]
   expect not tab.screen().contains("doubtful")
 }
+
+test "a docket that's pasted with and without its farm's number is paid once" {
+  (full, bare) = ("2027-03-01 06:00,N,17,O'Brien,1000,7", "2027-03-01 06:00,N,,O’Brien,1000,7")
+  pasted = numbered(each("{full}\n{bare}", "{bare}\n{full}"))
+  tab = open_stage(:statements, pasted: pasted.with_text(:samples, "2027-03-01 14:00,7,4.00,3.40,"))
+  expect rows(tab, ".farms") == ["O'Brien (17) | 1,000 | 4.00 | 3.40 | 1 | 0 | 0"]
+  go_to(tab, :check)
+  expect rows(tab, ".set-aside")
+    == ["3 | 1 Mar 06:00 | O'Brien (17) | N | 1,000 | 7 | Repeats line 2 | Correct"]
+  expect tab.count(css(".doubtful")) == 0
+}
+
+test "a docket with no number stays apart, and is doubtful, if several farms have its name" {
+  tab = open_stage(:statements, pasted: numbered("""
+    2027-03-01 06:00,N,17,Murphy,1000,1
+    2027-03-01 07:00,N,18,Murphy,900,2
+    2027-03-01 08:00,N,,Murphy,800,3
+    """))
+  expect tab.texts(css(".farms .link")) == ["Murphy", "Murphy (17)", "Murphy (18)"]
+  go_to(tab, :check)
+  expect rows(tab, ".doubtful")
+    == ["4 | 1 Mar 08:00 | Murphy | N | 800 | 3 | May be Murphy (17) or Murphy (18) | Correct"]
+}
