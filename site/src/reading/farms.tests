@@ -91,3 +91,61 @@ test "a number's dockets are one farm's, under the name that most of them give" 
       == (entry.written() != "" and winner?.name != entry.name)
   }
 }
+
+const spellings = [
+  ["Pat O'Brien", "PAT  O’BRIEN", "pat \u{a0}o'brien"],
+  ["Ó Sé", "Ó   SÉ", "ó sé"],
+  ["Pat OBrien", "PAT OBRIEN", "pat  obrien"],
+]
+
+table Number | text: Str {
+  blank      | ""
+  dash       | "-"
+  own        | "17"
+  namesakes  | "18"
+  unknown    | "n/a"
+  zero       | "0"
+}
+
+// Each family has numbers of its own, so no docket here has a wrong one.
+data Signature { family: Small, spelling: Small, number: Number }
+
+fn Signature.cells(self) -> Text {
+  prefix = if @number is :own | :namesakes { "{@family + 1}" } else { "" }
+  "{prefix}{@number.text},{spellings[@family][@spelling]}"
+}
+
+test "leaving off a number, or typing a name another way, makes no second farm" (
+  signatures: List<Signature>,
+) {
+  lines = signatures.map(it => "2027-03-01 06:00,{it.cells()},100,7\n").join("")
+  records = read_sheets("Date,Farm no,Farm,Liters,Bottle\n{lines}", "", "", :day_first)
+  farms = signatures.map(signed => {
+    known = [Number.own, :namesakes].filter(
+      number => signatures.any(it => it.family == signed.family and it.number == number)
+    )
+    is_blank = signed.number is :blank | :dash
+    number = if not is_blank {
+      signed.number
+    } else if known is [only] {
+      only
+    } else {
+      Number.blank
+    }
+
+    (signed.family, number, is_blank and known.size == 2)
+  })
+
+  for i, docket in records.dockets {
+    expect records.dockets.map(it => it.farm == docket.farm) == farms.map(it => it == farms[i])
+    (_, _, is_doubtful) = farms[i]
+    expect records.doubts.any(it => it.docket == docket) == is_doubtful
+  }
+}
+
+test "a name that only a doubtful docket gives doesn't draw others to that number" {
+  lines =
+    ["104,Kelly", "104,Murphy", "104,Murphy", ",Kelly"].map(it => "2027-03-01 06:00,{it},100,7\n")
+  records = read_sheets("Date,Farm no,Farm,Liters,Bottle\n{lines.join("")}", "", "", :day_first)
+  expect records.dockets[3].farm == "Kelly" and records.doubts.map(it => it.docket.line) == [2]
+}
