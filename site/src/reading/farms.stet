@@ -13,16 +13,24 @@ data Numbered { heading: Text, name_key: Text }
 
 pub fn identify(mentions: [Mention]) -> Map<Mention, Finding> {
   numbered = numbered_farms(mentions)
+  by_name = numbered.values().group_by(farm => copy farm.name_key)
   var findings = Map<Mention, Finding>()
 
   // Several farms may have "n/a" or "0" in place of a number, so there the name counts too.
   var others = Map<(Text, Text), Text>()
   for mention in Set.of(mentions) {
     (number, name) = (number_key(mention.number), name_key(mention.name))
-    findings[mention] = match numbered.get(number) {
-      some(farm) if name.is_empty() or name == farm.name_key => Finding { farm: farm.heading }
-      some(farm) => Finding { farm: farm.heading, doubt: "Gives the name {mention.name}" }
-      none => Finding { farm: others.get_or_insert((number, name), mention.heading()) }
+    findings[mention] = if numbered.get(number) is some(farm) {
+      agrees = name.is_empty() or name == farm.name_key
+      Finding { farm: farm.heading, doubt: if agrees { none } else { "Gives the name {mention.name}" } }
+    } else {
+      apart = Finding { farm: others.get_or_insert((number, name), mention.heading()) }
+      match by_name.get(name) {
+        some([only]) if number.is_empty() => Finding { farm: only.heading }
+        some(several) if number.is_empty() =>
+          Finding { ..apart, doubt: "May be {several.map(it => copy it.heading).join(" or ")}" }
+        else => apart
+      }
     }
   }
 
@@ -54,4 +62,6 @@ fn Mention.heading(self) -> Text {
 
 fn number_key(number: Str) -> Text { unicode.name_key(without_zeros(number)) }
 
-fn name_key(name: Str) -> Text { unicode.name_key(without_zeros(name)) }
+fn name_key(name: Str) -> Text {
+  unicode.name_key(unicode.words(without_zeros(name)).join(" ").replace("’", "'"))
+}

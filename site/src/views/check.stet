@@ -93,7 +93,7 @@ view Dockets(label: Str, rows: List<Row>, has_reasons: Bool) {
     column("route", "Route"),
     column("liters", "Liters"),
     column("bottle", "Bottle"),
-    column("why", "Why"),
+    column("why", "Why", cell_class: "wrap"),
     data_table.actions_column("Correct", width: 96),
   ].filter(it => has_reasons or it.field != "why")
   live table = data_table.table(rows, row => "{row.line}", @columns, default_sort: "line")
