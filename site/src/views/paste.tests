@@ -1,6 +1,6 @@
 import random
 import test_tabs { css }
-import ../coop { open_coop, open_empty }
+import ../coop { go_to, open_coop, open_empty, rows }
 import ../example
 import ../reading/columns { Sheet }
 import ../sheets { Sheets }
@@ -112,4 +112,32 @@ test "however the example goes, just its own lines go with it" {
   expect tab.value(sheet.title).lines().map(it => Text(it)).sorted()
     == ([heading].list() + typed + (if riddance == :button { [] } else { more })).sorted()
   expect not tab.is_visible("Clear the example")
+}
+
+test "Analysis date and Flag are read, and the columns that aren't are named" {
+  set_time_limit(120s)
+  (flag, ash, source) = each(
+    ("", "Ash | 1,000 | 4.00 | 3.40 | 1 | 0 | 0", "Tested"),
+    ("Sour", "Ash | 1,000 |  |  | 0 | 0 | 1", "Untested · Sample spoiled or unreadable"),
+  )
+  tab = coop.open_stage(:statements, pasted: Sheets {
+    dockets: """
+      Collected,Route,Farm,Liters,Bottle
+      2027-03-01 06:00,N,Ash,1000,7
+      2027-03-02 06:00,N,Birch,900,7
+      """,
+    samples: """
+      Date,Analysis date,Bottle,Fat,Protein,SCC,Flag
+      2027-03-02 09:00,2027-03-01 14:00,7,4.00,3.40,180,{flag}
+      """,
+  })
+
+  expect rows(tab, ".farms") == [ash, "Birch | 900 |  |  | 0 | 0 | 1"]
+  tab.click("Ash")
+  expect tab.texts(css(".paper td:last-child")) == [source]
+  tab.click("Close")
+
+  go_to(tab, :paste)
+  expect tab.texts(css(".sheet-samples .ignored")) == ["Ignored columns: Date, SCC"]
+  expect tab.count(css(".ignored")) == 1
 }
