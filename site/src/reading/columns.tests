@@ -26,10 +26,11 @@ fn read_line(columns: [Column], sheet: Sheet, separator: Str = "\t") -> Records 
   }
 }
 
-table Event | sheet: Sheet | title: Str  | time_title: Str   | hours: Int {
-  pickup    | :dockets     | "Collected" | "Collection time" | 6
-  analysis  | :samples     | "Test date" | "Test time"       | 39
-  unloading | :intake      | "Received"  | "Time"            | 57
+table Event | sheet: Sheet | title: Str      | time_title: Str   | hours: Int {
+  pickup    | :dockets     | "Collected"     | "Collection time" | 6
+  analysis  | :samples     | "Test date"     | "Test time"       | 39
+  assay     | :samples     | "Analysis date" | "Analysis time"   | 39
+  unloading | :intake      | "Received"      | "Time"            | 57
 }
 
 type Telling = one_cell | plain_time | named_time | date_only
@@ -46,7 +47,7 @@ fn Event.columns(self, telling: Telling) -> List<Column> {
 
 test "a record has its own event's time, whatever other event the line tells of" {
   (own, other) = (each(Event.all), each(Event.all))
-  if own == other { return }
+  if own.sheet == other.sheet { return }
   (telling, other_telling) = (each(Telling.all), each(Telling.all))
   (a, b) = (own.columns(telling), other.columns(other_telling))
   rest = other_columns(own.sheet)
@@ -62,6 +63,15 @@ test "a record has its own event's time, whatever other event the line tells of"
   } else {
     expect times.is_empty() and records.problems.size == 1
   }
+}
+
+test "a test's own date and time come ahead of a plain Date and Time, in any order" (seed: u8) {
+  var columns = each(Event.analysis, Event.assay).columns(:named_time)
+    + [column("Date", "2027-03-09"), column("Time", "9:00")]
+    + other_columns(:samples)
+  var rng = random.new(seed)
+  rng.shuffle(edit columns)
+  expect read_line(columns, :samples).samples.map(it => it.tested) == [hour(39)]
 }
 
 test "a day of the week doesn't part a date from its time" {
@@ -81,6 +91,9 @@ table Remark  | heading: Str        | if_good: Str   | if_bad: Str         | cou
   spoiled     | "Spoiled?"          | "No"           | "Yes"               | true
   rejected    | "Rejected"          | "n/a"          | "x"                 | true
   sample_flag | "Sample rejected"   | "FALSE"        | "TRUE"              | true
+  flag        | "Flag"              | ""             | "Sour"              | true
+  lab_flags   | "Lab flags"         | "H"            | "leaked"            | true
+  other_flag  | "Antibiotic flag"   | ""             | "Fail"              | false
   farm        | "Farm"              | "Ash"          | "Broken Bridge"     | false
   other_test  | "Antibiotic status" | "Pass"         | "Fail"              | false
 }
