@@ -10,7 +10,7 @@ pub table Sheet | title: Str       | source: Str                | noun: Str {
 // laboratory's file that has both, "Tested" is chosen over a plain "Date".
 pub table Field | label: Str  | headings: Str {
   collected     | "Collected" | "collected collectedat collectiondate pickup datetime timestamp when date day"
-  tested        | "Tested"    | "tested testedat testdate datetested analysed analyzed datetime timestamp when date"
+  tested        | "Tested"    | "tested testedat testdate datetested analysed analyzed analysisdate datetime timestamp when date"
   received      | "Received"  | "received receivedat unloaded arrived datetime timestamp when date day"
   clock         | "Time"      | "time"
   route         | "Route"     | "route routeno routename run tanker"
@@ -20,7 +20,7 @@ pub table Field | label: Str  | headings: Str {
   bottle        | "Bottle"    | "bottle bottleno bottlenumber bottleid vial sample sampleno sampleid"
   fat           | "Fat"       | "fat butterfat bf fatpct fatpercent"
   protein       | "Protein"   | "protein prot trueprotein proteinpct proteinpercent"
-  note          | "Note"      | "status condition note"
+  note          | "Note"      | "status condition note flag flags"
   spoiled       | "Spoiled"   | "spoiled spoilt rejected"
 }
 
@@ -33,16 +33,23 @@ pub fn Sheet.usual_fields(self) -> List<Field> {
   }
 }
 
+// Any sheet's heading may name these two, but just one has a use for each.
+table is_used(field: Field, sheet: Sheet) -> Bool {
+  :farm_number | :samples or :intake => false
+  :spoiled     | :dockets or :intake => false
+  _            | _                   => true
+}
+
 // A sheet may also give another event's time, as a laboratory's does for the collection.
 table own_time_headings(sheet: Sheet) -> Str {
   :dockets => "collectiontime timecollected"
-  :samples => "testtime timetested"
+  :samples => "testtime timetested analysistime"
   :intake  => ""
 }
 
 // Each field that the sheet has, with all of its columns. There may be several of notes, such as
-// Status and Comment, and each of them counts.
-pub data Layout { names: List<Text>, positions: Map<Field, List<Int>> }
+// Status and Comment, and each of them counts. `ignored` has the columns that nothing is read from.
+pub data Layout { names: List<Text>, positions: Map<Field, List<Int>>, ignored: List<Int> }
 
 pub fn usual_layout(sheet: Sheet) -> Layout {
   layout_of(sheet.usual_fields().map(field => Text(field.label)), sheet)
@@ -75,7 +82,10 @@ fn layout_of(names: [Text], sheet: Sheet) -> Layout {
     if not columns.is_empty() { positions[field] = columns }
   }
 
-  Layout { names, positions }
+  ignored = List
+    .filled_by(names.size, at => Int(at))
+    .filter(at => not positions.any((field, columns) => is_used(field, sheet) and columns.has(at)))
+  Layout { names, positions, ignored }
 }
 
 fn is_note(key: Str) -> Bool {

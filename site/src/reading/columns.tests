@@ -144,3 +144,25 @@ test "a full line's liters are reported if their comma has no quotes, whatever i
   expect records.problems.size == 1
   expect records.dockets.all(it => it.liters == 0) and records.intakes.is_empty()
 }
+
+test "a column is named as ignored just if what's in it makes no difference" {
+  event = each(Event.all)
+  heading =
+    each(Field.all.flat_map(it => it.headings.words().list().map(word => Text(word))) + ["SCC"])
+  usual = event.columns(:one_cell) + other_columns(event.sheet)
+  [blank, filled] = ["", "Sour"].map(
+    cell => read_line(usual + [column(heading, cell)], event.sheet)
+  ) else panic("there are two")
+  expect filled.ignored_columns(event.sheet).has(heading) == (filled == blank)
+}
+
+test "ignored columns are named once, from every heading, and by place if they have no name" {
+  intake = """
+    Date,Route,Liters,Driver,
+    2027-03-01,N,100,Jo,
+    Date,Driver,,Route,Liters,Temp
+    2027-03-02,Jo,late,N,100,4
+    """
+  expect read_sheets("", "", intake, :day_first).ignored_columns(:intake)
+    == ["Driver", "unnamed column 3", "Temp"]
+}

@@ -22,6 +22,11 @@ pub data Records {
   intakes: List<Intake> = [],
   problems: List<Problem> = [],
   doubts: List<Doubt> = [],
+  ignored: Set<(Sheet, Text)> = Set(),
+}
+
+pub fn Records.ignored_columns(self, sheet: Sheet) -> List<Text> {
+  @ignored.keys().filter(it => it.0 == sheet).map(it => copy it.1)
 }
 
 type Unreadable { message: Text }
@@ -96,6 +101,7 @@ fn Reader.read(edit self, text: Str, sheet: Sheet) {
       continue
     }
 
+    for name in row.ignored_columns() { _ = @records.ignored.add((sheet, name)) }
     @add(row, sheet) catch e {
       @records.problems.push(Problem { sheet, line: row.line, message: e.message })
       if sheet == :dockets { @records.holds.append(holds_of(row, @order)) }

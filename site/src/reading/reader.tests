@@ -23,7 +23,9 @@ test "columns are found by their headings, whatever separates them" {
     "when;route;supplier;litres;sample\n01.03.2027 06:00;North;Ash, Upper;1240,5;7",
     "\n2027-03-01 06:00,North,\"Ash, Upper\",1240.5,7\n,,,\n",
   )
-  expect dockets(text) == Records { dockets: [ash] }
+  var expected = Records { dockets: [ash] }
+  if text.contains("Driver") { _ = expected.ignored.add((:dockets, "Driver")) }
+  expect dockets(text) == expected
 }
 
 test "a second heading applies to the lines under it, and a marked line is left out" {

@@ -31,6 +31,14 @@ pub fn Row.all(self, field: Field) -> List<Text> {
   positions.filter(at => at < @cells.size).map(at => copy @cells[at])
 }
 
+// A column that has no heading only counts if there's something in it.
+pub fn Row.ignored_columns(self) -> List<Text> {
+  @layout.ignored.filter_map(at => {
+    if not @layout.names[at].is_empty() { return some(copy @layout.names[at]) }
+    if (try @cells.get(at)).is_empty() { none } else { some("unnamed column {at + 1}") }
+  })
+}
+
 // The only lines that may be passed over: those that are marked, blank or a heading.
 pub spec fn has_no_record(line: Str, sheet: Sheet) -> Bool {
   cells = split(line, separator_in(line))

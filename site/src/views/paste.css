@@ -17,6 +17,15 @@
 .sheet hgroup { flex: 1 1 0 }
 .sheet hgroup p { font-size: 0.82rem }
 
+.ignored {
+  margin: 0;
+  padding: 0.35rem 0.6rem;
+  border-radius: 6px;
+  background: var(--warning-soft);
+  font-size: 0.88rem;
+  overflow-wrap: anywhere;
+}
+
 .problems { display: grid; gap: 0.3rem; margin: 0; padding: 0; list-style: none }
 
 .problems li {

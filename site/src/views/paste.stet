@@ -62,6 +62,7 @@ view SheetBox(sheet: Sheet) {
   var text = Text(desk.sheets.text(sheet))
   live saved = Text(desk.sheets.text(sheet))
   live problems = desk.records.problems.filter(problem => problem.sheet == sheet)
+  live ignored = desk.records.ignored_columns(sheet)
   live marks = marks_for(@problems, @saved)
   live count = match sheet {
     :dockets => desk.records.dockets.size
@@ -109,6 +110,9 @@ view SheetBox(sheet: Sheet) {
       on.paste={hear_paste(event, sheet)}
       on.blur={desk.end_step()}
     />
+    if not @ignored.is_empty() {
+      <p class="ignored"><strong>"Ignored columns: "</strong>{@ignored.join(", ")}</p>
+    }
     <Problems problems={@problems}/>
   </uploads.DropZone>
 }
