@@ -295,3 +295,15 @@ test "a remark holds no bottle, and nor does a line of another sheet" {
   expect held("// Checked by Jo, bottle 7, on Tuesday\n//").is_empty()
   expect samples("// 2027-03-01 14:00,7,4,3.4,\ndawn,7,4,3.4,").holds.is_empty()
 }
+
+test "a sample isn't used if its quoted note runs onto a second line" {
+  records = read_sheets(
+    "Collected,Route,Farm,Liters,Bottle\n2027-03-01 06:00,N,Ash,1000,7",
+    "Tested,Bottle,Fat,Protein,Note\n2027-03-01 14:00,7,4.90,3.40,\"Arrived warm\nand sour\"",
+    "",
+    :day_first,
+  )
+  expect records.problems.map(it => (it.sheet, it.line)) == [(:samples, 2), (:samples, 3)]
+  report = join(records.dockets, records.holds, records.samples, Rules {})
+  expect report.collections.map(it => (it.docket.liters, it.sample, it.test)) == [(1000, 0, :missing)]
+}
