@@ -1,5 +1,6 @@
 // Sheets that have more columns than the page needs, as real ones do.
 import random
+import ../join/drawn { Choice }
 import ../join/fixtures { hour }
 import ./reader { Records, read_sheets }
 
@@ -165,4 +166,29 @@ test "ignored columns are named once, from every heading, and by place if they h
     """
   expect read_sheets("", "", intake, :day_first).ignored_columns(:intake)
     == ["Driver", "unnamed column 3", "Temp"]
+}
+
+test "a note that runs over several lines is reported, and costs just its own result" (
+  seed: u8,
+  quotes_all: Bool,
+  start: Choice,
+  end: Choice,
+) {
+  separator = each(",", ";", "\t")
+  parts = ["warm", "", "late, warm", "late; warm", `a ""warm"" one`]
+  note = "\"{parts[start]}\nsour\n{parts[end]}\""
+  var columns = Event.analysis.columns(:one_cell) + other_columns(:samples)
+  if quotes_all {
+    columns = columns.map(it => column(it.heading, "\"{it.cell}\""))
+  }
+
+  columns.push(column("Note", note))
+  var rng = random.new(seed)
+  rng.shuffle(edit columns)
+
+  heading = columns.map(it => copy it.heading).join(separator)
+  line = columns.map(it => copy it.cell).join(separator)
+  records = read_sheets("", "{heading}\n{line}\n{line.replace("\nsour\n", " ")}", "", :day_first)
+  expect records.samples.filter(it => it.quality is not none).map(it => it.line) == [5]
+  expect records.problems.first()?.line == 2 and records.problems.all(it => it.line < 5)
 }
