@@ -183,6 +183,10 @@ fn Reader.add_sample(edit self, row: Row) {
   bottle = read_bottle(required(row, :bottle))
   if bottle.is_empty() { fail Unreadable { message: "Bottle is blank." } }
   @records.samples.push(Sample { line: row.line, tested, bottle, quality: none })
+  if row.is_partial {
+    fail Unreadable { message: "A quoted cell isn't all on this line, so the result isn't used." }
+  }
+
   refuse_repeats(row)
   if is_spoiled(row) { return }
   @records.samples[@records.samples.size - 1].quality = Quality {

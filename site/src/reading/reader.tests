@@ -307,3 +307,18 @@ test "a sample isn't used if its quoted note runs onto a second line" {
   report = join(records.dockets, records.holds, records.samples, Rules {})
   expect report.collections.map(it => (it.docket.liters, it.sample, it.test)) == [(1000, 0, :missing)]
 }
+
+test "a quote only costs a result if it begins a cell and isn't closed" {
+  (note, is_used) = each(
+    (`foam 2"`, true),
+    (`"late" again`, true),
+    (`"a ""late"" one"`, true),
+    (`""`, true),
+    (` "late`, false),
+    (`"a ""late""`, false),
+    (`"late, warm`, false),
+  )
+  records = samples("2027-03-01 14:00,7,4.90,3.40,{note}")
+  expect records.samples.map(it => it.quality is not none) == [is_used]
+  expect records.problems.is_empty() == is_used
+}

@@ -15,6 +15,8 @@ pub data Row {
   layout: Frozen<Layout>,
   // Its cells are then those behind the mark.
   is_left_out: Bool,
+  // Whether it's a lab's line that has only part of a quoted cell.
+  is_partial: Bool = false,
 }
 
 pub fn Row.has(self, field: Field) -> Bool { @layout.positions.has(field) }
@@ -65,6 +67,7 @@ pub fn rows_of(text: Str, sheet: Sheet) -> List<Row> {
 
   var rows = List<Row>()
   var layout = Frozen.of(usual_layout(sheet))
+  var is_quote_open = false
   for index, line in text.lines() {
     is_left_out = is_marked(line)
     separator = separator_in(line)
@@ -74,7 +77,9 @@ pub fn rows_of(text: Str, sheet: Sheet) -> List<Row> {
     if read_heading(cells, sheet) is some(heading) {
       if not is_left_out { layout = Frozen.of(heading) }
     } else {
-      rows.push(fitted(Row { line: index + 1, text: line, separator, cells, layout, is_left_out }))
+      var row = fitted(Row { line: index + 1, text: line, separator, cells, layout, is_left_out })
+      if sheet == :samples and line.has('"') { row.follow_quotes(edit is_quote_open) }
+      rows.push(row)
     }
   }
 
@@ -96,6 +101,35 @@ fn fitted(take row: Row) -> Row {
   } else {
     row
   }
+}
+
+// The figures may come after the note, so the line that closes the quote is partial too.
+fn Row.follow_quotes(edit self, edit is_quote_open: Bool) {
+  if ends_in_quotes(@text, @separator) {
+    @cells = split("{@text}\"", @separator)
+    @is_partial = true
+    is_quote_open = true
+  } else if is_quote_open and @text.bytes.count(it => it == '"') % 2 == 1 {
+    @is_partial = true
+    is_quote_open = false
+  }
+}
+
+type Place = cell_start | unquoted | quoted | after_quote
+
+// Whether a cell begins with a quote and never closes it. Inside one, a doubled quote is just text.
+fn ends_in_quotes(line: Str, separator: Separator) -> Bool {
+  var place = Place.cell_start
+  for byte in line.bytes {
+    place = match (place, byte) {
+      (:quoted, '"') => :after_quote
+      (:quoted, _) | (:cell_start | :after_quote, '"') => :quoted
+      (:cell_start, ' ') => :cell_start
+      else => if byte == separator { :cell_start } else { :unquoted }
+    }
+  }
+
+  place == :quoted
 }
 
 fn is_marked(line: Str) -> Bool { line.trim().starts_with(left_out_mark) }
