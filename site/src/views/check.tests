@@ -89,3 +89,52 @@ test "a docket with no number stays apart, and is doubtful, if several farms hav
   expect rows(tab, ".doubtful")
     == ["4 | 1 Mar 08:00 | Murphy | N | 800 | 3 | May be Murphy (17) or Murphy (18) | Correct"]
 }
+
+const small = Sheets {
+  dockets: """
+    Collected,Route,Farm,Liters,Bottle
+    2027-03-01 06:00,N,Ash,1,240
+    2027-03-02 06:00,N,Ash,19.99,2
+    2027-03-03 06:00,N,Ash,20,3
+    """,
+}
+
+test "a docket under the smallest collection is set aside, and its liters are accounted for" {
+  tab = open_stage(:statements, pasted: small)
+  expect rows(tab, ".farms") == ["Ash | 20 |  |  | 0 | 0 | 1"]
+  expect tab.texts(css(".balance dt"))[2] == "Too small"
+  expect tab.texts(css(".balance dd")) == ["40.99", "0", "20.99", "0", "0", "20"]
+  go_to(tab, :check)
+  expect rows(tab, ".set-aside") == [
+    "2 | 1 Mar 06:00 | Ash | N | 1 | 240 | Too small: under 20 L | Correct",
+    "3 | 2 Mar 06:00 | Ash | N | 19.99 | 2 | Too small: under 20 L | Correct",
+  ]
+}
+
+test "a smallest collection of 0 turns that rule off, until it's reset" {
+  tab = open_stage(:check, pasted: small)
+  tab.type("Smallest collection, in liters", "0")
+  tab.press("enter")
+  tab.reload()
+  expect tab.texts(css(".strip-done"))[5] == "40.99 L"
+  tab.click("Reset")
+  expect tab.value("Smallest collection, in liters") == "20"
+  for typed in ["-1", "0.5", ""] {
+    tab.type("Smallest collection, in liters", typed)
+    tab.press("tab")
+    expect tab.texts(css(".strip-done"))[5] == "20 L"
+  }
+}
+
+test "rules that were saved with no smallest collection open unchanged, with 20 for it" {
+  tab = open_stage(:check, pasted: small)
+  saved = `{"largest_collection":9000,"window_hours":30,"turnaround_hours":8,`
+    + `"fat":{"low":25,"high":70},"protein":{"low":25,"high":50},"method":"latest",`
+    + `"look_back_days":7,"result_count":3,"tolerance":5,"day_begins":0}`
+  tab.store(:local, "dockets.rules", saved)
+  tab.reload()
+  expect tab.value("Smallest collection, in liters") == "20"
+  expect tab.value("Largest collection, in liters") == "9000"
+  go_to(tab, :pair)
+  expect tab.value("Tested within") == "30"
+}
