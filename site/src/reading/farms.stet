@@ -22,13 +22,18 @@ pub fn identify(mentions: [Mention]) -> Map<Mention, Finding> {
     (number, name) = (number_key(mention.number), name_key(mention.name))
     findings[mention] = if numbered.get(number) is some(farm) {
       agrees = name.is_empty() or name == farm.name_key
-      Finding { farm: farm.heading, doubt: if agrees { none } else { "Gives the name {mention.name}" } }
+      Finding {
+        farm: farm.heading,
+        doubt: if agrees { none } else { "Gives the name {mention.name}" },
+      }
     } else {
       apart = Finding { farm: others.get_or_insert((number, name), mention.heading()) }
       match by_name.get(name) {
         some([only]) if number.is_empty() => Finding { farm: only.heading }
-        some(several) if number.is_empty() =>
-          Finding { ..apart, doubt: "May be {several.map(it => copy it.heading).join(" or ")}" }
+        some(several) if number.is_empty() => Finding {
+          ..apart,
+          doubt: "May be {several.map(it => copy it.heading).join(" or ")}",
+        }
         else => apart
       }
     }

@@ -217,7 +217,9 @@ fn Reader.name_farms(edit self) {
   for at, written in @mentions {
     Finding { farm, doubt } = findings.get(written) else panic("each mention has a finding")
     @records.dockets[at].farm = farm
-    if doubt is some(why) { @records.doubts.push(Doubt { docket: @records.dockets[at], why }) }
+    if doubt is some(why) {
+      @records.doubts.push(Doubt { docket: @records.dockets[at], why })
+    }
   }
 }
 

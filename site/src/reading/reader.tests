@@ -305,7 +305,8 @@ test "a sample isn't used if its quoted note runs onto a second line" {
   )
   expect records.problems.map(it => (it.sheet, it.line)) == [(:samples, 2), (:samples, 3)]
   report = join(records.dockets, records.holds, records.samples, Rules {})
-  expect report.collections.map(it => (it.docket.liters, it.sample, it.test)) == [(1000, 0, :missing)]
+  expect report.collections.map(it => (it.docket.liters, it.sample, it.test))
+    == [(1000, 0, :missing)]
 }
 
 test "a quote only costs a result if it begins a cell and isn't closed" {
