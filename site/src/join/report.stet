@@ -75,6 +75,10 @@ pub type Report {
   // Statement liters add up exactly to the accepted collections.
   claim @statements.sum(it => it.liters)
     == @dockets.filter(it => verdict(it, @rules) == :accepted).sum(it => it.liters)
+  // No farm is paid on liters that are too few or too many to believe.
+  claim every it in @collections {
+    @rules.smallest_collection * 100 <= it.docket.liters.units <= @rules.largest_collection * 100
+  }
   // Each collection is on one statement, which is its own farm's for its own month.
   claim has_one_each(@statements, @collections)
   claim every statement in @statements {

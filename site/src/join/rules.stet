@@ -3,6 +3,7 @@ import json { Json }
 import ./records { Quality }
 
 pub type TankLiters = Int where 1 <= it <= 1_000_000, "Give a whole number from 1 to 1,000,000."
+pub type LeastLiters = Int where 0 <= it <= 1_000_000, "Give a whole number from 0 to 1,000,000."
 pub type WindowHours = Int where 1 <= it <= 168
 pub type TurnaroundHours = Int where 0 <= it <= 24
 pub type LookBackDays = Int where 1 <= it <= 60
@@ -22,6 +23,7 @@ pub table Method | label: Str {
 }
 
 pub data Rules {
+  smallest_collection: LeastLiters = 20,
   largest_collection: TankLiters = 15_000,
   // The longest time from a collection to its test.
   window_hours: WindowHours = 48,
