@@ -22,6 +22,7 @@ pub data Settings {
   look_back: Small,
   result_count: Small,
   day_begins: Small,
+  smallest: Choice = 0,
 }
 
 pub data Drawn { visits: List<Visit>, tests: List<LabTest>, loads: List<Load>, settings: Settings }
@@ -88,6 +89,7 @@ pub fn LostLine.hold(self) -> Hold {
 
 pub fn Drawn.rules(self) -> Rules {
   Rules {
+    smallest_collection: [0, 0, 20, 700, 2100][@settings.smallest],
     method: @settings.method,
     window_hours: 6 + 12 * @settings.window,
     turnaround_hours: 6 * @settings.turnaround,
@@ -118,7 +120,7 @@ pub fn busy_days(seed: u32, settings: Settings) -> Drawn {
   drawn
 }
 
-// The first three of each list of choices are always accepted.
+// The first three of each list of choices are accepted, unless they're under the smallest.
 fn usual_choice(edit rng: random.Rng) -> Choice {
   rng.below(if rng.chance(0.7) { 3 } else { 5 })
 }

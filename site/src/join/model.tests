@@ -39,7 +39,9 @@ pub fn model_of(drawn: Drawn, holds: [Hold] = []) -> Model {
     if is_repeat { repeats.push(docket) } else { dockets.push(docket) }
   }
 
-  accepted = dockets.filter(it => 0 < it.liters <= 15_000)
+  accepted = dockets.filter(
+    it => 0 < it.liters <= 15_000 and it.liters.units / 100 >= rules.smallest_collection
+  )
   measured = accepted.map(
     it => measure(it, dockets, samples.filter(test => not is_stopped(test, it, holds)), rules)
   )

@@ -2,7 +2,7 @@
 import ./records { Docket, Volume }
 import ./rules { Rules }
 
-pub type Verdict = accepted | no_liters | too_large
+pub type Verdict = accepted | no_liters | too_small | too_large
 
 // A docket that was entered a second time, and the line that it repeats.
 pub data Duplicate { docket: Docket, first_line: Int }
@@ -53,8 +53,11 @@ pub fn remove_duplicates(pasted: [Docket]) -> Screening {
 }
 
 pub fn verdict(docket: Docket, rules: Rules) -> Verdict {
-  claim (result == :accepted) == (0 < docket.liters.units <= rules.largest_collection * 100)
+  claim (result == :accepted)
+    == (docket.liters > 0
+      and rules.smallest_collection * 100 <= docket.liters.units <= rules.largest_collection * 100)
 
   if docket.liters == 0 { return :no_liters }
+  if docket.liters.units < rules.smallest_collection * 100 { return :too_small }
   if docket.liters.units > rules.largest_collection * 100 { :too_large } else { :accepted }
 }

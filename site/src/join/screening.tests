@@ -19,8 +19,8 @@ test "dockets that differ in time, farm, bottle or liters are all kept" {
   expect remove_duplicates(dockets).dockets == dockets.list()
 }
 
-test "liters are accepted from just above nothing up to the limit" {
-  rules = Rules { largest_collection: 5000 }
+test "with no smallest, liters are accepted from just above nothing up to the limit" {
+  rules = Rules { smallest_collection: 0, largest_collection: 5000 }
   expect verdict(docket(6, "Ash", "1", liters: 0), rules) == :no_liters
   expect verdict(docket(6, "Ash", "1", liters: 0.01), rules) == :accepted
   expect verdict(docket(6, "Ash", "1", liters: 5000), rules) == :accepted

@@ -3,7 +3,7 @@ import fields
 import extra/data_table { column }
 import ../desk
 import ../join/records { Docket, Liters }
-import ../join/rules { Rules, TankLiters }
+import ../join/rules { LeastLiters, Rules, TankLiters }
 import ../join/screening { verdict }
 import ../wording
 import ./correction { CorrectButton }
@@ -24,15 +24,20 @@ live set_aside = desk.report.duplicates.map(
   + desk.report.dockets.filter_map(docket => match verdict(docket, desk.rules) {
     :accepted => none
     :no_liters => row_for(docket, "Has no liters")
+    :too_small =>
+      row_for(docket, "Too small: under {desk.rules.smallest_collection.with_commas()} L")
     :too_large => row_for(docket, "Over {desk.rules.largest_collection.with_commas()} L")
   })
 
 pub view CheckStage() {
+  Rules { smallest_collection, largest_collection, .. } = Rules {}
+
   <StageHead
     title="Check the dockets"
-    lead="A docket is accepted unless it repeats another, has no liters, or has more than a farm could give."
+    lead="A docket is accepted unless it repeats another, has too few liters to believe, or has more than a farm could give."
   />
-  <RuleBar usual={Rules { ..desk.rules, largest_collection: Rules {}.largest_collection }}>
+  <RuleBar usual={Rules { ..desk.rules, smallest_collection, largest_collection }}>
+    <SmallestCollection/>
     <LargestCollection/>
   </RuleBar>
   if desk.records.dockets.is_empty() {
@@ -70,6 +75,19 @@ pub view CheckStage() {
       />
     </section>
   }
+}
+
+view SmallestCollection() {
+  live liters: LeastLiters = desk.rules.smallest_collection
+
+  <label class="dial">
+    <span>"Smallest collection, in liters"</span>
+    <input
+      inputmode="numeric"
+      value={@liters}
+      on.change={desk.set_rules(Rules { ..desk.rules, smallest_collection: value })}
+    />
+  </label>
 }
 
 view LargestCollection() {

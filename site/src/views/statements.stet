@@ -126,7 +126,8 @@ view Balance() {
     <dl class="balance">
       <Figure label="On the dockets" value={wording.liters(liters.pasted)}/>
       <Figure label="Entered twice" value={wording.liters(liters.repeated)}/>
-      <Figure label="Over the limit" value={wording.liters(liters.refused)}/>
+      <Figure label="Too small" value={wording.liters(liters.too_small)}/>
+      <Figure label="Over the limit" value={wording.liters(liters.too_large)}/>
       <Figure label="In other months" value={wording.liters(liters.elsewhere)}/>
       <Figure label="On these statements" value={wording.liters(liters.this_month)}/>
     </dl>

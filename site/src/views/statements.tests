@@ -13,14 +13,14 @@ test "each farm's figures, and the month's, are weighted by volume" {
   expect rows(tab, ".farms")
     == ["Ash | 6,000 | 3.95 | 3.35 | 1 | 2 | 0", "Birch | 1,200.5 | 5.00 | 3.80 | 1 | 0 | 1"]
   expect tab.texts(css(".totals dd")) == ["2", "7,200.5", "4.03%", "3.38%"]
-  expect tab.texts(css(".balance dd")) == ["59,200.5", "1,000", "50,000", "1,000", "7,200.5"]
+  expect tab.texts(css(".balance dd")) == ["59,200.5", "1,000", "0", "50,000", "1,000", "7,200.5"]
 }
 
 test "another month can be chosen" {
   tab = open_stage(:statements)
   tab.type("Month", "February 2027")
   expect rows(tab, ".farms") == ["Ash | 1,000 | 3.60 | 3.00 | 1 | 0 | 0"]
-  expect tab.texts(css(".balance dd"))[3..] == ["7,200.5", "1,000"]
+  expect tab.texts(css(".balance dd"))[4..] == ["7,200.5", "1,000"]
 }
 
 test "unmatched samples are listed with the statements" {
