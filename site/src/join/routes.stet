@@ -4,6 +4,7 @@ import time { Date }
 import ./collections { Collection }
 import ./records { Intake, Liters, Percent }
 import ./rules { Rules }
+import ./screening { is_same_load }
 
 pub table Standing | label: Str {
   short            | "Factory got less"
@@ -75,6 +76,13 @@ pub fn compare(collections: [Collection], intakes: [Intake], rules: Rules) -> Li
   // ...and in only one.
   claim every j, later in result {
     every i in 0..j { result[i].route != later.route or result[i].day != later.day }
+  }
+
+  // No load is counted twice.
+  claim every run in result {
+    every j in 0..run.intakes.size {
+      every i in 0..j { not is_same_load(run.intakes[i], run.intakes[j]) }
+    }
   }
 
   runs = gather(collections, intakes, rules)

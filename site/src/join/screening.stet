@@ -1,5 +1,5 @@
 // The first stage decides which dockets count as collections.
-import ./records { Docket, Volume }
+import ./records { Docket, Intake, Volume }
 import ./rules { Rules }
 
 pub type Verdict = accepted | no_liters | too_small | too_large
@@ -60,4 +60,8 @@ pub fn verdict(docket: Docket, rules: Rules) -> Verdict {
   if docket.liters == 0 { return :no_liters }
   if docket.liters.units < rules.smallest_collection * 100 { return :too_small }
   if docket.liters.units > rules.largest_collection * 100 { :too_large } else { :accepted }
+}
+
+pub spec fn is_same_load(a: Intake, b: Intake) -> Bool {
+  a.route == b.route and a.at == b.at and a.liters == b.liters
 }
