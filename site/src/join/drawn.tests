@@ -117,6 +117,8 @@ pub fn busy_days(seed: u32, settings: Settings) -> Drawn {
     }
   }
 
+  if drawn.loads.first() is some(load) and rng.chance(0.5) { drawn.loads.push(load) }
+
   drawn
 }
 

@@ -145,7 +145,12 @@ fn trips_of(accepted: [Docket], loads: [Intake], rules: Rules) -> List<Trip> {
     + loads.map(it => (day_at(it.at, rules), it.route))
   Set.of(keys).keys().sorted().map(((day, route)) => {
     dockets = accepted.filter(it => it.route == route and day_at(it.at, rules) == day)
-    intakes = loads.filter(it => it.route == route and day_at(it.at, rules) == day)
+    own = loads.filter(it => it.route == route and day_at(it.at, rules) == day)
+    intakes = own.filter(
+      load => not own.any(
+        it => it.line < load.line and it.at == load.at and it.liters == load.liters
+      )
+    )
     Trip { day, route, dockets, intakes, outcome: outcome(dockets, intakes) }
   })
 }

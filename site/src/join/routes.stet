@@ -4,7 +4,7 @@ import time { Date }
 import ./collections { Collection }
 import ./records { Intake, Liters, Percent }
 import ./rules { Rules }
-import ./screening { is_same_load }
+import ./screening { has_no_repeats, screen_intakes }
 
 pub table Standing | label: Str {
   short            | "Factory got less"
@@ -71,7 +71,9 @@ pub fn compare(collections: [Collection], intakes: [Intake], rules: Rules) -> Li
     any run in result { is_in(run, it.route, it.at, rules) }
   }
 
-  claim every run in result { is_complete(run, collections, intakes, rules) }
+  claim every run in result {
+    is_complete(run, collections, screen_intakes(intakes).intakes, rules)
+  }
 
   // ...and in only one.
   claim every j, later in result {
@@ -79,13 +81,9 @@ pub fn compare(collections: [Collection], intakes: [Intake], rules: Rules) -> Li
   }
 
   // No load is counted twice.
-  claim every run in result {
-    every j in 0..run.intakes.size {
-      every i in 0..j { not is_same_load(run.intakes[i], run.intakes[j]) }
-    }
-  }
+  claim every run in result { has_no_repeats(run.intakes) }
 
-  runs = gather(collections, intakes, rules)
+  runs = gather(collections, screen_intakes(intakes).intakes, rules)
   spec unsorted = runs.values()
   sorted = runs.values().sorted_by(run => (run.day, run.route[..]))
   prove is_permutation(sorted, unsorted)

@@ -1,4 +1,4 @@
-// The first stage decides which dockets count as collections.
+// The first stage decides which dockets count as collections, and which intakes as loads.
 import ./records { Docket, Intake, Volume }
 import ./rules { Rules }
 
@@ -62,6 +62,46 @@ pub fn verdict(docket: Docket, rules: Rules) -> Verdict {
   if docket.liters.units > rules.largest_collection * 100 { :too_large } else { :accepted }
 }
 
-pub spec fn is_same_load(a: Intake, b: Intake) -> Bool {
+spec fn is_same_load(a: Intake, b: Intake) -> Bool {
   a.route == b.route and a.at == b.at and a.liters == b.liters
 }
+
+pub spec fn has_no_repeats(intakes: [Intake]) -> Bool {
+  every j in 0..intakes.size {
+    every i in 0..j { not is_same_load(intakes[i], intakes[j]) }
+  }
+}
+
+// An intake that was entered a second time, and the line that it repeats.
+pub data RepeatedLoad { intake: Intake, first_line: Int }
+
+pub data Loads { intakes: List<Intake>, repeats: List<RepeatedLoad> }
+
+// Keeps the first intake for each load, in the order that they were pasted.
+pub fn screen_intakes(pasted: [Intake]) -> Loads {
+  // No load is counted twice, none is lost, and none is made up.
+  claim has_no_repeats(result.intakes)
+  claim every intake in pasted {
+    any kept in result.intakes { is_same_load(kept, intake) }
+  }
+
+  claim every kept in result.intakes { pasted.has(kept) }
+  claim pasted.size == result.intakes.size + result.repeats.size
+
+  var intakes = List<Intake>(), repeats = List<RepeatedLoad>()
+  var seen = Map<(Text, Moment, Volume), Size>()
+  for intake in pasted {
+    invariant every key, first in seen { first < intakes.size and load_of(intakes[first]) == key }
+
+    if seen.get(load_of(intake)) is some(first) {
+      repeats.push(RepeatedLoad { intake, first_line: intakes[first].line })
+    } else {
+      seen[load_of(intake)] = intakes.size
+      intakes.push(intake)
+    }
+  }
+
+  Loads { intakes, repeats }
+}
+
+fn load_of(intake: Intake) -> (Text, Moment, Volume) { (intake.route, intake.at, intake.liters) }

@@ -3,16 +3,19 @@ import fields
 import time { Date }
 import extra/data_table { column }
 import ../desk
-import ../join/records { Liters, Percent }
+import ../join/records { Intake, Liters, Percent }
 import ../join/routes { Run, Standing }
 import ../join/rules { Rules }
+import ../join/screening { screen_intakes }
 import ../navigation
 import ../wording
+import ./correction { CorrectButton }
 import ./dials { Dial, RuleBar }
 import ./drift { RouteDrift }
 import ./parts { Listing, MonthPicker, NothingYet, StageHead }
 
 live runs = desk.runs.filter(run => run.day.year_month() == navigation.month)
+live repeats = screen_intakes(desk.records.intakes).repeats
 
 pub view CompareStage() {
   Rules { tolerance, day_begins, .. } = Rules {}
@@ -51,6 +54,7 @@ pub view CompareStage() {
     </div>
     <Runs/>
   }
+  if not @repeats.is_empty() { <Repeats/> }
 }
 
 data Row {
@@ -111,6 +115,40 @@ view Runs() {
           "standing" => <span class="badge" class.danger={row.standing != :agrees}>
             {row.standing.label}
           </span>
+          else => "{@table.cell_text(row, field)}"
+        }
+      }
+    </Listing>
+  </section>
+}
+
+data RepeatRow { line: Int, at: Moment, route: Text, liters: Liters, why: Text }
+RepeatRow is fields.Fields
+
+view Repeats() {
+  live rows = @repeats.map(repeat => {
+    Intake { line, at, route, liters } = repeat.intake
+    RepeatRow { line, at, route, liters, why: "Repeats line {repeat.first_line}" }
+  })
+
+  live columns = [
+    column("line", "Line"),
+    column("at", "Received"),
+    column("route", "Route"),
+    column("liters", "Liters"),
+    column("why", "Why"),
+    data_table.actions_column("Correct", width: 96),
+  ]
+  live table = data_table.table(@rows, row => "{row.line}", @columns, default_sort: "line")
+
+  <section class="panel card repeats">
+    <hgroup><h3>"Repeated intakes"</h3><p>"None of these is counted, in any month."</p></hgroup>
+    <Listing table={@table} label="Repeated intakes">
+      view cell(row, field) {
+        match field {
+          "at" => "{wording.when(row.at)}"
+          "liters" => "{wording.liters(row.liters)}"
+          "actions" => <CorrectButton sheet={:intake} line={row.line}/>
           else => "{@table.cell_text(row, field)}"
         }
       }
