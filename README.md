@@ -8,6 +8,7 @@ Chromium.
     stet run --watch    # serves it at http://127.0.0.1:8080, with Node 22.15 or later
     stet prove          # proves the claims
     stet test           # runs the tests, many of them in Chromium
+    stet test --scripts # also prints the statements to PDF, with Python 3.10 or later
     stet release        # writes the site to site/dist
 
 ## Using it
@@ -18,7 +19,7 @@ where each has its own rules.
 
 1. **Paste** the dockets, the lab results and, if you have it, the factory's intake. Include the
    last days of the month before, so that the first missing tests have something to borrow.
-2. **Check** which dockets were set aside.
+2. **Check** which dockets are doubtful or were set aside.
 3. **Pair** samples with dockets, and see each bottle's month.
 4. **Fill** the missing tests, and see what each way of borrowing would give each farm.
 5. **Compare** each route's day with what the factory took in.
@@ -35,34 +36,47 @@ before it. Undo covers both the sheets and the rules.
 | Factory intake | Received, Route, Liters |
 
 - **Columns** can be in any order under a heading, and can have the usual other names. One that the
-  page doesn't know is ignored. A line that fills two columns of the same name, such as "Liters 1" and
-  "Liters 2", is reported.
+  page doesn't use is named under the box. A line that fills two columns of the same name, such as
+  "Liters 1" and "Liters 2", is reported.
 - **Dockets and samples need a time of day,** which is read as the wall clock's, with no zone. It can
   have a column of its own. If a sheet has several dates, a plain "Time" goes with the nearest.
 - **Cells** are separated by tabs, semicolons or commas, and a record has to be on one line.
 - **Between commas, a number that has a comma needs quotes.** Without them the line has a cell too
   many, and is reported. But if it also stops short of its last column, `Ash,1,240` reads as 1 liter in
-  bottle 240.
+  bottle 240, which is set aside as too small.
 - **A mark before exactly three digits groups thousands,** so 12.500 is 12,500 liters.
 
-## Questions for the owner
+## Slips, and the limits of what's caught
 
-These are left as they are, since the brief doesn't say.
-
-1. **Should a docket that's left out still hold its bottle?** It doesn't, and nor does one whose time
-   or cells won't read. If the bottle's previous docket is in the window and has no sample, it takes
-   this one, as "Tested". An unreadable line is reported, but a line that's left out isn't.
-2. **Should a farm's number be checked against its name?** "104, Kelly" goes on Murphy's statement if
-   104 was first Murphy's. And Ash with its number and Ash without it are two farms, as are O'Brien and
-   O’Brien, so a docket that's pasted both ways counts twice.
-3. **Is there a smallest believable collection?** There's only a largest, so the 1 liter of
-   `Ash,1,240` is accepted.
-4. **Should the page list the columns that it ignored?** "Sour" under a heading such as "Flag" isn't
-   seen, and beside an "Analysis date", a plain "Date" is taken for the test's.
-5. **How should two tanks with the same time be treated?** Neither borrows from the other. If a later
-   day can only borrow from one of them, it's the one that was pasted last.
-6. **Should a repeated intake be dropped, as a repeated docket is?** It counts twice, so the run shows
-   "Factory got more". No statement changes.
+1. **A docket's line that's left out, or reported as unreadable, still holds its bottle.** If its time
+   is after a docket's and no later than the test, the sample is unmatched, and the line is named. It
+   never takes a sample, or contests a docket at the same time or later. If its time won't read, it stops
+   every sample of its bottle until it's corrected or deleted, and leaving it out isn't enough. With too
+   many cells, or no Bottle column, it holds each bottle that any cell names.
+   *Limits:* A line that's deleted, or stops short of its Bottle column, holds nothing. A `//` remark
+   with enough commas is taken for a docket. A line that's left out is changed in Paste's box.
+2. **The number decides the farm.** Its statement is headed with the name that most of that number's
+   dockets give, or on a tie, the first pasted. One that gives another name is doubtful: Check lists it,
+   and Statements counts those of every month. A blank name raises no doubt. Dockets that are set aside
+   count toward the name, and lines that are left out don't.
+   *Limits:* A doubtful docket is paid, and lends its result, under its number until it's corrected. A
+   wrong number that no other docket has raises no doubt.
+3. **A docket with a blank number,** or "-", belongs to the numbered farm that's headed with its name, if
+   there's exactly one. If there are several, it stays apart and is doubtful. One with "n/a" or "0" goes
+   by that and its name. Names are compared ignoring case, repeated spaces, and ' against ’.
+   *Limits:* Any other spelling is another farm, so OBrien isn't O'Brien.
+4. **"Analysis date" and "Analysis time" are the test's,** ahead of a plain "Date" or "Time", and "Flag"
+   holds notes. Paste names the columns that it ignored in each sheet's records.
+   *Limits:* An ignored column is only named. To have it read, change its heading.
+5. **A lab line with a cell that begins with a quote and never closes it is reported,** and its result
+   is unreadable. The same goes for the line that closes the quote.
+   *Limits:* The lines aren't joined, so read the whole note before you correct the first. If a note
+   runs on without quotes, only its second line is reported.
+6. **A docket under the smallest collection is set aside.** That's usually 20 liters, and is 20 in rules
+   that were saved without it. Exactly the smallest is accepted, and 0 turns the rule off.
+   *Limits:* `Ash,1,240` still reads as 1 liter in bottle 240, and has to be corrected to be paid.
+7. **An intake that repeats another's route, time and liters counts once,** and Compare lists the repeat.
+   *Limits:* Two real loads of the same size on one day need times to tell them apart.
 
 ## The rules that it keeps
 
@@ -80,15 +94,17 @@ only tested. Stet's own library, such as its calendar, is taken as right.
 
 **The join** (site/src/join, where report.stet has the main claims)
 
-These are about the records as they were read. Which farm a line is from, when a test was made and
-whether a note spoils it are only tested.
+These are about the records as they were read. Which farm a line is from, whether that's doubtful,
+which bottles a line holds, when a test was made and whether a note spoils it are only tested.
 
 - No docket is lost, and one that's entered twice is kept once. The rest are accepted just if they
-  have liters and aren't over the limit.
+  have liters, and are neither under the smallest collection nor over the largest.
 - A sample matches at most one collection. That collection named its bottle, was the last to fill it,
   and wasn't made after the sample was tested.
-- A docket is matched just when a sample belongs to it, by the window and the turnaround, and with the
-  earliest such sample.
+- A collection never gets a sample if a line was found to hold its bottle after it and no later than
+  the test, or at a time that won't read.
+- A docket is matched just when a sample belongs to it, by the window, the turnaround and those lines,
+  and with the earliest such sample.
 - Every sample is either matched with an accepted collection or on the list of unmatched ones. The
   reason that's given is only tested.
 - A result that isn't marked as borrowed is the one in the collection's own sample, which is used just
@@ -100,8 +116,9 @@ whether a note spoils it are only tested.
   Statement liters add up exactly to the accepted collections.
 - A statement's fat and protein are the averages, by liters, of its collections that have a result,
   to the nearest hundredth.
-- Every accepted collection and every intake is in exactly one run, which is its route's for its day.
-  A run's totals, and whether it agrees with the factory, are only tested.
+- Every accepted collection and every load is in exactly one run, which is its route's for its day,
+  and a load that's entered twice is there once. A run's totals, whether it agrees with the factory,
+  and the lines that are listed as repeats are only tested.
 
 **What the clerk takes away** (site/src/join/monthly.stet, exports.stet and explaining.stet)
 
@@ -119,35 +136,34 @@ records are followed from end to end, and compared with a slow, plain model (sit
 - The join and the runs are compared with it in full, but for the reasons and the hints.
 - Records are written in many styles and read back. A damaged line has to be reported, and to change
   no other.
-- Farms' numbers, the lab's remarks and columns that aren't needed are tried in many combinations.
+- Dockets' lines are damaged or left out at random, and no sample may go to an earlier collection.
+- Farms' numbers and names, the lab's remarks and quotes, and columns that aren't needed are tried in
+  many combinations.
 - Pasted text is followed to all three files. Six such pastes also go through the page in Chromium, to
   the downloads, the runs and the statements in their print styles.
 
 The reasons and hints, corrections, clearing the example, saving, Undo and the drawings have fixed
-examples. That a printer starts each farm on a new sheet, and leaves out the page behind, was only
-checked by hand.
+examples. test/print.py prints the example month to PDF, and checks that each farm starts a new sheet.
 
 ## Where the brief was silent
 
-- **A docket is set aside** if it has no liters, is over the limit, or repeats another's farm, time,
-  liters and bottle. Two that differ only in liters are both accepted, since a farm may have two tanks.
-- **A bottle holds what was last put in it,** even by a docket that was set aside for its liters or has
-  no farm. So a sample never falls back on an older collection. If two dockets name a bottle within the
-  turnaround, neither gets the sample. A docket can't be allowed for if it was never pasted, is left
-  out, or has a time or cells that can't be made out. So correct the lines that are reported, and keep
-  the window short.
+- **A docket is set aside** if it has no liters, has too few or too many, or repeats another's farm,
+  time, liters and bottle. Two that differ only in liters are both accepted, as a farm may have two tanks.
+- **A bottle holds what was last put in it,** even by a docket that was set aside for its liters. So a
+  sample never falls back on an older collection. If two dockets name a bottle within the turnaround,
+  neither gets the sample. A docket can't be allowed for if it was never pasted, so keep the window short.
 - **The first test stands,** even if it's spoiled. To use a second, leave out the first one's line.
 - **A sample is spoiled** if it has no figures, a Spoiled or Rejected column says so, or any of its
   notes has a word such as "sour" or "rejected", unless "no" or "not" comes directly before it. Its
-  notes are its status, its condition and any column of notes, remarks or comments. A result
+  notes are its status, its condition, its flag and any column of notes, remarks or comments. A result
   outside the believable ranges is treated in the same way.
 - **Only earlier results are borrowed,** and a borrowed one is never lent again. So a farm's second
-  tank doesn't borrow from its first, if their dockets have the same time.
+  tank doesn't borrow from its first, if their dockets have the same time. If a later day can only
+  borrow from one of them, it's the one that was pasted last.
 - **Untested liters count** in a statement's total, but not in its fat or protein.
 - **A difference at the factory** is reported, and never changes a farm's liters.
 - **Farms** are told apart by their numbers, in a column such as "Farm no", "Farm #" or "Supplier code".
-  A farm with no number goes by its name, and one with "n/a" or "0" by that and its name. Case is
-  ignored, and so are zeros in front of a farm's, a route's or a bottle's number.
+  Case is ignored, and so are zeros in front of a farm's, a route's or a bottle's number.
 
 ## The code
 
