@@ -84,17 +84,7 @@ pub fn compare(collections: [Collection], intakes: [Intake], rules: Rules) -> Li
   claim every run in result { has_no_repeats(run.intakes) }
 
   runs = gather(collections, screen_intakes(intakes).intakes, rules)
-  spec unsorted = runs.values()
-  sorted = runs.values().sorted_by(run => (run.day, run.route[..]))
-  prove is_permutation(sorted, unsorted)
-  prove every j, later in unsorted {
-    every i in 0..j {
-      unsorted[i].route != later.route or unsorted[i].day != later.day
-    }
-  }
-
-  prove every _, run in runs { sorted.has(run) }
-  sorted
+  runs.values().sorted_by(run => (run.day, run.route[..]))
 }
 
 // Each of these collections and intakes is in the run for its route and day, and nothing else is.
