@@ -19,15 +19,15 @@ where each has its own rules.
 
 1. **Paste** the dockets, the lab results and, if you have it, the factory's intake. Include the
    last days of the month before, so that the first missing tests have something to borrow.
-2. **Check** which dockets are doubtful or were set aside.
+2. **Check** which dockets are doubtful or were set aside, and say which farms have several tanks.
 3. **Pair** samples with dockets, and see each bottle's month.
 4. **Fill** the missing tests, and see what each way of borrowing would give each farm.
 5. **Compare** each route's day with what the factory took in.
-6. **Statements** can be printed, a farm to a sheet, or downloaded as CSV. Unmatched samples are
-   listed under them.
+6. **Statements** can be printed or downloaded as CSV. Each farm starts a new sheet, and every sheet
+   names its farm and month. Unmatched samples are listed under them.
 
 **Correct** beside a row changes that line of the pasted text, or leaves it out by putting `//`
-before it. Undo covers both the sheets and the rules.
+before it. Undo covers the sheets, the rules and the farms' tanks.
 
 | Sheet | Columns, in the order that's assumed if there's no heading |
 |-|-|
@@ -45,6 +45,38 @@ before it. Undo covers both the sheets and the rules.
   many, and is reported. But if it also stops short of its last column, `Ash,1,240` reads as 1 liter in
   bottle 240, which is set aside as too small.
 - **A mark before exactly three digits groups thousands,** so 12.500 is 12,500 liters.
+
+## Visits and tanks
+
+1. **A farm's accepted collections make up visits.** In time order, the earliest starts one, which has
+   every collection up to and including the longest visit after it. The next starts another. The longest
+   visit is from 0 to 180 minutes. It's usually 45, and is 45 in rules that were saved without it. Routes,
+   midnight and the month's end don't split a visit, though each docket keeps its own line, month and run.
+   A docket that's set aside, left out or unreadable is in no visit.
+2. **A visit's tanks may share a bottle.** Of those that named it no later than the test, the last is
+   matched, or on a tie, the one with most liters, and the window runs from that one. Any other docket
+   that would contest any of them stops the sample.
+   *Choices:* So does a docket that names the bottle between two of them, however short the turnaround.
+   A line that's left out or won't read only stops it if it's later than the matched tank, or has no time.
+3. **A collection with no usable result shares its visit's.** It takes the average, by liters, of the
+   visit's measured results, before or after it, under every way of borrowing but "Don't borrow". It's
+   marked "Borrowed from the same visit", counts as borrowed, and is never lent again.
+4. **If its visit has none, it borrows from earlier visits.** "Use at most" and "Latest result" count the
+   visits that have a measured result within the look-back. All such results of those visits go in,
+   averaged by their own liters, or for "Recent lowest", the lowest. The mark names each day once.
+   *Choices:* The look-back runs from docket to docket, so it may take in only part of the oldest visit.
+5. **A visit with more collections than its farm has tanks is doubtful,** since one may have been sent
+   twice. All of them are still paid. Check lists them together, and there a farm can be given up to 9
+   tanks in place of one. Tanks go by the farm's number, or by its name if it has none. They're saved,
+   outlast a new paste and Reset, and change no result. Statements and Check's step count each doubtful
+   docket once, for whatever reasons and in whichever month.
+   *Choices:* A farm whose number is "n/a" or "0" goes by that and its name, as it does everywhere.
+   *Limits:* A farm that gets its first number starts again with one tank. A docket that's sent again
+   raises no doubt if the farm has a tank to spare that day, or if its time puts it in another visit.
+6. **A tank whose bottle's sample went to another tank of its visit** has the reason "Same bottle as
+   another tank". Pair doesn't draw or suggest it as lacking a sample. If it shares a result, Fill leaves
+   it out of "Missing tests", and says how many it left out.
+   *Choices:* A tank that named the bottle after that test does lack a sample.
 
 ## Slips, and the limits of what's caught
 
@@ -148,18 +180,18 @@ examples. test/print.py prints the example month to PDF, and checks that each fa
 ## Where the brief was silent
 
 - **A docket is set aside** if it has no liters, has too few or too many, or repeats another's farm,
-  time, liters and bottle. Two that differ only in liters are both accepted, as a farm may have two tanks.
+  time, liters and bottle. Two that differ only in liters are both accepted, as a farm may have two tanks,
+  but are doubtful if it hasn't.
 - **A bottle holds what was last put in it,** even by a docket that was set aside for its liters. So a
   sample never falls back on an older collection. If two dockets name a bottle within the turnaround,
-  neither gets the sample. A docket can't be allowed for if it was never pasted, so keep the window short.
+  and aren't of one visit, neither gets the sample. A docket can't be allowed for if it was never pasted,
+  so keep the window short.
 - **The first test stands,** even if it's spoiled. To use a second, leave out the first one's line.
 - **A sample is spoiled** if it has no figures, a Spoiled or Rejected column says so, or any of its
   notes has a word such as "sour" or "rejected", unless "no" or "not" comes directly before it. Its
   notes are its status, its condition, its flag and any column of notes, remarks or comments. A result
   outside the believable ranges is treated in the same way.
-- **Only earlier results are borrowed,** and a borrowed one is never lent again. So a farm's second
-  tank doesn't borrow from its first, if their dockets have the same time. If a later day can only
-  borrow from one of them, it's the one that was pasted last.
+- **Outside its visit, a collection only borrows earlier results,** and a borrowed one is never lent again.
 - **Untested liters count** in a statement's total, but not in its fat or protein.
 - **A difference at the factory** is reported, and never changes a farm's liters.
 - **Farms** are told apart by their numbers, in a column such as "Farm no", "Farm #" or "Supplier code".
