@@ -11,6 +11,11 @@ pub fn docket(hours: Int, farm: Str, bottle: Str, liters: Volume = 1000, line: I
   Docket { line, at: hour(hours), route: "North", farm, liters, bottle }
 }
 
+// One of Ash's dockets, so many minutes after 06:00.
+pub fn tank(minutes: Int, bottle: Str, liters: Volume = 1000) -> Docket {
+  Docket { ..docket(6, "Ash", bottle, liters: liters), at: hour(6) + 1m * minutes }
+}
+
 pub fn sample(hours: Int, bottle: Str, fat: Content = 4, protein: Content = 3.5) -> Sample {
   Sample { line: 0, tested: hour(hours), bottle, quality: Quality { fat, protein } }
 }

@@ -4,6 +4,7 @@ import ./records { Quality }
 
 pub type TankLiters = Int where 1 <= it <= 1_000_000, "Give a whole number from 1 to 1,000,000."
 pub type LeastLiters = Int where 0 <= it <= 1_000_000, "Give a whole number from 0 to 1,000,000."
+pub type VisitMinutes = Int where 0 <= it <= 180
 pub type WindowHours = Int where 1 <= it <= 168
 pub type TurnaroundHours = Int where 0 <= it <= 24
 pub type LookBackDays = Int where 1 <= it <= 60
@@ -25,6 +26,8 @@ pub table Method | label: Str {
 pub data Rules {
   smallest_collection: LeastLiters = 20,
   largest_collection: TankLiters = 15_000,
+  // The longest time from a visit's first collection to its last.
+  longest_visit_minutes: VisitMinutes = 45,
   // The longest time from a collection to its test.
   window_hours: WindowHours = 48,
   // The shortest time in which a bottle can be tested, washed and filled again.
@@ -41,6 +44,7 @@ pub data Rules {
 
 pub Rules is Json
 
+pub fn Rules.longest_visit(self) -> Duration { 1m * @longest_visit_minutes }
 pub fn Rules.window(self) -> Duration { 1h * @window_hours }
 pub fn Rules.turnaround(self) -> Duration { 1h * @turnaround_hours }
 pub fn Rules.look_back(self) -> Duration { 24h * @look_back_days }
