@@ -50,6 +50,12 @@ pub fn open_coop() -> BrowserTab {
 
 pub const all = Sheets { dockets, samples, intake }
 
+// One visit to a farm with two tanks, which share a bottle.
+pub const two_tanks = Sheets {
+  dockets: "2027-03-01 06:00,N,Ash,1000,7\n2027-03-01 06:10,N,Ash,800,7",
+  samples: "2027-03-01 14:00,7,4.00,3.40,",
+}
+
 // Opens a stage with the sheets already saved.
 pub fn open_stage(stage: Stage, pasted: Sheets = all) -> BrowserTab {
   tab = open_blank_tab()

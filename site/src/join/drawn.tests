@@ -23,6 +23,7 @@ pub data Settings {
   result_count: Small,
   day_begins: Small,
   smallest: Choice = 0,
+  longest_visit: Choice = 0,
 }
 
 pub data Drawn { visits: List<Visit>, tests: List<LabTest>, loads: List<Load>, settings: Settings }
@@ -90,6 +91,7 @@ pub fn LostLine.hold(self) -> Hold {
 pub fn Drawn.rules(self) -> Rules {
   Rules {
     smallest_collection: [0, 0, 20, 700, 2100][@settings.smallest],
+    longest_visit_minutes: [45, 1, 0, 2, 180][@settings.longest_visit],
     method: @settings.method,
     window_hours: 6 + 12 * @settings.window,
     turnaround_hours: 6 * @settings.turnaround,

@@ -42,8 +42,15 @@ pub fn model_of(drawn: Drawn, holds: [Hold] = []) -> Model {
   accepted = dockets.filter(
     it => 0 < it.liters <= 15_000 and it.liters.units / 100 >= rules.smallest_collection
   )
+  visits = visits_of(accepted, rules)
   measured = accepted.map(
-    it => measure(it, dockets, samples.filter(test => not is_stopped(test, it, holds)), rules)
+    it => measure(
+      it,
+      dockets,
+      visits,
+      samples.filter(test => not is_stopped(test, it, holds)),
+      rules,
+    )
   )
   entries = measured.map(it => if it.quality is none { borrow(it, measured, rules) } else { it })
   Model {
@@ -55,12 +62,29 @@ pub fn model_of(drawn: Drawn, holds: [Hold] = []) -> Model {
   }
 }
 
-fn owner(test: Sample, dockets: [Docket], rules: Rules) -> Docket? {
-  var fillings = dockets.filter(it => it.bottle == test.bottle and it.at <= test.tested)
-  fillings.sort_by(it => it.at)
-  last = try fillings.pop()
-  if fillings.pop() is some(previous) {
-    if previous.at == last.at or previous.at + 1h * rules.turnaround_hours > last.at { return none }
+// The visits are in the order that they started, and each has its dockets in time order.
+fn visits_of(accepted: [Docket], rules: Rules) -> List<List<Docket>> {
+  var waiting = accepted.sorted_by(it => it.at), visits = List<List<Docket>>()
+  while waiting.first() is some(first) {
+    visit = waiting.filter(
+      it => it.farm == first.farm and it.at <= first.at + 1m * rules.longest_visit_minutes
+    )
+    waiting = waiting.filter(it => not visit.has(it))
+    visits.push(visit)
+  }
+
+  visits
+}
+
+fn owner(test: Sample, dockets: [Docket], visits: [List<Docket>], rules: Rules) -> Docket? {
+  fillings = dockets.filter(it => it.bottle == test.bottle and it.at <= test.tested)
+  last = try fillings.sorted_by(it => (it.at, it.liters)).last()
+  tanks =
+    fillings.filter(it => it == last or visits.any(visit => visit.has(it) and visit.has(last)))
+  for other in fillings.filter(it => not tanks.has(it)) {
+    if tanks.any(it => other.at == it.at or other.at + 1h * rules.turnaround_hours > it.at) {
+      return none
+    }
   }
 
   if last.at + 1h * rules.window_hours < test.tested { none } else { last }
@@ -71,9 +95,15 @@ fn is_stopped(test: Sample, docket: Docket, holds: [Hold]) -> Bool {
   times.has(none) or times.filter_map(it => it).any(it => docket.at < it <= test.tested)
 }
 
-fn measure(docket: Docket, dockets: [Docket], samples: [Sample], rules: Rules) -> Entry {
+fn measure(
+  docket: Docket,
+  dockets: [Docket],
+  visits: [List<Docket>],
+  samples: [Sample],
+  rules: Rules,
+) -> Entry {
   in_order = samples.sorted_by(it => it.tested)
-  sample = in_order.first_where(it => owner(it, dockets, rules) == docket)
+  sample = in_order.first_where(it => owner(it, dockets, visits, rules) == docket)
   var entry = Entry { docket, sample, quality: none, lenders: [] }
   if sample?.quality is some(found) and 2.5 <= found.fat <= 7 and 2.5 <= found.protein <= 5 {
     entry.quality = found

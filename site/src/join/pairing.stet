@@ -1,7 +1,8 @@
 // The second stage pairs samples with dockets. Bottles are reused, so a number alone says little:
 // a bottle holds the milk that was last put in it, and only its first test is of that milk.
 //
-// Dockets and samples are named by their positions in the lists that were given.
+// Dockets and samples are named by their positions in the lists that were given, and `visits` has
+// the start of each docket's visit.
 import ./positions { positions_by_name, positions_of }
 import ./records { Docket, Hold, Sample }
 import ./rules { Rules }
@@ -10,7 +11,7 @@ import ./rules { Rules }
 pub type Origin =
   | docket(Size)
   | too_old(Size)
-  // The last docket to name the bottle, and another that named it too shortly before.
+  // A docket of the last visit to name the bottle, and another that named it too close to that one.
   | contested(Size, Size)
   | held(Hold)
   | filled_later
@@ -23,11 +24,24 @@ pub data Pairing {
   matches: List<Size?>,
 }
 
+spec fn may_have_filled(docket: Docket, sample: Sample) -> Bool {
+  docket.is_whole and docket.bottle == sample.bottle and docket.at <= sample.tested
+}
+
+// A docket that's in no visit only goes with itself.
+spec fn go_together(a: Int, b: Int, dockets: [Docket], visits: [Moment?]) -> Bool {
+  a == b
+    or (visits.get(a) is some(some(start))
+      and visits.get(b) == some(some(start))
+      and dockets.get(a)?.farm == dockets.get(b)?.farm)
+}
+
 // The whole rule for when a sample is of a docket's milk. It shares nothing with the code, so that
 // one slip can't change both.
 pub spec fn belongs(
   sample: Sample,
   dockets: [Docket],
+  visits: [Moment?],
   holds: [Hold],
   at: Int,
   rules: Rules,
@@ -43,11 +57,17 @@ pub spec fn belongs(
     })
     and every other, rival in dockets {
       if other != at and rival.bottle == sample.bottle and rival.at <= sample.tested {
-        if rival.is_whole {
-          rival.at < dockets[at].at
-            and dockets[at].at.micros() - rival.at.micros() >= rules.turnaround_hours * 1h.micros()
-        } else {
+        if not rival.is_whole {
           rival.at <= dockets[at].at
+        } else if go_together(other, at, dockets, visits) {
+          (rival.at, rival.liters, at) < (dockets[at].at, dockets[at].liters, other)
+        } else {
+          every mate, tank in dockets {
+            if go_together(mate, at, dockets, visits) and may_have_filled(tank, sample) {
+              rival.at < tank.at
+                and tank.at.micros() - rival.at.micros() >= rules.turnaround_hours * 1h.micros()
+            }
+          }
         }
       }
     }
@@ -61,10 +81,15 @@ pub spec fn stands_over(first: Int, other: Int, samples: [Sample]) -> Bool {
       or (samples[first].tested == samples[other].tested and first <= other))
 }
 
-// Whether `other` could be in the bottle in place of `last`. Dockets of the same time always
+// Whether `other` could be in the bottle in place of `tank`. Dockets of the same time always
 // clash.
-fn is_rival(other: Docket, last: Docket, rules: Rules) -> Bool {
-  other.is_whole and (other.at >= last.at or last.at - other.at < rules.turnaround())
+fn is_rival(other: Docket, tank: Docket, rules: Rules) -> Bool {
+  other.at >= tank.at or tank.at - other.at < rules.turnaround()
+}
+
+fn is_same_visit(a: Size, b: Size, dockets: [Docket], visits: [Moment?]) -> Bool {
+  a == b
+    or (visits[a] is not none and visits[a] == visits[b] and dockets[a].farm == dockets[b].farm)
 }
 
 // `filled` is when a docket last named the bottle before the test, if any did.
@@ -73,18 +98,24 @@ fn may_have_refilled(hold: Hold, filled: Moment?, tested: Moment) -> Bool {
   at <= tested and not (filled is some(last) and at <= last)
 }
 
-pub fn pair(dockets: [Docket], holds: [Hold], samples: [Sample], rules: Rules) -> Pairing {
+pub fn pair(
+  dockets: [Docket],
+  visits: [Moment?],
+  holds: [Hold],
+  samples: [Sample],
+  rules: Rules,
+) -> Pairing {
   claim result.matches.size == dockets.size and result.origins.size == samples.size
   claim every at, found in result.matches {
     if found is some(s) {
-      s < samples.size and belongs(samples[s], dockets, holds, at, rules)
+      s < samples.size and belongs(samples[s], dockets, visits, holds, at, rules)
     }
   }
 
   // A docket that has samples is matched with the earliest of them.
   claim every s, sample in samples {
     every at in 0..dockets.size {
-      if belongs(sample, dockets, holds, at, rules) {
+      if belongs(sample, dockets, visits, holds, at, rules) {
         result.matches[at] is some(first) and stands_over(first, s, samples)
       }
     }
@@ -97,20 +128,26 @@ pub fn pair(dockets: [Docket], holds: [Hold], samples: [Sample], rules: Rules) -
     }
   }
 
-  origins = trace_all(dockets, holds, samples, rules)
+  origins = trace_all(dockets, visits, holds, samples, rules)
   matches = first_samples(origins, samples, dockets.size)
   Pairing { origins, matches }
 }
 
-fn trace_all(dockets: [Docket], holds: [Hold], samples: [Sample], rules: Rules) -> List<Origin> {
+fn trace_all(
+  dockets: [Docket],
+  visits: [Moment?],
+  holds: [Hold],
+  samples: [Sample],
+  rules: Rules,
+) -> List<Origin> {
   claim result.size == samples.size
   claim every s, origin in result {
-    if origin is :docket(at) { belongs(samples[s], dockets, holds, at, rules) }
+    if origin is :docket(at) { belongs(samples[s], dockets, visits, holds, at, rules) }
   }
 
   claim every s, sample in samples {
     every at in 0..dockets.size {
-      if belongs(sample, dockets, holds, at, rules) { result[s] == :docket(at) }
+      if belongs(sample, dockets, visits, holds, at, rules) { result[s] == :docket(at) }
     }
   }
 
@@ -120,7 +157,7 @@ fn trace_all(dockets: [Docket], holds: [Hold], samples: [Sample], rules: Rules) 
   for sample in samples {
     (own_uses, own_holders) =
       (positions_of(uses, sample.bottle), positions_of(holders, sample.bottle))
-    origins.push(trace_bottle(sample, dockets, own_uses, holds, own_holders, rules))
+    origins.push(trace_bottle(sample, dockets, visits, own_uses, holds, own_holders, rules))
   }
 
   origins
@@ -130,6 +167,7 @@ fn trace_all(dockets: [Docket], holds: [Hold], samples: [Sample], rules: Rules) 
 fn trace_bottle(
   sample: Sample,
   dockets: [Docket],
+  visits: [Moment?],
   uses: [Size],
   holds: [Hold],
   holders: [Size],
@@ -145,9 +183,9 @@ fn trace_bottle(
     if hold.bottle == sample.bottle { holders.has(at) }
   }
 
-  claim if result is :docket(at) { belongs(sample, dockets, holds, at, rules) }
+  claim if result is :docket(at) { belongs(sample, dockets, visits, holds, at, rules) }
   claim every at in 0..dockets.size {
-    if belongs(sample, dockets, holds, at, rules) { result == :docket(at) }
+    if belongs(sample, dockets, visits, holds, at, rules) { result == :docket(at) }
   }
 
   earlier = uses.filter(at => dockets[at].at <= sample.tested)
@@ -162,12 +200,20 @@ fn trace_bottle(
     return :held(Hold { line: dockets[last].line, at: filled, bottle: sample.bottle })
   }
 
-  if sample.tested - dockets[last].at > rules.window() { return :too_old(last) }
+  tanks = earlier.filter(at => dockets[at].is_whole and is_same_visit(at, last, dockets, visits))
+  matched =
+    tanks.max_by(at => (dockets[at].at, dockets[at].liters, -at)) else panic("the last is one")
+  if sample.tested - dockets[matched].at > rules.window() { return :too_old(matched) }
 
-  match earlier.last_where(at => at != last and is_rival(dockets[at], dockets[last], rules)) {
-    some(rival) => :contested(last, rival)
-    none => :docket(last)
-  }
+  // A docket that would contest any of the tanks contests the first.
+  first = tanks.min_by(at => dockets[at].at) else panic("the last is one")
+  rival = earlier.last_where(at => {
+    dockets[at].is_whole
+      and is_rival(dockets[at], dockets[first], rules)
+      and not is_same_visit(at, last, dockets, visits)
+  })
+
+  if rival is some(other) { :contested(first, other) } else { :docket(matched) }
 }
 
 fn first_samples(origins: [Origin], samples: [Sample], docket_count: Size) -> List<Size?> {

@@ -1,53 +1,104 @@
-import ./fixtures { docket, hour, sample, spoiled }
+import ./fixtures { docket, hour, sample, spoiled, tank }
+import ./visits { find_visits }
 
 const usual = Rules { window_hours: 48, turnaround_hours: 8 }
 
+fn paired(dockets: [Docket], holds: [Hold], samples: [Sample], rules: Rules) -> Pairing {
+  pair(dockets, find_visits(dockets, rules), holds, samples, rules)
+}
+
 test "a reused bottle gives each sample to the farm that last filled it, in any order" {
   dockets = [docket(30, "Birch", "7"), docket(6, "Ash", "7"), docket(54, "Cedar", "7")]
-  pairing = pair(dockets, [], [sample(60, "7"), sample(12, "7"), sample(36, "7")], usual)
+  pairing = paired(dockets, [], [sample(60, "7"), sample(12, "7"), sample(36, "7")], usual)
   expect pairing.matches == [2, 1, 0]
 }
 
 test "a lost sample doesn't shift the next one back to the wrong farm" {
-  pairing = pair([docket(6, "Ash", "7"), docket(30, "Birch", "7")], [], [sample(36, "7")], usual)
+  pairing = paired([docket(6, "Ash", "7"), docket(30, "Birch", "7")], [], [sample(36, "7")], usual)
   expect pairing.matches == [none, 0]
 }
 
 test "a second test doesn't fall back on an older collection" {
   dockets = [docket(6, "Ash", "7"), docket(30, "Birch", "7")]
-  pairing = pair(dockets, [], [sample(38, "7"), sample(36, "7")], usual)
+  pairing = paired(dockets, [], [sample(38, "7"), sample(36, "7")], usual)
   expect pairing.matches == [none, 1]
   expect pairing.origins == [:docket(1), :docket(1)]
 }
 
 test "a spoiled sample still uses up its docket" {
-  pairing = pair([docket(6, "Ash", "7")], [], [spoiled(12, "7"), sample(36, "7")], usual)
+  pairing = paired([docket(6, "Ash", "7")], [], [spoiled(12, "7"), sample(36, "7")], usual)
   expect pairing.matches == [0]
 }
 
 test "the window includes both of its ends" {
   samples = [sample(5, "7"), sample(6, "7"), sample(54, "7"), sample(55, "7"), sample(9, "8")]
-  expect pair([docket(6, "Ash", "7")], [], samples, usual).origins
+  expect paired([docket(6, "Ash", "7")], [], samples, usual).origins
     == [:filled_later, :docket(0), :docket(0), :too_old(0), :unknown_bottle]
 }
 
 test "a bottle that two dockets name within the turnaround goes to neither" {
   samples = [sample(20, "7")]
-  expect pair([docket(6, "Ash", "7"), docket(13, "Birch", "7")], [], samples, usual).origins
+  expect paired([docket(6, "Ash", "7"), docket(13, "Birch", "7")], [], samples, usual).origins
     == [:contested(1, 0)]
-  expect pair([docket(6, "Ash", "7"), docket(14, "Birch", "7")], [], samples, usual).origins
+  expect paired([docket(6, "Ash", "7"), docket(14, "Birch", "7")], [], samples, usual).origins
     == [:docket(1)]
 }
 
 test "two dockets of the same time clash even with no turnaround" {
   dockets = [docket(6, "Ash", "7"), docket(6, "Birch", "7")]
-  expect pair(dockets, [], [sample(20, "7")], Rules { turnaround_hours: 0 }).matches == [none, none]
+  expect paired(dockets, [], [sample(20, "7")], Rules { turnaround_hours: 0 }).matches
+    == [none, none]
 }
 
 test "a hold stops a sample from just after the docket up to the test itself" {
   (at, is_stopped) =
     each((hour(6), false), (hour(6) + 1s, true), (hour(14), true), (hour(14) + 1s, false))
   hold = Hold { line: 3, at, bottle: "7" }
-  expect pair([docket(6, "Ash", "7")], [hold], [sample(14, "7")], usual).origins
+  expect paired([docket(6, "Ash", "7")], [hold], [sample(14, "7")], usual).origins
     == [if is_stopped { :held(hold) } else { :docket(0) }]
+}
+
+test "a visit's sample goes to its last tank, or on a tie, to the one with most liters" {
+  (small, large) = (tank(10, "7", liters: 800), tank(10, "7", liters: 850))
+  samples = [sample(14, "7")]
+  expect paired([small, tank(0, "7"), large], [], samples, usual).matches == [none, none, 0]
+  expect paired([large, small, tank(0, "7")], [], samples, usual).matches == [0, none, none]
+}
+
+test "a tank that names the bottle after a test doesn't take that sample, but can have the next" {
+  samples = [sample(6, "7"), sample(14, "7"), sample(15, "7")]
+  expect paired([tank(0, "7"), tank(10, "7")], [], samples, usual).matches == [0, 1]
+}
+
+test "the window runs from the tank that's matched" {
+  expect paired(
+    [tank(-10, "7"), tank(0, "7")],
+    [],
+    [sample(54, "7"), sample(55, "7")],
+    usual,
+  ).origins == [:docket(1), :too_old(1)]
+}
+
+test "a docket that would contest any tank that named the bottle stops the sample" {
+  (birch, samples) = (docket(-2, "Birch", "7"), [sample(14, "7")])
+  expect paired([birch, tank(-1, "7"), tank(10, "7")], [], samples, usual).origins
+    == [:contested(1, 0)]
+  expect paired([birch, tank(-1, "8"), tank(10, "7")], [], samples, usual).origins == [:docket(2)]
+}
+
+test "another docket between two tanks stops the sample, even with no turnaround" {
+  dockets = [
+    tank(-5, "7"),
+    each(docket(6, "Birch", "7"), tank(0, "7", liters: 22_000)),
+    tank(5, "7"),
+  ]
+  expect paired(dockets, [], [sample(14, "7")], Rules { turnaround_hours: 0 }).origins
+    == [:contested(0, 1)]
+}
+
+test "a hold only stops a visit's sample if it's later than the matched tank" {
+  (minutes, is_stopped) = each((5, false), (10, false), (11, true))
+  hold = Hold { line: 3, at: hour(6) + 1m * minutes, bottle: "7" }
+  expect paired([tank(0, "7"), tank(10, "7")], [hold], [sample(14, "7")], usual).origins
+    == [if is_stopped { :held(hold) } else { :docket(1) }]
 }

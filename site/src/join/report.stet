@@ -6,6 +6,7 @@ import ./records { Docket, Hold, Liters, Sample }
 import ./rules { Rules }
 import ./screening { Duplicate, remove_duplicates, verdict }
 import ./statements { Statement, draw_up, has_one_each, is_complete }
+import ./visits { find_visits }
 
 pub type Report {
   pub readonly rules: Rules,
@@ -95,11 +96,13 @@ pub fn join(pasted: [Docket], holds: [Hold], samples: [Sample], rules: Rules) ->
   claim result.pasted_liters == pasted.sum(it => it.liters)
   claim result.dockets == remove_duplicates(pasted).dockets
   claim result.duplicates == remove_duplicates(pasted).duplicates
-  claim result.pairing == pair(result.dockets, holds, samples, rules)
+  claim result.pairing
+    == pair(result.dockets, find_visits(result.dockets, rules), holds, samples, rules)
   claim result.holds == holds and result.samples == samples and result.rules == rules
 
   screening = remove_duplicates(pasted)
-  pairing = pair(screening.dockets, holds, samples, rules)
+  visits = find_visits(screening.dockets, rules)
+  pairing = pair(screening.dockets, visits, holds, samples, rules)
   accepted = accept(screening.dockets, samples, pairing.matches, rules)
   collections = fill(accepted, rules)
   statements = draw_up(collections)

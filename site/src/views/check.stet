@@ -7,7 +7,7 @@ import ../join/rules { LeastLiters, Rules, TankLiters }
 import ../join/screening { verdict }
 import ../wording
 import ./correction { CorrectButton }
-import ./dials { RuleBar }
+import ./dials { Dial, RuleBar }
 import ./parts { Listing, NothingYet, StageHead }
 
 data Row { line: Int, at: Moment, farm: Text, route: Text, liters: Liters, bottle: Text, why: Text }
@@ -30,15 +30,28 @@ live set_aside = desk.report.duplicates.map(
   })
 
 pub view CheckStage() {
-  Rules { smallest_collection, largest_collection, .. } = Rules {}
+  Rules { smallest_collection, largest_collection, longest_visit_minutes, .. } = Rules {}
 
   <StageHead
     title="Check the dockets"
-    lead="A docket is accepted unless it repeats another, has too few liters to believe, or has more than a farm could give."
+    lead="A docket is accepted unless it repeats another, has too few liters to believe, or has more than a farm could give. A farm's accepted dockets are one visit if they're within the longest visit of the first."
   />
-  <RuleBar usual={Rules { ..desk.rules, smallest_collection, largest_collection }}>
+  <RuleBar
+    usual={Rules { ..desk.rules, smallest_collection, largest_collection, longest_visit_minutes }}
+  >
     <SmallestCollection/>
     <LargestCollection/>
+    <Dial
+      label="Longest visit"
+      shown="{desk.rules.longest_visit_minutes} min"
+      setting={desk.rules.longest_visit_minutes}
+      low={0}
+      high={180}
+      on.turn={desk.set_rules(
+        Rules { ..desk.rules, longest_visit_minutes: value },
+        control: "visit",
+      )}
+    />
   </RuleBar>
   if desk.records.dockets.is_empty() {
     <NothingYet message="There are no dockets to check."/>

@@ -126,7 +126,7 @@ test "a smallest collection of 0 turns that rule off, until it's reset" {
   }
 }
 
-test "rules that were saved with no smallest collection open unchanged, with 20 for it" {
+test "rules that were saved with no smallest collection or longest visit open with 20 and 45" {
   tab = open_stage(:check, pasted: small)
   saved = `{"largest_collection":9000,"window_hours":30,"turnaround_hours":8,`
     + `"fat":{"low":25,"high":70},"protein":{"low":25,"high":50},"method":"latest",`
@@ -134,7 +134,19 @@ test "rules that were saved with no smallest collection open unchanged, with 20 
   tab.store(:local, "dockets.rules", saved)
   tab.reload()
   expect tab.value("Smallest collection, in liters") == "20"
+  expect tab.value("Longest visit") == "45"
   expect tab.value("Largest collection, in liters") == "9000"
   go_to(tab, :pair)
   expect tab.value("Tested within") == "30"
+}
+
+test "the longest visit decides whether two dockets may share a bottle, until it's reset" {
+  tab = open_stage(:check, pasted: coop.two_tanks)
+  tab.type("Longest visit", "10")
+  expect tab.texts(css(".strip-done"))[2] == "1 matched"
+  tab.type("Longest visit", "9")
+  tab.reload()
+  expect tab.is_visible("9 min") and tab.texts(css(".strip-done"))[2] == "0 matched"
+  tab.click("Reset")
+  expect tab.value("Longest visit") == "45" and tab.texts(css(".strip-done"))[2] == "1 matched"
 }
