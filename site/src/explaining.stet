@@ -26,6 +26,7 @@ pub fn source(collection: Collection, report: Report) -> Text {
 
   match collection.test {
     :own(_) => "Tested"
+    :borrowed(_, _) if report.is_shared(collection) => "Borrowed from the same visit"
     :borrowed(_, lenders) => {
       days = lenders.map(at => wording.day(time.date(report.collections[at].docket.at)))
       "Borrowed from {days.join(", ")}"

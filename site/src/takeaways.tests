@@ -35,6 +35,7 @@ pub fn when(at: Moment) -> Text { "{day(at)} {stamp(at).cut(' ').1 else ""}" }
 pub fn mark(entry: Entry) -> Text {
   if entry.quality is none { return "Untested" }
   if entry.lenders.is_empty() { return "Tested" }
+  if entry.is_shared { return "Borrowed from the same visit" }
   "Borrowed from {entry.lenders.map(it => day(it.at)).join(", ")}"
 }
 

@@ -3,6 +3,7 @@ import ./blending { Portion }
 import ./records { Content, Docket, Quality, Sample }
 import ./rules { Limits, Rules }
 import ./screening { verdict }
+import ./visits { are_visits }
 
 pub type Test =
   | own(Quality)
@@ -14,6 +15,8 @@ pub data Collection {
   // Where the docket is among those that were paired.
   position: Size,
   docket: Docket,
+  // When its visit started.
+  visit: Moment,
   // The sample that was matched with it, whether or not that gave a result.
   sample: Size?,
   test: Test,
@@ -24,6 +27,10 @@ pub fn Collection.quality(self) -> Quality? {
     :own(quality) | :borrowed(quality, _) => quality
     :missing => none
   }
+}
+
+pub fn Collection.is_same_visit(self, other: Collection) -> Bool {
+  @visit == other.visit and @docket.farm == other.docket.farm
 }
 
 pub fn Collection.portion(self) -> Portion? {
@@ -58,11 +65,12 @@ pub spec fn uses_its_sample(collection: Collection, samples: [Sample], rules: Ru
 
 pub fn accept(
   dockets: [Docket],
+  visits: [Moment?],
   samples: [Sample],
   matches: [Size?],
   rules: Rules,
 ) -> List<Collection> {
-  proved require matches.size == dockets.size
+  proved require are_visits(visits, dockets, rules) and matches.size == dockets.size
   proved require every found in matches {
     if found is some(s) { s < samples.size }
   }
@@ -71,6 +79,7 @@ pub fn accept(
   claim every it in result {
     it.position < dockets.size
       and it.docket == dockets[it.position]
+      and it.visit == visits[it.position]
       and it.sample == matches[it.position]
   }
 
@@ -84,11 +93,12 @@ pub fn accept(
 
   var collections = List<Collection>()
   for position, docket in dockets {
-    if verdict(docket, rules) != :accepted { continue }
+    visit = visits[position] else continue  // Just the accepted dockets are in visits.
     sample = matches[position]
     collections.push(Collection {
       position,
       docket,
+      visit,
       sample,
       test: own_test(sample, samples, rules),
     })

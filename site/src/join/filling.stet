@@ -1,4 +1,4 @@
-// The third stage fills each missing test from the same farm's recent results.
+// The third stage fills each missing test from its own visit, or else from the farm's recent ones.
 //
 // The spec functions here are the rules. They share nothing with the code, so that one slip can't
 // change both.
@@ -8,7 +8,25 @@ import ./positions { positions_by_name }
 import ./records { Content, Quality }
 import ./rules { Method, Rules }
 
-// Whose result may be borrowed.
+// Whose result is shared within a visit.
+pub spec fn is_sharer(lender: Collection, borrower: Collection) -> Bool {
+  lender.test is :own(_)
+    and lender.docket.farm == borrower.docket.farm
+    and lender.visit == borrower.visit
+}
+
+// Whether `chosen` has every sharer, each once, and nothing else.
+pub spec fn are_sharers(chosen: [Size], borrower: Collection, all: [Collection]) -> Bool {
+  (every at in chosen { at < all.size and is_sharer(all[at], borrower) })
+    and (every j in 0..chosen.size {
+      every i in 0..j { chosen[i] != chosen[j] }
+    })
+    and every at, other in all {
+      if is_sharer(other, borrower) { chosen.has(at) }
+    }
+}
+
+// Whose result may be borrowed, if the visit has none to share.
 pub spec fn is_lender(lender: Collection, borrower: Collection, rules: Rules) -> Bool {
   age = borrower.docket.at.micros() - lender.docket.at.micros()
   lender.test is :own(_)
@@ -52,17 +70,24 @@ pub spec fn is_worked_out(quality: Quality, portions: [Portion], method: Method)
   }
 }
 
-// A borrowed result is worked out from the latest lenders alone, and a test is only left missing if
-// there's nothing to borrow.
+// A borrowed result is the average of its visit's if there are any, and otherwise is worked out
+// from the latest lenders alone. A test is only left missing if there's nothing to borrow.
 pub spec fn is_settled(collection: Collection, all: [Collection], rules: Rules) -> Bool {
   opaque
   match collection.test {
     :own(_) => true
     :borrowed(quality, lenders) => lenders.size > 0
-      and are_latest(lenders, collection, all, rules)
-      and is_worked_out(quality, lenders.filter_map(at => all[at].portion()), rules.method)
-    :missing => rules.method == :never_borrow
-      or every other in all { not is_lender(other, collection, rules) }
+      and rules.method != :never_borrow
+      and if any other in all { is_sharer(other, collection) } {
+        are_sharers(lenders, collection, all)
+          and is_worked_out(quality, lenders.filter_map(at => all[at].portion()), :average)
+      } else {
+        are_latest(lenders, collection, all, rules)
+          and is_worked_out(quality, lenders.filter_map(at => all[at].portion()), rules.method)
+      }
+    :missing => rules.method == :never_borrow or every other in all {
+      not is_sharer(other, collection) and not is_lender(other, collection, rules)
+    }
   }
 }
 
@@ -112,6 +137,7 @@ proof fn lenders_are_unchanged(
 
   prove every at, it in after {
     is_lender(it, collection, rules) == is_lender(before[at], collection, rules)
+      and is_sharer(it, collection) == is_sharer(before[at], collection)
   }
 
   if collection.test is :borrowed(_, lenders) {
@@ -145,11 +171,23 @@ fn fill_one(
   proved require collection.test is not :borrowed(_, _)
   claim is_filled(result, collection) and is_settled(result, all, rules)
 
-  if collection.test is not :missing { return collection }
-  lenders = recent_lenders(collection, all, same_farm, rules)
-  quality =
-    combine(lenders.filter_map(at => all[at].portion()), rules.method) else return collection
+  if collection.test is not :missing or rules.method == :never_borrow { return collection }
+  sharers = sharers_with(collection, all, same_farm)
+  (lenders, method) = if sharers.is_empty() {
+    (recent_lenders(collection, all, same_farm, rules), rules.method)
+  } else {
+    (sharers, Method.average)
+  }
+
+  quality = combine(lenders.filter_map(at => all[at].portion()), method) else return collection
   Collection { ..collection, test: :borrowed(quality, lenders) }
+}
+
+fn sharers_with(borrower: Collection, all: [Collection], same_farm: [Size]) -> List<Size> {
+  proved require has_whole_farm(same_farm, borrower, all)
+  claim are_sharers(result, borrower, all)
+
+  same_farm.filter(at => all[at].test is :own(_) and all[at].is_same_visit(borrower))
 }
 
 // They're listed from the oldest to the newest.

@@ -42,10 +42,16 @@ test "a result that's a minute older than the look-back isn't lent" {
   expect fill([collection(1, "Ash", 4), late], Rules { look_back_days: 1 })[1].test == :missing
 }
 
-test "a result is lent from a minute before, but not from the same time or from later" {
+test "another visit's result is lent from a minute before, but not from a later time" {
   gap = collection(2, "Ash", none)
   tested = collection(2, "Ash", 4)
-  offset = each(-1m, 0s, 1m, 3h)
-  other = Collection { ..tested, docket: Docket { ..tested.docket, at: gap.docket.at + offset } }
+  offset = each(-1m, 1m, 3h)
+  at = gap.docket.at + offset
+  other = Collection { ..tested, visit: at, docket: Docket { ..tested.docket, at } }
   expect (fill([other, gap], Rules {})[1].test is :borrowed(_, [0])) == (offset == -1m)
+}
+
+test "a result of the same time is shared, but only with its own farm" {
+  same_time = [collection(2, "Ash", 4), collection(2, "Ash", none), collection(2, "Birch", none)]
+  expect fill(same_time, Rules {}).map(it => it.quality()?.fat) == [4, 4, none]
 }

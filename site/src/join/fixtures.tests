@@ -35,6 +35,7 @@ pub fn collection(
   Collection {
     position: 0,
     docket: docket(24 * (day - 1) + 6, farm, "", liters: liters),
+    visit: hour(24 * (day - 1) + 6),
     sample: none,
     test: if fat is some(it) { :own(Quality { fat: it, protein }) } else { :missing },
   }

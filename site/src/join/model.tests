@@ -4,8 +4,15 @@ import ./drawn { Drawn }
 import ./records { Docket, Hold, Intake, Liters, Percent, Quality, Sample }
 import ./rules { Rules }
 
-// An accepted docket. Its result is borrowed if it has lenders, which go from oldest to newest.
-pub data Entry { docket: Docket, sample: Sample?, quality: Quality?, lenders: List<Docket> }
+// An accepted docket. Its result is borrowed if it has lenders. Those of its own visit are in the
+// order that they were pasted, and others go from oldest to newest.
+pub data Entry {
+  docket: Docket,
+  sample: Sample?,
+  quality: Quality?,
+  lenders: List<Docket>,
+  is_shared: Bool = false,
+}
 
 pub data Account {
   farm: Text,
@@ -52,7 +59,8 @@ pub fn model_of(drawn: Drawn, holds: [Hold] = []) -> Model {
       rules,
     )
   )
-  entries = measured.map(it => if it.quality is none { borrow(it, measured, rules) } else { it })
+  entries =
+    measured.map(it => if it.quality is none { borrow(it, measured, visits, rules) } else { it })
   Model {
     repeats,
     entries,
@@ -112,7 +120,18 @@ fn measure(
   entry
 }
 
-fn borrow(gap: Entry, measured: [Entry], rules: Rules) -> Entry {
+fn borrow(gap: Entry, measured: [Entry], visits: [List<Docket>], rules: Rules) -> Entry {
+  own = visits.first_where(it => it.has(gap.docket)) else panic("it was accepted")
+  shared = measured.filter(it => own.has(it.docket) and it.quality is not none)
+  if not shared.is_empty() and rules.method != :never_borrow {
+    return Entry {
+      ..gap,
+      quality: average(shared),
+      lenders: shared.map(it => it.docket),
+      is_shared: true,
+    }
+  }
+
   wanted = match rules.method {
     :average | :lowest => rules.result_count
     :latest => 1

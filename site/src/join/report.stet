@@ -58,13 +58,13 @@ pub type Report {
   }
   // A believable result is always used, and no other is.
   claim every it in @collections { uses_its_sample(it, @samples, @rules) }
-  // Borrowed results come only from the same farm's earlier, measured ones.
+  // Borrowed results come only from the same farm's measured ones, of that visit or earlier.
   claim every it in @collections {
     if it.test is :borrowed(_, lenders) {
       lenders.size > 0 and every at in lenders {
         at < @collections.size
           and @collections[at].docket.farm == it.docket.farm
-          and @collections[at].docket.at < it.docket.at
+          and (@collections[at].visit == it.visit or @collections[at].docket.at < it.docket.at)
           and @collections[at].test is :own(_)
       }
     }
@@ -103,7 +103,7 @@ pub fn join(pasted: [Docket], holds: [Hold], samples: [Sample], rules: Rules) ->
   screening = remove_duplicates(pasted)
   visits = find_visits(screening.dockets, rules)
   pairing = pair(screening.dockets, visits, holds, samples, rules)
-  accepted = accept(screening.dockets, samples, pairing.matches, rules)
+  accepted = accept(screening.dockets, visits, samples, pairing.matches, rules)
   collections = fill(accepted, rules)
   statements = draw_up(collections)
   Report {
@@ -117,4 +117,10 @@ pub fn join(pasted: [Docket], holds: [Hold], samples: [Sample], rules: Rules) ->
     collections,
     statements,
   }
+}
+
+// Whether its result was borrowed from its own visit.
+pub fn Report.is_shared(self, collection: Collection) -> Bool {
+  collection.test is :borrowed(_, lenders)
+    and lenders.all(at => @collections[at].is_same_visit(collection))
 }

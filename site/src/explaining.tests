@@ -1,0 +1,133 @@
+// Visits, from the pasted text to the figures and the words on each line of a statement.
+import ./coop { two_tanks }
+import ./join/leftovers { unmatched_samples }
+import ./join/records { Quality }
+import ./join/report { join }
+import ./join/rules { Method }
+import ./sheets { Sheets }
+
+const borrowing_methods = [Method.average, :latest, :lowest]
+
+fn joined(pasted: Sheets, rules: Rules = Rules {}) -> Report {
+  records = pasted.records()
+  join(records.dockets, records.holds, records.samples, rules)
+}
+
+fn figures(quality: Quality?) -> Text { quality.map(it => "{it.fat} {it.protein}") else "- -" }
+
+fn lines(report: Report) -> List<Text> {
+  report.collections.map(
+    it => "{wording.liters(it.docket.liters)} {figures(it.quality())} {source(it, report)}"
+  )
+}
+
+fn totals(report: Report) -> List<Text> {
+  report.statements.map(
+    it => "{it.farm} {it.month} {wording.liters(it.liters)} {figures(it.quality)}"
+  )
+}
+
+fn unmatched(report: Report) -> List<Text> {
+  unmatched_samples(report).map(it => leftover(it, report))
+}
+
+fn second_tank_at(clock: Str) -> Sheets {
+  two_tanks.with_text(:dockets, two_tanks.dockets.replace("06:10", clock))
+}
+
+const shared_lines: List<Text> = [
+  "1,000 4.00 3.40 Borrowed from the same visit",
+  "800 4.00 3.40 Tested",
+]
+
+const untested_lines: List<Text> = ["1,000 - - Untested", "800 - - Untested"]
+
+test "two tanks with one bottle both get its result" {
+  report = joined(second_tank_at(each("06:10", "06:45")))
+  expect lines(report) == shared_lines and unmatched(report).is_empty()
+  expect totals(report) == ["Ash 2027-03 1,800 4.00 3.40"]
+}
+
+test "nothing is shared if borrowing is off" {
+  expect lines(joined(two_tanks, rules: Rules { method: :never_borrow }))
+    == ["1,000 - - Untested", "800 4.00 3.40 Tested"]
+}
+
+test "of two tanks at the same time, the larger is the one that's tested" {
+  (large, small) = ("2027-03-01 06:00,N,Ash,1000,7", "2027-03-01 06:00,N,Ash,800,7")
+  report = joined(two_tanks.with_text(:dockets, each("{large}\n{small}", "{small}\n{large}")))
+  expect lines(report).sorted()
+    == ["1,000 4.00 3.40 Tested", "800 4.00 3.40 Borrowed from the same visit"]
+}
+
+test "two dockets that are further apart than the longest visit contest each other" {
+  (clock, longest_visit_minutes) = each(("06:46", 45), ("06:10", 9))
+  report = joined(second_tank_at(clock), rules: Rules { longest_visit_minutes })
+  expect lines(report) == untested_lines
+  expect unmatched(report) == ["Two dockets name it: Ash (1 Mar 06:00) and Ash (1 Mar {clock})."]
+}
+
+test "a visit isn't stretched by its later tanks, and a shared result isn't lent again" {
+  report = joined(two_tanks.with_text(:dockets, """
+    2027-03-01 06:00,N,Ash,1000,7
+    2027-03-01 06:40,N,Ash,800,
+    2027-03-01 07:20,N,Ash,700,
+    """))
+  expect lines(report)[1..]
+    == ["800 4.00 3.40 Borrowed from the same visit", "700 4.00 3.40 Borrowed from 1 Mar"]
+  expect report.collections[2].test is :borrowed(_, [0])
+}
+
+test "another farm's docket stops the sample if it's too close to the first tank" {
+  close = joined(two_tanks.with_more(:dockets, "2027-02-28 22:05,N,Birch,900,7"))
+  expect lines(close) == untested_lines + ["900 - - Untested"]
+  expect unmatched(close) == ["Two dockets name it: Birch (28 Feb 22:05) and Ash (1 Mar 06:00)."]
+
+  clear = joined(two_tanks.with_more(:dockets, "2027-02-28 22:00,N,Birch,900,7"))
+  expect lines(clear) == shared_lines + ["900 - - Untested"] and unmatched(clear).is_empty()
+}
+
+test "a docket that's set aside is no tank of the visit, so it contests the bottle" {
+  report = joined(two_tanks.with_more(:dockets, "2027-03-01 06:20,N,Ash,22000,7"))
+  expect lines(report) == untested_lines and totals(report) == ["Ash 2027-03 1,800 - -"]
+  expect unmatched(report) == ["Two dockets name it: Ash (1 Mar 06:10) and Ash (1 Mar 06:20)."]
+}
+
+// The last line of the samples is left open for a note.
+const three_tanks = Sheets {
+  dockets: """
+    2027-02-28 06:00,N,Ash,1000,6
+    2027-03-01 06:00,N,Ash,600,
+    2027-03-01 06:10,N,Ash,3000,7
+    2027-03-01 06:20,N,Ash,1000,8
+    """,
+  samples: """
+    2027-03-01 14:00,7,4.00,3.40,
+    2027-02-28 14:00,6,3.50,3.20,
+    2027-03-01 14:00,8,5.00,3.80,
+    """,
+}
+
+test "a tank takes its visit's average ahead of earlier results, under each way of borrowing" {
+  rules = Rules { method: each(borrowing_methods) }
+  report = joined(three_tanks, rules: rules)
+  expect lines(report)[1] == "600 4.25 3.50 Borrowed from the same visit"
+  expect totals(report)[1] == "Ash 2027-03 4,600 4.25 3.50"
+
+  sour = Sheets { ..three_tanks, samples: "{three_tanks.samples}Sour" }
+  expect lines(joined(sour, rules: rules))[1..] == [
+    "600 4.00 3.40 Borrowed from the same visit",
+    "3,000 4.00 3.40 Tested",
+    "1,000 4.00 3.40 Borrowed from the same visit",
+  ]
+}
+
+test "a visit runs over the month's end and two routes, and each docket keeps its own month" {
+  report = joined(Sheets {
+    dockets: "2027-03-31 23:50,N,Ash,1000,7\n2027-04-01 00:10,S,Ash,800,7",
+    samples: "2027-04-01 09:00,7,4.00,3.40,",
+  })
+
+  expect lines(report) == shared_lines
+  expect totals(report) == ["Ash 2027-03 1,000 4.00 3.40", "Ash 2027-04 800 4.00 3.40"]
+}
