@@ -29,7 +29,7 @@ pub fn source(collection: Collection, report: Report) -> Text {
     :borrowed(_, _) if report.is_shared(collection) => "Borrowed from the same visit"
     :borrowed(_, lenders) => {
       days = lenders.map(at => wording.day(time.date(report.collections[at].docket.at)))
-      "Borrowed from {days.join(", ")}"
+      "Borrowed from {Set.of(days).keys().join(", ")}"
     }
     :missing => "Untested"
   }
@@ -59,23 +59,27 @@ pub fn visit(docket: Docket) -> Text { "{docket.farm} ({wording.when(docket.at)}
 
 pub fn borrowing(rules: Rules) -> Text {
   days = rules.look_back_days.with_noun("day", "days")
-  results = if rules.result_count == 1 {
-    "latest result"
+  visits = if rules.result_count == 1 or rules.method == :latest {
+    "latest tested visit"
   } else {
-    "latest {rules.result_count} results"
+    "latest {rules.result_count} tested visits"
   }
 
-  match rules.method {
-    :average => "A missing test takes the average, by volume, of the farm's {results} in the {days} before it."
-    :latest => "A missing test takes the farm's latest result in the {days} before it."
-    :lowest => "A missing test takes the lowest fat and the lowest protein of the farm's {results} in the {days} before it."
-    :never_borrow => "A missing test isn't filled."
+  figure = match rules.method {
+    :average | :latest => "the average, by volume,"
+    :lowest => "the lowest fat and the lowest protein"
+    :never_borrow => return "A missing test isn't filled."
   }
+
+  "A missing test takes the average, by volume, of the results from the same visit. "
+    + "If there are none, it takes {figure} of the farm's {visits} in the {days} before it."
 }
 
 pub fn small_print(statement: Statement, rules: Rules) -> Text {
   untested = statement.collections.filter(it => it.test is :missing).sum(it => it.docket.liters)
-  text = "Fat and protein are weighted by liters. {borrowing(rules)}"
+  minutes = rules.longest_visit_minutes.with_noun("minute", "minutes")
+  text = "Fat and protein are weighted by liters. "
+    + "Collections within {minutes} of the first are one visit, and may share a bottle. {borrowing(rules)}"
   if untested == 0 { return text }
   "{text} The {wording.liters(untested)} untested liters are in the total, but not in the fat or the protein."
 }

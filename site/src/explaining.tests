@@ -131,3 +131,19 @@ test "a visit runs over the month's end and two routes, and each docket keeps it
   expect lines(report) == shared_lines
   expect totals(report) == ["Ash 2027-03 1,000 4.00 3.40", "Ash 2027-04 800 4.00 3.40"]
 }
+
+test "recent results are counted by the visit, and each day is named once" {
+  (method, result_count, line) = each(
+    (Method.latest, 3, "2,000 4.25 3.50 Borrowed from 1 Mar"),
+    (Method.average, 2, "2,000 4.10 3.44 Borrowed from 28 Feb, 1 Mar"),
+    (Method.lowest, 1, "2,000 4.00 3.40 Borrowed from 1 Mar"),
+  )
+  pasted = three_tanks.with_more(:dockets, "2027-03-02 06:00,N,Ash,2000,")
+  expect lines(joined(pasted, rules: Rules { method, result_count }))[4] == line
+}
+
+test "a visit only lends those of its results that are within the look-back" {
+  pasted = three_tanks.with_more(:dockets, "2027-03-02 06:15,N,Ash,2000,")
+  expect lines(joined(pasted, rules: Rules { look_back_days: 1 }))[4]
+    == "2,000 5.00 3.80 Borrowed from 1 Mar"
+}

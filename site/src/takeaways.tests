@@ -36,7 +36,9 @@ pub fn mark(entry: Entry) -> Text {
   if entry.quality is none { return "Untested" }
   if entry.lenders.is_empty() { return "Tested" }
   if entry.is_shared { return "Borrowed from the same visit" }
-  "Borrowed from {entry.lenders.map(it => day(it.at)).join(", ")}"
+  var days = entry.lenders.map(it => day(it.at))
+  days.dedup()
+  "Borrowed from {days.join(", ")}"
 }
 
 fn figures(quality: Quality?) -> Text { quality.map(it => "{it.fat} | {it.protein}") else " | " }

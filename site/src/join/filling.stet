@@ -34,7 +34,8 @@ pub spec fn is_lender(lender: Collection, borrower: Collection, rules: Rules) ->
     and 0 < age <= rules.look_back_days * 24h.micros()
 }
 
-// Whether `chosen` has the most recent lenders, each once, and as many as are wanted and there are.
+// Whether `chosen` has each lender of the most recent visits once, from as many visits as are
+// wanted and there are.
 pub spec fn are_latest(
   chosen: [Size],
   borrower: Collection,
@@ -42,16 +43,21 @@ pub spec fn are_latest(
   rules: Rules,
 ) -> Bool {
   wanted = if rules.method == :latest { 1 } else { rules.result_count }
-  chosen.size <= wanted
-    and (every at in chosen { at < all.size and is_lender(all[at], borrower, rules) })
+  (every at in chosen { at < all.size and is_lender(all[at], borrower, rules) })
+    and visit_count(chosen, all) <= wanted
     and (every j in 0..chosen.size {
       every i in 0..j { chosen[i] != chosen[j] }
     })
     and every other, passed_over in all {
       if is_lender(passed_over, borrower, rules) and not chosen.has(other) {
-        chosen.size == wanted and every at in chosen { passed_over.docket.at <= all[at].docket.at }
+        visit_count(chosen, all) == wanted
+          and every at in chosen { passed_over.visit < all[at].visit }
       }
     }
+}
+
+spec fn visit_count(chosen: [Size], all: [Collection]) -> Int {
+  Set.of(chosen.map(at => all[at].visit)).size
 }
 
 spec fn is_lowest(lowest: Content, portions: [Portion], content: fn(Quality) -> Content) -> Bool {
@@ -202,7 +208,9 @@ fn recent_lenders(
 
   var lenders = same_farm.filter(at => may_lend(all[at], borrower, rules))
   lenders.sort_by(at => all[at].docket.at)
-  lenders.last_items(if rules.method == :latest { 1 } else { rules.result_count }).list()
+  visits = Set.of(lenders.map(at => all[at].visit)).keys().sorted()
+  latest = visits.last_items(if rules.method == :latest { 1 } else { rules.result_count })
+  lenders.filter(at => latest.has(all[at].visit))
 }
 
 // Only a farm's own measured results are lent, so a borrowed one is never borrowed again.

@@ -138,11 +138,15 @@ fn borrow(gap: Entry, measured: [Entry], visits: [List<Docket>], rules: Rules) -
     :never_borrow => 0
   }
 
-  var recent = List<Entry>()
-  for other in measured.sorted_by(it => it.docket.at).reversed() {
-    is_recent = gap.docket.at - 24h * rules.look_back_days <= other.docket.at < gap.docket.at
-    if other.docket.farm != gap.docket.farm or other.quality is none or not is_recent { continue }
-    if recent.size < wanted { recent.insert(0, other) }
+  var recent = List<Entry>(), counted = 0
+  for visit in visits.reversed() {
+    if visit[0].farm != gap.docket.farm or visit[0].at >= own[0].at { continue }
+    results = visit
+      .filter(it => it.at >= gap.docket.at - 24h * rules.look_back_days)
+      .flat_map(docket => measured.filter(it => it.docket == docket and it.quality is not none))
+    if results.is_empty() or counted == wanted { continue }
+    recent = results + recent
+    counted += 1
   }
 
   quality = if rules.method == :lowest { lowest(recent) } else { average(recent) }

@@ -69,6 +69,7 @@ test "busy days have every kind of result, so that the comparison means somethin
   models = List.filled_by(20, seed => model_of(busy_days(u32(seed), settings)))
   entries = models.flat_map(it => it.entries)
   expect entries.count(it => it.lenders.size == 3) >= 10
+  expect entries.any(it => not it.is_shared and it.lenders.size > 3)
   expect entries.count(it => it.is_shared) >= 10
   expect entries.any(it => it.is_shared and it.lenders.size > 1)
   expect entries.count(it => it.quality is none) >= 10

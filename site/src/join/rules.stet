@@ -36,6 +36,7 @@ pub data Rules {
   protein: Limits = Limits { low: 25, high: 50 },
   method: Method = :average,
   look_back_days: LookBackDays = 7,
+  // How many visits' results may be borrowed.
   result_count: ResultCount = 3,
   tolerance: Tenths = 5,
   // A route that runs through midnight needs its day to begin at some other hour.

@@ -52,7 +52,7 @@ view FillRules() {
     />
     <Dial
       label="Use at most"
-      shown={@rules.result_count.with_noun("result", "results")}
+      shown={@rules.result_count.with_noun("visit", "visits")}
       setting={@rules.result_count}
       low={1}
       high={10}

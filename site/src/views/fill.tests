@@ -51,13 +51,17 @@ test "the stage puts the rule that's in use into words" {
   tab = open_stage(:fill)
   tab.type("Look back", "5")
   tab.type("Use at most", "2")
+  sharing = "A missing test takes the average, by volume, of the results from the same visit. If there are none,"
+  expect tab.is_visible("2 visits")
   expect tab.is_visible(
-    "A missing test takes the average, by volume, of the farm's latest 2 results in the 5 days before it."
+    "{sharing} it takes the average, by volume, of the farm's latest 2 tested visits in the 5 days before it."
   )
   tab.type("Borrow", "Recent lowest")
   expect tab.is_visible(
-    "A missing test takes the lowest fat and the lowest protein of the farm's latest 2 results in the 5 days before it."
+    "{sharing} it takes the lowest fat and the lowest protein of the farm's latest 2 tested visits in the 5 days before it."
   )
   tab.type("Borrow", "Latest result")
-  expect tab.is_visible("A missing test takes the farm's latest result in the 5 days before it.")
+  expect tab.is_visible(
+    "{sharing} it takes the average, by volume, of the farm's latest tested visit in the 5 days before it."
+  )
 }

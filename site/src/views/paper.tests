@@ -91,3 +91,15 @@ test "the first and the last dates that can be pasted reach a statement" {
   for stage in Stage.all { go_to(tab, stage) }
   expect rows(tab, ".farms") == ["Ash | 1,000 | 4.20 | 3.40 | 1 | 1 | 0"]
 }
+
+test "a statement marks a shared result, and its small print explains visits" {
+  tab = open_stage(:statements, pasted: coop.two_tanks)
+  expect rows(tab, ".farms") == ["Ash | 1,800 | 4.00 | 3.40 | 1 | 1 | 0"]
+  tab.click("Ash")
+  expect tab.has_text(css(".paper tr.borrowed"), "Borrowed from the same visit")
+  expect tab.has_text(
+    css(".small-print"),
+    "Collections within 45 minutes of the first are one visit",
+  )
+  expect tab.has_text(css(".small-print"), "of the results from the same visit")
+}
