@@ -11,6 +11,7 @@ import ./wording
 // Why a collection has no result of its own.
 pub fn gap(collection: Collection, report: Report) -> Text {
   if collection.docket.bottle.is_empty() { return "No bottle" }
+  if report.shares_bottle(collection) { return "Same bottle as another tank" }
   matched = collection.sample else return "No sample matched"
   match report.samples[matched].quality {
     some(found) => "Result out of range (fat {found.fat}, protein {found.protein})"

@@ -147,3 +147,17 @@ test "a visit only lends those of its results that are within the look-back" {
   expect lines(joined(pasted, rules: Rules { look_back_days: 1 }))[4]
     == "2,000 5.00 3.80 Borrowed from 1 Mar"
 }
+
+test "a tank only shares a bottle that it named before the test, and in the same visit" {
+  (first, tested, reason) = each(
+    ("2027-03-01 06:00", "14:00", "Same bottle as another tank"),
+    ("2027-03-01 06:00", "06:05", "No sample matched"),
+    ("2027-02-28 06:00", "14:00", "No sample matched"),
+  )
+  report = joined(Sheets {
+    dockets: "{first},N,Ash,1000,7\n2027-03-01 06:10,N,Ash,800,7",
+    samples: "2027-03-01 {tested},7,4.00,3.40,",
+  })
+
+  expect report.collections.filter(it => it.sample is none).map(it => gap(it, report)) == [reason]
+}

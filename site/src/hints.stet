@@ -9,6 +9,7 @@ pub fn likely_docket(sample: Sample, report: Report) -> Docket? {
     it.sample is none
       and 0s <= sample.tested - it.docket.at <= report.rules.window()
       and is_one_slip_apart(it.docket.bottle, sample.bottle)
+      and not report.shares_bottle(it)
   }) else return none
 
   only.docket

@@ -15,3 +15,10 @@ test "a docket is only suggested if it's the one that fits" {
   expect guess([docket(54, "Ash", "417")], others: [sample(59, "417")]) is none
   expect guess([docket(54, "Ash", "417"), docket(55, "Birch", "472")]) is none
 }
+
+test "a tank whose sample went to another isn't suggested, and doesn't hide the docket that fits" {
+  (tanks, others) =
+    ([docket(54, "Ash", "417"), docket(54, "Ash", "417", liters: 800)].list(), [sample(59, "417")])
+  expect guess(tanks, others: others) is none
+  expect guess(tanks + [docket(55, "Birch", "472")], others: others) == "Birch"
+}

@@ -59,7 +59,8 @@ pub fn lanes(report: Report, unmatched: [Leftover], axis: Axis) -> List<Lane> {
 fn Lane.add_filling(edit self, position: Size, report: Report, axis: Axis) {
   docket = report.dockets[position]
   (from, window_end) = (axis.place(docket.at), axis.place(docket.at + report.rules.window()))
-  tested = report.pairing.matches[position].map(s => axis.place(report.samples[s].tested))
+  sample = report.pairing.matches[position] else report.shared_bottles.get(position)
+  tested = sample.map(s => axis.place(report.samples[s].tested))
   if from < 100.0 and window_end > 0.0 { @waits.push(Wait { from, window_end, tested }) }
   if not is_shown(from) { return }
 

@@ -114,3 +114,20 @@ fn own_test(sample: Size?, samples: [Sample], rules: Rules) -> Test {
     :missing
   }
 }
+
+// For each tank whose bottle's sample went to another tank of its visit, its docket's position and
+// that sample. A test that was made before the tank named the bottle isn't of its milk.
+pub fn shared_bottles(collections: [Collection], samples: [Sample]) -> Map<Size, Size> {
+  waiting = collections.filter(it => it.sample is none).group_by(it => copy it.docket.bottle)
+  var shared = Map<Size, Size>()
+  for matched in collections {
+    s = matched.sample else continue
+    for tank in waiting.get(matched.docket.bottle) else continue {
+      if tank.is_same_visit(matched) and tank.docket.at <= samples[s].tested {
+        shared[tank.position] = s
+      }
+    }
+  }
+
+  shared
+}

@@ -102,7 +102,8 @@ pub fn Drawn.rules(self) -> Rules {
 }
 
 // Records that are drawn one by one seldom have a farm with several results to lend. Here most
-// visits are tested at once, and some are entered twice.
+// visits are tested at once, some are entered twice, and some have a second tank in the same
+// bottle.
 pub fn busy_days(seed: u32, settings: Settings) -> Drawn {
   var rng = random.new(seed)
   var drawn = Drawn { visits: [], tests: [], loads: [], settings }
@@ -112,6 +113,14 @@ pub fn busy_days(seed: u32, settings: Settings) -> Drawn {
     visit = Visit { when, route, farm: rng.chance(0.7), bottle, size }
     drawn.visits.push(visit)
     if rng.chance(0.1) { drawn.visits.push(Visit { ..visit, route: rng.chance(0.5) }) }
+    if rng.chance(0.2) {
+      drawn.visits.push(Visit {
+        ..visit,
+        when: When { ..when, nudge: rng.below(3) },
+        size: rng.below(3),
+      })
+    }
+
     if rng.chance(0.4) { drawn.loads.push(Load { when, route, size: rng.below(5) }) }
     if rng.chance(0.9) {
       (fat, protein) = (usual_choice(edit rng), usual_choice(edit rng))

@@ -12,6 +12,7 @@ pub data Entry {
   quality: Quality?,
   lenders: List<Docket>,
   is_shared: Bool = false,
+  shares_bottle: Bool = false,
 }
 
 pub data Account {
@@ -59,8 +60,9 @@ pub fn model_of(drawn: Drawn, holds: [Hold] = []) -> Model {
       rules,
     )
   )
-  entries =
-    measured.map(it => if it.quality is none { borrow(it, measured, visits, rules) } else { it })
+  entries = measured
+    .map(it => Entry { ..it, shares_bottle: shares_bottle(it, measured, visits) })
+    .map(it => if it.quality is none { borrow(it, measured, visits, rules) } else { it })
   Model {
     repeats,
     entries,
@@ -118,6 +120,15 @@ fn measure(
   }
 
   entry
+}
+
+fn shares_bottle(tank: Entry, measured: [Entry], visits: [List<Docket>]) -> Bool {
+  tank.sample is none and measured.any(other => {
+    other.sample is some(test)
+      and test.bottle == tank.docket.bottle
+      and test.tested >= tank.docket.at
+      and visits.any(it => it.has(tank.docket) and it.has(other.docket))
+  })
 }
 
 fn borrow(gap: Entry, measured: [Entry], visits: [List<Docket>], rules: Rules) -> Entry {

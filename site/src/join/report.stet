@@ -1,5 +1,5 @@
 // Runs the stages in order. The brief's rules are claimed here, of what comes out at the end.
-import ./collections { Collection, accept, uses_its_sample }
+import ./collections { Collection, accept, shared_bottles, uses_its_sample }
 import ./filling { fill, is_settled }
 import ./pairing { Pairing, pair }
 import ./records { Docket, Hold, Liters, Sample }
@@ -18,6 +18,8 @@ pub type Report {
   pub readonly samples: List<Sample>,
   pub readonly pairing: Pairing,
   pub readonly collections: List<Collection>,
+  // The sample that went to another tank, by the position of each docket that shared its bottle.
+  pub readonly shared_bottles: Map<Size, Size>,
   pub readonly statements: List<Statement>,
 }
   // A sample matches at most one collection...
@@ -115,6 +117,7 @@ pub fn join(pasted: [Docket], holds: [Hold], samples: [Sample], rules: Rules) ->
     samples,
     pairing,
     collections,
+    shared_bottles: shared_bottles(collections, samples),
     statements,
   }
 }
@@ -123,4 +126,9 @@ pub fn join(pasted: [Docket], holds: [Hold], samples: [Sample], rules: Rules) ->
 pub fn Report.is_shared(self, collection: Collection) -> Bool {
   collection.test is :borrowed(_, lenders)
     and lenders.all(at => @collections[at].is_same_visit(collection))
+}
+
+// Whether its bottle's sample went to another tank of its visit.
+pub fn Report.shares_bottle(self, collection: Collection) -> Bool {
+  @shared_bottles.has(collection.position)
 }

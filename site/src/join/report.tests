@@ -14,6 +14,7 @@ fn entry_for(collection: Collection, report: Report) -> Entry {
       :own(_) | :missing => []
     },
     is_shared: report.is_shared(collection),
+    shares_bottle: report.shares_bottle(collection),
   }
 }
 
@@ -70,7 +71,7 @@ test "busy days have every kind of result, so that the comparison means somethin
   entries = models.flat_map(it => it.entries)
   expect entries.count(it => it.lenders.size == 3) >= 10
   expect entries.any(it => not it.is_shared and it.lenders.size > 3)
-  expect entries.count(it => it.is_shared) >= 10
+  expect entries.count(it => it.is_shared) >= 10 and entries.count(it => it.shares_bottle) >= 10
   expect entries.any(it => it.is_shared and it.lenders.size > 1)
   expect entries.count(it => it.quality is none) >= 10
   expect models.all(it => not it.unmatched.is_empty())

@@ -43,3 +43,10 @@ test "a bottle can be found, and a mark opens its own line" {
   tab.type("Find a bottle", "99")
   expect tab.is_visible("No such bottle was used this month.")
 }
+
+test "a tank is only drawn as lacking a sample if its bottle's didn't go to another tank" {
+  tab = open_stage(:pair, pasted: coop.two_tanks)
+  expect tab.count(css(".track .filled")) == 2 and tab.count(css(".track .never_tested")) == 0
+  tab.type("Tested within", "7")
+  expect tab.count(css(".track .filled")) == 0 and tab.count(css(".track .never_tested")) == 2
+}

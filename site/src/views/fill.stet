@@ -86,8 +86,13 @@ data Row {
 Row is fields.Fields
 
 view MissingTests() {
-  live rows = navigation.statements
-    .flat_map(statement => statement.collections.filter(it => it.test is not :own(_)))
+  live gaps = navigation.statements.flat_map(
+    statement => statement.collections.filter(it => it.test is not :own(_))
+  )
+
+  // A second tank that shares both a bottle and a result would only hide the real gaps.
+  live rows = @gaps
+    .filter(it => not (desk.report.shares_bottle(it) and desk.report.is_shared(it)))
     .map(it => Row {
       line: it.docket.line,
       at: it.docket.at,
@@ -99,6 +104,7 @@ view MissingTests() {
       source: explaining.source(it, desk.report),
     })
 
+  live left_out = @gaps.size - @rows.size
   live columns = [
     column("at", "Collected"),
     column("farm", "Farm"),
@@ -112,8 +118,16 @@ view MissingTests() {
 
   <section class="panel card missing-tests">
     <h3>"Missing tests"</h3>
+    if @left_out > 0 {
+      tanks = @left_out.with_noun("tank that shares", "tanks that share")
+      <p class="muted left-out">
+        "Left out: {tanks} a bottle and a result with another tank of the same visit."
+      </p>
+    }
     if @rows.is_empty() {
-      <p class="all-clear">"Every collection this month has its own result."</p>
+      <p class="all-clear">
+        "Every {if @left_out > 0 { "other " } else { "" }}collection this month has its own result."
+      </p>
     } else {
       <Listing table={@table} label="Missing tests">
         view cell(row, field) {

@@ -65,3 +65,31 @@ test "the stage puts the rule that's in use into words" {
     "{sharing} it takes the average, by volume, of the farm's latest tested visit in the 5 days before it."
   )
 }
+
+test "a tank that shares a bottle and a result is left out and counted, unless borrowing is off" {
+  tab = open_stage(:fill, pasted: coop.two_tanks)
+  expect tab.texts(css(".missing-tests p")) == [
+    "Left out: 1 tank that shares a bottle and a result with another tank of the same visit.",
+    "Every other collection this month has its own result.",
+  ]
+  tab.type("Borrow", "Don't borrow")
+  expect missing(tab)
+    == ["1 Mar 06:00 | Ash | 1,000 | Same bottle as another tank |  |  | Untested"]
+  expect tab.count(css(".left-out")) == 0
+}
+
+test "a tank with no bottle, or whose shared bottle was spoiled, is still a missing test" {
+  pasted = coop.two_tanks
+    .with_more(
+      :dockets,
+      "2027-03-01 06:20,N,Ash,700,\n2027-03-02 06:00,N,Ash,600,8\n2027-03-02 06:10,N,Ash,500,8",
+    )
+    .with_more(:samples, "2027-03-02 14:00,8,,,Sour")
+  tab = open_stage(:fill, pasted: pasted)
+  expect missing(tab) == [
+    "1 Mar 06:20 | Ash | 700 | No bottle | 4.00 | 3.40 | Borrowed from the same visit",
+    "2 Mar 06:00 | Ash | 600 | Same bottle as another tank | 4.00 | 3.40 | Borrowed from 1 Mar",
+    "2 Mar 06:10 | Ash | 500 | Sample spoiled or unreadable | 4.00 | 3.40 | Borrowed from 1 Mar",
+  ]
+  expect tab.has_text(css(".left-out"), "Left out: 1 tank that")
+}

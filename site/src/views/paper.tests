@@ -96,7 +96,10 @@ test "a statement marks a shared result, and its small print explains visits" {
   tab = open_stage(:statements, pasted: coop.two_tanks)
   expect rows(tab, ".farms") == ["Ash | 1,800 | 4.00 | 3.40 | 1 | 1 | 0"]
   tab.click("Ash")
-  expect tab.has_text(css(".paper tr.borrowed"), "Borrowed from the same visit")
+  expect rows(tab, ".paper") == [
+    "1 Mar 06:00 | 7 | 1,000 | 4.00% | 3.40% | Borrowed from the same visit · Same bottle as another tank",
+    "1 Mar 06:10 | 7 | 800 | 4.00% | 3.40% | Tested",
+  ]
   expect tab.has_text(
     css(".small-print"),
     "Collections within 45 minutes of the first are one visit",
