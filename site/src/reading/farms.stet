@@ -6,8 +6,17 @@ import ./cells { without_zeros }
 // A farm as one docket gives it. Either part may be blank.
 pub data Mention { name: Text, number: Text }
 
-// `farm` is the heading of its statement. `doubt` says why it may be the wrong one.
-pub data Finding { farm: Text, doubt: Text? = none }
+// `farm` is the heading of its statement. `doubt` says why it may be the wrong one. `number` is the
+// docket's, if it gives a real one.
+pub data Finding { farm: Text, doubt: Text? = none, number: Text? = none }
+
+// What a farm is known by from one paste to the next, since its heading may be spelled another way.
+// These are saved.
+pub type FarmKey = Text
+
+pub fn farm_key(heading: Str, number: Str?) -> FarmKey {
+  if number is some(known) { "number {number_key(known)}" } else { "name {name_key(heading)}" }
+}
 
 data Numbered { heading: Text, name_key: Text }
 
@@ -25,6 +34,7 @@ pub fn identify(mentions: [Mention]) -> Map<Mention, Finding> {
       Finding {
         farm: farm.heading,
         doubt: if agrees { none } else { "Gives the name {mention.name}" },
+        number: mention.number,
       }
     } else {
       apart = Finding { farm: others.get_or_insert((number, name), mention.heading()) }

@@ -7,7 +7,7 @@ import ./cells {
   without_zeros,
 }
 import ./columns { Field, Sheet }
-import ./farms { Finding, Mention, identify }
+import ./farms { FarmKey, Finding, Mention, farm_key, identify }
 import ./rows { Row, has_no_record, rows_of }
 
 pub data Problem { sheet: Sheet, line: Int, message: Text }
@@ -22,11 +22,21 @@ pub data Records {
   intakes: List<Intake> = [],
   problems: List<Problem> = [],
   doubts: List<Doubt> = [],
+  // The numbered farms' numbers, by their headings.
+  farm_numbers: Map<Text, Text> = Map(),
   ignored: Set<(Sheet, Text)> = Set(),
 }
 
 pub fn Records.ignored_columns(self, sheet: Sheet) -> List<Text> {
   @ignored.keys().filter(it => it.0 == sheet).map(it => copy it.1)
+}
+
+// Each farm's key, by its heading.
+pub fn Records.farm_keys(self) -> Map<Text, FarmKey> {
+  Map.of(
+    Set.of(@dockets.map(it => copy it.farm)).keys(),
+    farm => (copy farm, farm_key(farm, @farm_numbers.get(farm))),
+  )
 }
 
 type Unreadable { message: Text }
@@ -215,8 +225,9 @@ fn Reader.name_farms(edit self) {
 
   findings = identify(@mentions.values())
   for at, written in @mentions {
-    Finding { farm, doubt } = findings.get(written) else panic("each mention has a finding")
+    Finding { farm, doubt, number } = findings.get(written) else panic("each mention has a finding")
     @records.dockets[at].farm = farm
+    if number is some(known) { @records.farm_numbers[farm] = known }
     if doubt is some(why) {
       @records.doubts.push(Doubt { docket: @records.dockets[at], why })
     }
