@@ -1,4 +1,4 @@
-// The page's state: the sheets and the rules, which are saved, and all that follows from them.
+// The page's state: the sheets, the rules and the tanks, which are saved, and all that follows.
 import storage
 import extra/undo
 import ./example
@@ -7,8 +7,9 @@ import ./join/report { join }
 import ./join/routes { compare }
 import ./join/rules { Rules }
 import ./sheets { Sheets }
+import ./tanks { Tanks, crowded_visits }
 
-data Work { sheets: Sheets, rules: Rules }
+data Work { sheets: Sheets, rules: Rules, tanks: Tanks }
 
 var history = undo.History<Work>.new(max_steps: 50)
 
@@ -18,26 +19,32 @@ var busy_control: Text? = none
 // Undo would erase what another tab has done, so that tab's change ends this one's history.
 live saved_sheets = storage.slot("dockets.sheets", Sheets {}, on.outside_change: forget_history())
 live saved_rules = storage.slot("dockets.rules", Rules {}, on.outside_change: forget_history())
+live saved_tanks = storage.slot("dockets.tanks", Tanks {}, on.outside_change: forget_history())
 
 // The example stands in until something has been saved.
 pub live sheets = @saved_sheets.found else example.sheets()
 pub live rules = @saved_rules.value
+pub live tanks = @saved_tanks.value
 
 pub live records = @sheets.records()
 pub live report = join(@records.dockets, @records.holds, @records.samples, @rules)
 pub live unmatched = unmatched_samples(@report)
 pub live runs = compare(@report.collections, @records.intakes, @rules)
+pub live farm_keys = @records.farm_keys()
+pub live crowded = crowded_visits(@report.collections, @farm_keys, @tanks)
 
 pub live can_undo = @history.can_undo()
 pub live can_redo = @history.can_redo()
 
 pub fn set_sheets(changed: Sheets, control: Str? = none) {
-  commit(Work { sheets: changed, rules: @rules }, control)
+  commit(Work { ..current(), sheets: changed }, control)
 }
 
 pub fn set_rules(changed: Rules, control: Str? = none) {
-  commit(Work { sheets: @sheets, rules: changed }, control)
+  commit(Work { ..current(), rules: changed }, control)
 }
+
+pub fn set_tanks(changed: Tanks) { commit(Work { ..current(), tanks: changed }, none) }
 
 // After this, the same control's next change is a new step.
 pub fn end_step() { @busy_control = none }
@@ -52,7 +59,7 @@ pub fn redo() {
   if @history.redo(edit work) { save(work) }
 }
 
-fn current() -> Work { Work { sheets: @sheets, rules: @rules } }
+fn current() -> Work { Work { sheets: @sheets, rules: @rules, tanks: @tanks } }
 
 fn commit(work: Work, control: Str?) {
   if work == current() { return }
@@ -65,6 +72,7 @@ fn save(work: Work) {
   end_step()
   if work.sheets != @sheets { @saved_sheets.set(work.sheets) }
   if work.rules != @rules { @saved_rules.set(work.rules) }
+  if work.tanks != @tanks { @saved_tanks.set(work.tanks) }
 }
 
 fn forget_history() {

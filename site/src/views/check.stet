@@ -8,6 +8,7 @@ import ../join/screening { verdict }
 import ../wording
 import ./correction { CorrectButton }
 import ./dials { Dial, RuleBar }
+import ./farm_tanks { CrowdedVisits, SeveralTanks }
 import ./parts { Listing, NothingYet, StageHead }
 
 data Row { line: Int, at: Moment, farm: Text, route: Text, liters: Liters, bottle: Text, why: Text }
@@ -55,6 +56,7 @@ pub view CheckStage() {
   </RuleBar>
   if desk.records.dockets.is_empty() {
     <NothingYet message="There are no dockets to check."/>
+    <SeveralTanks/>
     return
   }
   if not desk.records.doubts.is_empty() {
@@ -70,6 +72,8 @@ pub view CheckStage() {
       />
     </section>
   }
+  if not desk.crowded.is_empty() { <CrowdedVisits/> }
+  <SeveralTanks/>
   <section class="panel card set-aside">
     <h3>"Set aside"</h3>
     if @set_aside.is_empty() {
