@@ -71,6 +71,7 @@ html, body { background: var(--paper) }
 .strip [role=tab] {
   --point: 0.9rem;
   display: grid;
+  align-content: start;
   justify-content: start;
   justify-items: start;
   gap: 0.05rem;
@@ -106,11 +107,14 @@ html, body { background: var(--paper) }
 
 .strip-title { font-family: var(--font-heading); font-size: 1.15rem; font-weight: 700 }
 .strip-title i { margin-right: 0.4rem; font-weight: 400; opacity: 0.7 }
-.strip-note { font-size: 0.85rem; opacity: 0.75 }
+.strip-note { font-size: 0.85rem; text-align: start; text-wrap: balance; opacity: 0.75 }
 .strip-note.trouble { color: var(--destructive); font-weight: 600; opacity: 1 }
 .strip [aria-selected=true] .trouble { color: #ffd0c6 }
 
 .scroller { overflow-x: auto }
+
+/* On a phone a row is a card, where a visit's dockets need the whole width. */
+.crowded td:has(.visit-dockets) { flex-basis: 100%; order: 1 }
 
 .legend {
   display: flex;

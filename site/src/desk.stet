@@ -33,6 +33,11 @@ pub live runs = compare(@report.collections, @records.intakes, @rules)
 pub live farm_keys = @records.farm_keys()
 pub live crowded = crowded_visits(@report.collections, @farm_keys, @tanks)
 
+// A docket may be doubtful both for its farm and for its visit, and then counts once.
+pub live doubtful_count = Set.of(
+  @records.doubts.map(it => it.docket.line) + @crowded.flatten().map(it => it.docket.line)
+).size
+
 pub live can_undo = @history.can_undo()
 pub live can_redo = @history.can_redo()
 

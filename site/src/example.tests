@@ -2,6 +2,7 @@ import ./join/leftovers { unmatched_samples }
 import ./join/report { join }
 import ./join/routes { compare }
 import ./join/rules { Rules }
+import ./tanks { Tanks, crowded_visits }
 
 test "the example shows each thing that can go wrong" {
   (records, rules) = (sheets().records(), Rules {})
@@ -24,4 +25,31 @@ test "a real result isn't taken for a made-up one that has its time and its figu
     sheets().samples.lines()[2].split(',').list().map(it => Text(it)) else panic("that's a result")
   pasted = Sheets { samples: "{tested},77,{fat},{protein},\n" }
   expect found_in(pasted).is_empty() and removed_from(pasted, :samples) == pasted
+}
+
+// These figures are from before there were visits.
+test "the example has no doubts, and visits change none of its figures" {
+  records = sheets().records()
+  report = join(records.dockets, records.holds, records.samples, Rules {})
+  expect records.doubts.is_empty()
+  expect crowded_visits(report.collections, records.farm_keys(), Tanks {}).is_empty()
+
+  figures = report.statements.filter(it => it.month.month == 12).map(it => {
+    "{it.farm} {it.liters} {wording.percent(it.quality?.fat)} {wording.percent(it.quality?.protein)}"
+  })
+
+  expect figures == [
+    "Ashgrove 78910.00 4.19% 3.41%",
+    "Ballyroe 44558.00 4.39% 3.52%",
+    "Cloverhill 99665.00 4.04% 3.33%",
+    "Elm Bank 56436.00 4.30% 3.46%",
+    "Foxcover 29423.00 4.59% 3.59%",
+    "Glenview 65666.00 4.15% 3.37%",
+    "Islandmore 122401.00 3.95% 3.28%",
+    "Juniper Lane 51086.00 5.25% 3.87%",
+    "Kilbrack 86023.00 4.23% 3.44%",
+    "Longacre 61859.00 4.45% 3.54%",
+    "Dunmore 16610.00 5.57% 3.94%",
+    "High Meadow 19197.00 4.83% 3.71%",
+  ]
 }

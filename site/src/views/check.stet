@@ -35,7 +35,7 @@ pub view CheckStage() {
 
   <StageHead
     title="Check the dockets"
-    lead="A docket is accepted unless it repeats another, has too few liters to believe, or has more than a farm could give. A farm's accepted dockets are one visit if they're within the longest visit of the first."
+    lead="A docket is accepted unless it repeats another, has too few liters to believe, or has more than a farm could give. A visit starts with a farm's docket, and takes in any that follow within the longest visit."
   />
   <RuleBar
     usual={Rules { ..desk.rules, smallest_collection, largest_collection, longest_visit_minutes }}

@@ -104,4 +104,5 @@ test "the lists fit a phone" {
   tab.type(first_visit, "2")
   tab.resize(390, 800)
   expect not tab.overflows_horizontally(css("html"))
+  expect tab.bounding_box(css(".visit-dockets")).width > 280.0
 }

@@ -33,9 +33,10 @@ pub view StatementsStage() {
       </button>
     }
   </StageHead>
-  if not desk.records.doubts.is_empty() {
-    dockets = desk.records.doubts.size.with_noun("docket is", "dockets are")
-    <p class="alert warning">"{dockets} doubtful, and may be on the wrong statement. See Check."</p>
+  if desk.doubtful_count > 0 {
+    dockets = desk.doubtful_count.with_noun("docket is", "dockets are")
+    harm = possible_harm(not desk.records.doubts.is_empty(), not desk.crowded.is_empty())
+    <p class="alert warning">"{dockets} doubtful, and may be {harm}. See Check."</p>
   }
   if navigation.statements.is_empty() {
     <NothingYet message="There are no accepted collections to make statements from."/>
@@ -48,6 +49,12 @@ pub view StatementsStage() {
   if not @opened.is_empty() {
     <Papers statements={@opened} on.close={@open_farms = Set()}/>
   }
+}
+
+table possible_harm(doubts_farm: Bool, doubts_visit: Bool) -> Str {
+  _ | false => "on the wrong statement"
+  false | true => "paid twice"
+  true | true => "paid twice or on the wrong statement"
 }
 
 view Totals() {

@@ -46,7 +46,7 @@ fn summarize(stage: Stage) -> Summary {
       "accepted",
       records.dockets.size - report.collections.size,
       "set aside",
-    )
+    ).with_trouble(desk.doubtful_count, "doubtful")
     :pair => summary(
       report.samples.size - desk.unmatched.size,
       "matched",
@@ -74,4 +74,10 @@ fn summary(done: Int, done_word: Str, troubles: Int, trouble_word: Str) -> Summa
     trouble: if troubles == 0 { "" } else { "{troubles.with_commas()} {trouble_word}" },
     all_clear: "none {trouble_word}",
   }
+}
+
+fn Summary.with_trouble(self, troubles: Int, word: Str) -> Summary {
+  if troubles == 0 { return self }
+  more = "{troubles.with_commas()} {word}"
+  Summary { ..self, trouble: if @trouble.is_empty() { more } else { "{@trouble}, {more}" } }
 }
