@@ -196,3 +196,10 @@ html, body { background: var(--paper) }
   .dial { flex-basis: 100%; max-width: none }
   .example-notice { font-size: 0.85rem }
 }
+
+/* Or the page would be printed under the statements, and add blank sheets if it's the longer. */
+@media print {
+  .page:has(.papers[open]) :is(.masthead, .example-notice, .strip, .stage > :not(.papers)) {
+    display: none;
+  }
+}

@@ -1,5 +1,5 @@
 #!/usr/bin/env python3
-"""Prints the example month's statements to PDF, and checks that each starts a new sheet.
+"""Prints statements to PDF, and checks that each starts a new sheet, and every sheet is headed.
 
 A page test can turn on the print styles, but only a real print is split into sheets.
 """
@@ -17,6 +17,7 @@ import sys
 import tempfile
 import threading
 import time
+import zlib
 
 # In inches. Several statements would fit on the last, so there they can't be parted by luck.
 PAPERS = {"A4": (8.27, 11.69), "Letter": (8.5, 11), "a long roll": (8.5, 40)}
@@ -67,6 +68,11 @@ class Tab:
         while not self.evaluate(f"Boolean({code})"):
             time.sleep(0.1)
 
+    def reload(self):
+        self.evaluate("window.isOld = true")
+        self.call("Page.reload")
+        self.wait_for("!window.isOld")
+
 
 @contextlib.contextmanager
 def open_tab(address):
@@ -96,33 +102,122 @@ def headings_in(pdf):
     return [(title.decode(), int(sheet), float(height)) for title, sheet, height in entries]
 
 
+def sheets_in(pdf):
+    """The text of each sheet, without its spaces. This only reads a PDF as Chromium writes one."""
+    objects = dict(re.findall(rb"(\d+) 0 obj\n(.*?)\nendobj", pdf, re.DOTALL))
+
+    def stream(owner, key):
+        body = objects[re.search(rb"/%b (\d+) 0 R" % key, owner)[1]]
+        return zlib.decompressobj().decompress(body.split(b"stream\n", 1)[1]).decode()
+
+    @functools.cache
+    def letters_of(font):
+        table, letters = stream(objects[font], b"ToUnicode").split("endcodespacerange")[1], {}
+        for first, last, text in re.findall(r"<(\w+)> (?:<(\w+)> )?<(\w+)>", table):
+            for step in range(int(last or first, 16) - int(first, 16) + 1):
+                code = (int(text, 16) + step).to_bytes(len(text) // 2, "big")
+                letters[f"{int(first, 16) + step:0{len(first)}X}"] = code.decode("utf-16-be")
+        return letters
+
+    def text_of(sheet):
+        fonts, text = dict(re.findall(rb"/(F\d+) (\d+) 0 R", sheet)), ""
+        for font, glyphs in re.findall(r"/(F\d+) \S+ Tf|<(\w+)> Tj", stream(sheet, b"Contents")):
+            if font:
+                letters = letters_of(fonts[font.encode()])
+            for glyph in re.findall("." * len(next(iter(letters))), glyphs):
+                text += letters.get(glyph, "?")
+        return "".join(text.split())
+
+    return [text_of(body) for body in objects.values() if re.search(rb"/Type /Page\b", body)]
+
+
+def open_statements(tab, label="Open all to print"):
+    buttons = "[...document.querySelectorAll('button')]"
+    button = f"{buttons}.find(it => it.textContent == '{label}')"
+    tab.wait_for(button)
+    tab.evaluate(f"{button}.click()")
+    tab.wait_for("document.querySelector('.papers[open] .paper')")
+    tab.wait_for("document.getAnimations().every(it => it.playState != 'running')")
+    return tab.evaluate("[...document.querySelectorAll('.paper h2')].map(it => it.textContent)")
+
+
+def print_on(tab, paper):
+    width, height = PAPERS[paper]
+    printed = tab.call(
+        "Page.printToPDF",
+        paperWidth=width,
+        paperHeight=height,
+        generateTaggedPDF=True,
+        generateDocumentOutline=True,
+    )
+    return base64.b64decode(printed["data"])
+
+
+def check_example(tab):
+    farms = open_statements(tab)
+    assert len(farms) == 12, farms
+
+    for paper, (_, height) in PAPERS.items():
+        pdf = print_on(tab, paper)
+        titles, sheets, heights = zip(*headings_in(pdf))
+        assert sorted(titles) == sorted(farms), f"On {paper}, the headings are {titles}."
+        assert len(set(sheets)) == 12, f"On {paper}, two farms start on the same sheet."
+        assert len(sheets_in(pdf)) == 12, f"On {paper}, a farm with one tank needs two sheets."
+
+        # A height is in points from the foot of the sheet, and there are 72 to an inch.
+        assert min(heights) > (height - 1) * 72, f"On {paper}, a farm starts partway down."
+
+
+def check_one_farm(tab):
+    tab.reload()
+    assert open_statements(tab, "Ballyroe") == ["Ballyroe"]
+    sheets = sheets_in(print_on(tab, "A4"))
+    assert len(sheets) == 1, f"One short statement takes {len(sheets)} sheets."
+    assert "Ashgrove" not in sheets[0], "The page behind the statement is in the print."
+
+
+def check_long_statements(tab):
+    # Ash and Birch have two tanks every day. The others have every length up to that, so that some
+    # sheet has nothing but the end of the small print.
+    counts = {"Ash": 62, "Birch": 62} | {f"Farm{count}x": count for count in range(31, 62)}
+    counts["Willow"] = 124
+    dockets, samples = [], []
+    for farm, count in counts.items():
+        for index in range(count):
+            day, tank = f"2027-03-{index % 31 + 1:02}", index // 31
+            bottle = f"{list(counts).index(farm) + 1}"
+            dockets.append(f"{day} 06:{tank}0,N,{farm},{1000 + int(bottle)}.25,{bottle}")
+            samples += [f"{day} 14:00,{bottle},4.00,3.40,"] if tank == 0 else []
+
+    saved = json.dumps({"dockets": "\n".join(dockets), "samples": "\n".join(samples)})
+    tab.evaluate(f"localStorage.setItem('dockets.sheets', {json.dumps(saved)})")
+    tab.reload()
+    assert open_statements(tab) == list(counts)
+
+    for paper in ["A4", "Letter"]:
+        own_sheets = {farm: [] for farm in counts}
+        for number, text in enumerate(sheets_in(print_on(tab, paper)), 1):
+            named = [farm for farm in counts if farm in text]
+            assert len(named) == 1, f"On {paper}, sheet {number} names {named}."
+            assert "March2027" in text, f"On {paper}, sheet {number} doesn't name its month."
+            own_sheets[named[0]].append(text)
+
+        assert len(own_sheets["Ash"]) == 2 and len(own_sheets["Willow"]) > 2
+        for bottle, (farm, count) in enumerate(counts.items(), 1):
+            text = "".join(own_sheets[farm])
+            lines = text.count(f"1,{bottle:03}.254.00%")
+            assert lines == count, f"On {paper}, {farm}'s sheets have {lines} of its lines."
+            assert text.count("weightedbyliters") == 1, f"On {paper}, {farm} has no small print."
+
+
 def main():
     signal.signal(signal.SIGALRM, lambda *_: sys.exit("The statements didn't print in time."))
     signal.alarm(180)
 
     with open_tab(f"{serve_site()}/?stage=statements") as tab:
-        buttons = "[...document.querySelectorAll('button')]"
-        button = f"{buttons}.find(it => it.textContent == 'Open all to print')"
-        tab.wait_for(button)
-        tab.evaluate(f"{button}.click()")
-        tab.wait_for("document.querySelector('.papers[open] .paper')")
-        farms = tab.evaluate("[...document.querySelectorAll('.paper h2')].map(it => it.textContent)")
-        assert len(farms) == 12, farms
-
-        for paper, (width, height) in PAPERS.items():
-            printed = tab.call(
-                "Page.printToPDF",
-                paperWidth=width,
-                paperHeight=height,
-                generateTaggedPDF=True,
-                generateDocumentOutline=True,
-            )
-            titles, sheets, heights = zip(*headings_in(base64.b64decode(printed["data"])))
-            assert sorted(titles) == sorted(farms), f"On {paper}, the headings are {titles}."
-            assert len(set(sheets)) == 12, f"On {paper}, two farms start on the same sheet."
-
-            # A height is in points from the foot of the sheet, and there are 72 to an inch.
-            assert min(heights) > (height - 1) * 72, f"On {paper}, a farm starts partway down."
+        check_example(tab)
+        check_one_farm(tab)
+        check_long_statements(tab)
 
 
 if __name__ == "__main__":

@@ -57,7 +57,13 @@ th:last-child, td:last-child { padding-left: 1.5rem }
 @media print {
   .paper-tools { display: none }
   .paper + .paper { margin: 0; padding: 0; border: 0 }
-  .paper { gap: 0.5rem }
+
+  /* A table's header is repeated on each sheet, so every sheet names its farm and month. */
+  .paper { display: table; table-layout: fixed; width: 100% }
+  .paper > hgroup { display: table-header-group; break-inside: avoid }
+  .paper > :not(hgroup) { margin-top: 0.5rem }
+  .paper > hgroup p { padding-bottom: 0.25rem }
+
   table, small, .small-print { font-size: 8.5pt; line-height: 1.25 }
   th, td { padding-block: 1pt }
 }
