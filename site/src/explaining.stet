@@ -24,6 +24,7 @@ pub fn source(collection: Collection, report: Report) -> Text {
   // This is the mark on a printed statement, and in the file of collections.
   claim result.starts_with("Borrowed") == (collection.test is :borrowed(_, _))
   claim (result == "Tested") == (collection.test is :own(_))
+  claim if report.is_shared(collection) { result == "Borrowed from the same visit" }
 
   match collection.test {
     :own(_) => "Tested"

@@ -6,7 +6,7 @@ import ./blending { Portion, blend, is_average }
 import ./collections { Collection }
 import ./positions { positions_by_name }
 import ./records { Content, Quality }
-import ./rules { Method, Rules }
+import ./rules { Method, ResultCount, Rules }
 
 // Whose result is shared within a visit.
 pub spec fn is_sharer(lender: Collection, borrower: Collection) -> Bool {
@@ -57,7 +57,7 @@ pub spec fn are_latest(
 }
 
 spec fn visit_count(chosen: [Size], all: [Collection]) -> Int {
-  Set.of(chosen.map(at => all[at].visit)).size
+  SpecSet.of(chosen.map(at => all[at].visit)).size()
 }
 
 spec fn is_lowest(lowest: Content, portions: [Portion], content: fn(Quality) -> Content) -> Bool {
@@ -144,10 +144,12 @@ proof fn lenders_are_unchanged(
   prove every at, it in after {
     is_lender(it, collection, rules) == is_lender(before[at], collection, rules)
       and is_sharer(it, collection) == is_sharer(before[at], collection)
+      and it.visit == before[at].visit
   }
 
   if collection.test is :borrowed(_, lenders) {
     prove every at in lenders { after[at].portion() == before[at].portion() }
+    prove identical(lenders.map(at => after[at].visit), lenders.map(at => before[at].visit))
     prove identical(
       lenders.filter_map(at => after[at].portion()),
       lenders.filter_map(at => before[at].portion()),
@@ -208,9 +210,46 @@ fn recent_lenders(
 
   var lenders = same_farm.filter(at => may_lend(all[at], borrower, rules))
   lenders.sort_by(at => all[at].docket.at)
-  visits = Set.of(lenders.map(at => all[at].visit)).keys().sorted()
-  latest = visits.last_items(if rules.method == :latest { 1 } else { rules.result_count })
-  lenders.filter(at => latest.has(all[at].visit))
+  latest = latest_visits(
+    lenders.map(at => all[at].visit),
+    if rules.method == :latest { 1 } else { rules.result_count },
+  )
+  chosen = lenders.filter(at => latest.has(all[at].visit))
+  prove every other, it in all {
+    if is_lender(it, borrower, rules) {
+      lenders.has(other)
+        and lenders.map(at => all[at].visit).has(it.visit)
+        and chosen.has(other) == latest.has(it.visit)
+    }
+  }
+
+  prove every at in chosen { latest.has(all[at].visit) }
+  prove lenders.all_distinct(at => at)
+  prove chosen.all_distinct(at => at)
+  proof count_is_size(chosen.map(at => all[at].visit), latest)
+  chosen
+}
+
+// The `wanted` latest of the visits that started at `starts`, or all of them if there are fewer.
+fn latest_visits(starts: [Moment], wanted: ResultCount) -> List<Moment> {
+  claim result.size <= wanted and result.all_distinct(it => it)
+  claim every it in result { starts.has(it) }
+  claim every start in starts {
+    result.has(start) or (result.size == wanted and every it in result { start < it })
+  }
+
+  var visits = starts.sorted()
+  visits.dedup()
+  visits.last_items(wanted).list()
+}
+
+proof fn count_is_size(starts: [Moment], visits: [Moment]) {
+  require visits.all_distinct(it => it)
+  require (every it in starts { visits.has(it) }) and every it in visits { starts.has(it) }
+  claim SpecSet.of(starts).size() == visits.size
+
+  pigeonhole(visits, it => it, SpecSet.of(starts).keys())
+  pigeonhole(SpecSet.of(starts).keys(), it => it, visits)
 }
 
 // Only a farm's own measured results are lent, so a borrowed one is never borrowed again.

@@ -3,9 +3,9 @@ import ./collections { Collection, accept, shared_bottles, uses_its_sample }
 import ./filling { fill, is_settled }
 import ./pairing { Pairing, pair }
 import ./records { Docket, Hold, Liters, Sample }
-import ./rules { Rules }
+import ./rules { Rules, VisitMinutes }
 import ./screening { Duplicate, remove_duplicates, verdict }
-import ./statements { Statement, draw_up, has_one_each, is_complete }
+import ./statements { Statement, draw_up, has_one_each, is_complete, same_liters }
 import ./visits { find_visits }
 
 pub type Report {
@@ -71,6 +71,16 @@ pub type Report {
       }
     }
   }
+  // So a result never comes from further ahead than one visit can last.
+  claim every it in @collections {
+    if it.test is :borrowed(_, lenders) {
+      every at in lenders {
+        at < @collections.size
+          and @collections[at].docket.at.micros() - it.docket.at.micros()
+            <= @rules.longest_visit_minutes * 1m.micros()
+      }
+    }
+  }
   // Their figures are worked out from those lenders alone, and no gap is left that could be filled.
   claim every it in @collections { is_settled(it, @collections, @rules) }
   // No liter is lost in removing the duplicates.
@@ -86,6 +96,7 @@ pub type Report {
   claim has_one_each(@statements, @collections)
   claim every statement in @statements {
     is_complete(statement, @collections)
+      and statement.collections.size > 0
       and every it in statement.collections { it.docket.farm == statement.farm }
   }
   // The collections are the accepted dockets, each with the sample that pairing found for it.
@@ -100,6 +111,10 @@ pub fn join(pasted: [Docket], holds: [Hold], samples: [Sample], rules: Rules) ->
   claim result.duplicates == remove_duplicates(pasted).duplicates
   claim result.pairing
     == pair(result.dockets, find_visits(result.dockets, rules), holds, samples, rules)
+  claim every it in result.collections {
+    find_visits(result.dockets, rules).get(it.position) == some(some(it.visit))
+  }
+
   claim result.holds == holds and result.samples == samples and result.rules == rules
 
   screening = remove_duplicates(pasted)
@@ -120,6 +135,23 @@ pub fn join(pasted: [Docket], holds: [Hold], samples: [Sample], rules: Rules) ->
     shared_bottles: shared_bottles(collections, samples),
     statements,
   }
+}
+
+// The longest visit never changes a statement's liters. Nor can a farm's tanks, which `join` isn't
+// given.
+pub proof fn visits_change_no_liters(usual: Report, other: Report, minutes: VisitMinutes) {
+  require other.dockets == usual.dockets
+  require other.rules == Rules { ..usual.rules, longest_visit_minutes: minutes }
+  claim every statement in usual.statements {
+    any it in other.statements {
+      it.farm == statement.farm and it.month == statement.month and it.liters == statement.liters
+    }
+  }
+
+  prove usual.dockets.filter(it => verdict(it, usual.rules) == :accepted)
+    == other.dockets.filter(it => verdict(it, other.rules) == :accepted)
+
+  same_liters(usual.statements, usual.collections, other.statements, other.collections)
 }
 
 // Whether its result was borrowed from its own visit.

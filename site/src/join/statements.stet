@@ -79,6 +79,7 @@ pub spec fn has_one_each(statements: [Statement], collections: [Collection]) -> 
 pub fn draw_up(collections: [Collection]) -> List<Statement> {
   claim result.sum(it => it.liters) == collections.sum(it => it.docket.liters)
   claim every statement in result { is_complete(statement, collections) }
+  claim every statement in result { statement.collections.size > 0 }
   claim has_one_each(result, collections)
 
   // The groups are made by hand so that the invariants can follow each liter into one of them.
@@ -88,6 +89,7 @@ pub fn draw_up(collections: [Collection]) -> List<Statement> {
       identical(group, collections[..at].filter(it => goes_on(it, of.farm, of.month)))
     }
 
+    invariant every _, group in groups { group.size > 0 }
     invariant every done in collections[..at] { groups.has(heading(done)) }
     invariant groups.values().sum(total) == total(collections[..at])
 
@@ -98,3 +100,30 @@ pub fn draw_up(collections: [Collection]) -> List<Statement> {
 }
 
 spec fn total(collections: [Collection]) -> Int { collections.sum(it => it.docket.liters.units) }
+
+// A statement's liters depend on the dockets alone, whatever their samples and results.
+pub proof fn same_liters(
+  statements: [Statement],
+  collections: [Collection],
+  others: [Statement],
+  retested: [Collection],
+) {
+  require collections.map(it => it.docket) == retested.map(it => it.docket)
+  require every it in statements { is_complete(it, collections) and it.collections.size > 0 }
+  require has_one_each(others, retested) and every it in others { is_complete(it, retested) }
+  claim every statement in statements {
+    any it in others {
+      it.farm == statement.farm and it.month == statement.month and it.liters == statement.liters
+    }
+  } by {
+    same_total(collections, retested, statement.farm, statement.month)
+  }
+}
+
+proof fn same_total(a: [Collection], b: [Collection], farm: Str, month: YearMonth) {
+  require a.size == b.size and every at, it in a { it.docket == b[at].docket }
+  claim total(a.filter(it => goes_on(it, farm, month)))
+    == total(b.filter(it => goes_on(it, farm, month)))
+
+  if a.size > 0 { same_total(a[..a.size - 1], b[..b.size - 1], farm, month) }
+}

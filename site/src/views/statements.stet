@@ -52,9 +52,9 @@ pub view StatementsStage() {
 }
 
 table possible_harm(doubts_farm: Bool, doubts_visit: Bool) -> Str {
-  _ | false => "on the wrong statement"
-  false | true => "paid twice"
-  true | true => "paid twice or on the wrong statement"
+  _     | false => "on the wrong statement"
+  false | true  => "paid twice"
+  true  | true  => "paid twice or on the wrong statement"
 }
 
 view Totals() {
