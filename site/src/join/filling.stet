@@ -141,12 +141,6 @@ proof fn lenders_are_unchanged(
   require is_settled(collection, before, rules)
   claim is_settled(collection, after, rules)
 
-  prove every at, it in after {
-    is_lender(it, collection, rules) == is_lender(before[at], collection, rules)
-      and is_sharer(it, collection) == is_sharer(before[at], collection)
-      and it.visit == before[at].visit
-  }
-
   if collection.test is :borrowed(_, lenders) {
     prove every at in lenders { after[at].portion() == before[at].portion() }
     prove identical(lenders.map(at => after[at].visit), lenders.map(at => before[at].visit))

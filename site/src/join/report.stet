@@ -148,9 +148,6 @@ pub proof fn visits_change_no_liters(usual: Report, other: Report, minutes: Visi
     }
   }
 
-  prove usual.dockets.filter(it => verdict(it, usual.rules) == :accepted)
-    == other.dockets.filter(it => verdict(it, other.rules) == :accepted)
-
   same_liters(usual.statements, usual.collections, other.statements, other.collections)
 }
 

@@ -50,7 +50,6 @@ pub fn find_visits(dockets: [Docket], rules: Rules) -> List<Moment?> {
   var visits = List<Moment?>.filled(dockets.size, none)
   var latest_starts = Map<Text, Moment>()
   for done, at in in_order {
-    invariant visits.size == dockets.size
     invariant every i, it in dockets {
       (visits[i] is not none) == (in_order[..done].has(i) and verdict(it, rules) == :accepted)
     }
