@@ -131,32 +131,43 @@ which bottles a line holds, when a test was made and whether a note spoils it ar
 
 - No docket is lost, and one that's entered twice is kept once. The rest are accepted just if they
   have liters, and are neither under the smallest collection nor over the largest.
+- Each accepted docket is in one visit, and no other docket is in any. A visit starts with one of its
+  farm's collections and lasts no longer than the longest visit, and the farm's next starts after that.
 - A sample matches at most one collection. That collection named its bottle, was the last to fill it,
   and wasn't made after the sample was tested.
 - A collection never gets a sample if a line was found to hold its bottle after it and no later than
   the test, or at a time that won't read.
-- A docket is matched just when a sample belongs to it, by the window, the turnaround and those lines,
-  and with the earliest such sample.
+- A docket is matched just when a sample belongs to it, by its visit, the window, the turnaround and
+  those lines, and with the earliest such sample. Which tanks are said to share a bottle is only tested.
 - Every sample is either matched with an accepted collection or on the list of unmatched ones. The
   reason that's given is only tested.
 - A result that isn't marked as borrowed is the one in the collection's own sample, which is used just
   if it's in the believable ranges.
-- A borrowed result's fat and protein are worked out, by the chosen way of borrowing, from the same
-  farm's most recent measured results alone. Those are all earlier, and within the look-back. Unless
-  borrowing is off, a test is only left missing if there's no such result.
+- A borrowed result comes only from the same farm's measured results. If its own visit has any, it's
+  their average by liters. Otherwise it's worked out, by the chosen way of borrowing, from all that the
+  most recent visits have within the look-back, which are all earlier. With borrowing off, nothing is
+  borrowed or shared. With it on, a test is only left missing if there's no such result.
 - Each accepted collection is on exactly one statement, which is its own farm's for its own month.
   Statement liters add up exactly to the accepted collections.
+- Changing the longest visit changes no statement's liters. The join is never given the farms' tanks.
 - A statement's fat and protein are the averages, by liters, of its collections that have a result,
   to the nearest hundredth.
 - Every accepted collection and every load is in exactly one run, which is its route's for its day,
   and a load that's entered twice is there once. A run's totals, whether it agrees with the factory,
   and the lines that are listed as repeats are only tested.
 
+**Tanks** (site/src/tanks.stet)
+
+- A collection is in a doubtful visit just if that visit has more collections than its farm has tanks.
+  Setting one farm's tanks changes no other's. Which farm a saved number of tanks belongs to, and the
+  count of doubtful dockets, are only tested.
+
 **What the clerk takes away** (site/src/join/monthly.stet, exports.stet and explaining.stet)
 
 - The list of a month's statements has all of them, and a statement's lines are all of its
   collections. The figures under "Every liter accounted for" balance.
-- The words beside a result begin with "Borrowed" just if it's borrowed.
+- The words beside a result begin with "Borrowed" just if it's borrowed, and are "Borrowed from the same
+  visit" if it's shared. The days that they name are only tested.
 - The rows for the file of collections have each line's farm and liters, and that mark. Their other
   cells, writing them as CSV, and the other two files are only tested.
 
@@ -175,7 +186,9 @@ records are followed from end to end, and compared with a slow, plain model (sit
   the downloads, the runs and the statements in their print styles.
 
 The reasons and hints, corrections, clearing the example, saving, Undo and the drawings have fixed
-examples. test/print.py prints the example month to PDF, and checks that each farm starts a new sheet.
+examples. test/print.py prints statements of many lengths to PDF, and checks that each farm starts a new
+sheet, and that every sheet names its own farm and month. The browser repeats that heading, so try a
+long statement before you print from one that isn't Chromium.
 
 ## Where the brief was silent
 
