@@ -1,4 +1,4 @@
-import test_tabs { BrowserTab, css, open_tab }
+import test_tabs { BrowserTab, css, open_tab, wait }
 import ../coop { go_to, open_stage, rows, two_tanks }
 import ../sheets { Sheets }
 
@@ -105,4 +105,25 @@ test "the lists fit a phone" {
   tab.resize(390, 800)
   expect not tab.overflows_horizontally(css("html"))
   expect tab.bounding_box(css(".visit-dockets")).width > 280.0
+}
+
+test "in a long list, a farm can be found, and one choice settles all of its visits" {
+  set_time_limit(120s)
+  var dockets = ""
+  for day in 1..=31 {
+    for tank in ["00,N,Ash", "10,N,Ash", "20,N,Birch", "30,N,Birch"] {
+      dockets.add("2027-03-{day.zero_pad(2)} 06:{tank},900,\n")
+    }
+  }
+
+  tab = open_stage(:check, pasted: Sheets { dockets })
+  expect tab.texts(css(".strip-note"))[1] == "124 doubtful"
+  tab.type(css(".crowded input[type=search]"), "Birch")
+  wait(1s)
+  expect tab.count(css(".crowded select[aria-label^='Tanks at Ash']")) == 0
+  tab.type("Tanks at Birch on 2 Mar 06:20", "2")
+  expect tab.texts(css(".strip-note"))[1] == "62 doubtful" and doubtful(tab).is_empty()
+  tab.type(css(".crowded input[type=search]"), "")
+  wait(1s)
+  expect doubtful(tab)[0] == "Line 1: 900 L at 06:00, N, no bottle"
 }
