@@ -11,6 +11,14 @@ Chromium.
     stet test --scripts # also prints the statements to PDF, with Python 3.10 or later
     stet release        # writes the site to site/dist
 
+## A question for the owner
+
+**Can a test that has only a date be taken to come after that day's collections?** The page doesn't
+assume so, since a sample must never match a collection that was made after it was tested. If a bottle
+was filled on the date of its test, the sample is unmatched until the clerk types the test's time. So a
+laboratory that tests on the day of collection, or whose bottles go out again that day, still has to
+give times.
+
 ## Using it
 
 It opens on a made-up month, which gives way to what you paste. Lines that you've added to it stay, and
@@ -38,13 +46,31 @@ before it. Undo covers the sheets, the rules and the farms' tanks.
 - **Columns** can be in any order under a heading, and can have the usual other names. One that the
   page doesn't use is named under the box. A line that fills two columns of the same name, such as
   "Liters 1" and "Liters 2", is reported.
-- **Dockets and samples need a time of day,** which is read as the wall clock's, with no zone. It can
-  have a column of its own. If a sheet has several dates, a plain "Time" goes with the nearest.
+- **Dockets need a time of day, and lab results and the intake can have a date alone.** A time is read
+  as the wall clock's, with no zone. It can have a column of its own. If a sheet has several dates, a
+  plain "Time" goes with the nearest.
 - **Cells** are separated by tabs, semicolons or commas, and a record has to be on one line.
 - **Between commas, a number that has a comma needs quotes.** Without them the line has a cell too
   many, and is reported. But if it also stops short of its last column, `Ash,1,240` reads as 1 liter in
   bottle 240, which is set aside as too small.
 - **A mark before exactly three digits groups thousands,** so 12.500 is 12,500 liters.
+
+## Tests that have only a date
+
+1. **A lab line whose date has no time, or whose Time cell is blank, was tested at some time on that
+   date.** It can be mixed with lines that have times, and is spoiled, shared and borrowed from as they
+   are. `00:00` is a real time. A time that won't read, or a line with no date, is reported.
+   *Choices:* So is a line whose time has slipped into its Bottle column.
+   *Limits:* A time under a heading that the page ignores isn't seen, though Paste names that column.
+2. **It's only matched with a collection that it would be of at any time on that date.** If a docket
+   named its bottle on that date, after 00:00, the test may have come before or after it. So neither that
+   docket nor an earlier one gets the sample, even in one visit, and the reason asks for the test's time.
+   A docket's line of that date that's left out or won't read stops it too.
+   *Limits:* Such a sample isn't counted as either docket's first test, so a later one can be matched.
+3. **"Tested within" runs from the collection to the midnight that ends the test's date.**
+4. **Of a bottle's tests on one date, those with a time come first,** and then the rest, as pasted.
+5. **It's shown by its date alone,** on the page and in the download, and Pair draws it across its whole
+   day. Correct keeps the line without a time, unless one is typed.
 
 ## Visits and tanks
 
