@@ -44,7 +44,8 @@ pub fn leftover(unmatched: Leftover, report: Report) -> Text {
     :filled_later => "Every docket for this bottle is later than the test."
     :too_old(at) => {
       docket = report.dockets[at]
-      "Tested {wording.span(tested - docket.at)} after it was last filled, at {visit(docket)}."
+      lead = if tested is :at(_) { "Tested" } else { "The day of its test ended" }
+      "{lead} {wording.span(tested.end() - docket.at)} after it was last filled, at {visit(docket)}."
     }
     :contested(last, rival) =>
       "Two dockets name it: {visit(report.dockets[rival])} and {visit(report.dockets[last])}."
@@ -52,6 +53,7 @@ pub fn leftover(unmatched: Leftover, report: Report) -> Text {
       some(at) => "Line {hold.line} of the dockets ({wording.when(at)}) holds this bottle, but is left out or won't read."
       none => "Line {hold.line} of the dockets holds this bottle, and its time won't read. Correct it or delete it."
     }
+    :same_day(at) => "It was filled that day, at {visit(report.dockets[at])}, which may have been after the test. Add the test's time."
     :tested_again(at) => "The milk from {visit(report.dockets[at])} had already been tested."
     :docket_refused(at) => "Its docket, from {visit(report.dockets[at])}, was set aside."
   }

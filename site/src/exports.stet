@@ -66,7 +66,7 @@ fn collection_row(collection: Collection, report: Report) -> List<Text> {
 pub fn unmatched_file(unmatched: [Leftover], report: Report) -> Text {
   file("Tested,Bottle,Fat %,Protein %,Why", unmatched.map(leftover => {
     sample = report.samples[leftover.sample]
-    [wording.stamp(sample.tested), copy sample.bottle].list()
+    [wording.test_stamp(sample.tested), copy sample.bottle].list()
       + figures(sample.quality)
       + [explaining.leftover(leftover, report)]
   }))

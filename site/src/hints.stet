@@ -5,9 +5,11 @@ import ./join/report { Report }
 // The one collection in the sample's window that has no sample and nearly its number, if there's
 // just one.
 pub fn likely_docket(sample: Sample, report: Report) -> Docket? {
+  (earliest, end) = (sample.tested.earliest(), sample.tested.end())
   [only] = report.collections.filter(it => {
     it.sample is none
-      and 0s <= sample.tested - it.docket.at <= report.rules.window()
+      and it.docket.at <= earliest
+      and end - it.docket.at <= report.rules.window()
       and is_one_slip_apart(it.docket.bottle, sample.bottle)
       and not report.shares_bottle(it)
   }) else return none

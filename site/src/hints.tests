@@ -1,4 +1,4 @@
-import ./join/fixtures { docket, sample }
+import ./join/fixtures { dated, docket, sample }
 import ./join/report { join }
 import ./join/rules { Rules }
 
@@ -21,4 +21,10 @@ test "a tank whose sample went to another isn't suggested, and doesn't hide the 
     ([docket(54, "Ash", "417"), docket(54, "Ash", "417", liters: 800)].list(), [sample(59, "417")])
   expect guess(tanks, others: others) is none
   expect guess(tanks + [docket(55, "Birch", "472")], others: others) == "Birch"
+}
+
+test "a test with no time is only offered a docket that it could be matched with" {
+  hours = each(-1, 0, 24, 25)
+  report = join([docket(hours, "Ash", "417")], [], [], Rules {})
+  expect (likely_docket(dated(2, "471"), report) is not none) == (hours is 0 | 24)
 }

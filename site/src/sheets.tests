@@ -1,5 +1,6 @@
 // Slips in the pasted text, followed through the reader and the join.
 import ./join/drawn { Settings, busy_days }
+import ./join/model { extremes }
 import ./join/report { join }
 import ./reading/rewriting { left_out, replace_row }
 import ./reading/rows { rows_of }
@@ -46,6 +47,6 @@ test "whatever befalls a docket's line, its sample never goes to an earlier coll
   ).collections {
     sample = records.samples[collection.sample else continue]
     expect not drawn.dockets()
-      .any(it => it.bottle == sample.bottle and collection.docket.at < it.at <= sample.tested)
+      .any(it => it.bottle == sample.bottle and collection.docket.at < it.at <= extremes(sample).1)
   }
 }

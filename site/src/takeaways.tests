@@ -3,7 +3,7 @@
 import csv
 import ./join/drawn { Drawn }
 import ./join/model { Account, Entry, Model }
-import ./join/records { Quality }
+import ./join/records { Quality, TestTime }
 import ./reading/writing { Style }
 import ./sheets { Sheets }
 
@@ -29,6 +29,13 @@ fn day(at: Moment) -> Text {
 }
 
 fn stamp(at: Moment) -> Text { "{at}".first_bytes(16).replace("T", " ") }
+
+fn test_stamp(tested: TestTime) -> Text {
+  match tested {
+    :at(moment) => stamp(moment)
+    :during(date) => "{date.year}-{date.month.zero_pad(2)}-{date.day.zero_pad(2)}"
+  }
+}
 
 pub fn when(at: Moment) -> Text { "{day(at)} {stamp(at).cut(' ').1 else ""}" }
 
@@ -71,5 +78,5 @@ pub fn expect_collections_file(file: Str, accounts: [Account]) {
 
 pub fn expect_unmatched_file(file: Str, model: Model) {
   expect read_file(file, 4)
-    == model.unmatched.map(it => "{stamp(it.tested)} | {it.bottle} | {figures(it.quality)}")
+    == model.unmatched.map(it => "{test_stamp(it.tested)} | {it.bottle} | {figures(it.quality)}")
 }

@@ -60,7 +60,7 @@ fn Lane.add_filling(edit self, position: Size, report: Report, axis: Axis) {
   docket = report.dockets[position]
   (from, window_end) = (axis.place(docket.at), axis.place(docket.at + report.rules.window()))
   sample = report.pairing.matches[position] else report.shared_bottles.get(position)
-  tested = sample.map(s => axis.place(report.samples[s].tested))
+  tested = sample.map(s => axis.place(report.samples[s].tested.earliest()))
   if from < 100.0 and window_end > 0.0 { @waits.push(Wait { from, window_end, tested }) }
   if not is_shown(from) { return }
 
@@ -71,7 +71,7 @@ fn Lane.add_filling(edit self, position: Size, report: Report, axis: Axis) {
 
 fn Lane.add_test(edit self, position: Size, stray: Leftover?, report: Report, axis: Axis) {
   sample = report.samples[position]
-  place = axis.place(sample.tested)
+  place = axis.place(sample.tested.earliest())
   if not is_shown(place) { return }
 
   (kind, outcome) = if stray is some(leftover) {
@@ -86,6 +86,6 @@ fn Lane.add_test(edit self, position: Size, stray: Leftover?, report: Report, ax
     kind,
     place,
     line: sample.line,
-    tip: "{wording.when(sample.tested)}. {outcome}",
+    tip: "{wording.test_when(sample.tested)}. {outcome}",
   })
 }

@@ -1,6 +1,6 @@
 // How figures and times are written, on the page and in its files.
 import time { Date, YearMonth }
-import ./join/records { Liters, Percent }
+import ./join/records { Liters, Percent, TestTime }
 
 // Liters are never rounded, but a whole number is shown without its decimals.
 pub fn liters(amount: Liters) -> Text {
@@ -45,6 +45,20 @@ pub fn when(at: Moment) -> Text { "{day(time.date(at))} {clock(at)}" }
 
 // A time as it's written in a file, with its year.
 pub fn stamp(at: Moment) -> Text { "{time.date(at)} {clock(at)}" }
+
+pub fn test_when(tested: TestTime) -> Text {
+  match tested {
+    :at(moment) => when(moment)
+    :during(date) => day(date)
+  }
+}
+
+pub fn test_stamp(tested: TestTime) -> Text {
+  match tested {
+    :at(moment) => stamp(moment)
+    :during(date) => "{date}"
+  }
+}
 
 pub fn span(length: Duration) -> Text {
   minutes = length / 1m

@@ -123,7 +123,7 @@ pub fn shared_bottles(collections: [Collection], samples: [Sample]) -> Map<Size,
   for matched in collections {
     s = matched.sample else continue
     for tank in waiting.get(matched.docket.bottle) else continue {
-      if tank.is_same_visit(matched) and tank.docket.at <= samples[s].tested {
+      if tank.is_same_visit(matched) and tank.docket.at <= samples[s].tested.earliest() {
         shared[tank.position] = s
       }
     }

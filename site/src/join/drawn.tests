@@ -60,7 +60,7 @@ pub fn Drawn.samples(self) -> List<Sample> {
     quality = Quality { fat: fats[test.fat], protein: proteins[test.protein] }
     Sample {
       line: i + 1,
-      tested: test.when.moment(),
+      tested: :at(test.when.moment()),
       bottle: ["7", "B12", "99"][test.bottle],
       quality: if test.is_spoiled { none } else { quality },
     }

@@ -17,11 +17,16 @@ pub fn tank(minutes: Int, bottle: Str, liters: Volume = 1000) -> Docket {
 }
 
 pub fn sample(hours: Int, bottle: Str, fat: Content = 4, protein: Content = 3.5) -> Sample {
-  Sample { line: 0, tested: hour(hours), bottle, quality: Quality { fat, protein } }
+  Sample { line: 0, tested: :at(hour(hours)), bottle, quality: Quality { fat, protein } }
+}
+
+// A sample that was tested on the given day of March, and has no time.
+pub fn dated(day: Int, bottle: Str) -> Sample {
+  Sample { ..sample(0, bottle), tested: :during(time.date(hour(24 * (day - 1)))) }
 }
 
 pub fn spoiled(hours: Int, bottle: Str) -> Sample {
-  Sample { line: 0, tested: hour(hours), bottle, quality: none }
+  Sample { line: 0, tested: :at(hour(hours)), bottle, quality: none }
 }
 
 // A collection on the given day of March, at 06:00. It's untested if it has no `fat`.

@@ -9,6 +9,7 @@ pub type Reason =
   | too_old(Size)
   | contested(Size, Size)
   | held(Hold)
+  | same_day(Size)
   | tested_again(Size)
   | docket_refused(Size)
 
@@ -49,7 +50,14 @@ fn reason(report: Report, sample: Size) -> Reason {
     :too_old(at) => :too_old(at)
     :contested(last, rival) => :contested(last, rival)
     :held(hold) => :held(hold)
+    :same_day(at) if has_earlier_test(report, at, sample) => :tested_again(at)
+    :same_day(at) => :same_day(at)
     :filled_later => :filled_later
     :unknown_bottle => :unknown_bottle
   }
+}
+
+fn has_earlier_test(report: Report, docket: Size, sample: Size) -> Bool {
+  report.pairing.matches[docket] is some(first)
+    and report.samples[first].tested.is_before(report.samples[sample].tested)
 }

@@ -86,8 +86,31 @@ fn visits_of(accepted: [Docket], rules: Rules) -> List<List<Docket>> {
   visits
 }
 
+// The first and the last minutes in which it may have been tested. Drawn times have no seconds.
+pub fn extremes(test: Sample) -> (Moment, Moment) {
+  match test.tested {
+    :at(moment) => (moment, moment)
+    :during(date) => (date.start_of_day(), date.start_of_day() + 23h + 59m)
+  }
+}
+
 fn owner(test: Sample, dockets: [Docket], visits: [List<Docket>], rules: Rules) -> Docket? {
-  fillings = dockets.filter(it => it.bottle == test.bottle and it.at <= test.tested)
+  (first, last) = extremes(test)
+  docket = try contents(test.bottle, first, dockets, visits, rules)
+  if contents(test.bottle, last, dockets, visits, rules) != docket { return none }
+  counted_to = if first == last { last } else { last + 1m }
+  if docket.at + 1h * rules.window_hours < counted_to { none } else { docket }
+}
+
+// Whose milk was in the bottle at that moment.
+fn contents(
+  bottle: Str,
+  at: Moment,
+  dockets: [Docket],
+  visits: [List<Docket>],
+  rules: Rules,
+) -> Docket? {
+  fillings = dockets.filter(it => it.bottle == bottle and it.at <= at)
   last = try fillings.sorted_by(it => (it.at, it.liters)).last()
   tanks =
     fillings.filter(it => it == last or visits.any(visit => visit.has(it) and visit.has(last)))
@@ -97,12 +120,12 @@ fn owner(test: Sample, dockets: [Docket], visits: [List<Docket>], rules: Rules) 
     }
   }
 
-  if last.at + 1h * rules.window_hours < test.tested { none } else { last }
+  last
 }
 
 fn is_stopped(test: Sample, docket: Docket, holds: [Hold]) -> Bool {
   times = holds.filter(it => it.bottle == test.bottle).map(it => it.at)
-  times.has(none) or times.filter_map(it => it).any(it => docket.at < it <= test.tested)
+  times.has(none) or times.filter_map(it => it).any(it => docket.at < it <= extremes(test).1)
 }
 
 fn measure(
@@ -112,7 +135,7 @@ fn measure(
   samples: [Sample],
   rules: Rules,
 ) -> Entry {
-  in_order = samples.sorted_by(it => it.tested)
+  in_order = samples.sorted_by(it => (extremes(it).1, it.tested is :during(_)))
   sample = in_order.first_where(it => owner(it, dockets, visits, rules) == docket)
   var entry = Entry { docket, sample, quality: none, lenders: [] }
   if sample?.quality is some(found) and 2.5 <= found.fat <= 7 and 2.5 <= found.protein <= 5 {
@@ -126,7 +149,7 @@ fn shares_bottle(tank: Entry, measured: [Entry], visits: [List<Docket>]) -> Bool
   tank.sample is none and measured.any(other => {
     other.sample is some(test)
       and test.bottle == tank.docket.bottle
-      and test.tested >= tank.docket.at
+      and extremes(test).0 >= tank.docket.at
       and visits.any(it => it.has(tank.docket) and it.has(other.docket))
   })
 }

@@ -14,6 +14,8 @@ pub type Origin =
   // A docket of the last visit to name the bottle, and another that named it too close to that one.
   | contested(Size, Size)
   | held(Hold)
+  // The test has no time, and this docket named the bottle on its date, before it or after.
+  | same_day(Size)
   | filled_later
   | unknown_bottle
 
@@ -24,8 +26,32 @@ pub data Pairing {
   matches: List<Size?>,
 }
 
+// Whether the test can't have been made before `filled`, whatever its time of day.
+pub spec fn surely_follows(sample: Sample, filled: Moment) -> Bool {
+  match sample.tested {
+    :at(moment) => filled <= moment
+    :during(date) => filled <= date.start_of_day()
+  }
+}
+
+// Whether the test may have been made at `filled`, or after it.
+pub spec fn may_follow(sample: Sample, filled: Moment) -> Bool {
+  match sample.tested {
+    :at(moment) => filled <= moment
+    :during(_) => filled.micros() < counted_to(sample)
+  }
+}
+
+// The test's time in microseconds, or if it has none, the midnight that ends its date.
+spec fn counted_to(sample: Sample) -> Int {
+  match sample.tested {
+    :at(moment) => moment.micros()
+    :during(date) => date.start_of_day().micros() + 24h.micros()
+  }
+}
+
 spec fn may_have_filled(docket: Docket, sample: Sample) -> Bool {
-  docket.is_whole and docket.bottle == sample.bottle and docket.at <= sample.tested
+  docket.is_whole and docket.bottle == sample.bottle and may_follow(sample, docket.at)
 }
 
 // A docket that's in no visit only goes with itself.
@@ -49,14 +75,15 @@ pub spec fn belongs(
   0 <= at < dockets.size
     and dockets[at].is_whole
     and dockets[at].bottle == sample.bottle
-    and 0 <= sample.tested.micros() - dockets[at].at.micros() <= rules.window_hours * 1h.micros()
+    and surely_follows(sample, dockets[at].at)
+    and counted_to(sample) - dockets[at].at.micros() <= rules.window_hours * 1h.micros()
     and (every hold in holds {
       if hold.bottle == sample.bottle {
-        hold.at is some(filled) and (filled <= dockets[at].at or filled > sample.tested)
+        hold.at is some(filled) and (filled <= dockets[at].at or not may_follow(sample, filled))
       }
     })
     and every other, rival in dockets {
-      if other != at and rival.bottle == sample.bottle and rival.at <= sample.tested {
+      if other != at and rival.bottle == sample.bottle and may_follow(sample, rival.at) {
         if not rival.is_whole {
           rival.at <= dockets[at].at
         } else if go_together(other, at, dockets, visits) {
@@ -74,10 +101,14 @@ pub spec fn belongs(
 }
 
 // The earlier of two tests stands, or if they're of the same time, the one that was pasted first.
+// One that has no time comes after all that have one on its date, and before the next day's 00:00.
 pub spec fn stands_over(first: Int, other: Int, samples: [Sample]) -> Bool {
   0 <= first < samples.size
     and 0 <= other < samples.size
-    and (samples[first].tested < samples[other].tested
+    and (counted_to(samples[first]) < counted_to(samples[other])
+      or (counted_to(samples[first]) == counted_to(samples[other])
+        and samples[first].tested is :during(_)
+        and samples[other].tested is :at(_))
       or (samples[first].tested == samples[other].tested and first <= other))
 }
 
@@ -188,10 +219,11 @@ fn trace_bottle(
     if belongs(sample, dockets, visits, holds, at, rules) { result == :docket(at) }
   }
 
-  earlier = uses.filter(at => dockets[at].at <= sample.tested)
+  tested_by = sample.tested.latest()
+  earlier = uses.filter(at => dockets[at].at <= tested_by)
   latest = earlier.max_by(at => (dockets[at].at, dockets[at].is_whole))
   filled = latest.map(at => dockets[at].at)
-  if holders.last_where(at => may_have_refilled(holds[at], filled, sample.tested)) is some(at) {
+  if holders.last_where(at => may_have_refilled(holds[at], filled, tested_by)) is some(at) {
     return :held(holds[at])
   }
 
@@ -203,7 +235,8 @@ fn trace_bottle(
   tanks = earlier.filter(at => dockets[at].is_whole and is_same_visit(at, last, dockets, visits))
   matched =
     tanks.max_by(at => (dockets[at].at, dockets[at].liters, -at)) else panic("the last is one")
-  if sample.tested - dockets[matched].at > rules.window() { return :too_old(matched) }
+  if dockets[matched].at > sample.tested.earliest() { return :same_day(matched) }
+  if sample.tested.end() - dockets[matched].at > rules.window() { return :too_old(matched) }
 
   // A docket that would contest any of the tanks contests the first.
   first = tanks.min_by(at => dockets[at].at) else panic("the last is one")
@@ -234,7 +267,10 @@ fn first_samples(origins: [Origin], samples: [Sample], docket_count: Size) -> Li
   var matches = List<Size?>.filled(docket_count, none)
   for s, origin in origins {
     :docket(at) = origin else continue
-    if matches[at] is some(first) and samples[first].tested <= samples[s].tested { continue }
+    if matches[at] is some(first) and not samples[s].tested.is_before(samples[first].tested) {
+      continue
+    }
+
     matches[at] = s
   }
 

@@ -1,4 +1,4 @@
-import ./fixtures { docket, hour, sample, spoiled, tank }
+import ./fixtures { dated, docket, hour, sample, spoiled, tank }
 import ./visits { find_visits }
 
 const usual = Rules { window_hours: 48, turnaround_hours: 8 }
@@ -101,4 +101,42 @@ test "a hold only stops a visit's sample if it's later than the matched tank" {
   hold = Hold { line: 3, at: hour(6) + 1m * minutes, bottle: "7" }
   expect paired([tank(0, "7"), tank(10, "7")], [hold], [sample(14, "7")], usual).origins
     == [if is_stopped { :held(hold) } else { :docket(1) }]
+}
+
+test "a test with no time is within the window if the midnight that ends its date is" {
+  expect paired([docket(0, "Ash", "7")], [], [dated(2, "7")], usual).origins == [:docket(0)]
+  expect paired([tank(-361, "7")], [], [dated(2, "7")], usual).origins == [:too_old(0)]
+}
+
+test "a test with no time goes to nobody if its bottle was filled during its date" {
+  (at, origin) = each(
+    (hour(24), Origin.docket(1)),
+    (hour(24) + 1ms, Origin.same_day(1)),
+    (hour(48) - 1ms, Origin.same_day(1)),
+    (hour(48), Origin.docket(0)),
+  )
+  dockets = [docket(6, "Ash", "7"), Docket { ..docket(0, "Birch", "7"), at }]
+  expect paired(dockets, [], [dated(2, "7")], usual).origins == [origin]
+}
+
+test "that's so even if no other docket names the bottle, or the other is of the same visit" {
+  expect paired([tank(0, "7")], [], [dated(1, "7"), dated(0, "7")], usual).origins
+    == [:same_day(0), :filled_later]
+  over_midnight = [tank(18 * 60 - 10, "7"), tank(18 * 60 + 10, "7")]
+  expect paired(over_midnight, [], [dated(2, "7")], usual).origins == [:same_day(1)]
+}
+
+test "a hold stops a test with no time until its date is over" {
+  (at, is_stopped) = each((hour(7), true), (hour(48) - 1s, true), (hour(48), false))
+  hold = Hold { line: 3, at, bottle: "7" }
+  expect paired([docket(6, "Ash", "7")], [hold], [dated(2, "7")], usual).origins
+    == [if is_stopped { :held(hold) } else { :docket(0) }]
+}
+
+test "a test with no time comes after its date's other tests, and before the next day's" {
+  dockets = [docket(6, "Ash", "7")]
+  late = Sample { ..sample(0, "7"), tested: :at(hour(48) - 1us) }
+  expect paired(dockets, [], [dated(2, "7"), each(sample(24, "7"), late)], usual).matches == [1]
+  expect paired(dockets, [], [dated(2, "7"), dated(2, "7")], usual).matches == [0]
+  expect paired(dockets, [], [sample(48, "7"), dated(2, "7")], usual).matches == [1]
 }

@@ -1,5 +1,6 @@
 // What the drivers, the laboratory and the factory write down. Each record keeps the number of the
 // pasted line that it came from. Times are as the clock on the wall showed them, with no zone.
+import time { Date }
 
 pub type Liters = Decimal(2)
 pub type Percent = Decimal(2)
@@ -28,8 +29,33 @@ pub data Docket {
 // `at` is none if its time won't read.
 pub data Hold { line: Int, at: Moment?, bottle: Text }
 
+// When a sample was tested, as far as its line says.
+pub type TestTime = at(Moment) | during(Date)
+
+// The first and the last moments at which the test may have been made.
+pub fn TestTime.earliest(self) -> Moment {
+  match self {
+    :at(moment) => moment
+    :during(date) => date.start_of_day()
+  }
+}
+
+pub fn TestTime.latest(self) -> Moment {
+  if self is :at(moment) { moment } else { @end() - 1us }
+}
+
+// What the window is counted to. For a date, that's the midnight which ends it.
+pub fn TestTime.end(self) -> Moment {
+  if self is :at(moment) { moment } else { @earliest() + 24h }
+}
+
+// On one date, the tests that have a time come before those that don't.
+pub fn TestTime.is_before(self, other: TestTime) -> Bool {
+  (@latest(), self is :during(_)) < (other.latest(), other is :during(_))
+}
+
 // The laboratory's report on one bottle. `quality` is none if the sample was spoiled.
-pub data Sample { line: Int, tested: Moment, bottle: Text, quality: Quality? }
+pub data Sample { line: Int, tested: TestTime, bottle: Text, quality: Quality? }
 
 // What the factory's meter read when a route's tanker unloaded.
 pub data Intake { line: Int, at: Moment, route: Text, liters: Volume }

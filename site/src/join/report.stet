@@ -1,7 +1,7 @@
 // Runs the stages in order. The brief's rules are claimed here, of what comes out at the end.
 import ./collections { Collection, accept, shared_bottles, uses_its_sample }
 import ./filling { fill, is_settled }
-import ./pairing { Pairing, pair }
+import ./pairing { Pairing, may_follow, pair, surely_follows }
 import ./records { Docket, Hold, Liters, Sample }
 import ./rules { Rules, VisitMinutes }
 import ./screening { Duplicate, remove_duplicates, verdict }
@@ -28,19 +28,21 @@ pub type Report {
       @collections[i].sample is none or @collections[i].sample != @collections[j].sample
     }
   }
-  // ...and never one that was made after it was tested.
+  // ...and never one that was made after it was tested, or that may have been.
   claim every it in @collections {
     if it.sample is some(s) {
       s < @samples.size
         and @samples[s].bottle == it.docket.bottle
-        and it.docket.at <= @samples[s].tested
+        and surely_follows(@samples[s], it.docket.at)
     }
   }
-  // Nor does it match a collection whose bottle was filled again before the test.
+  // Nor does it match a collection whose bottle may have been filled again before the test.
   claim every it in @collections {
     if it.sample is some(s) {
       every other in @dockets {
-        not (other.bottle == it.docket.bottle and it.docket.at < other.at <= @samples[s].tested)
+        not (other.bottle == it.docket.bottle
+          and it.docket.at < other.at
+          and may_follow(@samples[s], other.at))
       }
     }
   }
@@ -49,7 +51,8 @@ pub type Report {
     if it.sample is some(s) {
       every hold in @holds {
         if hold.bottle == it.docket.bottle {
-          hold.at is some(filled) and not (it.docket.at < filled <= @samples[s].tested)
+          hold.at is some(filled)
+            and not (it.docket.at < filled and may_follow(@samples[s], filled))
         }
       }
     }

@@ -55,7 +55,7 @@ test "a record has its own event's time, whatever other event the line tells of"
   records = read_line(each(a + b + rest, b + a + rest, a + rest + b, b + rest + a), own.sheet)
 
   times = records.dockets.map(it => it.at)
-    + records.samples.map(it => it.tested)
+    + records.samples.map(it => it.tested.earliest())
     + records.intakes.map(it => it.at)
   if telling != :date_only {
     expect times == [hour(own.hours)] and records.problems.is_empty()
@@ -72,7 +72,7 @@ test "a test's own date and time come ahead of a plain Date and Time, in any ord
     + other_columns(:samples)
   var rng = random.new(seed)
   rng.shuffle(edit columns)
-  expect read_line(columns, :samples).samples.map(it => it.tested) == [hour(39)]
+  expect read_line(columns, :samples).samples.map(it => it.tested) == [:at(hour(39))]
 }
 
 test "a day of the week doesn't part a date from its time" {

@@ -192,7 +192,7 @@ fn Reader.add_sample(edit self, row: Row) {
   tested = moment(row, :tested, @order)
   bottle = read_bottle(required(row, :bottle))
   if bottle.is_empty() { fail Unreadable { message: "Bottle is blank." } }
-  @records.samples.push(Sample { line: row.line, tested, bottle, quality: none })
+  @records.samples.push(Sample { line: row.line, tested: :at(tested), bottle, quality: none })
   if row.is_partial {
     fail Unreadable { message: "A quoted cell isn't all on this line, so the result isn't used." }
   }

@@ -81,7 +81,7 @@ test "a missing column is named" {
 test "a sample is spoiled if the laboratory says so, or gives no figures" {
   line = each("4.1,3.4,Sour on arrival,", "SPOILED,,,", ",,,", "-,-,,", "4.1,3.4,,yes")
   expect samples("Tested,Bottle,Fat,Protein,Note,Spoiled\n2027-03-01 12:00,7,{line}")
-    == Records { samples: [Sample { line: 2, tested: hour(12), bottle: "7", quality: none }] }
+    == Records { samples: [Sample { line: 2, tested: :at(hour(12)), bottle: "7", quality: none }] }
 }
 
 test "a harmless note doesn't spoil a sample, and the time of the test is the one that's read" {
@@ -89,7 +89,12 @@ test "a harmless note doesn't spoil a sample, and the time of the test is the on
     "Date,Tested,Bottle,Fat %,Protein %,Note,Spoiled\n2027-03-01 06:00,2027-03-01 12:00,7,4.1,3.4,ok,no"
   )
   expect records.samples == [
-    Sample { line: 2, tested: hour(12), bottle: "7", quality: Quality { fat: 4.1, protein: 3.4 } },
+    Sample {
+      line: 2,
+      tested: :at(hour(12)),
+      bottle: "7",
+      quality: Quality { fat: 4.1, protein: 3.4 },
+    },
   ]
 }
 

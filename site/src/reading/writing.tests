@@ -49,7 +49,12 @@ fn Style.sample(self, sample: Sample) -> List<Text> {
     none => if sample.line % 2 == 0 { ["", "", ""] } else { ["4.10", "3.40", "Sour"] }
   }
 
-  [@when(sample.tested), sample.bottle.lower_ascii()].list() + result
+  tested = match sample.tested {
+    :at(moment) => @when(moment)
+    :during(date) => Text(@when(date.start_of_day()).cut(' ').0)
+  }
+
+  [tested, sample.bottle.lower_ascii()].list() + result
 }
 
 fn Style.intake(self, intake: Intake) -> List<Text> {

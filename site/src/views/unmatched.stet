@@ -12,7 +12,9 @@ import ./parts { Listing }
 data Row {
   sample: Size,
   line: Int,
+  // This is only sorted by, since the test may have no time of day.
   tested: Moment,
+  when: Text,
   bottle: Text,
   fat: Percent?,
   protein: Percent?,
@@ -27,7 +29,8 @@ pub view UnmatchedSamples() {
     Row {
       sample: leftover.sample,
       line: sample.line,
-      tested: sample.tested,
+      tested: sample.tested.latest(),
+      when: wording.test_when(sample.tested),
       bottle: sample.bottle,
       fat: sample.quality?.fat,
       protein: sample.quality?.protein,
@@ -55,7 +58,7 @@ pub view UnmatchedSamples() {
       <Listing table={@table} label="Unmatched samples">
         view cell(row, field) {
           match field {
-            "tested" => "{wording.when(row.tested)}"
+            "tested" => "{row.when}"
             "why" => {
               "{row.why}"
               <Hint sample={row.sample}/>
