@@ -1,4 +1,4 @@
-// Visits, from the pasted text to the figures and the words on each line of a statement.
+// Visits, and tests that have no time, from the pasted text to each line of a statement.
 import ./coop { two_tanks }
 import ./join/leftovers { unmatched_samples }
 import ./join/records { Quality }
@@ -160,4 +160,100 @@ test "a tank only shares a bottle that it named before the test, and in the same
   })
 
   expect report.collections.filter(it => it.sample is none).map(it => gap(it, report)) == [reason]
+}
+
+const date_only = Sheets {
+  dockets: "2027-03-01 06:00,N,Ash,1000,7",
+  samples: "2027-03-02,7,4.00,3.40,",
+}
+
+test "a lab line that has no time is matched" {
+  pasted = date_only.with_text(
+    :samples,
+    each(
+      "2027-03-02,7,4.00,3.40,",
+      "02/03/2027,7,4.00,3.40,",
+      "Date,Time,Bottle,Fat,Protein\n2027-03-02,,7,4.00,3.40",
+    ),
+  )
+  expect pasted.records().problems.is_empty() and unmatched(joined(pasted)).is_empty()
+  expect lines(joined(pasted)) == ["1,000 4.00 3.40 Tested"]
+}
+
+test "its window is counted to the midnight that ends its date" {
+  (collected, window_hours, late) = each(
+    ("2027-03-01 06:00", 42, ""),
+    ("2027-03-01 06:00", 41, "42 h after it was last filled, at Ash (1 Mar 06:00)."),
+    ("2027-03-01 00:00", 48, ""),
+    ("2027-02-28 23:59", 48, "48 h 1 min after it was last filled, at Ash (28 Feb 23:59)."),
+  )
+  pasted = date_only.with_text(:dockets, "{collected},N,Ash,1000,7")
+  report = joined(pasted, rules: Rules { window_hours })
+  if late.is_empty() {
+    expect lines(report) == ["1,000 4.00 3.40 Tested"] and unmatched(report).is_empty()
+  } else {
+    expect lines(report) == ["1,000 - - Untested"]
+    expect unmatched(report) == ["The day of its test ended {late}"]
+  }
+}
+
+test "tests with no time follow a reused bottle, and are shared in a visit" {
+  report = joined(
+    date_only
+      .with_more(:dockets, "2027-03-03 06:00,N,Birch,900,7\n2027-03-03 06:10,N,Birch,700,7")
+      .with_more(:samples, "2027-03-04,7,5.00,3.80,")
+  )
+  expect lines(report) == [
+    "1,000 4.00 3.40 Tested",
+    "900 5.00 3.80 Borrowed from the same visit",
+    "700 5.00 3.80 Tested",
+  ]
+  expect totals(report) == ["Ash 2027-03 1,000 4.00 3.40", "Birch 2027-03 1,600 5.00 3.80"]
+  expect unmatched(report).is_empty()
+}
+
+test "tests with and without times can be mixed, and one without can be spoiled" {
+  pasted = Sheets {
+    dockets: "{date_only.dockets}\n2027-03-02 06:00,N,Ash,3000,8",
+    samples: "2027-03-01 14:00,7,4.00,3.40,\n2027-03-03,8,5.00,3.80,",
+  }
+
+  expect lines(joined(pasted)) == ["1,000 4.00 3.40 Tested", "3,000 5.00 3.80 Tested"]
+  expect totals(joined(pasted)) == ["Ash 2027-03 4,000 4.75 3.70"]
+
+  sour = pasted.with_text(:samples, "{pasted.samples}Sour")
+  expect lines(joined(sour))[1] == "3,000 4.00 3.40 Borrowed from 1 Mar"
+}
+
+test "a test with no time lends its result" {
+  expect lines(joined(date_only.with_more(:dockets, "2027-03-02 06:00,N,Ash,3000,")))[1]
+    == "3,000 4.00 3.40 Borrowed from 1 Mar"
+}
+
+test "of two tests on a date, one with a time stands, or else the first that was pasted" {
+  (clock, line, spare) =
+    each((" 15:00", "1,000 5.00 3.80 Tested", 0), ("", "1,000 4.00 3.40 Tested", 1))
+  report = joined(date_only.with_more(:samples, "2027-03-02{clock},7,5.00,3.80,"))
+  expect lines(report) == [line] and unmatched_samples(report)[0].sample == spare
+  expect unmatched(report) == ["The milk from Ash (1 Mar 06:00) had already been tested."]
+}
+
+test "neither farm gets a test with no time if the bottle changed hands on its date" {
+  pasted = date_only.with_more(:dockets, "2027-03-02 17:00,N,Birch,900,7")
+  why = "It was filled that day, at Birch (2 Mar 17:00), which may have been after the test. Add the test's time."
+  expect lines(joined(pasted)) == ["1,000 - - Untested", "900 - - Untested"]
+  expect unmatched(joined(pasted)) == [why]
+
+  next_day = joined(pasted.with_more(:samples, "2027-03-03,7,5.00,3.80,"))
+  expect lines(next_day) == ["1,000 - - Untested", "900 5.00 3.80 Tested"]
+  expect unmatched(next_day) == [why]
+
+  that_evening = joined(pasted.with_more(:samples, "2027-03-02 20:00,7,5.00,3.80,"))
+  expect lines(that_evening) == lines(next_day)
+  expect unmatched(that_evening) == ["The milk from Birch (2 Mar 17:00) had already been tested."]
+}
+
+test "a test on the calendar's last date is just too late" {
+  report = joined(date_only.with_text(:samples, "9999-12-31,7,4.00,3.40,"))
+  expect unmatched_samples(report).map(it => it.reason) == [:too_old(0)]
 }

@@ -112,7 +112,7 @@ fn read_date(text: Str, order: DateOrder) -> Date? {
   if order == :day_first { Date.of(year, second, first) } else { Date.of(year, first, second) }
 }
 
-fn read_time(text: Str) -> TimeOfDay? {
+pub fn read_time(text: Str) -> TimeOfDay? {
   lower = text.lower_ascii()
   if lower.strip_suffix("am") is some(clock) { return read_twelve_hour(clock.trim(), 0) }
   if lower.strip_suffix("pm") is some(clock) { return read_twelve_hour(clock.trim(), 12) }

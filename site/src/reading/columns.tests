@@ -1,7 +1,8 @@
 // Sheets that have more columns than the page needs, as real ones do.
 import random
 import ../join/drawn { Choice }
-import ../join/fixtures { hour }
+import ../join/fixtures { dated, hour }
+import ../join/records { TestTime }
 import ./reader { Records, read_sheets }
 
 data Column { heading: Text, cell: Text }
@@ -54,13 +55,15 @@ test "a record has its own event's time, whatever other event the line tells of"
   rest = other_columns(own.sheet)
   records = read_line(each(a + b + rest, b + a + rest, a + rest + b, b + rest + a), own.sheet)
 
-  times = records.dockets.map(it => it.at)
-    + records.samples.map(it => it.tested.earliest())
-    + records.intakes.map(it => it.at)
+  times = records.dockets.map(it => TestTime.at(it.at))
+    + records.samples.map(it => it.tested)
+    + records.intakes.map(it => TestTime.at(it.at))
   if telling != :date_only {
-    expect times == [hour(own.hours)] and records.problems.is_empty()
+    expect times == [:at(hour(own.hours))] and records.problems.is_empty()
   } else if own == :unloading {
-    expect times == [hour(72) - 1m]
+    expect times == [:at(hour(72) - 1m)]
+  } else if own.sheet == :samples {
+    expect times == [dated(2, "7").tested] and records.problems.is_empty()
   } else {
     expect times.is_empty() and records.problems.size == 1
   }

@@ -1,9 +1,9 @@
 // Turns the rows of the three sheets into records, and says what's wrong with any that won't read.
 import time { TimeOfDay }
 import unicode
-import ../join/records { Content, Docket, Hold, Intake, Quality, Sample, Volume }
+import ../join/records { Content, Docket, Hold, Intake, Quality, Sample, TestTime, Volume }
 import ./cells {
-  DateOrder, is_ticked, read_bottle, read_content, read_liters, read_when, says_spoiled,
+  DateOrder, is_ticked, read_bottle, read_content, read_liters, read_time, read_when, says_spoiled,
   without_zeros,
 }
 import ./columns { Field, Sheet }
@@ -189,10 +189,10 @@ fn Reader.add_docket(edit self, row: Row) {
 
 // In the same way, a sample whose result won't read is kept as a spoiled one.
 fn Reader.add_sample(edit self, row: Row) {
-  tested = moment(row, :tested, @order)
+  tested = test_time(row, @order)
   bottle = read_bottle(required(row, :bottle))
   if bottle.is_empty() { fail Unreadable { message: "Bottle is blank." } }
-  @records.samples.push(Sample { line: row.line, tested: :at(tested), bottle, quality: none })
+  @records.samples.push(Sample { line: row.line, tested, bottle, quality: none })
   if row.is_partial {
     fail Unreadable { message: "A quoted cell isn't all on this line, so the result isn't used." }
   }
@@ -259,11 +259,28 @@ fn is_spoiled(row: Row) -> Bool {
 
 fn is_blank(row: Row, field: Field) -> Bool { row.has(field) and row.get(field) is "" | "-" }
 
-fn moment(row: Row, field: Field, order: DateOrder, usual_time: TimeOfDay? = none) -> Moment {
-  date = if row.has(field) or not row.has(:clock) { required(row, field) } else { "" }
-  written = Text("{date} {row.get(:clock)}".trim())
+fn test_time(row: Row, order: DateOrder) -> TestTime {
+  written = written_when(row, :tested)
   (day, clock) = read_when(written, order) else fail misread(written, "a date and time")
-  day.at(clock else usual_time else fail Unreadable { message: "“{written}” has no time of day." })
+  if clock is some(known) { return :at(day.at(known)) }
+
+  // The line does have a time, but in the wrong column, as when its heading wasn't pasted.
+  if (row.all(:bottle) + row.all(:clock)).any(cell => read_time(cell) is not none) {
+    fail no_time(written)
+  }
+
+  :during(day)
+}
+
+fn moment(row: Row, field: Field, order: DateOrder, usual_time: TimeOfDay? = none) -> Moment {
+  written = written_when(row, field)
+  (day, clock) = read_when(written, order) else fail misread(written, "a date and time")
+  day.at(clock else usual_time else fail no_time(written))
+}
+
+fn written_when(row: Row, field: Field) -> Text {
+  date = if row.has(field) or not row.has(:clock) { required(row, field) } else { "" }
+  Text("{date} {row.get(:clock)}".trim())
 }
 
 fn liters(row: Row) -> Volume {
@@ -300,6 +317,8 @@ fn required(row: Row, field: Field) -> Str {
 fn no_column(field: Field) -> Unreadable {
   Unreadable { message: "The heading has no {field.label} column." }
 }
+
+fn no_time(written: Str) -> Unreadable { Unreadable { message: "“{written}” has no time of day." } }
 
 fn misread(cell: Str, wanted: Str) -> Unreadable {
   Unreadable { message: "“{cell.first_bytes(40)}” isn't {wanted}." }

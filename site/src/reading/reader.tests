@@ -1,5 +1,5 @@
 import ../join/drawn { Choice, Drawn }
-import ../join/fixtures { hour }
+import ../join/fixtures { dated, hour }
 import ../join/report { join }
 import ../join/rules { Rules }
 import ./writing { Style }
@@ -236,7 +236,8 @@ test "the hour of the collection isn't taken for the hour of the test" {
   expect join(records.dockets, records.holds, records.samples, Rules {}).collections
       .map(it => it.sample)
     == [none, none]
-  expect records.complaints() == ["2: “2027-03-02” has no time of day."]
+  expect records.complaints().is_empty()
+  expect records.samples.map(it => it.tested) == [dated(2, "7").tested]
 }
 
 test "a sample that the laboratory calls spoiled isn't used, wherever it says so" {
@@ -327,4 +328,34 @@ test "a quote only costs a result if it begins a cell and isn't closed" {
   records = samples("2027-03-01 14:00,7,4.90,3.40,{note}")
   expect records.samples.map(it => it.quality is not none) == [is_used]
   expect records.problems.is_empty() == is_used
+}
+
+test "a lab line may have a date alone, or a blank Time" {
+  records = samples(
+    each(
+      "2027-03-02,7,4.00,3.40,",
+      "02/03/2027,7,4.00,3.40,",
+      "2027-03-02,{each("14", "1400", "140000")},4.00,3.40,",
+      "Date,Time,Bottle,Fat,Protein\n2027-03-02,,7,4.00,3.40",
+    )
+  )
+  expect records.complaints().is_empty()
+  expect records.samples.map(it => it.tested) == [dated(2, "7").tested]
+}
+
+test "00:00 is a real time" {
+  expect samples("2027-03-02 00:00,7,4.00,3.40,").samples.map(it => it.tested) == [:at(hour(24))]
+}
+
+test "a lab line is reported if it has no date, or its time won't read or is in the wrong column" {
+  heading = "Date,Time,Bottle,Fat,Protein"
+  (text, complaint) = each(
+    ("2027-03-02 noon,7,4.00,3.40,", "1: “2027-03-02 noon” isn't a date and time."),
+    (",7,4.00,3.40,", "1: Tested is blank."),
+    ("{heading}\n2027-03-02,noon,7,4.00,3.40", "2: “2027-03-02 noon” isn't a date and time."),
+    ("{heading}\n,14:00,7,4.00,3.40", "2: Tested is blank."),
+    ("2027-03-02,14:00,7,4.00,3.40", "1: “2027-03-02” has no time of day."),
+    ("{heading},Time 2\n2027-03-02,,7,4.00,3.40,14:00", "2: “2027-03-02” has no time of day."),
+  )
+  expect samples(text).complaints() == [complaint] and samples(text).samples.is_empty()
 }
