@@ -1,6 +1,7 @@
 // Records for generated tests. They're drawn from so few farms, bottles and times that they often
 // collide, and often fall on the very edge of a window, a day or a month.
 import random
+import time
 import ./fixtures { hour }
 import ./records { Content, Docket, Hold, Intake, Quality, Sample, Volume }
 import ./rules { Method, Rules }
@@ -11,7 +12,7 @@ pub type Choice = Int where 0 <= it <= 4
 
 pub data When { tick: Tick, nudge: Small }
 pub data Visit { when: When, route: Bool, farm: Bool, bottle: Small, size: Choice }
-pub data LabTest { when: When, bottle: Small, fat: Choice, protein: Choice, is_spoiled: Bool }
+pub data LabTest { when: When, bottle: Small, fat: Choice, protein: Choice, is_spoiled: Bool, is_date_only: Bool = false }
 pub data LostLine { when: When, legibility: Choice, bottle: Small }
 pub data Load { when: When, route: Bool, size: Choice }
 
@@ -57,10 +58,11 @@ pub fn Drawn.dockets(self) -> List<Docket> {
 pub fn Drawn.samples(self) -> List<Sample> {
   List.filled_by(@tests.size, i => {
     test = @tests[i]
+    moment = test.when.moment()
     quality = Quality { fat: fats[test.fat], protein: proteins[test.protein] }
     Sample {
       line: i + 1,
-      tested: :at(test.when.moment()),
+      tested: if test.is_date_only { :during(time.date(moment)) } else { :at(moment) },
       bottle: ["7", "B12", "99"][test.bottle],
       quality: if test.is_spoiled { none } else { quality },
     }
@@ -103,7 +105,7 @@ pub fn Drawn.rules(self) -> Rules {
 
 // Records that are drawn one by one seldom have a farm with several results to lend. Here most
 // visits are tested at once, some are entered twice, and some have a second tank in the same
-// bottle.
+// bottle. Some also have a test with no time, on that day or the next.
 pub fn busy_days(seed: u32, settings: Settings) -> Drawn {
   var rng = random.new(seed)
   var drawn = Drawn { visits: [], tests: [], loads: [], settings }
@@ -129,6 +131,20 @@ pub fn busy_days(seed: u32, settings: Settings) -> Drawn {
   }
 
   if drawn.loads.first() is some(load) and rng.chance(0.5) { drawn.loads.push(load) }
+
+  for visit in drawn.visits {
+    if not rng.chance(0.4) { continue }
+    when = When { ..visit.when, tick: min(visit.when.tick + rng.below(5), 12) }
+    (fat, protein) = (usual_choice(edit rng), usual_choice(edit rng))
+    drawn.tests.insert(rng.below(drawn.tests.size + 1), LabTest {
+      when,
+      bottle: visit.bottle,
+      fat,
+      protein,
+      is_spoiled: rng.chance(0.1),
+      is_date_only: true,
+    })
+  }
 
   drawn
 }

@@ -1,5 +1,5 @@
 // Compares all that the join gives with a slow, plain model.
-import ./drawn { Drawn, LostLine, Settings, busy_days }
+import ./drawn { Drawn, LabTest, LostLine, Settings, Visit, When, busy_days }
 import ./leftovers { unmatched_samples }
 import ./model { Account, Entry, Trip, model_of }
 import ./routes { compare }
@@ -57,6 +57,41 @@ test "the join agrees with a plain model when lines hold bottles" (
   expect_agreement(busy_days(seed, settings), lost: lost)
 }
 
+test "the join agrees with a plain model wherever two dockets fall round a test with no time" {
+  (early, late) =
+    (When { tick: each(2..=4), nudge: each(0..3) }, When { tick: each(4..=8), nudge: each(0..3) })
+  first = Visit { when: early, route: true, farm: true, bottle: 0, size: 0 }
+  test = LabTest {
+    when: When { tick: 4, nudge: 0 },
+    bottle: 0,
+    fat: 0,
+    protein: 0,
+    is_spoiled: false,
+    is_date_only: true,
+  }
+
+  again = LabTest {
+    ..test,
+    when: When { tick: 8, nudge: each(0, 1) },
+    fat: 1,
+    is_date_only: each(false, true),
+  }
+
+  expect_agreement(Drawn {
+    visits: [first, Visit { ..first, when: late, farm: each(true, false), size: 1 }],
+    tests: [again, test],
+    loads: [],
+    settings: Settings {
+      method: :average,
+      window: 2,
+      turnaround: 1,
+      look_back: 2,
+      result_count: 2,
+      day_begins: 0,
+    },
+  })
+}
+
 test "busy days have every kind of result, so that the comparison means something" {
   settings = Settings {
     method: :average,
@@ -77,4 +112,9 @@ test "busy days have every kind of result, so that the comparison means somethin
   expect models.all(it => not it.unmatched.is_empty())
     and models.any(it => not it.repeats.is_empty())
   expect Set.of(models.flat_map(it => it.trips.map(trip => trip.outcome))).size == 5
+
+  // A test with no time needs a window of at least a day.
+  wider =
+    List.filled_by(100, seed => model_of(busy_days(u32(seed), Settings { ..settings, window: 2 })))
+  expect wider.flat_map(it => it.entries).count(it => it.sample?.tested is some(:during(_))) >= 5
 }
