@@ -2,6 +2,7 @@
 import time { YearMonth }
 import ./explaining
 import ./join/leftovers { Leftover }
+import ./join/records { TestTime }
 import ./join/report { Report }
 import ./reading/columns { Sheet }
 import ./wording
@@ -14,7 +15,7 @@ pub table Kind | label: Str          | sheet: Sheet {
   unmatched    | "Unmatched sample"  | :samples
 }
 
-pub data Mark { kind: Kind, place: F64, line: Int, tip: Text }
+pub data Mark { kind: Kind, place: F64, line: Int, tip: Text, is_all_day: Bool = false }
 
 // From a filling to the end of its window, and to its test if it has one.
 pub data Wait { from: F64, window_end: F64, tested: F64? }
@@ -30,6 +31,11 @@ pub fn Axis.days(self) -> Int { @month.last_day().day + days_after }
 
 pub fn Axis.place(self, at: Moment) -> F64 {
   100.0 * F64((at - @month.first_day().start_of_day()) / 1m) / F64(@days() * 24 * 60)
+}
+
+// A test with no time is drawn across its day, so this is the middle of that.
+fn Axis.place_test(self, tested: TestTime) -> F64 {
+  (@place(tested.earliest()) + @place(tested.end())) / 2.0
 }
 
 fn is_shown(place: F64) -> Bool { 0.0 <= place < 100.0 }
@@ -60,7 +66,7 @@ fn Lane.add_filling(edit self, position: Size, report: Report, axis: Axis) {
   docket = report.dockets[position]
   (from, window_end) = (axis.place(docket.at), axis.place(docket.at + report.rules.window()))
   sample = report.pairing.matches[position] else report.shared_bottles.get(position)
-  tested = sample.map(s => axis.place(report.samples[s].tested.earliest()))
+  tested = sample.map(s => axis.place_test(report.samples[s].tested))
   if from < 100.0 and window_end > 0.0 { @waits.push(Wait { from, window_end, tested }) }
   if not is_shown(from) { return }
 
@@ -71,7 +77,7 @@ fn Lane.add_filling(edit self, position: Size, report: Report, axis: Axis) {
 
 fn Lane.add_test(edit self, position: Size, stray: Leftover?, report: Report, axis: Axis) {
   sample = report.samples[position]
-  place = axis.place(sample.tested.earliest())
+  place = axis.place_test(sample.tested)
   if not is_shown(place) { return }
 
   (kind, outcome) = if stray is some(leftover) {
@@ -87,5 +93,6 @@ fn Lane.add_test(edit self, position: Size, stray: Leftover?, report: Report, ax
     place,
     line: sample.line,
     tip: "{wording.test_when(sample.tested)}. {outcome}",
+    is_all_day: sample.tested is :during(_),
   })
 }

@@ -4,7 +4,7 @@
 .lane b {
   position: sticky;
   left: 0;
-  z-index: 2;
+  z-index: 3;
   align-self: stretch;
   align-content: center;
   background: var(--card);
@@ -50,10 +50,15 @@
   background: var(--color);
 }
 
-.track .mark { translate: -50% -50%; cursor: pointer }
+.track .mark { z-index: 1; translate: -50% -50%; cursor: pointer }
 .track .mark::after { content: ""; position: absolute; inset: -4px }
-.track .mark:hover { z-index: 1; scale: 1.5 }
+.track .mark:hover { z-index: 2; scale: 1.5 }
 .filled, .never_tested { --color: var(--own); width: 10px; height: 10px; border-radius: 50% }
 .tested, .spoiled { --color: var(--lab); rotate: 45deg }
 .unmatched { --color: var(--trouble); width: 12px; height: 12px; rotate: 45deg }
 .never_tested, .spoiled { background: var(--card) }
+
+/* A test with no time spans its day, and lies under that day's other marks. */
+.mark.all-day { width: 1.4rem; height: 7px; rotate: none }
+.track .mark.all-day, .track .mark.all-day:hover { z-index: 0; width: calc(100% / var(--days) - 2px) }
+.track .mark.all-day:hover { scale: 1 1.5 }

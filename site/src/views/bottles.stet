@@ -40,6 +40,7 @@ pub view Bottles(month: YearMonth) {
     <footer>
       <ul class="legend">
         for kind in Kind.all { <li><i class="mark {kind.name}"></i>{kind.label}</li> }
+        <li><i class="mark tested all-day"></i>"Test with no time"</li>
         <li><i class="window"></i>"Time window"</li>
       </ul>
       if @found.size > @limit {
@@ -81,6 +82,7 @@ view BottleLane(lane: Lane) {
       for i, mark in lane.marks key i {
         <button
           class="plain mark {mark.kind.name}"
+          class.all-day={mark.is_all_day}
           tabindex="-1"
           aria-label={mark.tip}
           data-tip={mark.tip}

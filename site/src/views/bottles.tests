@@ -1,5 +1,6 @@
 import test_tabs { css }
 import ../coop { open_stage }
+import ../sheets { Sheets }
 
 with test_tabs
 
@@ -49,4 +50,20 @@ test "a tank is only drawn as lacking a sample if its bottle's didn't go to anot
   expect tab.count(css(".track .filled")) == 2 and tab.count(css(".track .never_tested")) == 0
   tab.type("Tested within", "7")
   expect tab.count(css(".track .filled")) == 0 and tab.count(css(".track .never_tested")) == 2
+}
+
+test "a test with no time is drawn across its day, and doesn't cover that day's docket" {
+  tab = open_stage(:pair, pasted: Sheets {
+    dockets: "2027-03-01 06:00,N,Ash,1000,7\n2027-03-02 12:00,N,Birch,900,8",
+    samples: "2027-03-02,7,4.00,3.40,\n2027-03-02,8,5.00,3.80,",
+  })
+
+  mark = css("[data-bottle='7'] .tested")
+  expect tab.attribute(mark, "data-tip") == "2 Mar. Fat 4.00%, protein 3.40%."
+  (track, bar) = (tab.bounding_box(css("[data-bottle='7'] .track")), tab.bounding_box(mark))
+  day = track.width / 34.0
+  expect (bar.x - track.x - day).abs() <= 2.0 and (bar.width - day).abs() <= 3.0
+
+  tab.click(css("[data-bottle='8'] .never_tested"))
+  expect tab.is_visible("Dockets, line 2")
 }

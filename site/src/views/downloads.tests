@@ -42,3 +42,12 @@ test "a farm's name can't run as a formula" {
   pasted = Sheets { dockets: "2027-03-01 06:00,North,=1+1,100,1" }
   expect downloaded("One line for each farm", pasted: pasted)[2].contains("'=1+1")
 }
+
+test "a test with no time is downloaded with its date alone" {
+  pasted =
+    coop.two_tanks.with_text(:samples, "2027-03-02,98,4.00,3.40,\n2027-03-02 00:00,99,5.00,3.80,")
+  expect downloaded("The unmatched samples", pasted: pasted)[2..] == [
+    "2027-03-02,98,4.00,3.40,No docket names this bottle.",
+    "2027-03-02 00:00,99,5.00,3.80,No docket names this bottle.",
+  ]
+}

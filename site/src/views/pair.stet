@@ -12,7 +12,7 @@ const usual = Rules {}
 pub view PairStage() {
   <StageHead
     title="Pair samples with dockets"
-    lead="A sample belongs to the last docket that named its bottle before the test. A visit's tanks may share a bottle, and on a tie the one with most liters gets the sample. If any other docket names it within the turnaround, none gets it."
+    lead="A sample belongs to the last docket that named its bottle before the test. A visit's tanks may share a bottle, and on a tie the one with most liters gets the sample. If any other docket names it within the turnaround, none gets it. A test with no time is counted to the midnight that ends its date, and is unmatched if its bottle was filled during that day."
   >
     <MonthPicker/>
   </StageHead>

@@ -1,5 +1,5 @@
 import test_tabs { css }
-import ../coop { open_stage, rows }
+import ../coop { go_to, open_stage, rows }
 import ../sheets { Sheets }
 
 with test_tabs
@@ -90,4 +90,34 @@ test "a docket that's typed again isn't contested by the line that it replaces" 
   tab = open_statements(each("{replaced}\n{again}", "{again}\n{replaced}"), early_sample)
   expect rows(tab, ".farms") == ["Ash | 1,100 | 4.00 | 3.40 | 1 | 0 | 0"]
   expect tab.is_visible("There are no unmatched samples.")
+}
+
+test "a test with no time is listed by its date, and still has no time once it's corrected" {
+  tab = open_statements(ash, "2027-03-02,98,4.00,3.40,\n2027-03-02 00:00,99,5.00,3.80,")
+  expect rows(tab, ".unmatched") == [
+    "2 Mar 00:00 | 99 | 5.00 | 3.80 | No docket names this bottle. | Correct",
+    "2 Mar | 98 | 4.00 | 3.40 | No docket names this bottle. | Correct",
+  ]
+  tab.click("Correct line 2 of Lab results")
+  tab.type("Bottle", "7")
+  tab.click("Save")
+  expect rows(tab, ".farms") == ["Ash | 1,000 | 4.00 | 3.40 | 1 | 0 | 0"]
+  go_to(tab, :paste)
+  expect tab.value("Lab results").lines()[1] == "2027-03-02,7,4.00,3.40,"
+}
+
+test "a test on the day of its collection is matched once the clerk types its time" {
+  tab = open_statements(ash, "2027-03-01,7,4.00,3.40,")
+  expect rows(tab, ".farms") == ["Ash | 1,000 |  |  | 0 | 0 | 1"]
+  tab.click("Correct line 2 of Lab results")
+  tab.type(test_tabs.role(:field, "Tested"), "2027-03-01 14:00")
+  tab.click("Save")
+  expect rows(tab, ".farms") == ["Ash | 1,000 | 4.00 | 3.40 | 1 | 0 | 0"]
+}
+
+test "a search doesn't find a test by the time that it's only sorted at" {
+  tab = open_statements(ash, "2027-03-02,98,4.00,3.40,\n".repeat(26))
+  tab.type(css(".unmatched input"), "23:59")
+  test_tabs.wait(1s)
+  expect reasons(tab).is_empty()
 }

@@ -21,7 +21,7 @@ pub view PasteStage() {
   <Overview/>
   <StageHead
     title="Paste the month's records"
-    lead="Copy them from a spreadsheet, or drop a CSV file on a box. Nothing leaves this browser."
+    lead="Copy them from a spreadsheet, or drop a CSV file on a box. Dockets need a time of day, but lab results and the intake can have a date alone. Nothing leaves this browser."
   >
     <select
       aria-label="Order of dates"
@@ -140,7 +140,7 @@ fn marks_for(problems: [Problem], text: Str) -> List<Mark> {
 
 table placeholder(sheet: Sheet) -> Str {
   :dockets => "Collected,Route,Farm,Liters,Bottle\n2026-12-01 06:40,Coast,Ashgrove,2650,417"
-  :samples => "Tested,Bottle,Fat,Protein,Note\n2026-12-01 14:05,417,4.12,3.38,"
+  :samples => "Tested,Bottle,Fat,Protein,Note\n2026-12-01 14:05,417,4.12,3.38,\n2026-12-02,418,4.31,3.49,"
   :intake  => "Received,Route,Liters\n2026-12-01 08:30,Coast,8590"
 }
 
