@@ -161,6 +161,8 @@ which bottles a line holds, when a test was made and whether a note spoils it ar
   farm's collections and lasts no longer than the longest visit, and the farm's next starts after that.
 - A sample matches at most one collection. That collection named its bottle, was the last to fill it,
   and wasn't made after the sample was tested.
+- A sample with only a date belongs to a docket only if it would at every time on that date, and its
+  window runs to the midnight that ends the date. It comes after that date's tests that have a time.
 - A collection never gets a sample if a line was found to hold its bottle after it and no later than
   the test, or at a time that won't read.
 - A docket is matched just when a sample belongs to it, by its visit, the window, the turnaround and
@@ -206,6 +208,8 @@ records are followed from end to end, and compared with a slow, plain model (sit
 - Records are written in many styles and read back. A damaged line has to be reported, and to change
   no other.
 - Dockets' lines are damaged or left out at random, and no sample may go to an earlier collection.
+- Lab lines with and without times are mixed. One that has none is read back by its date alone from the
+  list of unmatched samples, Pair's drawing and the download. Statements don't say when a test was made.
 - Farms' numbers and names, the lab's remarks and quotes, and columns that aren't needed are tried in
   many combinations.
 - Pasted text is followed to all three files. Six such pastes also go through the page in Chromium, to

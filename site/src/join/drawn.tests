@@ -12,7 +12,16 @@ pub type Choice = Int where 0 <= it <= 4
 
 pub data When { tick: Tick, nudge: Small }
 pub data Visit { when: When, route: Bool, farm: Bool, bottle: Small, size: Choice }
-pub data LabTest { when: When, bottle: Small, fat: Choice, protein: Choice, is_spoiled: Bool, is_date_only: Bool = false }
+
+pub data LabTest {
+  when: When,
+  bottle: Small,
+  fat: Choice,
+  protein: Choice,
+  is_spoiled: Bool,
+  is_date_only: Bool = false,
+}
+
 pub data LostLine { when: When, legibility: Choice, bottle: Small }
 pub data Load { when: When, route: Bool, size: Choice }
 

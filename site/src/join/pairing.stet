@@ -100,6 +100,23 @@ pub spec fn belongs(
     }
 }
 
+// Leaving out a test's time never gives it to the wrong docket. Whenever on its date it was really
+// made, it would have belonged to the same one.
+pub proof fn any_time_would_agree(
+  sample: Sample,
+  really: Moment,
+  dockets: [Docket],
+  visits: [Moment?],
+  holds: [Hold],
+  at: Int,
+  rules: Rules,
+) {
+  require sample.tested is :during(date)
+    and 0 <= really.micros() - date.start_of_day().micros() < 24h.micros()
+  require belongs(sample, dockets, visits, holds, at, rules)
+  claim belongs(Sample { ..sample, tested: :at(really) }, dockets, visits, holds, at, rules)
+}
+
 // The earlier of two tests stands, or if they're of the same time, the one that was pasted first.
 // One that has no time comes after all that have one on its date, and before the next day's 00:00.
 pub spec fn stands_over(first: Int, other: Int, samples: [Sample]) -> Bool {
