@@ -140,62 +140,67 @@ before it. Undo covers the sheets, the rules and the farms' tanks.
 
 ### Proved
 
-These hold for any text, records and settings. They cover calls that return: that nothing panics is
-only tested. Stet's own library, such as its calendar, is taken as right.
+These hold for any text, records and settings. Stet's own library, such as its calendar, is taken as
+right. That the page shows these answers, and never stops with an error, is only tested.
+
+**The proofs don't say that a line is read correctly.** Its cells and columns, its figures, date and time,
+its farm and bottles, and whether a note spoils it are all only tested. Every rule below takes them as
+they were read, so a misread line can still put a wrong result on a statement.
 
 **Reading** (site/src/reading/reader.stet)
 
 - No pasted line is dropped in silence. Unless it's blank, marked with `//` or a heading, it becomes a
   record or has a problem under its own number, and it never becomes two records. A line with a cell
-  that begins with a digit is never a heading. Splitting a line into cells, the rest of telling a
-  heading from a record, and what each cell is read as are only tested.
+  that begins with a digit is never a heading. The rest of telling a heading from a record is only tested.
 
 **The join** (site/src/join, where report.stet has the main claims)
 
-These are about the records as they were read. Which farm a line is from, whether that's doubtful,
-which bottles a line holds, when a test was made and whether a note spoils it are only tested.
-
-- No docket is lost, and one that's entered twice is kept once. The rest are accepted just if they
-  have liters, and are neither under the smallest collection nor over the largest.
+- No docket is lost. Those with the same farm, time, liters and bottle count once, but a copy that
+  differs in any of these counts again. A docket is then accepted just if it has liters, and is neither
+  under the smallest collection nor over the largest.
 - Each accepted docket is in one visit, and no other docket is in any. A visit starts with one of its
   farm's collections and lasts no longer than the longest visit, and the farm's next starts after that.
-- A sample matches at most one collection. That collection named its bottle, was the last to fill it,
-  and wasn't made after the sample was tested.
-- A sample with only a date belongs to a docket only if it would at every time on that date, and its
-  window runs to the midnight that ends the date. It comes after that date's tests that have a time.
-- A collection never gets a sample if a line was found to hold its bottle after it and no later than
-  the test, or at a time that won't read.
-- A docket is matched just when a sample belongs to it, by its visit, the window, the turnaround and
-  those lines, and with the earliest such sample. Which tanks are said to share a bottle is only tested.
+- A sample matches at most one collection, which named its bottle and wasn't made after the sample was
+  tested. No other pasted docket named that bottle after the collection and before the test.
+- A collection never gets a sample if a line that's left out or won't read holds its bottle after it and
+  no later than the test, or at a time that won't read.
+- A sample with only a date fits a docket only if it would at every time on that date, and its window
+  runs to the midnight that ends the date. It comes after that date's tests that have a time.
+- A docket is matched just when a sample fits it, by those rules and the ones for visits, the window and
+  the turnaround. It gets the earliest that fits. That can be a rerun, if the first test's time won't
+  read, or if that test has only a date and was made on the day of the collection.
 - Every sample is either matched with an accepted collection or on the list of unmatched ones. The
-  reason that's given is only tested.
+  reason that's given, and which tanks are said to share a bottle, are only tested.
 - A result that isn't marked as borrowed is the one in the collection's own sample, which is used just
   if it's in the believable ranges.
 - A borrowed result comes only from the same farm's measured results. If its own visit has any, it's
-  their average by liters. Otherwise it's worked out, by the chosen way of borrowing, from all that the
-  most recent visits have within the look-back, which are all earlier. With borrowing off, nothing is
-  borrowed or shared. With it on, a test is only left missing if there's no such result.
+  their average by liters. Otherwise the chosen way of borrowing works it out from the farm's latest
+  earlier visits, using all of their results that are within the look-back.
+- With borrowing off, nothing is borrowed or shared. With it on, a test is only left missing if there's
+  nothing to borrow.
 - Each accepted collection is on exactly one statement, which is its own farm's for its own month.
   Statement liters add up exactly to the accepted collections.
 - Changing the longest visit changes no statement's liters. The join is never given the farms' tanks.
 - A statement's fat and protein are the averages, by liters, of its collections that have a result,
   to the nearest hundredth.
 - Every accepted collection and every load is in exactly one run, which is its route's for its day,
-  and a load that's entered twice is there once. A run's totals, whether it agrees with the factory,
-  and the lines that are listed as repeats are only tested.
+  and loads with the same route, time and liters count once. A run's totals, whether it agrees with the
+  factory, and the lines that are listed as repeats are only tested.
 
 **Tanks** (site/src/tanks.stet)
 
 - A collection is in a doubtful visit just if that visit has more collections than its farm has tanks.
-  Setting one farm's tanks changes no other's. Which farm a saved number of tanks belongs to, and the
-  count of doubtful dockets, are only tested.
+  Setting one farm's tanks changes no other's. Which farm a saved number of tanks belongs to, doubts
+  about a docket's farm, and the count of doubtful dockets are only tested.
 
 **What the clerk takes away** (site/src/join/monthly.stet, exports.stet and explaining.stet)
 
 - The list of a month's statements has all of them, and a statement's lines are all of its
-  collections. The figures under "Every liter accounted for" balance.
-- The words beside a result begin with "Borrowed" just if it's borrowed, and are "Borrowed from the same
-  visit" if it's shared. The days that they name are only tested.
+  collections.
+- The figures under "Every liter accounted for" balance. That's of the liters that were read, so it
+  says nothing of a line that's left out or won't read.
+- The words beside a result begin with "Borrowed" just if it's borrowed. Whether they go on to name the
+  same visit or the right days is only tested.
 - The rows for the file of collections have each line's farm and liters, and that mark. Their other
   cells, writing them as CSV, and the other two files are only tested.
 
