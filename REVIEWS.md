@@ -89,3 +89,92 @@ I saw each of these. README.md allows for them, or is silent, but they could hur
 - **Intakes with only a date can put a good run in question.** Two real loads of one size count once.
   With the day beginning at 18:00, dockets at 22:00 on 1 March and 01:00 on 2 March miss the load that's
   dated 2 March, and show as "No intake" and "No dockets".
+
+## 9 January 2027, a second review, of a12188d
+
+The code is the same as in the review above, whose bugs I didn't try again. I looked where it didn't, in
+Chromium: two tabs typing at once, full storage, printing to PDF (in dark mode, from a phone's width, and
+300 statements), files with byte order marks and odd line ends, notes that look like separators or
+headings, Correct under each separator, the rules' controls, and the tables' sorting and search.
+
+Forty random pastes, each under its own rules and across New Year or a leap day, agreed with my own sums
+for borrowing, the statements, their downloads and Compare's runs. Every sample was used once or listed,
+and none went to a later collection. The file of collections, opened as dockets, gave the same liters.
+With 46,500 dockets, no paste or stage took over about 3 s. Full storage gives a warning that stays up.
+
+The rules are the usual ones. "Ash's docket" is `2027-03-01 06:00,N,Ash,1000,7`.
+
+### Bugs, worst first
+
+1. **An unreadable docket with a semicolon or a tab doesn't hold its bottle, and one farm gets another's
+   result.**
+
+       Dockets:      Collected,Route,Farm,Liters,Bottle,Note
+                     2027-03-01 06:00,N,Ash,1000,7,
+                     2027-03-02 06:00,N,Birch,900,7,late; gate shut, dog loose
+       Lab results:  2027-03-02 14:00,7,5.00,3.80,
+
+   *Right:* The sample is unmatched and line 3 is named, as when the note has a comma for its semicolon.
+   README.md says that a line that's left out or unreadable "still holds its bottle", and with too many
+   cells, "each bottle that any cell names". This line gives its time and its bottle, and isn't short.
+   *Seen:* Line 3 is reported, but Ash has Birch's 5.00 and 3.80, Tested, and nothing is unmatched. After
+   "Leave this line out", Ash still has them, and Statements has no warning. Ash also gets them with no
+   notes at all, if the clerk presses Tab at the end of Birch's line, which types a tab there.
+
+2. **A rejected sample's line is taken for a heading, and the results under it are refused.**
+
+       Dockets:      2027-03-01 06:00,N,Ash,1000,A17
+                     2027-03-01 07:00,N,Birch,900,A18
+       Lab results:  Tested,Bottle,Fat,Protein,Status,Comment
+                     ,A17,,,Rejected,See note
+                     2027-03-02,A18,4.00,3.40,,
+
+   *Right:* Line 2 is reported, and Birch has 4.00 and 3.40, Tested, as when the comment is "Leaked". The
+   ticket and README.md both say that a lab line with no date is reported.
+   *Seen:* Line 2 isn't reported, so it has no Correct button. Line 3, which is good, gets "The heading has
+   no Tested column", and Birch is untested. If A17's line comes last, it's dropped with "none unreadable".
+   A quoted note whose second line is `see note, rejected"` also goes unreported and stops the next result.
+
+3. **"Load the example" changes the order of dates, and it stays changed.** With empty boxes, choose
+   "Month first" and click "Load the example". Paste these dockets, and click "Clear the example".
+
+       03/01/2027 06:00,N,Ash,1000,7
+       03/02/2027 06:00,N,Ash,1000,8
+       03/03/2027 06:00,N,Ash,1000,9
+
+   *Right:* One statement of 3,000 liters for March. The example only offers to replace records, leaves
+   the rules and tanks alone, and reads the same in either order.
+   *Seen:* The menu has gone back to "Day first", with no question asked. Ash has 1,000 liters in each of
+   January, February and March, and nothing is unreadable. Only a day after the 12th would be reported.
+
+4. **A table's search misses what its rows show, even on UTC.** Use the example.
+   *Right:* In Compare, `Factory got less` finds the run of 14 Dec, and `Factory got more` finds two runs.
+   In Check's "Accepted", `28 Nov 05:34` finds the first row, which shows just that.
+   *Seen:* None finds anything, and nor does `05:34`. So it looks as if no run was short. `short` and
+   `over` do find those runs, though the table shows neither word. No figure changes.
+
+### For the owner to decide
+
+I saw each of these. README.md allows for them, or is silent, but they could hurt a farm.
+
+- **A docket's note that runs over two lines can give its sample to another farm.** In bug 1, put Note
+  before Bottle, and give Birch a spreadsheet's quoted note with a line break in it. Birch is accepted
+  with no bottle, and Ash has its result. Only the second line is reported, and leaving that out ends the
+  warning. README.md's rule for a quote that isn't closed covers only the lab's lines.
+- **Opening a file again brings back what was corrected.** Open three of Ash's dockets, of 1,000, 900 and
+  800 liters. Correct the second's farm to Birch, leave out the third, and open the file again, as one
+  would with an export that grows through the month. Both farms are paid for the 900, and Ash for the 800.
+  Nothing is doubtful.
+- **Leaving out a docket that was sent twice costs the real one its sample.** Send Ash's docket again at
+  06:05, and test bottle 7 at 14:00. Both are doubtful. Leave out the second, and Ash is untested. The
+  sample's reason names that line, but doesn't say that it has to be deleted.
+- **A heading with a cell that begins with a digit can swap fat and protein.** Under
+  `Tested,Bottle,Protein,Fat,2nd test`, the line `2027-03-01 14:00,7,3.40,4.00,` gives Ash fat 3.40, Tested.
+  The heading is reported as "“Tested” isn't a date and time", and leaving it out ends the warning.
+- **A stand-in for a name is taken for a farm.** Two routes' dockets with `#N/A` or `-` as their farm share
+  one statement, and one borrows the other's result. Neither is doubtful or unreadable.
+- **A docket with the wrong year raises no doubt.** One of 2026 among March 2027's is missing from its
+  farm's statement. Its liters are under "In other months", where last month's final days are expected.
+- **The example's results can be printed on a real farm's statement.** Paste dockets alone on a first
+  visit, with `2026-12-01 05:00,N,Ash,1000,435` among them. Ash has the made-up 4.12 and 3.39, Tested. The
+  page says that made-up records are still in, but the statement doesn't.
