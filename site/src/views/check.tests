@@ -1,4 +1,4 @@
-import test_tabs { css }
+import test_tabs { BrowserTab, css, role }
 import ../coop { go_to, open_stage, rows }
 import ../sheets { Sheets }
 
@@ -149,4 +149,57 @@ test "the longest visit decides whether two dockets may share a bottle, until it
   expect tab.is_visible("9 min") and tab.texts(css(".strip-done"))[2] == "0 matched"
   tab.click("Reset")
   expect tab.value("Longest visit") == "45" and tab.texts(css(".strip-done"))[2] == "1 matched"
+}
+
+const export = """
+  Collected,Route,Farm,Liters,Bottle
+  2027-03-01 06:00,N,Ash,1000,7
+  2027-03-02 06:00,N,Ash,900,8
+  2027-03-03 06:00,N,Ash,800,9
+  """
+
+fn open_export(tab: BrowserTab) {
+  go_to(tab, :paste)
+  tab.drop_files(css(".sheet-dockets"), ["export.csv"])
+  go_to(tab, :check)
+}
+
+fn correct(tab: BrowserTab, within: Str, line: Int) {
+  tab.click(css("{within} [aria-label='Correct line {line} of Dockets']"))
+}
+
+test "opening the dockets' file again doesn't undo corrections without a doubt" {
+  set_time_limit(120s)
+  tab = open_stage(:paste, pasted: Sheets { samples: "2027-03-02 14:00,8,4.00,3.40," })
+  tab.add_file("export.csv", "text/csv", export.bytes)
+  open_export(tab)
+  correct(tab, ".accepted", 3)
+  tab.type(role(:field, "Farm"), "Birch")
+  tab.click("Save")
+  correct(tab, ".accepted", 4)
+  tab.click("Leave this line out")
+
+  open_export(tab)
+  expect rows(tab, ".set-aside")
+    == ["6 | 1 Mar 06:00 | Ash | N | 1,000 | 7 | Repeats line 2 | Correct"]
+  expect tab.texts(css(".strip-note"))[1] == "1 set aside, 3 doubtful"
+  expect rows(tab, ".copies") == [
+    "3 | 2 Mar 06:00 | Birch | N | 900 | 8 | Same as line 7, which is for Ash | Correct",
+    "7 | 2 Mar 06:00 | Ash | N | 900 | 8 | Same as line 3, which is for Birch | Correct",
+    "8 | 3 Mar 06:00 | Ash | N | 800 | 9 | Same as line 4, which is left out | Correct",
+  ]
+  go_to(tab, :statements)
+  expect rows(tab, ".farms") == ["Ash | 2,700 |  |  | 0 | 0 | 3", "Birch | 900 |  |  | 0 | 0 | 1"]
+  expect tab.screen().contains("3 dockets are doubtful")
+
+  go_to(tab, :check)
+  for line in [7, 8] {
+    correct(tab, ".copies", line)
+    tab.click("Leave this line out")
+  }
+
+  go_to(tab, :statements)
+  expect not tab.screen().contains("doubtful")
+  expect rows(tab, ".farms")
+    == ["Ash | 1,000 |  |  | 0 | 0 | 1", "Birch | 900 | 4.00 | 3.40 | 1 | 0 | 0"]
 }
