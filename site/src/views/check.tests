@@ -1,3 +1,4 @@
+import random
 import test_tabs { BrowserTab, css, role }
 import ../coop { go_to, open_stage, rows }
 import ../sheets { Sheets }
@@ -202,4 +203,41 @@ test "opening the dockets' file again doesn't undo corrections without a doubt" 
   expect not tab.screen().contains("doubtful")
   expect rows(tab, ".farms")
     == ["Ash | 1,000 |  |  | 0 | 0 | 1", "Birch | 900 | 4.00 | 3.40 | 1 | 0 | 0"]
+}
+
+// A corrected time is left out, since the page may not notice that.
+type Correction = nothing | farm | liters | bottle | left_out
+
+test "whatever was corrected, a file that's opened again pays no more without a doubt" {
+  set_time_limit(120s)
+  var rng = random.new(each(0..6))
+  separator = [",", ";", "\t"][rng.below(3)]
+  var corrected = "", exported = "", expected = List<Int>()
+  days = 8
+  for day in 1..=days {
+    var cells: List<Text> = ["2027-03-0{day} 06:00", "N", "Ash", "900", ""]
+    if rng.chance(0.5) { cells[4] = "7" }
+    exported.add("{cells.join(separator)}\n")
+    correction = Correction.all[rng.below(Correction.all.size)]
+    match correction {
+      :nothing => {}
+      :farm => cells[2] = "Birch"
+      :liters => cells[3] = "950"
+      :bottle => cells[4] = "8"
+      :left_out => corrected.add("// ")
+    }
+
+    corrected.add("{cells.join(separator)}\n")
+    if correction != :nothing { expected.push(days + day) }
+    if correction is not (:nothing | :left_out) { expected.push(day) }
+  }
+
+  tab = open_stage(:check, pasted: Sheets { dockets: corrected + exported })
+  for line in 1..=2 * days {
+    button = "[aria-label='Correct line {line} of Dockets']"
+    expect tab.count(css(".card:not(.accepted, .set-aside) {button}"))
+      == (if expected.has(line) { 1 } else { 0 })
+  }
+
+  expect tab.texts(css(".strip-note"))[1].ends_with("{expected.size} doubtful")
 }
