@@ -135,6 +135,14 @@ before it. Undo covers the sheets, the rules and the farms' tanks.
    *Limits:* `Ash,1,240` still reads as 1 liter in bottle 240, and has to be corrected to be paid.
 7. **An intake that repeats another's route, time and liters counts once,** and Compare lists the repeat.
    *Limits:* Two real loads of the same size on one day need times to tell them apart.
+8. **A docket that may undo a correction is doubtful,** as when a file is opened again. That's each of
+   the accepted dockets of different farms that have the same time, liters and bottle, and one that has
+   the farm, time, liters and bottle of a left-out line above it. Blank bottles count as the same. Check
+   lists each, and names the other line. They're all still paid.
+   *Choices:* If there are several other lines, the first of each kind is named. A left-out line's farm
+   is found as a docket's is, or by its name if no docket has its number.
+   *Limits:* A corrected time may go unnoticed. So may corrected liters or a corrected bottle, if the farm
+   has a tank to spare, and a line that was corrected and then left out, or had its farm and more changed.
 
 ## The rules that it keeps
 

@@ -1,6 +1,7 @@
 // The page's state: the sheets, the rules and the tanks, which are saved, and all that follows.
 import storage
 import extra/undo
+import ./copies { suspected_copies }
 import ./example
 import ./join/leftovers { unmatched_samples }
 import ./join/report { join }
@@ -32,10 +33,13 @@ pub live unmatched = unmatched_samples(@report)
 pub live runs = compare(@report.collections, @records.intakes, @rules)
 pub live farm_keys = @records.farm_keys()
 pub live crowded = crowded_visits(@report.collections, @farm_keys, @tanks)
+pub live suspects = suspected_copies(@report.collections.map(it => it.docket), @records.left_out)
 
-// A docket may be doubtful both for its farm and for its visit, and then counts once.
+// A docket may be doubtful for several reasons, and then counts once.
 pub live doubtful_count = Set.of(
-  @records.doubts.map(it => it.docket.line) + @crowded.flatten().map(it => it.docket.line)
+  @records.doubts.map(it => it.docket.line)
+    + @crowded.flatten().map(it => it.docket.line)
+    + @suspects.map(it => it.docket.line)
 ).size
 
 pub live can_undo = @history.can_undo()

@@ -1,3 +1,4 @@
+import ./copies { suspected_copies }
 import ./join/leftovers { unmatched_samples }
 import ./join/report { join }
 import ./join/routes { compare }
@@ -33,6 +34,11 @@ test "the example has no doubts, and visits change none of its figures" {
   report = join(records.dockets, records.holds, records.samples, Rules {})
   expect records.doubts.is_empty()
   expect crowded_visits(report.collections, records.farm_keys(), Tanks {}).is_empty()
+  expect suspected_copies(report.collections.map(it => it.docket), records.left_out).is_empty()
+  expect (report.collections.size, unmatched_samples(report).size) == (373, 15)
+  expect report.collections.count(it => it.sample is not none) == 354
+  expect report.collections.count(it => it.test is :borrowed(_, _)) == 33
+  expect report.collections.count(it => it.test is :missing) == 2
 
   figures = report.statements.filter(it => it.month.month == 12).map(it => {
     "{it.farm} {it.liters} {wording.percent(it.quality?.fat)} {wording.percent(it.quality?.protein)}"

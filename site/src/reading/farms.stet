@@ -20,14 +20,15 @@ pub fn farm_key(heading: Str, number: Str?) -> FarmKey {
 
 data Numbered { heading: Text, name_key: Text }
 
-pub fn identify(mentions: [Mention]) -> Map<Mention, Finding> {
+// Lines that are left out are given their farms too, but have no say in any other line's.
+pub fn identify(mentions: [Mention], left_out: [Mention]) -> Map<Mention, Finding> {
   numbered = numbered_farms(mentions)
   by_name = numbered.values().group_by(farm => copy farm.name_key)
   var findings = Map<Mention, Finding>()
 
   // Several farms may have "n/a" or "0" in place of a number, so there the name counts too.
   var others = Map<(Text, Text), Text>()
-  for mention in Set.of(mentions) {
+  for mention in Set.of(mentions + left_out) {
     (number, name) = (number_key(mention.number), name_key(mention.name))
     findings[mention] = if numbered.get(number) is some(farm) {
       agrees = name.is_empty() or name == farm.name_key
@@ -36,6 +37,9 @@ pub fn identify(mentions: [Mention]) -> Map<Mention, Finding> {
         doubt: if agrees { none } else { "Gives the name {mention.name}" },
         number: mention.number,
       }
+    } else if mention.has_number() and others.get(("", name)) is some(unnumbered) {
+      // Only lines that are left out have this number, so the farm goes by its name.
+      Finding { farm: unnumbered }
     } else {
       apart = Finding { farm: others.get_or_insert((number, name), mention.heading()) }
       match by_name.get(name) {

@@ -15,9 +15,13 @@ pub data Problem { sheet: Sheet, line: Int, message: Text }
 // A docket that may be another farm's. It counts as any other does.
 pub data Doubt { docket: Docket, why: Text }
 
+// What a docket's line that's left out would have said.
+pub data LeftOut { line: Int, at: Moment, farm: Text, liters: Volume, bottle: Text }
+
 pub data Records {
   dockets: List<Docket> = [],
   holds: List<Hold> = [],
+  left_out: List<LeftOut> = [],
   samples: List<Sample> = [],
   intakes: List<Intake> = [],
   problems: List<Problem> = [],
@@ -48,6 +52,8 @@ type Reader {
   routes: Map<Text, Text> = Map(),
   // The farm that each docket gives, by the docket's position.
   mentions: Map<Int, Mention> = Map(),
+  // The same, for each line in `records.left_out`.
+  left_out_mentions: List<Mention> = [],
 }
 
 // The lines of a sheet that became records.
@@ -107,7 +113,11 @@ fn Reader.read(edit self, text: Str, sheet: Sheet) {
     invariant every line in @records.lines(sheet) { at > 0 and line <= rows[at - 1].line }
 
     if row.is_left_out {
-      if sheet == :dockets { @records.holds.append(holds_of(row, @order)) }
+      if sheet == :dockets {
+        @records.holds.append(holds_of(row, @order))
+        @add_left_out(row)
+      }
+
       continue
     }
 
@@ -213,6 +223,17 @@ fn Reader.add_intake(edit self, row: Row) {
   @records.intakes.push(Intake { line: row.line, at, route, liters: liters(row) })
 }
 
+// A remark, or a line that won't read, is the same as no docket.
+fn Reader.add_left_out(edit self, row: Row) {
+  (at, farm, volume) = (moment(row, :collected, @order), mention(row), liters(row)) catch _ {
+    return
+  }
+
+  bottle = read_bottle(row.get(:bottle))
+  @records.left_out.push(LeftOut { line: row.line, at, farm: "No farm", liters: volume, bottle })
+  @left_out_mentions.push(farm)
+}
+
 fn mention(row: Row) -> Mention {
   number = row.get(:farm_number)
   if number is "" | "-" { return Mention { name: required(row, :farm), number: "" } }
@@ -223,7 +244,7 @@ fn Reader.name_farms(edit self) {
   claim @records.lines(:dockets) == (old @records).lines(:dockets)
   claim only_adds_to(:dockets, @records, old @records)
 
-  findings = identify(@mentions.values())
+  findings = identify(@mentions.values(), @left_out_mentions)
   for at, written in @mentions {
     Finding { farm, doubt, number } = findings.get(written) else panic("each mention has a finding")
     @records.dockets[at].farm = farm
@@ -232,6 +253,8 @@ fn Reader.name_farms(edit self) {
       @records.doubts.push(Doubt { docket: @records.dockets[at], why })
     }
   }
+
+  for at, written in @left_out_mentions { @records.left_out[at].farm = findings[written].farm }
 }
 
 fn Reader.route(edit self, row: Row) -> Text {

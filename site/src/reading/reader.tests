@@ -149,6 +149,13 @@ test "records read back as they were written, in any style" (drawn: Drawn, style
   expect read_sheets(a.text, b.text, c.text, style.date_order()) == Records {
     dockets: drawn.dockets().map(it => Docket { ..it, line: a.lines[it.line - 1] }),
     holds: a.left_out.map(line => Hold { line, at: hour(30 * 24 + 6), bottle: "4" }),
+    left_out: a.left_out.map(line => LeftOut {
+      line,
+      at: hour(30 * 24 + 6),
+      farm: "2",
+      liters: 3,
+      bottle: "4",
+    }),
     samples: drawn.samples().map(it => Sample { ..it, line: b.lines[it.line - 1] }),
     intakes: drawn.intakes().map(it => Intake { ..it, line: c.lines[it.line - 1] }),
   }
@@ -165,6 +172,7 @@ fn Records.without(self, line: Int) -> Records {
   Records {
     dockets: @dockets.filter(it => it.line != line),
     holds: @holds.filter(it => it.line != line),
+    left_out: @left_out,
     samples: @samples.filter(it => it.line != line),
     intakes: @intakes.filter(it => it.line != line),
   }
@@ -283,7 +291,11 @@ test "a line that's left out is read by the heading above it, and holds just its
     "Route\tDate\tFarm\tLiters\tBottle\n// \t2027-03-01 06:00\tAsh\t900\t7",
     "// Bottle,Liters,Farm,Route,Date\n//2027-03-01 06:00,North,Ash; Upper,900,7",
   )
-  expect dockets(text) == Records { holds: [Hold { line: 2, at: hour(6), bottle: "7" }] }
+  records = dockets(text)
+  expect records.left_out.map(it => (it.line, it.at, it.liters, it.bottle))
+    == [(2, hour(6), 900, "7")]
+  expect Records { ..records, left_out: [] }
+    == Records { holds: [Hold { line: 2, at: hour(6), bottle: "7" }] }
 }
 
 test "a line holds each bottle that it names if there's no telling which is meant" {

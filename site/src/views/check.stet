@@ -1,6 +1,7 @@
 // The dockets, as accepted or set aside.
 import fields
 import extra/data_table { column }
+import ../copies { Suspect }
 import ../desk
 import ../join/records { Docket, Liters }
 import ../join/rules { LeastLiters, Rules, TankLiters }
@@ -17,6 +18,13 @@ Row is fields.Fields
 fn row_for(docket: Docket, why: Str) -> Row {
   Docket { line, at, farm, route, liters, bottle, .. } = docket
   Row { line, at, farm, route, liters, bottle, why }
+}
+
+fn suspicion(suspect: Suspect) -> Text {
+  var lines = List<Text>()
+  if suspect.other_farms is some(it) { lines.push("line {it.line}, which is for {it.farm}") }
+  if suspect.left_out is some(it) { lines.push("line {it.line}, which is left out") }
+  "Same as {lines.join(", and ")}"
 }
 
 live set_aside = desk.report.duplicates.map(
@@ -68,6 +76,21 @@ pub view CheckStage() {
       <Dockets
         label="Doubtful dockets"
         rows={desk.records.doubts.map(it => row_for(it.docket, it.why))}
+        has_reasons={true}
+      />
+    </section>
+  }
+  if not desk.suspects.is_empty() {
+    <section class="panel card copies">
+      <hgroup>
+        <h3>"Doubtful: the same as another line"</h3>
+        <p>
+          "These are all paid, but have another line's time, liters and bottle, as when a file is opened again after a correction. Leave out any that's wrong."
+        </p>
+      </hgroup>
+      <Dockets
+        label="Dockets that are the same as another line"
+        rows={desk.suspects.map(it => row_for(it.docket, suspicion(it)))}
         has_reasons={true}
       />
     </section>

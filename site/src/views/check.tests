@@ -241,3 +241,16 @@ test "whatever was corrected, a file that's opened again pays no more without a 
 
   expect tab.texts(css(".strip-note"))[1].ends_with("{expected.size} doubtful")
 }
+
+test "a docket that's the same as two other lines names both, and counts once" {
+  ash = "2027-03-01 06:00,N,Ash,1000,7"
+  tab = open_stage(:check, pasted: Sheets {
+    dockets: "// {ash}\n{ash}\n{ash.replace("Ash", "Birch")}\n2027-03-01 06:10,N,Ash,800,8",
+  })
+
+  expect tab.texts(css(".copies td.wrap")) == [
+    "Same as line 3, which is for Birch, and line 1, which is left out",
+    "Same as line 2, which is for Ash",
+  ]
+  expect tab.texts(css(".strip-note"))[1] == "3 doubtful"
+}

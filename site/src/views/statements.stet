@@ -35,7 +35,10 @@ pub view StatementsStage() {
   </StageHead>
   if desk.doubtful_count > 0 {
     dockets = desk.doubtful_count.with_noun("docket is", "dockets are")
-    harm = possible_harm(not desk.records.doubts.is_empty(), not desk.crowded.is_empty())
+    harm = possible_harm(
+      not desk.records.doubts.is_empty(),
+      not (desk.crowded.is_empty() and desk.suspects.is_empty()),
+    )
     <p class="alert warning">"{dockets} doubtful, and may be {harm}. See Check."</p>
   }
   if navigation.statements.is_empty() {
@@ -51,7 +54,7 @@ pub view StatementsStage() {
   }
 }
 
-table possible_harm(doubts_farm: Bool, doubts_visit: Bool) -> Str {
+table possible_harm(doubts_farm: Bool, doubts_milk: Bool) -> Str {
   _     | false => "on the wrong statement"
   false | true  => "paid twice"
   true  | true  => "paid twice or on the wrong statement"
