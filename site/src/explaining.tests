@@ -257,3 +257,12 @@ test "a test on the calendar's last date is just too late" {
   report = joined(date_only.with_text(:samples, "9999-12-31,7,4.00,3.40,"))
   expect unmatched_samples(report).map(it => it.reason) == [:too_old(0)]
 }
+
+test "a plain Time beside the test's date is the test's" {
+  report = joined(Sheets {
+    dockets: "2027-03-01 18:00,N,Ash,1000,7\n2027-03-02 17:00,N,Birch,900,7",
+    samples: "Sampled,Bottle,Fat,Protein,Tested,Time\n2027-03-01,7,5.50,3.90,2027-03-02,09:00",
+  })
+
+  expect lines(report) == ["1,000 5.50 3.90 Tested", "900 - - Untested"]
+}

@@ -141,3 +141,18 @@ test "Analysis date and Flag are read, and the columns that aren't are named" {
   expect tab.texts(css(".sheet-samples .ignored")) == ["Ignored columns: Date, SCC"]
   expect tab.count(css(".ignored")) == 1
 }
+
+test "the time of sampling isn't taken for the time of the test" {
+  set_time_limit(120s)
+  sampled = each("Sampled", "Taken", "Drawn", "Collected on")
+  tab = coop.open_stage(:statements, pasted: Sheets {
+    dockets: "2027-03-01 18:00,N,Ash,1000,7\n2027-03-02 17:00,N,Birch,900,7",
+    samples: "{sampled},Time,Bottle,Fat,Protein,Tested\n2027-03-01,18:00,7,5.50,3.90,2027-03-02",
+  })
+
+  expect rows(tab, ".farms") == ["Ash | 1,000 |  |  | 0 | 0 | 1", "Birch | 900 |  |  | 0 | 0 | 1"]
+  [unmatched] = rows(tab, ".unmatched") else panic("there's one sample")
+  expect unmatched.starts_with("2 Mar | 7 |") and unmatched.contains("Add the test's time.")
+  go_to(tab, :paste)
+  expect tab.texts(css(".sheet-samples .ignored")) == ["Ignored columns: {sampled}, Time"]
+}
