@@ -195,3 +195,44 @@ test "a note that runs over several lines is reported, and costs just its own re
   expect records.samples.filter(it => it.quality is not none).map(it => it.line) == [5]
   expect records.problems.first()?.line == 2 and records.problems.all(it => it.line < 5)
 }
+
+const unknown_headings: List<Text> = ["Sampled", "Taken on", "Day", "Datum", ""]
+
+const other_dates: List<Text> = [
+  "2027-02-27", "27/2/27", "2/27/2027 6:00", "27-Feb-27", "Sat 27 February",
+]
+
+test "a plain Time goes with the nearest column of dates, however that's headed" (
+  event: Event,
+  heading: Choice,
+  date: Choice,
+  seed: u8,
+) {
+  other = column(unknown_headings[heading], other_dates[date])
+  [own, time] = event.columns(:plain_time) else panic("there are two")
+  var columns = [own, time, other, column("Driver", "May")].list() + other_columns(event.sheet)
+  var rng = random.new(seed)
+  rng.shuffle(edit columns)
+
+  [at_own, at_time, at_other] = [own, time, other].map(
+    it => columns.find(it) else panic("it's there")
+  ) else panic("there are three")
+  (to_own, to_other) = ((at_own - at_time).abs(), (at_other - at_time).abs())
+  is_own = to_own < to_other or (to_own == to_other and at_own < at_time)
+
+  records = read_line(columns, event.sheet)
+  expect records.ignored_columns(event.sheet).has("Time") == not is_own
+  alone = read_line(
+    event.columns(if is_own { :plain_time } else { :date_only }) + other_columns(event.sheet),
+    event.sheet,
+  )
+  expect Records { ..records, ignored: Set() } == alone
+}
+
+test "a column is one of dates even on the lines where it's blank" {
+  heading = "Sampled,Time,Bottle,Fat,Protein,Tested"
+  (blank, filled) = (",18:00,7,4,3.4,2027-03-02", "2027-03-01,18:00,7,4,3.4,2027-03-02")
+  lines = each("{blank}\n{filled}", "{filled}\n{blank}", "{filled}\n{heading}\n{blank}")
+  expect read_sheets("", "{heading}\n{lines}", "", :day_first).samples.map(it => it.tested)
+    == [dated(2, "7").tested, dated(2, "7").tested]
+}
