@@ -47,8 +47,11 @@ before it. Undo covers the sheets, the rules and the farms' tanks.
   page doesn't use is named under the box. A line that fills two columns of the same name, such as
   "Liters 1" and "Liters 2", is reported.
 - **Dockets need a time of day, and lab results and the intake can have a date alone.** A time is read
-  as the wall clock's, with no zone. It can have a column of its own. If a sheet has several dates, a
-  plain "Time" goes with the nearest.
+  as the wall clock's, with no zone. It can have a column of its own.
+- **A plain "Time" goes with the nearest column of dates,** however that's headed, or between two, with
+  the one before it. If that isn't the record's own date, Paste names Time as ignored. A column that
+  the page doesn't use is one of dates if any line has a date in it, such as 1/3/27 or 1 Mar. If it's
+  blank on every line, or its dates are like 1/3 or 20270301, put "date" at the end of its heading.
 - **Cells** are separated by tabs, semicolons or commas, and a record has to be on one line.
 - **Between commas, a number that has a comma needs quotes.** Without them the line has a cell too
   many, and is reported. But if it also stops short of its last column, `Ash,1,240` reads as 1 liter in

@@ -97,6 +97,32 @@ pub fn read_when(cell: Str, order: DateOrder) -> (Date, TimeOfDay?)? {
   }
 }
 
+const months: List<Text> = [
+  "january", "february", "march", "april", "may", "june", "july", "august", "september", "october",
+  "november", "december",
+]
+
+const weekdays: List<Text> = [
+  "monday", "tuesday", "wednesday", "thursday", "friday", "saturday", "sunday",
+]
+
+// Whether a person would take it for a date, even if it's one that won't read, such as "1 Mar".
+pub fn looks_like_date(cell: Str) -> Bool {
+  if not cell.bytes.any(it => it.is_digit()) { return false }
+  start = cell.cut(' ').0.cut('T').0
+  if DateOrder.all.any(order => read_date(start, order) is not none) { return true }
+
+  var spaced = ""
+  for letter in cell.lower_ascii().bytes {
+    spaced.push(if letter is 'a'..='z' { letter } else { ' ' })
+  }
+
+  words = spaced.words().list().filter(it => it.size >= 3 and not is_short_for(it, weekdays))
+  words is [only] and is_short_for(only, months)
+}
+
+fn is_short_for(word: Str, names: [Text]) -> Bool { names.any(it => it.starts_with(word)) }
+
 fn read_date(text: Str, order: DateOrder) -> Date? {
   plain = text.replace("/", "-").replace(".", "-")
   [a, b, c] = plain.split('-').list() else return none

@@ -61,3 +61,10 @@ test "a time that doesn't exist, or that has a zone, is refused" {
 test "no cell makes a reader panic" (cell: Text, order: DateOrder) {
   _ = (read_liters(cell), read_content(cell), read_bottle(cell), read_when(cell, order))
 }
+
+test "dates are told from other cells, even if they won't read" {
+  expect looks_like_date(
+    each("13/1/27", "1/13/27", "2027-03-01T06:00Z", "1st March", "Mon 1 Mar 6:00 pm")
+  )
+  expect not looks_like_date(each("", "180", "4.12", "18:00", "May", "Mon", "May Farm 2", "B12"))
+}

@@ -33,6 +33,8 @@ pub fn Sheet.usual_fields(self) -> List<Field> {
   }
 }
 
+pub fn Sheet.date_field(self) -> Field { @usual_fields()[0] }
+
 // Any sheet's heading may name these two, but just one has a use for each.
 table is_used(field: Field, sheet: Sheet) -> Bool {
   :farm_number | :samples or :intake => false
@@ -68,12 +70,13 @@ pub fn read_heading(cells: [Text], sheet: Sheet) -> Layout? {
   if layout_of(words, sheet).positions.size >= 2 { layout_of(cells, sheet) } else { none }
 }
 
-fn layout_of(names: [Text], sheet: Sheet) -> Layout {
+// `dated` has the columns that are known to have dates in them, whatever their headings.
+pub fn layout_of(names: [Text], sheet: Sheet, dated: [Int] = []) -> Layout {
   keys = names.map(key_of)
   var positions = Map<Field, List<Int>>()
   for field in sheet.usual_fields() + [:clock, :farm_number, :spoiled] {
     columns = match field {
-      :clock => clock_columns(keys, sheet)
+      :clock => clock_columns(keys, sheet, dated)
       :note => columns_where(keys, key => is_note(key))
       :spoiled => columns_where(keys, key => is_about_sample(key, :spoiled))
       else => columns_headed(field.headings, keys)
@@ -110,12 +113,12 @@ fn columns_where(keys: [Text], is_wanted: fn(Str) -> Bool) -> List<Int> {
 }
 
 // A plain "Time" goes with the nearest date, or between two, with the one before it.
-fn clock_columns(keys: [Text], sheet: Sheet) -> List<Int> {
+fn clock_columns(keys: [Text], sheet: Sheet, dated: [Int]) -> List<Int> {
   named = columns_headed(own_time_headings(sheet), keys)
   if not named.is_empty() { return named }
   plain = columns_headed(Field.clock.headings, keys)
-  own = columns_headed(sheet.usual_fields()[0].headings, keys).first() else return plain
-  dates = columns_where(keys, key => key == keys[own] or is_date(key))
+  own = columns_headed(sheet.date_field().headings, keys).first() else return plain
+  dates = (columns_where(keys, key => key == keys[own] or is_date(key)) + dated).sorted()
   plain.filter(at => dates.min_by(date => (date - at).abs()) == own)
 }
 

@@ -236,3 +236,12 @@ test "a column is one of dates even on the lines where it's blank" {
   expect read_sheets("", "{heading}\n{lines}", "", :day_first).samples.map(it => it.tested)
     == [dated(2, "7").tested, dated(2, "7").tested]
 }
+
+test "a date that has slipped into another column doesn't cost the other lines their times" {
+  samples = """
+    Bottle,Time,SCC,Tested,Fat,Protein
+    8,15:00,2027-03-02,4,3.4
+    7,15:00,180,2027-03-02,4,3.4
+    """
+  expect read_sheets("", samples, "", :day_first).samples.map(it => it.tested) == [:at(hour(39))]
+}

@@ -2,7 +2,8 @@
 // the lines after it, and so that several days' files can be pasted one under another.
 import csv { Separator }
 import unicode
-import ./columns { Field, Layout, Sheet, read_heading, usual_layout }
+import ./cells { looks_like_date }
+import ./columns { Field, Layout, Sheet, layout_of, read_heading, usual_layout }
 
 // A line that begins with this is left out.
 pub const left_out_mark = "//"
@@ -81,6 +82,32 @@ pub fn rows_of(text: Str, sheet: Sheet) -> List<Row> {
       if sheet == :samples and line.has('"') { row.follow_quotes(edit is_quote_open) }
       rows.push(row)
     }
+  }
+
+  with_times_placed(rows, sheet)
+}
+
+// A plain "Time" goes with the nearest column of dates, which may only be known by its cells. A
+// cell may be blank, so all the lines under the same heading decide together.
+fn with_times_placed(take rows: List<Row>, sheet: Sheet) -> List<Row> {
+  date_field = sheet.date_field()
+  var dated = Map<List<Text>, Set<Int>>()
+  for row in rows {
+    if not row.has(:clock) { continue }
+    for at in row.layout.ignored {
+      // If the line's own date isn't in its place, it may be what has slipped into this column.
+      if looks_like_date(row.cells.get(at) else "") and looks_like_date(row.get(date_field)) {
+        _ = dated.get_or_insert(row.layout.names, Set()).add(at)
+      }
+    }
+  }
+
+  layouts = Map.of(
+    dated.keys(),
+    names => (copy names, Frozen.of(layout_of(names, sheet, dated: dated[names].keys()))),
+  )
+  for edit row in rows {
+    if layouts.get(row.layout.names) is some(layout) { row.layout = layout }
   }
 
   rows
