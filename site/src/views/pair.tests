@@ -121,3 +121,26 @@ test "a search doesn't find a test by the time that it's only sorted at" {
   test_tabs.wait(1s)
   expect reasons(tab).is_empty()
 }
+
+test "a line with a semicolon or a stray tab holds its bottle, even once it's left out" {
+  set_time_limit(120s)
+  birch = "2027-03-02 06:00,N,Birch,900,7"
+  dockets = each(
+    "Collected,Route,Farm,Liters,Bottle,Note\n{ash},\n{birch},late; gate shut, dog loose",
+    "Collected,Route,Farm,Liters,Bottle\n{ash}\n{birch}\t",
+  )
+  tab = open_stage(:paste, pasted: Sheets { dockets, samples: "2027-03-02 14:00,7,5.00,3.80," })
+  expect tab.texts(css(".problems strong")) == ["Line 3:"]
+  for is_left_out in [false, true] {
+    if is_left_out {
+      go_to(tab, :paste)
+      tab.click("Correct line 3 of Dockets")
+      tab.click("Leave this line out")
+    }
+
+    go_to(tab, :statements)
+    expect rows(tab, ".farms") == ["Ash | 1,000 |  |  | 0 | 0 | 1"]
+    expect reasons(tab)
+      == ["Line 3 of the dockets (2 Mar 06:00) holds this bottle, but is left out or won't read."]
+  }
+}
