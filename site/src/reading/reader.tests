@@ -1,3 +1,4 @@
+import random
 import ../join/drawn { Choice, Drawn }
 import ../join/fixtures { dated, hour }
 import ../join/report { join }
@@ -370,4 +371,61 @@ test "a lab line is reported if it has no date, or its time won't read or is in 
     ("{heading},Time 2\n2027-03-02,,7,4.00,3.40,14:00", "2: “2027-03-02” has no time of day."),
   )
   expect samples(text).complaints() == [complaint] and samples(text).samples.is_empty()
+}
+
+const separators: List<Text> = [",", ";", "\t"]
+
+const drivers_notes: List<Text> = [
+  "",
+  "late",
+  "late; gate shut, dog loose",
+  "a;b;c;d;e",
+  "late\tagain",
+  `2" hose`,
+]
+
+// One of Birch's dockets, with its columns in any order. Some of its separators aren't the sheet's,
+// and there may be a stray one at its end.
+fn muddled(seed: u32) -> (Text, Text) {
+  var rng = random.new(seed)
+  var columns: List<(Text, Text)> = [
+    ("Collected", "2027-03-01 06:00"),
+    ("Route", "N"),
+    ("Farm", Text(["Birch", "", "Birch, Upper", "\"Birch; Upper\""][rng.below(4)])),
+    ("Liters", Text(["900", "900", "900,5", "9oo"][rng.below(4)])),
+    ("Bottle", "7"),
+    ("Note", copy drivers_notes[rng.below(drivers_notes.size)]),
+  ]
+  if rng.chance(0.5) { rng.shuffle(edit columns) }
+
+  usual = separators[rng.below(3)]
+  var line = ""
+  for at, (_, cell) in columns {
+    if at > 0 {
+      line.add(if rng.chance(0.8) { usual } else { separators[rng.below(3)] })
+    }
+
+    line.add(cell)
+  }
+
+  if rng.chance(0.3) { line.add(separators[rng.below(3)]) }
+  (columns.map(it => copy it.0).join(usual), line)
+}
+
+test "a line that's reported or left out holds its bottle, whatever its separators" (seed: u32) {
+  (heading, line) = muddled(seed)
+  plain = dockets("{heading}\n{line}")
+
+  // No reader could tell a line that reads as some other docket from that docket.
+  if plain.problems.is_empty() and plain.dockets[0].bottle != "7" { return }
+
+  records = dockets("{heading}\n{each("", "// ")}{line}")
+  if records.dockets.any(it => it.is_whole) { return }
+  expect records.holds.any(it => it.bottle == "7" and (it.at else hour(6)) == hour(6))
+}
+
+test "a stray separator doesn't cost a held line its time, or make it hold another bottle" {
+  cells = ["2027-03-01 06:00", "N", "Birch", "900", "7"]
+  line = cells.map(it => Text(it)).join(each(",", ";")) + each("\t", "\t\t\t\t", " \t ")
+  expect dockets("{each("", "// ")}{line}").holds == [Hold { line: 1, at: hour(6), bottle: "7" }]
 }
