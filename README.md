@@ -113,9 +113,12 @@ before it. Undo covers the sheets, the rules and the farms' tanks.
    is after a docket's and no later than the test, the sample is unmatched, and the line is named. It
    never takes a sample, or contests a docket at the same time or later. If its time won't read, it stops
    every sample of its bottle until it's corrected or deleted, and leaving it out isn't enough. With too
-   many cells, or no Bottle column, it holds each bottle that any cell names.
-   *Limits:* A line that's deleted, or stops short of its Bottle column, holds nothing. A `//` remark
-   with enough commas is taken for a docket. A line that's left out is changed in Paste's box.
+   many cells, or no Bottle column, it holds each bottle that any cell names. All of that is so whatever
+   mix of commas, semicolons and tabs it has.
+   *Choices:* If the mix leaves it unclear which cell is the bottle, it holds each one that may be.
+   *Limits:* A line that's deleted, or stops short of its Bottle column, holds nothing. One whose cells
+   fill its columns and make sense holds the bottle that they give. A `//` remark with enough separators
+   is taken for a docket. A line that's left out is changed in Paste's box.
 2. **The number decides the farm.** Its statement is headed with the name that most of that number's
    dockets give, or on a tie, the first pasted. One that gives another name is doubtful: Check lists it,
    and Statements counts those of every month. A blank name raises no doubt. Dockets that are set aside

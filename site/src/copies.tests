@@ -75,3 +75,8 @@ test "a line that's left out has no say in a farm's heading" {
   expect records.dockets.map(it => copy it.farm) == ["Murphy (104)", "Ash"]
   expect records.doubts.is_empty()
 }
+
+test "a line that's left out raises its doubt whatever its separators" {
+  left_out = each("{ash}\t", "{ash},late; gate shut, dog loose", "2027-03-01 06:00;N,Ash\t1000,7")
+  expect suspects("// {left_out}\n{ash}") == ["2: 0 1"]
+}

@@ -8,14 +8,14 @@ import ./cells {
 }
 import ./columns { Field, Sheet }
 import ./farms { FarmKey, Finding, Mention, farm_key, identify }
-import ./rows { Row, has_no_record, rows_of }
+import ./rows { Row, has_no_record, has_separator, rows_of }
 
 pub data Problem { sheet: Sheet, line: Int, message: Text }
 
 // A docket that may be another farm's. It counts as any other does.
 pub data Doubt { docket: Docket, why: Text }
 
-// What a docket's line that's left out would have said.
+// What a docket's line that's left out would have said. One with mixed separators may give several.
 pub data LeftOut { line: Int, at: Moment, farm: Text, liters: Volume, bottle: Text }
 
 pub data Records {
@@ -115,7 +115,7 @@ fn Reader.read(edit self, text: Str, sheet: Sheet) {
     if row.is_left_out {
       if sheet == :dockets {
         @records.holds.append(holds_of(row, @order))
-        @add_left_out(row)
+        for split in possible_splits(row, @order) { @add_left_out(split) }
       }
 
       continue
@@ -134,7 +134,7 @@ fn Reader.add(edit self, row: Row, sheet: Sheet) {
   claim @records.lines(sheet) == (old @records).lines(sheet) + [row.line]
     or (fails and @records.lines(sheet) == (old @records).lines(sheet))
 
-  if has_extra_cells(row) {
+  if row.has_extra_cells() {
     fail Unreadable {
       message: "It has {row.cells.size} cells, but there are {row.layout.names.size} columns.",
     }
@@ -147,31 +147,62 @@ fn Reader.add(edit self, row: Row, sheet: Sheet) {
   }
 }
 
-// A comma in a name or a number would move every later cell into the wrong column.
-fn has_extra_cells(row: Row) -> Bool {
-  row.cells.size > row.layout.names.size
-    and row.cells[row.layout.names.size..].any(cell => not cell.is_empty())
-}
-
 // What's still known from a line of the dockets that's left out or won't read.
 fn holds_of(row: Row, order: DateOrder) -> List<Hold> {
-  at = some(moment(row, :collected, order)) catch _ { none }
-  cells = if row.has(:bottle) and not may_be_shifted(row, order) {
-    row.all(:bottle)
-  } else {
-    row.cells
+  var cells = bottle_cells(row, order)
+  if may_be_split_wrongly(row, order) {
+    // Splitting a cell in two can only move the bottle to the right.
+    pieces = row.in_pieces()
+    cells += pieces.from_column(:bottle)
+    if not row.fits_columns() { cells += bottle_cells(pieces, order) }
   }
 
+  at = possible_splits(row, order)
+    .filter_map(split => some(moment(split, :collected, order)) catch _ { none })
+    .first()
+
   // Cells keep their quotes if the line's don't pair up.
-  bottles = cells.map(cell => read_bottle(cell.replace("\"", "")))
+  bottles = Set.of(cells.map(cell => read_bottle(cell.replace("\"", "")))).keys()
   bottles.filter(it => not it.is_empty()).map(bottle => Hold { line: row.line, at, bottle })
+}
+
+fn possible_splits(row: Row, order: DateOrder) -> List<Row> {
+  if not may_be_split_wrongly(row, order) { return [row] }
+  [row, row.split_at(','), row.split_at(';'), row.in_pieces()]
+}
+
+// A line's other kinds of separator may stand between its cells. They're only taken for marks
+// inside them if it reads as a docket, or if the only one is the comma in its liters.
+fn may_be_split_wrongly(row: Row, order: DateOrder) -> Bool {
+  if not row.is_mixed() { return false }
+  volume = row.get(:liters)
+  if not row.fits_columns() or read_liters(volume) is none { return true }
+  if not looks_like_bottle(row.get(:bottle)) { return true }
+  if row.cells.all(cell => cell == volume or not has_separator(cell)) { return false }
+  _ = (moment(row, :collected, order), mention(row)) catch _ { return true }
+  false
+}
+
+fn looks_like_bottle(cell: Str) -> Bool {
+  cell.bytes.any(it => it.is_digit()) and not cell.has(' ') and not has_separator(cell)
+}
+
+fn bottle_cells(row: Row, order: DateOrder) -> List<Text> {
+  if not row.has(:bottle) or may_be_shifted(row, order) { return row.cells }
+
+  // A decimal comma before the bottle moves it along, and leaves the rest making sense.
+  if row.separator == ',' and row.cells.size > row.layout.names.size {
+    row.from_column(:bottle)
+  } else {
+    row.all(:bottle)
+  }
 }
 
 // Even a blank cell too many may have been pushed there, if the others make no sense.
 fn may_be_shifted(row: Row, order: DateOrder) -> Bool {
   if row.cells.size <= row.layout.names.size { return false }
   _ = (moment(row, :collected, order), liters(row)) catch _ { return true }
-  has_extra_cells(row)
+  row.has_extra_cells()
 }
 
 // A docket whose farm or liters won't read is kept with no liters, to be listed as set aside.

@@ -429,3 +429,18 @@ test "a stray separator doesn't cost a held line its time, or make it hold anoth
   line = cells.map(it => Text(it)).join(each(",", ";")) + each("\t", "\t\t\t\t", " \t ")
   expect dockets("{each("", "// ")}{line}").holds == [Hold { line: 1, at: hour(6), bottle: "7" }]
 }
+
+test "a decimal comma between semicolons or tabs doesn't make a line hold a second bottle" {
+  start =
+    each("// 2027-03-01 06:00;N;Birch, Upper", "2027-03-01 06:00;N;", "2027-03-01 dawn;N;Birch")
+  expect held("{start};900,5;7".replace(";", each(";", "\t"))) == ["7"]
+}
+
+test "a line that's left out holds a bottle that a wrong separator has joined to another cell" {
+  ending = each("900,7", "900,7;late", "900;7,late", "900,5;7\t")
+  expect held("Date;Farm;Liters;Bottle;Note\n// 2027-03-01 06:00;Birch;{ending}").has("7")
+}
+
+test "a line holds its bottle when a decimal comma has moved that into a blank column" {
+  expect held("Date,Farm,Liters,Bottle,Note\n// 2027-03-01 06:00,Birch,900,5,7,") == ["5", "7"]
+}

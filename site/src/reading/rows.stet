@@ -8,6 +8,8 @@ import ./columns { Field, Layout, Sheet, layout_of, read_heading, usual_layout }
 // A line that begins with this is left out.
 pub const left_out_mark = "//"
 
+const separators: List<Separator> = ['\t', ';', ',']
+
 pub data Row {
   line: Int,
   text: Text,
@@ -34,6 +36,21 @@ pub fn Row.all(self, field: Field) -> List<Text> {
   positions.filter(at => at < @cells.size).map(at => copy @cells[at])
 }
 
+// The cells from the field's first column on, or all of them if it has no column.
+pub fn Row.from_column(self, field: Field) -> List<Text> {
+  first = @layout.positions.get(field)?.first() else return @cells
+  if first < @cells.size { @cells[first..] } else { [] }
+}
+
+// A comma in a name or a number would move every later cell into the wrong column.
+pub fn Row.has_extra_cells(self) -> Bool {
+  @cells.size > @layout.names.size and @cells[@layout.names.size..].any(cell => not cell.is_empty())
+}
+
+pub fn Row.fits_columns(self) -> Bool {
+  @cells.size >= @layout.names.size and not @has_extra_cells()
+}
+
 // A column that has no heading only counts if there's something in it.
 pub fn Row.ignored_columns(self) -> List<Text> {
   @layout.ignored.filter_map(at => {
@@ -41,6 +58,21 @@ pub fn Row.ignored_columns(self) -> List<Text> {
     if (try @cells.get(at)).is_empty() { none } else { some("unnamed column {at + 1}") }
   })
 }
+
+// Whether it has a tab, a semicolon or a comma that it wasn't split at.
+pub fn Row.is_mixed(self) -> Bool { separators.any(it => it != @separator and @text.has(it)) }
+
+pub fn Row.split_at(self, separator: Separator) -> Row {
+  Row { ..self, separator, cells: split(without_marks(@text), separator) }
+}
+
+// The line as it's split at every separator of any kind, even in quotes.
+pub fn Row.in_pieces(self) -> Row {
+  text = without_marks(@text).replace("\"", "").replace("\t", ",").replace(";", ",")
+  Row { ..self, separator: ',', cells: split(text, ',') }
+}
+
+pub fn has_separator(cell: Str) -> Bool { separators.any(it => cell.has(it)) }
 
 // The only lines that may be passed over: those that are marked, blank or a heading.
 pub spec fn has_no_record(line: Str, sheet: Sheet) -> Bool {
