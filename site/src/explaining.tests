@@ -266,3 +266,42 @@ test "a plain Time beside the test's date is the test's" {
 
   expect lines(report) == ["1,000 5.50 3.90 Tested", "900 - - Untested"]
 }
+
+const ash = "2027-03-01 06:00,N,Ash,1000,7"
+
+test "a decimal comma doesn't cut a result short when the line's last cell is blank" {
+  samples = each(
+    "Tested,Bottle,Fat,Protein,Note\n2027-03-01 14:00,7,4.12,3,48,",
+    "2027-03-01 14:00,7,4.12,3,48,",
+    "Tested,Bottle,Protein,Fat,Note\n2027-03-02,7,3.40,4,85,",
+  )
+  pasted = Sheets { dockets: ash, samples }
+  expect lines(joined(pasted)) == ["1,000 - - Untested"]
+  expect pasted.records().problems.map(it => (it.sheet, it.line))
+    == [(:samples, samples.lines().size)]
+}
+
+test "nor does it make a bottle of the end of a docket's liters" {
+  pasted = Sheets {
+    dockets: "2027-03-01 06:00,N,Ash,1240,5,\n2027-03-01 06:30,N,Birch,900,5",
+    samples: "2027-03-01 14:00,5,4.00,3.40,",
+  }
+
+  expect totals(joined(pasted)) == ["Birch 2027-03 900 4.00 3.40"]
+  expect pasted.records().problems.map(it => (it.sheet, it.line)) == [(:dockets, 1)]
+}
+
+test "a good line that ends in a comma needs a heading that does, but one of semicolons doesn't" {
+  heading = "Collected,Route,Farm,Liters,Bottle"
+  expect Sheets { dockets: "{heading}\n{ash}," }.records().problems.map(it => copy it.message) == [
+    "It has 6 cells, but there are 5 columns. Look for a comma in a number. If the line is right, a heading with 6 cells lets it through.",
+  ]
+
+  pasted = Sheets {
+    dockets: "{heading},\n{ash},",
+    samples: "2027-03-01 14:00;7;4,12;3,48;;".replace(";", each(";", "\t")),
+  }
+
+  expect pasted.records().problems.is_empty()
+    and lines(joined(pasted)) == ["1,000 4.12 3.48 Tested"]
+}
