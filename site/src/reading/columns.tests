@@ -1,6 +1,6 @@
 // Sheets that have more columns than the page needs, as real ones do.
 import random
-import ../join/drawn { Choice }
+import ../join/drawn { Choice, Small }
 import ../join/fixtures { dated, hour }
 import ../join/records { TestTime }
 import ./reader { Records, read_sheets }
@@ -244,4 +244,28 @@ test "a date that has slipped into another column doesn't cost the other lines t
     7,15:00,180,2027-03-02,4,3.4
     """
   expect read_sheets("", samples, "", :day_first).samples.map(it => it.tested) == [:at(hour(39))]
+}
+
+test "a full line is reported if any figure's decimal comma has no quotes, whatever is beside it" (
+  event: Event,
+  figure: Small,
+  decimals: u8,
+  blanks: Small,
+  seed: u8,
+) {
+  var columns = event.columns(:one_cell) + other_columns(event.sheet)
+  figures = columns.filter(it => it.heading[..] is "Liters" | "Fat" | "Protein")
+  for edit it in columns {
+    if it == figures[figure % figures.size] { it.cell = "{it.cell.cut('.').0},{decimals % 100}" }
+  }
+
+  var rng = random.new(seed)
+  rng.shuffle(edit columns)
+  columns += List.filled(blanks, column("Note", ""))
+
+  records = read_line(columns, event.sheet, separator: ",")
+  expect records.problems.size == 1
+  expect records.dockets.is_empty() and records.samples.is_empty() and records.intakes.is_empty()
+  expect records.holds.any(it => it.bottle == "7") == (event.sheet == :dockets)
+  expect read_line(columns, event.sheet, separator: each(";", "\t")).problems.is_empty()
 }
