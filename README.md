@@ -54,8 +54,12 @@ before it. Undo covers the sheets, the rules and the farms' tanks.
   blank on every line, or its dates are like 1/3 or 20270301, put "date" at the end of its heading.
 - **Cells** are separated by tabs, semicolons or commas, and a record has to be on one line.
 - **Between commas, a number that has a comma needs quotes.** Without them the line has a cell too
-  many, and is reported. But if it also stops short of its last column, `Ash,1,240` reads as 1 liter in
-  bottle 240, which is set aside as too small.
+  many, and is reported even if the extra cells are blank. So is a good line that ends in a spare comma,
+  unless its heading has as many cells. Correct drops the extra cells that are left blank. Between tabs
+  or semicolons, blank ones do no harm.
+  *Limits:* A line that also stops short of its last column isn't caught. With no comma for its Note,
+  `7,4.12,3,48` gives protein 3.00, and `Ash,1,240` reads as 1 liter in bottle 240, which is set aside
+  as too small.
 - **A mark before exactly three digits groups thousands,** so 12.500 is 12,500 liters.
 
 ## Tests that have only a date
@@ -115,7 +119,9 @@ before it. Undo covers the sheets, the rules and the farms' tanks.
    every sample of its bottle until it's corrected or deleted, and leaving it out isn't enough. With too
    many cells, or no Bottle column, it holds each bottle that any cell names. All of that is so whatever
    mix of commas, semicolons and tabs it has.
-   *Choices:* If the mix leaves it unclear which cell is the bottle, it holds each one that may be.
+   *Choices:* If the mix leaves it unclear which cell is the bottle, it holds each one that may be. A line
+   of commas whose extra cells are blank, and whose time and liters read, holds just the cells from its
+   Bottle column on.
    *Limits:* A line that's deleted, or stops short of its Bottle column, holds nothing. One whose cells
    fill its columns and make sense holds the bottle that they give. A `//` remark with enough separators
    is taken for a docket. A line that's left out is changed in Paste's box.
@@ -182,7 +188,7 @@ they were read, so a misread line can still put a wrong result on a statement.
   runs to the midnight that ends the date. It comes after that date's tests that have a time.
 - A docket is matched just when a sample fits it, by those rules and the ones for visits, the window and
   the turnaround. It gets the earliest that fits. That can be a rerun, if the first test's time won't
-  read, or if that test has only a date and was made on the day of the collection.
+  read, if its line has too many cells, or if it has only a date and was made on the day of the collection.
 - Every sample is either matched with an accepted collection or on the list of unmatched ones. The
   reason that's given, and which tanks are said to share a bottle, are only tested.
 - A result that isn't marked as borrowed is the one in the collection's own sample, which is used just

@@ -134,12 +134,7 @@ fn Reader.add(edit self, row: Row, sheet: Sheet) {
   claim @records.lines(sheet) == (old @records).lines(sheet) + [row.line]
     or (fails and @records.lines(sheet) == (old @records).lines(sheet))
 
-  if row.has_extra_cells() {
-    fail Unreadable {
-      message: "It has {row.cells.size} cells, but there are {row.layout.names.size} columns.",
-    }
-  }
-
+  if row.has_too_many_cells() { fail too_many_cells(row) }
   match sheet {
     :dockets => @add_docket(row)
     :samples => @add_sample(row)
@@ -191,18 +186,14 @@ fn bottle_cells(row: Row, order: DateOrder) -> List<Text> {
   if not row.has(:bottle) or may_be_shifted(row, order) { return row.cells }
 
   // A decimal comma before the bottle moves it along, and leaves the rest making sense.
-  if row.separator == ',' and row.cells.size > row.layout.names.size {
-    row.from_column(:bottle)
-  } else {
-    row.all(:bottle)
-  }
+  if row.has_too_many_cells() { row.from_column(:bottle) } else { row.all(:bottle) }
 }
 
 // Even a blank cell too many may have been pushed there, if the others make no sense.
 fn may_be_shifted(row: Row, order: DateOrder) -> Bool {
   if row.cells.size <= row.layout.names.size { return false }
   _ = (moment(row, :collected, order), liters(row)) catch _ { return true }
-  row.has_extra_cells()
+  row.fills_extra_cell()
 }
 
 // A docket whose farm or liters won't read is kept with no liters, to be listed as set aside.
@@ -339,22 +330,7 @@ fn written_when(row: Row, field: Field) -> Text {
 
 fn liters(row: Row) -> Volume {
   cell = required(row, :liters)
-  if split_liters(row) is some(rest) {
-    fail Unreadable {
-      message: "“{cell},{rest}” may be one number. If it is, write {cell}{rest}, and if not, write {cell}.0.",
-    }
-  }
-
   read_liters(cell) else fail misread(cell, "a number of liters")
-}
-
-// A blank cell too many is harmless, unless a thousands comma pushed it there. Returns what would
-// then follow that comma.
-fn split_liters(row: Row) -> Str? {
-  if row.separator != ',' or row.cells.size <= row.layout.names.size { return none }
-  at = try row.layout.positions.get(:liters)?.first()
-  (start, rest) = (row.cells[at], row.cells[at + 1][..])
-  if start.size <= 2 and try read_liters("{start},{rest}") >= 1000 { rest } else { none }
 }
 
 fn content(row: Row, field: Field) -> Content {
@@ -366,6 +342,16 @@ fn required(row: Row, field: Field) -> Str {
   if not row.has(field) { fail no_column(field) }
   if row.get(field).is_empty() { fail Unreadable { message: "{field.label} is blank." } }
   row.get(field)
+}
+
+fn too_many_cells(row: Row) -> Unreadable {
+  var message = "It has {row.cells.size} cells, but there are {row.layout.names.size} columns."
+  if not row.fills_extra_cell() {
+    message.add(" Look for a comma in a number.")
+    message.add(" If the line is right, a heading with {row.cells.size} cells lets it through.")
+  }
+
+  Unreadable { message }
 }
 
 fn no_column(field: Field) -> Unreadable {

@@ -271,9 +271,12 @@ test "a second tank's column of liters isn't dropped in silence" {
 }
 
 test "1,240 liters aren't read as 1 when the cell that's pushed off the end is blank" {
-  expect dockets("2027-03-01 06:00,North,Ash,1,240,").complaints()
-    == ["1: “1,240” may be one number. If it is, write 1240, and if not, write 1.0."]
-  expect dockets("2027-03-01 06:00,North,Ash,950,417,").dockets.map(it => it.liters) == [950]
+  records =
+    dockets("2027-03-01 06:00,North,{each("Ash,1,240", "Ash,950,417", "Ash; Upper,950,417")},")
+  expect records.dockets.is_empty()
+  expect records.complaints() == [
+    "1: It has 6 cells, but there are 5 columns. Look for a comma in a number. If the line is right, a heading with 6 cells lets it through.",
+  ]
 }
 
 test "a semicolon in a note doesn't stop a line of commas from being read" {

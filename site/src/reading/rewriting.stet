@@ -3,7 +3,7 @@
 import csv { Separator }
 import ./rows { Row, left_out_mark }
 
-pub fn write_cells(cells: [Text], separator: Separator) -> Text {
+fn write_cells(cells: [Text], separator: Separator) -> Text {
   cells.map(cell => quoted(cell.replace("\t", " "), separator)).join("{Char(separator)}")
 }
 
@@ -14,6 +14,13 @@ fn quoted(cell: Str, separator: Separator) -> Text {
   } else {
     cell
   }
+}
+
+// Extra cells that are left blank go, since between commas they'd still be too many.
+pub fn corrected(row: Row, take cells: List<Text>) -> Text {
+  while cells.size > row.layout.names.size and cells.last() == "" { _ = cells.pop() }
+
+  write_cells(cells, row.separator)
 }
 
 pub fn left_out(row: Row) -> Text { "{left_out_mark} {row.text}" }

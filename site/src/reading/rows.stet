@@ -42,13 +42,18 @@ pub fn Row.from_column(self, field: Field) -> List<Text> {
   if first < @cells.size { @cells[first..] } else { [] }
 }
 
-// A comma in a name or a number would move every later cell into the wrong column.
-pub fn Row.has_extra_cells(self) -> Bool {
+// A comma in a name or a number moves every later cell into the wrong column, and the cell that it
+// pushes off the end may be a blank one.
+pub fn Row.has_too_many_cells(self) -> Bool {
+  @fills_extra_cell() or (@separator == ',' and @cells.size > @layout.names.size)
+}
+
+pub fn Row.fills_extra_cell(self) -> Bool {
   @cells.size > @layout.names.size and @cells[@layout.names.size..].any(cell => not cell.is_empty())
 }
 
 pub fn Row.fits_columns(self) -> Bool {
-  @cells.size >= @layout.names.size and not @has_extra_cells()
+  @cells.size >= @layout.names.size and not @has_too_many_cells()
 }
 
 // A column that has no heading only counts if there's something in it.
@@ -154,12 +159,8 @@ fn fitted(take row: Row) -> Row {
 
   if row.separator != ';' or row.cells.size >= row.layout.names.size { return row }
   if not row.text.cut(';').0.has(',') { return row }
-  cells = split(without_marks(row.text), ',')
-  if row.cells.size < cells.size <= row.layout.names.size {
-    Row { ..row, separator: ',', cells }
-  } else {
-    row
-  }
+  commas = row.split_at(',')
+  if row.cells.size < commas.cells.size and not commas.fills_extra_cell() { commas } else { row }
 }
 
 // The figures may come after the note, so the line that closes the quote is partial too.

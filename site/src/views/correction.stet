@@ -3,7 +3,7 @@ import widgets/dialog
 import widgets/toasts
 import ../desk
 import ../reading/columns { Sheet }
-import ../reading/rewriting { left_out, replace_row, write_cells }
+import ../reading/rewriting { corrected, left_out, replace_row }
 import ../reading/rows { Row, rows_of }
 
 data Target { sheet: Sheet, row: Row }
@@ -56,7 +56,7 @@ view CorrectionForm(sheet: Sheet, row: Row) {
     @target = none
   }
 
-  <form on.submit={save(write_cells(@cells, row.separator), "corrected")}>
+  <form on.submit={save(corrected(row, @cells), "corrected")}>
     <h2>"{sheet.title}, line {row.line}"</h2>
     <div class="cells">
       for i in 0..@cells.size {

@@ -42,8 +42,22 @@ test "a line with a cell too many can be put right" {
   tab.type("Liters", "3,490")
   tab.type("Extra cell 1", "")
   tab.click("Save")
-  expect tab.value("Factory intake") == "2027-03-01,North,\"3,490\","
+  expect tab.value("Factory intake") == "2027-03-01,North,\"3,490\""
   expect tab.count(css(".problems li")) == 0
+}
+
+test "a figure that a decimal comma has split can be put right, though the extra cell is blank" {
+  tab = open_stage(
+    :paste,
+    pasted: coop.two_tanks.with_text(:samples, "2027-03-01 14:00,7,4.12,3,48,"),
+  )
+  tab.click("Correct line 1 of Lab results")
+  tab.type("Protein", "3.48")
+  tab.type("Note", "")
+  tab.click("Save")
+  expect tab.value("Lab results") == "2027-03-01 14:00,7,4.12,3.48,"
+  go_to(tab, :statements)
+  expect rows(tab, ".farms") == ["Ash | 1,800 | 4.12 | 3.48 | 1 | 1 | 0"]
 }
 
 test "a line that another tab has moved isn't overwritten" {
