@@ -68,3 +68,42 @@ test "dates are told from other cells, even if they won't read" {
   )
   expect not looks_like_date(each("", "180", "4.12", "18:00", "May", "Mon", "May Farm 2", "B12"))
 }
+
+// What a laboratory may find wrong, as README.md lists it.
+const faults: List<Text> = [
+  "spoiled", "spoilt", "spoilage", "sour", "soured", "clotted", "curdled", "frozen", "broken",
+  "leaked", "leaking", "reject", "rejected", "void", "invalid", "fail", "failed",
+]
+
+// A note is made of these, so that what it means is known without reading it.
+type Phrase =
+  | harmless(u8)
+  | found(u8)
+  | denied(first: u8, more: List<u8>)
+  | found_after_or(u8)
+  | not_valid(u8)
+
+fn fault(choice: u8) -> Text { copy faults[Int(choice) % faults.size] }
+
+fn Phrase.text(self) -> Text {
+  match self {
+    :harmless(at) => Text(["valid", "late", "no label", "not validated", "warm or late"][at % 5])
+    :found(at) => fault(at)
+    :not_valid(at) =>
+      Text(["not valid", "not_valid", "no not valid", "not sour or not valid"][at % 4])
+    :denied(first, more) =>
+      "{["no", "not"][more.size % 2]} {([first].list() + more).map(fault).join(" or ")}"
+    :found_after_or(at) => "{["no label", "not sour,", "not sour or warm"][at % 3]} or {fault(at)}"
+  }
+}
+
+test "a note spoils a sample just if it names a fault that it doesn't deny" (
+  before: Phrase,
+  after: Phrase?,
+  is_shouted: Bool,
+) {
+  phrases = if after is some(second) { [before, second].list() } else { [before].list() }
+  note = phrases.map(it => it.text()).join(each(", ", ". ", " - ", " but ", " and ", " "))
+  expect says_spoiled(if is_shouted { note.upper_ascii() } else { note })
+    == phrases.any(it => it is :found(_) | :found_after_or(_) | :not_valid(_))
+}
