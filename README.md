@@ -256,9 +256,15 @@ long statement before you print from one that isn't Chromium.
   so keep the window short.
 - **The first test stands,** even if it's spoiled. To use a second, leave out the first one's line.
 - **A sample is spoiled** if it has no figures, a Spoiled or Rejected column says so, or any of its
-  notes has a word such as "sour" or "rejected", unless "no" or "not" comes directly before it. Its
-  notes are its status, its condition, its flag and any column of notes, remarks or comments. A result
-  outside the believable ranges is treated in the same way.
+  notes has a spoiling word that isn't denied. Its notes are its status, its condition, its flag and any
+  column of notes, remarks or comments. A result outside the believable ranges is treated in the same way.
+- **The spoiling words** are broken, clotted, curdled, fail, failed, frozen, invalid, leaked, leaking,
+  reject, rejected, sour, soured, spoilage, spoiled, spoilt and void, and "not valid". One is denied if
+  "no" or "not" comes directly before it, or if "or" joins it directly to a denied one, as in "not sour
+  or frozen".
+  *Choices:* "Not valid" has its own "not", so nothing denies it.
+  *Limits:* The page doesn't understand sentences. "Retest after failed run" still spoils a sample, and
+  so does "No label or broken seal".
 - **Outside its visit, a collection only borrows earlier results,** and a borrowed one is never lent again.
 - **Untested liters count** in a statement's total, but not in its fat or protein.
 - **A difference at the factory** is reported, and never changes a farm's liters.

@@ -63,8 +63,8 @@ pub fn is_ticked(cell: Str) -> Bool {
 }
 
 const spoiled_words: List<Text> = [
-  "spoiled", "spoilt", "sour", "soured", "clotted", "curdled", "frozen", "broken", "leaked",
-  "leaking", "reject", "rejected", "void", "invalid", "fail", "failed",
+  "spoiled", "spoilt", "spoilage", "sour", "soured", "clotted", "curdled", "frozen", "broken",
+  "leaked", "leaking", "reject", "rejected", "void", "invalid", "fail", "failed",
 ]
 
 pub fn says_spoiled(note: Str) -> Bool {
@@ -78,10 +78,14 @@ pub fn says_spoiled(note: Str) -> Bool {
     }
   }
 
-  var is_denied = false
+  // Whether the next word would be denied, and whether the last was a spoiling word that was.
+  var is_denied = false, follows_denied = false, follows_not = false
   for word in spaced.words() {
-    if not is_denied and spoiled_words.any(it => it == word) { return true }
-    is_denied = word is "not" | "no"
+    is_spoiling = spoiled_words.any(it => it == word)
+    if (is_spoiling and not is_denied) or (follows_not and word == "valid") { return true }
+    is_denied = word is "not" | "no" or (follows_denied and word == "or")
+    follows_denied = is_spoiling
+    follows_not = word == "not"
   }
 
   false
