@@ -213,6 +213,12 @@ they were read, so a misread line can still put a wrong result on a statement.
   Setting one farm's tanks changes no other's. Which farm a saved number of tanks belongs to, doubts
   about a docket's farm, and the count of doubtful dockets are only tested.
 
+**Dockets that may undo a correction** (site/src/copies.stet)
+
+- An accepted docket is doubtful as a copy just if another farm's accepted docket has its time, liters
+  and bottle, or a left-out line above it has those and its farm. The line that's named is such a one.
+  The join is never given these doubts. Reading a left-out line, and finding its farm, are only tested.
+
 **What the clerk takes away** (site/src/join/monthly.stet, exports.stet and explaining.stet)
 
 - The list of a month's statements has all of them, and a statement's lines are all of its
@@ -232,11 +238,13 @@ records are followed from end to end, and compared with a slow, plain model (sit
 - The join and the runs are compared with it in full, but for the reasons and the hints.
 - Records are written in many styles and read back. A damaged line has to be reported, and to change
   no other.
-- Dockets' lines are damaged or left out at random, and no sample may go to an earlier collection.
+- Dockets' lines are damaged or left out at random, and no sample may go to an earlier collection. With
+  any mix of separators, such a line has to hold its bottle.
+- Files are corrected at random and pasted again, and Check has to list each docket that came back.
 - Lab lines with and without times are mixed. One that has none is read back by its date alone from the
   list of unmatched samples, Pair's drawing and the download. Statements don't say when a test was made.
-- Farms' numbers and names, the lab's remarks and quotes, and columns that aren't needed are tried in
-  many combinations.
+- Farms' numbers and names, the lab's remarks and quotes, decimal commas, other columns of dates, and
+  columns that aren't needed are tried in many combinations.
 - Pasted text is followed to all three files. Six such pastes also go through the page in Chromium, to
   the downloads, the runs and the statements in their print styles.
 

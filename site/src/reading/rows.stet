@@ -127,6 +127,13 @@ pub fn rows_of(text: Str, sheet: Sheet) -> List<Row> {
 // A plain "Time" goes with the nearest column of dates, which may only be known by its cells. A
 // cell may be blank, so all the lines under the same heading decide together.
 fn with_times_placed(take rows: List<Row>, sheet: Sheet) -> List<Row> {
+  claim result.size == (old rows).size
+  claim every at, row in old rows {
+    result[at].line == row.line
+      and result[at].text == row.text
+      and result[at].is_left_out == row.is_left_out
+  }
+
   date_field = sheet.date_field()
   var dated = Map<List<Text>, Set<Int>>()
   for row in rows {
