@@ -11,14 +11,6 @@ Chromium.
     stet test --scripts # also prints the statements to PDF, with Python 3.10 or later
     stet release        # writes the site to site/dist
 
-## A question for the owner
-
-**Can a test that has only a date be taken to come after that day's collections?** The page doesn't
-assume so, since a sample must never match a collection that was made after it was tested. If a bottle
-was filled on the date of its test, the sample is unmatched until the clerk types the test's time. So a
-laboratory that tests on the day of collection, or whose bottles go out again that day, still has to
-give times.
-
 ## Using it
 
 It opens on a made-up month, which gives way to what you paste. Lines that you've added to it stay, and
@@ -72,8 +64,11 @@ before it. Undo covers the sheets, the rules and the farms' tanks.
 2. **It's only matched with a collection that it would be of at any time on that date.** If a docket
    named its bottle on that date, after 00:00, the test may have come before or after it. So neither that
    docket nor an earlier one gets the sample, even in one visit, and the reason asks for the test's time.
-   A docket's line of that date that's left out or won't read stops it too.
-   *Limits:* Such a sample isn't counted as either docket's first test, so a later one can be matched.
+   The sample stays unmatched until the clerk types that. A docket's line of that date that's left out or
+   won't read stops it too.
+   *Limits:* A laboratory that tests on the day of collection, or whose bottles go out again that day,
+   still has to give times. Such a sample isn't counted as either docket's first test, so a later one can
+   be matched.
 3. **"Tested within" runs from the collection to the midnight that ends the test's date.**
 4. **Of a bottle's tests on one date, those with a time come first,** and then the rest, as pasted.
 5. **It's shown by its date alone,** on the page and in the download, and Pair draws it across its whole
