@@ -117,9 +117,9 @@ before it. Undo covers the sheets, the rules and the farms' tanks.
    *Choices:* If the mix leaves it unclear which cell is the bottle, it holds each one that may be. A line
    of commas whose extra cells are blank, and whose time and liters read, holds just the cells from its
    Bottle column on.
-   *Limits:* A line that's deleted, or stops short of its Bottle column, holds nothing. One whose cells
-   fill its columns and make sense holds the bottle that they give. A `//` remark with enough separators
-   is taken for a docket. A line that's left out is changed in Paste's box.
+   *Limits:* A line that's deleted, or stops short of its Bottle column, holds nothing. A line that has
+   slipped along, but still has no more cells than columns, may hold the wrong cell. A `//` remark with
+   enough separators is taken for a docket. A line that's left out is changed in Paste's box.
 2. **The number decides the farm.** Its statement is headed with the name that most of that number's
    dockets give, or on a tie, the first pasted. One that gives another name is doubtful: Check lists it,
    and Statements counts those of every month. A blank name raises no doubt. Dockets that are set aside
