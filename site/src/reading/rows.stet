@@ -107,6 +107,16 @@ pub fn rows_of(text: Str, sheet: Sheet) -> List<Row> {
   var layout = Frozen.of(usual_layout(sheet))
   var is_quote_open = false
   for index, line in text.lines() {
+    invariant every row in rows {
+      row.line <= index
+        and text.lines().get(row.line - 1) == row.text[..]
+        and row.is_left_out == has_no_record(row.text, sheet)
+    }
+
+    invariant every j, later in rows {
+      every i in 0..j { rows[i].line < later.line }
+    }
+
     is_left_out = is_marked(line)
     separator = separator_in(line)
     cells = split(if is_left_out { without_marks(line) } else { line }, separator)
