@@ -1,14 +1,11 @@
-import ./join/report { join }
-import ./join/rules { Rules }
+import ./pasting { ash, joined }
 import ./sheets { Sheets }
-
-const ash = "2027-03-01 06:00,N,Ash,1000,7"
 
 // Each doubtful docket's line, and the lines that it names.
 fn suspects(dockets: Str) -> List<Text> {
-  records = Sheets { dockets }.records()
-  report = join(records.dockets, records.holds, [], Rules {})
-  suspected_copies(report.collections.map(it => it.docket), records.left_out).map(it => {
+  pasted = Sheets { dockets }
+  accepted = joined(pasted).collections.map(it => it.docket)
+  suspected_copies(accepted, pasted.records().left_out).map(it => {
     "{it.docket.line}: {it.other_farms?.line else 0} {it.left_out?.line else 0}"
   })
 }

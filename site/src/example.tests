@@ -1,13 +1,13 @@
 import ./copies { suspected_copies }
 import ./join/leftovers { unmatched_samples }
-import ./join/report { join }
 import ./join/routes { compare }
 import ./join/rules { Rules }
+import ./pasting { joined }
 import ./tanks { Tanks, crowded_visits }
 
 test "the example shows each thing that can go wrong" {
   (records, rules) = (sheets().records(), Rules {})
-  report = join(records.dockets, records.holds, records.samples, rules)
+  report = joined(sheets())
   expect records.problems.map(it => it.message) == ["“4.3?” isn't a fat percentage."]
   expect report.duplicates.size == 1 and report.dockets.size == report.collections.size + 1
 
@@ -31,7 +31,7 @@ test "a real result isn't taken for a made-up one that has its time and its figu
 // These figures are from before there were visits.
 test "the example has no doubts, and visits change none of its figures" {
   records = sheets().records()
-  report = join(records.dockets, records.holds, records.samples, Rules {})
+  report = joined(sheets())
   expect records.doubts.is_empty()
   expect crowded_visits(report.collections, records.farm_keys(), Tanks {}).is_empty()
   expect suspected_copies(report.collections.map(it => it.docket), records.left_out).is_empty()

@@ -1,35 +1,11 @@
 // Visits, and tests that have no time, from the pasted text to each line of a statement.
 import ./coop { two_tanks }
 import ./join/leftovers { unmatched_samples }
-import ./join/records { Quality }
-import ./join/report { join }
 import ./join/rules { Method }
+import ./pasting { ash, joined, results, totals, unmatched }
 import ./sheets { Sheets }
 
 const borrowing_methods = [Method.average, :latest, :lowest]
-
-fn joined(pasted: Sheets, rules: Rules = Rules {}) -> Report {
-  records = pasted.records()
-  join(records.dockets, records.holds, records.samples, rules)
-}
-
-fn figures(quality: Quality?) -> Text { quality.map(it => "{it.fat} {it.protein}") else "- -" }
-
-fn lines(report: Report) -> List<Text> {
-  report.collections.map(
-    it => "{wording.liters(it.docket.liters)} {figures(it.quality())} {source(it, report)}"
-  )
-}
-
-fn totals(report: Report) -> List<Text> {
-  report.statements.map(
-    it => "{it.farm} {it.month} {wording.liters(it.liters)} {figures(it.quality)}"
-  )
-}
-
-fn unmatched(report: Report) -> List<Text> {
-  unmatched_samples(report).map(it => leftover(it, report))
-}
 
 fn second_tank_at(clock: Str) -> Sheets {
   two_tanks.with_text(:dockets, two_tanks.dockets.replace("06:10", clock))
@@ -44,26 +20,26 @@ const untested_lines: List<Text> = ["1,000 - - Untested", "800 - - Untested"]
 
 test "two tanks with one bottle both get its result" {
   report = joined(second_tank_at(each("06:10", "06:45")))
-  expect lines(report) == shared_lines and unmatched(report).is_empty()
+  expect results(report) == shared_lines and unmatched(report).is_empty()
   expect totals(report) == ["Ash 2027-03 1,800 4.00 3.40"]
 }
 
 test "nothing is shared if borrowing is off" {
-  expect lines(joined(two_tanks, rules: Rules { method: :never_borrow }))
+  expect results(joined(two_tanks, rules: Rules { method: :never_borrow }))
     == ["1,000 - - Untested", "800 4.00 3.40 Tested"]
 }
 
 test "of two tanks at the same time, the larger is the one that's tested" {
   (large, small) = ("2027-03-01 06:00,N,Ash,1000,7", "2027-03-01 06:00,N,Ash,800,7")
   report = joined(two_tanks.with_text(:dockets, each("{large}\n{small}", "{small}\n{large}")))
-  expect lines(report).sorted()
+  expect results(report).sorted()
     == ["1,000 4.00 3.40 Tested", "800 4.00 3.40 Borrowed from the same visit"]
 }
 
 test "two dockets that are further apart than the longest visit contest each other" {
   (clock, longest_visit_minutes) = each(("06:46", 45), ("06:10", 9))
   report = joined(second_tank_at(clock), rules: Rules { longest_visit_minutes })
-  expect lines(report) == untested_lines
+  expect results(report) == untested_lines
   expect unmatched(report) == ["Two dockets name it: Ash (1 Mar 06:00) and Ash (1 Mar {clock})."]
 }
 
@@ -73,23 +49,23 @@ test "a visit isn't stretched by its later tanks, and a shared result isn't lent
     2027-03-01 06:40,N,Ash,800,
     2027-03-01 07:20,N,Ash,700,
     """))
-  expect lines(report)[1..]
+  expect results(report)[1..]
     == ["800 4.00 3.40 Borrowed from the same visit", "700 4.00 3.40 Borrowed from 1 Mar"]
   expect report.collections[2].test is :borrowed(_, [0])
 }
 
 test "another farm's docket stops the sample if it's too close to the first tank" {
   close = joined(two_tanks.with_more(:dockets, "2027-02-28 22:05,N,Birch,900,7"))
-  expect lines(close) == untested_lines + ["900 - - Untested"]
+  expect results(close) == untested_lines + ["900 - - Untested"]
   expect unmatched(close) == ["Two dockets name it: Birch (28 Feb 22:05) and Ash (1 Mar 06:00)."]
 
   clear = joined(two_tanks.with_more(:dockets, "2027-02-28 22:00,N,Birch,900,7"))
-  expect lines(clear) == shared_lines + ["900 - - Untested"] and unmatched(clear).is_empty()
+  expect results(clear) == shared_lines + ["900 - - Untested"] and unmatched(clear).is_empty()
 }
 
 test "a docket that's set aside is no tank of the visit, so it contests the bottle" {
   report = joined(two_tanks.with_more(:dockets, "2027-03-01 06:20,N,Ash,22000,7"))
-  expect lines(report) == untested_lines and totals(report) == ["Ash 2027-03 1,800 - -"]
+  expect results(report) == untested_lines and totals(report) == ["Ash 2027-03 1,800 - -"]
   expect unmatched(report) == ["Two dockets name it: Ash (1 Mar 06:10) and Ash (1 Mar 06:20)."]
 }
 
@@ -111,11 +87,11 @@ const three_tanks = Sheets {
 test "a tank takes its visit's average ahead of earlier results, under each way of borrowing" {
   rules = Rules { method: each(borrowing_methods) }
   report = joined(three_tanks, rules: rules)
-  expect lines(report)[1] == "600 4.25 3.50 Borrowed from the same visit"
+  expect results(report)[1] == "600 4.25 3.50 Borrowed from the same visit"
   expect totals(report)[1] == "Ash 2027-03 4,600 4.25 3.50"
 
   sour = Sheets { ..three_tanks, samples: "{three_tanks.samples}Sour" }
-  expect lines(joined(sour, rules: rules))[1..] == [
+  expect results(joined(sour, rules: rules))[1..] == [
     "600 4.00 3.40 Borrowed from the same visit",
     "3,000 4.00 3.40 Tested",
     "1,000 4.00 3.40 Borrowed from the same visit",
@@ -128,7 +104,7 @@ test "a visit runs over the month's end and two routes, and each docket keeps it
     samples: "2027-04-01 09:00,7,4.00,3.40,",
   })
 
-  expect lines(report) == shared_lines
+  expect results(report) == shared_lines
   expect totals(report) == ["Ash 2027-03 1,000 4.00 3.40", "Ash 2027-04 800 4.00 3.40"]
 }
 
@@ -139,12 +115,12 @@ test "recent results are counted by the visit, and each day is named once" {
     (Method.lowest, 1, "2,000 4.00 3.40 Borrowed from 1 Mar"),
   )
   pasted = three_tanks.with_more(:dockets, "2027-03-02 06:00,N,Ash,2000,")
-  expect lines(joined(pasted, rules: Rules { method, result_count }))[4] == line
+  expect results(joined(pasted, rules: Rules { method, result_count }))[4] == line
 }
 
 test "a visit only lends those of its results that are within the look-back" {
   pasted = three_tanks.with_more(:dockets, "2027-03-02 06:15,N,Ash,2000,")
-  expect lines(joined(pasted, rules: Rules { look_back_days: 1 }))[4]
+  expect results(joined(pasted, rules: Rules { look_back_days: 1 }))[4]
     == "2,000 5.00 3.80 Borrowed from 1 Mar"
 }
 
@@ -177,7 +153,7 @@ test "a lab line that has no time is matched" {
     ),
   )
   expect pasted.records().problems.is_empty() and unmatched(joined(pasted)).is_empty()
-  expect lines(joined(pasted)) == ["1,000 4.00 3.40 Tested"]
+  expect results(joined(pasted)) == ["1,000 4.00 3.40 Tested"]
 }
 
 test "its window is counted to the midnight that ends its date" {
@@ -190,9 +166,9 @@ test "its window is counted to the midnight that ends its date" {
   pasted = date_only.with_text(:dockets, "{collected},N,Ash,1000,7")
   report = joined(pasted, rules: Rules { window_hours })
   if late.is_empty() {
-    expect lines(report) == ["1,000 4.00 3.40 Tested"] and unmatched(report).is_empty()
+    expect results(report) == ["1,000 4.00 3.40 Tested"] and unmatched(report).is_empty()
   } else {
-    expect lines(report) == ["1,000 - - Untested"]
+    expect results(report) == ["1,000 - - Untested"]
     expect unmatched(report) == ["The day of its test ended {late}"]
   }
 }
@@ -203,7 +179,7 @@ test "tests with no time follow a reused bottle, and are shared in a visit" {
       .with_more(:dockets, "2027-03-03 06:00,N,Birch,900,7\n2027-03-03 06:10,N,Birch,700,7")
       .with_more(:samples, "2027-03-04,7,5.00,3.80,")
   )
-  expect lines(report) == [
+  expect results(report) == [
     "1,000 4.00 3.40 Tested",
     "900 5.00 3.80 Borrowed from the same visit",
     "700 5.00 3.80 Tested",
@@ -218,15 +194,15 @@ test "tests with and without times can be mixed, and one without can be spoiled"
     samples: "2027-03-01 14:00,7,4.00,3.40,\n2027-03-03,8,5.00,3.80,",
   }
 
-  expect lines(joined(pasted)) == ["1,000 4.00 3.40 Tested", "3,000 5.00 3.80 Tested"]
+  expect results(joined(pasted)) == ["1,000 4.00 3.40 Tested", "3,000 5.00 3.80 Tested"]
   expect totals(joined(pasted)) == ["Ash 2027-03 4,000 4.75 3.70"]
 
   sour = pasted.with_text(:samples, "{pasted.samples}Sour")
-  expect lines(joined(sour))[1] == "3,000 4.00 3.40 Borrowed from 1 Mar"
+  expect results(joined(sour))[1] == "3,000 4.00 3.40 Borrowed from 1 Mar"
 }
 
 test "a test with no time lends its result" {
-  expect lines(joined(date_only.with_more(:dockets, "2027-03-02 06:00,N,Ash,3000,")))[1]
+  expect results(joined(date_only.with_more(:dockets, "2027-03-02 06:00,N,Ash,3000,")))[1]
     == "3,000 4.00 3.40 Borrowed from 1 Mar"
 }
 
@@ -234,22 +210,22 @@ test "of two tests on a date, one with a time stands, or else the first that was
   (clock, line, spare) =
     each((" 15:00", "1,000 5.00 3.80 Tested", 0), ("", "1,000 4.00 3.40 Tested", 1))
   report = joined(date_only.with_more(:samples, "2027-03-02{clock},7,5.00,3.80,"))
-  expect lines(report) == [line] and unmatched_samples(report)[0].sample == spare
+  expect results(report) == [line] and unmatched_samples(report)[0].sample == spare
   expect unmatched(report) == ["The milk from Ash (1 Mar 06:00) had already been tested."]
 }
 
 test "neither farm gets a test with no time if the bottle changed hands on its date" {
   pasted = date_only.with_more(:dockets, "2027-03-02 17:00,N,Birch,900,7")
   why = "It was filled that day, at Birch (2 Mar 17:00), which may have been after the test. Add the test's time."
-  expect lines(joined(pasted)) == ["1,000 - - Untested", "900 - - Untested"]
+  expect results(joined(pasted)) == ["1,000 - - Untested", "900 - - Untested"]
   expect unmatched(joined(pasted)) == [why]
 
   next_day = joined(pasted.with_more(:samples, "2027-03-03,7,5.00,3.80,"))
-  expect lines(next_day) == ["1,000 - - Untested", "900 5.00 3.80 Tested"]
+  expect results(next_day) == ["1,000 - - Untested", "900 5.00 3.80 Tested"]
   expect unmatched(next_day) == [why]
 
   that_evening = joined(pasted.with_more(:samples, "2027-03-02 20:00,7,5.00,3.80,"))
-  expect lines(that_evening) == lines(next_day)
+  expect results(that_evening) == results(next_day)
   expect unmatched(that_evening) == ["The milk from Birch (2 Mar 17:00) had already been tested."]
 }
 
@@ -264,10 +240,8 @@ test "a plain Time beside the test's date is the test's" {
     samples: "Sampled,Bottle,Fat,Protein,Tested,Time\n2027-03-01,7,5.50,3.90,2027-03-02,09:00",
   })
 
-  expect lines(report) == ["1,000 5.50 3.90 Tested", "900 - - Untested"]
+  expect results(report) == ["1,000 5.50 3.90 Tested", "900 - - Untested"]
 }
-
-const ash = "2027-03-01 06:00,N,Ash,1000,7"
 
 test "a decimal comma doesn't cut a result short when the line's last cell is blank" {
   samples = each(
@@ -276,7 +250,7 @@ test "a decimal comma doesn't cut a result short when the line's last cell is bl
     "Tested,Bottle,Protein,Fat,Note\n2027-03-02,7,3.40,4,85,",
   )
   pasted = Sheets { dockets: ash, samples }
-  expect lines(joined(pasted)) == ["1,000 - - Untested"]
+  expect results(joined(pasted)) == ["1,000 - - Untested"]
   expect pasted.records().problems.map(it => (it.sheet, it.line))
     == [(:samples, samples.lines().size)]
 }
@@ -303,11 +277,12 @@ test "a good line that ends in a comma needs a heading that does, but one of sem
   }
 
   expect pasted.records().problems.is_empty()
-    and lines(joined(pasted)) == ["1,000 4.12 3.48 Tested"]
+    and results(joined(pasted)) == ["1,000 4.12 3.48 Tested"]
 }
 
 fn is_used(note: Str) -> Bool {
-  shown = lines(joined(Sheets { dockets: ash, samples: "2027-03-01 14:00,7,4.00,3.40,\"{note}\"" }))
+  shown =
+    results(joined(Sheets { dockets: ash, samples: "2027-03-01 14:00,7,4.00,3.40,\"{note}\"" }))
   expect shown == ["1,000 4.00 3.40 Tested"] or shown == ["1,000 - - Untested"]
   shown[0].ends_with(" Tested")
 }

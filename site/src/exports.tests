@@ -4,15 +4,14 @@ import ./join/drawn { Drawn, Settings, busy_days }
 import ./join/leftovers { unmatched_samples }
 import ./join/model { model_of }
 import ./join/monthly { statements_for }
-import ./join/report { join }
+import ./pasting { joined }
 import ./reading/writing { Style }
 import ./takeaways {
   accounts_in, expect_collections_file, expect_statements_file, expect_unmatched_file, pasted,
 }
 
 fn expect_files(drawn: Drawn, style: Style) {
-  (model, records) = (model_of(drawn), pasted(drawn, style).records())
-  report = join(records.dockets, records.holds, records.samples, drawn.rules())
+  (model, report) = (model_of(drawn), joined(pasted(drawn, style), rules: drawn.rules()))
   expect_unmatched_file(unmatched_file(unmatched_samples(report), report), model)
   for month in ["2027-03", "2027-04"] {
     statements = statements_for(report, YearMonth.parse(month))

@@ -1,13 +1,9 @@
 import ./example
-import ./join/report { join }
 import ./join/rules { Rules }
+import ./pasting { joined }
 
 test "the bands that leave a stop fill it exactly, whatever the window" {
-  records = example.sheets().records()
-  flow = lay_out(join(records.dockets, records.holds, records.samples, Rules {
-    window_hours: each(1, 9, 48, 168),
-  }))
-
+  flow = lay_out(joined(example.sheets(), rules: Rules { window_hours: each(1, 9, 48, 168) }))
   for node in flow.nodes {
     leaving = flow.bands.filter(band => band.from.stop == node.stop)
     last = leaving.last() else continue

@@ -1,7 +1,7 @@
 // Slips in the pasted text, followed through the reader and the join.
 import ./join/drawn { Settings, busy_days }
 import ./join/model { extremes }
-import ./join/report { join }
+import ./pasting { joined }
 import ./reading/rewriting { left_out, replace_row }
 import ./reading/rows { rows_of }
 import ./reading/writing { Style }
@@ -38,14 +38,9 @@ test "whatever befalls a docket's line, its sample never goes to an earlier coll
     dockets = replace_row(dockets, row, left_out(row)) else continue
   }
 
-  records = Sheets { ..pasted(drawn, style), dockets }.records()
-  for collection in join(
-    records.dockets,
-    records.holds,
-    records.samples,
-    drawn.rules(),
-  ).collections {
-    sample = records.samples[collection.sample else continue]
+  report = joined(Sheets { ..pasted(drawn, style), dockets }, rules: drawn.rules())
+  for collection in report.collections {
+    sample = report.samples[collection.sample else continue]
     expect not drawn.dockets()
       .any(it => it.bottle == sample.bottle and collection.docket.at < it.at <= extremes(sample).1)
   }

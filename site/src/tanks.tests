@@ -1,13 +1,11 @@
 import ./coop { two_tanks }
-import ./join/report { join }
 import ./join/rules { Rules }
+import ./pasting { joined }
 import ./sheets { Sheets }
 
 // The lines of each doubtful visit.
 fn crowded(pasted: Sheets, tanks: Tanks = Tanks {}, rules: Rules = Rules {}) -> List<List<Int>> {
-  records = pasted.records()
-  report = join(records.dockets, records.holds, records.samples, rules)
-  crowded_visits(report.collections, records.farm_keys(), tanks)
+  crowded_visits(joined(pasted, rules: rules).collections, pasted.records().farm_keys(), tanks)
     .map(visit => visit.map(it => it.docket.line))
 }
 

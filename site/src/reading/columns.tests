@@ -3,7 +3,8 @@ import random
 import ../join/drawn { Choice, Small }
 import ../join/fixtures { dated, hour }
 import ../join/records { TestTime }
-import ./reader { Records, read_sheets }
+import ../pasting { read_one }
+import ./reader { Records }
 
 data Column { heading: Text, cell: Text }
 
@@ -20,12 +21,7 @@ fn other_columns(sheet: Sheet) -> List<Column> {
 
 fn read_line(columns: [Column], sheet: Sheet, separator: Str = "\t") -> Records {
   (heading, line) = (columns.map(it => copy it.heading), columns.map(it => copy it.cell))
-  text = "{heading.join(separator)}\n{line.join(separator)}"
-  match sheet {
-    :dockets => read_sheets(text, "", "", :day_first)
-    :samples => read_sheets("", text, "", :day_first)
-    :intake => read_sheets("", "", text, :day_first)
-  }
+  read_one(sheet, "{heading.join(separator)}\n{line.join(separator)}")
 }
 
 table Event | sheet: Sheet | title: Str      | time_title: Str   | hours: Int {
@@ -167,7 +163,7 @@ test "ignored columns are named once, from every heading, and by place if they h
     Date,Driver,,Route,Liters,Temp
     2027-03-02,Jo,late,N,100,4
     """
-  expect read_sheets("", "", intake, :day_first).ignored_columns(:intake)
+  expect read_one(:intake, intake).ignored_columns(:intake)
     == ["Driver", "unnamed column 3", "Temp"]
 }
 
@@ -191,7 +187,7 @@ test "a note that runs over several lines is reported, and costs just its own re
 
   heading = columns.map(it => copy it.heading).join(separator)
   line = columns.map(it => copy it.cell).join(separator)
-  records = read_sheets("", "{heading}\n{line}\n{line.replace("\nsour\n", " ")}", "", :day_first)
+  records = read_one(:samples, "{heading}\n{line}\n{line.replace("\nsour\n", " ")}")
   expect records.samples.filter(it => it.quality is not none).map(it => it.line) == [5]
   expect records.problems.first()?.line == 2 and records.problems.all(it => it.line < 5)
 }
@@ -233,7 +229,7 @@ test "a column is one of dates even on the lines where it's blank" {
   heading = "Sampled,Time,Bottle,Fat,Protein,Tested"
   (blank, filled) = (",18:00,7,4,3.4,2027-03-02", "2027-03-01,18:00,7,4,3.4,2027-03-02")
   lines = each("{blank}\n{filled}", "{filled}\n{blank}", "{filled}\n{heading}\n{blank}")
-  expect read_sheets("", "{heading}\n{lines}", "", :day_first).samples.map(it => it.tested)
+  expect read_one(:samples, "{heading}\n{lines}").samples.map(it => it.tested)
     == [dated(2, "7").tested, dated(2, "7").tested]
 }
 
@@ -243,7 +239,7 @@ test "a date that has slipped into another column doesn't cost the other lines t
     8,15:00,2027-03-02,4,3.4
     7,15:00,180,2027-03-02,4,3.4
     """
-  expect read_sheets("", samples, "", :day_first).samples.map(it => it.tested) == [:at(hour(39))]
+  expect read_one(:samples, samples).samples.map(it => it.tested) == [:at(hour(39))]
 }
 
 test "a full line is reported if any figure's decimal comma has no quotes, whatever is beside it" (

@@ -1,6 +1,7 @@
 // The join's claims take the reader's word for which dockets are the same farm's. Here a co-op's
 // farms are written in many ways, and have to come out as just those farms.
 import ../join/drawn { Choice, Small }
+import ../pasting { read_one }
 import ./reader { read_sheets }
 
 // Some share a name, and some have no number yet.
@@ -43,7 +44,7 @@ test "two dockets are read as one farm's just if they are" (
   habits: Habits,
 ) {
   lines = mentions.map(it => "2027-03-01 06:00,{habits.write(it)},100,7\n").join("")
-  records = read_sheets("Date,{habits.heading()},Liters,Bottle\n{lines}", "", "", :day_first)
+  records = read_one(:dockets, "Date,{habits.heading()},Liters,Bottle\n{lines}")
   expect records.problems.is_empty()
   for i, docket in records.dockets {
     expect docket.farm.lower_ascii().starts_with(mentions[i].farm.title.lower_ascii())
@@ -80,7 +81,7 @@ test "a number's dockets are one farm's, under the name that most of them give" 
   entries: List<Entry>,
 ) {
   lines = entries.map(it => "2027-03-01 06:00,{it.number()},{it.written()},100,7\n").join("")
-  records = read_sheets("Date,Farm no,Farm,Liters,Bottle\n{lines}", "", "", :day_first)
+  records = read_one(:dockets, "Date,Farm no,Farm,Liters,Bottle\n{lines}")
   for i, entry in entries {
     named = entries.filter(it => it.is_104 == entry.is_104 and it.written() != "")
     votes = named.map(it => named.count(other => other.name == it.name))
@@ -119,7 +120,7 @@ test "leaving off a number, or typing a name another way, makes no second farm" 
   signatures: List<Signature>,
 ) {
   lines = signatures.map(it => "2027-03-01 06:00,{it.cells()},100,7\n").join("")
-  records = read_sheets("Date,Farm no,Farm,Liters,Bottle\n{lines}", "", "", :day_first)
+  records = read_one(:dockets, "Date,Farm no,Farm,Liters,Bottle\n{lines}")
   farms = signatures.map(signed => {
     known = [Number.own, :namesakes].filter(
       number => signatures.any(it => it.family == signed.family and it.number == number)
@@ -146,6 +147,6 @@ test "leaving off a number, or typing a name another way, makes no second farm" 
 test "a name that only a doubtful docket gives doesn't draw others to that number" {
   lines =
     ["104,Kelly", "104,Murphy", "104,Murphy", ",Kelly"].map(it => "2027-03-01 06:00,{it},100,7\n")
-  records = read_sheets("Date,Farm no,Farm,Liters,Bottle\n{lines.join("")}", "", "", :day_first)
+  records = read_one(:dockets, "Date,Farm no,Farm,Liters,Bottle\n{lines.join("")}")
   expect records.dockets[3].farm == "Kelly" and records.doubts.map(it => it.docket.line) == [2]
 }

@@ -1,15 +1,11 @@
 import random
 import ../join/drawn { Choice, Drawn }
 import ../join/fixtures { dated, hour }
-import ../join/report { join }
-import ../join/rules { Rules }
+import ../pasting { ash, complaints, headed, joined, read_one }
+import ../sheets { Sheets }
 import ./writing { Style }
 
-fn dockets(text: Str) -> Records { read_sheets(text, "", "", :day_first) }
-fn samples(text: Str) -> Records { read_sheets("", text, "", :day_first) }
-fn Records.complaints(self) -> List<Text> { @problems.map(it => "{it.line}: {it.message}") }
-
-const ash = Docket {
+const upper_ash = Docket {
   line: 2,
   at: hour(6),
   route: "North",
@@ -24,13 +20,13 @@ test "columns are found by their headings, whatever separates them" {
     "when;route;supplier;litres;sample\n01.03.2027 06:00;North;Ash, Upper;1240,5;7",
     "\n2027-03-01 06:00,North,\"Ash, Upper\",1240.5,7\n,,,\n",
   )
-  var expected = Records { dockets: [ash] }
+  var expected = Records { dockets: [upper_ash] }
   if text.contains("Driver") { _ = expected.ignored.add((:dockets, "Driver")) }
-  expect dockets(text) == expected
+  expect read_one(:dockets, text) == expected
 }
 
 test "a second heading applies to the lines under it, and a marked line is left out" {
-  records = dockets("""
+  records = read_one(:dockets, """
     Date,Farm,Liters,Bottle
     2027-03-01 06:00,Ash,100,1
     // 2027-03-01 07:00,Ash,900,1
@@ -43,7 +39,7 @@ test "a second heading applies to the lines under it, and a marked line is left 
 }
 
 test "a bad line is reported, and doesn't disturb the others" {
-  records = dockets("""
+  records = read_one(:dockets, """
     2027-03-01 06:00,North,Ash,1,240,7
     2027-03-01,North,Ash,1240,7
     yesterday,North,Ash,1240,7
@@ -51,7 +47,7 @@ test "a bad line is reported, and doesn't disturb the others" {
     2027-03-01 06:00,North,"Ash,12o0,7
     2027-03-01 06:00,North,Birch,900
     """)
-  expect records.complaints() == [
+  expect complaints(records) == [
     "1: It has 6 cells, but there are 5 columns.",
     "2: “2027-03-01” has no time of day.",
     "3: “yesterday” isn't a date and time.",
@@ -63,7 +59,7 @@ test "a bad line is reported, and doesn't disturb the others" {
 }
 
 test "farms that share a name are told apart by their numbers" {
-  records = dockets("""
+  records = read_one(:dockets, """
     Date,Farm no,Farm,Liters,Bottle
     2027-03-01 06:00,104,Murphy,100,1
     2027-03-01 07:00,221,Murphy,100,2
@@ -73,21 +69,22 @@ test "farms that share a name are told apart by their numbers" {
 }
 
 test "a missing column is named" {
-  expect dockets("Date,Farm,Liters\n2027-03-01 06:00,Ash,100").complaints()
+  expect complaints(read_one(:dockets, "Date,Farm,Liters\n2027-03-01 06:00,Ash,100"))
     == ["2: The heading has no Bottle column."]
-  expect samples("Tested,Bottle\n2027-03-01 06:00,7").complaints()
+  expect complaints(read_one(:samples, "Tested,Bottle\n2027-03-01 06:00,7"))
     == ["2: The heading has no Fat column."]
 }
 
 test "a sample is spoiled if the laboratory says so, or gives no figures" {
   line = each("4.1,3.4,Sour on arrival,", "SPOILED,,,", ",,,", "-,-,,", "4.1,3.4,,yes")
-  expect samples("Tested,Bottle,Fat,Protein,Note,Spoiled\n2027-03-01 12:00,7,{line}")
+  expect read_one(:samples, "Tested,Bottle,Fat,Protein,Note,Spoiled\n2027-03-01 12:00,7,{line}")
     == Records { samples: [Sample { line: 2, tested: :at(hour(12)), bottle: "7", quality: none }] }
 }
 
 test "a harmless note doesn't spoil a sample, and the time of the test is the one that's read" {
-  records = samples(
-    "Date,Tested,Bottle,Fat %,Protein %,Note,Spoiled\n2027-03-01 06:00,2027-03-01 12:00,7,4.1,3.4,ok,no"
+  records = read_one(
+    :samples,
+    "Date,Tested,Bottle,Fat %,Protein %,Note,Spoiled\n2027-03-01 06:00,2027-03-01 12:00,7,4.1,3.4,ok,no",
   )
   expect records.samples == [
     Sample {
@@ -100,8 +97,8 @@ test "a harmless note doesn't spoil a sample, and the time of the test is the on
 }
 
 test "a result that won't read is reported, and its sample has none" {
-  records = samples("2027-03-01 12:00,7,4.1,3.x")
-  expect records.complaints() == ["1: “3.x” isn't a protein percentage."]
+  records = read_one(:samples, "2027-03-01 12:00,7,4.1,3.x")
+  expect complaints(records) == ["1: “3.x” isn't a protein percentage."]
   expect records.samples.map(it => it.quality) == [none]
 }
 
@@ -115,33 +112,37 @@ test "no paste makes the reader panic" (text: Text, order: DateOrder) {
 }
 
 test "a bad line isn't taken for a heading because it has a route's or a farm's number" {
-  records = dockets("""
+  records = read_one(:dockets, """
     Mon 1 Mar,Route 1,Farm 7,l240,B12
     ,Route 1,Farm 7,,B12
     2027-03-01 06:00,Route 1,Farm 6,900,B11
     """)
-  expect records.complaints() == ["1: “Mon 1 Mar” isn't a date and time.", "2: Collected is blank."]
+  expect complaints(records) == ["1: “Mon 1 Mar” isn't a date and time.", "2: Collected is blank."]
   expect records.dockets.map(it => (it.line, it.liters)) == [(3, 900)]
-  expect samples(",Vial 7,,,Spoiled").complaints() == ["1: Tested is blank."]
+  expect complaints(read_one(:samples, ",Vial 7,,,Spoiled")) == ["1: Tested is blank."]
 }
 
 test "a heading can still have a digit in a column's name" {
-  expect dockets("Date,Farm,Liters (4°),Bottle\n2027-03-01 06:00,Ash,100,1").dockets[0].liters
-    == 100
+  expect read_one(
+    :dockets,
+    "Date,Farm,Liters (4°),Bottle\n2027-03-01 06:00,Ash,100,1",
+  ).dockets[0].liters == 100
 }
 
 test "the sample of a docket with no farm doesn't go to the farm that had the bottle before" {
-  pasted = "2027-03-01 06:00,North,Ash,1000,7\n2027-03-02 06:00,North,,900,7"
-  records = read_sheets(pasted, "2027-03-02 15:00,7,5.5,3.9", "", :day_first)
-  expect records.complaints() == ["2: Farm is blank."]
-  expect join(records.dockets, records.holds, records.samples, Rules {}).collections
-      .map(it => it.sample)
-    == [none]
+  pasted = Sheets {
+    dockets: "{ash}\n2027-03-02 06:00,N,,900,7",
+    samples: "2027-03-02 15:00,7,5.5,3.9",
+  }
+
+  expect complaints(pasted.records()) == ["2: Farm is blank."]
+  expect joined(pasted).collections.map(it => it.sample) == [none]
 }
 
 test "a sample is spoiled by any of its notes" {
   notes = each("Final,Sour", "Rejected,", "No,Sour")
-  records = samples("Tested,Bottle,Fat,Protein,Status,Note\n2027-03-01 12:00,7,4.1,3.4,{notes}")
+  records =
+    read_one(:samples, "Tested,Bottle,Fat,Protein,Status,Note\n2027-03-01 12:00,7,4.1,3.4,{notes}")
   expect records.samples.map(it => it.quality) == [none]
 }
 
@@ -179,14 +180,6 @@ fn Records.without(self, line: Int) -> Records {
   }
 }
 
-fn read_one(text: Str, sheet: Sheet, order: DateOrder) -> Records {
-  match sheet {
-    :dockets => read_sheets(text, "", "", order)
-    :samples => read_sheets("", text, "", order)
-    :intake => read_sheets("", "", text, order)
-  }
-}
-
 test "a damaged line is reported, and no other line changes" (
   drawn: Drawn,
   style: Style,
@@ -204,14 +197,14 @@ test "a damaged line is reported, and no other line changes" (
   // A line that's been wiped is blank.
   if cells.all(it => it.is_empty()) { return }
 
-  records = read_one(style.write(rows, sheet).text, sheet, style.date_order())
+  records = read_one(sheet, style.write(rows, sheet).text, date_order: style.date_order())
   expect records.problems.map(it => (it.sheet, it.line)) == [(sheet, clean.lines[row])]
   expect Records { ..records, holds: records.without(clean.lines[row]).holds, problems: [] }
-    == read_one(clean.text, sheet, style.date_order()).without(clean.lines[row])
+    == read_one(sheet, clean.text, date_order: style.date_order()).without(clean.lines[row])
 }
 
 fn farms(heading: Str, first: Str, second: Str) -> List<Text> {
-  records = dockets("""
+  records = read_one(:dockets, """
     Date,{heading},Liters,Bottle
     2027-03-01 06:00,{first},100,1
     2027-03-02 06:00,{second},100,2
@@ -236,16 +229,14 @@ test "a farm's number counts under its other usual headings" {
 // Ash's milk was tested on the morning of 2 March, and Birch filled the bottle that evening.
 test "the hour of the collection isn't taken for the hour of the test" {
   heading = each("Collection date,Collection time,Test date", "Date,Time,Tested")
-  records = read_sheets(
-    "2027-03-01 18:00,North,Ash,1000,7\n2027-03-02 17:00,North,Birch,900,7",
-    "{heading},Bottle,Fat,Protein\n2027-03-01,18:00,2027-03-02,7,5.5,3.9",
-    "",
-    :day_first,
-  )
-  expect join(records.dockets, records.holds, records.samples, Rules {}).collections
-      .map(it => it.sample)
-    == [none, none]
-  expect records.complaints().is_empty()
+  pasted = Sheets {
+    dockets: "2027-03-01 18:00,North,Ash,1000,7\n2027-03-02 17:00,North,Birch,900,7",
+    samples: "{heading},Bottle,Fat,Protein\n2027-03-01,18:00,2027-03-02,7,5.5,3.9",
+  }
+
+  expect joined(pasted).collections.map(it => it.sample) == [none, none]
+  records = pasted.records()
+  expect complaints(records).is_empty()
   expect records.samples.map(it => it.tested) == [dated(2, "7").tested]
 }
 
@@ -256,36 +247,40 @@ test "a sample that the laboratory calls spoiled isn't used, wherever it says so
     ("Spoiled,Rejected", "no,yes"),
     ("Note", "No - spoiled"),
   )
-  records = samples("Tested,Bottle,Fat,Protein,{heading}\n2027-03-01 12:00,7,4.1,3.4,{cells}")
+  records =
+    read_one(:samples, "Tested,Bottle,Fat,Protein,{heading}\n2027-03-01 12:00,7,4.1,3.4,{cells}")
   expect records.samples.map(it => it.quality) == [none]
 }
 
 test "a second tank's column of liters isn't dropped in silence" {
-  records = dockets("""
+  records = read_one(:dockets, """
     Date,Farm,Liters 1,Liters 2,Bottle
     2027-03-01 06:00,Ash,1000,900,7
     2027-03-01 07:00,Birch,800,,8
     """)
-  expect records.complaints() == ["2: It has more than one Liters cell."]
+  expect complaints(records) == ["2: It has more than one Liters cell."]
   expect records.dockets.map(it => (it.liters, it.bottle)) == [(0, "7"), (800, "8")]
 }
 
 test "1,240 liters aren't read as 1 when the cell that's pushed off the end is blank" {
-  records =
-    dockets("2027-03-01 06:00,North,{each("Ash,1,240", "Ash,950,417", "Ash; Upper,950,417")},")
+  records = read_one(
+    :dockets,
+    "2027-03-01 06:00,North,{each("Ash,1,240", "Ash,950,417", "Ash; Upper,950,417")},",
+  )
   expect records.dockets.is_empty()
-  expect records.complaints() == [
+  expect complaints(records) == [
     "1: It has 6 cells, but there are 5 columns. Look for a comma in a number. If the line is right, a heading with 6 cells lets it through.",
   ]
 }
 
 test "a semicolon in a note doesn't stop a line of commas from being read" {
-  records = samples("Tested,Bottle,Fat,Protein,Note\n2027-03-01 12:00,7,4.1,3.4,late; kept cold")
-  expect records.complaints().is_empty()
+  records =
+    read_one(:samples, "Tested,Bottle,Fat,Protein,Note\n2027-03-01 12:00,7,4.1,3.4,late; kept cold")
+  expect complaints(records).is_empty()
   expect records.samples.map(it => it.quality) == [some(Quality { fat: 4.1, protein: 3.4 })]
 }
 
-fn held(text: Str) -> List<Text> { dockets(text).holds.map(it => copy it.bottle) }
+fn held(text: Str) -> List<Text> { read_one(:dockets, text).holds.map(it => copy it.bottle) }
 
 test "a line that's left out is read by the heading above it, and holds just its own bottle" {
   text = each(
@@ -295,7 +290,7 @@ test "a line that's left out is read by the heading above it, and holds just its
     "Route\tDate\tFarm\tLiters\tBottle\n// \t2027-03-01 06:00\tAsh\t900\t7",
     "// Bottle,Liters,Farm,Route,Date\n//2027-03-01 06:00,North,Ash; Upper,900,7",
   )
-  records = dockets(text)
+  records = read_one(:dockets, text)
   expect records.left_out.map(it => (it.line, it.at, it.liters, it.bottle))
     == [(2, hour(6), 900, "7")]
   expect Records { ..records, left_out: [] }
@@ -315,19 +310,13 @@ test "a line holds each bottle that it names if there's no telling which is mean
 
 test "a remark holds no bottle, and nor does a line of another sheet" {
   expect held("// Checked by Jo, bottle 7, on Tuesday\n//").is_empty()
-  expect samples("// 2027-03-01 14:00,7,4,3.4,\ndawn,7,4,3.4,").holds.is_empty()
+  expect read_one(:samples, "// 2027-03-01 14:00,7,4,3.4,\ndawn,7,4,3.4,").holds.is_empty()
 }
 
 test "a sample isn't used if its quoted note runs onto a second line" {
-  records = read_sheets(
-    "Collected,Route,Farm,Liters,Bottle\n2027-03-01 06:00,N,Ash,1000,7",
-    "Tested,Bottle,Fat,Protein,Note\n2027-03-01 14:00,7,4.90,3.40,\"Arrived warm\nand sour\"",
-    "",
-    :day_first,
-  )
-  expect records.problems.map(it => (it.sheet, it.line)) == [(:samples, 2), (:samples, 3)]
-  report = join(records.dockets, records.holds, records.samples, Rules {})
-  expect report.collections.map(it => (it.docket.liters, it.sample, it.test))
+  pasted = headed(ash, samples: "2027-03-01 14:00,7,4.90,3.40,\"Arrived warm\nand sour\"")
+  expect pasted.records().problems.map(it => (it.sheet, it.line)) == [(:samples, 2), (:samples, 3)]
+  expect joined(pasted).collections.map(it => (it.docket.liters, it.sample, it.test))
     == [(1000, 0, :missing)]
 }
 
@@ -341,26 +330,28 @@ test "a quote only costs a result if it begins a cell and isn't closed" {
     (`"a ""late""`, false),
     (`"late, warm`, false),
   )
-  records = samples("2027-03-01 14:00,7,4.90,3.40,{note}")
+  records = read_one(:samples, "2027-03-01 14:00,7,4.90,3.40,{note}")
   expect records.samples.map(it => it.quality is not none) == [is_used]
   expect records.problems.is_empty() == is_used
 }
 
 test "a lab line may have a date alone, or a blank Time" {
-  records = samples(
+  records = read_one(
+    :samples,
     each(
       "2027-03-02,7,4.00,3.40,",
       "02/03/2027,7,4.00,3.40,",
       "2027-03-02,{each("14", "1400", "140000")},4.00,3.40,",
       "Date,Time,Bottle,Fat,Protein\n2027-03-02,,7,4.00,3.40",
-    )
+    ),
   )
-  expect records.complaints().is_empty()
+  expect complaints(records).is_empty()
   expect records.samples.map(it => it.tested) == [dated(2, "7").tested]
 }
 
 test "00:00 is a real time" {
-  expect samples("2027-03-02 00:00,7,4.00,3.40,").samples.map(it => it.tested) == [:at(hour(24))]
+  expect read_one(:samples, "2027-03-02 00:00,7,4.00,3.40,").samples.map(it => it.tested)
+    == [:at(hour(24))]
 }
 
 test "a lab line is reported if it has no date, or its time won't read or is in the wrong column" {
@@ -373,7 +364,8 @@ test "a lab line is reported if it has no date, or its time won't read or is in 
     ("2027-03-02,14:00,7,4.00,3.40", "1: “2027-03-02” has no time of day."),
     ("{heading},Time 2\n2027-03-02,,7,4.00,3.40,14:00", "2: “2027-03-02” has no time of day."),
   )
-  expect samples(text).complaints() == [complaint] and samples(text).samples.is_empty()
+  expect complaints(read_one(:samples, text)) == [complaint]
+    and read_one(:samples, text).samples.is_empty()
 }
 
 const separators: List<Text> = [",", ";", "\t"]
@@ -417,12 +409,12 @@ fn muddled(seed: u32) -> (Text, Text) {
 
 test "a line that's reported or left out holds its bottle, whatever its separators" (seed: u32) {
   (heading, line) = muddled(seed)
-  plain = dockets("{heading}\n{line}")
+  plain = read_one(:dockets, "{heading}\n{line}")
 
   // No reader could tell a line that reads as some other docket from that docket.
   if plain.problems.is_empty() and plain.dockets[0].bottle != "7" { return }
 
-  records = dockets("{heading}\n{each("", "// ")}{line}")
+  records = read_one(:dockets, "{heading}\n{each("", "// ")}{line}")
   if records.dockets.any(it => it.is_whole) { return }
   expect records.holds.any(it => it.bottle == "7" and (it.at else hour(6)) == hour(6))
 }
@@ -430,7 +422,8 @@ test "a line that's reported or left out holds its bottle, whatever its separato
 test "a stray separator doesn't cost a held line its time, or make it hold another bottle" {
   cells = ["2027-03-01 06:00", "N", "Birch", "900", "7"]
   line = cells.map(it => Text(it)).join(each(",", ";")) + each("\t", "\t\t\t\t", " \t ")
-  expect dockets("{each("", "// ")}{line}").holds == [Hold { line: 1, at: hour(6), bottle: "7" }]
+  expect read_one(:dockets, "{each("", "// ")}{line}").holds
+    == [Hold { line: 1, at: hour(6), bottle: "7" }]
 }
 
 test "a decimal comma between semicolons or tabs doesn't make a line hold a second bottle" {

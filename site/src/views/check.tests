@@ -1,6 +1,7 @@
 import random
 import test_tabs { BrowserTab, css, role }
 import ../coop { go_to, open_stage, rows }
+import ../pasting { ash }
 import ../sheets { Sheets }
 
 with test_tabs
@@ -243,7 +244,6 @@ test "whatever was corrected, a file that's opened again pays no more without a 
 }
 
 test "a docket that's the same as two other lines names both, and counts once" {
-  ash = "2027-03-01 06:00,N,Ash,1000,7"
   tab = open_stage(:check, pasted: Sheets {
     dockets: "// {ash}\n{ash}\n{ash.replace("Ash", "Birch")}\n2027-03-01 06:10,N,Ash,800,8",
   })

@@ -1,5 +1,6 @@
 import test_tabs { css }
 import ../coop { go_to, open_stage, rows }
+import ../pasting { ash, headed }
 import ../sheets { Sheets }
 
 with test_tabs
@@ -46,15 +47,11 @@ test "coming back to a slider begins a new step to undo" {
   expect tab.value("Tested within") == "24"
 }
 
-const ash = "2027-03-01 06:00,N,Ash,1000,7"
 const early_sample = "2027-03-01 14:00,7,4.00,3.40,"
 const late_sample = "2027-03-02 14:00,7,5.50,3.90,"
 
 fn open_statements(dockets: Str, samples: Str) -> test_tabs.BrowserTab {
-  open_stage(:statements, pasted: Sheets {
-    dockets: "Collected,Route,Farm,Liters,Bottle\n{dockets}",
-    samples: "Tested,Bottle,Fat,Protein,Note\n{samples}",
-  })
+  open_stage(:statements, pasted: headed(dockets, samples: samples))
 }
 
 test "Ash doesn't get Birch's result when Birch's line is left out or won't read" {
