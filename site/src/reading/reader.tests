@@ -1,7 +1,8 @@
 import random
+import ../explaining
 import ../join/drawn { Choice, Drawn }
 import ../join/fixtures { dated, hour }
-import ../pasting { ash, complaints, headed, joined, read_one }
+import ../pasting { ash, complaints, headed, joined, read_one, results, unmatched }
 import ../sheets { Sheets }
 import ./writing { Style }
 
@@ -439,4 +440,24 @@ test "a line that's left out holds a bottle that a wrong separator has joined to
 
 test "a line holds its bottle when a decimal comma has moved that into a blank column" {
   expect held("Date,Farm,Liters,Bottle,Note\n// 2027-03-01 06:00,Birch,900,5,7,") == ["5", "7"]
+}
+
+fn with_rerun(protein: Str) -> Sheets {
+  headed(ash, samples: "2027-03-01 14:00,7,4.12,{protein},\n2027-03-01 15:00,7,5.00,3.80,Rerun")
+}
+
+test "a lab line with too many cells is no first test, so a rerun stands in its place" {
+  pasted = with_rerun("3,48")
+  expect pasted.records().problems.map(it => (it.sheet, it.line)) == [(:samples, 2)]
+  expect results(joined(pasted)) == ["1,000 5.00 3.80 Tested"]
+  expect unmatched(joined(pasted)).is_empty()
+}
+
+test "a lab line whose figure won't read is still the first test" {
+  pasted = with_rerun("3.4x")
+  report = joined(pasted)
+  expect pasted.records().problems.map(it => (it.sheet, it.line)) == [(:samples, 2)]
+  expect results(report) == ["1,000 - - Untested"]
+  expect explaining.gap(report.collections[0], report) == "Sample spoiled or unreadable"
+  expect unmatched(report) == ["The milk from Ash (1 Mar 06:00) had already been tested."]
 }

@@ -1,5 +1,6 @@
 import test_tabs { css }
 import ../coop { open_stage }
+import ../pasting { ash, headed }
 import ../sheets { Sheets }
 
 with test_tabs
@@ -66,4 +67,13 @@ test "a test with no time is drawn across its day, and doesn't cover that day's 
 
   tab.click(css("[data-bottle='8'] .never_tested"))
   expect tab.is_visible("Dockets, line 2")
+}
+
+test "a line whose liters won't read is drawn once, among the dockets, and has no sample" {
+  birch = "2027-03-01 05:00,N,Birch,9oo,7"
+  pasted = headed("{birch}\n{birch}\n{ash}", samples: "2027-03-01 14:00,7,4.00,3.40,")
+  tab = open_stage(:pair, pasted: pasted)
+  expect tab.count(css(".track .mark")) == 3
+  expect tab.attribute(css(".track .never_tested:first-of-type"), "data-tip")
+    == "Filled at Birch (1 Mar 05:00), from 0 L."
 }

@@ -1,7 +1,7 @@
 import random
 import test_tabs { BrowserTab, css, role }
 import ../coop { go_to, open_stage, rows }
-import ../pasting { ash }
+import ../pasting { ash, headed }
 import ../sheets { Sheets }
 
 with test_tabs
@@ -253,4 +253,67 @@ test "a docket that's the same as two other lines names both, and counts once" {
     "Same as line 2, which is for Ash",
   ]
   expect tab.texts(css(".strip-note"))[1] == "3 doubtful"
+}
+
+test "a line whose farm or liters won't read is counted, and is set aside with no liters" {
+  birch = "2027-03-03 06:00,N,Birch,9oo,9"
+  tab = open_stage(:check, pasted: headed("{ash}\n2027-03-02 06:00,N,,900,8\n{birch}\n{birch}"))
+  expect tab.texts(css(".strip-done"))[..2] == ["4 records", "1 accepted"]
+  expect tab.texts(css(".strip-note"))[..2] == ["3 unreadable", "3 set aside"]
+  expect rows(tab, ".set-aside") == [
+    "3 | 2 Mar 06:00 | No farm | N | 0 | 8 | Has no liters | Correct",
+    "4 | 3 Mar 06:00 | Birch | N | 0 | 9 | Has no liters | Correct",
+    "5 | 3 Mar 06:00 | Birch | N | 0 | 9 | Repeats line 4 | Correct",
+  ]
+
+  go_to(tab, :paste)
+  expect tab.texts(css(".sheet-dockets .count")) == ["4 dockets"]
+  expect tab.texts(css(".overview text"))[..2] == ["4 pasted dockets", "3 set aside"]
+}
+
+test "such a line is still listed if it has no bottle, or is all that was pasted" {
+  tab = open_stage(:check, pasted: headed("2027-03-01 05:00,N,Birch,9oo,"))
+  expect rows(tab, ".set-aside") == ["2 | 1 Mar 05:00 | Birch | N | 0 |  | Has no liters | Correct"]
+}
+
+test "a line whose liters won't read has a say in its farm's heading, until it's left out" {
+  tab = open_stage(:statements, pasted: numbered("""
+    2027-03-01 06:00,N,104,Kelly,9oo,1
+    2027-03-02 06:00,N,104,Murphy,1000,2
+    """))
+  expect tab.texts(css(".farms .link")) == ["Kelly (104)"]
+  expect tab.is_visible("1 docket is doubtful, and may be on the wrong statement. See Check.")
+
+  go_to(tab, :check)
+  expect rows(tab, ".doubtful")
+    == ["3 | 2 Mar 06:00 | Kelly (104) | N | 1,000 | 2 | Gives the name Murphy | Correct"]
+  correct(tab, ".set-aside", 2)
+  tab.click("Leave this line out")
+
+  go_to(tab, :statements)
+  expect tab.texts(css(".farms .link")) == ["Murphy (104)"]
+  expect not tab.screen().contains("doubtful")
+}
+
+test "a docket is in each list of doubts that applies to it, and counts once" {
+  tab = open_stage(:check, pasted: numbered("""
+    2027-02-28 06:00,N,104,Murphy,700,6
+    2027-03-01 06:00,N,104,Kelly,1000,7
+    2027-03-01 06:10,N,104,Murphy,800,8
+    2027-03-01 06:00,N,17,Ash,1000,7
+    """))
+  expect tab.texts(css(".doubtful td:first-child")) == ["3"]
+  expect tab.texts(css(".copies td:first-child")) == ["3", "5"]
+  expect tab.texts(css(".crowded li span"))
+    == ["Line 3: 1,000 L at 06:00, N, bottle 7", "Line 4: 800 L at 06:10, N, bottle 8"]
+
+  go_to(tab, :statements)
+  expect tab.is_visible(
+    "3 dockets are doubtful, and may be paid twice or on the wrong statement. See Check."
+  )
+}
+
+test "dockets that are only the same as another line may be paid twice" {
+  tab = open_stage(:statements, pasted: headed("{ash}\n{ash.replace("Ash", "Birch")}"))
+  expect tab.is_visible("2 dockets are doubtful, and may be paid twice. See Check.")
 }

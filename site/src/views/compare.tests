@@ -1,5 +1,6 @@
 import test_tabs { css }
 import ../coop { go_to, open_stage, rows }
+import ../pasting { ash, headed }
 import ../sheets { Sheets }
 
 with test_tabs
@@ -69,4 +70,19 @@ test "an intake that's pasted twice counts once, and the repeat is listed" {
   expect rows(tab, ".runs")
     == ["1 Mar | N | 1 | 1,000 | 2,000 | +1,000 | +100.00% | Factory got more"]
   expect tab.count(css(".repeats")) == 0
+}
+
+test "an intake is a repeat however it's written, but not if it's another route's" {
+  tab = open_stage(:compare, pasted: headed(ash).with_text(:intake, """
+    Received,Route,Liters
+    2027-03-01 09:00,N,1000
+    01/03/2027 9:00,n,1000.00
+    2027-03-01 09:00,S,1000
+    """))
+  expect rows(tab, ".runs") == [
+    "1 Mar | S | 0 | 0 | 1,000 | +1,000 |  | No dockets",
+    "1 Mar | N | 1 | 1,000 | 1,000 | 0 | 0.00% | Agrees",
+  ]
+  expect tab.texts(css(".repeats th")) == ["Line", "Received", "Route", "Liters", "Why", "Correct"]
+  expect rows(tab, ".repeats") == ["3 | 1 Mar 09:00 | N | 1,000 | Repeats line 2 | Correct"]
 }
