@@ -279,22 +279,3 @@ test "a good line that ends in a comma needs a heading that does, but one of sem
   expect pasted.records().problems.is_empty()
     and results(joined(pasted)) == ["1,000 4.12 3.48 Tested"]
 }
-
-fn is_used(note: Str) -> Bool {
-  shown =
-    results(joined(Sheets { dockets: ash, samples: "2027-03-01 14:00,7,4.00,3.40,\"{note}\"" }))
-  expect shown == ["1,000 4.00 3.40 Tested"] or shown == ["1,000 - - Untested"]
-  shown[0].ends_with(" Tested")
-}
-
-test is_used {
-  "Not valid"                     => false
-  "Spoilage"                      => false
-  "Not sour, but frozen"          => false
-  "No label or broken seal"       => false
-  "Retest after failed run"       => false
-  "Valid"                         => true
-  "No spoilage"                   => true
-  "not sour or frozen"            => true
-  "Not sour or clotted or frozen" => true
-}

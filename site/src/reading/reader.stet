@@ -1,14 +1,15 @@
 // Turns the rows of the three sheets into records, and says what's wrong with any that won't read.
 import time { TimeOfDay }
 import unicode
-import ../join/records { Content, Docket, Hold, Intake, Quality, Sample, TestTime, Volume }
-import ./cells {
-  DateOrder, is_ticked, read_bottle, read_content, read_liters, read_time, read_when, says_spoiled,
-  without_zeros,
-}
-import ./columns { Field, Sheet }
+import ../join/records { Docket, Hold, Intake, Sample, Volume }
+import ./cells { DateOrder, read_bottle, read_liters, without_zeros }
+import ./columns { Sheet }
 import ./farms { FarmKey, Finding, Mention, farm_key, identify }
 import ./rows { Row, has_no_record, has_separator, rows_of }
+import ./values {
+  filled_bottle, liters, mention, moment, quality, refuse_doubled_columns, refuse_extra_cells,
+  test_time, tested_bottle,
+}
 
 pub data Problem { sheet: Sheet, line: Int, message: Text }
 
@@ -42,8 +43,6 @@ pub fn Records.farm_keys(self) -> Map<Text, FarmKey> {
     farm => (copy farm, farm_key(farm, @farm_numbers.get(farm))),
   )
 }
-
-type Unreadable { message: Text }
 
 type Reader {
   order: DateOrder,
@@ -134,7 +133,7 @@ fn Reader.add(edit self, row: Row, sheet: Sheet) {
   claim @records.lines(sheet) == (old @records).lines(sheet) + [row.line]
     or (fails and @records.lines(sheet) == (old @records).lines(sheet))
 
-  if row.has_too_many_cells() { fail too_many_cells(row) }
+  refuse_extra_cells(row)
   match sheet {
     :dockets => @add_docket(row)
     :samples => @add_sample(row)
@@ -199,8 +198,7 @@ fn may_be_shifted(row: Row, order: DateOrder) -> Bool {
 // A docket whose farm or liters won't read is kept with no liters, to be listed as set aside.
 fn Reader.add_docket(edit self, row: Row) {
   at = moment(row, :collected, @order)
-  if not row.has(:bottle) { fail no_column(:bottle) }
-  bottle = read_bottle(row.get(:bottle))
+  bottle = filled_bottle(row)
   route = @route(row)
   position = @records.dockets.size
   @records.dockets.push(Docket {
@@ -214,33 +212,26 @@ fn Reader.add_docket(edit self, row: Row) {
   })
 
   @mentions[position] = mention(row)
-  refuse_repeats(row)
+  refuse_doubled_columns(row)
   @records.dockets[position].liters = liters(row)
   @records.dockets[position].is_whole = true
 }
 
 // In the same way, a sample whose result won't read is kept as a spoiled one.
 fn Reader.add_sample(edit self, row: Row) {
-  tested = test_time(row, @order)
-  bottle = read_bottle(required(row, :bottle))
-  if bottle.is_empty() { fail Unreadable { message: "Bottle is blank." } }
-  @records.samples.push(Sample { line: row.line, tested, bottle, quality: none })
-  if row.is_partial {
-    fail Unreadable { message: "A quoted cell isn't all on this line, so the result isn't used." }
+  (tested, bottle) = (test_time(row, @order), tested_bottle(row))
+  found = quality(row) catch e {
+    @records.samples.push(Sample { line: row.line, tested, bottle, quality: none })
+    fail e
   }
 
-  refuse_repeats(row)
-  if is_spoiled(row) { return }
-  @records.samples[@records.samples.size - 1].quality = Quality {
-    fat: content(row, :fat),
-    protein: content(row, :protein),
-  }
+  @records.samples.push(Sample { line: row.line, tested, bottle, quality: found })
 }
 
 // An intake with no time is put at the end of its date, whichever hour a route's day begins at.
 fn Reader.add_intake(edit self, row: Row) {
   at = moment(row, :received, @order, usual_time: TimeOfDay.of(23, 59, 0))
-  refuse_repeats(row)
+  refuse_doubled_columns(row)
   route = @route(row)
   @records.intakes.push(Intake { line: row.line, at, route, liters: liters(row) })
 }
@@ -254,12 +245,6 @@ fn Reader.add_left_out(edit self, row: Row) {
   bottle = read_bottle(row.get(:bottle))
   @records.left_out.push(LeftOut { line: row.line, at, farm: "No farm", liters: volume, bottle })
   @left_out_mentions.push(farm)
-}
-
-fn mention(row: Row) -> Mention {
-  number = row.get(:farm_number)
-  if number is "" | "-" { return Mention { name: required(row, :farm), number: "" } }
-  Mention { name: row.get(:farm), number }
 }
 
 fn Reader.name_farms(edit self) {
@@ -283,83 +268,4 @@ fn Reader.route(edit self, row: Row) -> Text {
   name = row.get(:route)
   if name.is_empty() { return "No route" }
   @routes.get_or_insert(unicode.name_key(without_zeros(name)), name)
-}
-
-// Under "Liters 1" and "Liters 2", there's no telling whether one is meant or their sum.
-fn refuse_repeats(row: Row) {
-  for field, positions in row.layout.positions {
-    if field is :note | :spoiled { continue }
-    if positions[1..].any(at => row.cells.get(at) is some(cell) and not cell.is_empty()) {
-      fail Unreadable { message: "It has more than one {field.label} cell." }
-    }
-  }
-}
-
-fn is_spoiled(row: Row) -> Bool {
-  row.all(:spoiled).any(cell => is_ticked(cell))
-    or row.all(:note).any(note => says_spoiled(note))
-    or says_spoiled("{row.get(:fat)} {row.get(:protein)}")
-    or (is_blank(row, :fat) and is_blank(row, :protein))
-}
-
-fn is_blank(row: Row, field: Field) -> Bool { row.has(field) and row.get(field) is "" | "-" }
-
-fn test_time(row: Row, order: DateOrder) -> TestTime {
-  written = written_when(row, :tested)
-  (day, clock) = read_when(written, order) else fail misread(written, "a date and time")
-  if clock is some(known) { return :at(day.at(known)) }
-
-  // The line does have a time, but in the wrong column, as when its heading wasn't pasted.
-  if (row.all(:bottle) + row.all(:clock)).any(cell => read_time(cell) is not none) {
-    fail no_time(written)
-  }
-
-  :during(day)
-}
-
-fn moment(row: Row, field: Field, order: DateOrder, usual_time: TimeOfDay? = none) -> Moment {
-  written = written_when(row, field)
-  (day, clock) = read_when(written, order) else fail misread(written, "a date and time")
-  day.at(clock else usual_time else fail no_time(written))
-}
-
-fn written_when(row: Row, field: Field) -> Text {
-  date = if row.has(field) or not row.has(:clock) { required(row, field) } else { "" }
-  Text("{date} {row.get(:clock)}".trim())
-}
-
-fn liters(row: Row) -> Volume {
-  cell = required(row, :liters)
-  read_liters(cell) else fail misread(cell, "a number of liters")
-}
-
-fn content(row: Row, field: Field) -> Content {
-  cell = required(row, field)
-  read_content(cell) else fail misread(cell, "a {field.name} percentage")
-}
-
-fn required(row: Row, field: Field) -> Str {
-  if not row.has(field) { fail no_column(field) }
-  if row.get(field).is_empty() { fail Unreadable { message: "{field.label} is blank." } }
-  row.get(field)
-}
-
-fn too_many_cells(row: Row) -> Unreadable {
-  var message = "It has {row.cells.size} cells, but there are {row.layout.names.size} columns."
-  if not row.fills_extra_cell() {
-    message.add(" Look for a comma in a number.")
-    message.add(" If the line is right, a heading with {row.cells.size} cells lets it through.")
-  }
-
-  Unreadable { message }
-}
-
-fn no_column(field: Field) -> Unreadable {
-  Unreadable { message: "The heading has no {field.label} column." }
-}
-
-fn no_time(written: Str) -> Unreadable { Unreadable { message: "“{written}” has no time of day." } }
-
-fn misread(cell: Str, wanted: Str) -> Unreadable {
-  Unreadable { message: "“{cell.first_bytes(40)}” isn't {wanted}." }
 }

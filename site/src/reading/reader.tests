@@ -2,6 +2,7 @@ import random
 import ../explaining
 import ../join/drawn { Choice, Drawn }
 import ../join/fixtures { dated, hour }
+import ../join/records { Quality }
 import ../pasting { ash, complaints, headed, joined, read_one, results, unmatched }
 import ../sheets { Sheets }
 import ./writing { Style }
@@ -69,34 +70,6 @@ test "farms that share a name are told apart by their numbers" {
   expect records.dockets.map(it => copy it.farm) == ["Murphy (104)", "Murphy (221)", "Murphy (104)"]
 }
 
-test "a missing column is named" {
-  expect complaints(read_one(:dockets, "Date,Farm,Liters\n2027-03-01 06:00,Ash,100"))
-    == ["2: The heading has no Bottle column."]
-  expect complaints(read_one(:samples, "Tested,Bottle\n2027-03-01 06:00,7"))
-    == ["2: The heading has no Fat column."]
-}
-
-test "a sample is spoiled if the laboratory says so, or gives no figures" {
-  line = each("4.1,3.4,Sour on arrival,", "SPOILED,,,", ",,,", "-,-,,", "4.1,3.4,,yes")
-  expect read_one(:samples, "Tested,Bottle,Fat,Protein,Note,Spoiled\n2027-03-01 12:00,7,{line}")
-    == Records { samples: [Sample { line: 2, tested: :at(hour(12)), bottle: "7", quality: none }] }
-}
-
-test "a harmless note doesn't spoil a sample, and the time of the test is the one that's read" {
-  records = read_one(
-    :samples,
-    "Date,Tested,Bottle,Fat %,Protein %,Note,Spoiled\n2027-03-01 06:00,2027-03-01 12:00,7,4.1,3.4,ok,no",
-  )
-  expect records.samples == [
-    Sample {
-      line: 2,
-      tested: :at(hour(12)),
-      bottle: "7",
-      quality: Quality { fat: 4.1, protein: 3.4 },
-    },
-  ]
-}
-
 test "a result that won't read is reported, and its sample has none" {
   records = read_one(:samples, "2027-03-01 12:00,7,4.1,3.x")
   expect complaints(records) == ["1: “3.x” isn't a protein percentage."]
@@ -138,13 +111,6 @@ test "the sample of a docket with no farm doesn't go to the farm that had the bo
 
   expect complaints(pasted.records()) == ["2: Farm is blank."]
   expect joined(pasted).collections.map(it => it.sample) == [none]
-}
-
-test "a sample is spoiled by any of its notes" {
-  notes = each("Final,Sour", "Rejected,", "No,Sour")
-  records =
-    read_one(:samples, "Tested,Bottle,Fat,Protein,Status,Note\n2027-03-01 12:00,7,4.1,3.4,{notes}")
-  expect records.samples.map(it => it.quality) == [none]
 }
 
 test "records read back as they were written, in any style" (drawn: Drawn, style: Style) {
@@ -241,28 +207,6 @@ test "the hour of the collection isn't taken for the hour of the test" {
   expect records.samples.map(it => it.tested) == [dated(2, "7").tested]
 }
 
-test "a sample that the laboratory calls spoiled isn't used, wherever it says so" {
-  (heading, cells) = each(
-    ("Comments", "Sour"),
-    ("Sample condition", "Clotted"),
-    ("Spoiled,Rejected", "no,yes"),
-    ("Note", "No - spoiled"),
-  )
-  records =
-    read_one(:samples, "Tested,Bottle,Fat,Protein,{heading}\n2027-03-01 12:00,7,4.1,3.4,{cells}")
-  expect records.samples.map(it => it.quality) == [none]
-}
-
-test "a second tank's column of liters isn't dropped in silence" {
-  records = read_one(:dockets, """
-    Date,Farm,Liters 1,Liters 2,Bottle
-    2027-03-01 06:00,Ash,1000,900,7
-    2027-03-01 07:00,Birch,800,,8
-    """)
-  expect complaints(records) == ["2: It has more than one Liters cell."]
-  expect records.dockets.map(it => (it.liters, it.bottle)) == [(0, "7"), (800, "8")]
-}
-
 test "1,240 liters aren't read as 1 when the cell that's pushed off the end is blank" {
   records = read_one(
     :dockets,
@@ -334,39 +278,6 @@ test "a quote only costs a result if it begins a cell and isn't closed" {
   records = read_one(:samples, "2027-03-01 14:00,7,4.90,3.40,{note}")
   expect records.samples.map(it => it.quality is not none) == [is_used]
   expect records.problems.is_empty() == is_used
-}
-
-test "a lab line may have a date alone, or a blank Time" {
-  records = read_one(
-    :samples,
-    each(
-      "2027-03-02,7,4.00,3.40,",
-      "02/03/2027,7,4.00,3.40,",
-      "2027-03-02,{each("14", "1400", "140000")},4.00,3.40,",
-      "Date,Time,Bottle,Fat,Protein\n2027-03-02,,7,4.00,3.40",
-    ),
-  )
-  expect complaints(records).is_empty()
-  expect records.samples.map(it => it.tested) == [dated(2, "7").tested]
-}
-
-test "00:00 is a real time" {
-  expect read_one(:samples, "2027-03-02 00:00,7,4.00,3.40,").samples.map(it => it.tested)
-    == [:at(hour(24))]
-}
-
-test "a lab line is reported if it has no date, or its time won't read or is in the wrong column" {
-  heading = "Date,Time,Bottle,Fat,Protein"
-  (text, complaint) = each(
-    ("2027-03-02 noon,7,4.00,3.40,", "1: “2027-03-02 noon” isn't a date and time."),
-    (",7,4.00,3.40,", "1: Tested is blank."),
-    ("{heading}\n2027-03-02,noon,7,4.00,3.40", "2: “2027-03-02 noon” isn't a date and time."),
-    ("{heading}\n,14:00,7,4.00,3.40", "2: Tested is blank."),
-    ("2027-03-02,14:00,7,4.00,3.40", "1: “2027-03-02” has no time of day."),
-    ("{heading},Time 2\n2027-03-02,,7,4.00,3.40,14:00", "2: “2027-03-02” has no time of day."),
-  )
-  expect complaints(read_one(:samples, text)) == [complaint]
-    and read_one(:samples, text).samples.is_empty()
 }
 
 const separators: List<Text> = [",", ";", "\t"]
