@@ -148,7 +148,7 @@ fn holds_of(row: Row, order: DateOrder) -> List<Hold> {
     // Splitting a cell in two can only move the bottle to the right.
     pieces = row.in_pieces()
     cells += pieces.from_column(:bottle)
-    if not row.fits_columns() { cells += bottle_cells(pieces, order) }
+    if not row.fit().is_good() { cells += bottle_cells(pieces, order) }
   }
 
   at = possible_splits(row, order)
@@ -170,7 +170,7 @@ fn possible_splits(row: Row, order: DateOrder) -> List<Row> {
 fn may_be_split_wrongly(row: Row, order: DateOrder) -> Bool {
   if not row.is_mixed() { return false }
   volume = row.get(:liters)
-  if not row.fits_columns() or read_liters(volume) is none { return true }
+  if not row.fit().is_good() or read_liters(volume) is none { return true }
   if not looks_like_bottle(row.get(:bottle)) { return true }
   if row.cells.all(cell => cell == volume or not has_separator(cell)) { return false }
   _ = (moment(row, :collected, order), mention(row)) catch _ { return true }
@@ -182,17 +182,20 @@ fn looks_like_bottle(cell: Str) -> Bool {
 }
 
 fn bottle_cells(row: Row, order: DateOrder) -> List<Text> {
-  if not row.has(:bottle) or may_be_shifted(row, order) { return row.cells }
-
-  // A decimal comma before the bottle moves it along, and leaves the rest making sense.
-  if row.has_too_many_cells() { row.from_column(:bottle) } else { row.all(:bottle) }
+  if not row.has(:bottle) { return row.cells }
+  match row.fit() {
+    :short | :exact => row.all(:bottle)
+    :padded if makes_sense(row, order) => row.all(:bottle)
+    // A decimal comma before the bottle moves it along, and leaves the rest making sense.
+    :spare_commas if makes_sense(row, order) => row.from_column(:bottle)
+    // Even a blank cell too many may have been pushed there, if the others make no sense.
+    :padded | :spare_commas | :overfull => row.cells
+  }
 }
 
-// Even a blank cell too many may have been pushed there, if the others make no sense.
-fn may_be_shifted(row: Row, order: DateOrder) -> Bool {
-  if row.cells.size <= row.layout.names.size { return false }
-  _ = (moment(row, :collected, order), liters(row)) catch _ { return true }
-  row.fills_extra_cell()
+fn makes_sense(row: Row, order: DateOrder) -> Bool {
+  _ = (moment(row, :collected, order), liters(row)) catch _ { return false }
+  true
 }
 
 // A docket whose farm or liters won't read is kept with no liters, to be listed as set aside.

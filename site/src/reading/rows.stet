@@ -42,19 +42,27 @@ pub fn Row.from_column(self, field: Field) -> List<Text> {
   if first < @cells.size { @cells[first..] } else { [] }
 }
 
-// A comma in a name or a number moves every later cell into the wrong column, and the cell that it
-// pushes off the end may be a blank one.
-pub fn Row.has_too_many_cells(self) -> Bool {
-  @fills_extra_cell() or (@separator == ',' and @cells.size > @layout.names.size)
+// How a row's cells compare with its columns.
+pub type Fit =
+  | short
+  | exact
+  // It has blank cells to spare between tabs or semicolons, where they do no harm.
+  | padded
+  // It has them between commas. A comma in a name or a number moves every later cell into the wrong
+  // column, and the cell that it pushes off the end may be a blank one.
+  | spare_commas
+  // There's something in a cell that has no column.
+  | overfull
+
+pub fn Row.fit(self) -> Fit {
+  columns = @layout.names.size
+  if @cells.size < columns { return :short }
+  if @cells.size == columns { return :exact }
+  if @cells[columns..].any(cell => not cell.is_empty()) { return :overfull }
+  if @separator == ',' { :spare_commas } else { :padded }
 }
 
-pub fn Row.fills_extra_cell(self) -> Bool {
-  @cells.size > @layout.names.size and @cells[@layout.names.size..].any(cell => not cell.is_empty())
-}
-
-pub fn Row.fits_columns(self) -> Bool {
-  @cells.size >= @layout.names.size and not @has_too_many_cells()
-}
+pub fn Fit.is_good(self) -> Bool { self is :exact | :padded }
 
 // A column that has no heading only counts if there's something in it.
 pub fn Row.ignored_columns(self) -> List<Text> {
@@ -174,10 +182,10 @@ fn fitted(take row: Row) -> Row {
     and result.text == row.text
     and result.is_left_out == row.is_left_out
 
-  if row.separator != ';' or row.cells.size >= row.layout.names.size { return row }
+  if row.separator != ';' or row.fit() != :short { return row }
   if not row.text.cut(';').0.has(',') { return row }
   commas = row.split_at(',')
-  if row.cells.size < commas.cells.size and not commas.fills_extra_cell() { commas } else { row }
+  if row.cells.size < commas.cells.size and commas.fit() != :overfull { commas } else { row }
 }
 
 // The figures may come after the note, so the line that closes the quote is partial too.

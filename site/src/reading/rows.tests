@@ -28,3 +28,15 @@ test "a spreadsheet's line is split into its own cells, whatever marks are in th
   heading = "Date,Farm,Liters,Bottle,Note".replace(",", file.separator)
   expect rows_of("{heading}\n{line}", :dockets).map(row => row.cells) == [cells]
 }
+
+fn fit_of(line: Str) -> Fit { rows_of(line, :intake)[0].fit() }
+
+test fit_of {
+  "2027-03-01,N"         => :short
+  "2027-03-01,N,"        => :exact
+  "2027-03-01;N;900;;"   => :padded
+  "2027-03-01\tN\t900\t" => :padded
+  "2027-03-01,N,900,,"   => :spare_commas
+  "2027-03-01,N,900,,5"  => :overfull
+  "2027-03-01;N;900;5"   => :overfull
+}

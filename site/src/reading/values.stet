@@ -11,9 +11,10 @@ import ./rows { Row }
 pub data Unreadable { message: Text }
 
 pub fn refuse_extra_cells(row: Row) {
-  if not row.has_too_many_cells() { return }
+  fit = row.fit()
+  if fit is not (:spare_commas | :overfull) { return }
   var message = "It has {row.cells.size} cells, but there are {row.layout.names.size} columns."
-  if not row.fills_extra_cell() {
+  if fit == :spare_commas {
     message.add(" Look for a comma in a number.")
     message.add(" If the line is right, a heading with {row.cells.size} cells lets it through.")
   }
