@@ -2,8 +2,8 @@
 import ./join/drawn { Settings, busy_days }
 import ./join/model { extremes }
 import ./pasting { joined }
+import ./reading/lines { rows_of }
 import ./reading/rewriting { left_out, replace_row }
-import ./reading/rows { rows_of }
 import ./reading/writing { Style }
 import ./takeaways { pasted }
 

@@ -2,10 +2,12 @@
 import time { TimeOfDay }
 import unicode
 import ../join/records { Docket, Hold, Intake, Sample, Volume }
-import ./cells { DateOrder, read_bottle, read_liters, without_zeros }
+import ./cells { DateOrder, read_bottle, without_zeros }
 import ./columns { Sheet }
 import ./farms { FarmKey, Finding, Mention, farm_key, identify }
-import ./rows { Row, has_no_record, has_separator, rows_of }
+import ./lines { has_no_record, rows_of }
+import ./rows { Row }
+import ./splitting { in_pieces, possible_splits }
 import ./values {
   filled_bottle, liters, mention, moment, quality, refuse_doubled_columns, refuse_extra_cells,
   test_time, tested_bottle,
@@ -144,9 +146,8 @@ fn Reader.add(edit self, row: Row, sheet: Sheet) {
 // What's still known from a line of the dockets that's left out or won't read.
 fn holds_of(row: Row, order: DateOrder) -> List<Hold> {
   var cells = bottle_cells(row, order)
-  if may_be_split_wrongly(row, order) {
+  if in_pieces(row, order) is some(pieces) {
     // Splitting a cell in two can only move the bottle to the right.
-    pieces = row.in_pieces()
     cells += pieces.from_column(:bottle)
     if not row.fit().is_good() { cells += bottle_cells(pieces, order) }
   }
@@ -158,27 +159,6 @@ fn holds_of(row: Row, order: DateOrder) -> List<Hold> {
   // Cells keep their quotes if the line's don't pair up.
   bottles = Set.of(cells.map(cell => read_bottle(cell.replace("\"", "")))).keys()
   bottles.filter(it => not it.is_empty()).map(bottle => Hold { line: row.line, at, bottle })
-}
-
-fn possible_splits(row: Row, order: DateOrder) -> List<Row> {
-  if not may_be_split_wrongly(row, order) { return [row] }
-  [row, row.split_at(','), row.split_at(';'), row.in_pieces()]
-}
-
-// A line's other kinds of separator may stand between its cells. They're only taken for marks
-// inside them if it reads as a docket, or if the only one is the comma in its liters.
-fn may_be_split_wrongly(row: Row, order: DateOrder) -> Bool {
-  if not row.is_mixed() { return false }
-  volume = row.get(:liters)
-  if not row.fit().is_good() or read_liters(volume) is none { return true }
-  if not looks_like_bottle(row.get(:bottle)) { return true }
-  if row.cells.all(cell => cell == volume or not has_separator(cell)) { return false }
-  _ = (moment(row, :collected, order), mention(row)) catch _ { return true }
-  false
-}
-
-fn looks_like_bottle(cell: Str) -> Bool {
-  cell.bytes.any(it => it.is_digit()) and not cell.has(' ') and not has_separator(cell)
 }
 
 fn bottle_cells(row: Row, order: DateOrder) -> List<Text> {

@@ -218,13 +218,6 @@ test "1,240 liters aren't read as 1 when the cell that's pushed off the end is b
   ]
 }
 
-test "a semicolon in a note doesn't stop a line of commas from being read" {
-  records =
-    read_one(:samples, "Tested,Bottle,Fat,Protein,Note\n2027-03-01 12:00,7,4.1,3.4,late; kept cold")
-  expect complaints(records).is_empty()
-  expect records.samples.map(it => it.quality) == [some(Quality { fat: 4.1, protein: 3.4 })]
-}
-
 fn held(text: Str) -> List<Text> { read_one(:dockets, text).holds.map(it => copy it.bottle) }
 
 test "a line that's left out is read by the heading above it, and holds just its own bottle" {
@@ -256,28 +249,6 @@ test "a line holds each bottle that it names if there's no telling which is mean
 test "a remark holds no bottle, and nor does a line of another sheet" {
   expect held("// Checked by Jo, bottle 7, on Tuesday\n//").is_empty()
   expect read_one(:samples, "// 2027-03-01 14:00,7,4,3.4,\ndawn,7,4,3.4,").holds.is_empty()
-}
-
-test "a sample isn't used if its quoted note runs onto a second line" {
-  pasted = headed(ash, samples: "2027-03-01 14:00,7,4.90,3.40,\"Arrived warm\nand sour\"")
-  expect pasted.records().problems.map(it => (it.sheet, it.line)) == [(:samples, 2), (:samples, 3)]
-  expect joined(pasted).collections.map(it => (it.docket.liters, it.sample, it.test))
-    == [(1000, 0, :missing)]
-}
-
-test "a quote only costs a result if it begins a cell and isn't closed" {
-  (note, is_used) = each(
-    (`foam 2"`, true),
-    (`"late" again`, true),
-    (`"a ""late"" one"`, true),
-    (`""`, true),
-    (` "late`, false),
-    (`"a ""late""`, false),
-    (`"late, warm`, false),
-  )
-  records = read_one(:samples, "2027-03-01 14:00,7,4.90,3.40,{note}")
-  expect records.samples.map(it => it.quality is not none) == [is_used]
-  expect records.problems.is_empty() == is_used
 }
 
 const separators: List<Text> = [",", ";", "\t"]

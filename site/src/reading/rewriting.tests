@@ -1,4 +1,4 @@
-import ./rows { rows_of }
+import ./lines { rows_of }
 
 table Piece | text: Str {
   word      | "Ash"

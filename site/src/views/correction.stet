@@ -3,8 +3,9 @@ import widgets/dialog
 import widgets/toasts
 import ../desk
 import ../reading/columns { Sheet }
+import ../reading/lines { rows_of }
 import ../reading/rewriting { corrected, left_out, replace_row }
-import ../reading/rows { Row, rows_of }
+import ../reading/rows { Row }
 
 data Target { sheet: Sheet, row: Row }
 
