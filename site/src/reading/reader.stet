@@ -5,9 +5,10 @@ import ../join/records { Docket, Hold, Intake, Sample, Volume }
 import ./cells { DateOrder, read_bottle, without_zeros }
 import ./columns { Sheet }
 import ./farms { FarmKey, Finding, Mention, farm_key, identify }
+import ./holds { holds_of }
 import ./lines { has_no_record, rows_of }
 import ./rows { Row }
-import ./splitting { in_pieces, possible_splits }
+import ./splitting { possible_splits }
 import ./values {
   filled_bottle, liters, mention, moment, quality, refuse_doubled_columns, refuse_extra_cells,
   test_time, tested_bottle,
@@ -141,41 +142,6 @@ fn Reader.add(edit self, row: Row, sheet: Sheet) {
     :samples => @add_sample(row)
     :intake => @add_intake(row)
   }
-}
-
-// What's still known from a line of the dockets that's left out or won't read.
-fn holds_of(row: Row, order: DateOrder) -> List<Hold> {
-  var cells = bottle_cells(row, order)
-  if in_pieces(row, order) is some(pieces) {
-    // Splitting a cell in two can only move the bottle to the right.
-    cells += pieces.from_column(:bottle)
-    if not row.fit().is_good() { cells += bottle_cells(pieces, order) }
-  }
-
-  at = possible_splits(row, order)
-    .filter_map(split => some(moment(split, :collected, order)) catch _ { none })
-    .first()
-
-  // Cells keep their quotes if the line's don't pair up.
-  bottles = Set.of(cells.map(cell => read_bottle(cell.replace("\"", "")))).keys()
-  bottles.filter(it => not it.is_empty()).map(bottle => Hold { line: row.line, at, bottle })
-}
-
-fn bottle_cells(row: Row, order: DateOrder) -> List<Text> {
-  if not row.has(:bottle) { return row.cells }
-  match row.fit() {
-    :short | :exact => row.all(:bottle)
-    :padded if makes_sense(row, order) => row.all(:bottle)
-    // A decimal comma before the bottle moves it along, and leaves the rest making sense.
-    :spare_commas if makes_sense(row, order) => row.from_column(:bottle)
-    // Even a blank cell too many may have been pushed there, if the others make no sense.
-    :padded | :spare_commas | :overfull => row.cells
-  }
-}
-
-fn makes_sense(row: Row, order: DateOrder) -> Bool {
-  _ = (moment(row, :collected, order), liters(row)) catch _ { return false }
-  true
 }
 
 // A docket whose farm or liters won't read is kept with no liters, to be listed as set aside.

@@ -1,4 +1,3 @@
-import random
 import ../explaining
 import ../join/drawn { Choice, Drawn }
 import ../join/fixtures { dated, hour }
@@ -101,16 +100,6 @@ test "a heading can still have a digit in a column's name" {
     :dockets,
     "Date,Farm,Liters (4°),Bottle\n2027-03-01 06:00,Ash,100,1",
   ).dockets[0].liters == 100
-}
-
-test "the sample of a docket with no farm doesn't go to the farm that had the bottle before" {
-  pasted = Sheets {
-    dockets: "{ash}\n2027-03-02 06:00,N,,900,7",
-    samples: "2027-03-02 15:00,7,5.5,3.9",
-  }
-
-  expect complaints(pasted.records()) == ["2: Farm is blank."]
-  expect joined(pasted).collections.map(it => it.sample) == [none]
 }
 
 test "records read back as they were written, in any style" (drawn: Drawn, style: Style) {
@@ -216,112 +205,6 @@ test "1,240 liters aren't read as 1 when the cell that's pushed off the end is b
   expect complaints(records) == [
     "1: It has 6 cells, but there are 5 columns. Look for a comma in a number. If the line is right, a heading with 6 cells lets it through.",
   ]
-}
-
-fn held(text: Str) -> List<Text> { read_one(:dockets, text).holds.map(it => copy it.bottle) }
-
-test "a line that's left out is read by the heading above it, and holds just its own bottle" {
-  text = each(
-    "\n// 2027-03-01 06:00,North,Ash,900,007,",
-    "Bottle,Liters,Farm,Date\n // // #7,900,Ash,2027-03-01 06:00",
-    "Farm,Date,Liters,Bottle\n// \"Ash, Upper\",2027-03-01 06:00,900,7",
-    "Route\tDate\tFarm\tLiters\tBottle\n// \t2027-03-01 06:00\tAsh\t900\t7",
-    "// Bottle,Liters,Farm,Route,Date\n//2027-03-01 06:00,North,Ash; Upper,900,7",
-  )
-  records = read_one(:dockets, text)
-  expect records.left_out.map(it => (it.line, it.at, it.liters, it.bottle))
-    == [(2, hour(6), 900, "7")]
-  expect Records { ..records, left_out: [] }
-    == Records { holds: [Hold { line: 2, at: hour(6), bottle: "7" }] }
-}
-
-test "a line holds each bottle that it names if there's no telling which is meant" {
-  expect held("{each("", "// ")}2027-03-01 06:00,N,Ash,1,240,{each("7", "7,")}")[3..]
-    == ["1", "240", "7"]
-  expect held(
-    "Date,Farm,Liters,Bottle,Driver\n2027-03-01 06:00,{each("Ash,1,240", "Ash,Upper,900")},7,"
-  ).has("7")
-  expect held("Date,Farm,Liters,Jar\n2027-03-01 06:00,Ash,900,7").has("7")
-  expect held("Date,Farm,Liters,Bottle 1,Bottle 2\n2027-03-01 06:00,Ash,900,7,8") == ["7", "8"]
-  expect held(`"2027-03-01 06:00","N","Ash","900","7`) == ["7"]
-}
-
-test "a remark holds no bottle, and nor does a line of another sheet" {
-  expect held("// Checked by Jo, bottle 7, on Tuesday\n//").is_empty()
-  expect read_one(:samples, "// 2027-03-01 14:00,7,4,3.4,\ndawn,7,4,3.4,").holds.is_empty()
-}
-
-const separators: List<Text> = [",", ";", "\t"]
-
-const drivers_notes: List<Text> = [
-  "",
-  "late",
-  "late; gate shut, dog loose",
-  "a;b;c;d;e",
-  "late\tagain",
-  `2" hose`,
-]
-
-// One of Birch's dockets, with its columns in any order. Some of its separators aren't the sheet's,
-// and there may be a stray one at its end.
-fn muddled(seed: u32) -> (Text, Text) {
-  var rng = random.new(seed)
-  var columns: List<(Text, Text)> = [
-    ("Collected", "2027-03-01 06:00"),
-    ("Route", "N"),
-    ("Farm", Text(["Birch", "", "Birch, Upper", "\"Birch; Upper\""][rng.below(4)])),
-    ("Liters", Text(["900", "900", "900,5", "9oo"][rng.below(4)])),
-    ("Bottle", "7"),
-    ("Note", copy drivers_notes[rng.below(drivers_notes.size)]),
-  ]
-  if rng.chance(0.5) { rng.shuffle(edit columns) }
-
-  usual = separators[rng.below(3)]
-  var line = ""
-  for at, (_, cell) in columns {
-    if at > 0 {
-      line.add(if rng.chance(0.8) { usual } else { separators[rng.below(3)] })
-    }
-
-    line.add(cell)
-  }
-
-  if rng.chance(0.3) { line.add(separators[rng.below(3)]) }
-  (columns.map(it => copy it.0).join(usual), line)
-}
-
-test "a line that's reported or left out holds its bottle, whatever its separators" (seed: u32) {
-  (heading, line) = muddled(seed)
-  plain = read_one(:dockets, "{heading}\n{line}")
-
-  // No reader could tell a line that reads as some other docket from that docket.
-  if plain.problems.is_empty() and plain.dockets[0].bottle != "7" { return }
-
-  records = read_one(:dockets, "{heading}\n{each("", "// ")}{line}")
-  if records.dockets.any(it => it.is_whole) { return }
-  expect records.holds.any(it => it.bottle == "7" and (it.at else hour(6)) == hour(6))
-}
-
-test "a stray separator doesn't cost a held line its time, or make it hold another bottle" {
-  cells = ["2027-03-01 06:00", "N", "Birch", "900", "7"]
-  line = cells.map(it => Text(it)).join(each(",", ";")) + each("\t", "\t\t\t\t", " \t ")
-  expect read_one(:dockets, "{each("", "// ")}{line}").holds
-    == [Hold { line: 1, at: hour(6), bottle: "7" }]
-}
-
-test "a decimal comma between semicolons or tabs doesn't make a line hold a second bottle" {
-  start =
-    each("// 2027-03-01 06:00;N;Birch, Upper", "2027-03-01 06:00;N;", "2027-03-01 dawn;N;Birch")
-  expect held("{start};900,5;7".replace(";", each(";", "\t"))) == ["7"]
-}
-
-test "a line that's left out holds a bottle that a wrong separator has joined to another cell" {
-  ending = each("900,7", "900,7;late", "900;7,late", "900,5;7\t")
-  expect held("Date;Farm;Liters;Bottle;Note\n// 2027-03-01 06:00;Birch;{ending}").has("7")
-}
-
-test "a line holds its bottle when a decimal comma has moved that into a blank column" {
-  expect held("Date,Farm,Liters,Bottle,Note\n// 2027-03-01 06:00,Birch,900,5,7,") == ["5", "7"]
 }
 
 fn with_rerun(protein: Str) -> Sheets {
