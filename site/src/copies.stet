@@ -1,7 +1,7 @@
 // Accepted dockets that may be old copies of a line that the clerk has corrected or left out, as
 // when a file is opened again. The join is never told, so they're paid as any others are.
 import ./join/records { Docket }
-import ./reading/reader { LeftOut }
+import ./reading/dockets { LeftOut }
 
 // At least one of the two reasons is given.
 pub data Suspect { docket: Docket, other_farms: Docket?, left_out: LeftOut? }

@@ -1,26 +1,20 @@
 // Turns the rows of the three sheets into records, and says what's wrong with any that won't read.
 import time { TimeOfDay }
-import unicode
-import ../join/records { Docket, Hold, Intake, Sample, Volume }
-import ./cells { DateOrder, read_bottle, without_zeros }
+import ../join/records { Docket, Hold, Intake, Sample }
+import ./cells { DateOrder }
 import ./columns { Sheet }
-import ./farms { FarmKey, Finding, Mention, farm_key, identify }
-import ./holds { holds_of }
+import ./dockets {
+  DocketLine, Doubt, LeftOut, are_rising, docket_records, read_docket, read_left_out,
+}
+import ./farms { FarmKey, farm_key }
 import ./lines { has_no_record, rows_of }
+import ./route_names { RouteNames }
 import ./rows { Row }
-import ./splitting { possible_splits }
 import ./values {
-  filled_bottle, liters, mention, moment, quality, refuse_doubled_columns, refuse_extra_cells,
-  test_time, tested_bottle,
+  liters, moment, quality, refuse_doubled_columns, refuse_extra_cells, test_time, tested_bottle,
 }
 
 pub data Problem { sheet: Sheet, line: Int, message: Text }
-
-// A docket that may be another farm's. It counts as any other does.
-pub data Doubt { docket: Docket, why: Text }
-
-// What a docket's line that's left out would have said. One with mixed separators may give several.
-pub data LeftOut { line: Int, at: Moment, farm: Text, liters: Volume, bottle: Text }
 
 pub data Records {
   dockets: List<Docket> = [],
@@ -47,17 +41,6 @@ pub fn Records.farm_keys(self) -> Map<Text, FarmKey> {
   )
 }
 
-type Reader {
-  order: DateOrder,
-  records: Records = Records {},
-  // How each route was first spelled, by a key that ignores case and leading zeros.
-  routes: Map<Text, Text> = Map(),
-  // The farm that each docket gives, by the docket's position.
-  mentions: Map<Int, Mention> = Map(),
-  // The same, for each line in `records.left_out`.
-  left_out_mentions: List<Mention> = [],
-}
-
 // The lines of a sheet that became records.
 pub spec fn Records.lines(self, sheet: Sheet) -> [Int] {
   match sheet {
@@ -75,10 +58,7 @@ spec fn Records.accounts_for(self, sheet: Sheet, line: Int) -> Bool {
 pub spec fn is_read(text: Str, sheet: Sheet, records: Records) -> Bool {
   (every index, line in text.lines() {
     has_no_record(line, sheet) or records.accounts_for(sheet, index + 1)
-  })
-    and every j, later in records.lines(sheet) {
-      every i in 0..j { records.lines(sheet)[i] < later }
-    }
+  }) and are_rising(records.lines(sheet))
 }
 
 pub fn read_sheets(dockets: Str, samples: Str, intake: Str, order: DateOrder) -> Records {
@@ -88,55 +68,95 @@ pub fn read_sheets(dockets: Str, samples: Str, intake: Str, order: DateOrder) ->
 
   var reader = Reader { order }
   reader.read(dockets, :dockets)
-  reader.name_farms()
+
+  // This comes before the intake is read, so that routes are spelled as the dockets spell them.
+  named = docket_records(reader.docket_lines, edit reader.routes)
   reader.read(samples, :samples)
   reader.read(intake, :intake)
-  reader.records
+  Records {
+    dockets: named.dockets,
+    holds: named.holds,
+    left_out: named.left_out,
+    samples: reader.samples,
+    intakes: reader.intakes,
+    problems: reader.problems,
+    doubts: named.doubts,
+    farm_numbers: named.farm_numbers,
+    ignored: reader.ignored,
+  }
+}
+
+type Reader {
+  order: DateOrder,
+  routes: RouteNames = RouteNames(),
+  docket_lines: List<DocketLine> = [],
+  samples: List<Sample> = [],
+  intakes: List<Intake> = [],
+  problems: List<Problem> = [],
+  ignored: Set<(Sheet, Text)> = Set(),
+}
+
+// The lines of a sheet that something was kept from.
+spec fn Reader.lines(self, sheet: Sheet) -> [Int] {
+  match sheet {
+    :dockets => @docket_lines.map(it => it.line)
+    :samples => @samples.map(it => it.line)
+    :intake => @intakes.map(it => it.line)
+  }
+}
+
+spec fn Reader.has_record(self, sheet: Sheet, line: Int) -> Bool {
+  if sheet != :dockets { return @lines(sheet).has(line) }
+  any it in @docket_lines { it.line == line and it.reading is :docket(_) }
+}
+
+spec fn Reader.accounts_for(self, sheet: Sheet, line: Int) -> Bool {
+  @has_record(sheet, line) or any it in @problems { it.sheet == sheet and it.line == line }
 }
 
 // Reading one sheet leaves the other sheets' records alone, and keeps their problems.
-spec fn only_adds_to(sheet: Sheet, after: Records, before: Records) -> Bool {
-  (sheet == :dockets or after.dockets == before.dockets)
+spec fn only_adds_to(sheet: Sheet, after: Reader, before: Reader) -> Bool {
+  (sheet == :dockets or after.docket_lines == before.docket_lines)
     and (sheet == :samples or after.samples == before.samples)
     and (sheet == :intake or after.intakes == before.intakes)
     and every it in before.problems { after.problems.has(it) }
 }
 
 fn Reader.read(edit self, text: Str, sheet: Sheet) {
-  proved require @records.lines(sheet).size == 0
-  claim is_read(text, sheet, @records) and only_adds_to(sheet, @records, old @records)
+  proved require @lines(sheet).size == 0
+  claim every index, line in text.lines() {
+    has_no_record(line, sheet) or @accounts_for(sheet, index + 1)
+  }
+
+  claim are_rising(@lines(sheet)) and only_adds_to(sheet, self, old self)
 
   rows = rows_of(text, sheet)
   for at, row in rows {
-    invariant every done in rows[..at] {
-      done.is_left_out or @records.accounts_for(sheet, done.line)
-    }
-
-    invariant every line in @records.lines(sheet) { at > 0 and line <= rows[at - 1].line }
+    invariant every done in rows[..at] { done.is_left_out or @accounts_for(sheet, done.line) }
+    invariant every line in @lines(sheet) { at > 0 and line <= rows[at - 1].line }
 
     if row.is_left_out {
       if sheet == :dockets {
-        @records.holds.append(holds_of(row, @order))
-        for split in possible_splits(row, @order) { @add_left_out(split) }
+        @docket_lines.push(DocketLine { line: row.line, reading: read_left_out(row, @order) })
       }
 
       continue
     }
 
-    for name in row.ignored_columns() { _ = @records.ignored.add((sheet, name)) }
+    for name in row.ignored_columns() { _ = @ignored.add((sheet, name)) }
     @add(row, sheet) catch e {
-      @records.problems.push(Problem { sheet, line: row.line, message: e.message })
-      if sheet == :dockets { @records.holds.append(holds_of(row, @order)) }
+      @problems.push(Problem { sheet, line: row.line, message: e.message })
     }
   }
 }
 
 fn Reader.add(edit self, row: Row, sheet: Sheet) {
-  claim only_adds_to(sheet, @records, old @records)
-  claim @records.lines(sheet) == (old @records).lines(sheet) + [row.line]
-    or (fails and @records.lines(sheet) == (old @records).lines(sheet))
+  claim only_adds_to(sheet, self, old self)
+  claim @lines(sheet) == (old self).lines(sheet) + [row.line]
+    or (fails and @lines(sheet) == (old self).lines(sheet))
+  claim fails or @has_record(sheet, row.line)
+  claim every it in old @docket_lines { @docket_lines.has(it) }
 
-  refuse_extra_cells(row)
   match sheet {
     :dockets => @add_docket(row)
     :samples => @add_sample(row)
@@ -144,77 +164,28 @@ fn Reader.add(edit self, row: Row, sheet: Sheet) {
   }
 }
 
-// A docket whose farm or liters won't read is kept with no liters, to be listed as set aside.
 fn Reader.add_docket(edit self, row: Row) {
-  at = moment(row, :collected, @order)
-  bottle = filled_bottle(row)
-  route = @route(row)
-  position = @records.dockets.size
-  @records.dockets.push(Docket {
-    line: row.line,
-    at,
-    route,
-    farm: "No farm",
-    liters: 0,
-    bottle,
-    is_whole: false,
-  })
-
-  @mentions[position] = mention(row)
-  refuse_doubled_columns(row)
-  @records.dockets[position].liters = liters(row)
-  @records.dockets[position].is_whole = true
+  @docket_lines.push(DocketLine { line: row.line, reading: read_docket(row, @order) })
+  if @docket_lines.last()?.reading is some(:unreadable(why, _, _)) { fail why }
 }
 
-// In the same way, a sample whose result won't read is kept as a spoiled one.
+// A sample whose result won't read is kept as a spoiled one.
 fn Reader.add_sample(edit self, row: Row) {
+  refuse_extra_cells(row)
   (tested, bottle) = (test_time(row, @order), tested_bottle(row))
   found = quality(row) catch e {
-    @records.samples.push(Sample { line: row.line, tested, bottle, quality: none })
+    @samples.push(Sample { line: row.line, tested, bottle, quality: none })
     fail e
   }
 
-  @records.samples.push(Sample { line: row.line, tested, bottle, quality: found })
+  @samples.push(Sample { line: row.line, tested, bottle, quality: found })
 }
 
 // An intake with no time is put at the end of its date, whichever hour a route's day begins at.
 fn Reader.add_intake(edit self, row: Row) {
+  refuse_extra_cells(row)
   at = moment(row, :received, @order, usual_time: TimeOfDay.of(23, 59, 0))
   refuse_doubled_columns(row)
-  route = @route(row)
-  @records.intakes.push(Intake { line: row.line, at, route, liters: liters(row) })
-}
-
-// A remark, or a line that won't read, is the same as no docket.
-fn Reader.add_left_out(edit self, row: Row) {
-  (at, farm, volume) = (moment(row, :collected, @order), mention(row), liters(row)) catch _ {
-    return
-  }
-
-  bottle = read_bottle(row.get(:bottle))
-  @records.left_out.push(LeftOut { line: row.line, at, farm: "No farm", liters: volume, bottle })
-  @left_out_mentions.push(farm)
-}
-
-fn Reader.name_farms(edit self) {
-  claim @records.lines(:dockets) == (old @records).lines(:dockets)
-  claim only_adds_to(:dockets, @records, old @records)
-
-  findings = identify(@mentions.values(), @left_out_mentions)
-  for at, written in @mentions {
-    Finding { farm, doubt, number } = findings.get(written) else panic("each mention has a finding")
-    @records.dockets[at].farm = farm
-    if number is some(known) { @records.farm_numbers[farm] = known }
-    if doubt is some(why) {
-      @records.doubts.push(Doubt { docket: @records.dockets[at], why })
-    }
-  }
-
-  for at, written in @left_out_mentions { @records.left_out[at].farm = findings[written].farm }
-}
-
-fn Reader.route(edit self, row: Row) -> Text {
-  name = row.get(:route)
-  if name.is_empty() { return "No route" }
-  @routes.get_or_insert(unicode.name_key(without_zeros(name)), name)
+  route = @routes.name(row.get(:route))
+  @intakes.push(Intake { line: row.line, at, route, liters: liters(row) })
 }
