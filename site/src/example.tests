@@ -9,7 +9,7 @@ test "the example shows each thing that can go wrong" {
   (records, rules) = (sheets().records(), Rules {})
   report = joined(sheets())
   expect records.problems.map(it => it.message) == ["“4.3?” isn't a fat percentage."]
-  expect report.duplicates.size == 1 and report.dockets.size == report.collections.size + 1
+  expect report.repeats.size == 1 and report.dockets.size == report.collections.size + 1
 
   reasons = unmatched_samples(report).map(it => it.reason)
   expect reasons.has(:unknown_bottle) and reasons.any(it => it is :too_old(_))

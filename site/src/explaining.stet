@@ -45,21 +45,21 @@ pub fn leftover(unmatched: Leftover, report: Report) -> Text {
     :too_old(at) => {
       docket = report.dockets[at]
       lead = if tested is :at(_) { "Tested" } else { "The day of its test ended" }
-      "{lead} {wording.span(tested.end() - docket.at)} after it was last filled, at {visit(docket)}."
+      "{lead} {wording.span(tested.end() - docket.at)} after it was last filled, at {farm_and_time(docket)}."
     }
-    :contested(last, rival) =>
-      "Two dockets name it: {visit(report.dockets[rival])} and {visit(report.dockets[last])}."
+    :contested(first_tank, rival) => "Two dockets name it: {farm_and_time(report.dockets[rival])} and {farm_and_time(report.dockets[first_tank])}."
     :held(hold) => match hold.at {
       some(at) => "Line {hold.line} of the dockets ({wording.when(at)}) holds this bottle, but is left out or won't read."
       none => "Line {hold.line} of the dockets holds this bottle, and its time won't read. Correct it or delete it."
     }
-    :same_day(at) => "It was filled that day, at {visit(report.dockets[at])}, which may have been after the test. Add the test's time."
-    :tested_again(at) => "The milk from {visit(report.dockets[at])} had already been tested."
-    :docket_refused(at) => "Its docket, from {visit(report.dockets[at])}, was set aside."
+    :same_day(at) => "It was filled that day, at {farm_and_time(report.dockets[at])}, which may have been after the test. Add the test's time."
+    :tested_again(at) =>
+      "The milk from {farm_and_time(report.dockets[at])} had already been tested."
+    :docket_refused(at) => "Its docket, from {farm_and_time(report.dockets[at])}, was set aside."
   }
 }
 
-pub fn visit(docket: Docket) -> Text { "{docket.farm} ({wording.when(docket.at)})" }
+pub fn farm_and_time(docket: Docket) -> Text { "{docket.farm} ({wording.when(docket.at)})" }
 
 pub fn borrowing(rules: Rules) -> Text {
   days = rules.look_back_days.with_noun("day", "days")

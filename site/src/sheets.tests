@@ -20,7 +20,7 @@ test "whatever befalls a docket's line, its sample never goes to an earlier coll
   drawn = busy_days(seed, settings)
   var rows = style.cells(drawn, :dockets)
   for mishap in mishaps {
-    edit cells = rows[Int(mishap.row) % drawn.visits.size]
+    edit cells = rows[Int(mishap.row) % drawn.pickups.size]
     match mishap.slip {
       :nothing => {}
       :bad_time => cells[0] = "2027-03-31 dawn"

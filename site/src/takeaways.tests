@@ -71,8 +71,8 @@ pub fn expect_collections_file(file: Str, accounts: [Account]) {
   entries = accounts.flat_map(account => account.entries.sorted_by(it => it.docket.at))
   expect read_file(file, 8) == entries.map(entry => {
     docket = entry.docket
-    visit = "{docket.farm} | {stamp(docket.at)} | {docket.route} | {docket.bottle}"
-    "{visit} | {docket.liters} | {figures(entry.quality)} | {mark(entry)}"
+    start = "{docket.farm} | {stamp(docket.at)} | {docket.route} | {docket.bottle}"
+    "{start} | {docket.liters} | {figures(entry.quality)} | {mark(entry)}"
   })
 }
 

@@ -71,7 +71,7 @@ fn Lane.add_filling(edit self, position: Size, report: Report, axis: Axis) {
   if not is_shown(from) { return }
 
   kind: Kind = if tested is none { :never_tested } else { :filled }
-  tip = "Filled at {explaining.visit(docket)}, from {wording.liters(docket.liters)} L."
+  tip = "Filled at {explaining.farm_and_time(docket)}, from {wording.liters(docket.liters)} L."
   @marks.push(Mark { kind, place: from, line: docket.line, tip })
 }
 

@@ -11,7 +11,7 @@ pub type Tick = Int where 0 <= it <= 12
 pub type Choice = Int where 0 <= it <= 4
 
 pub data When { tick: Tick, nudge: Small }
-pub data Visit { when: When, route: Bool, farm: Bool, bottle: Small, size: Choice }
+pub data Pickup { when: When, route: Bool, farm: Bool, bottle: Small, size: Choice }
 
 pub data LabTest {
   when: When,
@@ -36,7 +36,12 @@ pub data Settings {
   longest_visit: Choice = 0,
 }
 
-pub data Drawn { visits: List<Visit>, tests: List<LabTest>, loads: List<Load>, settings: Settings }
+pub data Drawn {
+  pickups: List<Pickup>,
+  tests: List<LabTest>,
+  loads: List<Load>,
+  settings: Settings,
+}
 
 const sizes: List<Volume> = [700.25, 2100, 0.05, 90_000, 0]
 const load_sizes: List<Volume> = [700, 2110.5, 2800.25, 0.05, 0]
@@ -51,15 +56,15 @@ fn route(is_north: Bool) -> Text {
 }
 
 pub fn Drawn.dockets(self) -> List<Docket> {
-  List.filled_by(@visits.size, i => {
-    visit = @visits[i]
+  List.filled_by(@pickups.size, i => {
+    pickup = @pickups[i]
     Docket {
       line: i + 1,
-      at: visit.when.moment(),
-      route: route(visit.route),
-      farm: if visit.farm { "Ash, Upper" } else { "Ó Briain" },
-      liters: sizes[visit.size],
-      bottle: ["7", "B12", ""][visit.bottle],
+      at: pickup.when.moment(),
+      route: route(pickup.route),
+      farm: if pickup.farm { "Ash, Upper" } else { "Ó Briain" },
+      liters: sizes[pickup.size],
+      bottle: ["7", "B12", ""][pickup.bottle],
     }
   })
 }
@@ -113,20 +118,23 @@ pub fn Drawn.rules(self) -> Rules {
 }
 
 // Records that are drawn one by one seldom have a farm with several results to lend. Here most
-// visits are tested at once, some are entered twice, and some have a second tank in the same
+// pickups are tested at once, some are entered twice, and some have a second tank in the same
 // bottle. Some also have a test with no time, on that day or the next.
 pub fn busy_days(seed: u32, settings: Settings) -> Drawn {
   var rng = random.new(seed)
-  var drawn = Drawn { visits: [], tests: [], loads: [], settings }
+  var drawn = Drawn { pickups: [], tests: [], loads: [], settings }
   for _ in 0..20 {
     when = When { tick: rng.below(13), nudge: rng.below(3) }
     (route, bottle, size) = (rng.chance(0.5), rng.below(3), usual_choice(edit rng))
-    visit = Visit { when, route, farm: rng.chance(0.7), bottle, size }
-    drawn.visits.push(visit)
-    if rng.chance(0.1) { drawn.visits.push(Visit { ..visit, route: rng.chance(0.5) }) }
+    pickup = Pickup { when, route, farm: rng.chance(0.7), bottle, size }
+    drawn.pickups.push(pickup)
+    if rng.chance(0.1) {
+      drawn.pickups.push(Pickup { ..pickup, route: rng.chance(0.5) })
+    }
+
     if rng.chance(0.2) {
-      drawn.visits.push(Visit {
-        ..visit,
+      drawn.pickups.push(Pickup {
+        ..pickup,
         when: When { ..when, nudge: rng.below(3) },
         size: rng.below(3),
       })
@@ -141,13 +149,13 @@ pub fn busy_days(seed: u32, settings: Settings) -> Drawn {
 
   if drawn.loads.first() is some(load) and rng.chance(0.5) { drawn.loads.push(load) }
 
-  for visit in drawn.visits {
+  for pickup in drawn.pickups {
     if not rng.chance(0.4) { continue }
-    when = When { ..visit.when, tick: min(visit.when.tick + rng.below(5), 12) }
+    when = When { ..pickup.when, tick: min(pickup.when.tick + rng.below(5), 12) }
     (fat, protein) = (usual_choice(edit rng), usual_choice(edit rng))
     drawn.tests.insert(rng.below(drawn.tests.size + 1), LabTest {
       when,
-      bottle: visit.bottle,
+      bottle: pickup.bottle,
       fat,
       protein,
       is_spoiled: rng.chance(0.1),

@@ -1,4 +1,4 @@
-// The third stage fills each missing test from its own visit, or else from the farm's recent ones.
+// The Fill stage fills each missing test from its own visit, or else from the farm's recent ones.
 //
 // The spec functions here are the rules. They share nothing with the code, so that one slip can't
 // change both.

@@ -7,7 +7,7 @@ pub type Reason =
   | unknown_bottle
   | filled_later
   | too_old(Size)
-  | contested(Size, Size)
+  | contested(first_tank: Size, rival: Size)
   | held(Hold)
   | same_day(Size)
   | tested_again(Size)
@@ -48,7 +48,7 @@ fn reason(report: Report, sample: Size) -> Reason {
     :docket(at) if report.pairing.matches[at] == sample => :docket_refused(at)
     :docket(at) => :tested_again(at)
     :too_old(at) => :too_old(at)
-    :contested(last, rival) => :contested(last, rival)
+    :contested(first_tank, rival) => :contested(first_tank, rival)
     :held(hold) => :held(hold)
     :same_day(at) if has_earlier_test(report, at, sample) => :tested_again(at)
     :same_day(at) => :same_day(at)

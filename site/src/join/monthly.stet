@@ -43,7 +43,7 @@ pub fn balance(report: Report, month: YearMonth?) -> Balance {
       + report.dockets.filter(it => verdict(it, report.rules) == :too_large).sum(it => it.liters)
   Balance {
     pasted: report.pasted_liters,
-    repeated: report.duplicates.sum(it => it.docket.liters),
+    repeated: report.repeats.sum(it => it.record.liters),
     too_small: report.dockets
       .filter(it => verdict(it, report.rules) == :too_small)
       .sum(it => it.liters),

@@ -1,4 +1,4 @@
-// The second stage pairs samples with dockets. Bottles are reused, so a number alone says little:
+// The Pair stage matches samples with dockets. Bottles are reused, so a number alone says little:
 // a bottle holds the milk that was last put in it, and only its first test is of that milk.
 //
 // Dockets and samples are named by their positions in the lists that were given, and `visits` has
@@ -11,8 +11,9 @@ import ./rules { Rules }
 pub type Origin =
   | docket(Size)
   | too_old(Size)
-  // A docket of the last visit to name the bottle, and another that named it too close to that one.
-  | contested(Size, Size)
+  // The first tank of the last visit to name the bottle, and a docket that named it too close to
+  // that.
+  | contested(first_tank: Size, rival: Size)
   | held(Hold)
   // The test has no time, and this docket named the bottle on its date, before it or after.
   | same_day(Size)

@@ -1,19 +1,20 @@
-// Runs the stages in order. The brief's rules are claimed here, of what comes out at the end.
+// Runs Check, Pair, Fill and Statements in order. Compare, in routes.stet, only reads their answer.
+// The brief's rules are claimed here, of what comes out at the end.
 import ./collections { Collection, accept, shared_bottles, uses_its_sample }
 import ./filling { fill, is_settled }
 import ./pairing { Pairing, may_follow, pair, surely_follows }
 import ./records { Docket, Hold, Liters, Sample }
 import ./rules { Rules, VisitMinutes }
-import ./screening { Duplicate, remove_duplicates, verdict }
+import ./screening { Repeat, screen_dockets, verdict }
 import ./statements { Statement, draw_up, has_one_each, is_complete, same_liters }
 import ./visits { find_visits }
 
 pub type Report {
   pub readonly rules: Rules,
   pub readonly pasted_liters: Liters,
-  // The dockets that are left once duplicates have been removed, whether accepted or not.
+  // The dockets that are left once repeats have been removed, whether accepted or not.
   pub readonly dockets: List<Docket>,
-  pub readonly duplicates: List<Duplicate>,
+  pub readonly repeats: List<Repeat<Docket>>,
   pub readonly holds: List<Hold>,
   pub readonly samples: List<Sample>,
   pub readonly pairing: Pairing,
@@ -86,8 +87,8 @@ pub type Report {
   }
   // Their figures are worked out from those lenders alone, and no gap is left that could be filled.
   claim every it in @collections { is_settled(it, @collections, @rules) }
-  // No liter is lost in removing the duplicates.
-  claim @pasted_liters == @dockets.sum(it => it.liters) + @duplicates.sum(it => it.docket.liters)
+  // No liter is lost in removing the repeats.
+  claim @pasted_liters == @dockets.sum(it => it.liters) + @repeats.sum(it => it.record.liters)
   // Statement liters add up exactly to the accepted collections.
   claim @statements.sum(it => it.liters)
     == @dockets.filter(it => verdict(it, @rules) == :accepted).sum(it => it.liters)
@@ -110,8 +111,8 @@ pub type Report {
 
 pub fn join(pasted: [Docket], holds: [Hold], samples: [Sample], rules: Rules) -> Report {
   claim result.pasted_liters == pasted.sum(it => it.liters)
-  claim result.dockets == remove_duplicates(pasted).dockets
-  claim result.duplicates == remove_duplicates(pasted).duplicates
+  claim result.dockets == screen_dockets(pasted).dockets
+  claim result.repeats == screen_dockets(pasted).repeats
   claim result.pairing
     == pair(result.dockets, find_visits(result.dockets, rules), holds, samples, rules)
   claim every it in result.collections {
@@ -120,7 +121,7 @@ pub fn join(pasted: [Docket], holds: [Hold], samples: [Sample], rules: Rules) ->
 
   claim result.holds == holds and result.samples == samples and result.rules == rules
 
-  screening = remove_duplicates(pasted)
+  screening = screen_dockets(pasted)
   visits = find_visits(screening.dockets, rules)
   pairing = pair(screening.dockets, visits, holds, samples, rules)
   accepted = accept(screening.dockets, visits, samples, pairing.matches, rules)
@@ -130,7 +131,7 @@ pub fn join(pasted: [Docket], holds: [Hold], samples: [Sample], rules: Rules) ->
     rules,
     pasted_liters: pasted.sum(it => it.liters),
     dockets: screening.dockets,
-    duplicates: screening.duplicates,
+    repeats: screening.repeats,
     holds,
     samples,
     pairing,

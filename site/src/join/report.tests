@@ -1,5 +1,5 @@
 // Compares all that the join gives with a slow, plain model.
-import ./drawn { Drawn, LabTest, LostLine, Settings, Visit, When, busy_days }
+import ./drawn { Drawn, LabTest, LostLine, Pickup, Settings, When, busy_days }
 import ./leftovers { unmatched_samples }
 import ./model { Account, Entry, Trip, model_of }
 import ./routes { compare }
@@ -22,7 +22,7 @@ fn expect_agreement(drawn: Drawn, lost: [LostLine] = []) {
   holds = lost.map(it => it.hold())
   (model, rules) = (model_of(drawn, holds: holds), drawn.rules())
   report = join(drawn.dockets(), holds, drawn.samples(), rules)
-  expect report.duplicates.map(it => it.docket) == model.repeats
+  expect report.repeats.map(it => it.record) == model.repeats
   expect report.collections.map(it => entry_for(it, report)) == model.entries
   expect unmatched_samples(report).map(it => report.samples[it.sample]) == model.unmatched
 
@@ -60,7 +60,7 @@ test "the join agrees with a plain model when lines hold bottles" (
 test "the join agrees with a plain model wherever two dockets fall round a test with no time" {
   (early, late) =
     (When { tick: each(2..=4), nudge: each(0..3) }, When { tick: each(4..=8), nudge: each(0..3) })
-  first = Visit { when: early, route: true, farm: true, bottle: 0, size: 0 }
+  first = Pickup { when: early, route: true, farm: true, bottle: 0, size: 0 }
   test = LabTest {
     when: When { tick: 4, nudge: 0 },
     bottle: 0,
@@ -78,7 +78,7 @@ test "the join agrees with a plain model wherever two dockets fall round a test 
   }
 
   expect_agreement(Drawn {
-    visits: [first, Visit { ..first, when: late, farm: each(true, false), size: 1 }],
+    pickups: [first, Pickup { ..first, when: late, farm: each(true, false), size: 1 }],
     tests: [again, test],
     loads: [],
     settings: Settings {

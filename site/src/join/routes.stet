@@ -1,4 +1,4 @@
-// The fourth stage compares what each route collected in a day with what the factory took in.
+// The Compare stage sets what each route collected in a day against what the factory took in.
 // It only reports: a difference never changes a farm's liters.
 import time { Date }
 import ./collections { Collection }

@@ -1,13 +1,14 @@
-// The first stage decides which dockets count as collections, and which intakes as loads.
+// The Check stage decides which dockets count as collections. Compare screens the intakes in
+// the same way.
 import ./records { Docket, Intake, Volume }
 import ./rules { Rules }
 
 pub type Verdict = accepted | no_liters | too_small | too_large
 
-// A docket that was entered a second time, and the line that it repeats.
-pub data Duplicate { docket: Docket, first_line: Int }
+// A docket or an intake that was entered a second time, and the line that it repeats.
+pub data Repeat<T> { record: T, first_line: Int }
 
-pub data Screening { dockets: List<Docket>, duplicates: List<Duplicate> }
+pub data Screening { dockets: List<Docket>, repeats: List<Repeat<Docket>> }
 
 // Two dockets that agree on all of these record the same collection.
 data Identity { at: Moment, farm: Text, liters: Volume, bottle: Text }
@@ -21,7 +22,7 @@ pub spec fn is_same_collection(a: Docket, b: Docket) -> Bool {
 }
 
 // Keeps the first docket for each collection, in the order that they were pasted.
-pub fn remove_duplicates(pasted: [Docket]) -> Screening {
+pub fn screen_dockets(pasted: [Docket]) -> Screening {
   // No collection is counted twice, none is lost, and none is made up.
   claim every j in 0..result.dockets.size {
     every i in 0..j { not is_same_collection(result.dockets[i], result.dockets[j]) }
@@ -32,24 +33,24 @@ pub fn remove_duplicates(pasted: [Docket]) -> Screening {
   }
 
   claim every kept in result.dockets { pasted.has(kept) }
-  claim pasted.size == result.dockets.size + result.duplicates.size
+  claim pasted.size == result.dockets.size + result.repeats.size
   claim pasted.sum(it => it.liters)
-    == result.dockets.sum(it => it.liters) + result.duplicates.sum(it => it.docket.liters)
+    == result.dockets.sum(it => it.liters) + result.repeats.sum(it => it.record.liters)
 
-  var dockets = List<Docket>(), duplicates = List<Duplicate>()
+  var dockets = List<Docket>(), repeats = List<Repeat<Docket>>()
   var seen = Map<Identity, Size>()
   for docket in pasted {
     invariant every key, first in seen { first < dockets.size and identity(dockets[first]) == key }
 
     if seen.get(identity(docket)) is some(first) {
-      duplicates.push(Duplicate { docket, first_line: dockets[first].line })
+      repeats.push(Repeat { record: docket, first_line: dockets[first].line })
     } else {
       seen[identity(docket)] = dockets.size
       dockets.push(docket)
     }
   }
 
-  Screening { dockets, duplicates }
+  Screening { dockets, repeats }
 }
 
 pub fn verdict(docket: Docket, rules: Rules) -> Verdict {
@@ -72,10 +73,7 @@ pub spec fn has_no_repeats(intakes: [Intake]) -> Bool {
   }
 }
 
-// An intake that was entered a second time, and the line that it repeats.
-pub data RepeatedLoad { intake: Intake, first_line: Int }
-
-pub data Loads { intakes: List<Intake>, repeats: List<RepeatedLoad> }
+pub data Loads { intakes: List<Intake>, repeats: List<Repeat<Intake>> }
 
 // Keeps the first intake for each load, in the order that they were pasted.
 pub fn screen_intakes(pasted: [Intake]) -> Loads {
@@ -88,13 +86,13 @@ pub fn screen_intakes(pasted: [Intake]) -> Loads {
   claim every kept in result.intakes { pasted.has(kept) }
   claim pasted.size == result.intakes.size + result.repeats.size
 
-  var intakes = List<Intake>(), repeats = List<RepeatedLoad>()
+  var intakes = List<Intake>(), repeats = List<Repeat<Intake>>()
   var seen = Map<(Text, Moment, Volume), Size>()
   for intake in pasted {
     invariant every key, first in seen { first < intakes.size and load_of(intakes[first]) == key }
 
     if seen.get(load_of(intake)) is some(first) {
-      repeats.push(RepeatedLoad { intake, first_line: intakes[first].line })
+      repeats.push(Repeat { record: intake, first_line: intakes[first].line })
     } else {
       seen[load_of(intake)] = intakes.size
       intakes.push(intake)

@@ -3,9 +3,9 @@ import ./fixtures { docket }
 test "a docket that's entered twice counts once, even under another route" {
   first = docket(6, "Ash", "1", line: 2)
   again = Docket { ..first, line: 9, route: "South" }
-  screening = remove_duplicates([first, again])
+  screening = screen_dockets([first, again])
   expect screening.dockets == [first]
-  expect screening.duplicates == [Duplicate { docket: again, first_line: 2 }]
+  expect screening.repeats == [Repeat { record: again, first_line: 2 }]
 }
 
 test "dockets that differ in time, farm, bottle or liters are all kept" {
@@ -16,7 +16,7 @@ test "dockets that differ in time, farm, bottle or liters are all kept" {
     docket(6, "Ash", "2"),
     docket(6, "Ash", "1", liters: 1000.5),
   ]
-  expect remove_duplicates(dockets).dockets == dockets.list()
+  expect screen_dockets(dockets).dockets == dockets.list()
 }
 
 test "with no smallest, liters are accepted from just above nothing up to the limit" {

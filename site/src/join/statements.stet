@@ -1,4 +1,4 @@
-// The last stage adds up each farm's month.
+// The Statements stage adds up each farm's month.
 import time { YearMonth }
 import ./blending { blend }
 import ./collections { Collection }

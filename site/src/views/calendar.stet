@@ -74,12 +74,13 @@ table class_for(test: Test) -> Literal {
 }
 
 view Cell(collection: Collection, edit lenders: List<Size>) {
-  visit = "{explaining.visit(collection.docket)}, {wording.liters(collection.docket.liters)} L"
+  collected =
+    "{explaining.farm_and_time(collection.docket)}, {wording.liters(collection.docket.liters)} L"
 
   <span
     class="test {class_for(collection.test)}"
     class.lender={@lenders.has(collection.position)}
-    data-tip="{visit}. {explaining.source(collection, desk.report)}."
+    data-tip="{collected}. {explaining.source(collection, desk.report)}."
     on.pointerenter={@lenders = lenders_of(collection)}
     on.pointerleave={@lenders = []}
   >

@@ -27,9 +27,7 @@ fn suspicion(suspect: Suspect) -> Text {
   "Same as {lines.join(", and ")}"
 }
 
-live set_aside = desk.report.duplicates.map(
-  it => row_for(it.docket, "Repeats line {it.first_line}")
-)
+live set_aside = desk.report.repeats.map(it => row_for(it.record, "Repeats line {it.first_line}"))
   + desk.report.dockets.filter_map(docket => match verdict(docket, desk.rules) {
     :accepted => none
     :no_liters => row_for(docket, "Has no liters")

@@ -127,7 +127,7 @@ RepeatRow is fields.Fields
 
 view Repeats() {
   live rows = @repeats.map(repeat => {
-    Intake { line, at, route, liters } = repeat.intake
+    Intake { line, at, route, liters } = repeat.record
     RepeatRow { line, at, route, liters, why: "Repeats line {repeat.first_line}" }
   })
 

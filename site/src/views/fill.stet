@@ -104,7 +104,7 @@ view MissingTests() {
       source: explaining.source(it, desk.report),
     })
 
-  live left_out = @gaps.size - @rows.size
+  live sharing_tanks = @gaps.size - @rows.size
   live columns = [
     column("at", "Collected"),
     column("farm", "Farm"),
@@ -118,15 +118,15 @@ view MissingTests() {
 
   <section class="panel card missing-tests">
     <h3>"Missing tests"</h3>
-    if @left_out > 0 {
-      tanks = @left_out.with_noun("tank that shares", "tanks that share")
+    if @sharing_tanks > 0 {
+      tanks = @sharing_tanks.with_noun("tank that shares", "tanks that share")
       <p class="muted left-out">
         "Left out: {tanks} a bottle and a result with another tank of the same visit."
       </p>
     }
     if @rows.is_empty() {
       <p class="all-clear">
-        "Every {if @left_out > 0 { "other " } else { "" }}collection this month has its own result."
+        "Every {if @sharing_tanks > 0 { "other " } else { "" }}collection this month has its own result."
       </p>
     } else {
       <Listing table={@table} label="Missing tests">

@@ -76,6 +76,6 @@ view Hint(sample: Size) {
   docket = likely_docket(desk.report.samples.get(sample) else return, desk.report) else return
 
   <span class="hint">
-    " Bottle {docket.bottle}, from {explaining.visit(docket)}, has no sample. Is this it?"
+    " Bottle {docket.bottle}, from {explaining.farm_and_time(docket)}, has no sample. Is this it?"
   </span>
 }

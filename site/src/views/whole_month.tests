@@ -41,8 +41,8 @@ fn expect_printed(tab: BrowserTab, accounts: [Account]) {
     lines = rows(tab, paper).map(row => Text(row.cut_text(" · ").0))
     expect lines == account.entries.sorted_by(it => it.docket.at).map(entry => {
       (docket, quality) = (entry.docket, entry.quality)
-      visit = "{when(docket.at)} | {docket.bottle} | {liters(docket.liters)}"
-      "{visit} | {percent(quality?.fat)} | {percent(quality?.protein)} | {mark(entry)}"
+      start = "{when(docket.at)} | {docket.bottle} | {liters(docket.liters)}"
+      "{start} | {percent(quality?.fat)} | {percent(quality?.protein)} | {mark(entry)}"
     })
 
     borrowed = account.entries.count(it => not it.lenders.is_empty())
