@@ -41,9 +41,9 @@ const gap = 13.0
 fn count(stop: Stop, report: Report) -> Int {
   collections = report.collections
   match stop {
-    :dockets => report.dockets.size + report.repeats.size
+    :dockets => collections.size + report.set_aside_count()
     :samples => report.samples.size
-    :set_aside => report.dockets.size + report.repeats.size - collections.size
+    :set_aside => report.set_aside_count()
     :no_result => collections.count(it => it.test is not :own(_))
     :met => collections.count(it => it.test is :own(_))
     :unusable => collections.count(it => it.sample is not none and it.test is not :own(_))

@@ -1,7 +1,7 @@
 // Short ways for a test to paste text, and to read back what the reader and the join make of it.
 import ./explaining
 import ./join/leftovers { unmatched_samples }
-import ./join/records { Quality }
+import ./join/records { Docket, Quality, with_stubs }
 import ./join/report { Report, join }
 import ./join/rules { Rules }
 import ./reading/cells { DateOrder }
@@ -27,6 +27,9 @@ pub fn read_one(sheet: Sheet, text: Str, date_order: DateOrder = :day_first) -> 
 pub fn complaints(records: Records) -> List<Text> {
   records.problems.map(it => "{it.line}: {it.message}")
 }
+
+// The dockets, and the lines that are listed among them with no liters.
+pub fn listed(records: Records) -> List<Docket> { with_stubs(records.dockets, records.holds) }
 
 pub fn joined(pasted: Sheets, rules: Rules = Rules {}) -> Report {
   records = pasted.records()

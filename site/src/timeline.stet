@@ -2,7 +2,7 @@
 import time { YearMonth }
 import ./explaining
 import ./join/leftovers { Leftover }
-import ./join/records { TestTime }
+import ./join/records { Docket, TestTime }
 import ./join/report { Report }
 import ./reading/columns { Sheet }
 import ./wording
@@ -43,10 +43,10 @@ fn is_shown(place: F64) -> Bool { 0.0 <= place < 100.0 }
 // Bottles that have an unmatched sample come first.
 pub fn lanes(report: Report, unmatched: [Leftover], axis: Axis) -> List<Lane> {
   var by_bottle = Map<Text, Lane>()
-  for position, docket in report.dockets {
+  for (docket, sample) in fillings(report) {
     if docket.bottle.is_empty() { continue }
     edit lane = by_bottle.get_or_insert(docket.bottle, Lane { bottle: docket.bottle })
-    lane.add_filling(position, report, axis)
+    lane.add_filling(docket, sample, report, axis)
   }
 
   strays = Map.of(unmatched, it => (it.sample, it))
@@ -62,10 +62,18 @@ pub fn lanes(report: Report, unmatched: [Leftover], axis: Axis) -> List<Lane> {
     )
 }
 
-fn Lane.add_filling(edit self, position: Size, report: Report, axis: Axis) {
-  docket = report.dockets[position]
+// Each docket and the sample of its milk, in the order that they were pasted. A stub never has one.
+fn fillings(report: Report) -> List<(Docket, Size?)> {
+  var all = List.filled_by(report.dockets.size, at => {
+    (report.dockets[at], report.pairing.matches[at] else report.shared_bottles.get(at))
+  })
+
+  for stub in report.stubs { all.push((stub, none)) }
+  all.sorted_by(it => it.0.line)
+}
+
+fn Lane.add_filling(edit self, docket: Docket, sample: Size?, report: Report, axis: Axis) {
   (from, window_end) = (axis.place(docket.at), axis.place(docket.at + report.rules.window()))
-  sample = report.pairing.matches[position] else report.shared_bottles.get(position)
   tested = sample.map(s => axis.place_test(report.samples[s].tested))
   if from < 100.0 and window_end > 0.0 { @waits.push(Wait { from, window_end, tested }) }
   if not is_shown(from) { return }

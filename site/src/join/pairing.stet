@@ -52,7 +52,7 @@ spec fn counted_to(sample: Sample) -> Int {
 }
 
 spec fn may_have_filled(docket: Docket, sample: Sample) -> Bool {
-  docket.is_whole and docket.bottle == sample.bottle and may_follow(sample, docket.at)
+  docket.bottle == sample.bottle and may_follow(sample, docket.at)
 }
 
 // A docket that's in no visit only goes with itself.
@@ -74,7 +74,6 @@ pub spec fn belongs(
   rules: Rules,
 ) -> Bool {
   0 <= at < dockets.size
-    and dockets[at].is_whole
     and dockets[at].bottle == sample.bottle
     and surely_follows(sample, dockets[at].at)
     and counted_to(sample) - dockets[at].at.micros() <= rules.window_hours * 1h.micros()
@@ -85,9 +84,7 @@ pub spec fn belongs(
     })
     and every other, rival in dockets {
       if other != at and rival.bottle == sample.bottle and may_follow(sample, rival.at) {
-        if not rival.is_whole {
-          rival.at <= dockets[at].at
-        } else if go_together(other, at, dockets, visits) {
+        if go_together(other, at, dockets, visits) {
           (rival.at, rival.liters, at) < (dockets[at].at, dockets[at].liters, other)
         } else {
           every mate, tank in dockets {
@@ -239,18 +236,17 @@ fn trace_bottle(
 
   tested_by = sample.tested.latest()
   earlier = uses.filter(at => dockets[at].at <= tested_by)
-  latest = earlier.max_by(at => (dockets[at].at, dockets[at].is_whole))
+  latest = earlier.max_by(at => dockets[at].at)
   filled = latest.map(at => dockets[at].at)
-  if holders.last_where(at => may_have_refilled(holds[at], filled, tested_by)) is some(at) {
-    return :held(holds[at])
+  stops = holders.filter(at => may_have_refilled(holds[at], filled, tested_by))
+  if not stops.is_empty() { return :held(hold_to_name(holds, stops, tested_by)) }
+
+  last = latest else {
+    is_listed = not uses.is_empty() or holders.any(at => holds[at].stub is not none)
+    return if is_listed { :filled_later } else { :unknown_bottle }
   }
 
-  last = latest else return if uses.is_empty() { :unknown_bottle } else { :filled_later }
-  if not dockets[last].is_whole {
-    return :held(Hold { line: dockets[last].line, at: filled, bottle: sample.bottle })
-  }
-
-  tanks = earlier.filter(at => dockets[at].is_whole and is_same_visit(at, last, dockets, visits))
+  tanks = earlier.filter(at => is_same_visit(at, last, dockets, visits))
   matched =
     tanks.max_by(at => (dockets[at].at, dockets[at].liters, -at)) else panic("the last is one")
   if dockets[matched].at > sample.tested.earliest() { return :same_day(matched) }
@@ -259,12 +255,20 @@ fn trace_bottle(
   // A docket that would contest any of the tanks contests the first.
   first = tanks.min_by(at => dockets[at].at) else panic("the last is one")
   rival = earlier.last_where(at => {
-    dockets[at].is_whole
-      and is_rival(dockets[at], dockets[first], rules)
-      and not is_same_visit(at, last, dockets, visits)
+    is_rival(dockets[at], dockets[first], rules) and not is_same_visit(at, last, dockets, visits)
   })
 
   if rival is some(other) { :contested(first, other) } else { :docket(matched) }
+}
+
+// Each of `stops` stops the sample, so this only chooses the line to point the clerk to. That's the
+// latest that Check lists, or the last pasted of any that may be later still.
+fn hold_to_name(holds: [Hold], stops: [Size], tested_by: Moment) -> Hold {
+  listed = stops.filter(at => holds[at].stub is not none)
+  latest = listed.filter_map(at => holds[at].at).max()
+  named = stops.last_where(at => may_have_refilled(holds[at], latest, tested_by))
+    else listed.first_where(at => holds[at].at == latest)
+  holds[named else panic("something stops it")]
 }
 
 fn first_samples(origins: [Origin], samples: [Sample], docket_count: Size) -> List<Size?> {

@@ -14,20 +14,29 @@ pub type Content = Percent where 0 <= it <= 100
 pub data Quality { fat: Content, protein: Content }
 
 // A driver's record of one collection. `bottle` is empty if no sample was drawn.
-pub data Docket {
-  line: Int,
-  at: Moment,
-  route: Text,
-  farm: Text,
-  liters: Volume,
-  bottle: Text,
-  // One whose farm or liters won't read is listed, but in pairing it's no more than a Hold.
-  is_whole: Bool = true,
-}
+pub data Docket { line: Int, at: Moment, route: Text, farm: Text, liters: Volume, bottle: Text }
 
 // A line of the dockets that's left out or won't read, but still says that a bottle was filled.
-// `at` is none if its time won't read.
-pub data Hold { line: Int, at: Moment?, bottle: Text }
+// It's never a Docket too. `at` is none if its time won't read, and a line has a hold for each
+// bottle that it may name.
+pub data Hold { line: Int, at: Moment?, bottle: Text, stub: Stub? = none }
+
+// What else is known of a line if only its farm or its liters won't read. It goes with the hold for
+// the line's own Bottle cell, even if that's blank.
+pub data Stub { route: Text, farm: Text }
+
+// The page lists and draws such lines as dockets that have no liters.
+pub fn stubs_of(holds: [Hold]) -> List<Docket> {
+  holds.filter_map(hold => {
+    Stub { route, farm } = try hold.stub
+    some(Docket { line: hold.line, at: try hold.at, route, farm, liters: 0, bottle: hold.bottle })
+  })
+}
+
+// The dockets and the stubs together, in the order that they were pasted.
+pub fn with_stubs(dockets: [Docket], holds: [Hold]) -> List<Docket> {
+  (dockets.list() + stubs_of(holds)).sorted_by(it => it.line)
+}
 
 // When a sample was tested, as far as its line says.
 pub type TestTime = at(Moment) | during(Date)

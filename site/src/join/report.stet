@@ -14,6 +14,8 @@ pub type Report {
   pub readonly pasted_liters: Liters,
   // The dockets that are left once repeats have been removed, whether accepted or not.
   pub readonly dockets: List<Docket>,
+  // The lines that are only listed as dockets, and the repeats of either kind.
+  pub readonly stubs: List<Docket>,
   pub readonly repeats: List<Repeat<Docket>>,
   pub readonly holds: List<Hold>,
   pub readonly samples: List<Sample>,
@@ -111,8 +113,9 @@ pub type Report {
 
 pub fn join(pasted: [Docket], holds: [Hold], samples: [Sample], rules: Rules) -> Report {
   claim result.pasted_liters == pasted.sum(it => it.liters)
-  claim result.dockets == screen_dockets(pasted).dockets
-  claim result.repeats == screen_dockets(pasted).repeats
+  claim result.dockets == screen_dockets(pasted, holds).dockets
+  claim result.stubs == screen_dockets(pasted, holds).stubs
+  claim result.repeats == screen_dockets(pasted, holds).repeats
   claim result.pairing
     == pair(result.dockets, find_visits(result.dockets, rules), holds, samples, rules)
   claim every it in result.collections {
@@ -121,7 +124,7 @@ pub fn join(pasted: [Docket], holds: [Hold], samples: [Sample], rules: Rules) ->
 
   claim result.holds == holds and result.samples == samples and result.rules == rules
 
-  screening = screen_dockets(pasted)
+  screening = screen_dockets(pasted, holds)
   visits = find_visits(screening.dockets, rules)
   pairing = pair(screening.dockets, visits, holds, samples, rules)
   accepted = accept(screening.dockets, visits, samples, pairing.matches, rules)
@@ -131,6 +134,7 @@ pub fn join(pasted: [Docket], holds: [Hold], samples: [Sample], rules: Rules) ->
     rules,
     pasted_liters: pasted.sum(it => it.liters),
     dockets: screening.dockets,
+    stubs: screening.stubs,
     repeats: screening.repeats,
     holds,
     samples,
@@ -153,6 +157,10 @@ pub proof fn visits_change_no_liters(usual: Report, other: Report, minutes: Visi
   }
 
   same_liters(usual.statements, usual.collections, other.statements, other.collections)
+}
+
+pub fn Report.set_aside_count(self) -> Int {
+  @dockets.size + @stubs.size + @repeats.size - @collections.size
 }
 
 // Whether its result was borrowed from its own visit.

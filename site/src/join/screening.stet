@@ -1,6 +1,6 @@
 // The Check stage decides which dockets count as collections. Compare screens the intakes in
 // the same way.
-import ./records { Docket, Intake, Volume }
+import ./records { Docket, Hold, Intake, Volume, stubs_of, with_stubs }
 import ./rules { Rules }
 
 pub type Verdict = accepted | no_liters | too_small | too_large
@@ -8,7 +8,7 @@ pub type Verdict = accepted | no_liters | too_small | too_large
 // A docket or an intake that was entered a second time, and the line that it repeats.
 pub data Repeat<T> { record: T, first_line: Int }
 
-pub data Screening { dockets: List<Docket>, repeats: List<Repeat<Docket>> }
+pub data Screening { dockets: List<Docket>, stubs: List<Docket>, repeats: List<Repeat<Docket>> }
 
 // Two dockets that agree on all of these record the same collection.
 data Identity { at: Moment, farm: Text, liters: Volume, bottle: Text }
@@ -21,36 +21,46 @@ pub spec fn is_same_collection(a: Docket, b: Docket) -> Bool {
   a.at == b.at and a.farm == b.farm and a.liters == b.liters and a.bottle == b.bottle
 }
 
-// Keeps the first docket for each collection, in the order that they were pasted.
-pub fn screen_dockets(pasted: [Docket]) -> Screening {
-  // No collection is counted twice, none is lost, and none is made up.
-  claim every j in 0..result.dockets.size {
-    every i in 0..j { not is_same_collection(result.dockets[i], result.dockets[j]) }
+spec fn are_all_different(dockets: [Docket]) -> Bool {
+  every j in 0..dockets.size {
+    every i in 0..j { not is_same_collection(dockets[i], dockets[j]) }
   }
+}
 
-  claim every docket in pasted {
-    any kept in result.dockets { is_same_collection(kept, docket) }
+// Keeps the first line for each collection. A stub and a docket of no liters can repeat each other,
+// so the two are screened together.
+pub fn screen_dockets(pasted: [Docket], holds: [Hold]) -> Screening {
+  // No collection is counted twice, none is lost, and none is made up.
+  claim are_all_different(result.dockets + result.stubs)
+  claim every docket in pasted + stubs_of(holds) {
+    any kept in result.dockets + result.stubs { is_same_collection(kept, docket) }
   }
 
   claim every kept in result.dockets { pasted.has(kept) }
-  claim pasted.size == result.dockets.size + result.repeats.size
+  claim every kept in result.stubs { stubs_of(holds).has(kept) and kept.liters == 0 }
+  claim pasted.size + stubs_of(holds).size
+    == result.dockets.size + result.stubs.size + result.repeats.size
   claim pasted.sum(it => it.liters)
     == result.dockets.sum(it => it.liters) + result.repeats.sum(it => it.record.liters)
 
-  var dockets = List<Docket>(), repeats = List<Repeat<Docket>>()
-  var seen = Map<Identity, Size>()
-  for docket in pasted {
-    invariant every key, first in seen { first < dockets.size and identity(dockets[first]) == key }
+  all_stubs = Set.of(stubs_of(holds))
+  var dockets = List<Docket>(), stubs = List<Docket>(), repeats = List<Repeat<Docket>>()
+  var first_lines = Map<Identity, Int>()
+  for docket in with_stubs(pasted, holds) {
+    if first_lines.get(identity(docket)) is some(first_line) {
+      repeats.push(Repeat { record: docket, first_line })
+      continue
+    }
 
-    if seen.get(identity(docket)) is some(first) {
-      repeats.push(Repeat { record: docket, first_line: dockets[first].line })
+    first_lines[identity(docket)] = docket.line
+    if docket.liters == 0 and all_stubs.has(docket) {
+      stubs.push(docket)
     } else {
-      seen[identity(docket)] = dockets.size
       dockets.push(docket)
     }
   }
 
-  Screening { dockets, repeats }
+  Screening { dockets, stubs, repeats }
 }
 
 pub fn verdict(docket: Docket, rules: Rules) -> Verdict {

@@ -3,7 +3,7 @@ import random
 import ../join/drawn { Choice, Small }
 import ../join/fixtures { dated, hour }
 import ../join/records { TestTime }
-import ../pasting { read_one }
+import ../pasting { listed, read_one }
 import ./reader { Records }
 
 data Column { heading: Text, cell: Text }
@@ -51,7 +51,7 @@ test "a record has its own event's time, whatever other event the line tells of"
   rest = other_columns(own.sheet)
   records = read_line(each(a + b + rest, b + a + rest, a + rest + b, b + rest + a), own.sheet)
 
-  times = records.dockets.map(it => TestTime.at(it.at))
+  times = listed(records).map(it => TestTime.at(it.at))
     + records.samples.map(it => it.tested)
     + records.intakes.map(it => TestTime.at(it.at))
   if telling != :date_only {
@@ -142,7 +142,7 @@ test "a full line's liters are reported if their comma has no quotes, whatever i
 
   records = read_line(columns, event.sheet, separator: ",")
   expect records.problems.size == 1
-  expect records.dockets.all(it => it.liters == 0) and records.intakes.is_empty()
+  expect records.dockets.is_empty() and records.intakes.is_empty()
 }
 
 test "a column is named as ignored just if what's in it makes no difference" {
@@ -261,7 +261,7 @@ test "a full line is reported if any figure's decimal comma has no quotes, whate
 
   records = read_line(columns, event.sheet, separator: ",")
   expect records.problems.size == 1
-  expect records.dockets.is_empty() and records.samples.is_empty() and records.intakes.is_empty()
+  expect listed(records).is_empty() and records.samples.is_empty() and records.intakes.is_empty()
   expect records.holds.any(it => it.bottle == "7") == (event.sheet == :dockets)
   expect read_line(columns, event.sheet, separator: each(";", "\t")).problems.is_empty()
 }

@@ -1,6 +1,6 @@
 // The dockets are read in two passes. Each line first becomes a draft, and the records are made
 // once all have been read, since any line may have a say in which farm another is from.
-import ../join/records { Docket, Hold, Volume }
+import ../join/records { Docket, Hold, Stub, Volume }
 import ./cells { DateOrder, read_bottle }
 import ./farms { Finding, Mention, identify }
 import ./holds { holds_of }
@@ -96,14 +96,14 @@ pub fn docket_records(lines: [DocketLine], edit routes: RouteNames) -> DocketRec
         records.note_farm(docket, finding)
         records.dockets.push(docket)
       }
-      :unreadable(_, holds, listed) => {
-        records.holds += holds
-        draft = listed else continue
+      :unreadable(_, holds, some(draft)) => {
         finding = finding_for(draft, findings)
-        docket = Docket { ..draft.docket(it.line, finding.farm, edit routes), is_whole: false }
+        docket = draft.docket(it.line, finding.farm, edit routes)
         records.note_farm(docket, finding)
-        records.dockets.push(docket)
+        records.holds.push(hold_for(docket))
+        records.holds += holds.filter(hold => hold.bottle != draft.bottle)
       }
+      :unreadable(_, holds, none) => records.holds += holds
       :left_out(holds, drafts) => {
         records.holds += holds
         for draft in drafts {
@@ -139,6 +139,11 @@ fn finding_for(draft: Draft, findings: Map<Mention, Finding>) -> read Finding {
 
 fn Draft.docket(self, line: Int, farm: Str, edit routes: RouteNames) -> Docket {
   Docket { line, at: @at, route: routes.name(@route), farm, liters: @liters, bottle: @bottle }
+}
+
+fn hold_for(listed: Docket) -> Hold {
+  Docket { line, at, route, farm, bottle, .. } = listed
+  Hold { line, at, bottle, stub: Stub { route, farm } }
 }
 
 fn Draft.left_out(self, line: Int, farm: Str) -> LeftOut {

@@ -84,7 +84,7 @@ test "a line that's reported or left out holds its bottle, whatever its separato
   if plain.problems.is_empty() and plain.dockets[0].bottle != "7" { return }
 
   records = read_one(:dockets, "{heading}\n{each("", "// ")}{line}")
-  if records.dockets.any(it => it.is_whole) { return }
+  if not records.dockets.is_empty() { return }
   expect records.holds.any(it => it.bottle == "7" and (it.at else hour(6)) == hour(6))
 }
 

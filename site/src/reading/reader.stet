@@ -1,6 +1,6 @@
 // Turns the rows of the three sheets into records, and says what's wrong with any that won't read.
 import time { TimeOfDay }
-import ../join/records { Docket, Hold, Intake, Sample }
+import ../join/records { Docket, Hold, Intake, Sample, with_stubs }
 import ./cells { DateOrder }
 import ./columns { Sheet }
 import ./dockets {
@@ -33,10 +33,19 @@ pub fn Records.ignored_columns(self, sheet: Sheet) -> List<Text> {
   @ignored.keys().filter(it => it.0 == sheet).map(it => copy it.1)
 }
 
+// How many records a sheet is shown to have. A line that's listed with no liters is one of them.
+pub fn Records.count(self, sheet: Sheet) -> Int {
+  match sheet {
+    :dockets => @dockets.size + @holds.count(it => it.stub is not none)
+    :samples => @samples.size
+    :intake => @intakes.size
+  }
+}
+
 // Each farm's key, by its heading.
 pub fn Records.farm_keys(self) -> Map<Text, FarmKey> {
   Map.of(
-    Set.of(@dockets.map(it => copy it.farm)).keys(),
+    Set.of(with_stubs(@dockets, @holds).map(it => copy it.farm)).keys(),
     farm => (copy farm, farm_key(farm, @farm_numbers.get(farm))),
   )
 }

@@ -2,7 +2,7 @@ import ../explaining
 import ../join/drawn { Choice, Drawn }
 import ../join/fixtures { dated, hour }
 import ../join/records { Quality }
-import ../pasting { ash, complaints, headed, joined, read_one, results, unmatched }
+import ../pasting { ash, complaints, headed, joined, listed, read_one, results, unmatched }
 import ../sheets { Sheets }
 import ./writing { Style }
 
@@ -55,7 +55,7 @@ test "a bad line is reported, and doesn't disturb the others" {
     "4: Farm is blank.",
     "5: “12o0” isn't a number of liters.",
   ]
-  expect records.dockets.map(it => (it.line, it.liters, it.bottle))
+  expect listed(records).map(it => (it.line, it.liters, it.bottle))
     == [(4, 0, "7"), (5, 0, "7"), (6, 900, "")]
 }
 
@@ -91,7 +91,7 @@ test "a bad line isn't taken for a heading because it has a route's or a farm's 
     2027-03-01 06:00,Route 1,Farm 6,900,B11
     """)
   expect complaints(records) == ["1: “Mon 1 Mar” isn't a date and time.", "2: Collected is blank."]
-  expect records.dockets.map(it => (it.line, it.liters)) == [(3, 900)]
+  expect listed(records).map(it => (it.line, it.liters)) == [(3, 900)]
   expect complaints(read_one(:samples, ",Vial 7,,,Spoiled")) == ["1: Tested is blank."]
 }
 
@@ -155,6 +155,7 @@ test "a damaged line is reported, and no other line changes" (
 
   records = read_one(sheet, style.write(rows, sheet).text, date_order: style.date_order())
   expect records.problems.map(it => (it.sheet, it.line)) == [(sheet, clean.lines[row])]
+  expect records.count(sheet) == rows.size - 1
   expect Records { ..records, holds: records.without(clean.lines[row]).holds, problems: [] }
     == read_one(sheet, clean.text, date_order: style.date_order()).without(clean.lines[row])
 }
@@ -201,7 +202,7 @@ test "1,240 liters aren't read as 1 when the cell that's pushed off the end is b
     :dockets,
     "2027-03-01 06:00,North,{each("Ash,1,240", "Ash,950,417", "Ash; Upper,950,417")},",
   )
-  expect records.dockets.is_empty()
+  expect listed(records).is_empty()
   expect complaints(records) == [
     "1: It has 6 cells, but there are 5 columns. Look for a comma in a number. If the line is right, a heading with 6 cells lets it through.",
   ]

@@ -1,6 +1,6 @@
 import ../join/fixtures { dated, hour }
 import ../join/records { Sample }
-import ../pasting { ash, complaints, joined, read_one, results }
+import ../pasting { ash, complaints, joined, listed, read_one, results }
 import ../sheets { Sheets }
 import ./reader { Records }
 
@@ -110,5 +110,5 @@ test "a second tank's column of liters isn't dropped in silence" {
     2027-03-01 07:00,Birch,800,,8
     """)
   expect complaints(records) == ["2: It has more than one Liters cell."]
-  expect records.dockets.map(it => (it.liters, it.bottle)) == [(0, "7"), (800, "8")]
+  expect listed(records).map(it => (it.liters, it.bottle)) == [(0, "7"), (800, "8")]
 }

@@ -27,14 +27,22 @@ fn suspicion(suspect: Suspect) -> Text {
   "Same as {lines.join(", and ")}"
 }
 
-live set_aside = desk.report.repeats.map(it => row_for(it.record, "Repeats line {it.first_line}"))
-  + desk.report.dockets.filter_map(docket => match verdict(docket, desk.rules) {
+fn refusal(docket: Docket) -> Row? {
+  match verdict(docket, desk.rules) {
     :accepted => none
     :no_liters => row_for(docket, "Has no liters")
     :too_small =>
       row_for(docket, "Too small: under {desk.rules.smallest_collection.with_commas()} L")
     :too_large => row_for(docket, "Over {desk.rules.largest_collection.with_commas()} L")
-  })
+  }
+}
+
+live refused = (
+  desk.report.dockets.filter_map(refusal) + desk.report.stubs.filter_map(refusal)
+).sorted_by(it => it.line)
+
+live set_aside =
+  desk.report.repeats.map(it => row_for(it.record, "Repeats line {it.first_line}")) + @refused
 
 pub view CheckStage() {
   Rules { smallest_collection, largest_collection, longest_visit_minutes, .. } = Rules {}
@@ -60,7 +68,7 @@ pub view CheckStage() {
       )}
     />
   </RuleBar>
-  if desk.records.dockets.is_empty() {
+  if desk.records.count(:dockets) == 0 {
     <NothingYet message="There are no dockets to check."/>
     <SeveralTanks/>
     return

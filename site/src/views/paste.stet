@@ -64,11 +64,7 @@ view SheetBox(sheet: Sheet) {
   live problems = desk.records.problems.filter(problem => problem.sheet == sheet)
   live ignored = desk.records.ignored_columns(sheet)
   live marks = marks_for(@problems, @saved)
-  live count = match sheet {
-    :dockets => desk.records.dockets.size
-    :samples => desk.records.samples.size
-    :intake => desk.records.intakes.size
-  }
+  live count = desk.records.count(sheet)
 
   // The field needs a var of its own, which has to follow Undo, files and other tabs.
   task follow_saved {

@@ -2,6 +2,7 @@
 import widgets/tabs
 import ../desk
 import ../navigation { Stage }
+import ../reading/columns { Sheet }
 import ../wording
 
 // `trouble` is blank if there's nothing to look into.
@@ -33,7 +34,7 @@ fn summarize(stage: Stage) -> Summary {
   (records, report) = (desk.records, desk.report)
   match stage {
     :paste => {
-      count = records.dockets.size + records.samples.size + records.intakes.size
+      count = Sheet.all.sum(sheet => records.count(sheet))
       summary(
         count,
         if count == 1 { "record" } else { "records" },
@@ -41,12 +42,8 @@ fn summarize(stage: Stage) -> Summary {
         "unreadable",
       )
     }
-    :check => summary(
-      report.collections.size,
-      "accepted",
-      records.dockets.size - report.collections.size,
-      "set aside",
-    ).with_trouble(desk.doubtful_count, "doubtful")
+    :check => summary(report.collections.size, "accepted", report.set_aside_count(), "set aside")
+      .with_trouble(desk.doubtful_count, "doubtful")
     :pair => summary(
       report.samples.size - desk.unmatched.size,
       "matched",
