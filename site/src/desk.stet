@@ -1,14 +1,14 @@
 // The page's state: the sheets, the rules and the tanks, which are saved, and all that follows.
 import storage
 import extra/undo
-import ./copies { suspected_copies }
+import ./doubts { copy_doubts, count_dockets, crowding_doubts }
 import ./example
 import ./join/leftovers { unmatched_samples }
 import ./join/report { join }
 import ./join/routes { compare }
 import ./join/rules { Rules }
 import ./sheets { Sheets }
-import ./tanks { Tanks, crowded_visits }
+import ./tanks { Tanks }
 
 data Work { sheets: Sheets, rules: Rules, tanks: Tanks }
 
@@ -32,15 +32,12 @@ pub live report = join(@records.dockets, @records.holds, @records.samples, @rule
 pub live unmatched = unmatched_samples(@report)
 pub live runs = compare(@report.collections, @records.intakes, @rules)
 pub live farm_keys = @records.farm_keys()
-pub live crowded = crowded_visits(@report.collections, @farm_keys, @tanks)
-pub live suspects = suspected_copies(@report.collections.map(it => it.docket), @records.left_out)
 
-// A docket may be doubtful for several reasons, and then counts once.
-pub live doubtful_count = Set.of(
-  @records.doubts.map(it => it.docket.line)
-    + @crowded.flatten().map(it => it.docket.line)
-    + @suspects.map(it => it.docket.line)
-).size
+// These two are kept apart so that a change of tanks doesn't look for copies again.
+live copies = copy_doubts(@report.collections.map(it => it.docket), @records.left_out)
+live crowding = crowding_doubts(@report.collections, @farm_keys, @tanks)
+pub live doubts = @records.farm_doubts + @copies + @crowding
+pub live doubtful_count = count_dockets(@doubts)
 
 pub live can_undo = @history.can_undo()
 pub live can_redo = @history.can_redo()

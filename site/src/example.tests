@@ -1,9 +1,9 @@
-import ./copies { suspected_copies }
+import ./doubts { copy_doubts, crowding_doubts }
 import ./join/leftovers { unmatched_samples }
 import ./join/routes { compare }
 import ./join/rules { Rules }
 import ./pasting { joined }
-import ./tanks { Tanks, crowded_visits }
+import ./tanks { Tanks }
 
 test "the example shows each thing that can go wrong" {
   (records, rules) = (sheets().records(), Rules {})
@@ -32,9 +32,9 @@ test "a real result isn't taken for a made-up one that has its time and its figu
 test "the example has no doubts, and visits change none of its figures" {
   records = sheets().records()
   report = joined(sheets())
-  expect records.doubts.is_empty()
-  expect crowded_visits(report.collections, records.farm_keys(), Tanks {}).is_empty()
-  expect suspected_copies(report.collections.map(it => it.docket), records.left_out).is_empty()
+  expect records.farm_doubts.is_empty()
+  expect crowding_doubts(report.collections, records.farm_keys(), Tanks {}).is_empty()
+  expect copy_doubts(report.collections.map(it => it.docket), records.left_out).is_empty()
   expect (report.collections.size, unmatched_samples(report).size) == (373, 15)
   expect report.collections.count(it => it.sample is not none) == 354
   expect report.collections.count(it => it.test is :borrowed(_, _)) == 33

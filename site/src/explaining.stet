@@ -2,7 +2,7 @@
 import time
 import ./join/collections { Collection }
 import ./join/leftovers { Leftover }
-import ./join/records { Docket }
+import ./join/records { Docket, LeftOut }
 import ./join/report { Report }
 import ./join/rules { Limits, Rules }
 import ./join/statements { Statement }
@@ -57,6 +57,14 @@ pub fn leftover(unmatched: Leftover, report: Report) -> Text {
       "The milk from {farm_and_time(report.dockets[at])} had already been tested."
     :docket_refused(at) => "Its docket, from {farm_and_time(report.dockets[at])}, was set aside."
   }
+}
+
+// Names the lines that a doubtful docket may be a copy of.
+pub fn same_as(other_farms: Docket?, left_out: LeftOut?) -> Text {
+  var lines = List<Text>()
+  if other_farms is some(it) { lines.push("line {it.line}, which is for {it.farm}") }
+  if left_out is some(it) { lines.push("line {it.line}, which is left out") }
+  "Same as {lines.join(", and ")}"
 }
 
 pub fn farm_and_time(docket: Docket) -> Text { "{docket.farm} ({wording.when(docket.at)})" }

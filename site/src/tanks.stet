@@ -1,6 +1,5 @@
 // How many tanks each farm has. The join is never told, so that can only raise or settle a doubt.
 import json { Json }
-import ./join/collections { Collection }
 import ./reading/farms { FarmKey }
 
 pub const most_tanks = 9
@@ -24,24 +23,4 @@ pub fn Tanks.with_setting(self, farm_key: FarmKey, setting: Setting) -> Tanks {
   var by_farm = copy @by_farm
   if setting.count == 1 { _ = by_farm.swap_remove(farm_key) } else { by_farm[farm_key] = setting }
   Tanks { by_farm }
-}
-
-// The visits that have more collections than their farm has tanks. `keys` has each farm's key, by
-// its heading.
-pub fn crowded_visits(
-  collections: [Collection],
-  keys: Map<Text, FarmKey>,
-  tanks: Tanks,
-) -> List<List<Collection>> {
-  claim every it in collections {
-    (any visit in result { visit.has(it) })
-      == (collections.count(
-        other => other.docket.farm == it.docket.farm and other.visit == it.visit
-      ) > tanks.count(keys[it.docket.farm]))
-  }
-
-  collections
-    .group_by(it => (copy it.docket.farm, it.visit))
-    .values()
-    .filter(visit => visit.size > tanks.count(keys[visit[0].docket.farm]))
 }

@@ -1,12 +1,14 @@
 import ./coop { two_tanks }
+import ./doubts { crowded_visits, crowding_doubts }
 import ./join/rules { Rules }
 import ./pasting { joined }
 import ./sheets { Sheets }
 
 // The lines of each doubtful visit.
 fn crowded(pasted: Sheets, tanks: Tanks = Tanks {}, rules: Rules = Rules {}) -> List<List<Int>> {
-  crowded_visits(joined(pasted, rules: rules).collections, pasted.records().farm_keys(), tanks)
-    .map(visit => visit.map(it => it.docket.line))
+  collections = joined(pasted, rules: rules).collections
+  crowded_visits(crowding_doubts(collections, pasted.records().farm_keys(), tanks))
+    .map(visit => visit.map(it => it.line))
 }
 
 // Gives two tanks to the first farm that's pasted.

@@ -38,6 +38,9 @@ pub fn with_stubs(dockets: [Docket], holds: [Hold]) -> List<Docket> {
   (dockets.list() + stubs_of(holds)).sorted_by(it => it.line)
 }
 
+// What a docket's line that's left out would have said. One with mixed separators may give several.
+pub data LeftOut { line: Int, at: Moment, farm: Text, liters: Volume, bottle: Text }
+
 // When a sample was tested, as far as its line says.
 pub type TestTime = at(Moment) | during(Date)
 

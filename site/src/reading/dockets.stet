@@ -1,6 +1,7 @@
 // The dockets are read in two passes. Each line first becomes a draft, and the records are made
 // once all have been read, since any line may have a say in which farm another is from.
-import ../join/records { Docket, Hold, Stub, Volume }
+import ../doubts { Doubt }
+import ../join/records { Docket, Hold, LeftOut, Stub, Volume }
 import ./cells { DateOrder, read_bottle }
 import ./farms { Finding, Mention, identify }
 import ./holds { holds_of }
@@ -65,17 +66,11 @@ pub fn read_left_out(row: Row, order: DateOrder) -> Reading {
   :left_out(holds_of(row, order), drafts)
 }
 
-// A docket that may be another farm's. It counts as any other does.
-pub data Doubt { docket: Docket, why: Text }
-
-// What a docket's line that's left out would have said. One with mixed separators may give several.
-pub data LeftOut { line: Int, at: Moment, farm: Text, liters: Volume, bottle: Text }
-
 pub data DocketRecords {
   dockets: List<Docket> = [],
   holds: List<Hold> = [],
   left_out: List<LeftOut> = [],
-  doubts: List<Doubt> = [],
+  farm_doubts: List<Doubt> = [],
   farm_numbers: Map<Text, Text> = Map(),
 }
 
@@ -152,5 +147,5 @@ fn Draft.left_out(self, line: Int, farm: Str) -> LeftOut {
 
 fn DocketRecords.note_farm(edit self, docket: Docket, finding: Finding) {
   if finding.number is some(number) { @farm_numbers[docket.farm] = number }
-  if finding.doubt is some(why) { @doubts.push(Doubt { docket, why }) }
+  if finding.doubt is some(why) { @farm_doubts.push(Doubt { docket, cause: :farm(why) }) }
 }

@@ -2,6 +2,7 @@
 // farms are written in many ways, and have to come out as just those farms.
 import ../join/drawn { Choice, Small }
 import ../pasting { read_one }
+import ../sheets { Sheets }
 import ./reader { read_sheets }
 
 // Some share a name, and some have no number yet.
@@ -88,7 +89,7 @@ test "a number's dockets are one farm's, under the name that most of them give" 
     winner = votes.find_where(count => votes.all(it => it <= count)).map(at => named[at])
     expect records.dockets[i].farm
       == (winner.map(it => "{it.written()} ({entry.number()})") else "{entry.number()}")
-    expect records.doubts.any(it => it.docket == records.dockets[i])
+    expect records.farm_doubts.any(it => it.docket == records.dockets[i])
       == (entry.written() != "" and winner?.name != entry.name)
   }
 }
@@ -140,7 +141,7 @@ test "leaving off a number, or typing a name another way, makes no second farm" 
   for i, docket in records.dockets {
     expect records.dockets.map(it => it.farm == docket.farm) == farms.map(it => it == farms[i])
     (_, _, is_doubtful) = farms[i]
-    expect records.doubts.any(it => it.docket == docket) == is_doubtful
+    expect records.farm_doubts.any(it => it.docket == docket) == is_doubtful
   }
 }
 
@@ -148,5 +149,21 @@ test "a name that only a doubtful docket gives doesn't draw others to that numbe
   lines =
     ["104,Kelly", "104,Murphy", "104,Murphy", ",Kelly"].map(it => "2027-03-01 06:00,{it},100,7\n")
   records = read_one(:dockets, "Date,Farm no,Farm,Liters,Bottle\n{lines.join("")}")
-  expect records.dockets[3].farm == "Kelly" and records.doubts.map(it => it.docket.line) == [2]
+  expect records.dockets[3].farm == "Kelly" and records.farm_doubts.map(it => it.docket.line) == [2]
+}
+
+test "a line that's left out has no say in a farm's heading" {
+  records = Sheets {
+    dockets: """
+      Date,Farm no,Farm,Liters,Bottle
+      // 2027-03-01 06:00,104,Kelly,900,1
+      // 2027-03-01 07:00,,ASH,900,2
+      // 2027-03-01 08:00,17,Ash,900,3
+      2027-03-02 06:00,104,Murphy,900,1
+      2027-03-02 07:00,,Ash,900,2
+      """,
+  }.records()
+
+  expect records.dockets.map(it => copy it.farm) == ["Murphy (104)", "Ash"]
+  expect records.farm_doubts.is_empty()
 }

@@ -1,11 +1,10 @@
 // Turns the rows of the three sheets into records, and says what's wrong with any that won't read.
 import time { TimeOfDay }
-import ../join/records { Docket, Hold, Intake, Sample, with_stubs }
+import ../doubts { Doubt }
+import ../join/records { Docket, Hold, Intake, LeftOut, Sample, with_stubs }
 import ./cells { DateOrder }
 import ./columns { Sheet }
-import ./dockets {
-  DocketLine, Doubt, LeftOut, are_rising, docket_records, read_docket, read_left_out,
-}
+import ./dockets { DocketLine, are_rising, docket_records, read_docket, read_left_out }
 import ./farms { FarmKey, farm_key }
 import ./lines { has_no_record, rows_of }
 import ./route_names { RouteNames }
@@ -23,7 +22,7 @@ pub data Records {
   samples: List<Sample> = [],
   intakes: List<Intake> = [],
   problems: List<Problem> = [],
-  doubts: List<Doubt> = [],
+  farm_doubts: List<Doubt> = [],
   // The numbered farms' numbers, by their headings.
   farm_numbers: Map<Text, Text> = Map(),
   ignored: Set<(Sheet, Text)> = Set(),
@@ -89,7 +88,7 @@ pub fn read_sheets(dockets: Str, samples: Str, intake: Str, order: DateOrder) ->
     samples: reader.samples,
     intakes: reader.intakes,
     problems: reader.problems,
-    doubts: named.doubts,
+    farm_doubts: named.farm_doubts,
     farm_numbers: named.farm_numbers,
     ignored: reader.ignored,
   }

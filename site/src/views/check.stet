@@ -1,8 +1,8 @@
 // The dockets, as accepted or set aside.
 import fields
 import extra/data_table { column }
-import ../copies { Suspect }
 import ../desk
+import ../explaining
 import ../join/records { Docket, Liters }
 import ../join/rules { LeastLiters, Rules, TankLiters }
 import ../join/screening { verdict }
@@ -20,12 +20,15 @@ fn row_for(docket: Docket, why: Str) -> Row {
   Row { line, at, farm, route, liters, bottle, why }
 }
 
-fn suspicion(suspect: Suspect) -> Text {
-  var lines = List<Text>()
-  if suspect.other_farms is some(it) { lines.push("line {it.line}, which is for {it.farm}") }
-  if suspect.left_out is some(it) { lines.push("line {it.line}, which is left out") }
-  "Same as {lines.join(", and ")}"
-}
+live farm_doubts = desk.doubts.filter_map(it => {
+  :farm(why) = it.cause else return none
+  some(row_for(it.docket, why))
+})
+
+live copy_doubts = desk.doubts.filter_map(it => {
+  :same_as(other_farms, left_out) = it.cause else return none
+  some(row_for(it.docket, explaining.same_as(other_farms, left_out)))
+})
 
 fn refusal(docket: Docket) -> Row? {
   match verdict(docket, desk.rules) {
@@ -73,20 +76,16 @@ pub view CheckStage() {
     <SeveralTanks/>
     return
   }
-  if not desk.records.doubts.is_empty() {
+  if not @farm_doubts.is_empty() {
     <section class="panel card doubtful">
       <hgroup>
         <h3>"Doubtful"</h3>
         <p>"These go to the farm that's shown, but may be another's. Check their numbers."</p>
       </hgroup>
-      <Dockets
-        label="Doubtful dockets"
-        rows={desk.records.doubts.map(it => row_for(it.docket, it.why))}
-        has_reasons={true}
-      />
+      <Dockets label="Doubtful dockets" rows={@farm_doubts} has_reasons={true}/>
     </section>
   }
-  if not desk.suspects.is_empty() {
+  if not @copy_doubts.is_empty() {
     <section class="panel card copies">
       <hgroup>
         <h3>"Doubtful: the same as another line"</h3>
@@ -96,12 +95,12 @@ pub view CheckStage() {
       </hgroup>
       <Dockets
         label="Dockets that are the same as another line"
-        rows={desk.suspects.map(it => row_for(it.docket, suspicion(it)))}
+        rows={@copy_doubts}
         has_reasons={true}
       />
     </section>
   }
-  if not desk.crowded.is_empty() { <CrowdedVisits/> }
+  <CrowdedVisits/>
   <SeveralTanks/>
   <section class="panel card set-aside">
     <h3>"Set aside"</h3>

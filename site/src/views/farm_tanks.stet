@@ -2,7 +2,7 @@
 import fields
 import extra/data_table { column }
 import ../desk
-import ../join/collections { Collection }
+import ../doubts { crowded_visits }
 import ../join/records { Docket }
 import ../reading/farms { FarmKey }
 import ../tanks { Setting, TankCount, most_tanks }
@@ -17,8 +17,8 @@ DocketLine is fields.Fields
 data VisitRow { line: Int, at: Moment, farm: Text, farm_key: FarmKey, dockets: List<DocketLine> }
 VisitRow is fields.Fields
 
-fn row_for(visit: [Collection]) -> VisitRow {
-  dockets = visit.map(it => it.docket).sorted_by(it => it.at)
+fn row_for(visit: [Docket]) -> VisitRow {
+  dockets = visit.sorted_by(it => it.at)
   Docket { line, at, farm, .. } = dockets[0]
   VisitRow { line, at, farm, farm_key: desk.farm_keys[farm], dockets: dockets.map(line_for) }
 }
@@ -32,7 +32,7 @@ fn line_for(docket: Docket) -> DocketLine {
 }
 
 pub view CrowdedVisits() {
-  live rows = desk.crowded.map(row_for)
+  live rows = crowded_visits(desk.doubts).map(row_for)
   live columns = [
     column("at", "Visit"),
     column("farm", "Farm"),
@@ -41,6 +41,7 @@ pub view CrowdedVisits() {
   ]
   live table = data_table.table(@rows, row => "{row.line}", @columns, default_sort: "at")
 
+  if @rows.is_empty() { return }
   <section class="panel card crowded">
     <hgroup>
       <h3>"Doubtful: more dockets than tanks"</h3>

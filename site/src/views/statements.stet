@@ -3,6 +3,7 @@ import fields
 import icons { Icon }
 import extra/data_table { column }
 import ../desk
+import ../doubts { possible_harms }
 import ../join/blending { blend }
 import ../join/monthly { balance }
 import ../join/records { Liters, Percent }
@@ -35,10 +36,7 @@ pub view StatementsStage() {
   </StageHead>
   if desk.doubtful_count > 0 {
     dockets = desk.doubtful_count.with_noun("docket is", "dockets are")
-    harm = possible_harm(
-      not desk.records.doubts.is_empty(),
-      not (desk.crowded.is_empty() and desk.suspects.is_empty()),
-    )
+    harm = possible_harms(desk.doubts).map(it => Text(it.label)).join(" or ")
     <p class="alert warning">"{dockets} doubtful, and may be {harm}. See Check."</p>
   }
   if navigation.statements.is_empty() {
@@ -52,12 +50,6 @@ pub view StatementsStage() {
   if not @opened.is_empty() {
     <Papers statements={@opened} on.close={@open_farms = Set()}/>
   }
-}
-
-table possible_harm(doubts_farm: Bool, doubts_milk: Bool) -> Str {
-  _     | false => "on the wrong statement"
-  false | true  => "paid twice"
-  true  | true  => "paid twice or on the wrong statement"
 }
 
 view Totals() {

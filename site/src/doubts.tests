@@ -5,8 +5,9 @@ import ./sheets { Sheets }
 fn suspects(dockets: Str) -> List<Text> {
   pasted = Sheets { dockets }
   accepted = joined(pasted).collections.map(it => it.docket)
-  suspected_copies(accepted, pasted.records().left_out).map(it => {
-    "{it.docket.line}: {it.other_farms?.line else 0} {it.left_out?.line else 0}"
+  copy_doubts(accepted, pasted.records().left_out).map(it => {
+    :same_as(other_farms, left_out) = it.cause else panic("that's the cause")
+    "{it.docket.line}: {other_farms?.line else 0} {left_out?.line else 0}"
   })
 }
 
@@ -55,22 +56,6 @@ test is_same_farm {
   ",Pat O'Brien", "-,PAT  O’BRIEN" => true
   "n/a,Ash", "N/A,ash"             => true
   "n/a,Ash", "n/a,Birch"           => false
-}
-
-test "a line that's left out has no say in a farm's heading" {
-  records = Sheets {
-    dockets: """
-      Date,Farm no,Farm,Liters,Bottle
-      // 2027-03-01 06:00,104,Kelly,900,1
-      // 2027-03-01 07:00,,ASH,900,2
-      // 2027-03-01 08:00,17,Ash,900,3
-      2027-03-02 06:00,104,Murphy,900,1
-      2027-03-02 07:00,,Ash,900,2
-      """,
-  }.records()
-
-  expect records.dockets.map(it => copy it.farm) == ["Murphy (104)", "Ash"]
-  expect records.doubts.is_empty()
 }
 
 test "a line that's left out raises its doubt whatever its separators" {
