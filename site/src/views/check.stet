@@ -1,42 +1,31 @@
 // The dockets, as accepted or set aside.
-import fields
-import extra/data_table { column }
 import ../desk
 import ../explaining
-import ../join/records { Docket, Liters }
-import ../join/rules { LeastLiters, Rules, TankLiters }
+import ../join/records { Docket }
+import ../join/rules { Rules }
 import ../join/screening { verdict }
-import ../wording
-import ./correction { CorrectButton }
-import ./dials { Dial, RuleBar }
+import ./dials { Dial, NumberDial, RuleBar }
 import ./farm_tanks { CrowdedVisits, SeveralTanks }
-import ./parts { Listing, NothingYet, StageHead }
-
-data Row { line: Int, at: Moment, farm: Text, route: Text, liters: Liters, bottle: Text, why: Text }
-Row is fields.Fields
-
-fn row_for(docket: Docket, why: Str) -> Row {
-  Docket { line, at, farm, route, liters, bottle, .. } = docket
-  Row { line, at, farm, route, liters, bottle, why }
-}
+import ./line_table { LineRow, LineTable, docket_row }
+import ./parts { NothingYet, StageHead }
 
 live farm_doubts = desk.doubts.filter_map(it => {
   :farm(why) = it.cause else return none
-  some(row_for(it.docket, why))
+  some(docket_row(it.docket, why))
 })
 
 live copy_doubts = desk.doubts.filter_map(it => {
   :same_as(other_farms, left_out) = it.cause else return none
-  some(row_for(it.docket, explaining.same_as(other_farms, left_out)))
+  some(docket_row(it.docket, explaining.same_as(other_farms, left_out)))
 })
 
-fn refusal(docket: Docket) -> Row? {
+fn refusal(docket: Docket) -> LineRow? {
   match verdict(docket, desk.rules) {
     :accepted => none
-    :no_liters => row_for(docket, "Has no liters")
+    :no_liters => docket_row(docket, "Has no liters")
     :too_small =>
-      row_for(docket, "Too small: under {desk.rules.smallest_collection.with_commas()} L")
-    :too_large => row_for(docket, "Over {desk.rules.largest_collection.with_commas()} L")
+      docket_row(docket, "Too small: under {desk.rules.smallest_collection.with_commas()} L")
+    :too_large => docket_row(docket, "Over {desk.rules.largest_collection.with_commas()} L")
   }
 }
 
@@ -45,7 +34,7 @@ live refused = (
 ).sorted_by(it => it.line)
 
 live set_aside =
-  desk.report.repeats.map(it => row_for(it.record, "Repeats line {it.first_line}")) + @refused
+  desk.report.repeats.map(it => docket_row(it.record, "Repeats line {it.first_line}")) + @refused
 
 pub view CheckStage() {
   Rules { smallest_collection, largest_collection, longest_visit_minutes, .. } = Rules {}
@@ -57,8 +46,16 @@ pub view CheckStage() {
   <RuleBar
     usual={Rules { ..desk.rules, smallest_collection, largest_collection, longest_visit_minutes }}
   >
-    <SmallestCollection/>
-    <LargestCollection/>
+    <NumberDial
+      label="Smallest collection, in liters"
+      value={desk.rules.smallest_collection}
+      on.change={desk.set_rules(Rules { ..desk.rules, smallest_collection: value })}
+    />
+    <NumberDial
+      label="Largest collection, in liters"
+      value={desk.rules.largest_collection}
+      on.change={desk.set_rules(Rules { ..desk.rules, largest_collection: value })}
+    />
     <Dial
       label="Longest visit"
       shown="{desk.rules.longest_visit_minutes} min"
@@ -82,7 +79,7 @@ pub view CheckStage() {
         <h3>"Doubtful"</h3>
         <p>"These go to the farm that's shown, but may be another's. Check their numbers."</p>
       </hgroup>
-      <Dockets label="Doubtful dockets" rows={@farm_doubts} has_reasons={true}/>
+      <LineTable sheet={:dockets} label="Doubtful dockets" rows={@farm_doubts}/>
     </section>
   }
   if not @copy_doubts.is_empty() {
@@ -93,10 +90,10 @@ pub view CheckStage() {
           "These are all paid, but have another line's time, liters and bottle, as when a file is opened again after a correction. Leave out any that's wrong."
         </p>
       </hgroup>
-      <Dockets
+      <LineTable
+        sheet={:dockets}
         label="Dockets that are the same as another line"
         rows={@copy_doubts}
-        has_reasons={true}
       />
     </section>
   }
@@ -107,68 +104,18 @@ pub view CheckStage() {
     if @set_aside.is_empty() {
       <p class="all-clear">"Every docket was accepted."</p>
     } else {
-      <Dockets label="Dockets set aside" rows={@set_aside} has_reasons={true}/>
+      <LineTable sheet={:dockets} label="Dockets set aside" rows={@set_aside}/>
     }
   </section>
   if not desk.report.collections.is_empty() {
     <section class="panel card accepted">
       <h3>"Accepted"</h3>
-      <Dockets
+      <LineTable
+        sheet={:dockets}
         label="Accepted dockets"
-        rows={desk.report.collections.map(it => row_for(it.docket, ""))}
+        rows={desk.report.collections.map(it => docket_row(it.docket, ""))}
         has_reasons={false}
       />
     </section>
   }
-}
-
-view SmallestCollection() {
-  live liters: LeastLiters = desk.rules.smallest_collection
-
-  <label class="dial">
-    <span>"Smallest collection, in liters"</span>
-    <input
-      inputmode="numeric"
-      value={@liters}
-      on.change={desk.set_rules(Rules { ..desk.rules, smallest_collection: value })}
-    />
-  </label>
-}
-
-view LargestCollection() {
-  live liters: TankLiters = desk.rules.largest_collection
-
-  <label class="dial">
-    <span>"Largest collection, in liters"</span>
-    <input
-      inputmode="numeric"
-      value={@liters}
-      on.change={desk.set_rules(Rules { ..desk.rules, largest_collection: value })}
-    />
-  </label>
-}
-
-view Dockets(label: Str, rows: List<Row>, has_reasons: Bool) {
-  live columns = [
-    column("line", "Line"),
-    column("at", "Collected"),
-    column("farm", "Farm"),
-    column("route", "Route"),
-    column("liters", "Liters"),
-    column("bottle", "Bottle"),
-    column("why", "Why", cell_class: "wrap"),
-    data_table.actions_column("Correct", width: 96),
-  ].filter(it => has_reasons or it.field != "why")
-  live table = data_table.table(rows, row => "{row.line}", @columns, default_sort: "line")
-
-  <Listing table={@table} label={label}>
-    view cell(row, field) {
-      match field {
-        "at" => "{wording.when(row.at)}"
-        "liters" => "{wording.liters(row.liters)}"
-        "actions" => <CorrectButton sheet={:dockets} line={row.line}/>
-        else => "{@table.cell_text(row, field)}"
-      }
-    }
-  </Listing>
 }

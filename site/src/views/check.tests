@@ -36,6 +36,17 @@ test "a limit that makes no sense isn't used" {
   }
 }
 
+test "each limit's field turns down a number that's out of its own range, and says so" {
+  (label, typed, usual) = each(
+    ("Smallest collection, in liters", "-1", "20"),
+    ("Largest collection, in liters", "0", "15000"),
+  )
+  tab = open_stage(:check)
+  tab.type(label, typed)
+  tab.press("tab")
+  expect tab.screen().contains("{label}: This isn't valid.") and tab.value(label) == usual
+}
+
 test "with no dockets, the stage leads back to the sheets" {
   tab = open_stage(:check, pasted: Sheets {})
   tab.click("Go to the sheets")

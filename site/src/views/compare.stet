@@ -3,15 +3,15 @@ import fields
 import time { Date }
 import extra/data_table { column }
 import ../desk
-import ../join/records { Intake, Liters, Percent }
+import ../join/records { Liters, Percent }
 import ../join/routes { Run, Standing }
 import ../join/rules { Rules }
 import ../join/screening { screen_intakes }
 import ../navigation
 import ../wording
-import ./correction { CorrectButton }
 import ./dials { Dial, RuleBar }
 import ./drift { RouteDrift }
+import ./line_table { LineTable, intake_row }
 import ./parts { Listing, MonthPicker, NothingYet, StageHead }
 
 live runs = desk.runs.filter(run => run.day.year_month() == navigation.month)
@@ -122,36 +122,13 @@ view Runs() {
   </section>
 }
 
-data RepeatRow { line: Int, at: Moment, route: Text, liters: Liters, why: Text }
-RepeatRow is fields.Fields
-
 view Repeats() {
-  live rows = @repeats.map(repeat => {
-    Intake { line, at, route, liters } = repeat.record
-    RepeatRow { line, at, route, liters, why: "Repeats line {repeat.first_line}" }
-  })
-
-  live columns = [
-    column("line", "Line"),
-    column("at", "Received"),
-    column("route", "Route"),
-    column("liters", "Liters"),
-    column("why", "Why"),
-    data_table.actions_column("Correct", width: 96),
-  ]
-  live table = data_table.table(@rows, row => "{row.line}", @columns, default_sort: "line")
-
   <section class="panel card repeats">
     <hgroup><h3>"Repeated intakes"</h3><p>"None of these is counted, in any month."</p></hgroup>
-    <Listing table={@table} label="Repeated intakes">
-      view cell(row, field) {
-        match field {
-          "at" => "{wording.when(row.at)}"
-          "liters" => "{wording.liters(row.liters)}"
-          "actions" => <CorrectButton sheet={:intake} line={row.line}/>
-          else => "{@table.cell_text(row, field)}"
-        }
-      }
-    </Listing>
+    <LineTable
+      sheet={:intake}
+      label="Repeated intakes"
+      rows={@repeats.map(it => intake_row(it.record, "Repeats line {it.first_line}"))}
+    />
   </section>
 }

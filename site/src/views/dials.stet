@@ -38,6 +38,14 @@ pub view Dial(
   </label>
 }
 
+// The type of its `value` decides which numbers are taken, and what's said of any other.
+pub view NumberDial(label: Str, ...input) {
+  <label class="dial">
+    <span>{label}</span>
+    <input inputmode="numeric" .../>
+  </label>
+}
+
 pub view LimitsDial(label: Str, limits: Limits, on.turn: Limits) {
   live saved = Range { low: limits.low, high: max(limits.low, limits.high) }
   var range = @saved
