@@ -20,6 +20,10 @@ pub fn headed(dockets: Str, samples: Str = "") -> Sheets {
   }
 }
 
+pub fn numbered(dockets: Str) -> Sheets {
+  Sheets { dockets: "Collected,Route,Farm no,Farm,Liters,Bottle\n{dockets}" }
+}
+
 pub fn read_one(sheet: Sheet, text: Str, date_order: DateOrder = :day_first) -> Records {
   Sheets { date_order }.with_text(sheet, text).records()
 }

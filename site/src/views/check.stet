@@ -1,23 +1,13 @@
 // The dockets, as accepted or set aside.
 import ../desk
-import ../explaining
 import ../join/records { Docket }
 import ../join/rules { Rules }
 import ../join/screening { verdict }
 import ./dials { Dial, NumberDial, RuleBar }
-import ./farm_tanks { CrowdedVisits, SeveralTanks }
+import ./doubtful { DoubtLists }
+import ./farm_tanks { SeveralTanks }
 import ./line_table { LineRow, LineTable, docket_row }
 import ./parts { NothingYet, StageHead }
-
-live farm_doubts = desk.doubts.filter_map(it => {
-  :farm(why) = it.cause else return none
-  some(docket_row(it.docket, why))
-})
-
-live copy_doubts = desk.doubts.filter_map(it => {
-  :same_as(other_farms, left_out) = it.cause else return none
-  some(docket_row(it.docket, explaining.same_as(other_farms, left_out)))
-})
 
 fn refusal(docket: Docket) -> LineRow? {
   match verdict(docket, desk.rules) {
@@ -73,31 +63,7 @@ pub view CheckStage() {
     <SeveralTanks/>
     return
   }
-  if not @farm_doubts.is_empty() {
-    <section class="panel card doubtful">
-      <hgroup>
-        <h3>"Doubtful"</h3>
-        <p>"These go to the farm that's shown, but may be another's. Check their numbers."</p>
-      </hgroup>
-      <LineTable sheet={:dockets} label="Doubtful dockets" rows={@farm_doubts}/>
-    </section>
-  }
-  if not @copy_doubts.is_empty() {
-    <section class="panel card copies">
-      <hgroup>
-        <h3>"Doubtful: the same as another line"</h3>
-        <p>
-          "These are all paid, but have another line's time, liters and bottle, as when a file is opened again after a correction. Leave out any that's wrong."
-        </p>
-      </hgroup>
-      <LineTable
-        sheet={:dockets}
-        label="Dockets that are the same as another line"
-        rows={@copy_doubts}
-      />
-    </section>
-  }
-  <CrowdedVisits/>
+  <DoubtLists/>
   <SeveralTanks/>
   <section class="panel card set-aside">
     <h3>"Set aside"</h3>

@@ -3,13 +3,13 @@ import fields
 import icons { Icon }
 import extra/data_table { column }
 import ../desk
-import ../doubts { possible_harms }
 import ../join/blending { blend }
 import ../join/monthly { balance }
 import ../join/records { Liters, Percent }
 import ../join/statements { Statement }
 import ../navigation
 import ../wording
+import ./doubtful { DoubtWarning }
 import ./downloads { Downloads }
 import ./paper { Papers }
 import ./parts { Figure, Listing, MonthPicker, NothingYet, StageHead }
@@ -34,11 +34,7 @@ pub view StatementsStage() {
       </button>
     }
   </StageHead>
-  if desk.doubtful_count > 0 {
-    dockets = desk.doubtful_count.with_noun("docket is", "dockets are")
-    harm = possible_harms(desk.doubts).map(it => Text(it.label)).join(" or ")
-    <p class="alert warning">"{dockets} doubtful, and may be {harm}. See Check."</p>
-  }
+  <DoubtWarning/>
   if navigation.statements.is_empty() {
     <NothingYet message="There are no accepted collections to make statements from."/>
   } else {

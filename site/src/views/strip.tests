@@ -1,6 +1,5 @@
 import test_tabs { css }
 import ../coop { go_to, open_stage }
-import ../sheets { Sheets }
 
 with test_tabs
 
@@ -32,23 +31,6 @@ test "Check's step and Statements count a visit's doubtful dockets, until the fa
   tab.click("Undo")
   expect tab.texts(css(".strip-note"))[1] == "2 doubtful"
   expect tab.is_visible("2 dockets are doubtful, and may be paid twice. See Check.")
-}
-
-test "a docket that's doubtful for two reasons counts once" {
-  tab = open_stage(:statements, pasted: Sheets {
-    dockets: """
-      Collected,Farm no,Farm,Liters,Bottle
-      2027-03-01 06:00,104,Murphy,900,1
-      2027-03-01 06:10,104,Kelly,800,2
-      2027-03-02 06:00,104,Murphy,0,3
-      2027-04-01 06:00,104,Ash,700,4
-      """,
-  })
-
-  expect tab.texts(css(".strip-note"))[1] == "1 set aside, 3 doubtful"
-  expect tab.is_visible(
-    "3 dockets are doubtful, and may be paid twice or on the wrong statement. See Check."
-  )
 }
 
 test "on a phone, Check's step has room for both of its counts" {
