@@ -1,3 +1,4 @@
+import ../pasting { ash, headed, joined }
 import ./fixtures { docket, sample, spoiled }
 import ./report { join }
 import ./rules { Rules }
@@ -32,4 +33,9 @@ test "each unmatched sample is listed with its reason, and a spoiled one is stil
 test "a refused docket's sample doesn't go to the farm that had the bottle before" {
   dockets = [docket(6, "Ash", "1"), docket(30, "Birch", "1", liters: 0)]
   expect join(dockets, [], [sample(36, "1")], Rules {}).collections.map(it => it.sample) == [none]
+}
+
+test "a test on the calendar's last date is just too late" {
+  report = joined(headed(ash, samples: "9999-12-31,7,4.00,3.40,"))
+  expect unmatched_samples(report).map(it => it.reason) == [:too_old(0)]
 }

@@ -1,3 +1,6 @@
+import ../pasting { ash, joined, results, totals, unmatched }
+import ../sheets { Sheets }
+import ./leftovers { unmatched_samples }
 import ./fixtures { dated, docket, hour, sample, spoiled, tank }
 import ./visits { find_visits }
 
@@ -139,4 +142,57 @@ test "a test with no time comes after its date's other tests, and before the nex
   expect paired(dockets, [], [dated(2, "7"), each(sample(24, "7"), late)], usual).matches == [1]
   expect paired(dockets, [], [dated(2, "7"), dated(2, "7")], usual).matches == [0]
   expect paired(dockets, [], [sample(48, "7"), dated(2, "7")], usual).matches == [1]
+}
+
+const date_only = Sheets { dockets: ash, samples: "2027-03-02,7,4.00,3.40," }
+
+test "a lab line that has no time is matched" {
+  pasted = date_only.with_text(
+    :samples,
+    each(
+      "2027-03-02,7,4.00,3.40,",
+      "02/03/2027,7,4.00,3.40,",
+      "Date,Time,Bottle,Fat,Protein\n2027-03-02,,7,4.00,3.40",
+    ),
+  )
+  expect pasted.records().problems.is_empty() and unmatched(joined(pasted)).is_empty()
+  expect results(joined(pasted)) == ["1,000 4.00 3.40 Tested"]
+}
+
+test "tests with no time follow a reused bottle, and are shared in a visit" {
+  report = joined(
+    date_only
+      .with_more(:dockets, "2027-03-03 06:00,N,Birch,900,7\n2027-03-03 06:10,N,Birch,700,7")
+      .with_more(:samples, "2027-03-04,7,5.00,3.80,")
+  )
+  expect results(report) == [
+    "1,000 4.00 3.40 Tested",
+    "900 5.00 3.80 Borrowed from the same visit",
+    "700 5.00 3.80 Tested",
+  ]
+  expect totals(report) == ["Ash 2027-03 1,000 4.00 3.40", "Birch 2027-03 1,600 5.00 3.80"]
+  expect unmatched(report).is_empty()
+}
+
+test "of two tests on a date, one with a time stands, or else the first that was pasted" {
+  (clock, line, spare) =
+    each((" 15:00", "1,000 5.00 3.80 Tested", 0), ("", "1,000 4.00 3.40 Tested", 1))
+  report = joined(date_only.with_more(:samples, "2027-03-02{clock},7,5.00,3.80,"))
+  expect results(report) == [line] and unmatched_samples(report)[0].sample == spare
+  expect unmatched(report) == ["The milk from Ash (1 Mar 06:00) had already been tested."]
+}
+
+test "neither farm gets a test with no time if the bottle changed hands on its date" {
+  pasted = date_only.with_more(:dockets, "2027-03-02 17:00,N,Birch,900,7")
+  why = "It was filled that day, at Birch (2 Mar 17:00), which may have been after the test. Add the test's time."
+  expect results(joined(pasted)) == ["1,000 - - Untested", "900 - - Untested"]
+  expect unmatched(joined(pasted)) == [why]
+
+  next_day = joined(pasted.with_more(:samples, "2027-03-03,7,5.00,3.80,"))
+  expect results(next_day) == ["1,000 - - Untested", "900 5.00 3.80 Tested"]
+  expect unmatched(next_day) == [why]
+
+  that_evening = joined(pasted.with_more(:samples, "2027-03-02 20:00,7,5.00,3.80,"))
+  expect results(that_evening) == results(next_day)
+  expect unmatched(that_evening) == ["The milk from Birch (2 Mar 17:00) had already been tested."]
 }

@@ -3,7 +3,8 @@ import random
 import ../join/drawn { Choice, Small }
 import ../join/fixtures { dated, hour }
 import ../join/records { TestTime }
-import ../pasting { listed, read_one }
+import ../pasting { complaints, joined, listed, read_one, results }
+import ../sheets { Sheets }
 import ./reader { Records }
 
 data Column { heading: Text, cell: Text }
@@ -264,4 +265,27 @@ test "a full line is reported if any figure's decimal comma has no quotes, whate
   expect listed(records).is_empty() and records.samples.is_empty() and records.intakes.is_empty()
   expect records.holds.any(it => it.bottle == "7") == (event.sheet == :dockets)
   expect read_line(columns, event.sheet, separator: each(";", "\t")).problems.is_empty()
+}
+
+// Ash's milk was tested on the morning of 2 March, and Birch filled the bottle that evening.
+test "the hour of the collection isn't taken for the hour of the test" {
+  heading = each("Collection date,Collection time,Test date", "Date,Time,Tested")
+  pasted = Sheets {
+    dockets: "2027-03-01 18:00,North,Ash,1000,7\n2027-03-02 17:00,North,Birch,900,7",
+    samples: "{heading},Bottle,Fat,Protein\n2027-03-01,18:00,2027-03-02,7,5.5,3.9",
+  }
+
+  expect joined(pasted).collections.map(it => it.sample) == [none, none]
+  records = pasted.records()
+  expect complaints(records).is_empty()
+  expect records.samples.map(it => it.tested) == [dated(2, "7").tested]
+}
+
+test "a plain Time beside the test's date is the test's" {
+  report = joined(Sheets {
+    dockets: "2027-03-01 18:00,N,Ash,1000,7\n2027-03-02 17:00,N,Birch,900,7",
+    samples: "Sampled,Bottle,Fat,Protein,Tested,Time\n2027-03-01,7,5.50,3.90,2027-03-02,09:00",
+  })
+
+  expect results(report) == ["1,000 5.50 3.90 Tested", "900 - - Untested"]
 }

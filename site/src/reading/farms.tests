@@ -167,3 +167,36 @@ test "a line that's left out has no say in a farm's heading" {
   expect records.dockets.map(it => copy it.farm) == ["Murphy (104)", "Ash"]
   expect records.farm_doubts.is_empty()
 }
+
+test "farms that share a name are told apart by their numbers" {
+  records = read_one(:dockets, """
+    Date,Farm no,Farm,Liters,Bottle
+    2027-03-01 06:00,104,Murphy,100,1
+    2027-03-01 07:00,221,Murphy,100,2
+    2027-03-02 06:00,104,J. Murphy,100,3
+    """)
+  expect records.dockets.map(it => copy it.farm) == ["Murphy (104)", "Murphy (221)", "Murphy (104)"]
+}
+
+fn farms(heading: Str, first: Str, second: Str) -> List<Text> {
+  records = read_one(:dockets, """
+    Date,{heading},Liters,Bottle
+    2027-03-01 06:00,{first},100,1
+    2027-03-02 06:00,{second},100,2
+    """)
+  records.dockets.map(it => copy it.farm)
+}
+
+test "two farms that have no number yet aren't taken for one" {
+  expect farms("Farm no,Farm", "-,Ash", "-,Birch") == ["Ash", "Birch"]
+  expect farms("Farm no,Farm", "n/a,Ash", "n/a,Birch") == ["Ash (n/a)", "Birch (n/a)"]
+}
+
+test "a farm is still one farm when a spreadsheet has dropped its zeros" {
+  expect farms("Farm no,Farm", "0104,Ash", "104,Ash") == ["Ash (0104)", "Ash (0104)"]
+}
+
+test "a farm's number counts under its other usual headings" {
+  heading = each("Farm,Farm #", "Producer,Producer number")
+  expect farms(heading, "Murphy,104", "Murphy,221") == ["Murphy (104)", "Murphy (221)"]
+}

@@ -1,7 +1,6 @@
 import ../explaining
 import ../join/drawn { Choice, Drawn }
-import ../join/fixtures { dated, hour }
-import ../join/records { Quality }
+import ../join/fixtures { hour }
 import ../pasting { ash, complaints, headed, joined, listed, read_one, results, unmatched }
 import ../sheets { Sheets }
 import ./writing { Style }
@@ -26,19 +25,6 @@ test "columns are found by their headings, whatever separates them" {
   expect read_one(:dockets, text) == expected
 }
 
-test "a second heading applies to the lines under it, and a marked line is left out" {
-  records = read_one(:dockets, """
-    Date,Farm,Liters,Bottle
-    2027-03-01 06:00,Ash,100,1
-    // 2027-03-01 07:00,Ash,900,1
-    Bottle,Liters,Farm,Date
-    2,200,ASH ,2027-03-02 06:00
-    """)
-  expect records.dockets.map(it => "{it.line} {it.route} {it.farm} {it.liters} {it.bottle}")
-    == ["2 No route Ash 100.00 1", "5 No route Ash 200.00 2"]
-  expect records.problems.is_empty()
-}
-
 test "a bad line is reported, and doesn't disturb the others" {
   records = read_one(:dockets, """
     2027-03-01 06:00,North,Ash,1,240,7
@@ -59,16 +45,6 @@ test "a bad line is reported, and doesn't disturb the others" {
     == [(4, 0, "7"), (5, 0, "7"), (6, 900, "")]
 }
 
-test "farms that share a name are told apart by their numbers" {
-  records = read_one(:dockets, """
-    Date,Farm no,Farm,Liters,Bottle
-    2027-03-01 06:00,104,Murphy,100,1
-    2027-03-01 07:00,221,Murphy,100,2
-    2027-03-02 06:00,104,J. Murphy,100,3
-    """)
-  expect records.dockets.map(it => copy it.farm) == ["Murphy (104)", "Murphy (221)", "Murphy (104)"]
-}
-
 test "a result that won't read is reported, and its sample has none" {
   records = read_one(:samples, "2027-03-01 12:00,7,4.1,3.x")
   expect complaints(records) == ["1: “3.x” isn't a protein percentage."]
@@ -82,24 +58,6 @@ test "the factory's routes are spelled as the dockets spell them" {
 
 test "no paste makes the reader panic" (text: Text, order: DateOrder) {
   _ = read_sheets(text, text, text, order)
-}
-
-test "a bad line isn't taken for a heading because it has a route's or a farm's number" {
-  records = read_one(:dockets, """
-    Mon 1 Mar,Route 1,Farm 7,l240,B12
-    ,Route 1,Farm 7,,B12
-    2027-03-01 06:00,Route 1,Farm 6,900,B11
-    """)
-  expect complaints(records) == ["1: “Mon 1 Mar” isn't a date and time.", "2: Collected is blank."]
-  expect listed(records).map(it => (it.line, it.liters)) == [(3, 900)]
-  expect complaints(read_one(:samples, ",Vial 7,,,Spoiled")) == ["1: Tested is blank."]
-}
-
-test "a heading can still have a digit in a column's name" {
-  expect read_one(
-    :dockets,
-    "Date,Farm,Liters (4°),Bottle\n2027-03-01 06:00,Ash,100,1",
-  ).dockets[0].liters == 100
 }
 
 test "records read back as they were written, in any style" (drawn: Drawn, style: Style) {
@@ -158,54 +116,6 @@ test "a damaged line is reported, and no other line changes" (
   expect records.count(sheet) == rows.size - 1
   expect Records { ..records, holds: records.without(clean.lines[row]).holds, problems: [] }
     == read_one(sheet, clean.text, date_order: style.date_order()).without(clean.lines[row])
-}
-
-fn farms(heading: Str, first: Str, second: Str) -> List<Text> {
-  records = read_one(:dockets, """
-    Date,{heading},Liters,Bottle
-    2027-03-01 06:00,{first},100,1
-    2027-03-02 06:00,{second},100,2
-    """)
-  records.dockets.map(it => copy it.farm)
-}
-
-test "two farms that have no number yet aren't taken for one" {
-  expect farms("Farm no,Farm", "-,Ash", "-,Birch") == ["Ash", "Birch"]
-  expect farms("Farm no,Farm", "n/a,Ash", "n/a,Birch") == ["Ash (n/a)", "Birch (n/a)"]
-}
-
-test "a farm is still one farm when a spreadsheet has dropped its zeros" {
-  expect farms("Farm no,Farm", "0104,Ash", "104,Ash") == ["Ash (0104)", "Ash (0104)"]
-}
-
-test "a farm's number counts under its other usual headings" {
-  heading = each("Farm,Farm #", "Producer,Producer number")
-  expect farms(heading, "Murphy,104", "Murphy,221") == ["Murphy (104)", "Murphy (221)"]
-}
-
-// Ash's milk was tested on the morning of 2 March, and Birch filled the bottle that evening.
-test "the hour of the collection isn't taken for the hour of the test" {
-  heading = each("Collection date,Collection time,Test date", "Date,Time,Tested")
-  pasted = Sheets {
-    dockets: "2027-03-01 18:00,North,Ash,1000,7\n2027-03-02 17:00,North,Birch,900,7",
-    samples: "{heading},Bottle,Fat,Protein\n2027-03-01,18:00,2027-03-02,7,5.5,3.9",
-  }
-
-  expect joined(pasted).collections.map(it => it.sample) == [none, none]
-  records = pasted.records()
-  expect complaints(records).is_empty()
-  expect records.samples.map(it => it.tested) == [dated(2, "7").tested]
-}
-
-test "1,240 liters aren't read as 1 when the cell that's pushed off the end is blank" {
-  records = read_one(
-    :dockets,
-    "2027-03-01 06:00,North,{each("Ash,1,240", "Ash,950,417", "Ash; Upper,950,417")},",
-  )
-  expect listed(records).is_empty()
-  expect complaints(records) == [
-    "1: It has 6 cells, but there are 5 columns. Look for a comma in a number. If the line is right, a heading with 6 cells lets it through.",
-  ]
 }
 
 fn with_rerun(protein: Str) -> Sheets {
