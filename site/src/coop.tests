@@ -71,3 +71,6 @@ pub fn rows(tab: BrowserTab, within: Str) -> List<Text> {
   cells = tab.texts(css("{within} tbody tr > *"))
   cells.chunks(tab.count(css("{within} thead th"))).list().map(row => row.join(" | "))
 }
+
+// Why each sample is unmatched, as Pair and Statements list them.
+pub fn reasons(tab: BrowserTab) -> List<Text> { tab.texts(css(".unmatched td.wrap")) }

@@ -1,7 +1,7 @@
 import ../pasting { ash, joined, results, totals, unmatched }
 import ../sheets { Sheets }
-import ./leftovers { unmatched_samples }
 import ./fixtures { dated, docket, hour, sample, spoiled, tank }
+import ./leftovers { unmatched_samples }
 import ./visits { find_visits }
 
 const usual = Rules { window_hours: 48, turnaround_hours: 8 }

@@ -1,4 +1,6 @@
 import random
+import test_tabs { BrowserTab, css }
+import ../coop { go_to, open_stage, reasons, rows }
 import ../join/fixtures { hour }
 import ../pasting { ash, complaints, headed, joined, read_one, results, unmatched }
 import ../sheets { Sheets }
@@ -169,4 +171,70 @@ test "a line whose liters won't read holds its bottle with a stray quote, and wi
   sample = early_sample.replace(",7,", each(",7,", `,7",`))
   expect unmatched(joined(headed(`2027-03-01 06:00,N,Birch,9oo,7"`, samples: sample)))
     == ["Line 2 of the dockets (1 Mar 06:00) holds this bottle, but is left out or won't read."]
+}
+
+const late_sample = "2027-03-02 14:00,7,5.50,3.90,"
+
+fn open_statements(dockets: Str, samples: Str) -> BrowserTab {
+  open_stage(:statements, pasted: headed(dockets, samples: samples))
+}
+
+test "Ash doesn't get Birch's result when Birch's line is left out or won't read" with test_tabs {
+  birch = each(
+    "// 2027-03-02 06:00,N,Birch,900,7",
+    "2027-03-02 06:00,N,Birch,1,240,7",
+    "2027-03-02 06:00,N,Birch,9oo,7",
+  )
+  why = "Line 3 of the dockets (2 Mar 06:00) holds this bottle, but is left out or won't read."
+
+  tab = open_statements("{ash}\n{birch}", late_sample)
+  expect rows(tab, ".farms") == ["Ash | 1,000 |  |  | 0 | 0 | 1"]
+  expect reasons(tab) == [why]
+  expect tab.screen().contains("1 pasted line couldn't be read") != birch.starts_with("//")
+
+  both = open_statements("{ash}\n{birch}", "{late_sample}\n{early_sample}")
+  expect rows(both, ".farms") == ["Ash | 1,000 | 4.00 | 3.40 | 1 | 0 | 0"]
+  expect rows(both, ".unmatched") == ["2 Mar 14:00 | 7 | 5.50 | 3.90 | {why} | Correct"]
+}
+
+test "a line whose time won't read stops every sample of its bottle, even once it's left out"
+    with test_tabs {
+  birch = "{each("", "// ")}2027-03-02 dawn,N,Birch,900,7"
+  tab = open_statements("{ash}\n{birch}", "{late_sample}\n{early_sample}")
+  why = "Line 3 of the dockets holds this bottle, and its time won't read. Correct it or delete it."
+  expect rows(tab, ".farms") == ["Ash | 1,000 |  |  | 0 | 0 | 1"]
+  expect reasons(tab) == [why, why]
+  expect tab.screen().contains("1 pasted line couldn't be read") != birch.starts_with("//")
+}
+
+test "a docket that's typed again isn't contested by the line that it replaces" with test_tabs {
+  replaced = each("// {ash}", "2027-03-01 06:00,N,Ash,1,100,7", "2027-03-01 06:00,N,Ash,11oo,7")
+  again = "2027-03-01 06:00,N,Ash,1100,7"
+  tab = open_statements(each("{replaced}\n{again}", "{again}\n{replaced}"), early_sample)
+  expect rows(tab, ".farms") == ["Ash | 1,100 | 4.00 | 3.40 | 1 | 0 | 0"]
+  expect tab.is_visible("There are no unmatched samples.")
+}
+
+test "a line with a semicolon or a stray tab holds its bottle, even once it's left out"
+    with test_tabs {
+  set_time_limit(120s)
+  birch = "2027-03-02 06:00,N,Birch,900,7"
+  dockets = each(
+    "Collected,Route,Farm,Liters,Bottle,Note\n{ash},\n{birch},late; gate shut, dog loose",
+    "Collected,Route,Farm,Liters,Bottle\n{ash}\n{birch}\t",
+  )
+  tab = open_stage(:paste, pasted: Sheets { dockets, samples: "2027-03-02 14:00,7,5.00,3.80," })
+  expect tab.texts(css(".problems strong")) == ["Line 3:"]
+  for is_left_out in [false, true] {
+    if is_left_out {
+      go_to(tab, :paste)
+      tab.click("Correct line 3 of Dockets")
+      tab.click("Leave this line out")
+    }
+
+    go_to(tab, :statements)
+    expect rows(tab, ".farms") == ["Ash | 1,000 |  |  | 0 | 0 | 1"]
+    expect reasons(tab)
+      == ["Line 3 of the dockets (2 Mar 06:00) holds this bottle, but is left out or won't read."]
+  }
 }

@@ -1,7 +1,6 @@
 import test_tabs { css }
 import ../coop { go_to, open_stage, rows }
 import ../pasting { ash, headed }
-import ../sheets { Sheets }
 
 with test_tabs
 
@@ -51,16 +50,8 @@ test "without an intake, the stage says what it needs" {
 }
 
 test "an intake that's pasted twice counts once, and the repeat is listed" {
-  tab = open_stage(:statements, pasted: Sheets {
-    dockets: "Collected,Route,Farm,Liters,Bottle\n2027-03-01 06:00,N,Ash,1000,7",
-    samples: "Tested,Bottle,Fat,Protein,Note\n2027-03-01 14:00,7,4.90,3.40,\"Arrived warm\nand sour\"",
-    intake: "Received,Route,Liters\n2027-03-01 09:00,N,1000\n2027-03-01 09:00,N,1000",
-  })
-
-  expect rows(tab, ".farms") == ["Ash | 1,000 |  |  | 0 | 0 | 1"]
-  expect tab.screen().contains("2 pasted lines couldn't be read")
-
-  go_to(tab, :compare)
+  intake = "Received,Route,Liters\n2027-03-01 09:00,N,1000\n2027-03-01 09:00,N,1000"
+  tab = open_stage(:compare, pasted: headed(ash).with_text(:intake, intake))
   expect rows(tab, ".runs") == ["1 Mar | N | 1 | 1,000 | 1,000 | 0 | 0.00% | Agrees"]
   expect rows(tab, ".repeats") == ["3 | 1 Mar 09:00 | N | 1,000 | Repeats line 2 | Correct"]
 

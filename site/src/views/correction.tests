@@ -1,5 +1,6 @@
 import test_tabs { css, open_tab, role }
 import ../coop { go_to, open_stage, rows }
+import ../pasting { ash, headed }
 
 with test_tabs
 
@@ -67,4 +68,30 @@ test "a line that another tab has moved isn't overwritten" {
   tab.click("Save")
   expect tab.has_text(css("dialog .alert"), "This line has changed since you opened it.")
   expect other.value("Lab results") == "\n{coop.samples}"
+}
+
+test "a test with no time is listed by its date, and still has no time once it's corrected" {
+  tab = open_stage(
+    :statements,
+    pasted: headed(ash, samples: "2027-03-02,98,4.00,3.40,\n2027-03-02 00:00,99,5.00,3.80,"),
+  )
+  expect rows(tab, ".unmatched") == [
+    "2 Mar 00:00 | 99 | 5.00 | 3.80 | No docket names this bottle. | Correct",
+    "2 Mar | 98 | 4.00 | 3.40 | No docket names this bottle. | Correct",
+  ]
+  tab.click("Correct line 2 of Lab results")
+  tab.type("Bottle", "7")
+  tab.click("Save")
+  expect rows(tab, ".farms") == ["Ash | 1,000 | 4.00 | 3.40 | 1 | 0 | 0"]
+  go_to(tab, :paste)
+  expect tab.value("Lab results").lines()[1] == "2027-03-02,7,4.00,3.40,"
+}
+
+test "a test on the day of its collection is matched once the clerk types its time" {
+  tab = open_stage(:statements, pasted: headed(ash, samples: "2027-03-01,7,4.00,3.40,"))
+  expect rows(tab, ".farms") == ["Ash | 1,000 |  |  | 0 | 0 | 1"]
+  tab.click("Correct line 2 of Lab results")
+  tab.type(role(:field, "Tested"), "2027-03-01 14:00")
+  tab.click("Save")
+  expect rows(tab, ".farms") == ["Ash | 1,000 | 4.00 | 3.40 | 1 | 0 | 0"]
 }

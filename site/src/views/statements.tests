@@ -1,5 +1,6 @@
 import test_tabs { css }
 import ../coop { open_stage, rows }
+import ../pasting { ash, headed }
 import ../sheets { Sheets }
 
 with test_tabs
@@ -36,6 +37,13 @@ test "the statements warn of a line that couldn't be read" {
   expect open_stage(:statements, pasted: coop.all.with_more(:dockets, "oops"))
     .screen()
     .contains(warning)
+}
+
+test "a lab's note that runs onto a second line costs its result, and both lines are warned of" {
+  samples = "2027-03-01 14:00,7,4.90,3.40,\"Arrived warm\nand sour\""
+  tab = open_stage(:statements, pasted: headed(ash, samples: samples))
+  expect rows(tab, ".farms") == ["Ash | 1,000 |  |  | 0 | 0 | 1"]
+  expect tab.screen().contains("2 pasted lines couldn't be read")
 }
 
 test "with nothing pasted, the stage says so" {
