@@ -95,12 +95,30 @@ pub fn crowding_doubts(
       ) > tanks.count(keys[it.docket.farm]))
   }
 
-  collections
-    .group_by(it => (copy it.docket.farm, it.visit))
-    .values()
-    .filter(visit => visit.size > tanks.count(keys[visit[0].docket.farm]))
-    .flatten()
-    .map(it => Doubt { docket: it.docket, cause: :crowded(it.visit) })
+  visits = collections.group_by(it => (copy it.docket.farm, it.visit))
+  prove every it in collections {
+    visits[(it.docket.farm, it.visit)].size
+      == collections.count(other => other.docket.farm == it.docket.farm and other.visit == it.visit)
+  }
+
+  var doubts = List<Doubt>()
+  for (farm, start), visit in visits {
+    invariant every it in collections {
+      doubts.has(Doubt { docket: it.docket, cause: :crowded(it.visit) })
+        == (not _rest.has((it.docket.farm, it.visit))
+          and visits[(it.docket.farm, it.visit)].size > tanks.count(keys[it.docket.farm]))
+    }
+
+    invariant every it in collections {
+      _rest.has((it.docket.farm, it.visit)) or keys.has(it.docket.farm)
+    }
+
+    if visit.size > tanks.count(keys[farm]) {
+      doubts += visit.map(it => Doubt { docket: it.docket, cause: :crowded(start) })
+    }
+  }
+
+  doubts
 }
 
 // The dockets of each visit that has more of them than tanks.

@@ -35,6 +35,9 @@ pub fn stubs_of(holds: [Hold]) -> List<Docket> {
 
 // The dockets and the stubs together, in the order that they were pasted.
 pub fn with_stubs(dockets: [Docket], holds: [Hold]) -> List<Docket> {
+  claim is_permutation(result, dockets + stubs_of(holds))
+  claim result.sum(it => it.liters) == dockets.sum(it => it.liters)
+
   (dockets.list() + stubs_of(holds)).sorted_by(it => it.line)
 }
 

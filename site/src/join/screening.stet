@@ -46,7 +46,17 @@ pub fn screen_dockets(pasted: [Docket], holds: [Hold]) -> Screening {
   all_stubs = Set.of(stubs_of(holds))
   var dockets = List<Docket>(), stubs = List<Docket>(), repeats = List<Repeat<Docket>>()
   var first_lines = Map<Identity, Int>()
-  for docket in with_stubs(pasted, holds) {
+  listed = with_stubs(pasted, holds)
+  for at, docket in listed {
+    invariant every key, _ in first_lines {
+      any kept in dockets + stubs { identity(kept) == key }
+    }
+
+    invariant every done in listed[..at] { first_lines.has(identity(done)) }
+    invariant at == dockets.size + stubs.size + repeats.size
+    invariant listed[..at].sum(it => it.liters)
+      == dockets.sum(it => it.liters) + repeats.sum(it => it.record.liters)
+
     if first_lines.get(identity(docket)) is some(first_line) {
       repeats.push(Repeat { record: docket, first_line })
       continue

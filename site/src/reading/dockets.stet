@@ -4,7 +4,7 @@ import ../doubts { Doubt }
 import ../join/records { Docket, Hold, LeftOut, Stub, Volume }
 import ./cells { DateOrder, read_bottle }
 import ./farms { Finding, Mention, identify }
-import ./holds { holds_of }
+import ./holds { Held, held_by }
 import ./route_names { RouteNames }
 import ./rows { Row }
 import ./splitting { possible_splits }
@@ -18,21 +18,21 @@ pub data Draft { at: Moment, route: Text, farm: Mention?, liters: Volume, bottle
 pub type Reading =
   | docket(Draft)
   // It has a draft, with no liters, if only its farm or its liters won't read.
-  | unreadable(Unreadable, List<Hold>, Draft?)
+  | unreadable(Unreadable, Held, Draft?)
   // It has a draft for each way of splitting it that reads as a docket.
-  | left_out(List<Hold>, List<Draft>)
+  | left_out(Held, List<Draft>)
 
 pub data DocketLine { line: Int, reading: Reading }
 
 pub fn read_docket(row: Row, order: DateOrder) -> Reading {
   (at, bottle) = time_and_bottle(row, order) catch e {
-    return :unreadable(e, holds_of(row, order), none)
+    return :unreadable(e, held_by(row, order), none)
   }
 
   route = row.get(:route)
   (farm, volume) = farm_and_liters(row) catch e {
     named = some(mention(row)) catch _ { none }
-    return :unreadable(e, holds_of(row, order), Draft { at, route, farm: named, liters: 0, bottle })
+    return :unreadable(e, held_by(row, order), Draft { at, route, farm: named, liters: 0, bottle })
   }
 
   :docket(Draft { at, route, farm, liters: volume, bottle })
@@ -63,7 +63,7 @@ pub fn read_left_out(row: Row, order: DateOrder) -> Reading {
     }
   })
 
-  :left_out(holds_of(row, order), drafts)
+  :left_out(held_by(row, order), drafts)
 }
 
 pub data DocketRecords {
@@ -80,10 +80,28 @@ pub spec fn are_rising(lines: [Int]) -> Bool {
   }
 }
 
+// A line that holds a bottle is never a docket too, and only its first hold can have a stub.
+pub spec fn are_apart(dockets: [Docket], holds: [Hold]) -> Bool {
+  every j, hold in holds {
+    (every docket in dockets { docket.line != hold.line })
+      and (hold.stub is none or every i in 0..j { holds[i].line < hold.line })
+  }
+}
+
 pub fn docket_records(lines: [DocketLine], edit routes: RouteNames) -> DocketRecords {
+  proved require are_rising(lines.map(it => it.line))
+  claim every it in lines {
+    if it.reading is :docket(_) { result.dockets.map(docket => docket.line).has(it.line) }
+  }
+
+  claim are_rising(result.dockets.map(it => it.line)) and are_apart(result.dockets, result.holds)
+
   findings = find_farms(lines)
   var records = DocketRecords {}
-  for it in lines {
+  for at, it in lines {
+    invariant every docket in records.dockets { at > 0 and docket.line <= lines[at - 1].line }
+    invariant every hold in records.holds { at > 0 and hold.line <= lines[at - 1].line }
+
     match it.reading {
       :docket(draft) => {
         finding = finding_for(draft, findings)
@@ -91,16 +109,16 @@ pub fn docket_records(lines: [DocketLine], edit routes: RouteNames) -> DocketRec
         records.note_farm(docket, finding)
         records.dockets.push(docket)
       }
-      :unreadable(_, holds, some(draft)) => {
+      :unreadable(_, held, some(draft)) => {
         finding = finding_for(draft, findings)
         docket = draft.docket(it.line, finding.farm, edit routes)
         records.note_farm(docket, finding)
         records.holds.push(hold_for(docket))
-        records.holds += holds.filter(hold => hold.bottle != draft.bottle)
+        records.holds += holds_of(held, it.line).filter(hold => hold.bottle != draft.bottle)
       }
-      :unreadable(_, holds, none) => records.holds += holds
-      :left_out(holds, drafts) => {
-        records.holds += holds
+      :unreadable(_, held, none) => records.holds += holds_of(held, it.line)
+      :left_out(held, drafts) => {
+        records.holds += holds_of(held, it.line)
         for draft in drafts {
           records.left_out.push(draft.left_out(it.line, finding_for(draft, findings).farm))
         }
@@ -134,6 +152,10 @@ fn finding_for(draft: Draft, findings: Map<Mention, Finding>) -> read Finding {
 
 fn Draft.docket(self, line: Int, farm: Str, edit routes: RouteNames) -> Docket {
   Docket { line, at: @at, route: routes.name(@route), farm, liters: @liters, bottle: @bottle }
+}
+
+fn holds_of(held: Held, line: Int) -> List<Hold> {
+  held.bottles.map(bottle => Hold { line, at: held.at, bottle })
 }
 
 fn hold_for(listed: Docket) -> Hold {

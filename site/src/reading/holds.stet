@@ -1,12 +1,14 @@
 // Guesses which bottle was filled, and when, from a docket's line that's left out or won't read.
 // Holding one bottle too many only costs a sample, but one too few can give it to the wrong farm.
-import ../join/records { Hold }
 import ./cells { DateOrder, read_bottle }
 import ./rows { Row }
 import ./splitting { in_pieces, possible_splits }
 import ./values { liters, moment }
 
-pub fn holds_of(row: Row, order: DateOrder) -> List<Hold> {
+// `at` is none if the line's time won't read.
+pub data Held { at: Moment?, bottles: List<Text> }
+
+pub fn held_by(row: Row, order: DateOrder) -> Held {
   var cells = bottle_cells(row, order)
   if in_pieces(row, order) is some(pieces) {
     // Splitting a cell in two can only move the bottle to the right.
@@ -20,7 +22,7 @@ pub fn holds_of(row: Row, order: DateOrder) -> List<Hold> {
 
   // Cells keep their quotes if the line's don't pair up.
   bottles = Set.of(cells.map(cell => read_bottle(cell.replace("\"", "")))).keys()
-  bottles.filter(it => not it.is_empty()).map(bottle => Hold { line: row.line, at, bottle })
+  Held { at, bottles: bottles.filter(it => not it.is_empty()) }
 }
 
 fn bottle_cells(row: Row, order: DateOrder) -> List<Text> {

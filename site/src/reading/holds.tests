@@ -5,6 +5,7 @@ import ../join/fixtures { hour }
 import ../pasting { ash, complaints, headed, joined, read_one, results, unmatched }
 import ../sheets { Sheets }
 import ./reader { Records }
+import ../join/records { Hold }
 
 fn held(text: Str) -> List<Text> { read_one(:dockets, text).holds.map(it => copy it.bottle) }
 

@@ -4,7 +4,7 @@ import ../doubts { Doubt }
 import ../join/records { Docket, Hold, Intake, LeftOut, Sample, with_stubs }
 import ./cells { DateOrder }
 import ./columns { Sheet }
-import ./dockets { DocketLine, are_rising, docket_records, read_docket, read_left_out }
+import ./dockets { DocketLine, are_apart, are_rising, docket_records, read_docket, read_left_out }
 import ./farms { FarmKey, farm_key }
 import ./lines { has_no_record, rows_of }
 import ./route_names { RouteNames }
@@ -73,6 +73,7 @@ pub fn read_sheets(dockets: Str, samples: Str, intake: Str, order: DateOrder) ->
   claim is_read(dockets, :dockets, result)
   claim is_read(samples, :samples, result)
   claim is_read(intake, :intake, result)
+  claim are_apart(result.dockets, result.holds)
 
   var reader = Reader { order }
   reader.read(dockets, :dockets)
