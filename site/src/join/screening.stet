@@ -48,11 +48,12 @@ pub fn screen_dockets(pasted: [Docket], holds: [Hold]) -> Screening {
   var first_lines = Map<Identity, Int>()
   listed = with_stubs(pasted, holds)
   for at, docket in listed {
+    // Each collection that has been seen has a key, and each key has a line that was kept.
+    invariant every done in listed[..at] { first_lines.has(identity(done)) }
     invariant every key, _ in first_lines {
       any kept in dockets + stubs { identity(kept) == key }
     }
 
-    invariant every done in listed[..at] { first_lines.has(identity(done)) }
     invariant at == dockets.size + stubs.size + repeats.size
     invariant listed[..at].sum(it => it.liters)
       == dockets.sum(it => it.liters) + repeats.sum(it => it.record.liters)

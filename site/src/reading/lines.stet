@@ -40,6 +40,7 @@ pub fn rows_of(text: Str, sheet: Sheet) -> List<Row> {
         and row.is_left_out == has_no_record(row.text, sheet)
     }
 
+    // The prover can find this for itself, but only by a long search.
     invariant every j, later in rows {
       every i in 0..j { rows[i].line < later.line }
     }
