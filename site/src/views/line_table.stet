@@ -1,6 +1,6 @@
 // A table of dockets or intakes, in which each row has a button to correct its line.
 import fields
-import extra/data_table { column }
+import extra/data_table { Column, column }
 import ../join/records { Docket, Intake, Liters }
 import ../reading/columns { Sheet }
 import ../wording
@@ -29,22 +29,27 @@ pub fn intake_row(intake: Intake, why: Str) -> LineRow {
   LineRow { line, at, farm: "", route, liters, bottle: "", why }
 }
 
-pub view LineTable(sheet: Sheet, label: Str, rows: List<LineRow>, has_reasons: Bool = true) {
-  live columns = [
-    column("line", "Line"),
-    column("at", sheet.date_field().label),
-    column("farm", "Farm"),
-    column("route", "Route"),
-    column("liters", "Liters"),
-    column("bottle", "Bottle"),
-    column("why", "Why", cell_class: "wrap"),
-    data_table.actions_column("Correct", width: 96),
-  ].filter(it => match it.field {
-    "farm" | "bottle" => sheet == :dockets
-    "why" => has_reasons
-    else => true
-  })
+fn columns_for(sheet: Sheet) -> List<Column> {
+  (route, liters) = (column("route", "Route"), column("liters", "Liters"))
+  own: List<Column> = if sheet == :dockets {
+    [
+      column("farm", "Farm"),
+      route,
+      liters,
+      column("bottle", "Bottle"),
+      column("why", "Why", cell_class: "wrap"),
+    ]
+  } else {
+    [route, liters, column("why", "Why")]
+  }
 
+  [column("line", "Line"), column("at", sheet.date_field().label)].list()
+    + own
+    + [data_table.actions_column("Correct", width: 96)]
+}
+
+pub view LineTable(sheet: Sheet, label: Str, rows: List<LineRow>, has_reasons: Bool = true) {
+  live columns = columns_for(sheet).filter(it => has_reasons or it.field != "why")
   live table = data_table.table(rows, row => "{row.line}", @columns, default_sort: "line")
 
   <Listing table={@table} label={label}>
