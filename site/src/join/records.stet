@@ -27,6 +27,10 @@ pub data Stub { route: Text, farm: Text }
 
 // The page lists and draws such lines as dockets that have no liters.
 pub fn stubs_of(holds: [Hold]) -> List<Docket> {
+  claim every it in result {
+    it.liters == 0 and any hold in holds { hold.at == it.at and hold.bottle == it.bottle }
+  }
+
   holds.filter_map(hold => {
     Stub { route, farm } = try hold.stub
     some(Docket { line: hold.line, at: try hold.at, route, farm, liters: 0, bottle: hold.bottle })

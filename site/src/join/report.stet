@@ -122,6 +122,17 @@ pub fn join(pasted: [Docket], holds: [Hold], samples: [Sample], rules: Rules) ->
     find_visits(result.dockets, rules).get(it.position) == some(some(it.visit))
   }
 
+  // No pasted docket refilled a matched bottle, even one that was dropped as a repeat of a stub.
+  claim every it in result.collections {
+    if it.sample is some(s) {
+      every other in pasted {
+        not (other.bottle == it.docket.bottle
+          and it.docket.at < other.at
+          and may_follow(samples[s], other.at))
+      }
+    }
+  }
+
   claim result.holds == holds and result.samples == samples and result.rules == rules
 
   screening = screen_dockets(pasted, holds)
