@@ -1,6 +1,6 @@
 // The doubtful dockets, as Check lists them by cause and Statements warns of them.
 import ../desk
-import ../doubts { possible_harms }
+import ../doubts { crowded_visits, possible_harms }
 import ../explaining
 import ./farm_tanks { CrowdedVisits }
 import ./line_table { LineTable, docket_row }
@@ -14,6 +14,8 @@ live copy_doubts = desk.doubts.filter_map(it => {
   :same_as(other_farms, left_out) = it.cause else return none
   some(docket_row(it.docket, explaining.same_as(other_farms, left_out)))
 })
+
+live crowded = crowded_visits(desk.doubts)
 
 pub view DoubtLists() {
   if not @farm_doubts.is_empty() {
@@ -40,7 +42,7 @@ pub view DoubtLists() {
       />
     </section>
   }
-  <CrowdedVisits/>
+  if not @crowded.is_empty() { <CrowdedVisits visits={@crowded}/> }
 }
 
 pub view DoubtWarning() {

@@ -2,7 +2,6 @@
 import fields
 import extra/data_table { column }
 import ../desk
-import ../doubts { crowded_visits }
 import ../join/records { Docket }
 import ../reading/farms { FarmKey }
 import ../tanks { Setting, TankCount, most_tanks }
@@ -31,8 +30,8 @@ fn line_for(docket: Docket) -> DocketLine {
   }
 }
 
-pub view CrowdedVisits() {
-  live rows = crowded_visits(desk.doubts).map(row_for)
+pub view CrowdedVisits(visits: [List<Docket>]) {
+  live rows = visits.map(row_for)
   live columns = [
     column("at", "Visit"),
     column("farm", "Farm"),
@@ -41,7 +40,6 @@ pub view CrowdedVisits() {
   ]
   live table = data_table.table(@rows, row => "{row.line}", @columns, default_sort: "at")
 
-  if @rows.is_empty() { return }
   <section class="panel card crowded">
     <hgroup>
       <h3>"Doubtful: more dockets than tanks"</h3>
