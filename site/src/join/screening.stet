@@ -54,6 +54,13 @@ pub fn screen_dockets(pasted: [Docket], holds: [Hold]) -> Screening {
       any kept in dockets + stubs { identity(kept) == key }
     }
 
+    // So no two of the kept lines are the same collection.
+    invariant every kept in dockets + stubs { first_lines.has(identity(kept)) }
+    invariant are_all_different(dockets) and are_all_different(stubs)
+    invariant every a in dockets {
+      every b in stubs { not is_same_collection(a, b) }
+    }
+
     invariant at == dockets.size + stubs.size + repeats.size
     invariant listed[..at].sum(it => it.liters)
       == dockets.sum(it => it.liters) + repeats.sum(it => it.record.liters)
